@@ -1,0 +1,31 @@
+import keys
+import server/scenarios { anonymous }
+import ./scene { add_person, admin, with_server }
+
+with scenarios
+with Keys, keys.KeyChecks = scene.fake_keys()
+
+test "only administrators add accounts and hand out tokens, and the head may list them" {
+  with_server(() => {
+    (ann, head) = (add_person("ann"), add_person("hana", "head"))
+    for client in [ann.client, head.client] {
+      expect client.post("/accounts", `{"name":"eve","role":"administrator"}`).status() == 403
+      expect client.post("/accounts/1/token", "").status() == 403
+      expect client.delete("/accounts/{ann.id}/token").status() == 403
+    }
+
+    expect anonymous().get("/accounts").status() == 401
+    expect ann.client.get("/accounts").status() == 403
+    expect head.client.get("/accounts").text_at("items.1.name") == "ann"
+  })
+}
+
+test "a token stops working when it's replaced or revoked" {
+  with_server(() => {
+    (hana, ivo) = (add_person("hana", "head"), add_person("ivo", "administrator"))
+    expect ivo.client.post("/accounts/{hana.id}/token", "").status() == 201
+    expect admin().delete("/accounts/{ivo.id}/token").status() == 204
+    expect hana.client.get("/accounts").status() == 401
+    expect ivo.client.get("/accounts").status() == 401
+  })
+}
