@@ -1,0 +1,32 @@
+// Small values for tests of the rules. Every day is in March 2027.
+import time { Date, TimeOfDay }
+import zone { LocalTime }
+import ./sessions { Cancellation, Closure, Minutes, Party, Policy, Session }
+
+pub const policy = Policy { notice_days: 3, report_days: 7 }
+
+pub fn march(day: Int) -> Date { Date.of(2027, 3, day) else panic("March has that day") }
+
+pub fn at(day: Int, hour: Int = 9) -> LocalTime {
+  LocalTime { date: march(day), time: TimeOfDay.of(hour, 0, 0) else panic("a day has that hour") }
+}
+
+// A class at 09:00, whose id is its day.
+pub fn class(day: Int, minutes: Minutes = 90) -> Session {
+  Session { id: day, line_id: 1, group: "FR1", work: :class, at: at(day), minutes }
+}
+
+pub fn grading(day: Int, minutes: Minutes) -> Session {
+  Session { ..class(day, minutes), work: :grading }
+}
+
+pub fn canceled(session: Session, by: Party, notified: Int) -> Session {
+  Session { ..copy session, cancellation: Cancellation { by, notified_on: march(notified) } }
+}
+
+pub fn closed(session: Session, from: Int, notified: Int) -> Session {
+  closure = Closure { from: march(from), notified_on: march(notified) }
+  Session { ..copy session, group_closure: closure }
+}
+
+pub fn covered(session: Session) -> Session { Session { ..copy session, is_covered: true } }

@@ -1,0 +1,126 @@
+// A session of contracted work, and what becomes of its pay if it isn't worked.
+import json { Json }
+import sql { Row }
+import time { Date }
+import zone { LocalTime }
+
+pub type Work = class | oral_exam | grading
+pub Work is Json
+pub Work is Row
+
+// A batch of grading is one session, and may take many days.
+pub type Minutes = Int where 1 <= it <= 60_000
+pub type Days = Int where 0 <= it <= 365
+
+// A term's rules. The department has to give `notice_days` of notice to call a session off for
+// free, and a teacher has `report_days` after a session's day to report it.
+pub data Policy { notice_days: Days, report_days: Days }
+
+pub type Party = department | teacher
+pub Party is Json
+pub Party is Row
+
+pub data Cancellation is Json { by: Party, notified_on: Date }
+
+// A group has no sessions from this day on. Its students may have joined another.
+pub data Closure is Json { from: Date, notified_on: Date, merged_into: Text? = none }
+
+pub data Session {
+  id: Int,
+  line_id: Int,
+  group: Text,
+  work: Work,
+  at: LocalTime,  // when it starts, or when grading is due
+  minutes: Minutes,
+  makeup_for: LocalTime? = none,  // set if the department ordered this makeup as extra work
+  is_covered: Bool = false,       // A colleague has it now, as a session of their own.
+  cancellation: Cancellation? = none,
+  group_closure: Closure? = none,  // which may come after this session
+}
+
+// What becomes of the minutes of a session that haven't been worked: whether they're paid anyway,
+// whether installments count on them, whether they'll probably be paid, and whether the teacher
+// still owes them.
+pub table Fate | is_earned: Bool | is_expected: Bool | is_likely: Bool | is_owed: Bool {
+  due          | false           | true              | true            | true
+  overdue      | false           | true              | false           | true
+  absent       | false           | false             | false           | true
+  short_notice | true            | true              | true            | false
+  called_off   | false           | false             | false           | false
+  covered      | false           | false             | false           | false
+}
+
+pub Fate is Json
+
+// The closure that ended this session, if one did.
+pub fn Session.closure(self) -> Closure? {
+  closure = try @group_closure
+  if closure.from <= @at.date { closure } else { none }
+}
+
+// Whether its teacher is still meant to work it as scheduled.
+pub fn Session.is_on(self) -> Bool {
+  not @is_covered and @cancellation is none and @closure() is none
+}
+
+spec fn is_ended(session: Session) -> Bool {
+  session.group_closure is some(closure) and closure.from <= session.at.date
+}
+
+// Whether the teacher heard at least `days` ahead that the session was off.
+spec fn was_warned(session: Session, days: Int) -> Bool {
+  (session.cancellation is some(canceled) and days_ahead(canceled.notified_on, session) >= days)
+    or (is_ended(session)
+      and session.group_closure is some(closure)
+      and days_ahead(closure.notified_on, session) >= days)
+}
+
+spec fn days_ahead(day: Date, session: Session) -> Int {
+  session.at.date.day_number() - day.day_number()
+}
+
+pub fn Session.fate(self, policy: Policy, today: Date) -> Fate {
+  // A missed session is payable exactly if the department took it away at short notice.
+  claim result.is_earned
+    == (not @is_covered
+      and @work != :grading
+      and (@cancellation is not none or is_ended(self))
+      and not (@cancellation is some(canceled) and canceled.by == :teacher)
+      and not was_warned(self, policy.notice_days))
+
+  // Nobody is paid for, or asked to make up, a session that a colleague took.
+  claim if @is_covered { not result.is_expected and not result.is_owed }
+
+  // A session that nobody called off stays in the installments, and is owed until it's worked.
+  claim if not @is_covered and @cancellation is none and not is_ended(self) {
+    result.is_expected and result.is_owed
+  }
+
+  if @is_covered { return :covered }
+  if @is_on() {
+    return if time.days_between(@at.date, today) > policy.report_days { :overdue } else { :due }
+  }
+
+  if @cancellation is some(canceled) {
+    if canceled.by == :teacher {
+      return if @closure() is none { :absent } else { :called_off }
+    }
+
+    if @is_in_time(canceled.notified_on, policy) { return :called_off }
+  }
+
+  if @closure() is some(closure) and @is_in_time(closure.notified_on, policy) { return :called_off }
+
+  // Grading keeps no time free, so nothing is lost when it's called off.
+  if @work == :grading { :called_off } else { :short_notice }
+}
+
+fn Session.is_in_time(self, notified_on: Date, policy: Policy) -> Bool {
+  time.days_between(notified_on, @at.date) >= policy.notice_days
+}
+
+// Waiting never takes away or adds to what was earned, or moves an installment.
+pub proof fn pay_ignores_the_clock(session: Session, policy: Policy, a: Date, b: Date) {
+  claim session.fate(policy, a).is_earned == session.fate(policy, b).is_earned
+  claim session.fate(policy, a).is_expected == session.fate(policy, b).is_expected
+}
