@@ -1,6 +1,7 @@
 // Small values for tests of the rules. Every day is in March 2027.
 import time { Date, TimeOfDay }
 import zone { LocalTime }
+import ./matching { Report }
 import ./sessions { Cancellation, Closure, Minutes, Party, Policy, Session }
 
 pub const policy = Policy { notice_days: 3, report_days: 7 }
@@ -30,3 +31,21 @@ pub fn closed(session: Session, from: Int, notified: Int) -> Session {
 }
 
 pub fn covered(session: Session) -> Session { Session { ..copy session, is_covered: true } }
+
+// A report of a class at 09:00.
+pub fn taught(day: Int, minutes: Minutes = 90) -> Report {
+  Report { id: day, group: "FR1", work: :class, at: at(day), minutes }
+}
+
+pub fn made_up(day: Int, missed: Int, minutes: Minutes = 90) -> Report {
+  Report { ..taught(day, minutes), makeup_for: at(missed) }
+}
+
+pub fn graded(day: Int, minutes: Minutes) -> Report {
+  Report { ..taught(day, minutes), work: :grading }
+}
+
+// Extra work that the department ordered to replace another day's class.
+pub fn ordered_makeup(day: Int, missed: Int) -> Session {
+  Session { ..class(day), line_id: 2, makeup_for: at(missed) }
+}

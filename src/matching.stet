@@ -1,0 +1,176 @@
+// Matches a teacher's reports to the sessions of their contract. No match is ever saved, so a
+// report that comes before the record it needs, such as a substitution, counts once that record is
+// there.
+import json { Json }
+import sql { Row }
+import zone { LocalTime }
+import ./sessions { Minutes, Session, Work }
+
+pub data Report is Row {
+  id: Int,
+  group: Text,
+  work: Work,
+  at: LocalTime,
+  minutes: Minutes,
+  makeup_for: LocalTime? = none,  // when the session that it replaces was to start
+}
+
+// No amount of reporting makes a session longer.
+pub data Entry { session: Session, worked: Int = 0 } where 0 <= worked <= session.minutes
+
+pub data Credit is Json { line_id: Int, session_id: Int, minutes: Int }
+
+// Why some of a report's minutes aren't paid.
+pub type Problem = no_such_session | covered_by_colleague | called_off | more_than_contracted
+pub Problem is Json
+
+pub data Match { report: Report, credits: List<Credit>, problem: Problem? }
+
+// A contract's sessions with the minutes worked of each, and what became of each report.
+pub data Timesheet { entries: List<Entry>, matches: List<Match> }
+
+// Both lists are in order of time. If two reports want the same minutes, the earlier gets them.
+pub fn timesheet(contracted: [Session], reports: [Report]) -> Timesheet {
+  claim result.entries.size == contracted.size
+  claim every i, entry in result.entries { entry.session == contracted[i] }
+
+  // A session that a colleague covered is never worked by its own teacher too.
+  claim every entry in result.entries {
+    if entry.session.is_covered { entry.worked == 0 }
+  }
+
+  // Apart from makeups that the department ordered, a reported minute counts at most once.
+  claim unordered_minutes(result.entries) <= reports.sum(report => report.minutes)
+
+  var entries = contracted.map(session => Entry { session }), matches = List<Match>()
+  for report in reports { matches.push(enter(edit entries, report)) }
+  Timesheet { entries, matches }
+}
+
+spec fn unordered_minutes(entries: [Entry]) -> Int {
+  entries.sum(entry => if entry.session.makeup_for is none { entry.worked } else { 0 })
+}
+
+// Whether the department ordered this very makeup as extra work.
+spec fn was_ordered(session: Session, report: Report) -> Bool {
+  session.makeup_for is not none
+    and session.makeup_for == report.makeup_for
+    and session.at == report.at
+}
+
+fn enter(edit entries: List<Entry>, report: Report) -> Match {
+  claim entries.size == (old entries).size
+  claim every i, entry in entries { entry.session == (old entries)[i].session }
+  claim every i, entry in entries {
+    if entry.session.is_covered { entry.worked == (old entries)[i].worked }
+  }
+
+  claim unordered_minutes(entries) <= unordered_minutes(old entries) + report.minutes
+
+  // A makeup adds to the session that it replaces, to the department's order for it, and no other.
+  claim every i, entry in entries {
+    if report.makeup_for is some(missed) and entry.worked != (old entries)[i].worked {
+      entry.session.group == report.group
+        and (entry.session.at == missed or was_ordered(entry.session, report))
+    }
+  }
+
+  // The order says which session a makeup replaces, even if the teacher doesn't.
+  order = entries.find_where(entry => is_order_for(entry.session, report))
+  makeup_for = if order is some(at) { entries[at].session.makeup_for } else { report.makeup_for }
+  meant = Report { ..copy report, makeup_for }
+
+  var credits = List<Credit>()
+  var counted = fill(edit entries, meant, edit credits)
+  if order is some(at) {
+    counted = max(counted, entries[at].work_up_to(report.minutes, edit credits))
+  }
+
+  problem: Problem? = if counted < report.minutes { problem_with(entries, meant) } else { none }
+  Match { report, credits, problem }
+}
+
+// Puts a report's minutes into the sessions that it's for, and returns how many fitted. Only
+// grading can be for several, and it fills the batch that's due first.
+fn fill(edit entries: List<Entry>, report: Report, edit credits: List<Credit>) -> Int {
+  claim entries.size == (old entries).size
+  claim every i, entry in entries { entry.session == (old entries)[i].session }
+  claim 0 <= result <= report.minutes
+  claim unordered_minutes(entries) <= unordered_minutes(old entries) + result
+  claim every i, entry in entries {
+    if entry.worked != (old entries)[i].worked {
+      is_for(entry.session, report) and accepts(entry.session, report)
+    }
+  }
+
+  // No minute is turned away while a session that it's for has room.
+  claim result == report.minutes or every entry in entries {
+    if is_for(entry.session, report) and accepts(entry.session, report) {
+      entry.worked == entry.session.minutes
+    }
+  }
+
+  var left: Int = report.minutes
+  for edit entry in entries {
+    if left > 0
+        and entry.room() > 0
+        and is_for(entry.session, report)
+        and accepts(entry.session, report) {
+      left -= entry.work_up_to(left, edit credits)
+    }
+  }
+
+  report.minutes - left
+}
+
+pub fn Entry.room(self) -> Int { @session.minutes - @worked }
+
+// Returns how many of the minutes fitted.
+fn Entry.work_up_to(edit self, most: Size, edit credits: List<Credit>) -> Int {
+  minutes = min(most, @room())
+  @worked += minutes
+  if minutes > 0 {
+    credits.push(Credit { line_id: @session.line_id, session_id: @session.id, minutes })
+  }
+
+  minutes
+}
+
+fn is_for(session: Session, report: Report) -> Bool {
+  is_at_its_time = match report.makeup_for {
+    some(missed) => session.at == missed
+    none => report.work == :grading or session.at == report.at
+  }
+
+  is_at_its_time and session.work == report.work and session.group == report.group
+}
+
+fn is_order_for(session: Session, report: Report) -> Bool {
+  session.makeup_for is not none
+    and session.at == report.at
+    and session.work == report.work
+    and session.group == report.group
+    and (report.makeup_for is none or report.makeup_for == session.makeup_for)
+    and session.is_on()
+}
+
+// Teaching a session that was called off doesn't bring it back, but a makeup does, and grading that
+// was done before it was called off still counts.
+fn accepts(session: Session, report: Report) -> Bool {
+  if session.is_covered { return false }
+  if session.closure() is some(closure) and report.at.date >= closure.from { return false }
+  canceled = session.cancellation else return true
+  if session.work != :grading { return report.makeup_for is not none }
+  canceled.by == :teacher or report.at.date <= canceled.notified_on
+}
+
+fn problem_with(entries: [Entry], report: Report) -> Problem {
+  var problem = Problem.no_such_session
+  for entry in entries {
+    if not is_for(entry.session, report) { continue }
+    if accepts(entry.session, report) { return :more_than_contracted }
+    problem = if entry.session.is_covered { :covered_by_colleague } else { :called_off }
+  }
+
+  problem
+}

@@ -1,0 +1,83 @@
+import ./samples {
+  at, canceled, class, closed, covered, graded, grading, made_up, ordered_makeup, taught,
+}
+
+fn worked(contracted: [Session], reports: [Report]) -> List<Int> {
+  timesheet(contracted, reports).entries.map(entry => entry.worked)
+}
+
+fn last_problem(contracted: [Session], reports: [Report]) -> Problem? {
+  timesheet(contracted, reports).matches[reports.size - 1].problem
+}
+
+test "a report matches the session with its group, its work and its start" {
+  expect worked([class(1), class(8)], [taught(8)]) == [0, 90]
+  expect last_problem([class(1), class(8)], [taught(8)]) is none
+
+  for stray in [
+    Report { ..taught(8), group: "FR2" },
+    Report { ..taught(8), work: :oral_exam },
+    Report { ..taught(8), at: at(8, 10) },
+    made_up(9, missed: 2),
+  ] {
+    expect worked([class(8)], [stray]) == [0]
+    expect last_problem([class(8)], [stray]) == :no_such_session
+  }
+}
+
+test "a class that runs long is paid as contracted" {
+  expect worked([class(1)], [taught(1, 120)]) == [90]
+  expect last_problem([class(1)], [taught(1, 120)]) == :more_than_contracted
+}
+
+test "teaching a session that's off doesn't count" {
+  off = each(
+    canceled(class(8), :department, 1),
+    canceled(class(8), :teacher, 1),
+    closed(class(8), 8, 1),
+  )
+  expect worked([off], [taught(8)]) == [0] and last_problem([off], [taught(8)]) == :called_off
+
+  report = each(taught(8), made_up(9, missed: 8))
+  expect last_problem([covered(class(8))], [report]) == :covered_by_colleague
+}
+
+test "a makeup fills what's missing of its session, once" {
+  missed = each(class(1), canceled(class(1), :department, 1), canceled(class(1), :teacher, 1))
+  expect worked([missed, class(8)], [made_up(3, missed: 1)]) == [90, 0]
+  expect last_problem([missed], [made_up(3, 1), made_up(4, 1)]) == :more_than_contracted
+  expect worked([class(1)], [taught(1, 60), made_up(3, 1, 30)]) == [90]
+}
+
+test "a makeup in the time of another session isn't that session too" {
+  expect worked([class(1), class(8)], [made_up(8, missed: 1)]) == [90, 0]
+  expect worked([class(1), class(2), ordered_makeup(8, missed: 2)], [made_up(8, 1)]) == [90, 0, 0]
+}
+
+test "an ordered makeup fills its session and the order, whether or not the teacher names it" {
+  (contracted, report) = ([class(1), ordered_makeup(3, missed: 1)], each(made_up(3, 1), taught(3)))
+  expect worked(contracted, [report]) == [90, 90] and last_problem(contracted, [report]) is none
+}
+
+test "a makeup isn't extra on another day than the order's, or once the order is canceled" {
+  order = ordered_makeup(3, missed: 1)
+  expect worked([class(1), order], [made_up(4, 1)]) == [90, 0]
+  expect worked([class(1), canceled(order, :department, 1)], [made_up(3, 1)]) == [90, 0]
+}
+
+test "a closed group's session can only have been made up before it closed" {
+  ended = closed(class(15), from: 10, notified: 1)
+  expect worked([ended], [made_up(9, 15)]) == [90] and worked([ended], [made_up(10, 15)]) == [0]
+}
+
+test "grading fills the batches in order, on whatever day it's done" {
+  batches = [grading(10, 100), grading(20, 100)]
+  expect worked(batches, [graded(2, 60), graded(25, 60)]) == [100, 20]
+  expect last_problem(batches, [graded(2, 150), graded(3, 51)]) == :more_than_contracted
+}
+
+test "grading that was done before it was called off counts" {
+  off = each(canceled(grading(20, 100), :department, 5), closed(grading(20, 100), 6, 1))
+  expect worked([off], [graded(5, 30), graded(6, 30)]) == [30]
+  expect worked([canceled(grading(20, 100), :teacher, 5)], [graded(25, 30)]) == [30]
+}
