@@ -9,7 +9,8 @@ pub Work is Json
 pub Work is Row
 
 // A batch of grading is one session, and may take many days.
-pub type Minutes = Int where 1 <= it <= 60_000
+pub const max_minutes = 60_000
+pub type Minutes = Int where 1 <= it <= max_minutes
 pub type Days = Int where 0 <= it <= 365
 
 // A term's rules. The department has to give `notice_days` of notice to call a session off for

@@ -1,0 +1,80 @@
+// What a contract's lines have earned so far, and what they should come to by the end of the term.
+import time { Date }
+import ./matching { Entry }
+import ./pay { Money, Rate }
+import ./sessions { Fate, Policy }
+
+pub data Earnings {
+  earned: Money = 0,    // for the work that was reported, and missed sessions that are payable
+  likely: Money = 0,    // that, and the sessions that are still due
+  expected: Money = 0,  // that, and the overdue ones. Installments are worked out from this.
+  minutes_owed: Int = 0,
+  minutes_behind: Int = 0,  // those of the minutes owed that are overdue, or lost to an absence
+}
+
+pub type Portion = Int where 0 <= it <= sessions.max_minutes
+
+// The minutes of one session, and the fate of those that weren't worked.
+pub data Tally { worked: Portion, missing: Portion, fate: Fate }
+
+pub fn tally(entry: Entry, policy: Policy, today: Date) -> Tally {
+  claim result.worked == entry.worked and result.worked + result.missing == entry.session.minutes
+  claim result.fate == entry.session.fate(policy, today)
+
+  Tally { worked: entry.worked, missing: entry.room(), fate: entry.session.fate(policy, today) }
+}
+
+// A makeup moves minutes from missing to worked, so it adds nothing to a session that's payable.
+pub fn Tally.earned_minutes(self) -> Int {
+  claim result == if @fate == :short_notice { @worked + @missing } else { @worked }
+
+  @worked + if @fate.is_earned { @missing } else { 0 }
+}
+
+// A line is rounded once, so that many short sessions don't lose a part of a cent each.
+pub fn of_line(rate: Rate, tallies: [Tally]) -> Earnings {
+  claim result.earned == pay.price(rate, tallies.sum(each => each.earned_minutes()))
+  claim 0 <= result.earned <= result.likely <= result.expected
+
+  // No work goes unpaid, and a line never pays more than its contracted time is worth.
+  claim result.earned >= pay.price(rate, tallies.sum(each => each.worked))
+  claim result.expected.units * 60
+    <= rate.units * tallies.sum(each => each.worked + each.missing) + 30
+
+  // Once nothing is owed, the installments aim at exactly what was earned.
+  claim if result.minutes_owed == 0 { result.expected == result.earned }
+
+  var earned = 0, likely = 0, expected = 0, minutes_owed = 0, minutes_behind = 0
+  for at, each in tallies {
+    invariant expected <= tallies[..at].sum(done => done.worked + done.missing)
+    invariant expected - earned <= minutes_owed
+
+    earned += each.earned_minutes()
+    likely += each.worked + if each.fate.is_likely { each.missing } else { 0 }
+    expected += each.worked + if each.fate.is_expected { each.missing } else { 0 }
+    if each.fate.is_owed { minutes_owed += each.missing }
+    if each.fate.is_owed and not each.fate.is_likely { minutes_behind += each.missing }
+  }
+
+  prove rate.units * expected <= rate.units * tallies.sum(each => each.worked + each.missing)
+  Earnings {
+    earned: pay.price(rate, earned),
+    likely: pay.price(rate, likely),
+    expected: pay.price(rate, expected),
+    minutes_owed,
+    minutes_behind,
+  }
+}
+
+pub fn total(lines: [Earnings]) -> Earnings {
+  claim result.earned == lines.sum(line => line.earned)
+  claim result.expected == lines.sum(line => line.expected)
+
+  Earnings {
+    earned: lines.sum(line => line.earned),
+    likely: lines.sum(line => line.likely),
+    expected: lines.sum(line => line.expected),
+    minutes_owed: lines.sum(line => line.minutes_owed),
+    minutes_behind: lines.sum(line => line.minutes_behind),
+  }
+}
