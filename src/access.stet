@@ -8,6 +8,7 @@ import server/auth
 import server/http { Staff }
 import server/tables
 import server/verbs
+import ./terms { Term }
 
 // ## Callers
 
@@ -64,4 +65,20 @@ pub fn accounts(staff: Staff<Text>) -> sql.Rows<Accounts> {
 
 pub fn Administrator.accounts(self) -> sql.Writable<Accounts, sql.Everyone> {
   Accounts.whole().for_staff(@staff)
+}
+
+// ## Terms
+// Anyone who's signed in may read these.
+
+pub type Terms {}
+
+Terms is tables.Unowned {
+  name = "term"
+  Public = Term
+}
+
+pub fn terms() -> sql.Rows<Term> { Terms.readable() }
+
+pub fn Administrator.terms(self) -> sql.Writable<Terms, sql.Everyone> {
+  Terms.whole().for_staff(@staff)
 }

@@ -24,5 +24,17 @@ pub Migrations is db.Schema {
         insert into account (name, role) values ('admin', 'administrator')
         """,
     ),
+    db.step(
+      "create_term",
+      """
+        create table term (
+          id bigserial primary key,
+          name text not null,
+          starts_on date not null,
+          ends_on date not null check (ends_on >= starts_on),
+          notice_days int not null,
+          report_days int not null)
+        """,
+    ),
   ]
 }

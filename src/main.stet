@@ -10,10 +10,13 @@ import server/db { Db }
 import server/http
 import ./access { Role }
 import ./accounts
+import ./calendar
 import ./database
+import ./terms
 
 fn add_routes(edit router: http.Router<Text>) {
   accounts.add_routes(edit router)
+  terms.add_routes(edit router)
   router.health("/healthz", () => true)
 }
 
@@ -27,6 +30,7 @@ fn main() {
     fail config.invalid("ADMIN_TOKEN", "it's under 16 bytes, so it could be guessed")
   }
 
+  time_zone = calendar.zone_from_settings()
   http_config = http.Config { max_body: 65_536, staff_role: Int(Role.head) }
 
   // Check the settings first, since a migration can't be undone.
@@ -41,7 +45,7 @@ fn main() {
   // connections. Each has its own copy of anything that's created inside this call
   // (`stet doc SERVICE.cores`).
   cores.each(config.core_count(port), _ => {
-    with Db = opened {
+    with Db = opened, settings.Given = settings.give(time_zone) {
       http.serve(
         host,
         port,

@@ -30,3 +30,9 @@ pub fn add_person(name: Str, role: Str = "teacher") -> Person {
 }
 
 pub fn with_server(scene: fn()) { test_db.run(main.main, database.Migrations.steps, scene) }
+
+// It's paid in March, April and May, and takes three days' notice.
+pub fn add_term() -> Int {
+  body = `{"name":"Spring","starts_on":"2027-03-01","ends_on":"2027-05-31","notice_days":3}`
+  admin().post("/terms", body).int_at("id")
+}
