@@ -5,7 +5,7 @@ import json { Json }
 import keys
 import sql { Row }
 import server/auth
-import server/http { Staff }
+import server/http { MaybeStaff, SignedIn, Staff }
 import server/tables
 import server/verbs
 import ./terms { Term }
@@ -81,4 +81,35 @@ pub fn terms() -> sql.Rows<Term> { Terms.readable() }
 
 pub fn Administrator.terms(self) -> sql.Writable<Terms, sql.Everyone> {
   Terms.whole().for_staff(@staff)
+}
+
+// ## Contracts
+// A contract and all that's under it belong to its teacher.
+
+pub type Contracts {}
+
+Contracts is tables.OfMember {
+  name = "contract"
+  member_column = "teacher_id"
+}
+
+// The rows that one caller may read.
+pub data Records { contracts: sql.Rows<Contracts> }
+
+pub fn own_records(teacher: SignedIn<Text>) -> Records {
+  Records { contracts: Contracts.readable(teacher.owner()) }
+}
+
+pub fn all_records(staff: Staff<Text>) -> Records {
+  Records { contracts: Contracts.whole().for_staff(staff).read_only() }
+}
+
+pub fn visible_to(user: MaybeStaff<Text>) -> Records {
+  if user.staff is some(staff) { all_records(staff) } else { own_records(user.caller) }
+}
+
+pub fn Administrator.records(self) -> Records { all_records(@staff) }
+
+pub fn Administrator.contracts(self) -> sql.Writable<Contracts, sql.Everyone> {
+  Contracts.whole().for_staff(@staff)
 }

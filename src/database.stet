@@ -36,5 +36,16 @@ pub Migrations is db.Schema {
           report_days int not null)
         """,
     ),
+    db.step(
+      "create_contract",
+      """
+        create table contract (
+          id bigserial primary key,
+          term_id bigint not null references term,
+          teacher_id bigint not null references account,
+          constraint one_contract_in_term unique (term_id, teacher_id));
+        create index contract_by_teacher on contract (teacher_id, id)
+        """,
+    ),
   ]
 }

@@ -11,12 +11,14 @@ import server/http
 import ./access { Role }
 import ./accounts
 import ./calendar
+import ./contracts
 import ./database
 import ./terms
 
 fn add_routes(edit router: http.Router<Text>) {
   accounts.add_routes(edit router)
   terms.add_routes(edit router)
+  contracts.add_routes(edit router)
   router.health("/healthz", () => true)
 }
 

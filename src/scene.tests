@@ -36,3 +36,8 @@ pub fn add_term() -> Int {
   body = `{"name":"Spring","starts_on":"2027-03-01","ends_on":"2027-05-31","notice_days":3}`
   admin().post("/terms", body).int_at("id")
 }
+
+pub fn hire(term: Int, teacher: Person) -> Int {
+  body = json.object().put("teacher_id", teacher.id).finish()
+  admin().post("/terms/{term}/contracts", body).int_at("id")
+}
