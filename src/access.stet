@@ -93,15 +93,45 @@ Contracts is tables.OfMember {
   member_column = "teacher_id"
 }
 
+pub type Lines {}
+
+Lines is tables.OfParent {
+  Parent = Contracts
+  name = "line"
+  parent_column = "contract_id"
+}
+
+pub type Sessions {}
+
+Sessions is tables.OfParent {
+  Parent = Lines
+  name = "session"
+  parent_column = "line_id"
+}
+
 // The rows that one caller may read.
-pub data Records { contracts: sql.Rows<Contracts> }
+pub data Records {
+  contracts: sql.Rows<Contracts>,
+  lines: sql.Rows<Lines>,
+  sessions: sql.Rows<Sessions>,
+}
 
 pub fn own_records(teacher: SignedIn<Text>) -> Records {
-  Records { contracts: Contracts.readable(teacher.owner()) }
+  contracts = Contracts.writable(teacher.owner()).as_parents()
+  Records {
+    contracts: Contracts.readable(teacher.owner()),
+    lines: Lines.under(contracts).readable(),
+    sessions: Sessions.under(Lines.under(contracts).as_parents()).readable(),
+  }
 }
 
 pub fn all_records(staff: Staff<Text>) -> Records {
-  Records { contracts: Contracts.whole().for_staff(staff).read_only() }
+  contracts = Contracts.whole()
+  Records {
+    contracts: contracts.for_staff(staff).read_only(),
+    lines: Lines.whole(contracts).for_staff(staff).read_only(),
+    sessions: Sessions.whole(Lines.whole(contracts)).for_staff(staff).read_only(),
+  }
 }
 
 pub fn visible_to(user: MaybeStaff<Text>) -> Records {
@@ -112,4 +142,12 @@ pub fn Administrator.records(self) -> Records { all_records(@staff) }
 
 pub fn Administrator.contracts(self) -> sql.Writable<Contracts, sql.Everyone> {
   Contracts.whole().for_staff(@staff)
+}
+
+pub fn Administrator.lines(self) -> sql.Writable<Lines, sql.Everyone> {
+  Lines.whole(Contracts.whole()).for_staff(@staff)
+}
+
+pub fn Administrator.sessions(self) -> sql.Writable<Sessions, sql.Everyone> {
+  Sessions.whole(Lines.whole(Contracts.whole())).for_staff(@staff)
 }

@@ -47,5 +47,25 @@ pub Migrations is db.Schema {
         create index contract_by_teacher on contract (teacher_id, id)
         """,
     ),
+    db.step(
+      "create_line",
+      """
+        create table line (
+          id bigserial primary key,
+          contract_id bigint not null references contract,
+          origin text not null,
+          group_name text not null,
+          work text not null,
+          hourly_rate numeric(9, 2) not null check (hourly_rate > 0));
+        create index line_by_contract on line (contract_id);
+        
+        create table session (
+          id bigserial primary key,
+          line_id bigint not null references line on delete cascade,
+          at timestamp not null,
+          minutes int not null check (minutes > 0));
+        create index session_by_line on session (line_id)
+        """,
+    ),
   ]
 }

@@ -13,12 +13,14 @@ import ./accounts
 import ./calendar
 import ./contracts
 import ./database
+import ./lines
 import ./terms
 
 fn add_routes(edit router: http.Router<Text>) {
   accounts.add_routes(edit router)
   terms.add_routes(edit router)
   contracts.add_routes(edit router)
+  lines.add_routes(edit router)
   router.health("/healthz", () => true)
 }
 

@@ -41,3 +41,18 @@ pub fn hire(term: Int, teacher: Person) -> Int {
   body = json.object().put("teacher_id", teacher.id).finish()
   admin().post("/terms/{term}/contracts", body).int_at("id")
 }
+
+// At this rate, a minute is worth 1.00.
+pub fn line_json(
+  group: Str,
+  at: Str,
+  weeks: Int = 1,
+  minutes: Int = 60,
+  work: Str = "class",
+  rate: Int = 60,
+) -> Text {
+  session = json.object().put("at", at).put("minutes", minutes).put("weeks", weeks).finish()
+  """
+    \{"group":"{group}","work":"{work}","hourly_rate":{rate},"sessions":[{session}]}
+    """
+}

@@ -1,0 +1,74 @@
+// Reads all that has been recorded about one contract. Only facts are saved, so every figure is
+// worked out afresh from a Book.
+import json { Json }
+import sql { Row }
+import zone { LocalTime }
+import server/db { Tx }
+import ./access { Records }
+import ./contracts { Contract }
+import ./pay { Rate }
+import ./sessions { Minutes, Session, Work }
+import ./terms { Term }
+
+// How a line came to be in its contract.
+pub type Origin = contract | added_work | substitution
+pub Origin is Json
+pub Origin is Row
+
+pub data Line {
+  id: Int,
+  contract_id: Int,
+  origin: Origin,
+  group: Text,
+  work: Work,
+  hourly_rate: Rate,
+}
+
+pub Line is Row { group as "group_name" }
+
+// The sessions are in order of time.
+pub data Book { term: Term, contract: Contract, lines: List<Line>, sessions: List<Session> }
+
+pub fn find(edit tx: Tx, records: Records, contract_id: Int) -> Book {
+  contract = contracts.find(edit tx, records, contract_id)
+  term = terms.find(edit tx, contract.term_id)
+  load(edit tx, records, term, contract)
+}
+
+pub fn load(edit tx: Tx, records: Records, term: Term, contract: Contract) -> Book {
+  Book {
+    term,
+    contract,
+    lines: tx.all<Line>(
+      "select * from {records.lines} where contract_id = {contract.id} order by id"
+    ),
+    sessions: load_sessions(edit tx, records, contract),
+  }
+}
+
+data SessionRow is Row {
+  id: Int,
+  line_id: Int,
+  group_name: Text,
+  work: Work,
+  at: LocalTime,
+  minutes: Minutes,
+}
+
+fn load_sessions(edit tx: Tx, records: Records, contract: Contract) -> List<Session> {
+  rows = tx.all<SessionRow>("""
+    select session.*, line.group_name, line.work
+    from {records.sessions} join {records.lines} on line.id = session.line_id
+    where line.contract_id = {contract.id}
+    order by session.at, session.id
+    """)
+
+  rows.map(row => Session {
+    id: row.id,
+    line_id: row.line_id,
+    group: row.group_name,
+    work: row.work,
+    at: row.at,
+    minutes: row.minutes,
+  })
+}

@@ -1,0 +1,131 @@
+// A contract's lines. Each is one kind of work for one group, at one rate, and lists its sessions.
+import error
+import json { Json }
+import zone { LocalTime }
+import server/db { Tx }
+import server/http { Created }
+import server/row
+import server/verbs { Verbs }
+import ./access { Administrator }
+import ./books { Book, Line, Origin }
+import ./calendar { Time }
+import ./pay { Rate }
+import ./sessions { Minutes, Session, Work }
+
+pub fn add_routes(edit router: http.Router<Text>) {
+  router.change("POST /contracts/:id/lines", add_contract_line)
+  router.change("DELETE /lines/:id", delete_line)
+}
+
+const max_sessions_in_contract = 1000
+
+// Reports are matched by this name, so it can't have a space that nobody sees.
+pub type Group = Text
+  where 1 <= it.char_count() <= 60 and it == it.trim(),
+    "must have 1 to 60 characters, and no space at either end"
+
+type Weeks = Int where 1 <= it <= 105
+
+// With `weeks`, it's repeated at the same time each week.
+data NewSession is Json { at: Time, minutes: Minutes, weeks: Weeks = 1 }
+data NewLine is Json { group: Group, work: Work, hourly_rate: Rate, sessions: List<NewSession> }
+
+// The sessions' ids are in the order that they were given.
+pub data AddedLine is Json { id: Int, contract_id: Int, session_ids: List<Int> }
+
+// A line that's ready to be saved, and one of its sessions.
+pub data Draft { origin: Origin, group: Text, work: Work, hourly_rate: Rate, slots: List<Slot> }
+pub data Slot { at: LocalTime, minutes: Minutes }
+
+fn add_contract_line(
+  admin: Administrator,
+  edit tx: Tx,
+  id: Int,
+  new: NewLine,
+) -> Created<AddedLine> {
+  book = books.find(edit tx, admin.records(), id)
+  Created(add(admin, edit tx, book, new.draft(:contract)))
+}
+
+fn NewLine.draft(self, origin: Origin) -> Draft {
+  var slots = List<Slot>()
+  for new in @sessions {
+    for week in 0..new.weeks {
+      at = new.at.plus(24h * (7 * week)) else panic("a Time is far from the year 9999")
+      slots.push(Slot { at, minutes: new.minutes })
+    }
+  }
+
+  Draft { origin, group: @group, work: @work, hourly_rate: @hourly_rate, slots }
+}
+
+pub fn add(admin: Administrator, edit tx: Tx, book: Book, draft: Draft) -> AddedLine {
+  check_draft(book, draft)
+  id = row.required(tx.execute_one<Int>("""
+    insert into {admin.lines()} (contract_id, origin, group_name, work, hourly_rate)
+    values ({book.contract.id}, {draft.origin}, {draft.group}, {draft.work}, {draft.hourly_rate})
+    returning id
+    """))
+
+  var session_ids = List<Int>()
+  for slot in draft.slots {
+    session_ids.push(row.required(tx.execute_one<Int>("""
+      insert into {admin.sessions()} (line_id, at, minutes) values ({id}, {slot.at}, {slot.minutes})
+      returning id
+      """)))
+  }
+
+  AddedLine { id, contract_id: book.contract.id, session_ids }
+}
+
+fn check_draft(book: Book, draft: Draft) {
+  error.check(not draft.slots.is_empty(), "a line needs at least one session")
+  if book.sessions.size + draft.slots.size > max_sessions_in_contract {
+    fail error.conflict(
+      "a contract has at most {max_sessions_in_contract} sessions",
+      code: "over_quota",
+    )
+  }
+
+  var held = copy book.sessions
+  for slot in draft.slots {
+    error.check(book.term.has(slot.at.date), "a session is outside the term")
+    error.check(draft.work == :grading or slot.minutes <= 1440, "a session is longer than a day")
+
+    // It has no ids until it's saved.
+    session = Session {
+      id: 0,
+      line_id: 0,
+      group: draft.group,
+      work: draft.work,
+      at: slot.at,
+      minutes: slot.minutes,
+    }
+
+    if held.any(other => clash(session, other)) {
+      fail error.conflict("the teacher has another session at that time", code: "double_booked")
+    }
+
+    held.push(session)
+  }
+}
+
+// Two sessions clash if a report couldn't tell them apart, or if the teacher can't be at both.
+fn clash(a: Session, b: Session) -> Bool {
+  if a.at == b.at and a.work == b.work and a.group == b.group { return true }
+  if a.work == :grading or b.work == :grading or not a.is_on() or not b.is_on() { return false }
+  gap = calendar.minute(b.at) - calendar.minute(a.at)
+  -b.minutes < gap < a.minutes
+}
+
+pub fn find(admin: Administrator, edit tx: Tx, id: Int) -> (Line, Book) {
+  line = error.found(tx.find<Line>(admin.lines(), id))
+  book = books.find(edit tx, admin.records(), line.contract_id)
+  (line, book)
+}
+
+// This is for a line that was entered by mistake, so it takes the line's pay with it.
+fn delete_line(admin: Administrator, edit tx: Tx, id: Int) {
+  (line, _) = find(admin, edit tx, id)
+  tx.must_change("delete from {admin.lines()} where id = {line.id}")
+}
