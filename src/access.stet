@@ -109,11 +109,19 @@ Sessions is tables.OfParent {
   parent_column = "line_id"
 }
 
+pub type Reports {}
+
+Reports is tables.OfMember {
+  name = "report"
+  member_column = "teacher_id"
+}
+
 // The rows that one caller may read.
 pub data Records {
   contracts: sql.Rows<Contracts>,
   lines: sql.Rows<Lines>,
   sessions: sql.Rows<Sessions>,
+  reports: sql.Rows<Reports>,
 }
 
 pub fn own_records(teacher: SignedIn<Text>) -> Records {
@@ -122,6 +130,7 @@ pub fn own_records(teacher: SignedIn<Text>) -> Records {
     contracts: Contracts.readable(teacher.owner()),
     lines: Lines.under(contracts).readable(),
     sessions: Sessions.under(Lines.under(contracts).as_parents()).readable(),
+    reports: Reports.readable(teacher.owner()),
   }
 }
 
@@ -131,6 +140,7 @@ pub fn all_records(staff: Staff<Text>) -> Records {
     contracts: contracts.for_staff(staff).read_only(),
     lines: Lines.whole(contracts).for_staff(staff).read_only(),
     sessions: Sessions.whole(Lines.whole(contracts)).for_staff(staff).read_only(),
+    reports: Reports.whole().for_staff(staff).read_only(),
   }
 }
 
@@ -150,4 +160,15 @@ pub fn Administrator.lines(self) -> sql.Writable<Lines, sql.Everyone> {
 
 pub fn Administrator.sessions(self) -> sql.Writable<Sessions, sql.Everyone> {
   Sessions.whole(Lines.whole(Contracts.whole())).for_staff(@staff)
+}
+
+pub fn own_reports(teacher: SignedIn<Text>) -> sql.Writable<Reports> {
+  Reports.writable(teacher.owner())
+}
+
+// Everyone's reports, or none if the caller isn't an administrator.
+pub fn reports_for_administrator(user: MaybeStaff<Text>) -> sql.Writable<Reports, sql.Everyone>? {
+  staff = try user.staff
+  if staff.role < Int(Role.administrator) { return none }
+  Reports.whole().for_staff(staff)
 }

@@ -6,6 +6,7 @@ import zone { LocalTime }
 import server/db { Tx }
 import ./access { Records }
 import ./contracts { Contract }
+import ./matching { Report, Timesheet }
 import ./pay { Rate }
 import ./sessions { Minutes, Session, Work }
 import ./terms { Term }
@@ -26,8 +27,16 @@ pub data Line {
 
 pub Line is Row { group as "group_name" }
 
-// The sessions are in order of time.
-pub data Book { term: Term, contract: Contract, lines: List<Line>, sessions: List<Session> }
+// The sessions and the reports are in order of time.
+pub data Book {
+  term: Term,
+  contract: Contract,
+  lines: List<Line>,
+  sessions: List<Session>,
+  reports: List<Report>,
+}
+
+pub fn Book.timesheet(self) -> Timesheet { matching.timesheet(@sessions, @reports) }
 
 pub fn find(edit tx: Tx, records: Records, contract_id: Int) -> Book {
   contract = contracts.find(edit tx, records, contract_id)
@@ -43,7 +52,12 @@ pub fn load(edit tx: Tx, records: Records, term: Term, contract: Contract) -> Bo
       "select * from {records.lines} where contract_id = {contract.id} order by id"
     ),
     sessions: load_sessions(edit tx, records, contract),
+    reports: load_reports(edit tx, records, contract),
   }
+}
+
+pub fn load_reports(edit tx: Tx, records: Records, contract: Contract) -> List<Report> {
+  tx.all<Report>("select * from {records.reports} where contract_id = {contract.id} order by at")
 }
 
 data SessionRow is Row {

@@ -44,7 +44,7 @@ pub Migrations is db.Schema {
           term_id bigint not null references term,
           teacher_id bigint not null references account,
           constraint one_contract_in_term unique (term_id, teacher_id));
-        create index contract_by_teacher on contract (teacher_id, id)
+        create unique index contract_by_teacher on contract (teacher_id, id)
         """,
     ),
     db.step(
@@ -65,6 +65,25 @@ pub Migrations is db.Schema {
           at timestamp not null,
           minutes int not null check (minutes > 0));
         create index session_by_line on session (line_id)
+        """,
+    ),
+    db.step(
+      "create_report",
+      """
+        create table report (
+          id bigserial primary key,
+          teacher_id bigint not null,
+          contract_id bigint not null,
+          group_name text not null,
+          work text not null,
+          at timestamp not null,
+          minutes int not null check (minutes > 0),
+          makeup_for timestamp,
+          foreign key (teacher_id, contract_id) references contract (teacher_id, id),
+          constraint one_thing_at_a_time exclude using gist (
+            int8range(teacher_id, teacher_id, '[]') with &&,
+            tsrange(at, at + minutes * interval '1 minute') with &&));
+        create index report_by_contract on report (contract_id, at)
         """,
     ),
   ]

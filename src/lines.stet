@@ -110,6 +110,11 @@ fn check_draft(book: Book, draft: Draft) {
   }
 }
 
+pub fn check_makeup(work: Work, at: LocalTime, missed: LocalTime) {
+  error.check(work != :grading, "grading has no makeups, since it may be done on any day")
+  error.check(at != missed, "a makeup can't replace itself")
+}
+
 // Two sessions clash if a report couldn't tell them apart, or if the teacher can't be at both.
 fn clash(a: Session, b: Session) -> Bool {
   if a.at == b.at and a.work == b.work and a.group == b.group { return true }

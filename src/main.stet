@@ -14,6 +14,7 @@ import ./calendar
 import ./contracts
 import ./database
 import ./lines
+import ./reports
 import ./terms
 
 fn add_routes(edit router: http.Router<Text>) {
@@ -21,6 +22,7 @@ fn add_routes(edit router: http.Router<Text>) {
   terms.add_routes(edit router)
   contracts.add_routes(edit router)
   lines.add_routes(edit router)
+  reports.add_routes(edit router)
   router.health("/healthz", () => true)
 }
 

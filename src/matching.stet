@@ -6,7 +6,7 @@ import sql { Row }
 import zone { LocalTime }
 import ./sessions { Minutes, Session, Work }
 
-pub data Report is Row {
+pub data Report {
   id: Int,
   group: Text,
   work: Work,
@@ -14,6 +14,8 @@ pub data Report is Row {
   minutes: Minutes,
   makeup_for: LocalTime? = none,  // when the session that it replaces was to start
 }
+
+pub Report is Row { group as "group_name" }
 
 // No amount of reporting makes a session longer.
 pub data Entry { session: Session, worked: Int = 0 } where 0 <= worked <= session.minutes

@@ -2,8 +2,9 @@
 // clock. The clock starts on Monday 2027-03-01, just after 09:00 UTC.
 import json
 import keys { FakeKeys }
+import time
 import server/db { Schema }
-import server/scenarios { TestClient, as_user }
+import server/scenarios { Reply, TestClient, as_user, kill, start, wait }
 import server/test_db
 import ./database
 import ./main
@@ -29,7 +30,19 @@ pub fn add_person(name: Str, role: Str = "teacher") -> Person {
   Person { id, client: with_token(name, admin().post("/accounts/{id}/token", "").text_at("token")) }
 }
 
-pub fn with_server(scene: fn()) { test_db.run(main.main, database.Migrations.steps, scene) }
+pub fn with_settings(settings: [Str], scene: fn()) {
+  test_db.run(main.main, database.Migrations.steps, settings: settings, scene)
+}
+
+pub fn with_server(scene: fn()) { with_settings([], scene) }
+
+// Moves on to noon of that day. Time passes quickest while the server is off.
+pub fn skip_to(day: Str) {
+  noon = (time.Date.parse(day) else panic("that's a date")).start_of_day() + 12h
+  kill()
+  wait(noon - Clock.now())
+  start([])
+}
 
 // It's paid in March, April and May, and takes three days' notice.
 pub fn add_term() -> Int {
@@ -55,4 +68,37 @@ pub fn line_json(
   """
     \{"group":"{group}","work":"{work}","hourly_rate":{rate},"sessions":[{session}]}
     """
+}
+
+pub data Teacher { id: Int, client: TestClient, contract: Int, line: Int, sessions: List<Int> }
+
+// A teacher with twelve Monday classes at 09:00, from March 1 to May 17, at 60.00 each.
+pub fn add_class(term: Int, name: Str, group: Str, first: Str = "2027-03-01T09:00") -> Teacher {
+  person = add_person(name)
+  contract = hire(term, person)
+  line = admin().post("/contracts/{contract}/lines", line_json(group, first, weeks: 12))
+  sessions = List.filled_by(12, week => line.int_at("session_ids.{week}"))
+  Teacher { id: person.id, client: person.client, contract, line: line.int_at("id"), sessions }
+}
+
+// Runs a scene with a term, in which Ann teaches the group FR1.
+pub fn with_class(scene: fn(Int, Teacher)) {
+  with_server(() => {
+    term = add_term()
+    scene(term, add_class(term, "ann", "FR1"))
+  })
+}
+
+pub fn report(
+  teacher: Teacher,
+  at: Str,
+  minutes: Int = 60,
+  group: Str = "FR1",
+  work: Str = "class",
+  makeup_for: Str? = none,
+) -> Reply {
+  var body =
+    json.object().put("group", group).put("work", work).put("at", at).put("minutes", minutes)
+  if makeup_for is some(missed) { body = body.put("makeup_for", missed) }
+  teacher.client.post("/contracts/{teacher.contract}/reports", body.finish())
 }

@@ -1,0 +1,70 @@
+import keys
+import tasks
+import server/scenarios { Reply }
+import ./scene { add_person, admin, report, skip_to, with_class, with_server }
+
+with scenarios
+with Keys, keys.KeyChecks = scene.fake_keys()
+
+test "a report is matched to its session, or kept with the reason that it wasn't" {
+  with_class((_, ann) => {
+    skip_to("2027-03-10")
+    matched = report(ann, "2027-03-08T09:00")
+    expect matched.int_at("credits.0.session_id") == ann.sessions[1]
+    expect matched.int_at("credits.0.minutes") == 60 and not matched.contains("problem")
+    expect report(ann, "2027-03-02T09:00").text_at("problem") == "no_such_session"
+
+    // It counts as soon as the department has entered the line.
+    line = scene.line_json("FR1", "2027-03-02T09:00", minutes: 45)
+    expect admin().post("/contracts/{ann.contract}/lines", line).status() == 201
+    listed = ann.client.get("/contracts/{ann.contract}/reports")
+    expect listed.int_at("items.0.credits.0.minutes") == 45
+    expect listed.text_at("items.0.problem") == "more_than_contracted"
+  })
+}
+
+test "work is reported once it's over, on the department's clock" {
+  // It's 10:00 in Berlin.
+  scene.with_settings(["TIME_ZONE=Europe/Berlin"], () => {
+    ann = scene.add_class(scene.add_term(), "ann", "FR1")
+    expect report(ann, "2027-03-01T09:00", minutes: 61).status() == 400
+    expect report(ann, "2027-03-01T09:00", minutes: 60).status() == 201
+  })
+}
+
+test "a report can't be from before the term, or make up for itself or for grading" {
+  with_class((_, ann) => {
+    expect report(ann, "2027-02-28T09:00").status() == 400
+    expect report(ann, "2027-03-01T07:00", makeup_for: "2027-03-01T07:00").status() == 400
+    expect report(ann, "2027-03-01T07:00", work: "grading", makeup_for: "2027-03-08T09:00").status()
+      == 400
+  })
+}
+
+test "the same time can't be reported twice, even at once or in another term" {
+  with_class((_, ann) => {
+    expect tasks.map_index(3, _ => report(ann, "2027-03-01T06:00").status()).sorted()
+      == [201, 409, 409]
+    expect report(ann, "2027-03-01T06:59", group: "FR2").text_at("code") == "overlaps"
+    expect report(ann, "2027-03-01T07:00", group: "FR2").status() == 201
+
+    other = scene.hire(scene.add_term(), scene.Person { id: ann.id, client: ann.client })
+    expect report(scene.Teacher { ..copy ann, contract: other }, "2027-03-01T06:00").status() == 409
+  })
+}
+
+test "only its teacher makes a report, and only they or an administrator withdraw it" {
+  with_class((_, ann) => {
+    (bo, head) = (add_person("bo").client, add_person("hana", "head").client)
+    for other in [bo, head, admin()] {
+      expect report(scene.Teacher { ..copy ann, client: copy other }, "2027-03-01T06:00").status()
+        == 404
+    }
+
+    for allowed in [ann.client, admin()] {
+      path = "/reports/{report(ann, "2027-03-01T06:00").int_at("id")}"
+      expect bo.delete(path).status() == 404 and head.delete(path).status() == 404
+      expect allowed.delete(path).status() == 204
+    }
+  })
+}
