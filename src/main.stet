@@ -15,6 +15,7 @@ import ./contracts
 import ./database
 import ./lines
 import ./reports
+import ./statements
 import ./terms
 
 fn add_routes(edit router: http.Router<Text>) {
@@ -23,6 +24,7 @@ fn add_routes(edit router: http.Router<Text>) {
   contracts.add_routes(edit router)
   lines.add_routes(edit router)
   reports.add_routes(edit router)
+  statements.add_routes(edit router)
   router.health("/healthz", () => true)
 }
 

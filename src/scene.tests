@@ -102,3 +102,17 @@ pub fn report(
   if makeup_for is some(missed) { body = body.put("makeup_for", missed) }
   teacher.client.post("/contracts/{teacher.contract}/reports", body.finish())
 }
+
+pub fn statement(teacher: Teacher) -> Reply { teacher.client.get("/contracts/{teacher.contract}") }
+
+// The amounts in one of a statement's lists.
+pub fn amounts(teacher: Teacher, list: Str) -> Text {
+  shown = statement(teacher)
+  List.filled_by(shown.int_at("{list}.size"), i => shown.json_at("{list}.{i}.amount")).join(" ")
+}
+
+// The statuses of the first few sessions of a teacher's first line.
+pub fn statuses(teacher: Teacher, count: Int) -> Text {
+  shown = statement(teacher)
+  List.filled_by(count, i => shown.text_at("lines.0.sessions.{i}.status")).join(" ")
+}

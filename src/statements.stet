@@ -1,0 +1,96 @@
+// A contract's statement: what became of each session, and how its pay is spread over the term.
+import json { Json }
+import time { Date, YearMonth }
+import zone { LocalTime }
+import server/db { Tx }
+import server/http { MaybeStaff }
+import server/verbs { Verbs }
+import ./access
+import ./books { Line, Origin }
+import ./calendar
+import ./earnings
+import ./matching { Entry }
+import ./pay { Money }
+import ./sessions { Policy, Work }
+import ./standings { Installment }
+
+pub fn add_routes(edit router: http.Router<Text>) {
+  router.query("GET /contracts/:id", show_statement)
+}
+
+data Statement is Json {
+  id: Int,
+  term_id: Int,
+  teacher_id: Int,
+  earned: Money,
+  likely: Money,
+  expected: Money,
+  minutes_owed: Int,
+  minutes_behind: Int,
+  installments: List<Installment>,
+  lines: List<LineView>,
+}
+
+data LineView is Json {
+  id: Int,
+  origin: Origin,
+  group: Text,
+  work: Work,
+  hourly_rate: Money,
+  earned: Money,
+  expected: Money,
+  sessions: List<SessionView>,
+}
+
+data SessionView is Json {
+  id: Int,
+  at: LocalTime,
+  minutes: Int,
+  status: Text,  // "worked" if all of it was, and otherwise the fate of the rest
+  worked_minutes: Int,
+  earned_minutes: Int,
+}
+
+fn show_statement(user: MaybeStaff<Text>, edit tx: Tx, id: Int) -> Statement {
+  book = books.find(edit tx, access.visible_to(user), id)
+  today = calendar.today()
+  standing = standings.of(book, today)
+  Statement {
+    id,
+    term_id: book.term.id,
+    teacher_id: book.contract.teacher_id,
+    earned: standing.total.earned,
+    likely: standing.total.likely,
+    expected: standing.total.expected,
+    minutes_owed: standing.total.minutes_owed,
+    minutes_behind: standing.total.minutes_behind,
+    installments: standing.planned,
+    lines: standing.lines.map(each => line_view(each, book.term.policy(), today)),
+  }
+}
+
+fn line_view(standing: standings.OfLine, policy: Policy, today: Date) -> LineView {
+  line = standing.line
+  LineView {
+    id: line.id,
+    origin: line.origin,
+    group: line.group,
+    work: line.work,
+    hourly_rate: line.hourly_rate,
+    earned: standing.earnings.earned,
+    expected: standing.earnings.expected,
+    sessions: standing.entries.map(entry => session_view(entry, policy, today)),
+  }
+}
+
+fn session_view(entry: Entry, policy: Policy, today: Date) -> SessionView {
+  tally = earnings.tally(entry, policy, today)
+  SessionView {
+    id: entry.session.id,
+    at: entry.session.at,
+    minutes: entry.session.minutes,
+    status: if tally.missing == 0 { "worked" } else { tally.fate.name },
+    worked_minutes: tally.worked,
+    earned_minutes: tally.earned_minutes(),
+  }
+}
