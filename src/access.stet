@@ -8,6 +8,7 @@ import server/auth
 import server/http { MaybeStaff, SignedIn, Staff }
 import server/tables
 import server/verbs
+import ./cancellations { GroupClosure }
 import ./terms { Term }
 
 // ## Callers
@@ -81,6 +82,19 @@ pub fn terms() -> sql.Rows<Term> { Terms.readable() }
 
 pub fn Administrator.terms(self) -> sql.Writable<Terms, sql.Everyone> {
   Terms.whole().for_staff(@staff)
+}
+
+pub type Closures {}
+
+Closures is tables.Unowned {
+  name = "closure"
+  Public = GroupClosure
+}
+
+pub fn closures() -> sql.Rows<GroupClosure> { Closures.readable() }
+
+pub fn Administrator.closures(self) -> sql.Writable<Closures, sql.Everyone> {
+  Closures.whole().for_staff(@staff)
 }
 
 // ## Contracts

@@ -2,13 +2,14 @@
 // worked out afresh from a Book.
 import json { Json }
 import sql { Row }
+import time { Date }
 import zone { LocalTime }
 import server/db { Tx }
 import ./access { Records }
 import ./contracts { Contract }
 import ./matching { Report, Timesheet }
 import ./pay { Rate }
-import ./sessions { Minutes, Session, Work }
+import ./sessions { Cancellation, Closure, Minutes, Party, Session, Work }
 import ./terms { Term }
 
 // How a line came to be in its contract.
@@ -67,12 +68,33 @@ data SessionRow is Row {
   work: Work,
   at: LocalTime,
   minutes: Minutes,
+  canceled_by: Party?,
+  notified_on: Date?,
+  closed_from: Date?,
+  closure_notified_on: Date?,
+  merged_into: Text?,
+}
+
+fn SessionRow.cancellation(self) -> Cancellation? {
+  Cancellation { by: try @canceled_by, notified_on: try @notified_on }
+}
+
+fn SessionRow.group_closure(self) -> Closure? {
+  Closure {
+    from: try @closed_from,
+    notified_on: try @closure_notified_on,
+    merged_into: @merged_into,
+  }
 }
 
 fn load_sessions(edit tx: Tx, records: Records, contract: Contract) -> List<Session> {
   rows = tx.all<SessionRow>("""
-    select session.*, line.group_name, line.work
-    from {records.sessions} join {records.lines} on line.id = session.line_id
+    select session.*, line.group_name, line.work, closure.from_day as closed_from,
+      closure.notified_on as closure_notified_on, closure.merged_into
+    from {records.sessions}
+      join {records.lines} on line.id = session.line_id
+      left join {access.closures()}
+        on closure.term_id = {contract.term_id} and closure.group_name = line.group_name
     where line.contract_id = {contract.id}
     order by session.at, session.id
     """)
@@ -84,5 +106,7 @@ fn load_sessions(edit tx: Tx, records: Records, contract: Contract) -> List<Sess
     work: row.work,
     at: row.at,
     minutes: row.minutes,
+    cancellation: row.cancellation(),
+    group_closure: row.group_closure(),
   })
 }

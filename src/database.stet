@@ -86,5 +86,23 @@ pub Migrations is db.Schema {
         create index report_by_contract on report (contract_id, at)
         """,
     ),
+    db.step(
+      "create_closure",
+      """
+        alter table session
+          add canceled_by text,
+          add notified_on date,
+          add check ((canceled_by is null) = (notified_on is null));
+        
+        create table closure (
+          id bigserial primary key,
+          term_id bigint not null references term,
+          group_name text not null,
+          from_day date not null,
+          notified_on date not null,
+          merged_into text,
+          constraint closed_once unique (term_id, group_name))
+        """,
+    ),
   ]
 }

@@ -9,6 +9,7 @@ import server/verbs { Verbs }
 import ./access { Administrator }
 import ./books { Book, Line, Origin }
 import ./calendar { Time }
+import ./cancellations
 import ./pay { Rate }
 import ./sessions { Minutes, Session, Work }
 
@@ -61,6 +62,11 @@ fn NewLine.draft(self, origin: Origin) -> Draft {
 
 pub fn add(admin: Administrator, edit tx: Tx, book: Book, draft: Draft) -> AddedLine {
   check_draft(book, draft)
+  if cancellations.closure_of(edit tx, book.term, draft.group) is some(closure)
+      and draft.slots.any(slot => slot.at.date >= closure.from) {
+    fail error.conflict("that group is closed by then", code: "group_closed")
+  }
+
   id = row.required(tx.execute_one<Int>("""
     insert into {admin.lines()} (contract_id, origin, group_name, work, hourly_rate)
     values ({book.contract.id}, {draft.origin}, {draft.group}, {draft.work}, {draft.hourly_rate})

@@ -11,6 +11,7 @@ import server/http
 import ./access { Role }
 import ./accounts
 import ./calendar
+import ./cancellations
 import ./contracts
 import ./database
 import ./lines
@@ -25,6 +26,7 @@ fn add_routes(edit router: http.Router<Text>) {
   lines.add_routes(edit router)
   reports.add_routes(edit router)
   statements.add_routes(edit router)
+  cancellations.add_routes(edit router)
   router.health("/healthz", () => true)
 }
 

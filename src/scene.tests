@@ -116,3 +116,10 @@ pub fn statuses(teacher: Teacher, count: Int) -> Text {
   shown = statement(teacher)
   List.filled_by(count, i => shown.text_at("lines.0.sessions.{i}.status")).join(" ")
 }
+
+// Returns the reply's status.
+pub fn cancel(session: Int, by: Str) -> Int {
+  admin().post("/sessions/{session}/cancellation", json.object().put("by", by).finish()).status()
+}
+
+pub fn close(term: Int, closure: Str) -> Reply { admin().post("/terms/{term}/closures", closure) }

@@ -11,7 +11,7 @@ import ./calendar
 import ./earnings
 import ./matching { Entry }
 import ./pay { Money }
-import ./sessions { Policy, Work }
+import ./sessions { Cancellation, Closure, Policy, Work }
 import ./standings { Installment }
 
 pub fn add_routes(edit router: http.Router<Text>) {
@@ -49,6 +49,8 @@ data SessionView is Json {
   status: Text,  // "worked" if all of it was, and otherwise the fate of the rest
   worked_minutes: Int,
   earned_minutes: Int,
+  cancellation: Cancellation?,
+  closure: Closure?,
 }
 
 fn show_statement(user: MaybeStaff<Text>, edit tx: Tx, id: Int) -> Statement {
@@ -92,5 +94,7 @@ fn session_view(entry: Entry, policy: Policy, today: Date) -> SessionView {
     status: if tally.missing == 0 { "worked" } else { tally.fate.name },
     worked_minutes: tally.worked,
     earned_minutes: tally.earned_minutes(),
+    cancellation: entry.session.cancellation,
+    closure: entry.session.closure(),
   }
 }

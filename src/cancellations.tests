@@ -1,0 +1,80 @@
+import keys
+import server/scenarios
+import ./scene {
+  add_class, admin, amounts, cancel, close, report, skip_to, statement, statuses, with_class,
+}
+
+with scenarios
+with Keys, keys.KeyChecks = scene.fake_keys()
+
+test "a canceled class leaves the installments, unless the department gave short notice" {
+  with_class((_, ann) => {
+    skip_to("2027-03-06")
+    expect cancel(ann.sessions[0], "teacher") == 204
+    expect cancel(ann.sessions[1], "department") == 204
+    expect cancel(ann.sessions[2], "department") == 204
+    expect statuses(ann, 4) == "absent short_notice called_off due"
+    expect amounts(ann, "installments") == "200.00 200.00 200.00"
+    expect statement(ann).json_at("earned") == "60.00"
+
+    // Each makeup fills its session, so the one that was payable anyway adds nothing.
+    _ = report(ann, "2027-03-06T06:00", makeup_for: "2027-03-08T09:00")
+    expect statement(ann).json_at("earned") == "60.00"
+    _ = report(ann, "2027-03-06T07:00", makeup_for: "2027-03-01T09:00")
+    _ = report(ann, "2027-03-06T08:00", makeup_for: "2027-03-15T09:00")
+    expect amounts(ann, "installments") == "240.00 240.00 240.00"
+  })
+}
+
+test "a cancellation is recorded once, with the day of its notice, and can be taken back" {
+  with_class((_, ann) => {
+    path = "/sessions/{ann.sessions[0]}/cancellation"
+    expect admin().post(path, `{"by":"department","notified_on":"2027-03-02"}`).status() == 400
+    expect admin().post(path, `{"by":"department","notified_on":"2027-02-26"}`).status() == 204
+    expect cancel(ann.sessions[0], "department") == 409
+    expect statuses(ann, 1) == "called_off"
+
+    expect admin().delete(path).status() == 204 and admin().delete(path).status() == 404
+    expect statuses(ann, 1) == "due"
+  })
+}
+
+test "a closed group's sessions end, in its own term only, until it's reopened" {
+  with_class((term, ann) => {
+    other_term = add_class(scene.add_term(), "bo", "FR1")
+    skip_to("2027-03-13")
+    id = close(term, `{"group":"FR1","from":"2027-03-15"}`).int_at("id")
+    expect statuses(ann, 4) == "overdue due short_notice called_off"
+    expect amounts(ann, "installments") == "60.00 60.00 60.00"
+    expect amounts(other_term, "installments") == "240.00 240.00 240.00"
+
+    later = scene.line_json("FR1", "2027-03-15T15:00")
+    expect admin().post("/contracts/{ann.contract}/lines", later).text_at("code") == "group_closed"
+
+    expect admin().delete("/closures/{id}").status() == 204
+    expect amounts(ann, "installments") == "240.00 240.00 240.00"
+  })
+}
+
+test "a merge ends one group's sessions, and leaves those of the group that it joins" {
+  with_class((term, ann) => {
+    bo = add_class(term, "bo", "FR2")
+    for wrong in [
+      `{"group":"FR9","from":"2027-03-15"}`,
+      `{"group":"FR1","from":"2027-06-01"}`,
+      `{"group":"FR1","from":"2027-03-15","merged_into":"FR1"}`,
+      `{"group":"FR1","from":"2027-03-15","merged_into":"FR9"}`,
+    ] {
+      expect close(term, wrong).status() == 400
+    }
+
+    merge = `{"group":"FR1","from":"2027-03-15","merged_into":"FR2"}`
+    expect close(term, merge).status() == 201 and close(term, merge).status() == 409
+    expect close(term, `{"group":"FR2","from":"2027-03-15","merged_into":"FR1"}`).status() == 409
+
+    expect amounts(ann, "installments") == "40.00 40.00 40.00"
+    expect amounts(bo, "installments") == "240.00 240.00 240.00"
+    expect statement(ann).text_at("lines.0.sessions.2.closure.merged_into") == "FR2"
+    expect bo.client.get("/terms/{term}/closures").text_at("items.0.group") == "FR1"
+  })
+}
