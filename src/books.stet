@@ -68,6 +68,7 @@ data SessionRow is Row {
   work: Work,
   at: LocalTime,
   minutes: Minutes,
+  makeup_for: LocalTime?,
   canceled_by: Party?,
   notified_on: Date?,
   closed_from: Date?,
@@ -106,6 +107,7 @@ fn load_sessions(edit tx: Tx, records: Records, contract: Contract) -> List<Sess
     work: row.work,
     at: row.at,
     minutes: row.minutes,
+    makeup_for: row.makeup_for,
     cancellation: row.cancellation(),
     group_closure: row.group_closure(),
   })

@@ -104,5 +104,11 @@ pub Migrations is db.Schema {
           constraint closed_once unique (term_id, group_name))
         """,
     ),
+    db.step(
+      "add_ordered_makeups",
+      """
+        alter table session add makeup_for timestamp
+        """,
+    ),
   ]
 }

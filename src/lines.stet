@@ -15,6 +15,7 @@ import ./sessions { Minutes, Session, Work }
 
 pub fn add_routes(edit router: http.Router<Text>) {
   router.change("POST /contracts/:id/lines", add_contract_line)
+  router.change("POST /contracts/:id/added-work", add_work)
   router.change("DELETE /lines/:id", delete_line)
 }
 
@@ -27,8 +28,9 @@ pub type Group = Text
 
 type Weeks = Int where 1 <= it <= 105
 
-// With `weeks`, it's repeated at the same time each week.
-data NewSession is Json { at: Time, minutes: Minutes, weeks: Weeks = 1 }
+// With `weeks`, it's repeated at the same time each week. With `makeup_for`, it orders a makeup of
+// that session as extra work.
+data NewSession is Json { at: Time, minutes: Minutes, weeks: Weeks = 1, makeup_for: Time? = none }
 data NewLine is Json { group: Group, work: Work, hourly_rate: Rate, sessions: List<NewSession> }
 
 // The sessions' ids are in the order that they were given.
@@ -36,7 +38,7 @@ pub data AddedLine is Json { id: Int, contract_id: Int, session_ids: List<Int> }
 
 // A line that's ready to be saved, and one of its sessions.
 pub data Draft { origin: Origin, group: Text, work: Work, hourly_rate: Rate, slots: List<Slot> }
-pub data Slot { at: LocalTime, minutes: Minutes }
+pub data Slot { at: LocalTime, minutes: Minutes, makeup_for: LocalTime? = none }
 
 fn add_contract_line(
   admin: Administrator,
@@ -48,12 +50,18 @@ fn add_contract_line(
   Created(add(admin, edit tx, book, new.draft(:contract)))
 }
 
+fn add_work(admin: Administrator, edit tx: Tx, id: Int, new: NewLine) -> Created<AddedLine> {
+  book = books.find(edit tx, admin.records(), id)
+  Created(add(admin, edit tx, book, new.draft(:added_work)))
+}
+
 fn NewLine.draft(self, origin: Origin) -> Draft {
   var slots = List<Slot>()
   for new in @sessions {
+    error.check(new.makeup_for is none or new.weeks == 1, "a makeup can't be repeated weekly")
     for week in 0..new.weeks {
       at = new.at.plus(24h * (7 * week)) else panic("a Time is far from the year 9999")
-      slots.push(Slot { at, minutes: new.minutes })
+      slots.push(Slot { at, minutes: new.minutes, makeup_for: new.makeup_for })
     }
   }
 
@@ -76,8 +84,8 @@ pub fn add(admin: Administrator, edit tx: Tx, book: Book, draft: Draft) -> Added
   var session_ids = List<Int>()
   for slot in draft.slots {
     session_ids.push(row.required(tx.execute_one<Int>("""
-      insert into {admin.sessions()} (line_id, at, minutes) values ({id}, {slot.at}, {slot.minutes})
-      returning id
+      insert into {admin.sessions()} (line_id, at, minutes, makeup_for)
+      values ({id}, {slot.at}, {slot.minutes}, {slot.makeup_for}) returning id
       """)))
   }
 
@@ -97,6 +105,7 @@ fn check_draft(book: Book, draft: Draft) {
   for slot in draft.slots {
     error.check(book.term.has(slot.at.date), "a session is outside the term")
     error.check(draft.work == :grading or slot.minutes <= 1440, "a session is longer than a day")
+    if slot.makeup_for is some(missed) { check_order(book, draft, slot.at, missed) }
 
     // It has no ids until it's saved.
     session = Session {
@@ -114,6 +123,15 @@ fn check_draft(book: Book, draft: Draft) {
 
     held.push(session)
   }
+}
+
+fn check_order(book: Book, draft: Draft, at: LocalTime, missed: LocalTime) {
+  error.check(draft.origin == :added_work, "only added work can order a makeup")
+  check_makeup(draft.work, at, missed)
+  is_known = book.sessions.any(
+    session => session.at == missed and session.group == draft.group and session.work == draft.work
+  )
+  error.check(is_known, "makeup_for isn't one of this contract's sessions for that group and work")
 }
 
 pub fn check_makeup(work: Work, at: LocalTime, missed: LocalTime) {

@@ -1,7 +1,9 @@
 import keys
 import server/scenarios
 import server/test_db
-import ./scene { add_person, add_term, admin, hire, line_json, with_server }
+import ./scene {
+  add_person, add_term, admin, hire, line_json, report, statement, with_class, with_server,
+}
 
 with scenarios
 with Keys, keys.KeyChecks = scene.fake_keys()
@@ -52,5 +54,42 @@ test "a teacher can't be in two places at once, but grading keeps no time free" 
 
     grading = line_json("FR1", "2027-03-02T09:00", minutes: 3000, work: "grading")
     expect status_of(contract, grading) == 201 and status_of(contract, grading) == 409
+  })
+}
+
+fn makeup_order(missed: Str, weeks: Int = 1) -> Text {
+  line_json("FR1", "2027-03-03T09:00", weeks, rate: 90)
+    .replace(`"weeks"`, "\"makeup_for\":\"{missed}\",\"weeks\"")
+}
+
+test "a makeup that the department ordered fills its session, and is paid as extra too" {
+  with_class((_, ann) => {
+    _ = scene.cancel(ann.sessions[0], "department")
+    order = admin().post("/contracts/{ann.contract}/added-work", makeup_order("2027-03-01T09:00"))
+    expect order.status() == 201 and scene.amounts(ann, "installments") == "270.00 270.00 270.00"
+
+    scene.skip_to("2027-03-03")
+    expect report(ann, "2027-03-03T09:00", makeup_for: "2027-03-01T09:00").int_at("credits.size")
+      == 2
+    expect scene.statuses(ann, 1) == "worked" and statement(ann).json_at("earned") == "150.00"
+    expect statement(ann).text_at("lines.1.origin") == "added_work"
+  })
+}
+
+test "other added work isn't paid when the teacher uses its time for a makeup" {
+  with_class((_, ann) => {
+    _ = admin().post("/contracts/{ann.contract}/added-work", line_json("FR1", "2027-03-03T09:00"))
+    scene.skip_to("2027-03-03")
+    _ = report(ann, "2027-03-03T09:00", makeup_for: "2027-03-01T09:00")
+    expect statement(ann).json_at("earned") == "60.00"
+  })
+}
+
+test "a makeup is ordered as added work, for one session that the contract has" {
+  with_class((_, ann) => {
+    expect status_of(ann.contract, makeup_order("2027-03-01T09:00")) == 400
+    for order in [makeup_order("2027-03-02T09:00"), makeup_order("2027-03-01T09:00", weeks: 2)] {
+      expect admin().post("/contracts/{ann.contract}/added-work", order).status() == 400
+    }
   })
 }

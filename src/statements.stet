@@ -49,6 +49,7 @@ data SessionView is Json {
   status: Text,  // "worked" if all of it was, and otherwise the fate of the rest
   worked_minutes: Int,
   earned_minutes: Int,
+  makeup_for: LocalTime?,
   cancellation: Cancellation?,
   closure: Closure?,
 }
@@ -94,6 +95,7 @@ fn session_view(entry: Entry, policy: Policy, today: Date) -> SessionView {
     status: if tally.missing == 0 { "worked" } else { tally.fate.name },
     worked_minutes: tally.worked,
     earned_minutes: tally.earned_minutes(),
+    makeup_for: entry.session.makeup_for,
     cancellation: entry.session.cancellation,
     closure: entry.session.closure(),
   }
