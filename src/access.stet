@@ -121,6 +121,8 @@ Sessions is tables.OfParent {
   Parent = Lines
   name = "session"
   parent_column = "line_id"
+  may_cross = ["covered_by"]
+  outlives = ["covered_by"]
 }
 
 pub type Reports {}
@@ -173,6 +175,8 @@ pub fn Administrator.lines(self) -> sql.Writable<Lines, sql.Everyone> {
 }
 
 pub fn Administrator.sessions(self) -> sql.Writable<Sessions, sql.Everyone> {
+  // A covered session points to a colleague's. Only administrators write that.
+  tables.any_owner_references<Sessions>()
   Sessions.whole(Lines.whole(Contracts.whole())).for_staff(@staff)
 }
 

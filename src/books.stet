@@ -69,6 +69,7 @@ data SessionRow is Row {
   at: LocalTime,
   minutes: Minutes,
   makeup_for: LocalTime?,
+  covered_by: Int?,
   canceled_by: Party?,
   notified_on: Date?,
   closed_from: Date?,
@@ -108,6 +109,7 @@ fn load_sessions(edit tx: Tx, records: Records, contract: Contract) -> List<Sess
     at: row.at,
     minutes: row.minutes,
     makeup_for: row.makeup_for,
+    is_covered: row.covered_by is not none,
     cancellation: row.cancellation(),
     group_closure: row.group_closure(),
   })

@@ -1,5 +1,6 @@
 // The tables. `stet test` checks every statement in the program against them.
 import server/db
+import server/db_rules
 import server/idempotency_sql
 
 pub type Migrations {}
@@ -109,6 +110,20 @@ pub Migrations is db.Schema {
       """
         alter table session add makeup_for timestamp
         """,
+    ),
+    db.step(
+      "add_substitutions",
+      """
+        alter table session add covered_by bigint unique references session on delete set null
+        """,
+    ),
+
+    // Otherwise the sessions on either side of it in a chain of covers would both be paid.
+    db_rules.on_delete(
+      "covered_session_stays",
+      "session",
+      "old.covered_by is null",
+      message: "a colleague covers one of its sessions, so delete their line first",
     ),
   ]
 }

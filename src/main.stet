@@ -17,6 +17,7 @@ import ./database
 import ./lines
 import ./reports
 import ./statements
+import ./substitutions
 import ./terms
 
 fn add_routes(edit router: http.Router<Text>) {
@@ -27,6 +28,7 @@ fn add_routes(edit router: http.Router<Text>) {
   reports.add_routes(edit router)
   statements.add_routes(edit router)
   cancellations.add_routes(edit router)
+  substitutions.add_routes(edit router)
   router.health("/healthz", () => true)
 }
 

@@ -123,3 +123,23 @@ pub fn cancel(session: Int, by: Str) -> Int {
 }
 
 pub fn close(term: Int, closure: Str) -> Reply { admin().post("/terms/{term}/closures", closure) }
+
+pub fn cover(teacher: Teacher, sessions: [Int], colleague_id: Int, rate: Int = 60) -> Reply {
+  body = json.object()
+    .put("teacher_id", colleague_id)
+    .put("hourly_rate", rate)
+    .put("session_ids", sessions)
+  admin().post("/lines/{teacher.line}/substitutions", body.finish())
+}
+
+// Records a substitution, and returns the colleague with their new line.
+pub fn covering(teacher: Teacher, sessions: [Int], colleague: Person, rate: Int = 60) -> Teacher {
+  line = cover(teacher, sessions, colleague.id, rate)
+  Teacher {
+    id: colleague.id,
+    client: colleague.client,
+    contract: line.int_at("contract_id"),
+    line: line.int_at("id"),
+    sessions: List.filled_by(sessions.size, i => line.int_at("session_ids.{i}")),
+  }
+}

@@ -1,0 +1,76 @@
+import keys
+import tasks
+import server/scenarios
+import ./scene {
+  add_class, add_person, admin, amounts, cancel, cover, covering, report, statement, statuses,
+  with_class,
+}
+
+with scenarios
+with Keys, keys.KeyChecks = scene.fake_keys()
+
+test "a covered class is paid to the colleague, at their rate, and not to its own teacher" {
+  with_class((_, ann) => {
+    _ = cancel(ann.sessions[0], "teacher")
+    bo = covering(ann, ann.sessions[..2], add_person("bo"), rate: 45)
+    expect statuses(ann, 3) == "covered covered due"
+    expect amounts(ann, "installments") == "200.00 200.00 200.00"
+    expect amounts(bo, "installments") == "30.00 30.00 30.00"
+
+    scene.skip_to("2027-03-02")
+    expect report(ann, "2027-03-01T09:00").text_at("problem") == "covered_by_colleague"
+    expect report(bo, "2027-03-01T09:00").int_at("credits.0.minutes") == 60
+    expect statement(ann).json_at("earned") == "0.00" and statement(bo).json_at("earned") == "45.00"
+    expect statement(ann).int_at("minutes_owed") == 600
+  })
+}
+
+test "a session can't be covered if it's off, reported, or at a time when the colleague teaches" {
+  with_class((term, ann) => {
+    (bo, busy) = (add_person("bo"), add_class(term, "cy", "FR2"))
+    scene.skip_to("2027-03-02")
+    _ = report(ann, "2027-03-01T09:00")
+    _ = cancel(ann.sessions[1], "department")
+    _ = scene.close(term, `{"group":"FR1","from":"2027-05-17"}`)
+
+    expect cover(ann, [ann.sessions[0]], bo.id).text_at("code") == "already_reported"
+    expect cover(ann, [ann.sessions[1]], bo.id).text_at("code") == "session_is_off"
+    expect cover(ann, [ann.sessions[11]], bo.id).text_at("code") == "session_is_off"
+    expect cover(ann, [ann.sessions[2]], busy.id).text_at("code") == "double_booked"
+    expect cover(ann, [ann.sessions[2]], ann.id).status() == 400
+    expect cover(ann, [ann.sessions[2], ann.sessions[2]], bo.id).status() == 400
+    expect cover(ann, [busy.sessions[2]], bo.id).status() == 400
+    expect cover(ann, [], bo.id).status() == 400
+    expect bo.client.get("/contracts").int_at("items.size") == 0
+  })
+}
+
+test "when two colleagues are given one session at once, only one gets it" {
+  with_class((_, ann) => {
+    colleagues = [add_person("bo"), add_person("cy")]
+    replies = tasks.map_index(2, i => cover(ann, ann.sessions[..1], colleagues[i].id).status())
+    expect replies.sorted() == [201, 409]
+  })
+}
+
+test "substitutions are undone from the last one back, so a session always has one teacher" {
+  with_class((_, ann) => {
+    bo = covering(ann, ann.sessions[..1], add_person("bo"))
+    cy = covering(bo, bo.sessions, add_person("cy"))
+    expect statement(bo).json_at("expected") == "0.00"
+    for line in [ann.line, bo.line] { expect admin().delete("/lines/{line}").status() == 409 }
+
+    expect admin().delete("/lines/{cy.line}").status() == 204
+    expect statuses(ann, 1) == "covered" and statuses(bo, 1) == "due"
+    expect admin().delete("/lines/{bo.line}").status() == 204
+    expect statuses(ann, 1) == "due"
+  })
+}
+
+test "when a group closes at short notice, the colleague who was to cover is the one who's paid" {
+  with_class((term, ann) => {
+    bo = covering(ann, ann.sessions[..1], add_person("bo"))
+    _ = scene.close(term, `{"group":"FR1","from":"2027-03-01"}`)
+    expect statement(ann).json_at("earned") == "0.00" and statement(bo).json_at("earned") == "60.00"
+  })
+}
