@@ -9,7 +9,7 @@ import server/http { MaybeStaff, SignedIn, Staff }
 import server/tables
 import server/verbs
 import ./cancellations { GroupClosure }
-import ./terms { Term }
+import ./terms { PaidMonth, Term }
 
 // ## Callers
 
@@ -97,6 +97,20 @@ pub fn Administrator.closures(self) -> sql.Writable<Closures, sql.Everyone> {
   Closures.whole().for_staff(@staff)
 }
 
+// Which months are paid is public, and what they came to isn't.
+pub type Payrolls {}
+
+Payrolls is tables.Unowned {
+  name = "payroll"
+  Public = PaidMonth
+}
+
+pub fn paid_months() -> sql.Rows<PaidMonth> { Payrolls.readable() }
+
+pub fn Administrator.payrolls(self) -> sql.Writable<Payrolls, sql.Everyone> {
+  Payrolls.whole().for_staff(@staff)
+}
+
 // ## Contracts
 // A contract and all that's under it belong to its teacher.
 
@@ -132,12 +146,21 @@ Reports is tables.OfMember {
   member_column = "teacher_id"
 }
 
+pub type Installments {}
+
+Installments is tables.OfParent {
+  Parent = Contracts
+  name = "installment"
+  parent_column = "contract_id"
+}
+
 // The rows that one caller may read.
 pub data Records {
   contracts: sql.Rows<Contracts>,
   lines: sql.Rows<Lines>,
   sessions: sql.Rows<Sessions>,
   reports: sql.Rows<Reports>,
+  installments: sql.Rows<Installments>,
 }
 
 pub fn own_records(teacher: SignedIn<Text>) -> Records {
@@ -147,6 +170,7 @@ pub fn own_records(teacher: SignedIn<Text>) -> Records {
     lines: Lines.under(contracts).readable(),
     sessions: Sessions.under(Lines.under(contracts).as_parents()).readable(),
     reports: Reports.readable(teacher.owner()),
+    installments: Installments.under(contracts).readable(),
   }
 }
 
@@ -157,6 +181,7 @@ pub fn all_records(staff: Staff<Text>) -> Records {
     lines: Lines.whole(contracts).for_staff(staff).read_only(),
     sessions: Sessions.whole(Lines.whole(contracts)).for_staff(staff).read_only(),
     reports: Reports.whole().for_staff(staff).read_only(),
+    installments: Installments.whole(contracts).for_staff(staff).read_only(),
   }
 }
 
@@ -178,6 +203,10 @@ pub fn Administrator.sessions(self) -> sql.Writable<Sessions, sql.Everyone> {
   // A covered session points to a colleague's. Only administrators write that.
   tables.any_owner_references<Sessions>()
   Sessions.whole(Lines.whole(Contracts.whole())).for_staff(@staff)
+}
+
+pub fn Administrator.installments(self) -> sql.Writable<Installments, sql.Everyone> {
+  Installments.whole(Contracts.whole()).for_staff(@staff)
 }
 
 pub fn own_reports(teacher: SignedIn<Text>) -> sql.Writable<Reports> {

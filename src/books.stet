@@ -9,6 +9,7 @@ import ./access { Records }
 import ./contracts { Contract }
 import ./matching { Report, Timesheet }
 import ./pay { Rate }
+import ./payments { Installment, Payments }
 import ./sessions { Cancellation, Closure, Minutes, Party, Session, Work }
 import ./terms { Term }
 
@@ -59,6 +60,15 @@ pub fn load(edit tx: Tx, records: Records, term: Term, contract: Contract) -> Bo
 
 pub fn load_reports(edit tx: Tx, records: Records, contract: Contract) -> List<Report> {
   tx.all<Report>("select * from {records.reports} where contract_id = {contract.id} order by at")
+}
+
+// These aren't in the Book, so that a report or a cancellation doesn't conflict with a payroll.
+pub fn load_payments(edit tx: Tx, records: Records, contract: Contract) -> Payments {
+  Payments {
+    installments: tx.all<Installment>(
+      "select * from {records.installments} where contract_id = {contract.id} order by month"
+    ),
+  }
 }
 
 data SessionRow is Row {

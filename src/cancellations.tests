@@ -14,7 +14,7 @@ test "a canceled class leaves the installments, unless the department gave short
     expect cancel(ann.sessions[1], "department") == 204
     expect cancel(ann.sessions[2], "department") == 204
     expect statuses(ann, 4) == "absent short_notice called_off due"
-    expect amounts(ann, "installments") == "200.00 200.00 200.00"
+    expect amounts(ann, "planned") == "200.00 200.00 200.00"
     expect statement(ann).json_at("earned") == "60.00"
 
     // Each makeup fills its session, so the one that was payable anyway adds nothing.
@@ -22,7 +22,7 @@ test "a canceled class leaves the installments, unless the department gave short
     expect statement(ann).json_at("earned") == "60.00"
     _ = report(ann, "2027-03-06T07:00", makeup_for: "2027-03-01T09:00")
     _ = report(ann, "2027-03-06T08:00", makeup_for: "2027-03-15T09:00")
-    expect amounts(ann, "installments") == "240.00 240.00 240.00"
+    expect amounts(ann, "planned") == "240.00 240.00 240.00"
   })
 }
 
@@ -45,14 +45,14 @@ test "a closed group's sessions end, in its own term only, until it's reopened" 
     skip_to("2027-03-13")
     id = close(term, `{"group":"FR1","from":"2027-03-15"}`).int_at("id")
     expect statuses(ann, 4) == "overdue due short_notice called_off"
-    expect amounts(ann, "installments") == "60.00 60.00 60.00"
-    expect amounts(other_term, "installments") == "240.00 240.00 240.00"
+    expect amounts(ann, "planned") == "60.00 60.00 60.00"
+    expect amounts(other_term, "planned") == "240.00 240.00 240.00"
 
     later = scene.line_json("FR1", "2027-03-15T15:00")
     expect admin().post("/contracts/{ann.contract}/lines", later).text_at("code") == "group_closed"
 
     expect admin().delete("/closures/{id}").status() == 204
-    expect amounts(ann, "installments") == "240.00 240.00 240.00"
+    expect amounts(ann, "planned") == "240.00 240.00 240.00"
   })
 }
 
@@ -72,8 +72,8 @@ test "a merge ends one group's sessions, and leaves those of the group that it j
     expect close(term, merge).status() == 201 and close(term, merge).status() == 409
     expect close(term, `{"group":"FR2","from":"2027-03-15","merged_into":"FR1"}`).status() == 409
 
-    expect amounts(ann, "installments") == "40.00 40.00 40.00"
-    expect amounts(bo, "installments") == "240.00 240.00 240.00"
+    expect amounts(ann, "planned") == "40.00 40.00 40.00"
+    expect amounts(bo, "planned") == "240.00 240.00 240.00"
     expect statement(ann).text_at("lines.0.sessions.2.closure.merged_into") == "FR2"
     expect bo.client.get("/terms/{term}/closures").text_at("items.0.group") == "FR1"
   })

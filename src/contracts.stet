@@ -26,6 +26,10 @@ pub fn find(edit tx: Tx, records: Records, id: Int) -> Contract {
   error.found(tx.find<Contract>(records.contracts, id))
 }
 
+pub fn in_term(edit tx: Tx, records: Records, term: Term) -> List<Contract> {
+  tx.all<Contract>("select * from {records.contracts} where term_id = {term.id} order by id")
+}
+
 data Filter is http.Query { term_id: Int? = none }
 
 fn list_contracts(

@@ -125,5 +125,38 @@ pub Migrations is db.Schema {
       "old.covered_by is null",
       message: "a colleague covers one of its sessions, so delete their line first",
     ),
+    db.step(
+      "create_payroll",
+      """
+        create table payroll (
+          term_id bigint not null references term,
+          month text not null,
+          total numeric(20, 2) not null,
+          constraint paid_once primary key (term_id, month));
+        
+        create table installment (
+          contract_id bigint not null references contract,
+          term_id bigint not null,
+          month text not null,
+          amount numeric(20, 2) not null check (amount >= 0),
+          primary key (contract_id, month),
+          foreign key (term_id, month) references payroll);
+        create index installment_by_payroll on installment (term_id, month)
+        """,
+    ),
+
+    // A paid month never changes. Its total keeps an installment from being added to it later.
+    db_rules.on_update("payroll_is_final", "payroll", "false"),
+    db_rules.on_delete("payroll_stays", "payroll", "false"),
+    db_rules.on_update("installment_is_final", "installment", "false"),
+    db_rules.on_delete("installment_stays", "installment", "false"),
+    db_rules.always(
+      "payroll_adds_up",
+      "payroll",
+      """
+        total = (select coalesce(sum(amount), 0) from installment
+          where term_id = payroll.term_id and month = payroll.month)
+        """,
+    ),
   ]
 }

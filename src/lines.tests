@@ -66,7 +66,7 @@ test "a makeup that the department ordered fills its session, and is paid as ext
   with_class((_, ann) => {
     _ = scene.cancel(ann.sessions[0], "department")
     order = admin().post("/contracts/{ann.contract}/added-work", makeup_order("2027-03-01T09:00"))
-    expect order.status() == 201 and scene.amounts(ann, "installments") == "270.00 270.00 270.00"
+    expect order.status() == 201 and scene.amounts(ann, "planned") == "270.00 270.00 270.00"
 
     scene.skip_to("2027-03-03")
     expect report(ann, "2027-03-03T09:00", makeup_for: "2027-03-01T09:00").int_at("credits.size")

@@ -15,6 +15,7 @@ import ./cancellations
 import ./contracts
 import ./database
 import ./lines
+import ./payroll
 import ./reports
 import ./statements
 import ./substitutions
@@ -29,6 +30,7 @@ fn add_routes(edit router: http.Router<Text>) {
   statements.add_routes(edit router)
   cancellations.add_routes(edit router)
   substitutions.add_routes(edit router)
+  payroll.add_routes(edit router)
   router.health("/healthz", () => true)
 }
 

@@ -143,3 +143,7 @@ pub fn covering(teacher: Teacher, sessions: [Int], colleague: Person, rate: Int 
     sessions: List.filled_by(sessions.size, i => line.int_at("session_ids.{i}")),
   }
 }
+
+pub fn pay_for(term: Int, month: Str) -> Reply {
+  admin().post("/terms/{term}/payrolls", json.object().put("month", month).finish())
+}

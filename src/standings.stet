@@ -1,17 +1,13 @@
 // Where a contract stands on a given day. Statements and payments both come from here, so a teacher
 // is paid what they were shown.
-import json { Json }
-import time { Date, YearMonth }
+import time { Date }
 import ./books { Book, Line }
 import ./earnings { Earnings }
 import ./matching { Entry }
-import ./pay { Money }
-
-pub data Installment is Json { month: YearMonth, amount: Money }
 
 pub data OfLine { line: Line, entries: List<Entry>, earnings: Earnings }
 
-pub data Standing { lines: List<OfLine>, total: Earnings, planned: List<Installment> }
+pub data Standing { lines: List<OfLine>, total: Earnings }
 
 pub fn of(book: Book, today: Date) -> Standing {
   sheet = book.timesheet()
@@ -21,9 +17,5 @@ pub fn of(book: Book, today: Date) -> Standing {
     OfLine { line, entries, earnings: earnings.of_line(line.hourly_rate, tallies) }
   })
 
-  total = earnings.total(lines.map(each => each.earnings))
-  months = book.term.months()
-  amounts = pay.installments(total.expected, 0, months.size)
-  planned = List.filled_by(months.size, i => Installment { month: months[i], amount: amounts[i] })
-  Standing { lines, total, planned }
+  Standing { lines, total: earnings.total(lines.map(each => each.earnings)) }
 }

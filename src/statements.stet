@@ -1,6 +1,6 @@
 // A contract's statement: what became of each session, and how its pay is spread over the term.
 import json { Json }
-import time { Date, YearMonth }
+import time { Date }
 import zone { LocalTime }
 import server/db { Tx }
 import server/http { MaybeStaff }
@@ -11,8 +11,10 @@ import ./calendar
 import ./earnings
 import ./matching { Entry }
 import ./pay { Money }
+import ./payments { Installment }
 import ./sessions { Cancellation, Closure, Policy, Work }
-import ./standings { Installment }
+import ./standings
+import ./terms
 
 pub fn add_routes(edit router: http.Router<Text>) {
   router.query("GET /contracts/:id", show_statement)
@@ -27,7 +29,9 @@ data Statement is Json {
   expected: Money,
   minutes_owed: Int,
   minutes_behind: Int,
-  installments: List<Installment>,
+  paid: Money,
+  installments: List<Installment>,  // those that have been paid
+  planned: List<Installment>,
   lines: List<LineView>,
 }
 
@@ -55,7 +59,9 @@ data SessionView is Json {
 }
 
 fn show_statement(user: MaybeStaff<Text>, edit tx: Tx, id: Int) -> Statement {
-  book = books.find(edit tx, access.visible_to(user), id)
+  records = access.visible_to(user)
+  book = books.find(edit tx, records, id)
+  payments = books.load_payments(edit tx, records, book.contract)
   today = calendar.today()
   standing = standings.of(book, today)
   Statement {
@@ -67,7 +73,9 @@ fn show_statement(user: MaybeStaff<Text>, edit tx: Tx, id: Int) -> Statement {
     expected: standing.total.expected,
     minutes_owed: standing.total.minutes_owed,
     minutes_behind: standing.total.minutes_behind,
-    installments: standing.planned,
+    paid: payments.paid(),
+    installments: payments.installments,
+    planned: payments.plan(standing.total.expected, terms.unpaid_months(edit tx, book.term)),
     lines: standing.lines.map(each => line_view(each, book.term.policy(), today)),
   }
 }

@@ -7,7 +7,7 @@ with Keys, keys.KeyChecks = scene.fake_keys()
 
 test "classes, oral exams and grading are paid evenly through the term" {
   with_class((_, ann) => {
-    expect amounts(ann, "installments") == "240.00 240.00 240.00"
+    expect amounts(ann, "planned") == "240.00 240.00 240.00"
 
     for line in [
       scene.line_json("FR1", "2027-05-24T09:00", minutes: 120, work: "oral_exam", rate: 50),
@@ -16,7 +16,7 @@ test "classes, oral exams and grading are paid evenly through the term" {
       expect admin().post("/contracts/{ann.contract}/lines", line).status() == 201
     }
 
-    expect amounts(ann, "installments") == "373.34 373.33 373.33"
+    expect amounts(ann, "planned") == "373.34 373.33 373.33"
     expect report(ann, "2027-03-01T06:00", minutes: 90, work: "grading").status() == 201
     shown = statement(ann)
     expect shown.json_at("expected") == "1120.00" and shown.json_at("lines.2.earned") == "45.00"
@@ -33,7 +33,7 @@ test "an unreported class falls overdue, but stays in the installments" {
     shown = statement(ann)
     expect shown.json_at("earned") == "60.00" and shown.json_at("likely") == "660.00"
     expect shown.int_at("minutes_behind") == 60
-    expect amounts(ann, "installments") == "240.00 240.00 240.00"
+    expect amounts(ann, "planned") == "240.00 240.00 240.00"
 
     _ = report(ann, "2027-03-10T09:00", makeup_for: "2027-03-08T09:00")
     expect statuses(ann, 4) == "worked worked due due"

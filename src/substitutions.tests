@@ -14,8 +14,8 @@ test "a covered class is paid to the colleague, at their rate, and not to its ow
     _ = cancel(ann.sessions[0], "teacher")
     bo = covering(ann, ann.sessions[..2], add_person("bo"), rate: 45)
     expect statuses(ann, 3) == "covered covered due"
-    expect amounts(ann, "installments") == "200.00 200.00 200.00"
-    expect amounts(bo, "installments") == "30.00 30.00 30.00"
+    expect amounts(ann, "planned") == "200.00 200.00 200.00"
+    expect amounts(bo, "planned") == "30.00 30.00 30.00"
 
     scene.skip_to("2027-03-02")
     expect report(ann, "2027-03-01T09:00").text_at("problem") == "covered_by_colleague"

@@ -42,6 +42,18 @@ pub fn Term.months(self) -> List<YearMonth> {
 
 pub fn find(edit tx: Tx, id: Int) -> Term { error.found(tx.find<Term>(access.terms(), id)) }
 
+pub data PaidMonth is Row { term_id: Int, month: YearMonth }
+
+pub fn paid_months(edit tx: Tx, term: Term) -> List<YearMonth> {
+  tx.all<YearMonth>("select month from {access.paid_months()} where term_id = {term.id}")
+}
+
+// The months that are left to pay, in order.
+pub fn unpaid_months(edit tx: Tx, term: Term) -> List<YearMonth> {
+  paid = paid_months(edit tx, term)
+  term.months().filter(month => not paid.has(month))
+}
+
 fn list_terms(_: SignedIn<Text>, paging: owned.Wanted<100>) -> Page<Term> {
   db.page<Term>(access.terms(), "id", paging.page())
 }

@@ -1,0 +1,94 @@
+import keys
+import tasks
+import server/scenarios
+import server/test_db
+import ./scene { add_class, admin, amounts, cancel, pay_for, skip_to, statement, with_class }
+
+with scenarios
+with Keys, keys.KeyChecks = scene.fake_keys()
+
+test "a change after a month is paid reworks only the months that are left" {
+  with_class((term, ann) => {
+    march = pay_for(term, "2027-03")
+    expect march.json_at("items.0.amount") == "240.00"
+
+    _ = cancel(ann.sessions[6], "department")
+    expect amounts(ann, "installments") == "240.00" and amounts(ann, "planned") == "210.00 210.00"
+
+    // Someone who's hired later has only the months that are left.
+    expect amounts(add_class(term, "bo", "FR2"), "planned") == "360.00 360.00"
+    expect admin().get("/terms/{term}/payrolls/2027-03").body == march.body
+    expect admin().get("/terms/{term}/payrolls/2027-04").status() == 404
+
+    skip_to("2027-04-30")
+    expect pay_for(term, "2027-04").json_at("total") == "570.00"
+    expect amounts(ann, "installments") == "240.00 210.00"
+      and statement(ann).json_at("paid") == "450.00"
+  })
+}
+
+test "a teacher who has had more than their contract is now worth gets installments of zero" {
+  with_class((term, ann) => {
+    _ = pay_for(term, "2027-03")
+    _ = scene.close(term, `{"group":"FR1","from":"2027-03-08"}`)
+    expect amounts(ann, "installments") == "240.00" and amounts(ann, "planned") == "0.00 0.00"
+  })
+}
+
+test "months are paid in order, once they've begun" {
+  with_class((term, _) => {
+    expect pay_for(term, "2027-02").status() == 400
+    expect pay_for(term, "2027-04").text_at("code") == "out_of_order"
+    expect pay_for(term, "2027-03").status() == 201
+    expect pay_for(term, "2027-03").text_at("code") == "already_paid"
+    skip_to("2027-03-31")
+    expect pay_for(term, "2027-04").text_at("code") == "too_early"
+    skip_to("2027-04-01")
+    expect pay_for(term, "2027-04").status() == 201
+  })
+}
+
+test "a month that's run twice at once, beside a cancellation, is paid once" {
+  with_class((term, ann) => {
+    replies = tasks.map_index(3, i => if i == 1 {
+      cancel(ann.sessions[6], "department")
+    } else {
+      pay_for(term, "2027-03").status()
+    })
+
+    expect replies.sorted() == [201, 204, 409]
+    expect (amounts(ann, "installments"), amounts(ann, "planned")) is ("240.00", "210.00 210.00")
+      | ("220.00", "220.00 220.00")
+  })
+}
+
+test "whatever fails while a month is run, a retry leaves everyone paid once" {
+  set_time_limit(120s)
+  with_class((term, ann) => {
+    bo = add_class(term, "bo", "FR2")
+    _ = simulate(() => pay_for(term, "2027-03"))
+    expect scenarios.becomes_true(5m, () => pay_for(term, "2027-03").end is :status(409))
+    expect amounts(ann, "installments") == "240.00" and amounts(bo, "installments") == "240.00"
+  })
+}
+
+// Sends a statement past the server, as a route that's added later might, and says what refused it.
+fn refusal_of(statement: Sql) -> Text {
+  with db.Pool = db.new_pool(), db.Db = test_db.of_scene() {
+    _ = db.execute(db.unchecked(statement)) catch e { return e.operator_message() }
+  }
+
+  "nothing"
+}
+
+test "the database refuses any change to a paid month" {
+  with_class((term, _) => {
+    _ = pay_for(term, "2027-03")
+    _ = add_class(term, "bo", "FR2")
+    expect refusal_of("update installment set contract_id = 2").contains("installment_is_final")
+    expect refusal_of("delete from installment").contains("installment_stays")
+    expect refusal_of("update payroll set total = total").contains("payroll_is_final")
+    expect refusal_of("insert into installment values (2, 1, '2027-03', 10)")
+      .contains("payroll_adds_up")
+  })
+}
