@@ -154,6 +154,14 @@ Installments is tables.OfParent {
   parent_column = "contract_id"
 }
 
+pub type Settlements {}
+
+Settlements is tables.OfParent {
+  Parent = Contracts
+  name = "settlement"
+  parent_column = "contract_id"
+}
+
 // The rows that one caller may read.
 pub data Records {
   contracts: sql.Rows<Contracts>,
@@ -161,6 +169,7 @@ pub data Records {
   sessions: sql.Rows<Sessions>,
   reports: sql.Rows<Reports>,
   installments: sql.Rows<Installments>,
+  settlements: sql.Rows<Settlements>,
 }
 
 pub fn own_records(teacher: SignedIn<Text>) -> Records {
@@ -171,6 +180,7 @@ pub fn own_records(teacher: SignedIn<Text>) -> Records {
     sessions: Sessions.under(Lines.under(contracts).as_parents()).readable(),
     reports: Reports.readable(teacher.owner()),
     installments: Installments.under(contracts).readable(),
+    settlements: Settlements.under(contracts).readable(),
   }
 }
 
@@ -182,6 +192,7 @@ pub fn all_records(staff: Staff<Text>) -> Records {
     sessions: Sessions.whole(Lines.whole(contracts)).for_staff(staff).read_only(),
     reports: Reports.whole().for_staff(staff).read_only(),
     installments: Installments.whole(contracts).for_staff(staff).read_only(),
+    settlements: Settlements.whole(contracts).for_staff(staff).read_only(),
   }
 }
 
@@ -207,6 +218,10 @@ pub fn Administrator.sessions(self) -> sql.Writable<Sessions, sql.Everyone> {
 
 pub fn Administrator.installments(self) -> sql.Writable<Installments, sql.Everyone> {
   Installments.whole(Contracts.whole()).for_staff(@staff)
+}
+
+pub fn Administrator.settlements(self) -> sql.Writable<Settlements, sql.Everyone> {
+  Settlements.whole(Contracts.whole()).for_staff(@staff)
 }
 
 pub fn own_reports(teacher: SignedIn<Text>) -> sql.Writable<Reports> {

@@ -8,7 +8,7 @@ import server/db { Tx }
 import ./access { Records }
 import ./contracts { Contract }
 import ./matching { Report, Timesheet }
-import ./pay { Rate }
+import ./pay { Money, Rate }
 import ./payments { Installment, Payments }
 import ./sessions { Cancellation, Closure, Minutes, Party, Session, Work }
 import ./terms { Term }
@@ -46,6 +46,13 @@ pub fn find(edit tx: Tx, records: Records, contract_id: Int) -> Book {
   load(edit tx, records, term, contract)
 }
 
+// Like `find`, for a change. It fails if the term has been settled.
+pub fn find_open(edit tx: Tx, records: Records, contract_id: Int) -> Book {
+  contract = contracts.find(edit tx, records, contract_id)
+  term = terms.find_open(edit tx, contract.term_id)
+  load(edit tx, records, term, contract)
+}
+
 pub fn load(edit tx: Tx, records: Records, term: Term, contract: Contract) -> Book {
   Book {
     term,
@@ -67,6 +74,9 @@ pub fn load_payments(edit tx: Tx, records: Records, contract: Contract) -> Payme
   Payments {
     installments: tx.all<Installment>(
       "select * from {records.installments} where contract_id = {contract.id} order by month"
+    ),
+    settlement: tx.one<Money>(
+      "select amount from {records.settlements} where contract_id = {contract.id}"
     ),
   }
 }

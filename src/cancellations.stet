@@ -37,7 +37,7 @@ data NewCancellation is Json { by: Party, notified_on: Day? = none }
 
 fn find_session(admin: Administrator, edit tx: Tx, id: Int) -> Session {
   line_id = error.found(tx.one<Int>("select line_id from {admin.sessions()} where id = {id}"))
-  (_, book) = lines.find(admin, edit tx, line_id)
+  (_, book) = lines.find_open(admin, edit tx, line_id)
   book.sessions.first_where(session => session.id == id) else panic("a book has all its sessions")
 }
 
@@ -95,7 +95,7 @@ data NewClosure is Json {
 }
 
 fn close_group(admin: Administrator, edit tx: Tx, id: Int, new: NewClosure) -> Created<Added> {
-  term = terms.find(edit tx, id)
+  term = terms.find_open(edit tx, id)
   error.check(term.has(new.from), "from is outside the term")
   error.check(has_group(admin, edit tx, term, new.group), "no contract in this term has that group")
   if closure_of(edit tx, term, new.group) is not none {
@@ -127,5 +127,7 @@ fn has_group(admin: Administrator, edit tx: Tx, term: Term, group: Str) -> Bool 
 }
 
 fn reopen_group(admin: Administrator, edit tx: Tx, id: Int) {
+  closure = error.found(tx.find<GroupClosure>(access.closures(), id))
+  _ = terms.find_open(edit tx, closure.term_id)
   tx.must_change("delete from {admin.closures()} where id = {id}")
 }

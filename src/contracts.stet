@@ -45,7 +45,7 @@ fn list_contracts(
 data NewContract is Json { teacher_id: Int }
 
 fn add_contract(admin: Administrator, edit tx: Tx, id: Int, new: NewContract) -> Created<Added> {
-  term = terms.find(edit tx, id)
+  term = terms.find_open(edit tx, id)
   if of_teacher(admin, edit tx, term, new.teacher_id) is not none {
     fail error.conflict("that teacher has a contract in this term", code: "has_contract")
   }

@@ -158,5 +158,27 @@ pub Migrations is db.Schema {
           where term_id = payroll.term_id and month = payroll.month)
         """,
     ),
+    db.step(
+      "create_settlement",
+      """
+        alter table term add is_settled boolean not null default false;
+        
+        create table settlement (
+          contract_id bigint primary key references contract,
+          earned numeric(20, 2) not null,
+          amount numeric(20, 2) not null)
+        """,
+    ),
+    db_rules.on_update("settled_term_is_final", "term", "not old.is_settled"),
+    db_rules.on_update("settlement_is_final", "settlement", "false"),
+    db_rules.on_delete("settlement_stays", "settlement", "false"),
+    db_rules.always(
+      "settlement_adds_up",
+      "settlement",
+      """
+        earned = amount + (select coalesce(sum(installment.amount), 0) from installment
+          where installment.contract_id = settlement.contract_id)
+        """,
+    ),
   ]
 }

@@ -46,12 +46,12 @@ fn add_contract_line(
   id: Int,
   new: NewLine,
 ) -> Created<AddedLine> {
-  book = books.find(edit tx, admin.records(), id)
+  book = books.find_open(edit tx, admin.records(), id)
   Created(add(admin, edit tx, book, new.draft(:contract)))
 }
 
 fn add_work(admin: Administrator, edit tx: Tx, id: Int, new: NewLine) -> Created<AddedLine> {
-  book = books.find(edit tx, admin.records(), id)
+  book = books.find_open(edit tx, admin.records(), id)
   Created(add(admin, edit tx, book, new.draft(:added_work)))
 }
 
@@ -147,14 +147,14 @@ fn clash(a: Session, b: Session) -> Bool {
   -b.minutes < gap < a.minutes
 }
 
-pub fn find(admin: Administrator, edit tx: Tx, id: Int) -> (Line, Book) {
+pub fn find_open(admin: Administrator, edit tx: Tx, id: Int) -> (Line, Book) {
   line = error.found(tx.find<Line>(admin.lines(), id))
-  book = books.find(edit tx, admin.records(), line.contract_id)
+  book = books.find_open(edit tx, admin.records(), line.contract_id)
   (line, book)
 }
 
 // This is for a line that was entered by mistake, so it takes the line's pay with it.
 fn delete_line(admin: Administrator, edit tx: Tx, id: Int) {
-  (line, _) = find(admin, edit tx, id)
+  (line, _) = find_open(admin, edit tx, id)
   tx.must_change("delete from {admin.lines()} where id = {line.id}")
 }

@@ -17,6 +17,7 @@ import ./database
 import ./lines
 import ./payroll
 import ./reports
+import ./settlement
 import ./statements
 import ./substitutions
 import ./terms
@@ -31,6 +32,7 @@ fn add_routes(edit router: http.Router<Text>) {
   cancellations.add_routes(edit router)
   substitutions.add_routes(edit router)
   payroll.add_routes(edit router)
+  settlement.add_routes(edit router)
   router.health("/healthz", () => true)
 }
 

@@ -6,7 +6,7 @@ import ./pay { Money }
 
 pub data Installment is Json, Row { month: YearMonth, amount: Money }
 
-pub data Payments { installments: List<Installment> }
+pub data Payments { installments: List<Installment>, settlement: Money? }
 
 pub fn Payments.paid(self) -> Money { @installments.sum(each => each.amount) }
 
@@ -19,4 +19,10 @@ pub fn Payments.plan(self, expected: Money, unpaid: [YearMonth]) -> List<Install
 
   amounts = pay.installments(expected, @paid(), unpaid.size)
   List.filled_by(unpaid.size, i => Installment { month: unpaid[i], amount: amounts[i] })
+}
+
+pub fn Payments.to_settle(self, earned: Money) -> Money {
+  claim @installments.sum(each => each.amount) + result == earned
+
+  pay.settlement(earned, @installments.map(each => each.amount))
 }

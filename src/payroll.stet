@@ -26,7 +26,7 @@ data Payment is Json, Row { contract_id: Int, teacher_id: Int, amount: Money }
 data Payroll is Json { month: YearMonth, total: Money, items: List<Payment> }
 
 fn pay_month(admin: Administrator, edit tx: Tx, id: Int, new: NewPayroll) -> Created<Payroll> {
-  (term, today) = (terms.find(edit tx, id), calendar.today())
+  (term, today) = (terms.find_open(edit tx, id), calendar.today())
   error.check(term.months().has(new.month), "that month isn't in the term")
   unpaid = terms.unpaid_months(edit tx, term)
   if not unpaid.has(new.month) {

@@ -1,8 +1,9 @@
 import keys
 import tasks
 import server/scenarios
-import server/test_db
-import ./scene { add_class, admin, amounts, cancel, pay_for, skip_to, statement, with_class }
+import ./scene {
+  add_class, admin, amounts, cancel, pay_for, refusal_of, skip_to, statement, with_class,
+}
 
 with scenarios
 with Keys, keys.KeyChecks = scene.fake_keys()
@@ -70,15 +71,6 @@ test "whatever fails while a month is run, a retry leaves everyone paid once" {
     expect scenarios.becomes_true(5m, () => pay_for(term, "2027-03").end is :status(409))
     expect amounts(ann, "installments") == "240.00" and amounts(bo, "installments") == "240.00"
   })
-}
-
-// Sends a statement past the server, as a route that's added later might, and says what refused it.
-fn refusal_of(statement: Sql) -> Text {
-  with db.Pool = db.new_pool(), db.Db = test_db.of_scene() {
-    _ = db.execute(db.unchecked(statement)) catch e { return e.operator_message() }
-  }
-
-  "nothing"
 }
 
 test "the database refuses any change to a paid month" {

@@ -12,6 +12,8 @@ import ./lines { Group }
 import ./matching { Credit, Match, Problem }
 import ./sessions { Work }
 import ./access
+import ./terms
+import ./contracts
 
 pub fn add_routes(edit router: http.Router<Text>) {
   router.query("GET /contracts/:id/reports", list_reports)
@@ -36,7 +38,7 @@ data Outcome is Json { id: Int, credits: List<Credit>, problem: Problem? }
 // A report that matches nothing is kept, since the department's record may just be late.
 fn add_report(teacher: SignedIn<Text>, edit tx: Tx, id: Int, new: NewReport) -> Created<Outcome> {
   records = access.own_records(teacher)
-  book = books.find(edit tx, records, id)
+  book = books.find_open(edit tx, records, id)
   check_report(book, new, calendar.now())
 
   report_id = save(teacher, edit tx, book, new)
@@ -108,6 +110,10 @@ fn view(matched: Match) -> ReportView {
 
 // A teacher withdraws a report to correct it, and an administrator if it isn't true.
 fn withdraw_report(user: MaybeStaff<Text>, edit tx: Tx, id: Int) {
+  records = access.visible_to(user)
+  contract_id =
+    error.found(tx.one<Int>("select contract_id from {records.reports} where id = {id}"))
+  _ = terms.find_open(edit tx, contracts.find(edit tx, records, contract_id).term_id)
   if access.reports_for_administrator(user) is some(everyones) {
     tx.must_change("delete from {everyones} where id = {id}")
   } else {

@@ -2,6 +2,7 @@
 // clock. The clock starts on Monday 2027-03-01, just after 09:00 UTC.
 import json
 import keys { FakeKeys }
+import sql
 import time
 import server/db { Schema }
 import server/scenarios { Reply, TestClient, as_user, kill, start, wait }
@@ -146,4 +147,15 @@ pub fn covering(teacher: Teacher, sessions: [Int], colleague: Person, rate: Int 
 
 pub fn pay_for(term: Int, month: Str) -> Reply {
   admin().post("/terms/{term}/payrolls", json.object().put("month", month).finish())
+}
+
+pub fn settle(term: Int) -> Reply { admin().post("/terms/{term}/settlement", "") }
+
+// Sends a statement past the server, as a route that's added later might, and says what refused it.
+pub fn refusal_of(statement: Sql) -> Text {
+  with db.Pool = db.new_pool(), db.Db = test_db.of_scene() {
+    _ = db.execute(db.unchecked(statement)) catch e { return e.operator_message() }
+  }
+
+  "nothing"
 }

@@ -32,6 +32,7 @@ data Statement is Json {
   paid: Money,
   installments: List<Installment>,  // those that have been paid
   planned: List<Installment>,
+  settlement: Money?,
   lines: List<LineView>,
 }
 
@@ -76,6 +77,7 @@ fn show_statement(user: MaybeStaff<Text>, edit tx: Tx, id: Int) -> Statement {
     paid: payments.paid(),
     installments: payments.installments,
     planned: payments.plan(standing.total.expected, terms.unpaid_months(edit tx, book.term)),
+    settlement: payments.settlement,
     lines: standing.lines.map(each => line_view(each, book.term.policy(), today)),
   }
 }

@@ -26,7 +26,7 @@ fn substitute(
   id: Int,
   new: NewSubstitution,
 ) -> Created<AddedLine> {
-  (line, book) = lines.find(admin, edit tx, id)
+  (line, book) = lines.find_open(admin, edit tx, id)
   error.check(new.teacher_id != book.contract.teacher_id, "a teacher can't cover for themselves")
   error.check(Set.of(new.session_ids).size == new.session_ids.size, "a session is listed twice")
 

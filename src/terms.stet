@@ -27,6 +27,7 @@ pub data Term is Json, Row {
   ends_on: Date,
   notice_days: Days,
   report_days: Days,
+  is_settled: Bool,
 }
 
 pub fn Term.policy(self) -> Policy {
@@ -41,6 +42,18 @@ pub fn Term.months(self) -> List<YearMonth> {
 }
 
 pub fn find(edit tx: Tx, id: Int) -> Term { error.found(tx.find<Term>(access.terms(), id)) }
+
+// Every change to a term's records begins here, so what was earned can't move once it's settled.
+pub fn find_open(edit tx: Tx, id: Int) -> Term {
+  claim if succeeds { not result.is_settled }
+
+  term = find(edit tx, id)
+  if term.is_settled {
+    fail error.conflict("that term has been settled", code: "term_settled")
+  }
+
+  term
+}
 
 pub data PaidMonth is Row { term_id: Int, month: YearMonth }
 

@@ -1,0 +1,70 @@
+// Ending a term. Each teacher gets the difference between what they earned and what they were paid,
+// and nothing in the term can be changed after that.
+import error
+import json { Json }
+import sql { Row }
+import time
+import server/db { Tx }
+import server/http { Created, Staff }
+import server/verbs { Verbs }
+import ./access { Administrator }
+import ./books
+import ./calendar
+import ./contracts
+import ./pay { Money }
+import ./standings
+import ./terms
+
+pub fn add_routes(edit router: http.Router<Text>) {
+  router.change("POST /terms/:id/settlement", settle_term)
+  router.query("GET /terms/:id/settlement", show_settlement)
+}
+
+data Settled is Json, Row { contract_id: Int, teacher_id: Int, earned: Money, amount: Money }
+data Settlement is Json { items: List<Settled> }
+
+fn settle_term(admin: Administrator, edit tx: Tx, id: Int) -> Created<Settlement> {
+  (term, today) = (terms.find_open(edit tx, id), calendar.today())
+  if time.days_between(term.ends_on, today) <= term.report_days {
+    fail error.conflict("teachers may still report this term's work", code: "too_early")
+  }
+
+  if not terms.unpaid_months(edit tx, term).is_empty() {
+    fail error.conflict("pay the term's months first", code: "out_of_order")
+  }
+
+  var items = List<Settled>()
+  for contract in contracts.in_term(edit tx, admin.records(), term) {
+    earned = standings.of(books.load(edit tx, admin.records(), term, contract), today).total.earned
+    amount = books.load_payments(edit tx, admin.records(), contract).to_settle(earned)
+    items.push(Settled {
+      contract_id: contract.id,
+      teacher_id: contract.teacher_id,
+      earned,
+      amount,
+    })
+  }
+
+  for item in items {
+    tx.execute("""
+      insert into {admin.settlements()} (contract_id, earned, amount)
+      values ({item.contract_id}, {item.earned}, {item.amount})
+      """)
+  }
+
+  tx.must_change("update {admin.terms()} set is_settled = true where id = {id}")
+  Created(Settlement { items })
+}
+
+fn show_settlement(staff: Staff<Text>, edit tx: Tx, id: Int) -> Settlement {
+  if not terms.find(edit tx, id).is_settled { fail error.not_found() }
+  records = access.all_records(staff)
+  items = tx.all<Settled>("""
+    select settlement.*, contract.teacher_id
+    from {records.settlements} join {records.contracts} on contract.id = settlement.contract_id
+    where contract.term_id = {id}
+    order by contract.id
+    """)
+
+  Settlement { items }
+}

@@ -1,0 +1,112 @@
+import keys
+import tasks
+import server/scenarios
+import ./scene {
+  add_person, admin, amounts, cancel, pay_for, refusal_of, report, settle, skip_to, statement,
+  with_class,
+}
+
+with scenarios
+with Keys, keys.KeyChecks = scene.fake_keys()
+
+fn pay_every_month(term: Int) {
+  for month in ["2027-03", "2027-04", "2027-05"] { expect pay_for(term, month).status() == 201 }
+}
+
+test "the settlement takes back what was never taught, and pays what was added late" {
+  with_class((term, ann) => {
+    skip_to("2027-06-08")
+    pay_every_month(term)
+    bo = scene.covering(ann, ann.sessions[11..], add_person("bo"), rate: 50)
+    _ = report(ann, "2027-03-01T09:00")
+    _ = report(bo, "2027-05-17T09:00")
+
+    expect admin().get("/terms/{term}/settlement").status() == 404
+    settled = settle(term)
+    expect settled.json_at("items.0.earned") == "60.00"
+    expect amounts(ann, "installments") == "240.00 240.00 240.00"
+    expect statement(ann).json_at("settlement") == "-660.00"
+    expect statement(bo).json_at("settlement") == "50.00"
+    expect admin().get("/terms/{term}/settlement").body == settled.body
+  })
+}
+
+test "a term is settled after the days for reporting, once its months are paid" {
+  with_class((term, _) => {
+    skip_to("2027-06-07")
+    expect settle(term).text_at("code") == "too_early"
+    skip_to("2027-06-08")
+    expect settle(term).text_at("code") == "out_of_order"
+    pay_every_month(term)
+    expect tasks.map_index(2, _ => settle(term).status()).sorted() == [201, 409]
+  })
+}
+
+test "a report that races the settlement is either paid or refused" {
+  with_class((term, ann) => {
+    skip_to("2027-06-08")
+    pay_every_month(term)
+    delay = 1ms * each(0, 1, 2, 4, 8)
+    replies = tasks.map_index(2, i => {
+      if i == 0 { return settle(term).status() }
+      scenarios.wait(delay)
+      report(ann, "2027-03-01T09:00").status()
+    })
+
+    shown = statement(ann)
+    expect (replies, shown.json_at("earned"), shown.json_at("settlement")) is (
+      [201, 201],
+      "60.00",
+      "-660.00",
+    ) | ([201, 409], "0.00", "-720.00")
+  })
+}
+
+test "nothing in a settled term can be changed" {
+  with_class((term, ann) => {
+    skip_to("2027-06-08")
+    (bo, line) = (add_person("bo"), scene.line_json("FR2", "2027-03-02T09:00"))
+    reported = report(ann, "2027-03-01T09:00").int_at("id")
+    closure = scene.close(term, `{"group":"FR1","from":"2027-05-17"}`).int_at("id")
+    _ = cancel(ann.sessions[1], "teacher")
+    pay_every_month(term)
+    _ = settle(term)
+
+    before = statement(ann).body
+    for reply in [
+      report(ann, "2027-03-15T09:00"),
+      ann.client.delete("/reports/{reported}"),
+      admin().delete("/reports/{reported}"),
+      admin().post("/terms/{term}/contracts", json.object().put("teacher_id", bo.id).finish()),
+      admin().post("/contracts/{ann.contract}/lines", line),
+      admin().post("/contracts/{ann.contract}/added-work", line),
+      admin().delete("/lines/{ann.line}"),
+      scene.cover(ann, [ann.sessions[2]], bo.id),
+      admin().post("/sessions/{ann.sessions[2]}/cancellation", `{"by":"department"}`),
+      admin().delete("/sessions/{ann.sessions[1]}/cancellation"),
+      scene.close(term, `{"group":"FR1","from":"2027-04-01"}`),
+      admin().delete("/closures/{closure}"),
+      pay_for(term, "2027-05"),
+      settle(term),
+    ] {
+      expect reply.text_at("code") == "term_settled"
+    }
+
+    skip_to("2027-09-01")
+    expect statement(ann).body == before
+  })
+}
+
+test "the database refuses a settlement that doesn't add up, and any change to one" {
+  with_class((term, _) => {
+    skip_to("2027-06-08")
+    pay_every_month(term)
+    expect refusal_of("insert into settlement values (1, 720.01, 0)").contains("settlement_adds_up")
+
+    _ = settle(term)
+    expect refusal_of("update settlement set earned = 720, amount = 0")
+      .contains("settlement_is_final")
+    expect refusal_of("delete from settlement").contains("settlement_stays")
+    expect refusal_of("update term set is_settled = false").contains("settled_term_is_final")
+  })
+}
