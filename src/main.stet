@@ -15,6 +15,7 @@ import ./cancellations
 import ./contracts
 import ./database
 import ./lines
+import ./overview
 import ./payroll
 import ./reports
 import ./settlement
@@ -33,6 +34,7 @@ fn add_routes(edit router: http.Router<Text>) {
   substitutions.add_routes(edit router)
   payroll.add_routes(edit router)
   settlement.add_routes(edit router)
+  overview.add_routes(edit router)
   router.health("/healthz", () => true)
 }
 

@@ -44,6 +44,19 @@ pub fn settlement(earned: Money, paid: [Money]) -> Money {
   earned - paid.sum()
 }
 
+// What the settlement would take back, if the installments go on as planned and the teacher earns
+// only what's `likely`.
+pub fn overpayment(likely: Money, expected: Money, paid: Money, months_left: Size) -> Money {
+  claim result.units
+    == max(paid.units + installments(expected, paid, months_left).sum().units - likely.units, 0)
+
+  // Someone who keeps up, and hasn't had too much already, isn't suspected.
+  claim if likely == expected and paid <= expected { result == 0 }
+
+  in_all = if months_left == 0 { paid } else { max(paid, expected) }
+  max(in_all - likely, 0)
+}
+
 // If the expected pay doesn't change, then paying a month doesn't move any later installment.
 pub proof fn stays_level(expected: Money, paid: Money, months_left: Size) {
   require months_left > 0

@@ -11,6 +11,10 @@ expect installments(100.00, 50.00, 0) == []
 expect settlement(100.00, [33.34, 33.33]) == 33.33
 expect settlement(30.00, [33.34, 0.00]) == -3.34
 
+expect overpayment(likely: 90, expected: 100, paid: 30, months_left: 2) == 10
+expect overpayment(likely: 20, expected: 20, paid: 30, months_left: 2) == 10
+expect overpayment(likely: 90, expected: 100, paid: 80, months_left: 0) == 0
+
 test "a term in which nothing changes is paid as it was first planned, with nothing to settle" {
   (expected, months) = (Money.units(each(0..40)), each(1..8))
   var paid = List<Money>()

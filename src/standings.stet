@@ -7,7 +7,7 @@ import ./matching { Entry }
 
 pub data OfLine { line: Line, entries: List<Entry>, earnings: Earnings }
 
-pub data Standing { lines: List<OfLine>, total: Earnings }
+pub data Standing { lines: List<OfLine>, total: Earnings, reports_with_problems: Int }
 
 pub fn of(book: Book, today: Date) -> Standing {
   sheet = book.timesheet()
@@ -17,5 +17,9 @@ pub fn of(book: Book, today: Date) -> Standing {
     OfLine { line, entries, earnings: earnings.of_line(line.hourly_rate, tallies) }
   })
 
-  Standing { lines, total: earnings.total(lines.map(each => each.earnings)) }
+  Standing {
+    lines,
+    total: earnings.total(lines.map(each => each.earnings)),
+    reports_with_problems: sheet.matches.count(each => each.problem is not none),
+  }
 }
