@@ -58,8 +58,7 @@ test "a teacher can't be in two places at once, but grading keeps no time free" 
 }
 
 fn makeup_order(missed: Str, weeks: Int = 1) -> Text {
-  line_json("FR1", "2027-03-03T09:00", weeks, rate: 90)
-    .replace(`"weeks"`, "\"makeup_for\":\"{missed}\",\"weeks\"")
+  line_json("FR1", "2027-03-03T09:00", weeks, rate: 90, makeup_for: missed)
 }
 
 test "a makeup that the department ordered fills its session, and is paid as extra too" {

@@ -64,22 +64,33 @@ pub fn line_json(
   minutes: Int = 60,
   work: Str = "class",
   rate: Int = 60,
+  makeup_for: Str? = none,
 ) -> Text {
-  session = json.object().put("at", at).put("minutes", minutes).put("weeks", weeks).finish()
+  var session = json.object().put("at", at).put("minutes", minutes).put("weeks", weeks)
+  if makeup_for is some(missed) { session = session.put("makeup_for", missed) }
   """
-    \{"group":"{group}","work":"{work}","hourly_rate":{rate},"sessions":[{session}]}
+    \{"group":"{group}","work":"{work}","hourly_rate":{rate},"sessions":[{session.finish()}]}
     """
 }
 
 pub data Teacher { id: Int, client: TestClient, contract: Int, line: Int, sessions: List<Int> }
 
+// Takes the reply to a request that added a line.
+pub fn with_line(person: Person, line: Reply) -> Teacher {
+  Teacher {
+    id: person.id,
+    client: person.client,
+    contract: line.int_at("contract_id"),
+    line: line.int_at("id"),
+    sessions: List.filled_by(line.int_at("session_ids.size"), i => line.int_at("session_ids.{i}")),
+  }
+}
+
 // A teacher with twelve Monday classes at 09:00, from March 1 to May 17, at 60.00 each.
-pub fn add_class(term: Int, name: Str, group: Str, first: Str = "2027-03-01T09:00") -> Teacher {
+pub fn add_class(term: Int, name: Str, group: Str) -> Teacher {
   person = add_person(name)
-  contract = hire(term, person)
-  line = admin().post("/contracts/{contract}/lines", line_json(group, first, weeks: 12))
-  sessions = List.filled_by(12, week => line.int_at("session_ids.{week}"))
-  Teacher { id: person.id, client: person.client, contract, line: line.int_at("id"), sessions }
+  classes = line_json(group, "2027-03-01T09:00", weeks: 12)
+  with_line(person, admin().post("/contracts/{hire(term, person)}/lines", classes))
 }
 
 // Runs a scene with a term, in which Ann teaches the group FR1.
@@ -135,14 +146,7 @@ pub fn cover(teacher: Teacher, sessions: [Int], colleague_id: Int, rate: Int = 6
 
 // Records a substitution, and returns the colleague with their new line.
 pub fn covering(teacher: Teacher, sessions: [Int], colleague: Person, rate: Int = 60) -> Teacher {
-  line = cover(teacher, sessions, colleague.id, rate)
-  Teacher {
-    id: colleague.id,
-    client: colleague.client,
-    contract: line.int_at("contract_id"),
-    line: line.int_at("id"),
-    sessions: List.filled_by(sessions.size, i => line.int_at("session_ids.{i}")),
-  }
+  with_line(colleague, cover(teacher, sessions, colleague.id, rate))
 }
 
 pub fn pay_for(term: Int, month: Str) -> Reply {
