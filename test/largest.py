@@ -1,0 +1,68 @@
+#!/usr/bin/env python3
+"""Runs the largest contracts that the quotas allow through the routes that read all of one.
+
+slow/full_term.py does the same with as many of them as a term may have.
+"""
+import os
+import subprocess
+import sys
+import time
+from datetime import datetime, timedelta
+
+sys.dont_write_bytecode = True
+from service import add_teacher, call, ok, running
+
+START = datetime(2020, 1, 1)
+
+
+def at(hours):
+    return (START + timedelta(hours=hours)).isoformat(timespec="minutes")
+
+
+def timed(method, path, body=None, **options):
+    began = time.monotonic()
+    reply = ok(method, path, body, **options)
+    print(f"{time.monotonic() - began:6.2f} s  {method} {path}")
+    return reply
+
+
+def add_reports(term):
+    """Gives each contract 1,999 reports of an hour's grading, which would take long by HTTP."""
+    statement = f"""
+        insert into report (teacher_id, contract_id, group_name, work, at, minutes)
+        select teacher_id, id, 'FR1', 'grading', timestamp '{at(0)}' + n * interval '1 hour', 60
+        from contract, generate_series(0, 1998) n where term_id = {term};
+        analyze report, session"""
+    subprocess.run(["psql", "-q", "-v", "ON_ERROR_STOP=1", os.environ["DATABASE_URL"], "-c", statement], check=True)
+
+
+def run(teacher_count):
+    term = ok("POST", "/terms", {"name": "Long", "starts_on": "2020-01-01", "ends_on": "2021-12-31"})["id"]
+    batches = [{"at": at(12 * n), "minutes": 60_000} for n in range(1000)]
+    line = {"group": "FR1", "work": "grading", "hourly_rate": 1_000_000, "sessions": batches}
+    for n in range(teacher_count):
+        _, token, contract = add_teacher(f"teacher {n}", term)
+        (timed if n == 0 else ok)("POST", f"/contracts/{contract}/lines", line)
+    add_reports(term)
+
+    def is_over_quota(path, body, **options):
+        return call("POST", path, body, **options)[1]["code"] == "over_quota"
+
+    report = {"group": "FR1", "work": "grading", "at": at(1999), "minutes": 60}
+    timed("POST", f"/contracts/{contract}/reports", report, token=token)
+    assert is_over_quota(f"/contracts/{contract}/reports", dict(report, at=at(2000)), token=token)
+    assert is_over_quota(f"/contracts/{contract}/added-work", dict(line, sessions=[{"at": at(1), "minutes": 1}]))
+    assert len(timed("GET", f"/contracts/{contract}/reports", token=token)["items"]) == 2000
+    assert timed("GET", f"/contracts/{contract}", token=token)["expected"] == 10**12
+    assert timed("GET", f"/terms/{term}/overview")["likely_overpaid"] == teacher_count
+
+    for n in range(24):
+        month = {"month": f"{2020 + n // 12}-{n % 12 + 1:02}"}
+        (timed if n == 0 else ok)("POST", f"/terms/{term}/payrolls", month)
+    last = timed("POST", f"/terms/{term}/settlement")["items"][-1]
+    assert (last["earned"], last["amount"]) == (2 * 10**9, 2 * 10**9 - 10**12), last
+
+
+if __name__ == "__main__":
+    with running():
+        run(teacher_count=3)
