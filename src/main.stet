@@ -32,9 +32,14 @@ fn add_routes(edit router: http.Router<Text>) {
   statements.add_routes(edit router)
   cancellations.add_routes(edit router)
   substitutions.add_routes(edit router)
-  payroll.add_routes(edit router)
-  settlement.add_routes(edit router)
-  overview.add_routes(edit router)
+
+  // These read a whole term, which takes up to 20 s if every quota is used up.
+  router.with(http.Options { time_limit: 5m }, group => {
+    payroll.add_routes(edit group)
+    settlement.add_routes(edit group)
+    overview.add_routes(edit group)
+  })
+
   router.health("/healthz", () => true)
 }
 
