@@ -9,7 +9,13 @@ import sys
 sys.dont_write_bytecode = True
 sys.path.insert(0, str(pathlib.Path(__file__).resolve().parent.parent / "test"))
 from largest import run
-from service import running
+from service import call, ok, running
 
 with running():
     run(teacher_count=500)
+
+    term = ok("POST", "/terms", {"name": "Full", "starts_on": "2022-01-01", "ends_on": "2022-01-31"})["id"]
+    for teacher in range(2, 502):
+        ok("POST", f"/terms/{term}/contracts", {"teacher_id": teacher})
+    one_more = ok("POST", "/accounts", {"name": "one more", "role": "teacher"})["id"]
+    assert call("POST", f"/terms/{term}/contracts", {"teacher_id": one_more})[1]["code"] == "over_quota"

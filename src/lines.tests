@@ -92,3 +92,14 @@ test "a makeup is ordered as added work, for one session that the contract has" 
     }
   })
 }
+
+test "added work that's sent again with its idempotency key is added once" {
+  with_class((_, ann) => {
+    (client, path) =
+      (admin().with_header("idempotency-key", "k"), "/contracts/{ann.contract}/added-work")
+    line = line_json("FR1", "2027-03-03T09:00")
+    _ = simulate(only: [:lost_reply], () => client.post(path, line))
+    expect client.post(path, line).status() == 201
+    expect statement(ann).json_at("expected") == "780.00"
+  })
+}
