@@ -23,3 +23,32 @@ SPEC.md leaves these to the department. Each says what the service does until it
 5. No session is paid twice: not for two reports, and not to both me and the colleague who covered it.
 6. I'm paid for a class that the department called off at short notice.
 7. No other teacher sees my pay or reports in my name, and only administrators change contracts or pay.
+
+## Other rules
+- Notice is counted in calendar days. If a session was both canceled and in a group that closed, the
+  earlier notice counts. Notice can't be dated in the future.
+- A merge pays like a closure of the group that's merged away. If its teacher takes over the other
+  group, record that as a substitution.
+- A closure ends every session of the group from that day on, including grading that's due then, and
+  none can be added. Work on them that was done before that day still counts.
+- A class or an oral exam is matched by its group's exact name and its exact start. Grading may be
+  done on any day, and fills the group's batches in the order that they're due.
+- Work is reported once it's over, from the term's first day until its settlement. A report that
+  matches nothing is kept, and counts if a session for it is entered later.
+- A short report earns its minutes, and the rest stays owed. Minutes over the session's aren't paid.
+- Teaching a session that was canceled doesn't count, but a makeup for it does, even ahead of time.
+  Grading that the department canceled counts up to the day of the notice.
+- If the department ordered a makeup, a report at that time is that makeup, even without `makeup_for`.
+- A session can't be covered once its own teacher has reported any of it, or the department has
+  called it off. The colleague gets a contract if they have none. Undo a chain of covers from its end.
+- A colleague who covers an ordered makeup is paid for that alone, and it fills no other session.
+- A new class or oral exam can't overlap one that the teacher still has in that term. Pay for short
+  notice isn't reduced if they do other work in that time.
+- Each line is rounded to the cent, with half a cent going up. Odd cents go in the earliest months.
+- Every calendar month that has a day of the term has an installment. Months are paid in order, on
+  or after their first day. A contract that's added later is spread over the months left.
+- A term is settled for everyone at once, when its months are paid and `report_days` have passed
+  since its end. A term's dates and rules can't be edited.
+- Quotas: a term has 24 months and 500 contracts, and a contract 1,000 sessions and 2,000 reports. A
+  class, an oral exam or a report lasts up to a day, a batch of grading up to 1,000 hours, and a rate
+  is at most 1,000,000.
