@@ -82,4 +82,4 @@ A statement has the `installments` that were paid, those that are `planned`, and
 - A contract's installments and settlement add up to the earned pay that's saved with that settlement.
 - A teacher's reports never overlap in time.
 
-**Only tested:** that a report finds the session it should, so that a makeup does fill it; loading a contract's records and passing them to those functions; moving a session to a colleague; the hours owed and the likely pay; that a settled term refuses changes; and who may see and do what. The tests include generated terms against a plain model, faults during a payroll, and two copies of the server racing. slow/full_term.py pays the largest term that the quotas allow, at about 4 s a month.
+**Only tested:** that a report finds the session it should, so that a makeup does fill it; loading a contract's records and passing them to those functions; moving a session to a colleague; the hours owed and the likely pay; that a settled term refuses changes; and who may see and do what. The tests include generated terms against a plain model, faults during a payroll, and two copies of the server racing. slow/full_term.py pays the largest term that the quotas allow, at about 5 s a month.
