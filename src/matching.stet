@@ -44,9 +44,86 @@ pub fn timesheet(contracted: [Session], reports: [Report]) -> Timesheet {
   // Apart from makeups that the department ordered, a reported minute counts at most once.
   claim unordered_minutes(result.entries) <= reports.sum(report => report.minutes)
 
+  // A class, an oral exam or an order is worked for exactly the minutes that were reported for it,
+  // up to its length. So a makeup fills its session, and an ordered one fills the order as well.
+  claim if is_unambiguous(contracted) {
+    every entry in result.entries {
+      if entry.session.work != :grading {
+        entry.worked == min(entry.session.minutes, reported_for(entry.session, reports, contracted))
+      }
+    }
+  }
+
+  // Whatever else was reported, nobody teaches a makeup or carries out an order for nothing.
+  claim if is_unambiguous(contracted) {
+    every report in reports {
+      every entry in result.entries {
+        if entry.session.work != :grading
+            and is_open_to(entry.session, report)
+            and (report.makeup_for == entry.session.at or carries_out(report, entry.session)) {
+          entry.worked >= min(report.minutes, entry.session.minutes)
+        }
+      }
+    }
+  }
+
   var entries = contracted.map(session => Entry { session }), matches = List<Match>()
-  for report in reports { matches.push(enter(edit entries, report)) }
+  for at, report in reports {
+    invariant entries.map(entry => entry.session) == contracted
+    invariant if is_unambiguous(contracted) {
+      every entry in entries {
+        if entry.session.work != :grading {
+          entry.worked
+            == min(entry.session.minutes, reported_for(entry.session, reports[..at], contracted))
+        }
+      }
+    }
+
+    matches.push(enter(edit entries, report))
+  }
+
   Timesheet { entries, matches }
+}
+
+// A report can tell any two of the sessions apart, and none is ordered as its own makeup.
+pub spec fn is_unambiguous(contracted: [Session]) -> Bool {
+  every i, a in contracted {
+    a.makeup_for != a.at and every j, b in contracted {
+      i == j or a.group != b.group or a.work != b.work or a.at != b.at
+    }
+  }
+}
+
+pub spec fn reported_for(session: Session, reports: [Report], contracted: [Session]) -> Int {
+  reports.sum(report => if counts_toward(report, session, contracted) { report.minutes } else { 0 })
+}
+
+// The rule for a class or an oral exam. It calls none of the code that does the matching.
+spec fn counts_toward(report: Report, session: Session, contracted: [Session]) -> Bool {
+  is_as_scheduled =
+    report.makeup_for is none and report.at == session.at and session.cancellation is none
+  is_its_makeup = report.makeup_for == session.at
+    or contracted.any(order => carries_out(report, order) and order.makeup_for == session.at)
+  is_open_to(session, report) and (is_as_scheduled or is_its_makeup or carries_out(report, session))
+}
+
+// It's the same work, the session is still this teacher's, and its group hadn't closed.
+spec fn is_open_to(session: Session, report: Report) -> Bool {
+  session.group == report.group
+    and session.work == report.work
+    and not session.is_covered
+    and not (session.group_closure is some(closure)
+      and closure.from <= session.at.date
+      and closure.from <= report.at.date)
+}
+
+// Whether the report is of the makeup that this order asks for, and the order still stands.
+spec fn carries_out(report: Report, order: Session) -> Bool {
+  order.makeup_for is not none
+    and order.cancellation is none
+    and order.at == report.at
+    and is_open_to(order, report)
+    and (report.makeup_for is none or report.makeup_for == order.makeup_for)
 }
 
 spec fn unordered_minutes(entries: [Entry]) -> Int {
@@ -74,6 +151,20 @@ fn enter(edit entries: List<Entry>, report: Report) -> Match {
     if report.makeup_for is some(missed) and entry.worked != (old entries)[i].worked {
       entry.session.group == report.group
         and (entry.session.at == missed or was_ordered(entry.session, report))
+    }
+  }
+
+  spec contracted = (old entries).map(entry => entry.session)
+  claim if is_unambiguous(contracted) {
+    every i, entry in entries {
+      if entry.session.work != :grading {
+        entry.worked
+          == if counts_toward(report, entry.session, contracted) {
+            min((old entries)[i].worked + report.minutes, entry.session.minutes)
+          } else {
+            (old entries)[i].worked
+          }
+      }
     }
   }
 
@@ -112,8 +203,19 @@ fn fill(edit entries: List<Entry>, report: Report, edit credits: List<Credit>) -
     }
   }
 
+  // A report that's for just one session gives it all that fits.
+  claim every i, entry in entries {
+    if is_for(entry.session, report)
+        and accepts(entry.session, report)
+        and every j, other in entries { i == j or not is_for(other.session, report) } {
+      entry.worked == min((old entries)[i].worked + report.minutes, entry.session.minutes)
+    }
+  }
+
   var left: Int = report.minutes
-  for edit entry in entries {
+  for at, edit entry in entries {
+    invariant left == report.minutes or any j in 0..at { is_for((old entries)[j].session, report) }
+
     if left > 0
         and entry.room() > 0
         and is_for(entry.session, report)
