@@ -67,6 +67,15 @@ pub fn timesheet(contracted: [Session], reports: [Report]) -> Timesheet {
     }
   }
 
+  // A group's grading counts at most once, and all of it counts while a batch that's on has room.
+  claim if has_no_grading_makeups(contracted, reports) {
+    every group: Text {
+      grading_worked(result.entries, group) <= grading_reported(reports, group)
+        and (grading_worked(result.entries, group) == grading_reported(reports, group)
+          or not has_room_for_grading(result.entries, group))
+    }
+  }
+
   var entries = contracted.map(session => Entry { session }), matches = List<Match>()
   for at, report in reports {
     invariant entries.map(entry => entry.session) == contracted
@@ -76,6 +85,14 @@ pub fn timesheet(contracted: [Session], reports: [Report]) -> Timesheet {
           entry.worked
             == min(entry.session.minutes, reported_for(entry.session, reports[..at], contracted))
         }
+      }
+    }
+
+    invariant if has_no_grading_makeups(contracted, reports) {
+      every group: Text {
+        grading_worked(entries, group) <= grading_reported(reports[..at], group)
+          and (grading_worked(entries, group) == grading_reported(reports[..at], group)
+            or not has_room_for_grading(entries, group))
       }
     }
 
@@ -126,6 +143,35 @@ spec fn carries_out(report: Report, order: Session) -> Bool {
     and (report.makeup_for is none or report.makeup_for == order.makeup_for)
 }
 
+spec fn has_no_grading_makeups(contracted: [Session], reports: [Report]) -> Bool {
+  contracted.all(session => session.work != :grading or session.makeup_for is none)
+    and reports.all(report => report.work != :grading or report.makeup_for is none)
+}
+
+spec fn is_batch(session: Session, group: Str) -> Bool {
+  session.work == :grading and session.group == group
+}
+
+spec fn grading_worked(entries: [Entry], group: Str) -> Int {
+  entries.sum(entry => if is_batch(entry.session, group) { entry.worked } else { 0 })
+}
+
+spec fn grading_in(report: Report, group: Str) -> Int {
+  if report.work == :grading and report.group == group { report.minutes } else { 0 }
+}
+
+spec fn grading_reported(reports: [Report], group: Str) -> Int {
+  reports.sum(report => grading_in(report, group))
+}
+
+spec fn has_room_for_grading(entries: [Entry], group: Str) -> Bool {
+  any entry in entries {
+    is_batch(entry.session, group)
+      and entry.session.is_on()
+      and entry.worked < entry.session.minutes
+  }
+}
+
 spec fn unordered_minutes(entries: [Entry]) -> Int {
   entries.sum(entry => if entry.session.makeup_for is none { entry.worked } else { 0 })
 }
@@ -165,6 +211,17 @@ fn enter(edit entries: List<Entry>, report: Report) -> Match {
             (old entries)[i].worked
           }
       }
+    }
+  }
+
+  claim every i, entry in entries { entry.worked >= (old entries)[i].worked }
+  claim if has_no_grading_makeups(contracted, [report]) {
+    every group: Text {
+      grading_worked(entries, group)
+          <= grading_worked(old entries, group) + grading_in(report, group)
+        and (grading_worked(entries, group)
+            == grading_worked(old entries, group) + grading_in(report, group)
+          or not has_room_for_grading(entries, group))
     }
   }
 
@@ -212,9 +269,20 @@ fn fill(edit entries: List<Entry>, report: Report, edit credits: List<Credit>) -
     }
   }
 
+  claim every i, entry in entries { entry.worked >= (old entries)[i].worked }
+  claim every group: Text {
+    grading_worked(entries, group)
+      == grading_worked(old entries, group) + min(result, grading_in(report, group))
+  }
+
   var left: Int = report.minutes
   for at, edit entry in entries {
     invariant left == report.minutes or any j in 0..at { is_for((old entries)[j].session, report) }
+    invariant every group: Text {
+      grading_worked(entries, group)
+        == grading_worked(old entries, group)
+          + min(report.minutes - left, grading_in(report, group))
+    }
 
     if left > 0
         and entry.room() > 0

@@ -61,6 +61,8 @@ pub fn Session.closure(self) -> Closure? {
 
 // Whether its teacher is still meant to work it as scheduled.
 pub fn Session.is_on(self) -> Bool {
+  claim result == (not @is_covered and @cancellation is none and not is_ended(self))
+
   not @is_covered and @cancellation is none and @closure() is none
 }
 
