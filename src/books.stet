@@ -36,6 +36,16 @@ pub data Book {
   lines: List<Line>,
   sessions: List<Session>,
   reports: List<Report>,
+} where has_one_line_for_each(lines, sessions)
+
+// A proof can't see what a statement returns, so this is checked as each book is loaded.
+fn has_one_line_for_each(lines: [Line], contracted: [Session]) -> Bool {
+  claim if result {
+    every session in contracted { lines.count(line => line.id == session.line_id) == 1 }
+  }
+
+  ids = Set.of(lines.map(line => line.id))
+  ids.size == lines.size and contracted.all(session => ids.has(session.line_id))
 }
 
 pub fn Book.timesheet(self) -> Timesheet { matching.timesheet(@sessions, @reports) }
@@ -54,6 +64,7 @@ pub fn find_open(edit tx: Tx, records: Records, contract_id: Int) -> Book {
 }
 
 pub fn load(edit tx: Tx, records: Records, term: Term, contract: Contract) -> Book {
+  // allow(slow-guard): it's one pass over rows that have just been read.
   Book {
     term,
     contract,

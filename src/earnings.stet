@@ -17,6 +17,27 @@ pub type Portion = Int where 0 <= it <= sessions.max_minutes
 // The minutes of one session, and the fate of those that weren't worked.
 pub data Tally { worked: Portion, missing: Portion, fate: Fate }
 
+pub type Figure = earned | likely | expected | owed | behind
+
+// The minutes that a session adds to each figure. This is README.md's table of statuses, and
+// doesn't use Fate's columns, which the code goes by.
+pub spec fn minutes_in(figure: Figure, worked: Int, missing: Int, fate: Fate) -> Int {
+  match figure {
+    :earned => worked + if fate is :short_notice { missing } else { 0 }
+    :likely => worked + if fate is :short_notice | :due { missing } else { 0 }
+    :expected => worked + if fate is :short_notice | :due | :overdue { missing } else { 0 }
+    :owed => if fate is :due | :overdue | :absent { missing } else { 0 }
+    :behind => if fate is :overdue | :absent { missing } else { 0 }
+  }
+}
+
+pub spec fn tallied(figure: Figure, tallies: [Tally]) -> Int {
+  tallies.sum(each => minutes_in(figure, each.worked, each.missing, each.fate))
+}
+
+// What `minutes` are worth at an hourly rate, in cents, with half a cent going up.
+pub spec fn worth(rate: Rate, minutes: Int) -> Int { (rate.units * minutes + 30) / 60 }
+
 pub fn tally(entry: Entry, policy: Policy, today: Date) -> Tally {
   claim result.worked == entry.worked and result.worked + result.missing == entry.session.minutes
   claim result.fate == entry.session.fate(policy, today)
@@ -34,6 +55,11 @@ pub fn Tally.earned_minutes(self) -> Int {
 // A line is rounded once, so that many short sessions don't lose a part of a cent each.
 pub fn of_line(rate: Rate, tallies: [Tally]) -> Earnings {
   claim result.earned == pay.price(rate, tallies.sum(each => each.earned_minutes()))
+  claim result.earned.units == worth(rate, tallied(:earned, tallies))
+  claim result.likely.units == worth(rate, tallied(:likely, tallies))
+  claim result.expected.units == worth(rate, tallied(:expected, tallies))
+  claim result.minutes_owed == tallied(:owed, tallies)
+  claim result.minutes_behind == tallied(:behind, tallies)
   claim 0 <= result.earned <= result.likely <= result.expected
 
   // No work goes unpaid, and a line never pays more than its contracted time is worth.
@@ -48,6 +74,11 @@ pub fn of_line(rate: Rate, tallies: [Tally]) -> Earnings {
   for at, each in tallies {
     invariant expected <= tallies[..at].sum(done => done.worked + done.missing)
     invariant expected - earned <= minutes_owed
+    invariant earned == tallied(:earned, tallies[..at])
+    invariant likely == tallied(:likely, tallies[..at])
+    invariant expected == tallied(:expected, tallies[..at])
+    invariant minutes_owed == tallied(:owed, tallies[..at])
+    invariant minutes_behind == tallied(:behind, tallies[..at])
 
     earned += each.earned_minutes()
     likely += each.worked + if each.fate.is_likely { each.missing } else { 0 }
@@ -68,7 +99,10 @@ pub fn of_line(rate: Rate, tallies: [Tally]) -> Earnings {
 
 pub fn total(lines: [Earnings]) -> Earnings {
   claim result.earned == lines.sum(line => line.earned)
+  claim result.likely == lines.sum(line => line.likely)
   claim result.expected == lines.sum(line => line.expected)
+  claim result.minutes_owed == lines.sum(line => line.minutes_owed)
+  claim result.minutes_behind == lines.sum(line => line.minutes_behind)
 
   Earnings {
     earned: lines.sum(line => line.earned),

@@ -99,6 +99,18 @@ pub fn Session.fate(self, policy: Policy, today: Date) -> Fate {
     result.is_expected and result.is_owed
   }
 
+  // It's overdue once the days for reporting it have passed, and absent if only the teacher is off.
+  claim (result is :due | :overdue) == @is_on()
+  claim if @is_on() {
+    (result == :overdue) == (-days_ahead(today, self) > policy.report_days)
+  }
+
+  claim (result == :absent)
+    == (not @is_covered
+      and not is_ended(self)
+      and @cancellation is some(canceled)
+      and canceled.by == :teacher)
+
   if @is_covered { return :covered }
   if @is_on() {
     return if time.days_between(@at.date, today) > policy.report_days { :overdue } else { :due }
