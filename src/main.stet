@@ -23,6 +23,25 @@ import ./statements
 import ./substitutions
 import ./terms
 
+// No route, including any that's added later, pays an amount of its own. An installment is for the
+// term's first unpaid month, and it and a settlement are worked out in the transaction that saves
+// them.
+claim before payroll.save(_, _, term, month, item) inside db.change {
+  any payroll.work_out(_, _, of_term, _, unpaid, _) returned due {
+    due == item
+      and of_term == term
+      and unpaid.first() == month
+      and any terms.unpaid_months(_, asked) returned months { asked == term and months == unpaid }
+  }
+}
+
+claim before settlement.save(_, _, item) inside db.change {
+  any settlement.work_out(_, _, _, _, _) returned due { due == item }
+}
+
+claim never uses access.Administrator.installments except [payroll.save]
+claim never uses access.Administrator.settlements except [settlement.save]
+
 fn add_routes(edit router: http.Router<Text>) {
   accounts.add_routes(edit router)
   terms.add_routes(edit router)

@@ -2,17 +2,18 @@
 import error
 import json { Json }
 import sql { Row }
-import time { YearMonth }
+import time { Date, YearMonth }
 import server/db { Tx }
 import server/http { Created, Staff }
 import server/verbs { Verbs }
 import ./access { Administrator }
 import ./books
 import ./calendar
-import ./contracts
+import ./contracts { Contract }
 import ./pay { Money }
+import ./payments { Payments }
 import ./standings
-import ./terms
+import ./terms { Term }
 
 pub fn add_routes(edit router: http.Router<Text>) {
   router.change("POST /terms/:id/payrolls", pay_month)
@@ -43,25 +44,63 @@ fn pay_month(admin: Administrator, edit tx: Tx, id: Int, new: NewPayroll) -> Cre
 
   var items = List<Payment>()
   for contract in contracts.in_term(edit tx, admin.records(), term) {
-    book = books.load(edit tx, admin.records(), term, contract)
-    expected = standings.of(book, today).total.expected
-    payments = books.load_payments(edit tx, admin.records(), contract)
-    amount = payments.plan(expected, unpaid)[0].amount
-    items.push(Payment { contract_id: contract.id, teacher_id: contract.teacher_id, amount })
+    invariant every item in items {
+      any work_out(_, _, of_term, _, months, day) returned due {
+        due == item and of_term == term and months == unpaid and day == today
+      }
+    }
+
+    items.push(work_out(admin, edit tx, term, contract, unpaid, today))
   }
 
   total = items.sum(item => item.amount)
   tx.execute(
     "insert into {admin.payrolls()} (term_id, month, total) values ({id}, {new.month}, {total})"
   )
-  for item in items {
-    tx.execute("""
-      insert into {admin.installments()} (contract_id, term_id, month, amount)
-      values ({item.contract_id}, {id}, {new.month}, {item.amount})
-      """)
-  }
+  for item in items { save(admin, edit tx, term, new.month, item) }
 
   Created(Payroll { month: new.month, total, items })
+}
+
+fn work_out(
+  admin: Administrator,
+  edit tx: Tx,
+  term: Term,
+  contract: Contract,
+  unpaid: [YearMonth],
+  today: Date,
+) -> Payment {
+  // It's an even share of what this contract's own records say is left, rounded up to the cent.
+  claim if succeeds {
+    result.contract_id == contract.id and any books.load(_, _, _, _) returned book {
+      book.term == term
+        and book.contract == contract
+        and any books.load_payments(_, _, payee) returned payments {
+          payee == contract
+            and result.amount.units
+              == share(standings.of(book, today).total.expected, payments, unpaid.size)
+        }
+    }
+  }
+
+  book = books.load(edit tx, admin.records(), term, contract)
+  expected = standings.of(book, today).total.expected
+  amount = books.load_payments(edit tx, admin.records(), contract).plan(expected, unpaid)[0].amount
+  Payment { contract_id: contract.id, teacher_id: contract.teacher_id, amount }
+}
+
+// In cents.
+spec fn share(expected: Money, payments: Payments, months_left: Int) -> Int {
+  left = expected.units - payments.installments.sum(each => each.amount.units)
+  if left > 0 and months_left > 0 { left.ceil_div(months_left) } else { 0 }
+}
+
+// main.stet claims that this saves only what `work_out` returned, and that nothing else saves one.
+fn save(admin: Administrator, edit tx: Tx, term: Term, month: YearMonth, item: Payment) {
+  tx.execute("""
+    insert into {admin.installments()} (contract_id, term_id, month, amount)
+    values ({item.contract_id}, {term.id}, {month}, {item.amount})
+    """)
 }
 
 fn show_payroll(staff: Staff<Text>, edit tx: Tx, id: Int, month: YearMonth) -> Payroll {

@@ -3,17 +3,17 @@
 import error
 import json { Json }
 import sql { Row }
-import time
+import time { Date }
 import server/db { Tx }
 import server/http { Created, Staff }
 import server/verbs { Verbs }
 import ./access { Administrator }
 import ./books
 import ./calendar
-import ./contracts
+import ./contracts { Contract }
 import ./pay { Money }
 import ./standings
-import ./terms
+import ./terms { Term }
 
 pub fn add_routes(edit router: http.Router<Text>) {
   router.change("POST /terms/:id/settlement", settle_term)
@@ -35,25 +35,51 @@ fn settle_term(admin: Administrator, edit tx: Tx, id: Int) -> Created<Settlement
 
   var items = List<Settled>()
   for contract in contracts.in_term(edit tx, admin.records(), term) {
-    earned = standings.of(books.load(edit tx, admin.records(), term, contract), today).total.earned
-    amount = books.load_payments(edit tx, admin.records(), contract).to_settle(earned)
-    items.push(Settled {
-      contract_id: contract.id,
-      teacher_id: contract.teacher_id,
-      earned,
-      amount,
-    })
+    invariant every item in items {
+      any work_out(_, _, _, _, _) returned due { due == item }
+    }
+
+    items.push(work_out(admin, edit tx, term, contract, today))
   }
 
-  for item in items {
-    tx.execute("""
-      insert into {admin.settlements()} (contract_id, earned, amount)
-      values ({item.contract_id}, {item.earned}, {item.amount})
-      """)
-  }
-
+  for item in items { save(admin, edit tx, item) }
   tx.must_change("update {admin.terms()} set is_settled = true where id = {id}")
   Created(Settlement { items })
+}
+
+fn work_out(
+  admin: Administrator,
+  edit tx: Tx,
+  term: Term,
+  contract: Contract,
+  today: Date,
+) -> Settled {
+  // What was earned comes from this contract's own records, and the amount brings its own
+  // installments up or down to exactly that.
+  claim if succeeds {
+    result.contract_id == contract.id
+      and any books.load(_, _, _, _) returned book {
+        book.term == term
+          and book.contract == contract
+          and result.earned == standings.of(book, today).total.earned
+      }
+      and any books.load_payments(_, _, payee) returned payments {
+        payee == contract
+          and payments.installments.sum(each => each.amount) + result.amount == result.earned
+      }
+  }
+
+  earned = standings.of(books.load(edit tx, admin.records(), term, contract), today).total.earned
+  amount = books.load_payments(edit tx, admin.records(), contract).to_settle(earned)
+  Settled { contract_id: contract.id, teacher_id: contract.teacher_id, earned, amount }
+}
+
+// main.stet claims that this saves only what `work_out` returned, and that nothing else saves one.
+fn save(admin: Administrator, edit tx: Tx, item: Settled) {
+  tx.execute("""
+    insert into {admin.settlements()} (contract_id, earned, amount)
+    values ({item.contract_id}, {item.earned}, {item.amount})
+    """)
 }
 
 fn show_settlement(staff: Staff<Text>, edit tx: Tx, id: Int) -> Settlement {
