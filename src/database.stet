@@ -180,5 +180,36 @@ pub Migrations is db.Schema {
           where installment.contract_id = settlement.contract_id)
         """,
     ),
+
+    // A covered session and the colleague's are the same work, and there's never one without the
+    // other. So exactly one session of a chain of covers isn't covered, and only that can be paid.
+    db.step(
+      "cover_comes_later",
+      "alter table session add constraint cover_comes_later check (covered_by > id)",
+    ).ignorable(),
+    db_rules.always(
+      "cover_is_the_same_work",
+      "session",
+      """
+        covered_by is null or exists (
+          select 1 from line own
+            join contract on contract.id = own.contract_id
+            join session cover on cover.id = session.covered_by
+            join line other on other.id = cover.line_id
+            join contract colleague on colleague.id = other.contract_id
+          where own.id = session.line_id
+            and (cover.at, cover.minutes) = (session.at, session.minutes)
+            and (other.origin, other.group_name, other.work) = ('substitution', own.group_name, own.work)
+            and colleague.term_id = contract.term_id and colleague.id <> contract.id)
+        """,
+    ).ignorable(),
+    db_rules.always(
+      "substitute_takes_over",
+      "session",
+      """
+        not exists (select 1 from line where line.id = session.line_id and line.origin = 'substitution')
+          or exists (select 1 from session covered where covered.covered_by = session.id)
+        """,
+    ).ignorable(),
   ]
 }

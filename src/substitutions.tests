@@ -1,9 +1,10 @@
 import keys
+import sql
 import tasks
 import server/scenarios
 import ./scene {
-  add_class, add_person, admin, amounts, cancel, cover, covering, report, statement, statuses,
-  with_class,
+  add_class, add_person, admin, amounts, cancel, cover, covering, refusal_of, report, statement,
+  statuses, with_class,
 }
 
 with scenarios
@@ -72,5 +73,30 @@ test "when a group closes at short notice, the colleague who was to cover is the
     bo = covering(ann, ann.sessions[..1], add_person("bo"))
     _ = scene.close(term, `{"group":"FR1","from":"2027-03-01"}`)
     expect statement(ann).json_at("earned") == "0.00" and statement(bo).json_at("earned") == "60.00"
+  })
+}
+
+// Ann's sessions are 1 to 12, in line 1. Bo covers the first with session 13, in line 2.
+test "the database refuses to leave a session with both teachers, or with neither" {
+  with_class((_, ann) => {
+    _ = covering(ann, ann.sessions[..1], add_person("bo"))
+    expect refusal_of("update session set covered_by = null").contains("substitute_takes_over")
+    expect refusal_of(
+      "insert into session (line_id, at, minutes) values (2, '2027-03-08 09:00', 60)"
+    ).contains("substitute_takes_over")
+    expect refusal_of("update session set covered_by = 1 where id = 13")
+      .contains("cover_comes_later")
+
+    // Each of these makes Bo's session some other work than the one that Ann lost.
+    changes: List<Sql> = [
+      "update session set covered_by = 3 where id = 2",
+      "update session set at = '2027-03-08 09:00' where id = 13",
+      "update session set minutes = 61 where id = 13",
+      "update line set group_name = 'FR2' where id = 2",
+      "update line set work = 'oral_exam' where id = 2",
+      "update line set origin = 'added_work' where id = 2",
+      "update line set contract_id = 1 where id = 2",
+    ]
+    for change in changes { expect refusal_of(change).contains("cover_is_the_same_work") }
   })
 }
