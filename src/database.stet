@@ -211,5 +211,110 @@ pub Migrations is db.Schema {
           or exists (select 1 from session covered where covered.covered_by = session.id)
         """,
     ).ignorable(),
+
+    // A term is settled for all of its contracts or for none.
+    db_rules.always(
+      "settled_for_everyone",
+      "contract",
+      """
+        exists (select 1 from term where term.id = contract.term_id and is_settled)
+          = exists (select 1 from settlement where settlement.contract_id = contract.id)
+        """,
+    ).ignorable(),
+
+    // Nothing that pay is worked out from can change once it's settled. A new table that a Book is
+    // read from needs these three rules too.
+    db_rules.on_insert(
+      "line_added_while_open",
+      "line",
+      "not exists (select 1 from settlement where contract_id = new.contract_id)",
+    ).ignorable(),
+    db_rules.on_update(
+      "line_changed_while_open",
+      "line",
+      """
+        not exists (select 1 from settlement where contract_id = old.contract_id)
+        and not exists (select 1 from settlement where contract_id = new.contract_id)
+        """,
+    ).ignorable(),
+    db_rules.on_delete(
+      "line_deleted_while_open",
+      "line",
+      "not exists (select 1 from settlement where contract_id = old.contract_id)",
+    ).ignorable(),
+    db_rules.on_insert(
+      "session_added_while_open",
+      "session",
+      """
+        not exists (select 1 from line join settlement on settlement.contract_id = line.contract_id
+          where line.id = new.line_id)
+        """,
+    ).ignorable(),
+    db_rules.on_update(
+      "session_changed_while_open",
+      "session",
+      """
+        not exists (select 1 from line join settlement on settlement.contract_id = line.contract_id
+          where line.id = old.line_id)
+        and not exists (select 1 from line join settlement on settlement.contract_id = line.contract_id
+          where line.id = new.line_id)
+        """,
+    ).ignorable(),
+    db_rules.on_delete(
+      "session_deleted_while_open",
+      "session",
+      """
+        not exists (select 1 from line join settlement on settlement.contract_id = line.contract_id
+          where line.id = old.line_id)
+        """,
+    ).ignorable(),
+    db_rules.on_insert(
+      "report_added_while_open",
+      "report",
+      "not exists (select 1 from settlement where contract_id = new.contract_id)",
+    ).ignorable(),
+    db_rules.on_update(
+      "report_changed_while_open",
+      "report",
+      """
+        not exists (select 1 from settlement where contract_id = old.contract_id)
+        and not exists (select 1 from settlement where contract_id = new.contract_id)
+        """,
+    ).ignorable(),
+    db_rules.on_delete(
+      "report_deleted_while_open",
+      "report",
+      "not exists (select 1 from settlement where contract_id = old.contract_id)",
+    ).ignorable(),
+    db_rules.on_insert(
+      "closure_added_while_open",
+      "closure",
+      "not exists (select 1 from term where id = new.term_id and is_settled)",
+    ).ignorable(),
+    db_rules.on_update(
+      "closure_changed_while_open",
+      "closure",
+      """
+        not exists (select 1 from term where id = old.term_id and is_settled)
+        and not exists (select 1 from term where id = new.term_id and is_settled)
+        """,
+    ).ignorable(),
+    db_rules.on_delete(
+      "closure_deleted_while_open",
+      "closure",
+      "not exists (select 1 from term where id = old.term_id and is_settled)",
+    ).ignorable(),
+
+    // Nor does a settled term get another contract or another month.
+    db_rules.on_insert(
+      "contract_added_while_open",
+      "contract",
+      "not exists (select 1 from term where id = new.term_id and is_settled)",
+    ).ignorable(),
+    db_rules.on_insert(
+      "payroll_added_while_open",
+      "payroll",
+      "not exists (select 1 from term where id = new.term_id and is_settled)",
+    ).ignorable(),
   ]
 }

@@ -110,3 +110,69 @@ test "the database refuses a settlement that doesn't add up, and any change to o
     expect refusal_of("update term set is_settled = false").contains("settled_term_is_final")
   })
 }
+
+test "the database refuses to settle a term for only some of its teachers" {
+  with_class((term, _) => {
+    _ = scene.add_class(term, "bo", "FR2")
+    expect refusal_of("insert into settlement values (1, 0, 0)").contains("settled_for_everyone")
+    expect refusal_of("""
+      with settled as (update term set is_settled = true) insert into settlement values (1, 0, 0)
+      """)
+      .contains("settled_for_everyone")
+  })
+}
+
+// Ann has a contract, a line, a report and a closure in each term, and their ids are the term's.
+// Her sessions are 1 to 12 in the term that's settled, and 13 to 24 in the one that's open.
+test "the database refuses any change to a settled term's records, and allows it in another term" {
+  with_class((term, ann) => {
+    skip_to("2027-06-08")
+    (open, person) = (scene.add_term(), scene.Person { id: ann.id, client: ann.client })
+    classes = scene.line_json("FR2", "2027-03-02T09:00", weeks: 12)
+    later =
+      scene.with_line(person, admin().post("/contracts/{scene.hire(open, person)}/lines", classes))
+    _ = report(ann, "2027-03-01T09:00")
+    _ = report(later, "2027-03-02T09:00", group: "FR2")
+    _ = scene.close(term, `{"group":"FR1","from":"2027-05-17"}`)
+    _ = scene.close(open, `{"group":"FR2","from":"2027-05-17"}`)
+    pay_every_month(term)
+    expect settle(term).status() == 201
+
+    refused: List<(Sql, Str)> = [
+      ("insert into line values (9, 1, 'contract', 'FR1', 'class', 1)", "line_added"),
+      ("update line set hourly_rate = 61 where id = 1", "line_changed"),
+      ("update line set contract_id = 2 where id = 1", "line_changed"),
+      ("update line set contract_id = 1 where id = 2", "line_changed"),
+      ("delete from line where id = 1", "line_deleted"),
+      ("insert into session values (99, 1, '2027-03-03 09:00', 60)", "session_added"),
+      ("update session set line_id = 2 where id = 1", "session_changed"),
+      ("update session set line_id = 1 where id = 13", "session_changed"),
+      ("delete from session where id = 1", "session_deleted"),
+      (
+        "insert into report values (9, 2, 1, 'FR1', 'class', '2027-03-08 09:00', 60)",
+        "report_added",
+      ),
+      ("update report set contract_id = 2 where id = 1", "report_changed"),
+      ("update report set contract_id = 1 where id = 2", "report_changed"),
+      ("delete from report where id = 1", "report_deleted"),
+      ("insert into closure values (9, 1, 'FR3', '2027-03-01', '2027-03-01')", "closure_added"),
+      ("update closure set term_id = 2 where id = 1", "closure_changed"),
+      ("update closure set term_id = 1 where id = 2", "closure_changed"),
+      ("delete from closure where id = 1", "closure_deleted"),
+      (
+        "with added as (insert into contract values (9, 1, 1)) insert into settlement values (9, 0, 0)",
+        "contract_added",
+      ),
+      ("insert into payroll values (1, '2027-06', 0)", "payroll_added"),
+    ]
+    for (change, rule) in refused { expect refusal_of(change).contains("{rule}_while_open") }
+
+    allowed: List<Sql> = [
+      "update line set hourly_rate = 61 where id = 2",
+      "update session set minutes = 61 where id = 13",
+      "update report set minutes = 61 where id = 2",
+      "update closure set from_day = '2027-05-10' where id = 2",
+    ]
+    for change in allowed { expect refusal_of(change) == "nothing" }
+  })
+}
