@@ -316,5 +316,24 @@ pub Migrations is db.Schema {
       "payroll",
       "not exists (select 1 from term where id = new.term_id and is_settled)",
     ).ignorable(),
+
+    // A month pays every contract of its own term, and what it paid stays with that teacher.
+    db_rules.on_insert(
+      "payroll_pays_everyone",
+      "payroll",
+      """
+        not exists (
+          select 1 from contract
+          where contract.term_id = new.term_id and not exists (
+            select 1 from installment
+            where installment.contract_id = contract.id and installment.month = new.month))
+        """,
+    ).ignorable(),
+    db_rules.on_insert(
+      "installment_in_its_term",
+      "installment",
+      "exists (select 1 from contract where id = new.contract_id and term_id = new.term_id)",
+    ).ignorable(),
+    db_rules.on_update("contract_is_final", "contract", "false").ignorable(),
   ]
 }

@@ -84,3 +84,16 @@ test "the database refuses any change to a paid month" {
       .contains("payroll_adds_up")
   })
 }
+
+test "the database refuses a month that leaves a teacher out, or pays someone else" {
+  with_class((term, _) => {
+    _ = pay_for(term, "2027-03")
+    _ = add_class(scene.add_term(), "bo", "FR2")
+    expect refusal_of("insert into payroll values (1, '2027-04', 0)")
+      .contains("payroll_pays_everyone")
+    expect refusal_of("insert into installment values (2, 1, '2027-03', 0)")
+      .contains("installment_in_its_term")
+    expect refusal_of("update contract set teacher_id = 3 where id = 1")
+      .contains("contract_is_final")
+  })
+}
