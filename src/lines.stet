@@ -69,6 +69,8 @@ fn NewLine.draft(self, origin: Origin) -> Draft {
 }
 
 pub fn add(admin: Administrator, edit tx: Tx, book: Book, draft: Draft) -> AddedLine {
+  claim if succeeds { can_be_matched(book, draft) }
+
   check_draft(book, draft)
   if cancellations.closure_of(edit tx, book.term, draft.group) is some(closure)
       and draft.slots.any(slot => slot.at.date >= closure.from) {
@@ -92,7 +94,25 @@ pub fn add(admin: Administrator, edit tx: Tx, book: Book, draft: Draft) -> Added
   AddedLine { id, contract_id: book.contract.id, session_ids }
 }
 
+// What the claims of `matching.timesheet` ask of new sessions: a report can tell each from all the
+// others, and none is a makeup of itself or of grading.
+spec fn can_be_matched(book: Book, draft: Draft) -> Bool {
+  every i in 0..draft.slots.size { is_distinct(book, draft, i) }
+}
+
+spec fn is_distinct(book: Book, draft: Draft, i: Int) -> Bool {
+  slot = draft.slots.get(i) else return false
+  slot.makeup_for != slot.at
+    and (draft.work != :grading or slot.makeup_for is none)
+    and every j in 0..i { draft.slots[j].at != slot.at }
+    and every other in book.sessions {
+      other.at != slot.at or other.group != draft.group or other.work != draft.work
+    }
+}
+
 fn check_draft(book: Book, draft: Draft) {
+  claim if succeeds { can_be_matched(book, draft) }
+
   error.check(not draft.slots.is_empty(), "a line needs at least one session")
   if book.sessions.size + draft.slots.size > max_sessions_in_contract {
     fail error.conflict(
@@ -102,7 +122,16 @@ fn check_draft(book: Book, draft: Draft) {
   }
 
   var held = copy book.sessions
-  for slot in draft.slots {
+  for at, slot in draft.slots {
+    invariant held.size == book.sessions.size + at and book.sessions.is_prefix_of(held)
+    invariant every i in 0..at {
+      held[book.sessions.size + i].at == draft.slots[i].at
+        and held[book.sessions.size + i].group == draft.group
+        and held[book.sessions.size + i].work == draft.work
+    }
+
+    invariant every i in 0..at { is_distinct(book, draft, i) }
+
     error.check(book.term.has(slot.at.date), "a session is outside the term")
     error.check(draft.work == :grading or slot.minutes <= 1440, "a session is longer than a day")
     if slot.makeup_for is some(missed) { check_order(book, draft, slot.at, missed) }

@@ -62,6 +62,9 @@ fn save(teacher: SignedIn<Text>, edit tx: Tx, book: Book, new: NewReport) -> Int
 }
 
 fn check_report(book: Book, new: NewReport, now: LocalTime) {
+  // The claim of `matching.timesheet` about grading relies on this.
+  claim if succeeds { new.work != :grading or new.makeup_for is none }
+
   error.check(new.at.date >= book.term.starts_on, "that's before the term")
   error.check(
     calendar.minute(new.at) + new.minutes <= calendar.minute(now),
