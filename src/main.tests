@@ -1,182 +1,292 @@
-// Runs generated terms on the server and on a plain model, which shares no code with it.
+// Runs generated terms on the server and on the plain model in model.tests.
 import json
 import keys
-import server/scenarios
-import ./scene { Teacher, admin, report, statement }
+import time
+import server/scenarios { Reply }
+import ./model { Closure, Group, Job, Line, Model, Name, Party, Report, Session, Work, day_of }
+import ./scene { Person, admin }
 
 with scenarios
 with Keys, keys.KeyChecks = scene.fake_keys()
 
-// Ann has a class at 09:00 on each of these days, for 61.00. Bo covers for 47.00, and the
-// department may order an extra makeup of each, for 13.00.
-const class_days: [Str] = ["2027-04-05", "2027-04-12", "2027-04-19"]
-const months: [Str] = ["2027-03", "2027-04", "2027-05"]
+// One of the sessions or reports that there are by then, counting back from the newest.
+type Pick = Int where 0 <= it <= 11
+type Length = full | short | long
+type Notice = in_time | a_day_late | long_before | just_now
 
-type Week = Int where 0 <= it <= 2
-type Notice = early | late
+// One of a few early mornings, or the time of a session.
+type Morning = Int where 0 <= it <= 5
+type When = spare(Morning) | during(Pick)
 
 type Step =
-  | teach(Week)
-  | make_up(Week)
-  | be_absent(Week)
-  | cancel(Week, Notice)
-  | cover(Week, is_taught: Bool)
-  | order_makeup(Week)
-  | close_from(Week, Notice)
+  | teach(Pick, Length, names_its_session: Bool)
+  | make_up(Pick, When, Length)
+  | grade(Pick, Morning, Length)
+  | withdraw(Pick)
+  | cancel(Pick, Party, Notice)
+  | restore(Pick)
+  | cover(Pick, Name)
+  | add_work(Pick, When)
+  | order_makeup(Pick, When)
+  | delete_line(Pick)
+  | close_from(Pick, Notice, merged_into: Group?)
+  | reopen(Group)
   | pay_month
 
-type Steps = List<Step> where it.size <= 12
+const months: [Str] = ["2027-03", "2027-04", "2027-05"]
 
-data Class {
-  is_taught: Bool = false,
-  is_made_up: Bool = false,
-  is_absent: Bool = false,
-  is_covered: Bool = false,
-  is_taught_by_bo: Bool = false,
-  is_ordered: Bool = false,
-  canceled: Notice? = none,
-  closed: Notice? = none,
+fn at(day: Int, hour: Int) -> Int { day * 1440 + hour * 60 }
+
+fn date(day: Int) -> Text {
+  first = time.Date.of(2027, 3, 1) else panic("that's a date")
+  "{first.plus_days(day) else panic("that's this year")}"
 }
 
-fn Class.is_off(self) -> Bool { @is_absent or @canceled is not none or @closed is not none }
-
-// Every makeup is taught in March, before any group closes.
-fn Class.is_worked_by_ann(self) -> Bool {
-  not @is_covered and (@is_made_up or (@is_taught and not @is_off()))
+fn clock(minute: Int) -> Text {
+  "{date(day_of(minute))}T{(minute / 60 % 24).zero_pad(2)}:{(minute % 60).zero_pad(2)}"
 }
 
-// What Ann has earned, and what she still may, in cents.
-fn Class.for_ann(self) -> (Int, Int) {
-  extra = if not @is_ordered { (0, 0) } else if @is_made_up { (1300, 0) } else { (0, 1300) }
-  is_payable = @is_off() and not @is_absent and @canceled != :early and @closed != :early
-  if @is_covered { return extra }
-  if @is_worked_by_ann() or is_payable { return (extra.0 + 6100, extra.1) }
-  if @is_off() { extra } else { (extra.0, extra.1 + 6100) }
+type Amount = Decimal(2)
+
+fn money(cents: Int) -> Text { "{Amount.units(cents)}" }
+
+// An id from the reply to a request that may have been refused.
+fn id_in(reply: Reply, path: Str = "id") -> Int {
+  if reply.status() == 201 { reply.int_at(path) } else { 0 }
 }
 
-fn Class.for_bo(self) -> Int {
-  is_paid = if @closed is none { @is_taught_by_bo } else { @closed == :late }
-  if @is_covered and is_paid { 4700 } else { 0 }
+// ## The server and the model, side by side
+
+data Run { term: Int, people: List<Person>, contracts: Map<Name, Int> = Map(), model: Model }
+
+fn Run.contract(self, name: Name) -> Int { @contracts.get(name) else panic("they have work") }
+
+// The position of a session, among those that the step makes sense for if there are any.
+fn Run.pick(self, pick: Pick, suits: fn(Session) -> Bool) -> Int {
+  all = List.filled_by(@model.sessions.size, i => i).reversed()
+  suitable = all.filter(i => suits(@model.sessions[i]))
+  if suitable.is_empty() { all[pick % all.size] } else { suitable[pick % suitable.size] }
 }
 
-data Model { classes: List<Class> = [Class {}, Class {}, Class {}], paid_to_ann: List<Int> = [] }
+fn Run.session(self, pick: Pick) -> Session { @model.sessions[@pick(pick, _ => true)] }
 
-fn Model.earned(self) -> Int { @classes.sum(class => class.for_ann().0) }
-
-fn Model.expected(self) -> Int { @earned() + @classes.sum(class => class.for_ann().1) }
-
-fn cents(amount: Str) -> Int {
-  amount.replace(".", "").to_int() else panic("that's an amount")
+fn Run.minute(self, when: When) -> Int {
+  match when {
+    :spare(morning) => at([2, 6, 7, 13, 34, 36][morning], 6)
+    :during(pick) => @session(pick).at
+  }
 }
 
-fn makeup_time(week: Week) -> Text { "2027-03-1{week}T09:00" }
-
-// Late notice is given after the last class, so it's late for all of them.
-fn day_of(notice: Notice) -> Str {
-  if notice == :early { "2027-03-20" } else { "2027-04-19" }
+fn Run.day_of_notice(self, notice: Notice, session: Session) -> Int {
+  min(@model.today, match notice {
+    :in_time => day_of(session.at) - model.notice_days
+    :a_day_late => day_of(session.at) - model.notice_days + 1
+    :long_before => 0
+    :just_now => @model.today
+  })
 }
 
-fn take_step(edit model: Model, step: Step, term: Int, ann: Teacher, bo: Teacher) {
+fn Run.add_line(
+  edit self,
+  route: Str,
+  job: Job,
+  rate: Int,
+  slots: [(Int, Int)],
+  makeup_for: Int? = none,
+) {
+  listed = slots.map(((start, minutes)) => {
+    json.object()
+      .put("at", clock(start))
+      .put("minutes", minutes)
+      .put("makeup_for", makeup_for.map(missed => clock(missed)))
+      .finish()
+  })
+
+  reply = admin().post(
+    "/contracts/{@contract(job.name)}/{route}",
+    """
+      \{"group":"{job.group.name}","work":"{job.work.name}","hourly_rate":{money(rate)},"sessions":[{listed.join(",")}]}
+      """,
+  )
+  line = Line { id: id_in(reply), job, rate }
+  for i, (start, minutes) in slots {
+    id = id_in(reply, "session_ids.{i}")
+    expect reply.status()
+      == @model.add_session(Session { id, line, at: start, minutes, makeup_for })
+  }
+}
+
+fn Run.report(edit self, session: Session, start: Int, length: Length, makeup_for: Int? = none) {
+  job = session.line.job
+  minutes = match length {
+    :full => session.minutes
+    :short => 17
+    :long => session.minutes + 25
+  }
+
+  body = json.object()
+    .put("group", job.group.name)
+    .put("work", job.work.name)
+    .put("at", clock(start))
+    .put("minutes", minutes)
+    .put("makeup_for", makeup_for.map(missed => clock(missed)))
+  reply =
+    @people[Int(job.name)].client.post("/contracts/{@contract(job.name)}/reports", body.finish())
+  expect reply.status()
+    == @model.report(Report { id: id_in(reply), job, at: start, minutes, makeup_for })
+}
+
+fn Run.cover(edit self, index: Int, name: Name) {
+  (session, rate) = (@model.sessions[index], 4701)
+  body = json.object()
+    .put("teacher_id", @people[Int(name)].id)
+    .put("hourly_rate", Amount.units(rate))
+    .put("session_ids", [session.id])
+  reply = admin().post("/lines/{session.line.id}/substitutions", body.finish())
+  line = Line { id: id_in(reply), job: Job { ..session.line.job, name }, rate }
+  expect reply.status() == @model.cover(index, line, id_in(reply, "session_ids.0"))
+  if reply.status() == 201 { @contracts[name] = reply.int_at("contract_id") }
+}
+
+fn Run.close(edit self, session: Session, notice: Notice, merged_into: Group?) {
+  (group, from, notified_on) =
+    (session.line.job.group, day_of(session.at), @day_of_notice(notice, session))
+  body = json.object()
+    .put("group", group.name)
+    .put("from", date(from))
+    .put("notified_on", date(notified_on))
+    .put("merged_into", merged_into.map(other => other.name))
+  reply = scene.close(@term, body.finish())
+  expect reply.status()
+    == @model.close(group, Closure { id: id_in(reply), from, notified_on }, merged_into)
+}
+
+fn Run.take_step(edit self, step: Step) {
+  if @model.sessions.is_empty() and step is not :pay_month { return }
   match step {
-    :teach(week) => {
-      status = report(ann, "{class_days[week]}T09:00").status()
-      expect (status == 201) == not model.classes[week].is_taught
-      model.classes[week].is_taught = true
+    :teach(pick, length, names_its_session) => {
+      session = @session(pick)
+      @report(
+        session,
+        session.at,
+        length,
+        if names_its_session { session.makeup_for } else { none },
+      )
     }
-    :make_up(week) => {
-      status = report(ann, makeup_time(week), makeup_for: "{class_days[week]}T09:00").status()
-      expect (status == 201) == not model.classes[week].is_made_up
-      model.classes[week].is_made_up = true
+    :make_up(pick, when, length) =>
+      @report(@session(pick), @minute(when), length, @session(pick).at)
+    :grade(pick, morning, length) => {
+      batch = @model.sessions[@pick(pick, session => session.line.job.work == :grading)]
+      @report(batch, @minute(:spare(morning)), length)
     }
-    :be_absent(week) => {
-      edit class = model.classes[week]
-      is_allowed = not class.is_off() and not class.is_covered
-      expect (scene.cancel(ann.sessions[week], "teacher") == 204) == is_allowed
-      if is_allowed { class.is_absent = true }
+    :withdraw(pick) => if not @model.reports.is_empty() {
+      report = @model.reports.remove(@model.reports.size - 1 - pick % @model.reports.size)
+      expect @people[Int(report.job.name)].client.delete("/reports/{report.id}").status() == 204
     }
-    :cancel(week, notice) => {
-      edit class = model.classes[week]
-      is_allowed = not class.is_off() and not class.is_covered
-      body = json.object().put("by", "department").put("notified_on", day_of(notice)).finish()
-      status = admin().post("/sessions/{ann.sessions[week]}/cancellation", body).status()
-      expect (status == 204) == is_allowed
-      if is_allowed { class.canceled = notice }
+    :cancel(pick, by, notice) => {
+      (index, day) = (@pick(pick, _ => true), @day_of_notice(notice, @session(pick)))
+      body = json.object().put("by", by.name).put("notified_on", date(day)).finish()
+      reply = admin().post("/sessions/{@session(pick).id}/cancellation", body)
+      expect reply.status() == @model.cancel(index, by, day)
     }
-    :cover(week, is_taught) => {
-      edit class = model.classes[week]
-      is_allowed = not class.is_covered
-        and not class.is_worked_by_ann()
-        and class.canceled is none
-        and class.closed is none
-      expect (scene.cover(ann, [ann.sessions[week]], bo.id, rate: 47).status() == 201) == is_allowed
-      if is_allowed {
-        class.is_covered = true
-        class.is_taught_by_bo = is_taught
-        if is_taught {
-          expect report(bo, "{class_days[week]}T09:00").status() == 201
-        }
-      }
+    :restore(pick) => {
+      index = @pick(pick, session => session.canceled_by is not none)
+      reply = admin().delete("/sessions/{@model.sessions[index].id}/cancellation")
+      expect reply.status() == @model.restore(index)
     }
-    :order_makeup(week) => {
-      order =
-        scene.line_json("FR1", makeup_time(week), rate: 13, makeup_for: "{class_days[week]}T09:00")
-      status = admin().post("/contracts/{ann.contract}/added-work", order).status()
-      expect (status == 201) == not model.classes[week].is_ordered
-      model.classes[week].is_ordered = true
+    :cover(pick, name) => @cover(@pick(pick, _ => true), name)
+    :add_work(pick, when) =>
+      @add_line("added-work", @session(pick).line.job, 2999, [(@minute(when), 35)])
+    :order_makeup(pick, when) => {
+      missed = @session(pick)
+      @add_line("added-work", missed.line.job, 1303, [(@minute(when), 55)], missed.at)
     }
-    :close_from(week, notice) => {
-      is_allowed = model.classes[2].closed is none
-      body = json.object()
-        .put("group", "FR1")
-        .put("from", class_days[week])
-        .put("notified_on", day_of(notice))
-      expect (scene.close(term, body.finish()).status() == 201) == is_allowed
-      if is_allowed {
-        for later in week..3 { model.classes[later].closed = notice }
-      }
+    :delete_line(pick) => {
+      id = @session(pick).line.id
+      expect admin().delete("/lines/{id}").status() == @model.delete_line(id)
     }
-    :pay_month => if months.get(model.paid_to_ann.size) is some(month) {
-      left = max(model.expected() - model.paid_to_ann.sum(), 0)
-      model.paid_to_ann.push(left.ceil_div(3 - model.paid_to_ann.size))
-      expect scene.pay_for(term, month).status() == 201
+    :close_from(pick, notice, merged_into) => @close(@session(pick), notice, merged_into)
+    :reopen(group) => if @model.closures.swap_remove(group) is some(closure) {
+      expect admin().delete("/closures/{closure.id}").status() == 204
+    }
+    :pay_month => if months.get(@model.months_paid) is some(month) {
+      expect scene.pay_for(@term, month).status() == @model.pay_month()
     }
   }
 }
 
-fn installments(teacher: Teacher) -> List<Int> {
-  scene.amounts(teacher, "installments").words().map(amount => cents(amount))
+fn amounts(shown: Reply, list: Str) -> List<Text> {
+  List.filled_by(shown.int_at("{list}.size"), i => shown.json_at("{list}.{i}.amount"))
 }
 
-fn add_teachers(term: Int) -> (Teacher, Teacher) {
-  (ann, bo) = (scene.add_person("ann"), scene.add_person("bo"))
-  contract = scene.hire(term, ann)
-  classes = scene.line_json("FR1", "{class_days[0]}T09:00", weeks: 3, rate: 61)
-  (
-    scene.with_line(ann, admin().post("/contracts/{contract}/lines", classes)),
-    Teacher { id: bo.id, client: bo.client, contract: scene.hire(term, bo), line: 0, sessions: [] },
-  )
+fn Run.statement(self, name: Name) -> Reply {
+  @people[Int(name)].client.get("/contracts/{@contract(name)}")
 }
 
-test "whatever happens in a term, each teacher ends up with what the model says" (steps: Steps) {
-  set_time_limit(5m)
-  scene.with_server(() => {
-    scene.skip_to("2027-06-08")
-    term = scene.add_term()
-    (ann, bo) = add_teachers(term)
-
-    var model = Model {}
-    for step in steps {
-      take_step(edit model, step, term, ann, bo)
-      shown = statement(ann)
-      expect cents(shown.json_at("earned")) == model.earned()
-      expect cents(shown.json_at("expected")) == model.expected()
+fn Run.compare_statements(self) {
+  sheet = @model.sheet()
+  for name, installments in @model.installments {
+    shown = @statement(name)
+    var listed = List<Text>()
+    for line in 0..shown.int_at("lines.size") {
+      for i in 0..shown.int_at("lines.{line}.sessions.size") {
+        fields = ["id", "worked_minutes", "status"]
+        listed.push(
+          fields.map(field => shown.text_at("lines.{line}.sessions.{i}.{field}")).join(" ")
+        )
+      }
     }
 
-    for _ in months { take_step(edit model, :pay_month, term, ann, bo) }
-    expect scene.settle(term).status() == 201
-    expect installments(ann) == model.paid_to_ann
-    expect installments(ann).sum() + cents(statement(ann).json_at("settlement")) == model.earned()
-    expect installments(bo).sum() + cents(statement(bo).json_at("settlement"))
-      == model.classes.sum(class => class.for_bo())
+    expect listed
+      == @model.sessions.filter(session => session.line.job.name == name).map(session => {
+        worked = sheet.of(session)
+        "{session.id} {worked} {if worked == session.minutes { "worked" } else { @model.status(session) }}"
+      })
+
+    expect shown.json_at("earned") == money(@model.earned(name))
+    expect shown.json_at("expected") == money(@model.expected(name))
+    expect amounts(shown, "installments") == installments.map(cents => money(cents))
+    expect amounts(shown, "planned") == @model.planned(name).map(cents => money(cents))
+  }
+}
+
+// Bo is busy during one of Ann's classes, and Cy has no contract until she covers something.
+fn start_term(today: Int) -> Run {
+  scene.skip_to(date(today))
+  people = Name.all.map(name => scene.add_person(name.name))
+  var run = Run { term: scene.add_term(), people, model: Model { today } }
+  for name in [Name.ann, :bo] {
+    run.contracts[name] = scene.hire(run.term, run.people[Int(name)])
+  }
+
+  ann = Job { name: :ann, group: :fr1, work: :class }
+  run.add_line("lines", Job { name: :bo, group: :fr2, work: :class }, 3810, [(at(14, 9) + 30, 60)])
+  run.add_line("lines", Job { ..ann, work: :grading }, 2333, [(at(13, 8), 100), (at(63, 8), 80)])
+  run.add_line("lines", Job { ..ann, work: :oral_exam }, 4750, [(at(14, 11), 45)])
+  run.add_line("lines", ann, 6101, [(at(7, 9), 60), (at(14, 9), 90), (at(35, 9), 50)])
+  run
+}
+
+fn Run.finish(edit self) {
+  for _ in months { @take_step(:pay_month) }
+  expect scene.settle(@term).status() == 201
+  @compare_statements()
+  for name, _ in @model.installments {
+    expect @statement(name).json_at("settlement") == money(@model.earned(name) - @model.paid(name))
+  }
+}
+
+test "whatever happens in a term, each teacher ends up with what the model says" (
+  steps: [Step; 30],
+) {
+  set_time_limit(5m)
+  scene.with_server(() => {
+    var run = start_term(99)
+    for step in steps {
+      run.take_step(step)
+      run.compare_statements()
+    }
+
+    run.finish()
   })
 }

@@ -1,0 +1,249 @@
+// A slow, plain model of a term, written from NOTES.md. It shares no code with the server. Days
+// count from March 1, times are minutes from its start, and money is in cents. Each change returns
+// the status that the server should answer with.
+
+pub const notice_days = 3
+
+pub type Name = ann | bo | cy
+pub type Group = fr1 | fr2
+pub type Work = class | oral_exam | grading
+pub type Party = department | teacher
+
+// Whose work it is, for which group, and of what kind.
+pub data Job { name: Name, group: Group, work: Work }
+
+pub data Line { id: Int, job: Job, rate: Int }
+
+pub data Session {
+  id: Int,
+  line: Line,
+  at: Int,
+  minutes: Int,
+  makeup_for: Int? = none,
+  canceled_by: Party? = none,
+  notified_on: Int = 0,
+  covered_by: Int? = none,  // the colleague's line
+}
+
+pub data Report { id: Int, job: Job, at: Int, minutes: Int, makeup_for: Int? = none }
+pub data Closure { id: Int, from: Int, notified_on: Int }
+
+pub data Model {
+  today: Int,
+  sessions: List<Session> = [],
+  reports: List<Report> = [],
+  closures: Map<Group, Closure> = Map(),
+  installments: Map<Name, List<Int>> = Map(),  // for each teacher who has a contract
+  months_paid: Int = 0,
+}
+
+pub fn day_of(at: Int) -> Int { at / 1440 }
+
+fn overlaps(a: Int, a_minutes: Int, b: Int, b_minutes: Int) -> Bool {
+  a < b + b_minutes and b < a + a_minutes
+}
+
+fn Model.is_closed(self, group: Group, at: Int) -> Bool {
+  @closures.get(group) is some(closure) and closure.from <= day_of(at)
+}
+
+fn Model.is_ended(self, session: Session) -> Bool { @is_closed(session.line.job.group, session.at) }
+
+fn Model.is_on(self, session: Session) -> Bool {
+  session.covered_by is none and session.canceled_by is none and not @is_ended(session)
+}
+
+// ## What was worked
+
+// The minutes worked of each session, by its id, and the reports that weren't all counted.
+pub data Sheet { worked: Map<Int, Int> = Map(), with_problems: List<Report> = [] }
+
+pub fn Sheet.of(self, session: Session) -> Int { @worked.get(session.id) else 0 }
+
+fn Sheet.add(edit self, to: Session?, most: Int) -> Int {
+  session = to else return 0
+  minutes = min(most, session.minutes - @of(session))
+  @worked[session.id] = @of(session) + minutes
+  minutes
+}
+
+pub fn Model.sheet(self) -> Sheet {
+  var sheet = Sheet {}
+  for report in @reports.sorted_by(report => report.at) {
+    is_too_late = @is_closed(report.job.group, report.at)
+    open = @sessions.sorted_by(session => session.at).filter(session => {
+      session.line.job == report.job
+        and session.covered_by is none
+        and not (is_too_late and @is_ended(session))
+    })
+
+    var counted = 0
+    if report.job.work == :grading {
+      for batch in open {
+        if batch.canceled_by == :department and day_of(report.at) > batch.notified_on { continue }
+        counted += sheet.add(batch, report.minutes - counted)
+      }
+    } else {
+      held = open.filter(session => session.at == report.at and @is_on(session)).pop()
+      is_ordered = held?.makeup_for is some(missed) and (report.makeup_for else missed) == missed
+      if is_ordered or report.makeup_for is none { counted = sheet.add(held, report.minutes) }
+
+      missed_at = if is_ordered { held?.makeup_for } else { report.makeup_for }
+      replaced = open.filter(session => session.at == missed_at).pop()
+      counted = max(counted, sheet.add(replaced, report.minutes))
+    }
+
+    if counted < report.minutes { sheet.with_problems.push(report) }
+  }
+
+  sheet
+}
+
+// What becomes of the minutes that weren't worked.
+pub fn Model.status(self, session: Session) -> Str {
+  if session.covered_by is not none { return "covered" }
+  if @is_on(session) {
+    return if @today - day_of(session.at) > 7 { "overdue" } else { "due" }
+  }
+
+  if session.canceled_by == :teacher {
+    return if @is_ended(session) { "called_off" } else { "absent" }
+  }
+
+  var first_notice = if session.canceled_by is none { 999 } else { session.notified_on }
+  if @is_ended(session) and @closures.get(session.line.job.group) is some(closure) {
+    first_notice = min(first_notice, closure.notified_on)
+  }
+
+  is_short = day_of(session.at) - first_notice < notice_days
+  if is_short and session.line.job.work != :grading { "short_notice" } else { "called_off" }
+}
+
+// ## Pay
+
+// What a teacher's work is worth, with the unworked minutes that have one of these statuses.
+fn Model.worth(self, name: Name, statuses: [Str]) -> Int {
+  sheet = @sheet()
+  var by_line = Map<Int, Int>()
+  for session in @sessions.filter(session => session.line.job.name == name) {
+    minutes = if statuses.has(@status(session)) { session.minutes } else { sheet.of(session) }
+    by_line.get_or_insert(session.line.id, 0) += minutes * session.line.rate
+  }
+
+  by_line.values().sum(sixtieths => sixtieths / 60 + if sixtieths % 60 >= 30 { 1 } else { 0 })
+}
+
+pub fn Model.earned(self, name: Name) -> Int { @worth(name, ["short_notice"]) }
+
+pub fn Model.expected(self, name: Name) -> Int { @worth(name, ["short_notice", "due", "overdue"]) }
+
+pub fn Model.paid(self, name: Name) -> Int { @installments.get(name).map(all => all.sum()) else 0 }
+
+pub fn Model.planned(self, name: Name) -> List<Int> {
+  var left = max(@expected(name) - @paid(name), 0), planned = List<Int>()
+  for months_left in reverse 1..=3 - @months_paid {
+    amount = left.ceil_div(months_left)
+    planned.push(amount)
+    left -= amount
+  }
+
+  planned
+}
+
+// ## Changes
+
+pub fn Model.pay_month(edit self) -> Int {
+  if @today < [0, 31, 61][@months_paid] { return 409 }
+  for name in @installments.keys() {
+    amount = @planned(name)[0]
+    @installments.get_or_insert(name, []).push(amount)
+  }
+
+  @months_paid += 1
+  201
+}
+
+pub fn Model.add_session(edit self, new: Session) -> Int {
+  job = new.line.job
+  if new.makeup_for is some(missed) and (job.work == :grading or missed == new.at) { return 400 }
+  if @is_ended(new) { return 409 }
+  for other in @sessions {
+    if other.line.job == job and other.at == new.at { return 409 }
+    if other.line.job.name == job.name
+        and job.work != :grading
+        and other.line.job.work != :grading
+        and @is_on(other)
+        and overlaps(other.at, other.minutes, new.at, new.minutes) {
+      return 409
+    }
+  }
+
+  @sessions.push(new)
+  _ = @installments.get_or_insert(job.name, [])
+  201
+}
+
+pub fn Model.delete_line(edit self, id: Int) -> Int {
+  if @sessions.any(session => session.line.id == id and session.covered_by is not none) {
+    return 409
+  }
+
+  @sessions.retain(session => session.line.id != id)
+  for edit session in @sessions {
+    if session.covered_by == id { session.covered_by = none }
+  }
+
+  204
+}
+
+// The colleague's line and session have the ids that the server gave them, if it accepted.
+pub fn Model.cover(edit self, index: Int, line: Line, id: Int) -> Int {
+  session = @sessions[index]
+  if line.job.name == session.line.job.name { return 400 }
+  if session.covered_by is not none or session.canceled_by == :department { return 409 }
+  if @sheet().of(session) > 0 { return 409 }
+  status = @add_session(Session { id, line, at: session.at, minutes: session.minutes })
+  if status == 201 { @sessions[index].covered_by = line.id }
+  status
+}
+
+pub fn Model.cancel(edit self, index: Int, by: Party, notified_on: Int) -> Int {
+  if not @is_on(@sessions[index]) { return 409 }
+  @sessions[index].canceled_by = by
+  @sessions[index].notified_on = notified_on
+  204
+}
+
+pub fn Model.restore(edit self, index: Int) -> Int {
+  if @sessions[index].canceled_by.take() is none { 404 } else { 204 }
+}
+
+pub fn Model.close(edit self, group: Group, closure: Closure, merged_into: Group?) -> Int {
+  groups = @sessions.map(session => session.line.job.group)
+  if not groups.has(group) { return 400 }
+  if @closures.has(group) { return 409 }
+  if merged_into is some(other) {
+    if other == group or not groups.has(other) { return 400 }
+    if @is_closed(other, closure.from * 1440) { return 409 }
+  }
+
+  @closures[group] = closure
+  201
+}
+
+// It's noon.
+pub fn Model.report(edit self, new: Report) -> Int {
+  if new.at + new.minutes > @today * 1440 + 720 { return 400 }
+  if new.makeup_for is some(missed) and (new.job.work == :grading or missed == new.at) {
+    return 400
+  }
+
+  for other in @reports {
+    if other.job.name == new.job.name and overlaps(other.at, other.minutes, new.at, new.minutes) {
+      return 409
+    }
+  }
+
+  @reports.push(new)
+  201
+}
