@@ -32,6 +32,12 @@ type Step =
   | close_from(Pick, Notice, merged_into: Group?)
   | reopen(Group)
   | pay_month
+  | wait
+
+// The clock stops at noon of these days. Classes are on days 7, 14 and 35, so some of these are the
+// last day to report one, or the day after. The term can be settled on the last.
+const days: [Int] = [14, 15, 21, 36, 43, 63, 99]
+type Start = Int where 0 <= it <= 6
 
 const months: [Str] = ["2027-03", "2027-04", "2027-05"]
 
@@ -57,7 +63,13 @@ fn id_in(reply: Reply, path: Str = "id") -> Int {
 
 // ## The server and the model, side by side
 
-data Run { term: Int, people: List<Person>, contracts: Map<Name, Int> = Map(), model: Model }
+data Run {
+  term: Int,
+  people: List<Person>,
+  head: Person,
+  contracts: Map<Name, Int> = Map(),
+  model: Model,
+}
 
 fn Run.contract(self, name: Name) -> Int { @contracts.get(name) else panic("they have work") }
 
@@ -162,7 +174,7 @@ fn Run.close(edit self, session: Session, notice: Notice, merged_into: Group?) {
 }
 
 fn Run.take_step(edit self, step: Step) {
-  if @model.sessions.is_empty() and step is not :pay_month { return }
+  if @model.sessions.is_empty() and step is not :pay_month | :wait { return }
   match step {
     :teach(pick, length, names_its_session) => {
       session = @session(pick)
@@ -212,6 +224,10 @@ fn Run.take_step(edit self, step: Step) {
     :pay_month => if months.get(@model.months_paid) is some(month) {
       expect scene.pay_for(@term, month).status() == @model.pay_month()
     }
+    :wait => if days.first_where(day => day > @model.today) is some(day) {
+      scene.skip_to(date(day))
+      @model.today = day
+    }
   }
 }
 
@@ -244,9 +260,38 @@ fn Run.compare_statements(self) {
       })
 
     expect shown.json_at("earned") == money(@model.earned(name))
+    expect shown.json_at("likely") == money(@model.likely(name))
+    expect shown.int_at("minutes_owed") == @model.minutes_owed(name)
+    expect shown.int_at("minutes_behind") == @model.minutes_behind(name)
     expect shown.json_at("expected") == money(@model.expected(name))
     expect amounts(shown, "installments") == installments.map(cents => money(cents))
     expect amounts(shown, "planned") == @model.planned(name).map(cents => money(cents))
+  }
+}
+
+fn hours(minutes: Int) -> Text { (F64(minutes) / 60.0).to_fixed(2) }
+
+fn Run.compare_overview(self) {
+  (shown, sheet) = (@head.client.get("/terms/{@term}/overview"), @model.sheet())
+  names = @model.installments.keys()
+    .sorted_by(name => (-@model.likely_overpayment(name), @contract(name)))
+  expect shown.json_at("hours_owed") == hours(names.sum(name => @model.minutes_owed(name)))
+  expect shown.int_at("likely_overpaid") == names.count(name => @model.likely_overpayment(name) > 0)
+  expect shown.int_at("teachers.size") == names.size
+  for i, name in names {
+    for (field, value) in [
+      ("name", json.quote(name.name)),
+      ("hours_owed", hours(@model.minutes_owed(name))),
+      ("hours_behind", hours(@model.minutes_behind(name))),
+      ("reports_with_problems", "{sheet.with_problems.count(report => report.job.name == name)}"),
+      ("earned", money(@model.earned(name))),
+      ("likely", money(@model.likely(name))),
+      ("expected", money(@model.expected(name))),
+      ("paid", money(@model.paid(name))),
+      ("likely_overpayment", money(@model.likely_overpayment(name))),
+    ] {
+      expect (field, shown.json_at("teachers.{i}.{field}")) == (field, value)
+    }
   }
 }
 
@@ -254,7 +299,8 @@ fn Run.compare_statements(self) {
 fn start_term(today: Int) -> Run {
   scene.skip_to(date(today))
   people = Name.all.map(name => scene.add_person(name.name))
-  var run = Run { term: scene.add_term(), people, model: Model { today } }
+  head = scene.add_person("hana", "head")
+  var run = Run { term: scene.add_term(), people, head, model: Model { today } }
   for name in [Name.ann, :bo] {
     run.contracts[name] = scene.hire(run.term, run.people[Int(name)])
   }
@@ -268,23 +314,27 @@ fn start_term(today: Int) -> Run {
 }
 
 fn Run.finish(edit self) {
+  for _ in days { @take_step(:wait) }
   for _ in months { @take_step(:pay_month) }
   expect scene.settle(@term).status() == 201
   @compare_statements()
+  @compare_overview()
   for name, _ in @model.installments {
     expect @statement(name).json_at("settlement") == money(@model.earned(name) - @model.paid(name))
   }
 }
 
 test "whatever happens in a term, each teacher ends up with what the model says" (
+  start: Start,
   steps: [Step; 30],
 ) {
   set_time_limit(5m)
   scene.with_server(() => {
-    var run = start_term(99)
+    var run = start_term(days[start])
     for step in steps {
       run.take_step(step)
       run.compare_statements()
+      run.compare_overview()
     }
 
     run.finish()

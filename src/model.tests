@@ -135,6 +135,8 @@ fn Model.worth(self, name: Name, statuses: [Str]) -> Int {
 
 pub fn Model.earned(self, name: Name) -> Int { @worth(name, ["short_notice"]) }
 
+pub fn Model.likely(self, name: Name) -> Int { @worth(name, ["short_notice", "due"]) }
+
 pub fn Model.expected(self, name: Name) -> Int { @worth(name, ["short_notice", "due", "overdue"]) }
 
 pub fn Model.paid(self, name: Name) -> Int { @installments.get(name).map(all => all.sum()) else 0 }
@@ -149,6 +151,24 @@ pub fn Model.planned(self, name: Name) -> List<Int> {
 
   planned
 }
+
+// What the settlement would take back, if the plan were paid and nothing overdue were reported.
+pub fn Model.likely_overpayment(self, name: Name) -> Int {
+  max(@paid(name) + @planned(name).sum() - @likely(name), 0)
+}
+
+fn Model.minutes_left(self, name: Name, statuses: [Str]) -> Int {
+  sheet = @sheet()
+  @sessions
+    .filter(session => session.line.job.name == name and statuses.has(@status(session)))
+    .sum(session => session.minutes - sheet.of(session))
+}
+
+pub fn Model.minutes_owed(self, name: Name) -> Int {
+  @minutes_left(name, ["due", "overdue", "absent"])
+}
+
+pub fn Model.minutes_behind(self, name: Name) -> Int { @minutes_left(name, ["overdue", "absent"]) }
 
 // ## Changes
 
