@@ -1,27 +1,56 @@
+import json
 import keys
 import server/access_test { Customer }
 import server/request_search
 import server/scenarios
 import server/test_db
-import ./scene { admin, line_json, report, with_server }
+import ./scene { Person, Teacher, admin, line_json, report, with_server }
 
 with scenarios
 with Keys, keys.KeyChecks = scene.fake_keys()
 
-// A teacher whose contract has one of everything.
+// A term that ended in January and has been paid, so that it can be settled.
+fn add_past_term(teacher: Teacher, group: Str, at: Str) -> Int {
+  dates = `{"name":"Winter","starts_on":"2027-01-04","ends_on":"2027-01-29","report_days":2}`
+  (term, person) =
+    (admin().post("/terms", dates).int_at("id"), Person { id: teacher.id, client: teacher.client })
+  line = admin().post("/contracts/{scene.hire(term, person)}/lines", line_json(group, at, weeks: 2))
+  expect report(scene.with_line(person, line), at, group: group).status() == 201
+  expect scene.pay_for(term, "2027-01").status() == 201
+  term
+}
+
+// A teacher whose contract has one of everything, and who has a settled term behind them, and
+// another that's ready to be settled.
 fn set_up_teacher(name: Str) -> Customer {
-  (head, term) = (scene.add_person("the head", "head").client, scene.add_term())
-  teacher = scene.add_class(term, name, "{name} 1")
-  _ = admin()
-    .post("/contracts/{teacher.contract}/added-work", line_json("{name} 2", "2027-03-02T09:00"))
-  _ = scene.cancel(teacher.sessions[1], "department")
-  _ = scene.cover(teacher, teacher.sessions[2..3], scene.add_person("a colleague").id)
-  _ = admin().post("/contracts/{teacher.contract}/lines", line_json("FR1", "2027-04-01T09:00"))
-  expect scene.close(term, `{"group":"FR1","from":"2027-04-01"}`).status() == 201
-  _ = scene.pay_for(term, "2027-03")
-  for hour in ["05", "06"] {
-    _ = report(teacher, "2027-03-01T{hour}:00", group: "{name} 1", makeup_for: "2027-03-08T09:00")
+  (head, term, group) = (scene.add_person("the head", "head").client, scene.add_term(), "{name} 1")
+  teacher = scene.add_class(term, name, group)
+  (lines, added_work) =
+    ("/contracts/{teacher.contract}/lines", "/contracts/{teacher.contract}/added-work")
+  for (path, line) in [
+    (added_work, line_json("{name} 2", "2027-03-02T09:00", work: "oral_exam")),
+    (added_work, line_json(group, "2027-03-03T09:00", makeup_for: "2027-03-08T09:00")),
+    (lines, line_json("FR1", "2027-04-01T09:00")),
+    (lines, line_json(group, "2027-04-02T09:00", work: "grading")),
+  ] {
+    expect admin().post(path, line).status() == 201
   }
+
+  expect scene.cancel(teacher.sessions[1], "department") == 204
+  expect scene.cover(teacher, teacher.sessions[2..4], scene.add_person("a colleague").id).status()
+    == 201
+  merge = json.object().put("group", "FR1").put("from", "2027-04-01").put("merged_into", group)
+  expect scene.close(term, merge.finish()).status() == 201
+  expect scene.pay_for(term, "2027-03").status() == 201
+  expect report(teacher, "2027-03-01T04:00", group: group, work: "grading").status() == 201
+  for hour in ["05", "06"] {
+    expect report(teacher, "2027-03-01T{hour}:00", group: group, makeup_for: "2027-03-08T09:00")
+        .status()
+      == 201
+  }
+
+  expect scene.settle(add_past_term(teacher, group, "2027-01-04T09:00")).status() == 201
+  _ = add_past_term(teacher, group, "2027-01-05T09:00")
 
   Customer {
     people: [teacher.client],
@@ -38,6 +67,20 @@ fn set_up_teacher(name: Str) -> Customer {
       "/lines/*",
       "/sessions/*",
       "/closures/*",
+    ],
+    // This covers a later route too, even if nobody adds it to the list above.
+    never_changes: [
+      ([teacher.client], "select id, name, role, token_hash::text from account"),
+      ([teacher.client], "select * from term left join closure on closure.term_id = term.id"),
+      (
+        [teacher.client],
+        """
+          select * from contract
+            left join line on line.contract_id = contract.id
+            left join session on session.line_id = line.id
+          """,
+      ),
+      ([teacher.client], "select * from installment"),
     ],
     refused: [(head, "POST PUT PATCH DELETE /*")],
   }
