@@ -13,7 +13,7 @@ pub data OfLine { line: Line, entries: List<Entry>, earnings: Earnings }
 pub data Standing { lines: List<OfLine>, total: Earnings, reports_with_problems: Int }
 
 pub fn of(book: Book, today: Date) -> Standing {
-  spec all = book.timesheet().entries
+  spec all = matching.timesheet(book.sessions, book.reports).entries
   spec rules = Policy { notice_days: book.term.notice_days, report_days: book.term.report_days }
 
   // Each session is listed under its own line, and under no other.
