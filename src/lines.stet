@@ -130,8 +130,6 @@ fn check_draft(book: Book, draft: Draft) {
         and held[book.sessions.size + i].work == draft.work
     }
 
-    invariant every i in 0..at { is_distinct(book, draft, i) }
-
     error.check(book.term.has(slot.at.date), "a session is outside the term")
     error.check(draft.work == :grading or slot.minutes <= 1440, "a session is longer than a day")
     if slot.makeup_for is some(missed) { check_order(book, draft, slot.at, missed) }

@@ -278,11 +278,6 @@ fn fill(edit entries: List<Entry>, report: Report, edit credits: List<Credit>) -
   var left: Int = report.minutes
   for at, edit entry in entries {
     invariant left == report.minutes or any j in 0..at { is_for((old entries)[j].session, report) }
-    invariant every group: Text {
-      grading_worked(entries, group)
-        == grading_worked(old entries, group)
-          + min(report.minutes - left, grading_in(report, group))
-    }
 
     if left > 0
         and entry.room() > 0

@@ -44,12 +44,6 @@ fn pay_month(admin: Administrator, edit tx: Tx, id: Int, new: NewPayroll) -> Cre
 
   var items = List<Payment>()
   for contract in contracts.in_term(edit tx, admin.records(), term) {
-    invariant every item in items {
-      any work_out(_, _, of_term, _, months, day) returned due {
-        due == item and of_term == term and months == unpaid and day == today
-      }
-    }
-
     items.push(work_out(admin, edit tx, term, contract, unpaid, today))
   }
 

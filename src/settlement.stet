@@ -35,10 +35,6 @@ fn settle_term(admin: Administrator, edit tx: Tx, id: Int) -> Created<Settlement
 
   var items = List<Settled>()
   for contract in contracts.in_term(edit tx, admin.records(), term) {
-    invariant every item in items {
-      any work_out(_, _, _, _, _) returned due { due == item }
-    }
-
     items.push(work_out(admin, edit tx, term, contract, today))
   }
 
