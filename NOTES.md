@@ -23,6 +23,7 @@ SPEC.md leaves these to the department. Each says what the service does until it
 5. No session is paid twice: not for two reports, and not to both me and the colleague who covered it.
 6. I'm paid for a class that the department called off at short notice.
 7. No other teacher sees my pay or reports in my name, and only administrators change contracts or pay.
+8. Once my term is settled, nothing that my pay was worked out from changes.
 
 ## Other rules
 - Notice is counted in calendar days. If a session was both canceled and in a group that closed, the
@@ -42,6 +43,7 @@ SPEC.md leaves these to the department. Each says what the service does until it
 - A session can't be covered once its own teacher has reported any of it, or the department has
   called it off. The colleague gets a contract if they have none. Undo a chain of covers from its end.
 - A colleague who covers an ordered makeup is paid for that alone, and it fills no other session.
+- A makeup of an ordered makeup fills that order, and not the session that the order was for.
 - A new class or oral exam can't overlap one that the teacher still has in that term. Pay for short
   notice isn't reduced if they do other work in that time.
 - Each line is rounded to the cent, with half a cent going up. Odd cents go in the earliest months.

@@ -69,17 +69,42 @@ A statement has the `installments` that were paid, those that are `planned`, and
 | `covered` | A colleague has it | | | | |
 
 ## What's proved, checked and tested
-**Proved,** of the functions that do the sums, for any call that returns:
-- Given what was earned and the installments that were paid, the settlement makes them add up exactly.
-- Planned installments pay exactly what remains, if anything does, differ by at most a cent, and are never negative. If the expected pay doesn't change, paying one doesn't move the others.
-- A missed class or oral exam is payable exactly when the department called it off at short notice, no colleague covered it, and the teacher hadn't canceled it.
-- A covered session never counts as worked or payable for its own teacher.
-- A report that names a missed session counts toward nothing but that group's session at that time, and the department's order for that very makeup. Apart from such orders, no more minutes count as worked than were reported.
-- A line earns its worked and payable minutes, to the nearest cent, and never more than its contracted time is worth.
+### Proved
+These hold for any call that returns.
 
-**Checked by the database** at each write, whichever route makes it:
-- A month is paid once, and its installments and a settlement are never changed or deleted.
+**Matching reports**
+- A class, an oral exam or an order counts as worked for exactly the minutes that were reported for it, up to its length. So a makeup fills the session that it replaces, unless a colleague has that session or its group had closed by then. An ordered makeup fills the order too.
+- Apart from orders, no more minutes count as worked than were reported. A report that names a missed session counts toward nothing but that session, and the department's order for that very makeup.
+- A group's grading counts at most once, and all of it counts as long as a batch that's still on has room. Which batch it goes to is only tested.
+- A covered session never counts as worked or payable for its own teacher.
+
+The first is for a contract in which no two sessions have the same group, work and start, and none is its own makeup. The third is for one with no makeups of grading. The checks on new sessions and reports are proved to refuse anything else, but the database doesn't, so a new route has to use them.
+
+**A contract's figures**
+- A missed class or oral exam is payable exactly when the department called it off at short notice, no colleague covered it, and the teacher hadn't canceled it.
+- `earned`, `likely` and `expected` count each session once, as the table above says, at its own line's rate. Each line is rounded to the nearest cent, and never pays more than its contracted time is worth. The minutes owed and behind count each session once too.
+- Planned installments pay exactly what remains, if anything does, differ by at most a cent, and are never negative. If the expected pay doesn't change, paying one doesn't move the others.
+- The likely overpayment is what the settlement would take back, if the plan were paid and the teacher earned only what's `likely`.
+
+**What's paid,** by any route, including one that's added later
+- An installment is for the first of the term's unpaid months, and is an even share of that contract's `expected`, less its earlier installments.
+- A settlement is saved with that contract's `earned`, and brings its installments to exactly that.
+- Both are worked out in the transaction that saves them.
+
+**Where the proofs stop.** They can't see inside SQL. They begin with the rows that a query returned, and end with the values that are passed to the functions that insert an installment and a settlement. They rely on each session having exactly one line, which is checked each time that a contract is loaded. A server that refused every request would satisfy them too.
+
+### Checked by the database
+These are checked at each commit, whichever route makes it.
+- A month is paid once, to every contract that its term has by then. Its total, its installments and a settlement are never changed or deleted, and a contract never changes its teacher or its term.
 - A contract's installments and settlement add up to the earned pay that's saved with that settlement.
+- A term is settled for all of its contracts or for none. After that, none of its contracts, lines, sessions, reports, closures or months can be added, changed or deleted.
+- Each session in a substitution takes over exactly one other, which is marked as covered. The two have the same term, group, work, start and length, and different teachers. Work that's entered as a colleague's own line or added work isn't compared with anyone else's.
 - A teacher's reports never overlap in time.
 
-**Only tested:** that a report finds the session it should, so that a makeup does fill it; loading a contract's records and passing them to those functions; moving a session to a colleague; the hours owed and the likely pay; that a settled term refuses changes; and who may see and do what. The tests include generated terms against a plain model, faults during a payroll, and two copies of the server racing. slow/full_term.py pays the largest term that the quotas allow, at about 5 s a month.
+### Only tested
+- That the queries load the right records and unpaid months, that the inserts save what they're given, and that replies show the figures that were worked out.
+- Which requests are accepted, and which sessions a report's `credits` and `problem` name.
+- Who may see and do what. Every route is tried as each kind of caller. The one field that isn't is `makeup_for` on a contract's own line, which is always refused.
+- That nothing a teacher is sent depends on a colleague's rate or pay. A term is played twice with different pay for the colleague, and the teacher's replies are compared byte for byte. Their timing isn't, and gaps in ids do show how many records other people have.
+
+Generated terms, with three teachers, every kind of work, short reports, undoing and a moving clock, are compared with a plain model after each step, on every statement and the head's overview. Other tests search for requests that break a rule of the database, inject faults into a payroll, and race two copies of the server. slow/full_term.py pays the largest term that the quotas allow, at 5 to 8 s a month.
