@@ -1,7 +1,11 @@
+import json
 import keys
 import tasks
 import server/scenarios { Reply }
-import ./scene { add_person, admin, report, skip_to, with_class, with_server }
+import ./scene {
+  Person, Teacher, add_person, admin, line_json, report, skip_to, statement, with_class,
+  with_server,
+}
 
 with scenarios
 with Keys, keys.KeyChecks = scene.fake_keys()
@@ -15,7 +19,7 @@ test "a report is matched to its session, or kept with the reason that it wasn't
     expect report(ann, "2027-03-02T09:00").text_at("problem") == "no_such_session"
 
     // It counts as soon as the department has entered the line.
-    line = scene.line_json("FR1", "2027-03-02T09:00", minutes: 45)
+    line = line_json("FR1", "2027-03-02T09:00", minutes: 45)
     expect admin().post("/contracts/{ann.contract}/lines", line).status() == 201
     listed = ann.client.get("/contracts/{ann.contract}/reports")
     expect listed.int_at("items.0.credits.0.minutes") == 45
@@ -48,8 +52,8 @@ test "the same time can't be reported twice, even at once or in another term" {
     expect report(ann, "2027-03-01T06:59", group: "FR2").text_at("code") == "overlaps"
     expect report(ann, "2027-03-01T07:00", group: "FR2").status() == 201
 
-    other = scene.hire(scene.add_term(), scene.Person { id: ann.id, client: ann.client })
-    expect report(scene.Teacher { ..copy ann, contract: other }, "2027-03-01T06:00").status() == 409
+    other = scene.hire(scene.add_term(), Person { id: ann.id, client: ann.client })
+    expect report(Teacher { ..copy ann, contract: other }, "2027-03-01T06:00").status() == 409
   })
 }
 
@@ -57,8 +61,7 @@ test "only its teacher makes a report, and only they or an administrator withdra
   with_class((_, ann) => {
     (bo, head) = (add_person("bo").client, add_person("hana", "head").client)
     for other in [bo, head, admin()] {
-      expect report(scene.Teacher { ..copy ann, client: copy other }, "2027-03-01T06:00").status()
-        == 404
+      expect report(Teacher { ..copy ann, client: copy other }, "2027-03-01T06:00").status() == 404
     }
 
     for allowed in [ann.client, admin()] {
@@ -66,5 +69,37 @@ test "only its teacher makes a report, and only they or an administrator withdra
       expect bo.delete(path).status() == 404 and head.delete(path).status() == 404
       expect allowed.delete(path).status() == 204
     }
+  })
+}
+
+// ## Terms that follow each other
+
+// A term of one past month, in which the teacher has an empty contract.
+fn add_month(person: Person, month: Str) -> (Int, Teacher) {
+  dates =
+    json.object().put("name", month).put("starts_on", "{month}-01").put("ends_on", "{month}-28")
+  term = admin().post("/terms", dates.finish()).int_at("id")
+  contract = scene.hire(term, person)
+  (term, Teacher { id: person.id, client: person.client, contract, line: 0, sessions: [] })
+}
+
+fn add_line(teacher: Teacher, line: Str) {
+  expect admin().post("/contracts/{teacher.contract}/lines", line).status() == 201
+}
+
+fn end_month(term: Int, month: Str) {
+  expect scene.pay_for(term, month).status() == 201 and scene.settle(term).status() == 201
+}
+
+test "a class that was reported to last term's contract can be reported again once that's settled" {
+  with_server(() => {
+    ann = add_person("ann")
+    ((january, earlier), (_, later)) = (add_month(ann, "2027-01"), add_month(ann, "2027-02"))
+    add_line(later, line_json("FR1", "2027-02-01T09:00"))
+    expect report(earlier, "2027-02-01T09:00").text_at("problem") == "no_such_session"
+    end_month(january, "2027-01")
+
+    expect report(later, "2027-02-01T09:00").status() == 201
+    expect statement(later).json_at("earned") == "60.00"
   })
 }
