@@ -103,3 +103,53 @@ test "a class that was reported to last term's contract can be reported again on
     expect statement(later).json_at("earned") == "60.00"
   })
 }
+
+// Reports of up to two hours, which start on one of a morning's first six half hours.
+type HalfHour = Int where 0 <= it <= 5
+type HalfHours = Int where 1 <= it <= 4
+type Reported = class | makeup | grading | another_group
+
+fn morning(half_hour: Int) -> Text {
+  "2027-01-11T{(8 + half_hour / 2).zero_pad(2)}:{(half_hour % 2 * 30).zero_pad(2)}"
+}
+
+// Every minute is worth 1.00, and the open term has room for all of them.
+test "whatever was reported in a settled term, each minute can be paid for, and only once" (
+  reported: [(HalfHour, HalfHours, Reported); 3],
+) {
+  set_time_limit(120s)
+  with_server(() => {
+    ann = add_person("ann")
+    ((term, settled), (_, open)) = (add_month(ann, "2027-01"), add_month(ann, "2027-01"))
+    add_line(settled, line_json("FR1", morning(0)))
+    add_line(settled, line_json("FR1", morning(4), minutes: 30))
+    add_line(settled, line_json("FR1", morning(0), minutes: 90, work: "grading"))
+    add_line(open, line_json("FR2", morning(0), minutes: 600, work: "grading"))
+    for (start, length, kind) in reported {
+      (at, minutes) = (morning(start), length * 30)
+      _ = match kind {
+        :class => report(settled, at, minutes)
+        :makeup => report(settled, at, minutes, makeup_for: morning(4))
+        :grading => report(settled, at, minutes, work: "grading")
+        :another_group => report(settled, at, minutes, group: "FR2")
+      }
+    }
+
+    end_month(term, "2027-01")
+    before = all_shown(settled)
+    for start in 0..10 {
+      _ = report(open, morning(start), 30, group: "FR2", work: "grading")
+    }
+
+    expect earned(settled) + earned(open) == 300
+    expect all_shown(settled) == before
+  })
+}
+
+fn earned(teacher: Teacher) -> Int {
+  statement(teacher).json_at("earned").trim_suffix(".00").to_int() else panic("it's a whole amount")
+}
+
+fn all_shown(teacher: Teacher) -> Text {
+  statement(teacher).body + teacher.client.get("/contracts/{teacher.contract}/reports").body
+}
