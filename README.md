@@ -99,7 +99,7 @@ These are checked at each commit, whichever route makes it.
 - A contract's installments and settlement add up to the earned pay that's saved with that settlement.
 - A term is settled for all of its contracts or for none. After that, none of its contracts, lines, sessions, reports, closures or months can be added, changed or deleted.
 - Each session in a substitution takes over exactly one other, which is marked as covered. The two have the same term, group, work, start and length, and different teachers. Work that's entered as a colleague's own line or added work isn't compared with anyone else's.
-- A teacher's reports never overlap in time.
+- A teacher's reports never overlap in time, apart from minutes that a report has given up. That a report gives up only what a settled term didn't pay for is only tested. It's the one thing in a settled term's records that can change, and no figure depends on it.
 
 ### Only tested
 - That the queries load the right records and unpaid months, that the inserts save what they're given, and that replies show the figures that were worked out.

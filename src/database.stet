@@ -335,5 +335,31 @@ pub Migrations is db.Schema {
       "exists (select 1 from contract where id = new.contract_id and term_id = new.term_id)",
     ).ignorable(),
     db_rules.on_update("contract_is_final", "contract", "false").ignorable(),
+
+    // A report in a settled term can't be withdrawn, so it has to be able to give up the minutes
+    // that it wasn't paid for. Pay isn't worked out from this column, and no other may change.
+    db.step(
+      "add_freed_minutes",
+      """
+        alter table report
+          add freed_minutes int not null default 0 check (freed_minutes between 0 and minutes),
+          drop constraint one_thing_at_a_time,
+          add constraint one_thing_at_a_time exclude using gist (
+            int8range(teacher_id, teacher_id, '[]') with &&,
+            tsrange(at, at + (minutes - freed_minutes) * interval '1 minute') with &&)
+        """,
+    ).ignorable(),
+    db_rules.on_update(
+      "report_edited_while_open",
+      "report",
+      """
+        (not exists (select 1 from settlement where contract_id = old.contract_id)
+          and not exists (select 1 from settlement where contract_id = new.contract_id))
+        or (new.id, new.contract_id, new.group_name, new.work, new.at, new.minutes, new.makeup_for)
+          is not distinct from
+          (old.id, old.contract_id, old.group_name, old.work, old.at, old.minutes, old.makeup_for)
+        """,
+    ).ignorable(),
+    db_rules.drop("report_changed_while_open").ignorable(),
   ]
 }

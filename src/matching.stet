@@ -26,7 +26,8 @@ pub data Credit is Json { line_id: Int, session_id: Int, minutes: Int }
 pub type Problem = no_such_session | covered_by_colleague | called_off | more_than_contracted
 pub Problem is Json
 
-pub data Match { report: Report, credits: List<Credit>, problem: Problem? }
+// An ordered makeup's minutes are credited to two sessions, and are in `counted` once.
+pub data Match { report: Report, counted: Int, credits: List<Credit>, problem: Problem? }
 
 // A contract's sessions with the minutes worked of each, and what became of each report.
 pub data Timesheet { entries: List<Entry>, matches: List<Match> }
@@ -192,6 +193,10 @@ fn enter(edit entries: List<Entry>, report: Report) -> Match {
 
   claim unordered_minutes(entries) <= unordered_minutes(old entries) + report.minutes
 
+  // No minute that earns something is left out of `counted`.
+  claim result.report == report and 0 <= result.counted <= report.minutes
+  claim unordered_minutes(entries) <= unordered_minutes(old entries) + result.counted
+
   // A makeup adds to the session that it replaces, to the department's order for it, and no other.
   claim every i, entry in entries {
     if report.makeup_for is some(missed) and entry.worked != (old entries)[i].worked {
@@ -237,7 +242,7 @@ fn enter(edit entries: List<Entry>, report: Report) -> Match {
   }
 
   problem: Problem? = if counted < report.minutes { problem_with(entries, meant) } else { none }
-  Match { report, credits, problem }
+  Match { report, counted, credits, problem }
 }
 
 // Puts a report's minutes into the sessions that it's for, and returns how many fitted. Only

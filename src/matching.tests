@@ -59,6 +59,12 @@ test "an ordered makeup fills its session and the order, whether or not the teac
   expect worked(contracted, [report]) == [90, 90] and last_problem(contracted, [report]) is none
 }
 
+test "a report's minutes are counted once, as far as any of its sessions had room" {
+  contracted = [class(1, 60), ordered_makeup(3, missed: 1)]
+  reports = [taught(2), made_up(3, 1, 200)]
+  expect timesheet(contracted, reports).matches.map(each => each.counted) == [0, 90]
+}
+
 test "a makeup isn't extra on another day than the order's, or once the order is canceled" {
   order = ordered_makeup(3, missed: 1)
   expect worked([class(1), order], [made_up(4, 1)]) == [90, 0]

@@ -1,6 +1,7 @@
 // Teachers report the work that they've done, and see what it was matched to.
 import error
 import json { Json }
+import sql { Row }
 import zone { LocalTime }
 import server/db { Tx }
 import server/http { Created, MaybeStaff, SignedIn }
@@ -41,6 +42,7 @@ fn add_report(teacher: SignedIn<Text>, edit tx: Tx, id: Int, new: NewReport) -> 
   book = books.find_open(edit tx, records, id)
   check_report(book, new, calendar.now())
 
+  free_unpaid_time(teacher, edit tx, new)
   report_id = save(teacher, edit tx, book, new)
 
   sheet = matching.timesheet(book.sessions, books.load_reports(edit tx, records, book.contract))
@@ -48,6 +50,31 @@ fn add_report(teacher: SignedIn<Text>, edit tx: Tx, id: Int, new: NewReport) -> 
     else panic("every report has a match")
   Created(Outcome { id: report_id, credits: matched.credits, problem: matched.problem })
 }
+
+// A mistaken report has to be withdrawn before its time is reported again, but one in a settled
+// term can't be. So if it's in the way, it keeps only as many minutes as it was paid for.
+fn free_unpaid_time(teacher: SignedIn<Text>, edit tx: Tx, new: NewReport) {
+  records = access.own_records(teacher)
+  in_the_way = tx.all<Overlap>("""
+    select report.id, report.contract_id
+    from {records.settlements} join {records.reports} on report.contract_id = settlement.contract_id
+    where report.at < {new.at}::timestamp + {new.minutes} * interval '1 minute'
+      and report.at + report.minutes * interval '1 minute' > {new.at}
+    """)
+
+  for contract_id in Set.of(in_the_way.map(each => each.contract_id)) {
+    for matched in books.find(edit tx, records, contract_id).timesheet().matches {
+      (id, unpaid) = (matched.report.id, matched.report.minutes - matched.counted)
+      if unpaid > 0 and in_the_way.any(each => each.id == id) {
+        tx.must_change(
+          "update {access.own_reports(teacher)} set freed_minutes = {unpaid} where id = {id}"
+        )
+      }
+    }
+  }
+}
+
+data Overlap is Row { id: Int, contract_id: Int }
 
 fn save(teacher: SignedIn<Text>, edit tx: Tx, book: Book, new: NewReport) -> Int {
   saved = tx.execute_one<Int>("""

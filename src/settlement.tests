@@ -152,8 +152,13 @@ test "the database refuses any change to a settled term's records, and allows it
         "insert into report values (9, 2, 1, 'FR1', 'class', '2027-03-08 09:00', 60)",
         "report_added",
       ),
-      ("update report set contract_id = 2 where id = 1", "report_changed"),
-      ("update report set contract_id = 1 where id = 2", "report_changed"),
+      ("update report set contract_id = 2 where id = 1", "report_edited"),
+      ("update report set contract_id = 1 where id = 2", "report_edited"),
+      ("update report set group_name = 'FR2' where id = 1", "report_edited"),
+      ("update report set work = 'oral_exam' where id = 1", "report_edited"),
+      ("update report set at = '2027-03-08 09:00' where id = 1", "report_edited"),
+      ("update report set minutes = 61 where id = 1", "report_edited"),
+      ("update report set makeup_for = '2027-03-08 09:00' where id = 1", "report_edited"),
       ("delete from report where id = 1", "report_deleted"),
       ("insert into closure values (9, 1, 'FR3', '2027-03-01', '2027-03-01')", "closure_added"),
       ("update closure set term_id = 2 where id = 1", "closure_changed"),
