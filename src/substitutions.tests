@@ -100,3 +100,21 @@ test "the database refuses to leave a session with both teachers, or with neithe
     for change in changes { expect refusal_of(change).contains("cover_is_the_same_work") }
   })
 }
+
+test "an ordered makeup that a colleague covered isn't paid to its own teacher too" {
+  with_class((_, ann) => {
+    (missed, at) = ("2027-03-01T09:00", "2027-03-03T09:00")
+    line = scene.line_json("FR1", at, makeup_for: missed)
+    order = scene.with_line(
+      scene.Person { id: ann.id, client: ann.client },
+      admin().post("/contracts/{ann.contract}/added-work", line),
+    )
+    bo = covering(order, order.sessions, add_person("bo"))
+
+    scene.skip_to("2027-03-03")
+    _ = report(bo, at)
+    reported = report(ann, at, makeup_for: missed)
+    expect statement(ann).json_at("earned") == "0.00" and statement(bo).json_at("earned") == "60.00"
+    expect reported.text_at("problem") == "covered_by_colleague"
+  })
+}
