@@ -45,6 +45,12 @@ pub fn timesheet(contracted: [Session], reports: [Report]) -> Timesheet {
   // Apart from makeups that the department ordered, a reported minute counts at most once.
   claim unordered_minutes(result.entries) <= reports.sum(report => report.minutes)
 
+  // Nor does a report of a class that a colleague has earn anything by way of another session.
+  claim if is_unambiguous(contracted) {
+    unordered_minutes(result.entries)
+      <= reports.sum(report => if is_colleagues(report, contracted) { 0 } else { report.minutes })
+  }
+
   // A class, an oral exam or an order is worked for exactly the minutes that were reported for it,
   // up to its length. So a makeup fills its session, and an ordered one fills the order as well.
   claim if is_unambiguous(contracted) {
@@ -135,6 +141,15 @@ spec fn is_open_to(session: Session, report: Report) -> Bool {
       and closure.from <= report.at.date)
 }
 
+// Whether the report describes a class, an oral exam or an ordered makeup that was covered.
+spec fn is_colleagues(report: Report, contracted: [Session]) -> Bool {
+  report.work != :grading and contracted.any(session => {
+    session.is_covered
+      and (session.group, session.work, session.at) == (report.group, report.work, report.at)
+      and (report.makeup_for is none or report.makeup_for == session.makeup_for)
+  })
+}
+
 // Whether the report is of the makeup that this order asks for, and the order still stands.
 spec fn carries_out(report: Report, order: Session) -> Bool {
   order.makeup_for is not none
@@ -206,6 +221,10 @@ fn enter(edit entries: List<Entry>, report: Report) -> Match {
   }
 
   spec contracted = (old entries).map(entry => entry.session)
+  claim if is_unambiguous(contracted) and is_colleagues(report, contracted) {
+    entries == old entries
+  }
+
   claim if is_unambiguous(contracted) {
     every i, entry in entries {
       if entry.session.work != :grading {
