@@ -44,7 +44,8 @@ SPEC.md leaves these to the department. Each says what the service does until it
 - If the department ordered a makeup, a report at that time is that makeup, even without `makeup_for`.
 - A session can't be covered once its own teacher has reported any of it, or the department has
   called it off. The colleague gets a contract if they have none. Undo a chain of covers from its end.
-- A colleague who covers an ordered makeup is paid for that alone, and it fills no other session.
+- A colleague who covers an ordered makeup is paid for that alone, and it fills no other session,
+  whoever reports it.
 - A makeup of an ordered makeup fills that order, and not the session that the order was for.
 - A new class or oral exam can't overlap one that the teacher still has in that term. Pay for short
   notice isn't reduced if they do other work in that time.

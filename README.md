@@ -76,7 +76,7 @@ These hold for any call that returns.
 - A class, an oral exam or an order counts as worked for exactly the minutes that were reported for it, up to its length. So a makeup fills the session that it replaces, unless a colleague has that session or its group had closed by then. An ordered makeup fills the order too.
 - Apart from orders, no more minutes count as worked than were reported. A report that names a missed session counts toward nothing but that session, and the department's order for that very makeup.
 - A group's grading counts at most once, and all of it counts as long as a batch that's still on has room. Which batch it goes to is only tested.
-- A covered session never counts as worked or payable for its own teacher.
+- A covered session never counts as worked or payable for its own teacher. If it's an ordered makeup, their report of it doesn't fill the session that it replaces either.
 
 The first is for a contract in which no two sessions have the same group, work and start, and none is its own makeup. The third is for one with no makeups of grading. The checks on new sessions and reports are proved to refuse anything else, but the database doesn't, so a new route has to use them.
 

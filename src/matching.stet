@@ -67,6 +67,7 @@ pub fn timesheet(contracted: [Session], reports: [Report]) -> Timesheet {
       every entry in result.entries {
         if entry.session.work != :grading
             and is_open_to(entry.session, report)
+            and not is_colleagues(report, contracted)
             and (report.makeup_for == entry.session.at or carries_out(report, entry.session)) {
           entry.worked >= min(report.minutes, entry.session.minutes)
         }
@@ -128,7 +129,9 @@ spec fn counts_toward(report: Report, session: Session, contracted: [Session]) -
     report.makeup_for is none and report.at == session.at and session.cancellation is none
   is_its_makeup = report.makeup_for == session.at
     or contracted.any(order => carries_out(report, order) and order.makeup_for == session.at)
-  is_open_to(session, report) and (is_as_scheduled or is_its_makeup or carries_out(report, session))
+  is_open_to(session, report)
+    and not is_colleagues(report, contracted)
+    and (is_as_scheduled or is_its_makeup or carries_out(report, session))
 }
 
 // It's the same work, the session is still this teacher's, and its group hadn't closed.
@@ -249,8 +252,13 @@ fn enter(edit entries: List<Entry>, report: Report) -> Match {
     }
   }
 
+  // Once a colleague has an order, that class is theirs, whichever session it was to replace.
+  if entries.any(entry => entry.session.is_covered and is_order_for(entry.session, report)) {
+    return Match { report, counted: 0, credits: [], problem: :covered_by_colleague }
+  }
+
   // The order says which session a makeup replaces, even if the teacher doesn't.
-  order = entries.find_where(entry => is_order_for(entry.session, report))
+  order = entries.find_where(entry => is_order_for(entry.session, report) and entry.session.is_on())
   makeup_for = if order is some(at) { entries[at].session.makeup_for } else { report.makeup_for }
   meant = Report { ..copy report, makeup_for }
 
@@ -342,7 +350,6 @@ fn is_order_for(session: Session, report: Report) -> Bool {
     and session.work == report.work
     and session.group == report.group
     and (report.makeup_for is none or report.makeup_for == session.makeup_for)
-    and session.is_on()
 }
 
 // Teaching a session that was called off doesn't bring it back, but a makeup does, and grading that

@@ -67,6 +67,13 @@ fn Sheet.add(edit self, to: Session?, most: Int) -> Int {
   minutes
 }
 
+fn Model.is_covered_order(self, report: Report) -> Bool {
+  report.makeup_for is not none and @sessions.any(session => {
+    session.covered_by is not none
+      and (session.line.job, session.at, session.makeup_for) == (report.job, report.at, report.makeup_for)
+  })
+}
+
 pub fn Model.sheet(self) -> Sheet {
   var sheet = Sheet {}
   for report in @reports.sorted_by(report => report.at) {
@@ -83,7 +90,7 @@ pub fn Model.sheet(self) -> Sheet {
         if batch.canceled_by == :department and day_of(report.at) > batch.notified_on { continue }
         counted += sheet.add(batch, report.minutes - counted)
       }
-    } else {
+    } else if not @is_covered_order(report) {
       held = open.filter(session => session.at == report.at and @is_on(session)).pop()
       is_ordered = held?.makeup_for is some(missed) and (report.makeup_for else missed) == missed
       if is_ordered or report.makeup_for is none { counted = sheet.add(held, report.minutes) }
