@@ -3,14 +3,12 @@
 
 slow/full_term.py does the same with as many of them as a term may have.
 """
-import os
-import subprocess
 import sys
 import time
 from datetime import datetime, timedelta
 
 sys.dont_write_bytecode = True
-from service import add_teacher, call, ok, running
+from service import add_teacher, call, ok, psql, running
 
 START = datetime(2020, 1, 1)
 
@@ -33,7 +31,7 @@ def add_reports(term):
         select teacher_id, id, 'FR1', 'grading', timestamp '{at(0)}' + n * interval '1 hour', 60
         from contract, generate_series(0, 1998) n where term_id = {term};
         analyze report, session"""
-    subprocess.run(["psql", "-q", "-v", "ON_ERROR_STOP=1", os.environ["DATABASE_URL"], "-c", statement], check=True)
+    psql(statement)
 
 
 def run(teacher_count):

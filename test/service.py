@@ -5,7 +5,9 @@ import http.client
 import json
 import os
 import subprocess
+import threading
 import time
+from concurrent.futures import ThreadPoolExecutor
 
 ADMIN = "a long token for the scripts"
 PORT = int(os.environ["PORT"])
@@ -32,6 +34,35 @@ def add_teacher(name, term):
     teacher = ok("POST", "/accounts", {"name": name, "role": "teacher"})["id"]
     token = ok("POST", f"/accounts/{teacher}/token")["token"]
     return teacher, token, ok("POST", f"/terms/{term}/contracts", {"teacher_id": teacher})["id"]
+
+
+def psql(statement):
+    subprocess.run(["psql", "-q", "-v", "ON_ERROR_STOP=1", os.environ["DATABASE_URL"], "-c", statement], check=True)
+
+
+@contextlib.contextmanager
+def reporting(contract, token):
+    """Has a teacher send a report and withdraw it, twice a second, until their term is settled."""
+    is_over = threading.Event()
+
+    def is_accepted(status, reply):
+        assert status < 300 or reply.get("code") == "term_settled", (status, reply)
+        return status < 300
+
+    def keep_reporting():
+        report = {"group": "FR1", "work": "class", "at": "2024-05-06T09:00", "minutes": 60}
+        while not is_over.wait(0.5):
+            status, reply = call("POST", f"/contracts/{contract}/reports", report, token=token)
+            if not (is_accepted(status, reply) and is_accepted(*call("DELETE", f"/reports/{reply['id']}", token=token))):
+                return
+
+    with ThreadPoolExecutor(1) as pool:
+        teacher = pool.submit(keep_reporting)
+        try:
+            yield
+        finally:
+            is_over.set()
+        teacher.result()
 
 
 @contextlib.contextmanager
