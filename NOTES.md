@@ -53,7 +53,7 @@ SPEC.md leaves these to the department. Each says what the service does until it
 - Every calendar month that has a day of the term has an installment. Months are paid in order, on
   or after their first day. A contract that's added later is spread over the months left.
 - A term is settled for everyone at once, when its months are paid and `report_days` have passed
-  since its end. A term's dates and rules can't be edited.
+  since its end. If changes keep coming in meanwhile, they wait for it, for up to 15 s. A term's dates and rules can't be edited.
 - Quotas: a term has 24 months and 500 contracts, and a contract 1,000 sessions and 2,000 reports. A
   class, an oral exam or a report lasts up to a day, a batch of grading up to 1,000 hours, and a rate
   is at most 1,000,000.

@@ -81,6 +81,10 @@ fn main() {
   // Transactions behave as if they ran one at a time, across all copies of the server. So what a
   // handler has checked is still true when it commits.
   var opened = db.open_from_settings(db.all_serializable())
+
+  // A settlement conflicts with every report, so it has to be able to run alone, however large its
+  // term is. A request has 30 s, and waits for at most half of that.
+  opened.max_write_pause = 15s
   opened.migrate<database.Migrations>()
 
   // Up to four cores serve requests. They share what's created above, and the database's

@@ -8,7 +8,7 @@ import time
 from datetime import datetime, timedelta
 
 sys.dont_write_bytecode = True
-from service import add_teacher, call, ok, psql, running
+from service import add_teacher, call, ok, psql, reporting, running
 
 START = datetime(2020, 1, 1)
 
@@ -39,7 +39,7 @@ def run(teacher_count):
     batches = [{"at": at(12 * n), "minutes": 60_000} for n in range(1000)]
     line = {"group": "FR1", "work": "grading", "hourly_rate": 1_000_000, "sessions": batches}
     for n in range(teacher_count):
-        _, token, contract = add_teacher(f"teacher {n}", term)
+        teacher, token, contract = add_teacher(f"teacher {n}", term)
         (timed if n == 0 else ok)("POST", f"/contracts/{contract}/lines", line)
     add_reports(term)
 
@@ -57,7 +57,11 @@ def run(teacher_count):
     for n in range(24):
         month = {"month": f"{2020 + n // 12}-{n % 12 + 1:02}"}
         (timed if n == 0 else ok)("POST", f"/terms/{term}/payrolls", month)
-    last = timed("POST", f"/terms/{term}/settlement")["items"][-1]
+
+    # Someone goes on reporting in the next term.
+    next_term = ok("POST", "/terms", {"name": "Next", "starts_on": "2024-05-01", "ends_on": "2024-05-31"})["id"]
+    with reporting(ok("POST", f"/terms/{next_term}/contracts", {"teacher_id": teacher})["id"], token):
+        last = timed("POST", f"/terms/{term}/settlement")["items"][-1]
     assert (last["earned"], last["amount"]) == (2 * 10**9, 2 * 10**9 - 10**12), last
 
 
