@@ -29,3 +29,11 @@ test "a token stops working when it's replaced or revoked" {
     expect ivo.client.get("/accounts").status() == 401
   })
 }
+
+test "the first administrator's token isn't said to be revoked, since only its setting can do that" {
+  with_server(() => {
+    ivo = add_person("ivo", "administrator")
+    expect ivo.client.delete("/accounts/1/token").status() == 409
+    expect ivo.client.post("/accounts/1/token", "").status() == 409
+  })
+}
