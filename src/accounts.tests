@@ -30,6 +30,17 @@ test "a token stops working when it's replaced or revoked" {
   })
 }
 
+test "whoever's token it is, it stops working exactly if the reply says so" {
+  with_server(() => {
+    people = [scene.Person { id: 1, client: admin() }]
+      + Role.all.map(role => add_person(role.name, role.name))
+    (person, ivo) = (people[each(0..people.size)], add_person("ivo", "administrator").client)
+    path = "/accounts/{person.id}/token"
+    reply = if each(true, false) { ivo.delete(path) } else { ivo.post(path, "") }
+    expect person.client.get("/terms").status() == if reply.status() < 300 { 401 } else { 200 }
+  })
+}
+
 test "the first administrator's token isn't said to be revoked, since only its setting can do that" {
   with_server(() => {
     ivo = add_person("ivo", "administrator")
