@@ -33,7 +33,7 @@ A `teacher` sees only their own contracts. Staff, who are the `head` and each `a
 | Route | Who | Body, or what it shows |
 |-|-|-|
 | `POST /accounts` | administrator | `name`, `role` |
-| `POST`, `DELETE /accounts/:id/token` | administrator | Replaces or revokes the account's bearer token |
+| `POST`, `DELETE /accounts/:id/token` | administrator | Replaces or revokes the account's bearer token. Account 1's is ADMIN_TOKEN, so change that and restart |
 | `GET /accounts` | staff | |
 | `POST /terms` | administrator | `name`, `starts_on`, `ends_on`, [`notice_days`, `report_days`], which are both 7 by default |
 | `GET /terms`, `/terms/:id/closures` | anyone signed in | |

@@ -1,4 +1,5 @@
 // Administrators add accounts, and hand out their tokens.
+import error
 import json { Json }
 import sql { Row }
 import server/auth
@@ -42,11 +43,22 @@ fn add_account(admin: Administrator, edit tx: Tx, new: NewAccount) -> Created<Ad
 
 // The account's last token stops working.
 fn replace_token(admin: Administrator, edit tx: Tx, id: Int) -> http.Response {
+  check_token_is_stored(id)
   token = auth.new_token()
   tx.must_change("update {admin.accounts()} set token_hash = {token.hash} where id = {id}")
   http.json_with_token(201, "token", token)
 }
 
 fn revoke_token(admin: Administrator, edit tx: Tx, id: Int) {
+  check_token_is_stored(id)
   tx.must_change("update {admin.accounts()} set token_hash = null where id = {id}")
+}
+
+fn check_token_is_stored(id: Int) {
+  if id == access.admin_id {
+    fail error.conflict(
+      "that account's token is the setting ADMIN_TOKEN",
+      code: "token_is_a_setting",
+    )
+  }
 }

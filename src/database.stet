@@ -361,5 +361,15 @@ pub Migrations is db.Schema {
         """,
     ).ignorable(),
     db_rules.drop("report_changed_while_open").ignorable(),
+
+    // The first administrator has no token but ADMIN_TOKEN, so changing that shuts out whoever had
+    // it.
+    db.step(
+      "admin_has_no_stored_token",
+      """
+        update account set token_hash = null where id = 1;
+        alter table account add constraint admin_has_no_stored_token check (id <> 1 or token_hash is null)
+        """,
+    ).ignorable(),
   ]
 }
