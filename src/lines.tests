@@ -43,6 +43,19 @@ test "a line needs sensible sessions, inside its term" {
   })
 }
 
+test "a line's group has no space of any kind at either end" {
+  with_server(() => {
+    contract = hire(add_term(), add_person("ann"))
+    for space in ["\u{a0}", "\u{202f}", "\u{3000}"] {
+      for group in ["FR1{space}", "{space}FR1", "{space}"] {
+        expect status_of(contract, line_json(group, "2027-03-01T09:00")) == 400
+      }
+    }
+
+    expect status_of(contract, line_json("日本語\u{3000}1", "2027-03-01T09:00")) == 201
+  })
+}
+
 test "a teacher can't be in two places at once, but grading keeps no time free" {
   with_server(() => {
     contract = hire(add_term(), add_person("ann"))
