@@ -1,6 +1,7 @@
 // A contract's lines. Each is one kind of work for one group, at one rate, and lists its sessions.
 import error
 import json { Json }
+import unicode
 import zone { LocalTime }
 import server/db { Tx }
 import server/http { Created }
@@ -26,12 +27,16 @@ pub type Group = Text
   where 1 <= it.char_count() <= 60 and it == it.trim(),
     "must have 1 to 60 characters, and no space at either end"
 
+// Only a new line is held to every kind of space, so that a name that's already stored with one can
+// still be reported and closed.
+type NewGroup = Group where it == unicode.trim(it), "must have no space at either end"
+
 type Weeks = Int where 1 <= it <= 105
 
 // With `weeks`, it's repeated at the same time each week. With `makeup_for`, it orders a makeup of
 // that session as extra work.
 data NewSession is Json { at: Time, minutes: Minutes, weeks: Weeks = 1, makeup_for: Time? = none }
-data NewLine is Json { group: Group, work: Work, hourly_rate: Rate, sessions: List<NewSession> }
+data NewLine is Json { group: NewGroup, work: Work, hourly_rate: Rate, sessions: List<NewSession> }
 
 // The sessions' ids are in the order that they were given.
 pub data AddedLine is Json { id: Int, contract_id: Int, session_ids: List<Int> }
