@@ -28,7 +28,11 @@ pub data Person { id: Int, client: TestClient }
 pub fn add_person(name: Str, role: Str = "teacher") -> Person {
   body = json.object().put("name", name).put("role", role).finish()
   id = admin().post("/accounts", body).int_at("id")
-  Person { id, client: with_token(name, admin().post("/accounts/{id}/token", "").text_at("token")) }
+  Person { id, client: sign_in(name, id) }
+}
+
+pub fn sign_in(name: Str, id: Int) -> TestClient {
+  with_token(name, admin().post("/accounts/{id}/token", "").text_at("token"))
 }
 
 pub fn with_settings(settings: [Str], scene: fn()) {
