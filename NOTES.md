@@ -14,6 +14,26 @@ SPEC.md leaves these to the department. Each says what the service does until it
   back what was never reported.
 - **How is an overpayment recovered?** Installments fall as far as zero, and the rest is a negative
   settlement. Collecting it is left to the payroll office.
+- **Should notice that's entered late need its date?** It doesn't, and is then dated today. So a closure
+  from September that's entered in January without `notified_on` pays every class since as short notice.
+- **Does a makeup need the department's approval?** No, the teacher's word is enough. That includes a
+  class that was canceled in good time, even a minute after its start, and a time when a colleague
+  has the group.
+- **What if an ordered makeup is taught on another day?** It fills the missed session or the order,
+  whichever the report names, and never both. To pay both, enter the order again for the real time.
+- **Does an ordered makeup that a colleague covers clear the missed session?** No, its own teacher still
+  owes it. The colleague has to report it without `makeup_for`, or it matches nothing.
+- **Is an ordered makeup that's still to come owed twice?** Yes, as the missed session and as the order,
+  so the head sees two hours owed where one hour of teaching would clear both.
+- **May two teachers be paid for one group at one time?** Yes, unless it's entered as a substitution,
+  since two examiners may share an exam. A cover that's entered as added work is paid to both.
+- **May an undo put a teacher in two places at once?** Yes. Taking back a cancellation, a closure or a
+  cover isn't checked for overlaps, since that's how a wrong date or rate is corrected. Nor are
+  classes in different terms. Installments count both classes, and only one can be reported.
+- **Should a report of grading name its batch?** It doesn't. So grading for a later batch fills an
+  earlier one first, and then the earlier one can't be covered until that report is withdrawn.
+- **Are names that look alike one group?** No. Case, invisible characters and the two ways to encode an
+  accent all count, so closing one leaves the other's sessions on.
 
 ## Rules that must always hold
 1. My installments and my final settlement add up exactly to the pay that I earned.
@@ -47,13 +67,15 @@ SPEC.md leaves these to the department. Each says what the service does until it
 - A colleague who covers an ordered makeup is paid for that alone, and it fills no other session,
   whoever reports it.
 - A makeup of an ordered makeup fills that order, and not the session that the order was for.
+- A new line's group can't have any kind of space at either end.
 - A new class or oral exam can't overlap one that the teacher still has in that term. Pay for short
   notice isn't reduced if they do other work in that time.
 - Each line is rounded to the cent, with half a cent going up. Odd cents go in the earliest months.
 - Every calendar month that has a day of the term has an installment. Months are paid in order, on
   or after their first day. A contract that's added later is spread over the months left.
 - A term is settled for everyone at once, when its months are paid and `report_days` have passed
-  since its end. If changes keep coming in meanwhile, they wait for it, for up to 15 s. A term's dates and rules can't be edited.
+  since its end. If changes keep coming in meanwhile, they wait for it, for up to 15 s.
+- A term's dates and rules can't be edited.
 - Quotas: a term has 24 months and 500 contracts, and a contract 1,000 sessions and 2,000 reports. A
   class, an oral exam or a report lasts up to a day, a batch of grading up to 1,000 hours, and a rate
   is at most 1,000,000.

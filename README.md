@@ -73,12 +73,12 @@ A statement has the `installments` that were paid, those that are `planned`, and
 These hold for any call that returns.
 
 **Matching reports**
-- A class, an oral exam or an order counts as worked for exactly the minutes that were reported for it, up to its length. So a makeup fills the session that it replaces, unless a colleague has that session or its group had closed by then. An ordered makeup fills the order too.
+- A class, an oral exam or an order counts as worked for exactly the minutes that were reported for it, up to its length. So a makeup fills the session that it replaces, and an ordered one fills the order too. It doesn't if a colleague has that session, or if the group closed before both the session and the makeup.
 - Apart from orders, no more minutes count as worked than were reported. A report that names a missed session counts toward nothing but that session, and the department's order for that very makeup.
-- A group's grading counts at most once, and all of it counts as long as a batch that's still on has room. Which batch it goes to is only tested.
+- A group's grading counts at most once, and all of it counts as long as a batch that's still on has room. Which batch it goes to is only tested, and so is that a batch takes no more once the department has called it off.
 - A covered session never counts as worked or payable for its own teacher. If it's an ordered makeup, their report of it doesn't fill the session that it replaces either.
 
-The first is for a contract in which no two sessions have the same group, work and start, and none is its own makeup. The third is for one with no makeups of grading. The checks on new sessions and reports are proved to refuse anything else, but the database doesn't, so a new route has to use them.
+The first, and what the last says of an order, are for a contract in which no two sessions have the same group, work and start, and none is its own makeup. The third is for one with no makeups of grading. The checks on new sessions and reports are proved to refuse anything else, but the database doesn't, so a new route has to use them.
 
 **A contract's figures**
 - A missed class or oral exam is payable exactly when the department called it off at short notice, no colleague covered it, and the teacher hadn't canceled it.
@@ -99,12 +99,13 @@ These are checked at each commit, whichever route makes it.
 - A contract's installments and settlement add up to the earned pay that's saved with that settlement.
 - A term is settled for all of its contracts or for none. After that, none of its contracts, lines, sessions, reports, closures or months can be added, changed or deleted.
 - Each session in a substitution takes over exactly one other, which is marked as covered. The two have the same term, group, work, start and length, and different teachers. Work that's entered as a colleague's own line or added work isn't compared with anyone else's.
-- A teacher's reports never overlap in time, apart from minutes that a report has given up. That a report gives up only what a settled term didn't pay for is only tested. It's the one thing in a settled term's records that can change, and no figure depends on it.
+- A teacher's reports never overlap in time, apart from minutes that one has freed. A report can still free minutes after its term is settled, which changes no figure.
 
 ### Only tested
 - That the queries load the right records and unpaid months, that the inserts save what they're given, and that replies show the figures that were worked out.
 - Which requests are accepted, and which sessions a report's `credits` and `problem` name.
+- That a report frees just the minutes that a settled term didn't pay for, so they can be reported in another term.
 - Who may see and do what. Every route is tried as each kind of caller. The one field that isn't is `makeup_for` on a contract's own line, which is always refused.
 - That nothing a teacher is sent depends on a colleague's rate or pay. A term is played twice with different pay for the colleague, and the teacher's replies are compared byte for byte. Their timing isn't, and gaps in ids do show how many records other people have.
 
-Generated terms, with three teachers, every kind of work, short reports, undoing and a moving clock, are compared with a plain model after each step, on every statement and the head's overview. Other tests search for requests that break a rule of the database, inject faults into a payroll, and race two copies of the server. slow/full_term.py pays the largest term that the quotas allow, at 5 to 8 s a month.
+Generated terms, with three teachers, every kind of work, short reports, undoing and a moving clock, are compared with a plain model after each step, on every statement and the head's overview. Other tests search for requests that break a rule of the database, inject faults into a payroll, race two copies of the server, and settle a term while a teacher keeps reporting. slow/full_term.py pays the largest term that the quotas allow, at 5 to 8 s a month. If none of its reports count, that can take two minutes, and a settlement that takes over 15 s needs a time when nobody is reporting.

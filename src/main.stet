@@ -52,7 +52,7 @@ fn add_routes(edit router: http.Router<Text>) {
   cancellations.add_routes(edit router)
   substitutions.add_routes(edit router)
 
-  // These read a whole term, which takes up to 20 s if every quota is used up.
+  // These read a whole term, which can take two minutes if every quota is used up.
   router.with(http.Options { time_limit: 5m }, group => {
     payroll.add_routes(edit group)
     settlement.add_routes(edit group)
@@ -82,8 +82,8 @@ fn main() {
   // handler has checked is still true when it commits.
   var opened = db.open_from_settings(db.all_serializable())
 
-  // A settlement conflicts with every report, so it has to be able to run alone, however large its
-  // term is. A request has 30 s, and waits for at most half of that.
+  // A settlement conflicts with every report, so even a large term's has to be able to run alone.
+  // A request has 30 s, and waits for at most half of that.
   opened.max_write_pause = 15s
   opened.migrate<database.Migrations>()
 

@@ -70,7 +70,8 @@ fn Sheet.add(edit self, to: Session?, most: Int) -> Int {
 fn Model.is_covered_order(self, report: Report) -> Bool {
   report.makeup_for is not none and @sessions.any(session => {
     session.covered_by is not none
-      and (session.line.job, session.at, session.makeup_for) == (report.job, report.at, report.makeup_for)
+      and (session.line.job, session.at, session.makeup_for)
+        == (report.job, report.at, report.makeup_for)
   })
 }
 
