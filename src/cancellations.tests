@@ -1,5 +1,6 @@
 import keys
 import server/scenarios
+import ./fall
 import ./scene {
   add_class, admin, amounts, cancel, close, report, skip_to, statement, statuses, with_class,
 }
@@ -76,5 +77,41 @@ test "a merge ends one group's sessions, and leaves those of the group that it j
     expect amounts(bo, "planned") == "240.00 240.00 240.00"
     expect statement(ann).text_at("lines.0.sessions.2.closure.merged_into") == "FR2"
     expect bo.client.get("/terms/{term}/closures").text_at("items.0.group") == "FR1"
+  })
+}
+
+// ## Notice that's entered late
+
+test "a closure that's entered late needs its day of notice, and pays only for short notice" {
+  fall.with_classes(15, (term, ann) => {
+    refused = close(term, `{"group":"FR1","from":"2026-10-05"}`)
+    expect refused.status() == 400 and refused.text_at("field") == "notified_on"
+    expect admin().get("/terms/{term}/closures").int_at("items.size") == 0
+
+    expect close(term, `{"group":"FR1","from":"2026-10-05","notified_on":"2026-10-01"}`).status()
+      == 201
+    expect statuses(ann, 15) == "overdue ".repeat(4) + "short_notice" + " called_off".repeat(10)
+    expect statement(ann).json_at("earned") == "60.00"
+  })
+}
+
+test "the department's cancellation of a past day needs its day of notice, and an absence doesn't" {
+  fall.with_classes(15, (_, ann) => {
+    refused = admin().post("/sessions/{ann.sessions[0]}/cancellation", `{"by":"department"}`)
+    expect refused.status() == 400 and refused.text_at("field") == "notified_on"
+    expect statuses(ann, 1) == "overdue"
+
+    expect cancel(ann.sessions[0], "teacher") == 204
+    expect statement(ann).text_at("lines.0.sessions.0.cancellation.notified_on") == "2027-01-09"
+  })
+}
+
+test "notice for today is dated today, even once the class is over" {
+  with_class((term, ann) => {
+    skip_to("2027-03-08")
+    expect cancel(ann.sessions[1], "department") == 204
+    expect close(term, `{"group":"FR1","from":"2027-03-07"}`).status() == 400
+    expect close(term, `{"group":"FR1","from":"2027-03-08"}`).status() == 201
+    expect admin().get("/terms/{term}/closures").text_at("items.0.notified_on") == "2027-03-08"
   })
 }
