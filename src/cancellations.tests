@@ -115,3 +115,32 @@ test "notice for today is dated today, even once the class is over" {
     expect admin().get("/terms/{term}/closures").text_at("items.0.notified_on") == "2027-03-08"
   })
 }
+
+type WayOff = absence | cancellation | closure | merge
+
+// The session is on March 10.
+test "however a session is called off, the department's notice is never taken to be after its day" {
+  (way, work, today) = (each(WayOff.all), each("class", "oral_exam", "grading"), each(9, 10, 11))
+  with_class((term, ann) => {
+    line = admin().post(
+      "/contracts/{ann.contract}/lines",
+      scene.line_json("FR2", "2027-03-10T09:00", work: work),
+    )
+    session = line.int_at("session_ids.0")
+    scenarios.move_clock(24h * (today - 1))
+
+    before = statement(ann).body
+    status = match way {
+      :absence => cancel(session, "teacher")
+      :cancellation => cancel(session, "department")
+      :closure => close(term, `{"group":"FR2","from":"2027-03-10"}`).status()
+      :merge => close(term, `{"group":"FR2","from":"2027-03-10","merged_into":"FR1"}`).status()
+    }
+
+    if today > 10 and way != :absence {
+      expect status == 400 and statement(ann).body == before
+    } else {
+      expect statement(ann).contains(`"notified_on":` + json.quote("2027-03-{today.zero_pad(2)}"))
+    }
+  })
+}

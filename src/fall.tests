@@ -1,6 +1,6 @@
 // Helpers for scenes in a term that's over. It ran from 2026-09-01 to 2026-12-18, under the default
-// rules, and today is 2027-01-09. Everything lasts 90 minutes at 40.00 an hour, so it's worth 60.00.
-import json
+// rules, and today is 2027-01-09. Everything lasts 90 minutes at 40.00 an hour, so it's worth
+// 60.00.
 import time
 import server/scenarios { Reply, move_clock }
 import ./scene { Teacher, admin }
@@ -16,6 +16,9 @@ pub fn with_classes(weeks: Int, play: fn(Int, Teacher)) {
     dates = `{"name":"Fall","starts_on":"2026-09-01","ends_on":"2026-12-18"}`
     (term, ann) = (admin().post("/terms", dates).int_at("id"), scene.add_person("ann"))
     classes = scene.line_json("FR1", sep_7, weeks, minutes: 90, rate: 40)
-    play(term, scene.with_line(ann, admin().post("/contracts/{scene.hire(term, ann)}/lines", classes)))
+    play(
+      term,
+      scene.with_line(ann, admin().post("/contracts/{scene.hire(term, ann)}/lines", classes)),
+    )
   })
 }

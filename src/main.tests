@@ -3,7 +3,7 @@ import json
 import keys
 import time
 import server/scenarios { Reply }
-import ./model { Closure, Group, Job, Line, Model, Name, Party, Report, Session, Work, day_of }
+import ./model { Group, Job, Line, Model, Name, Party, Report, Session, Work, day_of }
 import ./scene { Person, admin }
 
 with scenarios
@@ -12,7 +12,7 @@ with Keys, keys.KeyChecks = scene.fake_keys()
 // One of the sessions or reports that there are by then, counting back from the newest.
 type Pick = Int where 0 <= it <= 11
 type Length = full | short | long
-type Notice = in_time | a_day_late | long_before | just_now
+type Notice = in_time | a_day_late | long_before | just_now | left_out
 
 // One of a few early mornings, or the time of a session.
 type Morning = Int where 0 <= it <= 5
@@ -89,12 +89,13 @@ fn Run.minute(self, when: When) -> Int {
   }
 }
 
-fn Run.day_of_notice(self, notice: Notice, session: Session) -> Int {
+fn Run.day_of_notice(self, notice: Notice, session: Session) -> Int? {
   min(@model.today, match notice {
     :in_time => day_of(session.at) - model.notice_days
     :a_day_late => day_of(session.at) - model.notice_days + 1
     :long_before => 0
     :just_now => @model.today
+    :left_out => return none
   })
 }
 
@@ -166,11 +167,10 @@ fn Run.close(edit self, session: Session, notice: Notice, merged_into: Group?) {
   body = json.object()
     .put("group", group.name)
     .put("from", date(from))
-    .put("notified_on", date(notified_on))
+    .put("notified_on", notified_on.map(day => date(day)))
     .put("merged_into", merged_into.map(other => other.name))
   reply = scene.close(@term, body.finish())
-  expect reply.status()
-    == @model.close(group, Closure { id: id_in(reply), from, notified_on }, merged_into)
+  expect reply.status() == @model.close(id_in(reply), group, from, notified_on, merged_into)
 }
 
 fn Run.take_step(edit self, step: Step) {
@@ -196,10 +196,13 @@ fn Run.take_step(edit self, step: Step) {
       expect @people[Int(report.job.name)].client.delete("/reports/{report.id}").status() == 204
     }
     :cancel(pick, by, notice) => {
-      (index, day) = (@pick(pick, _ => true), @day_of_notice(notice, @session(pick)))
-      body = json.object().put("by", by.name).put("notified_on", date(day)).finish()
+      (index, notified_on) = (@pick(pick, _ => true), @day_of_notice(notice, @session(pick)))
+      body = json.object()
+        .put("by", by.name)
+        .put("notified_on", notified_on.map(day => date(day)))
+        .finish()
       reply = admin().post("/sessions/{@session(pick).id}/cancellation", body)
-      expect reply.status() == @model.cancel(index, by, day)
+      expect reply.status() == @model.cancel(index, by, notified_on)
     }
     :restore(pick) => {
       index = @pick(pick, session => session.canceled_by is not none)

@@ -235,10 +235,11 @@ pub fn Model.cover(edit self, index: Int, line: Line, id: Int) -> Int {
   status
 }
 
-pub fn Model.cancel(edit self, index: Int, by: Party, notified_on: Int) -> Int {
+pub fn Model.cancel(edit self, index: Int, by: Party, notified_on: Int?) -> Int {
   if not @is_on(@sessions[index]) { return 409 }
+  if notified_on is none and by == :department and day_of(@sessions[index].at) < @today { return 400 }
   @sessions[index].canceled_by = by
-  @sessions[index].notified_on = notified_on
+  @sessions[index].notified_on = notified_on else @today
   204
 }
 
@@ -246,16 +247,17 @@ pub fn Model.restore(edit self, index: Int) -> Int {
   if @sessions[index].canceled_by.take() is none { 404 } else { 204 }
 }
 
-pub fn Model.close(edit self, group: Group, closure: Closure, merged_into: Group?) -> Int {
+pub fn Model.close(edit self, id: Int, group: Group, from: Int, notified_on: Int?, merged_into: Group?) -> Int {
   groups = @sessions.map(session => session.line.job.group)
   if not groups.has(group) { return 400 }
   if @closures.has(group) { return 409 }
   if merged_into is some(other) {
     if other == group or not groups.has(other) { return 400 }
-    if @is_closed(other, closure.from * 1440) { return 409 }
+    if @is_closed(other, from * 1440) { return 409 }
   }
 
-  @closures[group] = closure
+  if notified_on is none and from < @today { return 400 }
+  @closures[group] = Closure { id, from, notified_on: notified_on else @today }
   201
 }
 
