@@ -14,8 +14,6 @@ SPEC.md leaves these to the department. Each says what the service does until it
   back what was never reported.
 - **How is an overpayment recovered?** Installments fall as far as zero, and the rest is a negative
   settlement. Collecting it is left to the payroll office.
-- **Should notice that's entered late need its date?** It doesn't, and is then dated today. So a closure
-  from September that's entered in January without `notified_on` pays every class since as short notice.
 - **Does a makeup need the department's approval?** No, the teacher's word is enough. That includes a
   class that was canceled in good time, even a minute after its start, and a time when a colleague
   has the group.

@@ -44,8 +44,8 @@ A `teacher` sees only their own contracts. Staff, who are the `head` and each `a
 | `POST /contracts/:id/added-work` | administrator | The same. A session with `makeup_for`, the start of a missed one, orders that makeup as extra work |
 | `POST /lines/:id/substitutions` | administrator | `teacher_id`, `hourly_rate`, `session_ids`. It adds a line to the colleague's contract |
 | `DELETE /lines/:id` | administrator | Undoes a line, added work or a substitution |
-| `POST`, `DELETE /sessions/:id/cancellation` | administrator | `by` (`department` or `teacher`), [`notified_on`], which is today by default |
-| `POST /terms/:id/closures`, `DELETE /closures/:id` | administrator | `group`, `from`, [`notified_on`, `merged_into`] |
+| `POST`, `DELETE /sessions/:id/cancellation` | administrator | `by` (`department` or `teacher`), [`notified_on`], which is today by default. The department has to give it if the session's day is past |
+| `POST /terms/:id/closures`, `DELETE /closures/:id` | administrator | `group`, `from`, [`notified_on`, `merged_into`]. `notified_on` is today by default, and has to be given if `from` is past |
 | `POST /contracts/:id/reports` | teacher | `group`, `work`, `at`, `minutes`, [`makeup_for`] |
 | `GET /contracts/:id/reports` | teacher, staff | The sessions that each was credited to, and any `problem` |
 | `DELETE /reports/:id` | teacher, administrator | |

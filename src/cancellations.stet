@@ -23,9 +23,14 @@ pub fn add_routes(edit router: http.Router<Text>) {
   router.change("DELETE /closures/:id", reopen_group)
 }
 
-// Notice can't be dated ahead, or a session with plenty of it could be made payable.
-fn day_of_notice(given: Day?) -> Date {
+// Notice can't be dated ahead, or a session with plenty of it could be made payable. For the same
+// reason, it's only taken to be today's if the first day that the department calls off isn't past.
+fn day_of_notice(given: Day?, by: Party, first_day: Date) -> Date {
   today = calendar.today()
+  if by == :department and first_day < today {
+    _ = error.check_field("notified_on", given, "is needed for a day that's past")
+  }
+
   day: Date = given else today
   error.check(day <= today, "notified_on is in the future")
   day
@@ -42,11 +47,12 @@ fn find_session(admin: Administrator, edit tx: Tx, id: Int) -> Session {
 }
 
 fn cancel_session(admin: Administrator, edit tx: Tx, id: Int, new: NewCancellation) {
-  if not find_session(admin, edit tx, id).is_on() {
+  session = find_session(admin, edit tx, id)
+  if not session.is_on() {
     fail error.conflict("that session is already off, or has been covered", code: "session_is_off")
   }
 
-  notified_on = day_of_notice(new.notified_on)
+  notified_on = day_of_notice(new.notified_on, new.by, session.at.date)
   tx.must_change(
     "update {admin.sessions()} set canceled_by = {new.by}, notified_on = {notified_on} where id = {id}"
   )
@@ -110,7 +116,7 @@ fn close_group(admin: Administrator, edit tx: Tx, id: Int, new: NewClosure) -> C
     }
   }
 
-  notified_on = day_of_notice(new.notified_on)
+  notified_on = day_of_notice(new.notified_on, :department, new.from)
   Created(row.required(tx.execute_one<Added>("""
     insert into {admin.closures()} (term_id, group_name, from_day, notified_on, merged_into)
     values ({term.id}, {new.group}, {new.from}, {notified_on}, {new.merged_into})

@@ -237,7 +237,10 @@ pub fn Model.cover(edit self, index: Int, line: Line, id: Int) -> Int {
 
 pub fn Model.cancel(edit self, index: Int, by: Party, notified_on: Int?) -> Int {
   if not @is_on(@sessions[index]) { return 409 }
-  if notified_on is none and by == :department and day_of(@sessions[index].at) < @today { return 400 }
+  if notified_on is none and by == :department and day_of(@sessions[index].at) < @today {
+    return 400
+  }
+
   @sessions[index].canceled_by = by
   @sessions[index].notified_on = notified_on else @today
   204
@@ -247,7 +250,14 @@ pub fn Model.restore(edit self, index: Int) -> Int {
   if @sessions[index].canceled_by.take() is none { 404 } else { 204 }
 }
 
-pub fn Model.close(edit self, id: Int, group: Group, from: Int, notified_on: Int?, merged_into: Group?) -> Int {
+pub fn Model.close(
+  edit self,
+  id: Int,
+  group: Group,
+  from: Int,
+  notified_on: Int?,
+  merged_into: Group?,
+) -> Int {
   groups = @sessions.map(session => session.line.job.group)
   if not groups.has(group) { return 400 }
   if @closures.has(group) { return 409 }

@@ -67,7 +67,8 @@ test "nothing in a settled term can be changed" {
     skip_to("2027-06-08")
     (bo, line) = (add_person("bo"), scene.line_json("FR2", "2027-03-02T09:00"))
     reported = report(ann, "2027-03-01T09:00").int_at("id")
-    closure = scene.close(term, `{"group":"FR1","from":"2027-05-17"}`).int_at("id")
+    closure = scene.close(term, `{"group":"FR1","from":"2027-05-17","notified_on":"2027-06-08"}`)
+      .int_at("id")
     _ = cancel(ann.sessions[1], "teacher")
     pay_every_month(term)
     _ = settle(term)
@@ -133,8 +134,8 @@ test "the database refuses any change to a settled term's records, and allows it
       scene.with_line(person, admin().post("/contracts/{scene.hire(open, person)}/lines", classes))
     _ = report(ann, "2027-03-01T09:00")
     _ = report(later, "2027-03-02T09:00", group: "FR2")
-    _ = scene.close(term, `{"group":"FR1","from":"2027-05-17"}`)
-    _ = scene.close(open, `{"group":"FR2","from":"2027-05-17"}`)
+    _ = scene.close(term, `{"group":"FR1","from":"2027-05-17","notified_on":"2027-06-08"}`)
+    _ = scene.close(open, `{"group":"FR2","from":"2027-05-17","notified_on":"2027-06-08"}`)
     pay_every_month(term)
     expect settle(term).status() == 201
 
