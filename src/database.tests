@@ -46,3 +46,59 @@ test "a database from the first release is migrated with its rows" {
     expect report(ann, "2027-02-01T09:00", group: "FR2\u{a0}").int_at("credits.0.minutes") == 60
   })
 }
+
+// ## Terms that were settled under earlier rules
+
+// The migrations up to "admin_has_no_stored_token".
+const before_rules_changed = 47
+
+// Ann missed September 7, and Bo covered a session of hers on the 14th. She reported that time as
+// her makeup.
+const one_hour_twice: Sql = """
+  insert into account values (2, 'ann', 'teacher'), (3, 'bo', 'teacher');
+  insert into term values (1, 'Fall', '2026-09-01', '2026-12-18', 7, 7, false);
+  insert into contract values (1, 1, 2), (2, 1, 3);
+  insert into line values
+    (1, 1, 'contract', 'FR1', 'class', 40),
+    (2, 2, 'substitution', 'FR1', 'class', 40);
+  insert into session (id, line_id, at, minutes, canceled_by, notified_on, covered_by) values
+    (1, 1, '2026-09-07 09:00', 90, 'teacher', '2026-09-07', null),
+    (2, 1, '2026-09-14 09:00', 90, null, null, 3),
+    (3, 2, '2026-09-14 09:00', 90, null, null, null);
+  insert into report (teacher_id, contract_id, group_name, work, at, minutes, makeup_for) values
+    (2, 1, 'FR1', 'class', '2026-09-14 09:00', 90, '2026-09-07 09:00'),
+    (3, 2, 'FR1', 'class', '2026-09-14 09:00', 90, null)
+  """
+
+const paid: Sql = """
+  with paid as (
+    insert into payroll select 1, unnest(array['2026-09', '2026-10', '2026-11', '2026-12']), 30
+    returning month)
+  insert into installment select contract.id, 1, month, 15 from contract, paid
+  """
+
+const settled: Sql = """
+  with settled as (update term set is_settled = true)
+  insert into settlement values (1, 60, 0), (2, 60, 0)
+  """
+
+// The session that Bo covered was the order for that makeup.
+const as_an_order: Sql = "update session set makeup_for = '2026-09-07 09:00' where id = 2"
+
+// Each of them was paid 60.00, in four installments, and the term was settled.
+fn with_settled_term(changes: [Sql], play: fn()) {
+  rows = [one_hour_twice] + changes + [paid, settled]
+  test_db.run(main.main, Migrations.steps[..before_rules_changed], inserts: rows, play)
+}
+
+test "a settled contract still shows what it earned, once that makeup no longer counts" {
+  with_settled_term([as_an_order], () => {
+    (shown, overview) = (admin().get("/contracts/1"), admin().get("/terms/1/overview"))
+    for figure in ["earned", "likely", "expected", "paid"] {
+      expect (shown.json_at(figure), overview.json_at("teachers.0.{figure}")) == ("60.00", "60.00")
+    }
+
+    expect overview.json_at("teachers.0.likely_overpayment") == "0.00"
+    expect overview.int_at("likely_overpaid") == 0
+  })
+}
