@@ -182,3 +182,31 @@ test "the database refuses any change to a settled term's records, and allows it
     for change in allowed { expect refusal_of(change) == "nothing" }
   })
 }
+
+// Today's rules give 60.00 earned and 720.00 expected, and the installments came to 720.00.
+test "whatever an earlier rule settled a contract at, that's what the teacher and the head see" {
+  earned = each(0, 59, 60, 61, 720, 721)
+  with_class((term, ann) => {
+    skip_to("2027-06-08")
+    _ = report(ann, "2027-03-01T09:00")
+    pay_every_month(term)
+    expect refusal_of("""
+      with settled as (update term set is_settled = true)
+      insert into settlement values (1, {earned}::int8, {earned - 720}::int8)
+      """)
+      == "nothing"
+
+    (shown, overview) = (statement(ann), admin().get("/terms/{term}/overview"))
+    for (figure, amount) in [
+      ("earned", earned),
+      ("likely", earned),
+      ("expected", max(earned, 720)),
+    ] {
+      expect shown.json_at(figure) == "{amount}.00"
+      expect overview.json_at("teachers.0.{figure}") == "{amount}.00"
+    }
+
+    expect overview.json_at("teachers.0.likely_overpayment") == "{max(720 - earned, 0)}.00"
+    expect shown.json_at("lines.0.earned") == "60.00"
+  })
+}

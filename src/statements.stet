@@ -60,6 +60,13 @@ data SessionView is Json {
 }
 
 fn show_statement(user: MaybeStaff<Text>, edit tx: Tx, id: Int) -> Statement {
+  // A settled statement adds up, however its reports are matched today.
+  claim if succeeds and result.settlement is some(amount) {
+    result.installments.sum(each => each.amount) + amount == result.earned
+      and result.likely == result.earned
+      and result.expected >= result.earned
+  }
+
   records = access.visible_to(user)
   book = books.find(edit tx, records, id)
   payments = books.load_payments(edit tx, records, book.contract)
