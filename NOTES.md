@@ -42,6 +42,8 @@ SPEC.md leaves these to the department. Each says what the service does until it
 6. I'm paid for a class that the department called off at short notice.
 7. No other teacher sees my pay or reports in my name, and only administrators change contracts or pay.
 8. Once my term is settled, nothing that my pay was worked out from changes.
+9. My settled statement's installments and settlement add up to the `earned` that it shows, whatever
+   rule changes later.
 
 ## Other rules
 - Notice is counted in calendar days. If a session was both canceled and in a group that closed, the

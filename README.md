@@ -68,6 +68,8 @@ A statement has the `installments` that were paid, those that are `planned`, and
 | `called_off` | It's off, and isn't payable | | | | |
 | `covered` | A colleague has it | | | | |
 
+Once a contract is settled, its `earned` and `likely` are the earned pay that was settled, in the statement and the overview, and `expected` is no less. Its lines, sessions, minutes owed and reports show today's matching, so if a rule has changed since, the lines may not add up to `earned`.
+
 ## What's proved, checked and tested
 ### Proved
 These hold for any call that returns.
@@ -82,7 +84,8 @@ The first, and what the last says of an order, are for a contract in which no tw
 
 **A contract's figures**
 - A missed class or oral exam is payable exactly when the department called it off at short notice, no colleague covered it, and the teacher hadn't canceled it.
-- `earned`, `likely` and `expected` count each session once, as the table above says, at its own line's rate. Each line is rounded to the nearest cent, and never pays more than its contracted time is worth. The minutes owed and behind count each session once too.
+- Until it's settled, `earned`, `likely` and `expected` count each session once, as the table above says, at its own line's rate. Each line is rounded to the nearest cent, and never pays more than its contracted time is worth. The minutes owed and behind count each session once too.
+- A settled statement's installments and settlement add up to the `earned` that it shows, however its reports are matched. Its `likely` is the same, and its `expected` is no less. That the overview shows the same is only tested.
 - Planned installments pay exactly what remains, if anything does, differ by at most a cent, and are never negative. If the expected pay doesn't change, paying one doesn't move the others.
 - The likely overpayment is what the settlement would take back, if the plan were paid and the teacher earned only what's `likely`.
 

@@ -1,5 +1,5 @@
-// Reads all that has been recorded about one contract. Only facts are saved, so every figure is
-// worked out afresh from a Book.
+// Reads all that has been recorded about one contract. Only facts are saved, so every figure but
+// a settled one is worked out afresh from a Book.
 import json { Json }
 import sql { Row }
 import time { Date }

@@ -2,6 +2,7 @@
 import json { Json }
 import sql { Row }
 import time { YearMonth }
+import ./earnings { Earnings }
 import ./pay { Money }
 
 pub data Installment is Json, Row { month: YearMonth, amount: Money }
@@ -9,6 +10,24 @@ pub data Installment is Json, Row { month: YearMonth, amount: Money }
 pub data Payments { installments: List<Installment>, settlement: Money? }
 
 pub fn Payments.paid(self) -> Money { @installments.sum(each => each.amount) }
+
+// The figures to show for a contract, given those that today's rules work out. A settlement is
+// final, and the database checks that it brings the installments to the pay that was settled.
+pub fn Payments.figures(self, worked_out: Earnings) -> Earnings {
+  claim if @settlement is some(amount) {
+    result.earned == @installments.sum(each => each.amount) + amount
+      and result.likely == result.earned
+      and result.expected == max(worked_out.expected, result.earned)
+      and result.minutes_owed == worked_out.minutes_owed
+      and result.minutes_behind == worked_out.minutes_behind
+  } else {
+    result == worked_out
+  }
+
+  amount = @settlement else return worked_out
+  earned = @paid() + amount
+  Earnings { ..worked_out, earned, likely: earned, expected: max(worked_out.expected, earned) }
+}
 
 pub fn Payments.plan(self, expected: Money, unpaid: [YearMonth]) -> List<Installment> {
   claim result.size == unpaid.size

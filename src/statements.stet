@@ -72,18 +72,19 @@ fn show_statement(user: MaybeStaff<Text>, edit tx: Tx, id: Int) -> Statement {
   payments = books.load_payments(edit tx, records, book.contract)
   today = calendar.today()
   standing = standings.of(book, today)
+  total = payments.figures(standing.total)
   Statement {
     id,
     term_id: book.term.id,
     teacher_id: book.contract.teacher_id,
-    earned: standing.total.earned,
-    likely: standing.total.likely,
-    expected: standing.total.expected,
-    minutes_owed: standing.total.minutes_owed,
-    minutes_behind: standing.total.minutes_behind,
+    earned: total.earned,
+    likely: total.likely,
+    expected: total.expected,
+    minutes_owed: total.minutes_owed,
+    minutes_behind: total.minutes_behind,
     paid: payments.paid(),
     installments: payments.installments,
-    planned: payments.plan(standing.total.expected, terms.unpaid_months(edit tx, book.term)),
+    planned: payments.plan(total.expected, terms.unpaid_months(edit tx, book.term)),
     settlement: payments.settlement,
     lines: standing.lines.map(each => line_view(each, book.term.policy(), today)),
   }
