@@ -67,7 +67,9 @@ const one_hour_twice: Sql = """
     (3, 2, '2026-09-14 09:00', 90, null, null, null);
   insert into report (teacher_id, contract_id, group_name, work, at, minutes, makeup_for) values
     (2, 1, 'FR1', 'class', '2026-09-14 09:00', 90, '2026-09-07 09:00'),
-    (3, 2, 'FR1', 'class', '2026-09-14 09:00', 90, null)
+    (3, 2, 'FR1', 'class', '2026-09-14 09:00', 90, null);
+  select setval('term_id_seq', 9), setval('contract_id_seq', 9), setval('line_id_seq', 9),
+    setval('session_id_seq', 9)
   """
 
 const paid: Sql = """
@@ -100,5 +102,21 @@ test "a settled contract still shows what it earned, once that makeup no longer 
 
     expect overview.json_at("teachers.0.likely_overpayment") == "0.00"
     expect overview.int_at("likely_overpaid") == 0
+  })
+}
+
+// Ann's contract in a second term on the same days, which has room for any grading.
+fn second_contract() -> Teacher {
+  dates = `{"name":"Evenings","starts_on":"2026-09-01","ends_on":"2026-12-18"}`
+  ann = scene.Person { id: 2, client: scene.sign_in("ann", 2) }
+  contract = scene.hire(admin().post("/terms", dates).int_at("id"), ann)
+  batch = scene.line_json("FR2", "2026-12-01T09:00", minutes: 6000, work: "grading")
+  scene.with_line(ann, admin().post("/contracts/{contract}/lines", batch))
+}
+
+test "time that a settled term paid for isn't paid again, once that makeup no longer counts" {
+  with_settled_term([as_an_order], () => {
+    again = report(second_contract(), "2026-09-14T09:00", 90, group: "FR2", work: "grading")
+    expect again.status() == 409 and again.text_at("code") == "overlaps"
   })
 }
