@@ -120,3 +120,52 @@ test "time that a settled term paid for isn't paid again, once that makeup no lo
     expect again.status() == 409 and again.text_at("code") == "overlaps"
   })
 }
+
+// Ann also missed September 21, and its makeup was ordered for the 22nd.
+const another_order: Sql = """
+  insert into session (id, line_id, at, minutes, canceled_by, notified_on, makeup_for) values
+    (4, 1, '2026-09-21 09:00', 90, 'teacher', '2026-09-21', null),
+    (5, 1, '2026-09-22 09:00', 60, null, null, '2026-09-21 09:00')
+  """
+
+// A report of 90 minutes, from 09:00 on a day in September.
+fn old_report(day: Int, missed: Int?) -> Sql {
+  """
+    insert into report (teacher_id, contract_id, group_name, work, at, minutes, makeup_for)
+    values (2, 1, 'FR1', 'class', timestamp '2026-08-31 09:00' + {day}::int8 * interval '1 day', 90,
+      timestamp '2026-08-31 09:00' + {missed}::int8 * interval '1 day')
+    """
+}
+
+// Then, a makeup counted beside a cover, and one that named an order filled just that order.
+test "a settled report holds the minutes that it was paid for then, whichever count today" {
+  order_canceled: Sql =
+    "update session set canceled_by = 'department', notified_on = '2026-09-01' where id = 5"
+  group_closed: Sql = "insert into closure values (1, 1, 'FR1', '2026-09-22', '2026-09-01')"
+
+  // Each report has its day, the day that it names, and the minutes that it was paid for.
+  cases: List<(List<Sql>, List<(Int, Int?, Int)>)> = [
+    ([], [(15, 7, 0)]),
+    ([], [(15, 14, 0), (21, none, 0), (29, none, 0)]),
+    ([], [(22, none, 90), (23, 22, 0), (24, 21, 0)]),
+    ([], [(23, 22, 60), (24, 21, 90)]),
+    ([], [(20, 21, 90), (22, 21, 60)]),
+    ([order_canceled], [(22, none, 0), (23, 22, 60), (24, 21, 90)]),
+    ([group_closed], [(22, none, 0), (23, 22, 0), (24, 21, 90)]),
+    ([group_closed], [(20, 22, 60), (24, 21, 90)]),
+    ([as_an_order], [(15, 7, 90)]),  // One release paid the first of these two, and one the second.
+  ]
+
+  (changes, reports) = each(cases)
+  inserts = reports.map(((day, missed, _)) => old_report(day, missed))
+  with_settled_term([another_order] + changes + inserts, () => {
+    ann = second_contract()
+    for (day, _, paid_minutes) in reports + [(14, 7, 90)] {
+      held = ["09:00", "09:30", "10:00"].count(start => {
+        report(ann, "2026-09-{day}T{start}", 30, group: "FR2", work: "grading").status() == 409
+      })
+
+      expect (day, held * 30) == (day, paid_minutes)
+    }
+  })
+}
