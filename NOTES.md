@@ -58,6 +58,8 @@ SPEC.md leaves these to the department. Each says what the service does until it
   matches nothing is kept, and counts if a session for it is entered later.
 - A teacher's reports can't overlap, even in different terms. But a report in a settled term holds
   only as many minutes from its start as it was paid for, so the rest can be reported in another term.
+  That goes by the rules that it was settled under. If it's unknown whether those paid a report of a
+  covered order, it holds its time.
 - A short report earns its minutes, and the rest stays owed. Minutes over the session's aren't paid.
 - Teaching a session that was canceled doesn't count, but a makeup for it does, even ahead of time.
   Grading that the department canceled counts up to the day of the notice.

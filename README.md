@@ -102,12 +102,12 @@ These are checked at each commit, whichever route makes it.
 - A contract's installments and settlement add up to the earned pay that's saved with that settlement.
 - A term is settled for all of its contracts or for none. After that, none of its contracts, lines, sessions, reports, closures or months can be added, changed or deleted.
 - Each session in a substitution takes over exactly one other, which is marked as covered. The two have the same term, group, work, start and length, and different teachers. Work that's entered as a colleague's own line or added work isn't compared with anyone else's.
-- A teacher's reports never overlap in time, apart from minutes that one has freed. A report can still free minutes after its term is settled, which changes no figure.
+- A teacher's reports never overlap in time, apart from minutes that one has freed. A report can still free minutes after its term is settled, which changes no figure. Where an upgrade has saved the minutes that it was paid for, those are never freed or changed.
 
 ### Only tested
 - That the queries load the right records and unpaid months, that the inserts save what they're given, and that replies show the figures that were worked out.
 - Which requests are accepted, and which sessions a report's `credits` and `problem` name.
-- That a report frees just the minutes that a settled term didn't pay for, so they can be reported in another term.
+- That a report frees just the minutes that a settled term didn't pay for, so they can be reported in another term, even if it was settled under earlier rules.
 - Who may see and do what. Every route is tried as each kind of caller. The one field that isn't is `makeup_for` on a contract's own line, which is always refused.
 - That nothing a teacher is sent depends on a colleague's rate or pay. A term is played twice with different pay for the colleague, and the teacher's replies are compared byte for byte. Their timing isn't, and gaps in ids do show how many records other people have.
 

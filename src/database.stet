@@ -371,5 +371,72 @@ pub Migrations is db.Schema {
         alter table account add constraint admin_has_no_stored_token check (id <> 1 or token_hash is null)
         """,
     ).ignorable(),
+
+    // What a settled report was paid for can't be worked out once the matching has changed. So each
+    // change to it needs a step like the next, which saves that for the reports that it could move.
+    db.step(
+      "add_paid_minutes",
+      """
+        alter table report
+          add paid_minutes int,
+          add constraint paid_minutes_stay_held check (paid_minutes between 0 and minutes - freed_minutes)
+        """,
+    ).ignorable(),
+
+    // Until this step, a makeup counted beside a cover, and one that named an order filled just
+    // that. A report of a covered order was paid by one release and not by the next. Nothing says
+    // which settled its term, so it's taken as paid, and so is a later report that it would have
+    // displaced.
+    db.step(
+      "save_paid_minutes_of_makeups",
+      """
+        with slot as (
+          select session.*, line.contract_id, line.group_name, line.work, closure.from_day as ended_on
+          from session
+            join line on line.id = session.line_id and line.work <> 'grading'
+            join contract on contract.id = line.contract_id
+            join settlement on settlement.contract_id = contract.id
+            left join closure on (closure.term_id, closure.group_name) = (contract.term_id, line.group_name)
+              and closure.from_day <= session.at::date),
+        meant as (
+          select report.id, report.contract_id, report.group_name, report.work, report.at, report.minutes,
+            coalesce(ordered.makeup_for, report.makeup_for) as missed,
+            case when ordered.covered_by is null then ordered.at end as order_at,
+            ordered.covered_by is not null as is_in_doubt
+          from report
+            left join slot ordered
+              on (ordered.contract_id, ordered.group_name, ordered.work, ordered.at)
+                = (report.contract_id, report.group_name, report.work, report.at)
+              and case when ordered.covered_by is null
+                then ordered.canceled_by is null and ordered.ended_on is null
+                  and ordered.makeup_for = coalesce(report.makeup_for, ordered.makeup_for)
+                else ordered.makeup_for = report.makeup_for end
+          where (report.contract_id, report.group_name, report.work) in (
+            select contract_id, group_name, work from slot
+            where (covered_by is not null or makeup_for is not null))),
+        credit as (
+          select meant.id, least(meant.minutes, slot.minutes - coalesce(
+            sum(meant.minutes) filter (where not is_in_doubt) over (
+              partition by slot.id order by meant.at rows between unbounded preceding and 1 preceding),
+            0)) as minutes
+          from meant
+            cross join lateral (values (coalesce(missed, meant.at)), (order_at)) as target (at)
+            join slot on (slot.contract_id, slot.group_name, slot.work, slot.at)
+              = (meant.contract_id, meant.group_name, meant.work, target.at)
+          where slot.covered_by is null
+            and (slot.ended_on is null or meant.at < slot.ended_on)
+            and (slot.canceled_by is null or missed is not null)),
+        paid as (
+          select id, max(greatest(credit.minutes, 0)) as minutes
+          from meant left join credit using (id) group by id)
+        update report set paid_minutes = least(paid.minutes, report.minutes - freed_minutes)
+        from paid where paid.id = report.id
+        """,
+    ),
+    db_rules.on_update(
+      "paid_minutes_are_final",
+      "report",
+      "old.paid_minutes is null or new.paid_minutes is not distinct from old.paid_minutes",
+    ).ignorable(),
   ]
 }

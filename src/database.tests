@@ -4,7 +4,7 @@ import server/db { Schema }
 import server/scenarios
 import server/test_db
 import ./main
-import ./scene { Teacher, admin, report }
+import ./scene { Teacher, admin, refusal_of, report }
 
 with scenarios
 with Keys, keys.KeyChecks = scene.fake_keys()
@@ -118,6 +118,9 @@ test "time that a settled term paid for isn't paid again, once that makeup no lo
   with_settled_term([as_an_order], () => {
     again = report(second_contract(), "2026-09-14T09:00", 90, group: "FR2", work: "grading")
     expect again.status() == 409 and again.text_at("code") == "overlaps"
+
+    expect refusal_of("update report set freed_minutes = 1").contains("paid_minutes_stay_held")
+    expect refusal_of("update report set paid_minutes = 0").contains("paid_minutes_are_final")
   })
 }
 

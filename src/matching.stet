@@ -1,6 +1,6 @@
 // Matches a teacher's reports to the sessions of their contract. No match is ever saved, so a
 // report that comes before the record it needs, such as a substitution, counts once that record is
-// there.
+// there. A change to these rules needs a migration that saves `paid_minutes` for settled reports.
 import json { Json }
 import sql { Row }
 import zone { LocalTime }

@@ -52,11 +52,12 @@ fn add_report(teacher: SignedIn<Text>, edit tx: Tx, id: Int, new: NewReport) -> 
 }
 
 // A mistaken report has to be withdrawn before its time is reported again, but one in a settled
-// term can't be. So if it's in the way, it keeps only as many minutes as it was paid for.
+// term can't be. So if it's in the way, it keeps only as many minutes as it was paid for. Those
+// were saved with it if the matching has changed since.
 fn free_unpaid_time(teacher: SignedIn<Text>, edit tx: Tx, new: NewReport) {
   records = access.own_records(teacher)
   in_the_way = tx.all<Overlap>("""
-    select report.id, report.contract_id
+    select report.id, report.contract_id, report.paid_minutes
     from {records.settlements} join {records.reports} on report.contract_id = settlement.contract_id
     where report.at < {new.at}::timestamp + {new.minutes} * interval '1 minute'
       and report.at + report.minutes * interval '1 minute' > {new.at}
@@ -64,8 +65,10 @@ fn free_unpaid_time(teacher: SignedIn<Text>, edit tx: Tx, new: NewReport) {
 
   for contract_id in Set.of(in_the_way.map(each => each.contract_id)) {
     for matched in books.find(edit tx, records, contract_id).timesheet().matches {
-      (id, unpaid) = (matched.report.id, matched.report.minutes - matched.counted)
-      if unpaid > 0 and in_the_way.any(each => each.id == id) {
+      id = matched.report.id
+      overlap = in_the_way.first_where(each => each.id == id) else continue
+      unpaid = matched.report.minutes - (overlap.paid_minutes else matched.counted)
+      if unpaid > 0 {
         tx.must_change(
           "update {access.own_reports(teacher)} set freed_minutes = {unpaid} where id = {id}"
         )
@@ -74,7 +77,7 @@ fn free_unpaid_time(teacher: SignedIn<Text>, edit tx: Tx, new: NewReport) {
   }
 }
 
-data Overlap is Row { id: Int, contract_id: Int }
+data Overlap is Row { id: Int, contract_id: Int, paid_minutes: Int? }
 
 fn save(teacher: SignedIn<Text>, edit tx: Tx, book: Book, new: NewReport) -> Int {
   saved = tx.execute_one<Int>("""
