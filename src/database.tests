@@ -94,7 +94,9 @@ fn with_settled_term(changes: [Sql], play: fn()) {
 }
 
 test "a settled contract still shows what it earned, once that makeup no longer counts" {
-  with_settled_term([as_an_order], () => {
+  changes: List<Sql> = if each(false, true) { [as_an_order] } else { [] }
+  with_settled_term(changes, () => {
+    expect admin().get("/contracts/1/reports").text_at("items.0.problem") == "covered_by_colleague"
     (shown, overview) = (admin().get("/contracts/1"), admin().get("/terms/1/overview"))
     for figure in ["earned", "likely", "expected", "paid"] {
       expect (shown.json_at(figure), overview.json_at("teachers.0.{figure}")) == ("60.00", "60.00")

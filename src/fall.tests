@@ -22,3 +22,26 @@ pub fn with_classes(weeks: Int, play: fn(Int, Teacher)) {
     )
   })
 }
+
+pub fn teach(teacher: Teacher, at: Str, makeup_for: Str? = none, minutes: Int = 90) -> Reply {
+  scene.report(teacher, at, minutes, makeup_for: makeup_for)
+}
+
+pub fn earned(teacher: Teacher) -> Text { scene.statement(teacher).json_at("earned") }
+
+pub const sep_24: Str = "2026-09-24T09:00"
+
+pub fn order_makeup(teacher: Teacher, at: Str, missed: Str, minutes: Int = 90) -> Reply {
+  line = scene.line_json("FR1", at, minutes: minutes, rate: 40, makeup_for: missed)
+  admin().post("/contracts/{teacher.contract}/added-work", line)
+}
+
+// Ann missed her one class, and the department ordered its makeup for September 24. The scene gets
+// her with the order's line.
+pub fn with_order(minutes: Int = 90, play: fn(Int, Teacher)) {
+  with_classes(1, (term, ann) => {
+    expect scene.cancel(ann.sessions[0], "teacher") == 204
+    order = order_makeup(ann, sep_24, missed: sep_7, minutes: minutes)
+    play(term, scene.with_line(scene.Person { id: ann.id, client: ann.client }, order))
+  })
+}

@@ -2,6 +2,7 @@ import keys
 import sql
 import tasks
 import server/scenarios
+import ./fall { earned, sep_7, teach }
 import ./scene {
   add_class, add_person, admin, amounts, cancel, cover, covering, refusal_of, report, statement,
   statuses, with_class,
@@ -116,5 +117,32 @@ test "an ordered makeup that a colleague covered isn't paid to its own teacher t
     reported = report(ann, at, makeup_for: missed)
     expect statement(ann).json_at("earned") == "0.00" and statement(bo).json_at("earned") == "60.00"
     expect reported.text_at("problem") == "covered_by_colleague"
+  })
+}
+
+test "a makeup earns nothing if it overlaps a class that a colleague covered, but may touch one" {
+  start = each("07:30", "07:31", "09:00", "10:29", "10:30")
+  fall.with_classes(2, (_, ann) => {
+    expect cancel(ann.sessions[0], "teacher") == 204
+    bo = covering(ann, ann.sessions[1..], add_person("bo"), rate: 40)
+    _ = teach(bo, "2026-09-14T09:00")
+
+    makeup = teach(ann, "2026-09-14T{start}", makeup_for: sep_7)
+    if start is "07:30" | "10:30" {
+      expect earned(ann) == "60.00" and not makeup.contains("problem")
+    } else {
+      expect earned(ann) == "0.00" and makeup.int_at("credits.size") == 0
+      expect makeup.text_at("problem") == "covered_by_colleague"
+    }
+
+    expect earned(bo) == "60.00"
+  })
+}
+
+test "a makeup earns nothing a minute after the start of an order that a colleague covered" {
+  fall.with_order((_, ann) => {
+    _ = covering(ann, ann.sessions, add_person("bo"), rate: 40)
+    makeup = teach(ann, "2026-09-24T09:01", makeup_for: sep_7)
+    expect earned(ann) == "0.00" and makeup.text_at("problem") == "covered_by_colleague"
   })
 }
