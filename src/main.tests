@@ -14,9 +14,9 @@ type Pick = Int where 0 <= it <= 11
 type Length = full | short | long
 type Notice = in_time | a_day_late | long_before | just_now | left_out
 
-// One of a few early mornings, or the time of a session.
+// One of a few early mornings, or the start, the last minute or the end of a session.
 type Morning = Int where 0 <= it <= 5
-type When = spare(Morning) | during(Pick)
+type When = spare(Morning) | during(Pick) | as_it_ends(Pick) | after(Pick)
 
 type Step =
   | teach(Pick, Length, names_its_session: Bool)
@@ -86,6 +86,8 @@ fn Run.minute(self, when: When) -> Int {
   match when {
     :spare(morning) => at([2, 6, 7, 13, 34, 36][morning], 6)
     :during(pick) => @session(pick).at
+    :as_it_ends(pick) => @minute(:after(pick)) - 1
+    :after(pick) => @session(pick).at + @session(pick).minutes
   }
 }
 

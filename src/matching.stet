@@ -45,7 +45,8 @@ pub fn timesheet(contracted: [Session], reports: [Report]) -> Timesheet {
   // Apart from makeups that the department ordered, a reported minute counts at most once.
   claim unordered_minutes(result.entries) <= reports.sum(report => report.minutes)
 
-  // Nor does a report of a class that a colleague has earn anything by way of another session.
+  // Nor does a report of time when a colleague has the class earn anything by way of another
+  // session.
   claim if is_unambiguous(contracted) {
     unordered_minutes(result.entries)
       <= reports.sum(report => if is_colleagues(report, contracted) { 0 } else { report.minutes })
@@ -144,13 +145,25 @@ spec fn is_open_to(session: Session, report: Report) -> Bool {
       and closure.from <= report.at.date)
 }
 
-// Whether the report describes a class, an oral exam or an ordered makeup that was covered.
+// Whether the report describes a session that was covered, or is a makeup that shares a minute with
+// one, unless the department ordered it for that very time.
 spec fn is_colleagues(report: Report, contracted: [Session]) -> Bool {
   report.work != :grading and contracted.any(session => {
     session.is_covered
-      and (session.group, session.work, session.at) == (report.group, report.work, report.at)
-      and (report.makeup_for is none or report.makeup_for == session.makeup_for)
+      and (session.group, session.work) == (report.group, report.work)
+      and if report.makeup_for is none {
+        session.at == report.at
+      } else {
+        shares_a_minute(report, session) and not contracted.any(order => carries_out(report, order))
+      }
   })
+}
+
+spec fn shares_a_minute(report: Report, session: Session) -> Bool {
+  days = report.at.date.day_number() - session.at.date.day_number()
+  hours = days * 24 + report.at.time.hour - session.at.time.hour
+  start = hours * 60 + report.at.time.minute - session.at.time.minute
+  max(start, 0) < min(start + report.minutes, session.minutes)
 }
 
 // Whether the report is of the makeup that this order asks for, and the order still stands.
@@ -225,7 +238,7 @@ fn enter(edit entries: List<Entry>, report: Report) -> Match {
 
   spec contracted = (old entries).map(entry => entry.session)
   claim if is_unambiguous(contracted) and is_colleagues(report, contracted) {
-    entries == old entries
+    entries == old entries and result.credits.is_empty() and result.counted == 0
   }
 
   claim if is_unambiguous(contracted) {

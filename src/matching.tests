@@ -87,3 +87,23 @@ test "grading that was done before it was called off counts" {
   expect worked([off], [graded(5, 30), graded(6, 30)]) == [30]
   expect worked([canceled(grading(20, 100), :teacher, 5)], [graded(25, 30)]) == [30]
 }
+
+test "a cover only stands in the way of its own group and work, even past midnight" {
+  (late, makeup) =
+    (Session { ..covered(class(7)), at: at(7, 23) }, Report { ..made_up(8, 1), at: at(8, 0) })
+  expect worked([class(1), late], [makeup]) == [0, 0]
+
+  other = each(Session { ..copy late, group: "FR2" }, Session { ..copy late, work: :oral_exam })
+  expect worked([class(1), other], [makeup]) == [90, 0]
+}
+
+test "a makeup that's ordered for a time when a colleague has the group counts at that start alone" {
+  order = Session { ..ordered_makeup(8, missed: 1), at: at(8, 10) }
+  contracted = [class(1), covered(class(8)), order]
+  report = Report { ..each(taught(8), made_up(8, missed: 1)), at: at(8, 10) }
+  expect worked(contracted, [report]) == [90, 0, 90]
+  expect worked(contracted, [Report { ..made_up(8, missed: 1), at: at(8, 8) }]) == [0, 0, 0]
+
+  off = [class(1), covered(class(8)), canceled(order, :department, 1)]
+  expect worked(off, [report]) == [0, 0, 0]
+}

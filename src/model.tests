@@ -67,11 +67,11 @@ fn Sheet.add(edit self, to: Session?, most: Int) -> Int {
   minutes
 }
 
-fn Model.is_covered_order(self, report: Report) -> Bool {
+fn Model.is_makeup_during_cover(self, report: Report) -> Bool {
   report.makeup_for is not none and @sessions.any(session => {
     session.covered_by is not none
-      and (session.line.job, session.at, session.makeup_for)
-        == (report.job, report.at, report.makeup_for)
+      and session.line.job == report.job
+      and overlaps(session.at, session.minutes, report.at, report.minutes)
   })
 }
 
@@ -91,14 +91,16 @@ pub fn Model.sheet(self) -> Sheet {
         if batch.canceled_by == :department and day_of(report.at) > batch.notified_on { continue }
         counted += sheet.add(batch, report.minutes - counted)
       }
-    } else if not @is_covered_order(report) {
+    } else {
       held = open.filter(session => session.at == report.at and @is_on(session)).pop()
       is_ordered = held?.makeup_for is some(missed) and (report.makeup_for else missed) == missed
       if is_ordered or report.makeup_for is none { counted = sheet.add(held, report.minutes) }
 
       missed_at = if is_ordered { held?.makeup_for } else { report.makeup_for }
       replaced = open.filter(session => session.at == missed_at).pop()
-      counted = max(counted, sheet.add(replaced, report.minutes))
+      if is_ordered or not @is_makeup_during_cover(report) {
+        counted = max(counted, sheet.add(replaced, report.minutes))
+      }
     }
 
     if counted < report.minutes { sheet.with_problems.push(report) }
