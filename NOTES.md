@@ -15,8 +15,7 @@ SPEC.md leaves these to the department. Each says what the service does until it
 - **How is an overpayment recovered?** Installments fall as far as zero, and the rest is a negative
   settlement. Collecting it is left to the payroll office.
 - **Does a makeup need the department's approval?** No, the teacher's word is enough. That includes a
-  class that was canceled in good time, even a minute after its start, and a time when a colleague
-  has the group.
+  class that was canceled in good time, even a minute after its start.
 - **What if an ordered makeup is taught on another day?** It fills the missed session or the order,
   whichever the report names, and never both. To pay both, enter the order again for the real time.
 - **Does an ordered makeup that a colleague covers clear the missed session?** No, its own teacher still
@@ -44,6 +43,8 @@ SPEC.md leaves these to the department. Each says what the service does until it
 8. Once my term is settled, nothing that my pay was worked out from changes.
 9. My settled statement's installments and settlement add up to the `earned` that it shows, whatever
    rule changes later.
+10. I'm never paid a makeup for time when a colleague was covering my class with that group, unless the
+    department's standing order is for that very start.
 
 ## Other rules
 - Notice is counted in calendar days. If a session was both canceled and in a group that closed, the
@@ -66,6 +67,8 @@ SPEC.md leaves these to the department. Each says what the service does until it
 - If the department ordered a makeup, a report at that time is that makeup, even without `makeup_for`.
 - A session can't be covered once its own teacher has reported any of it, or the department has
   called it off. The colleague gets a contract if they have none. Undo a chain of covers from its end.
+- A report with `makeup_for` earns nothing, as `covered_by_colleague`, if it overlaps a covered session
+  of that group and work in its contract. Times that only touch don't overlap.
 - A colleague who covers an ordered makeup is paid for that alone, and it fills no other session,
   whoever reports it.
 - A makeup of an ordered makeup fills that order, and not the session that the order was for.

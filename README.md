@@ -75,12 +75,12 @@ Once a contract is settled, its `earned` and `likely` are the earned pay that wa
 These hold for any call that returns.
 
 **Matching reports**
-- A class, an oral exam or an order counts as worked for exactly the minutes that were reported for it, up to its length. So a makeup fills the session that it replaces, and an ordered one fills the order too. It doesn't if a colleague has that session, or if the group closed before both the session and the makeup.
+- A class, an oral exam or an order counts as worked for exactly the minutes that were reported for it, up to its length. So a makeup fills the session that it replaces, and an ordered one fills the order too. It doesn't if a colleague has that session or that time, or if the group closed before both the session and the makeup.
 - Apart from orders, no more minutes count as worked than were reported. A report that names a missed session counts toward nothing but that session, and the department's order for that very makeup.
 - A group's grading counts at most once, and all of it counts as long as a batch that's still on has room. Which batch it goes to is only tested, and so is that a batch takes no more once the department has called it off.
-- A covered session never counts as worked or payable for its own teacher. If it's an ordered makeup, their report of it doesn't fill the session that it replaces either.
+- A covered session never counts as worked or payable for its own teacher. Nor does their makeup fill any session if it overlaps a covered one of that group and work, unless it carries out a standing order at that order's start.
 
-The first, and what the last says of an order, are for a contract in which no two sessions have the same group, work and start, and none is its own makeup. The third is for one with no makeups of grading. The checks on new sessions and reports are proved to refuse anything else, but the database doesn't, so a new route has to use them.
+The first, and what the last says of a makeup, are for a contract in which no two sessions have the same group, work and start, and none is its own makeup. The third is for one with no makeups of grading. The checks on new sessions and reports are proved to refuse anything else, but the database doesn't, so a new route has to use them.
 
 **A contract's figures**
 - A missed class or oral exam is payable exactly when the department called it off at short notice, no colleague covered it, and the teacher hadn't canceled it.

@@ -175,8 +175,7 @@ pub fn check_makeup(work: Work, at: LocalTime, missed: LocalTime) {
 fn clash(a: Session, b: Session) -> Bool {
   if a.at == b.at and a.work == b.work and a.group == b.group { return true }
   if a.work == :grading or b.work == :grading or not a.is_on() or not b.is_on() { return false }
-  gap = calendar.minute(b.at) - calendar.minute(a.at)
-  -b.minutes < gap < a.minutes
+  a.overlaps(b.at, b.minutes)
 }
 
 pub fn find_open(admin: Administrator, edit tx: Tx, id: Int) -> (Line, Book) {

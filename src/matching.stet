@@ -265,13 +265,12 @@ fn enter(edit entries: List<Entry>, report: Report) -> Match {
     }
   }
 
-  // Once a colleague has an order, that class is theirs, whichever session it was to replace.
-  if entries.any(entry => entry.session.is_covered and is_order_for(entry.session, report)) {
+  // The order says which session a makeup replaces, even if the teacher doesn't.
+  order = entries.find_where(entry => is_order_for(entry.session, report) and entry.session.is_on())
+  if order is none and is_makeup_during_cover(entries, report) {
     return Match { report, counted: 0, credits: [], problem: :covered_by_colleague }
   }
 
-  // The order says which session a makeup replaces, even if the teacher doesn't.
-  order = entries.find_where(entry => is_order_for(entry.session, report) and entry.session.is_on())
   makeup_for = if order is some(at) { entries[at].session.makeup_for } else { report.makeup_for }
   meant = Report { ..copy report, makeup_for }
 
@@ -363,6 +362,16 @@ fn is_order_for(session: Session, report: Report) -> Bool {
     and session.work == report.work
     and session.group == report.group
     and (report.makeup_for is none or report.makeup_for == session.makeup_for)
+}
+
+// While a colleague has the group, its own teacher isn't teaching it too.
+fn is_makeup_during_cover(entries: [Entry], report: Report) -> Bool {
+  report.makeup_for is not none and entries.any(entry => {
+    entry.session.is_covered
+      and entry.session.work == report.work
+      and entry.session.group == report.group
+      and entry.session.overlaps(report.at, report.minutes)
+  })
 }
 
 // Teaching a session that was called off doesn't bring it back, but a makeup does, and grading that

@@ -3,6 +3,7 @@ import json { Json }
 import sql { Row }
 import time { Date }
 import zone { LocalTime }
+import ./calendar
 
 pub type Work = class | oral_exam | grading
 pub Work is Json
@@ -64,6 +65,12 @@ pub fn Session.is_on(self) -> Bool {
   claim result == (not @is_covered and @cancellation is none and not is_ended(self))
 
   not @is_covered and @cancellation is none and @closure() is none
+}
+
+// Times that only touch don't overlap.
+pub fn Session.overlaps(self, start: LocalTime, minutes: Minutes) -> Bool {
+  gap = calendar.minute(start) - calendar.minute(@at)
+  -minutes < gap < @minutes
 }
 
 spec fn is_ended(session: Session) -> Bool {
