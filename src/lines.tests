@@ -1,6 +1,7 @@
 import keys
 import server/scenarios
 import server/test_db
+import ./fall { earned, sep_24, sep_7, teach }
 import ./scene {
   add_person, add_term, admin, hire, line_json, report, statement, with_class, with_server,
 }
@@ -114,5 +115,66 @@ test "added work that's sent again with its idempotency key is added once" {
     _ = simulate(only: [:lost_reply], () => client.post(path, line))
     expect client.post(path, line).status() == 201
     expect statement(ann).json_at("expected") == "780.00"
+  })
+}
+
+// ## An order that's taught on another day
+
+// The statuses of the missed class and its order, the pay earned, and the minutes owed.
+fn outcome(teacher: scene.Teacher) -> Text {
+  shown = statement(teacher)
+  ["lines.0.sessions.0.status", "lines.1.sessions.0.status", "earned", "minutes_owed"]
+    .map(field => shown.json_at(field).replace(`"`, ""))
+    .join(" ")
+}
+
+test "a report that names an order fills the order and the missed class" {
+  fall.with_order((_, ann) => {
+    expect not teach(ann, "2026-09-25T09:00", makeup_for: sep_24).contains("problem")
+    expect outcome(ann) == "worked worked 120.00 0"
+  })
+}
+
+test "a report on another day that names the missed class fills just that" {
+  fall.with_order((_, ann) => {
+    _ = teach(ann, "2026-09-25T09:00", makeup_for: sep_7)
+    expect outcome(ann) == "worked overdue 60.00 90"
+  })
+}
+
+test "a report that names an order that the department canceled fills just the missed class" {
+  fall.with_order((_, ann) => {
+    notice = `{"by":"department","notified_on":"2026-09-10"}`
+    expect admin().post("/sessions/{ann.sessions[0]}/cancellation", notice).status() == 204
+    _ = teach(ann, "2026-09-25T09:00", makeup_for: sep_24)
+    expect outcome(ann) == "worked called_off 60.00 0"
+
+    again = teach(ann, "2026-09-26T09:00", makeup_for: sep_7)
+    expect again.text_at("problem") == "more_than_contracted" and earned(ann) == "60.00"
+    expect fall.order_makeup(ann, "2026-10-01T09:00", missed: sep_24).status() == 400
+  })
+}
+
+test "an order that was canceled at short notice is still paid, beside the class that's made up" {
+  fall.with_order((_, ann) => {
+    notice = `{"by":"department","notified_on":"2026-09-23"}`
+    expect admin().post("/sessions/{ann.sessions[0]}/cancellation", notice).status() == 204
+    _ = teach(ann, "2026-09-25T09:00", makeup_for: sep_24)
+    expect outcome(ann) == "worked short_notice 120.00 0"
+  })
+}
+
+test "a report that names a covered order earns nothing" {
+  fall.with_order((_, ann) => {
+    _ = scene.covering(ann, ann.sessions, add_person("bo"))
+    named = teach(ann, "2026-09-25T09:00", makeup_for: sep_24)
+    expect named.text_at("problem") == "covered_by_colleague" and earned(ann) == "0.00"
+  })
+}
+
+test "an order can't name another order" {
+  fall.with_order((_, ann) => {
+    expect fall.order_makeup(ann, "2026-10-01T09:00", missed: sep_24).status() == 400
+    expect fall.order_makeup(ann, "2026-10-01T09:00", missed: sep_7).status() == 201
   })
 }
