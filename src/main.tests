@@ -21,6 +21,7 @@ type When = spare(Morning) | during(Pick) | as_it_ends(Pick) | after(Pick)
 type Step =
   | teach(Pick, Length, names_its_session: Bool)
   | make_up(Pick, When, Length)
+  | teach_order_on_another_day(Pick, When, Length)
   | grade(Pick, Morning, Length)
   | withdraw(Pick)
   | cancel(Pick, Party, Notice)
@@ -189,6 +190,10 @@ fn Run.take_step(edit self, step: Step) {
     }
     :make_up(pick, when, length) =>
       @report(@session(pick), @minute(when), length, @session(pick).at)
+    :teach_order_on_another_day(pick, when, length) => {
+      order = @model.sessions[@pick(pick, session => session.makeup_for is not none)]
+      @report(order, @minute(when), length, order.at)
+    }
     :grade(pick, morning, length) => {
       batch = @model.sessions[@pick(pick, session => session.line.job.work == :grading)]
       @report(batch, @minute(:spare(morning)), length)

@@ -42,6 +42,11 @@ pub fn timesheet(contracted: [Session], reports: [Report]) -> Timesheet {
     if entry.session.is_covered { entry.worked == 0 }
   }
 
+  // Whatever was reported, an order that the department canceled is never worked.
+  claim every entry in result.entries {
+    if entry.session.work != :grading and is_withdrawn(entry.session) { entry.worked == 0 }
+  }
+
   // Apart from makeups that the department ordered, a reported minute counts at most once.
   claim unordered_minutes(result.entries) <= reports.sum(report => report.minutes)
 
@@ -68,8 +73,10 @@ pub fn timesheet(contracted: [Session], reports: [Report]) -> Timesheet {
       every entry in result.entries {
         if entry.session.work != :grading
             and is_open_to(entry.session, report)
+            and not is_withdrawn(entry.session)
             and not is_colleagues(report, contracted)
-            and (report.makeup_for == entry.session.at or carries_out(report, entry.session)) {
+            and (points_to(report, entry.session, contracted)
+              or carries_out(report, entry.session)) {
           entry.worked >= min(report.minutes, entry.session.minutes)
         }
       }
@@ -128,11 +135,45 @@ pub spec fn reported_for(session: Session, reports: [Report], contracted: [Sessi
 spec fn counts_toward(report: Report, session: Session, contracted: [Session]) -> Bool {
   is_as_scheduled =
     report.makeup_for is none and report.at == session.at and session.cancellation is none
-  is_its_makeup = report.makeup_for == session.at
-    or contracted.any(order => carries_out(report, order) and order.makeup_for == session.at)
+  is_its_makeup = points_to(report, session, contracted) or contracted.any(order => {
+    is_off_for(order, report)
+      and points_to(report, order, contracted)
+      and order.makeup_for == session.at
+  })
+
   is_open_to(session, report)
+    and not is_withdrawn(session)
     and not is_colleagues(report, contracted)
     and (is_as_scheduled or is_its_makeup or carries_out(report, session))
+}
+
+// Whether the report names this session, or carries out an order for it, on any day.
+spec fn points_to(report: Report, session: Session, contracted: [Session]) -> Bool {
+  report.makeup_for == session.at or contracted.any(order => {
+    order.makeup_for == session.at
+      and (carries_out(report, order) or carries_out_on_another_day(report, order, contracted))
+  })
+}
+
+spec fn carries_out_on_another_day(report: Report, order: Session, contracted: [Session]) -> Bool {
+  report.makeup_for == order.at
+    and is_open_to(order, report)
+    and not is_withdrawn(order)
+    and not contracted.any(other => carries_out(report, other))
+}
+
+// It's an order that the department canceled.
+spec fn is_withdrawn(session: Session) -> Bool {
+  session.makeup_for is not none
+    and session.cancellation is some(canceled)
+    and canceled.by == :department
+}
+
+// It's the teacher's own order for this work, but it was canceled or its group had closed.
+spec fn is_off_for(order: Session, report: Report) -> Bool {
+  (order.group, order.work) == (report.group, report.work)
+    and not order.is_covered
+    and (is_withdrawn(order) or not is_open_to(order, report))
 }
 
 // It's the same work, the session is still this teacher's, and its group hadn't closed.
@@ -215,11 +256,24 @@ spec fn was_ordered(session: Session, report: Report) -> Bool {
     and session.at == report.at
 }
 
+// Whether a report that names this time means the session: it's that one, or the one that an order
+// then was for. An older order may be for another order, which adds a step.
+spec fn leads_to(named: LocalTime, session: Session, contracted: [Session]) -> Bool {
+  session.at == named or contracted.any(order => {
+    order.makeup_for == session.at
+      and (order.at == named
+        or contracted.any(first => first.at == named and first.makeup_for == order.at))
+  })
+}
+
 fn enter(edit entries: List<Entry>, report: Report) -> Match {
   claim entries.size == (old entries).size
   claim every i, entry in entries { entry.session == (old entries)[i].session }
   claim every i, entry in entries {
-    if entry.session.is_covered { entry.worked == (old entries)[i].worked }
+    if entry.session.is_covered
+        or (entry.session.work != :grading and is_withdrawn(entry.session)) {
+      entry.worked == (old entries)[i].worked
+    }
   }
 
   claim unordered_minutes(entries) <= unordered_minutes(old entries) + report.minutes
@@ -228,15 +282,16 @@ fn enter(edit entries: List<Entry>, report: Report) -> Match {
   claim result.report == report and 0 <= result.counted <= report.minutes
   claim unordered_minutes(entries) <= unordered_minutes(old entries) + result.counted
 
+  spec contracted = (old entries).map(entry => entry.session)
+
   // A makeup adds to the session that it replaces, to the department's order for it, and no other.
   claim every i, entry in entries {
     if report.makeup_for is some(missed) and entry.worked != (old entries)[i].worked {
       entry.session.group == report.group
-        and (entry.session.at == missed or was_ordered(entry.session, report))
+        and (leads_to(missed, entry.session, contracted) or was_ordered(entry.session, report))
     }
   }
 
-  spec contracted = (old entries).map(entry => entry.session)
   claim if is_unambiguous(contracted) and is_colleagues(report, contracted) {
     entries == old entries and result.credits.is_empty() and result.counted == 0
   }

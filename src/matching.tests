@@ -107,3 +107,27 @@ test "a makeup that's ordered for a time when a colleague has the group counts a
   off = [class(1), covered(class(8)), canceled(order, :department, 1)]
   expect worked(off, [report]) == [0, 0, 0]
 }
+
+test "naming an order fills it and its session, on any day, even if the teacher had canceled it" {
+  order = each(ordered_makeup(3, missed: 1), canceled(ordered_makeup(3, missed: 1), :teacher, 1))
+  expect worked([class(1), order], [made_up(each(2, 4), missed: 3, 60)]) == [60, 60]
+  expect worked([class(1), order], [made_up(4, missed: 1), made_up(5, missed: 3)]) == [90, 90]
+  expect worked([covered(class(1)), order], [made_up(4, missed: 3)]) == [0, 90]
+}
+
+test "an order that its group's closure ended is extra only if it was taught before that" {
+  contracted = [closed(class(1), 10, 1), closed(ordered_makeup(15, missed: 1), 10, 1)]
+  expect worked(contracted, [made_up(9, missed: 15)]) == [90, 90]
+  expect worked(contracted, [made_up(10, missed: 15)]) == [90, 0]
+}
+
+// New orders like these are refused.
+test "an older order for another order fills that, or its session if the department canceled it" {
+  (first, second) = (ordered_makeup(3, missed: 1), ordered_makeup(5, missed: 3))
+  report = each(taught(5, 30), made_up(5, missed: 3, 30), made_up(6, missed: 5, 30))
+  expect worked([class(1), first, second], [report]) == [0, 30, 30]
+  expect worked([class(1), canceled(first, :department, 1), second], [report]) == [30, 0, 30]
+
+  circular = canceled(ordered_makeup(3, missed: 5), :department, 1)
+  expect worked([circular, second], [report]) == [0, 30]
+}

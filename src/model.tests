@@ -75,6 +75,25 @@ fn Model.is_makeup_during_cover(self, report: Report) -> Bool {
   })
 }
 
+// The sessions that a report of a class or an oral exam is for, among those that are open to it.
+fn Model.filled_by(self, report: Report, open: [Session]) -> List<Session> {
+  held = open.filter(session => session.at == report.at and @is_on(session)).pop()
+  is_ordered = held?.makeup_for is some(missed) and (report.makeup_for else missed) == missed
+  if not is_ordered and report.makeup_for is none { return open.filter(session => held == session) }
+  if not is_ordered and @is_makeup_during_cover(report) { return [] }
+
+  // It fills an order and that order's session. If an order is off, it fills only the session.
+  payable = open.filter(session => session.makeup_for is none or session.canceled_by != :department)
+  first = if is_ordered { report.at } else { report.makeup_for else panic("it's a makeup") }
+  starts =
+    [first] + payable.filter(session => session.at == first).filter_map(order => order.makeup_for)
+  behind_those = @sessions
+    .filter(session => session.line.job == report.job and session.covered_by is none)
+    .filter(session => starts.has(session.at) and not payable.has(session))
+    .filter_map(order => order.makeup_for)
+  payable.filter(session => starts.has(session.at) or behind_those.has(session.at))
+}
+
 pub fn Model.sheet(self) -> Sheet {
   var sheet = Sheet {}
   for report in @reports.sorted_by(report => report.at) {
@@ -92,14 +111,8 @@ pub fn Model.sheet(self) -> Sheet {
         counted += sheet.add(batch, report.minutes - counted)
       }
     } else {
-      held = open.filter(session => session.at == report.at and @is_on(session)).pop()
-      is_ordered = held?.makeup_for is some(missed) and (report.makeup_for else missed) == missed
-      if is_ordered or report.makeup_for is none { counted = sheet.add(held, report.minutes) }
-
-      missed_at = if is_ordered { held?.makeup_for } else { report.makeup_for }
-      replaced = open.filter(session => session.at == missed_at).pop()
-      if is_ordered or not @is_makeup_during_cover(report) {
-        counted = max(counted, sheet.add(replaced, report.minutes))
+      for session in @filled_by(report, open) {
+        counted = max(counted, sheet.add(session, report.minutes))
       }
     }
 
@@ -196,6 +209,12 @@ pub fn Model.pay_month(edit self) -> Int {
 pub fn Model.add_session(edit self, new: Session) -> Int {
   job = new.line.job
   if new.makeup_for is some(missed) and (job.work == :grading or missed == new.at) { return 400 }
+  if @sessions.any(
+    other => other.line.job == job and other.at == new.makeup_for and other.makeup_for is not none
+  ) {
+    return 400
+  }
+
   if @is_ended(new) { return 409 }
   for other in @sessions {
     if other.line.job == job and other.at == new.at { return 409 }
