@@ -16,8 +16,6 @@ SPEC.md leaves these to the department. Each says what the service does until it
   settlement. Collecting it is left to the payroll office.
 - **Does a makeup need the department's approval?** No, the teacher's word is enough. That includes a
   class that was canceled in good time, even a minute after its start.
-- **What if an ordered makeup is taught on another day?** It fills the missed session or the order,
-  whichever the report names, and never both. To pay both, enter the order again for the real time.
 - **Does an ordered makeup that a colleague covers clear the missed session?** No, its own teacher still
   owes it. The colleague has to report it without `makeup_for`, or it matches nothing.
 - **Is an ordered makeup that's still to come owed twice?** Yes, as the missed session and as the order,
@@ -36,7 +34,8 @@ SPEC.md leaves these to the department. Each says what the service does until it
 1. My installments and my final settlement add up exactly to the pay that I earned.
 2. A month that has been paid never changes, and is never paid twice.
 3. My remaining installments are even to the cent, and none of them takes money from me.
-4. A makeup fills the session that it replaces. It's paid as extra only if the department ordered it.
+4. A makeup fills the session that it replaces. It's paid as extra only through an order that the
+   department hasn't canceled.
 5. No session is paid twice: not for two reports, and not to both me and the colleague who covered it.
 6. I'm paid for a class that the department called off at short notice.
 7. No other teacher sees my pay or reports in my name, and only administrators change contracts or pay.
@@ -68,10 +67,15 @@ SPEC.md leaves these to the department. Each says what the service does until it
 - A session can't be covered once its own teacher has reported any of it, or the department has
   called it off. The colleague gets a contract if they have none. Undo a chain of covers from its end.
 - A report with `makeup_for` earns nothing, as `covered_by_colleague`, if it overlaps a covered session
-  of that group and work in its contract. Times that only touch don't overlap.
+  of that group and work in its contract, unless it carries out a standing order at that order's start.
+  Times that only touch don't overlap.
 - A colleague who covers an ordered makeup is paid for that alone, and it fills no other session,
   whoever reports it.
-- A makeup of an ordered makeup fills that order, and not the session that the order was for.
+- A report that names an order fills both it and the session that it was ordered for, on any day. If
+  the department canceled the order, or a closure had ended it by then, it fills only that session. A
+  makeup on another day that names the missed session fills only that session too.
+- A new order can't name another order. An older one that does fills that order in place of a missed
+  session, or that order's session if it's off.
 - A new line's group can't have any kind of space at either end.
 - A new class or oral exam can't overlap one that the teacher still has in that term. Pay for short
   notice isn't reduced if they do other work in that time.

@@ -41,12 +41,12 @@ A `teacher` sees only their own contracts. Staff, who are the `head` and each `a
 | `GET /contracts` | teacher, staff | [`?term_id=`] |
 | `GET /contracts/:id` | teacher, staff | The statement, described below |
 | `POST /contracts/:id/lines` | administrator | `group`, `work` (`class`, `oral_exam` or `grading`), `hourly_rate`, and `sessions`, each with `at`, `minutes`, [`weeks`]. For grading, `at` is when it's due |
-| `POST /contracts/:id/added-work` | administrator | The same. A session with `makeup_for`, the start of a missed one, orders that makeup as extra work |
+| `POST /contracts/:id/added-work` | administrator | The same. A session with `makeup_for`, the start of a missed one, orders that makeup as extra work. It can't name another order |
 | `POST /lines/:id/substitutions` | administrator | `teacher_id`, `hourly_rate`, `session_ids`. It adds a line to the colleague's contract |
 | `DELETE /lines/:id` | administrator | Undoes a line, added work or a substitution |
 | `POST`, `DELETE /sessions/:id/cancellation` | administrator | `by` (`department` or `teacher`), [`notified_on`], which is today by default. The department has to give it if the session's day is past |
 | `POST /terms/:id/closures`, `DELETE /closures/:id` | administrator | `group`, `from`, [`notified_on`, `merged_into`]. `notified_on` is today by default, and has to be given if `from` is past |
-| `POST /contracts/:id/reports` | teacher | `group`, `work`, `at`, `minutes`, [`makeup_for`] |
+| `POST /contracts/:id/reports` | teacher | `group`, `work`, `at`, `minutes`, [`makeup_for`], the start of the missed session or of its order |
 | `GET /contracts/:id/reports` | teacher, staff | The sessions that each was credited to, and any `problem` |
 | `DELETE /reports/:id` | teacher, administrator | |
 | `POST /terms/:id/payrolls` | administrator | `month`, such as `2026-09`. It pays every contract |
@@ -75,12 +75,13 @@ Once a contract is settled, its `earned` and `likely` are the earned pay that wa
 These hold for any call that returns.
 
 **Matching reports**
-- A class, an oral exam or an order counts as worked for exactly the minutes that were reported for it, up to its length. So a makeup fills the session that it replaces, and an ordered one fills the order too. It doesn't if a colleague has that session or that time, or if the group closed before both the session and the makeup.
+- A class, an oral exam or an order counts as worked for exactly the minutes that were reported for it, up to its length. So a makeup fills the session that it replaces, and an ordered one fills the order too, whether it's reported at the order's start or names the order. It doesn't if a colleague has that session or that time, or if the group closed before both the session and the makeup.
+- An order that the department canceled never counts as worked. A report that names it fills the missed session instead.
 - Apart from orders, no more minutes count as worked than were reported. A report that names a missed session counts toward nothing but that session, and the department's order for that very makeup.
 - A group's grading counts at most once, and all of it counts as long as a batch that's still on has room. Which batch it goes to is only tested, and so is that a batch takes no more once the department has called it off.
 - A covered session never counts as worked or payable for its own teacher. Nor does their makeup fill any session if it overlaps a covered one of that group and work, unless it carries out a standing order at that order's start.
 
-The first, and what the last says of a makeup, are for a contract in which no two sessions have the same group, work and start, and none is its own makeup. The third is for one with no makeups of grading. The checks on new sessions and reports are proved to refuse anything else, but the database doesn't, so a new route has to use them.
+The first, and what the second and the last say of a makeup, are for a contract in which no two sessions have the same group, work and start, and none is its own makeup. The fourth is for one with no makeups of grading. The checks on new sessions and reports are proved to refuse anything else, but the database doesn't, so a new route has to use them.
 
 **A contract's figures**
 - A missed class or oral exam is payable exactly when the department called it off at short notice, no colleague covered it, and the teacher hadn't canceled it.

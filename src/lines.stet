@@ -160,10 +160,16 @@ fn check_draft(book: Book, draft: Draft) {
 fn check_order(book: Book, draft: Draft, at: LocalTime, missed: LocalTime) {
   error.check(draft.origin == :added_work, "only added work can order a makeup")
   check_makeup(draft.work, at, missed)
-  is_known = book.sessions.any(
+  replaced = book.sessions.first_where(
     session => session.at == missed and session.group == draft.group and session.work == draft.work
   )
-  error.check(is_known, "makeup_for isn't one of this contract's sessions for that group and work")
+    else fail error.bad_request(
+      "makeup_for isn't one of this contract's sessions for that group and work"
+    )
+  error.check(
+    replaced.makeup_for is none,
+    "makeup_for is another order, so name the missed session",
+  )
 }
 
 pub fn check_makeup(work: Work, at: LocalTime, missed: LocalTime) {

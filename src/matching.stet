@@ -320,18 +320,30 @@ fn enter(edit entries: List<Entry>, report: Report) -> Match {
     }
   }
 
-  // The order says which session a makeup replaces, even if the teacher doesn't.
-  order = entries.find_where(entry => is_order_for(entry.session, report) and entry.session.is_on())
-  if order is none and is_makeup_during_cover(entries, report) {
-    return Match { report, counted: 0, credits: [], problem: :covered_by_colleague }
+  var order =
+    entries.find_where(entry => is_order_for(entry.session, report) and entry.session.is_on())
+  if order is none {
+    if is_makeup_during_cover(entries, report) {
+      return Match { report, counted: 0, credits: [], problem: :covered_by_colleague }
+    }
+
+    if named_order(entries, report) is some(at) and accepts(entries[at].session, report) {
+      order = at
+    }
   }
 
-  makeup_for = if order is some(at) { entries[at].session.makeup_for } else { report.makeup_for }
-  meant = Report { ..copy report, makeup_for }
+  // The order says which session a makeup replaces, even if the teacher doesn't. So does one that's
+  // off, though it earns nothing itself.
+  var meant = copy report
+  if order is some(at) { meant.makeup_for = entries[at].session.makeup_for }
+  if named_order(entries, meant) is some(at) and not accepts(entries[at].session, meant) {
+    meant.makeup_for = entries[at].session.makeup_for
+  }
 
+  // Older orders may name each other, and then `fill` has already credited this one.
   var credits = List<Credit>()
   var counted = fill(edit entries, meant, edit credits)
-  if order is some(at) {
+  if order is some(at) and not is_for(entries[at].session, meant) {
     counted = max(counted, entries[at].work_up_to(report.minutes, edit credits))
   }
 
@@ -419,6 +431,16 @@ fn is_order_for(session: Session, report: Report) -> Bool {
     and (report.makeup_for is none or report.makeup_for == session.makeup_for)
 }
 
+// The order that a makeup names. One that a colleague has is theirs, and leads to no other session.
+fn named_order(entries: [Entry], report: Report) -> Int? {
+  if report.makeup_for is none { return none }
+  entries.find_where(entry => {
+    entry.session.makeup_for is not none
+      and not entry.session.is_covered
+      and is_for(entry.session, report)
+  })
+}
+
 // While a colleague has the group, its own teacher isn't teaching it too.
 fn is_makeup_during_cover(entries: [Entry], report: Report) -> Bool {
   report.makeup_for is not none and entries.any(entry => {
@@ -430,12 +452,16 @@ fn is_makeup_during_cover(entries: [Entry], report: Report) -> Bool {
 }
 
 // Teaching a session that was called off doesn't bring it back, but a makeup does, and grading that
-// was done before it was called off still counts.
+// was done before it was called off still counts. Nothing brings back extra work that the
+// department canceled.
 fn accepts(session: Session, report: Report) -> Bool {
   if session.is_covered { return false }
   if session.closure() is some(closure) and report.at.date >= closure.from { return false }
   canceled = session.cancellation else return true
-  if session.work != :grading { return report.makeup_for is not none }
+  if session.work != :grading {
+    return report.makeup_for is not none and (session.makeup_for is none or canceled.by == :teacher)
+  }
+
   canceled.by == :teacher or report.at.date <= canceled.notified_on
 }
 
