@@ -184,7 +184,18 @@ fn Model.minutes_left(self, name: Name, statuses: [Str]) -> Int {
   sheet = @sheet()
   @sessions
     .filter(session => session.line.job.name == name and statuses.has(@status(session)))
-    .sum(session => session.minutes - sheet.of(session))
+    .sum(session => {
+      left = session.minutes - sheet.of(session)
+      if @status(session) != "absent" { return left }
+      on_orders = @sessions
+        .filter(order => order.line.job == session.line.job and order.makeup_for == session.at)
+        .sum(order => match @status(order) {
+          "due" | "overdue" | "absent" => order.minutes - sheet.of(order)
+          "covered" => order.minutes
+          else => 0
+        })
+      max(left - on_orders, 0)
+    })
 }
 
 pub fn Model.minutes_owed(self, name: Name) -> Int {
