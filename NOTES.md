@@ -16,10 +16,6 @@ SPEC.md leaves these to the department. Each says what the service does until it
   settlement. Collecting it is left to the payroll office.
 - **Does a makeup need the department's approval?** No, the teacher's word is enough. That includes a
   class that was canceled in good time, even a minute after its start.
-- **Does an ordered makeup that a colleague covers clear the missed session?** No, its own teacher still
-  owes it. The colleague has to report it without `makeup_for`, or it matches nothing.
-- **Is an ordered makeup that's still to come owed twice?** Yes, as the missed session and as the order,
-  so the head sees two hours owed where one hour of teaching would clear both.
 - **May two teachers be paid for one group at one time?** Yes, unless it's entered as a substitution,
   since two examiners may share an exam. A cover that's entered as added work is paid to both.
 - **May an undo put a teacher in two places at once?** Yes. Taking back a cancellation, a closure or a
@@ -70,7 +66,8 @@ SPEC.md leaves these to the department. Each says what the service does until it
   of that group and work in its contract, unless it carries out a standing order at that order's start.
   Times that only touch don't overlap.
 - A colleague who covers an ordered makeup is paid for that alone, and it fills no other session,
-  whoever reports it.
+  whoever reports it. They have to report it without `makeup_for`, or it matches nothing.
+- Only an absence is left to its orders. An unreported session that nobody canceled is owed beside them.
 - A report that names an order fills both it and the session that it was ordered for, on any day. If
   the department canceled the order, or a closure had ended it by then, it fills only that session. A
   makeup on another day that names the missed session fills only that session too.

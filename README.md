@@ -63,10 +63,12 @@ A statement has the `installments` that were paid, those that are `planned`, and
 |-|-|-|-|-|-|
 | `due` | It's to come, or within `report_days` | | yes | yes | yes |
 | `overdue` | It's past that, and unreported | | | yes | yes |
-| `absent` | The teacher canceled it | | | | yes |
+| `absent` | The teacher canceled it | | | | less its orders |
 | `short_notice` | The department called it off with under `notice_days` | yes | yes | yes | |
 | `called_off` | It's off, and isn't payable | | | | |
 | `covered` | A colleague has it | | | | |
+
+From an `absent` session's unworked minutes, the minutes still owed on its orders and those of its orders that a colleague has are taken off, down to zero. Only the rest is owed or behind.
 
 Once a contract is settled, its `earned` and `likely` are the earned pay that was settled, in the statement and the overview, and `expected` is no less. Its lines, sessions, minutes owed and reports show today's matching, so if a rule has changed since, the lines may not add up to `earned`.
 
@@ -85,7 +87,7 @@ The first, and what the second and the last say of a makeup, are for a contract 
 
 **A contract's figures**
 - A missed class or oral exam is payable exactly when the department called it off at short notice, no colleague covered it, and the teacher hadn't canceled it.
-- Until it's settled, `earned`, `likely` and `expected` count each session once, as the table above says, at its own line's rate. Each line is rounded to the nearest cent, and never pays more than its contracted time is worth. The minutes owed and behind count each session once too.
+- Until it's settled, `earned`, `likely` and `expected` count each session once, as the table above says, at its own line's rate. Each line is rounded to the nearest cent, and never pays more than its contracted time is worth. The minutes owed and behind count each session once too, less what an absence leaves to its orders.
 - A settled statement's installments and settlement add up to the `earned` that it shows, however its reports are matched. Its `likely` is the same, and its `expected` is no less. That the overview shows the same is only tested.
 - Planned installments pay exactly what remains, if anything does, differ by at most a cent, and are never negative. If the expected pay doesn't change, paying one doesn't move the others.
 - The likely overpayment is what the settlement would take back, if the plan were paid and the teacher earned only what's `likely`.

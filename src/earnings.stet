@@ -2,7 +2,7 @@
 import time { Date }
 import ./matching { Entry }
 import ./pay { Money, Rate }
-import ./sessions { Fate, Policy }
+import ./sessions { Fate, Policy, Session }
 
 pub data Earnings {
   earned: Money = 0,    // for the work that was reported, and missed sessions that are payable
@@ -14,35 +14,80 @@ pub data Earnings {
 
 pub type Portion = Int where 0 <= it <= sessions.max_minutes
 
-// The minutes of one session, and the fate of those that weren't worked.
-pub data Tally { worked: Portion, missing: Portion, fate: Fate }
+// The minutes of one session, and the fate of those that weren't worked. Some of an absence's may
+// be left to its orders, and then they aren't owed here too.
+pub data Tally { worked: Portion, missing: Portion, fate: Fate, on_orders: Size = 0 }
 
 pub type Figure = earned | likely | expected | owed | behind
 
 // The minutes that a session adds to each figure. This is README.md's table of statuses, and
 // doesn't use Fate's columns, which the code goes by.
-pub spec fn minutes_in(figure: Figure, worked: Int, missing: Int, fate: Fate) -> Int {
+pub spec fn minutes_in(
+  figure: Figure,
+  worked: Int,
+  missing: Int,
+  on_orders: Int,
+  fate: Fate,
+) -> Int {
+  lost = if fate is :absent { max(missing - on_orders, 0) } else { 0 }
   match figure {
     :earned => worked + if fate is :short_notice { missing } else { 0 }
     :likely => worked + if fate is :short_notice | :due { missing } else { 0 }
     :expected => worked + if fate is :short_notice | :due | :overdue { missing } else { 0 }
-    :owed => if fate is :due | :overdue | :absent { missing } else { 0 }
-    :behind => if fate is :overdue | :absent { missing } else { 0 }
+    :owed => lost + if fate is :due | :overdue { missing } else { 0 }
+    :behind => lost + if fate is :overdue { missing } else { 0 }
   }
 }
 
 pub spec fn tallied(figure: Figure, tallies: [Tally]) -> Int {
-  tallies.sum(each => minutes_in(figure, each.worked, each.missing, each.fate))
+  tallies.sum(each => minutes_in(figure, each.worked, each.missing, each.on_orders, each.fate))
+}
+
+// The minutes that are still owed on a session's orders, and those of its orders that a colleague
+// has.
+pub spec fn left_to_orders(missed: Session, all: [Entry], policy: Policy, today: Date) -> Int {
+  all.sum(order => {
+    is_its_order = (order.session.group, order.session.work) == (missed.group, missed.work)
+      and order.session.makeup_for == missed.at
+    if is_its_order and order.session.fate(policy, today) is :due | :overdue | :absent | :covered {
+      order.session.minutes - order.worked
+    } else {
+      0
+    }
+  })
 }
 
 // What `minutes` are worth at an hourly rate, in cents, with half a cent going up.
 pub spec fn worth(rate: Rate, minutes: Int) -> Int { (rate.units * minutes + 30) / 60 }
 
-pub fn tally(entry: Entry, policy: Policy, today: Date) -> Tally {
+// `all` has every session of the contract, since an order is on another line.
+pub fn tally(entry: Entry, all: [Entry], policy: Policy, today: Date) -> Tally {
   claim result.worked == entry.worked and result.worked + result.missing == entry.session.minutes
   claim result.fate == entry.session.fate(policy, today)
+  claim if result.fate == :absent {
+    result.on_orders == left_to_orders(entry.session, all, policy, today)
+  }
 
-  Tally { worked: entry.worked, missing: entry.room(), fate: entry.session.fate(policy, today) }
+  fate = entry.session.fate(policy, today)
+  on_orders = if fate == :absent {
+    all.sum(order => taken_over(order, entry.session, policy, today))
+  } else {
+    0
+  }
+
+  Tally { worked: entry.worked, missing: entry.room(), fate, on_orders }
+}
+
+// How many of a missed session's minutes an order stands in for. A covered one has none worked.
+fn taken_over(order: Entry, missed: Session, policy: Policy, today: Date) -> Portion {
+  session = order.session
+  if session.makeup_for != missed.at
+      or session.work != missed.work
+      or session.group != missed.group {
+    return 0
+  }
+
+  if session.is_covered or session.fate(policy, today).is_owed { order.room() } else { 0 }
 }
 
 // A makeup moves minutes from missing to worked, so it adds nothing to a session that's payable.
@@ -83,8 +128,9 @@ pub fn of_line(rate: Rate, tallies: [Tally]) -> Earnings {
     earned += each.earned_minutes()
     likely += each.worked + if each.fate.is_likely { each.missing } else { 0 }
     expected += each.worked + if each.fate.is_expected { each.missing } else { 0 }
-    if each.fate.is_owed { minutes_owed += each.missing }
-    if each.fate.is_owed and not each.fate.is_likely { minutes_behind += each.missing }
+    owed = if each.fate == :absent { max(each.missing - each.on_orders, 0) } else { each.missing }
+    if each.fate.is_owed { minutes_owed += owed }
+    if each.fate.is_owed and not each.fate.is_likely { minutes_behind += owed }
   }
 
   prove rate.units * expected <= rate.units * tallies.sum(each => each.worked + each.missing)

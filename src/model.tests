@@ -194,6 +194,7 @@ fn Model.minutes_left(self, name: Name, statuses: [Str]) -> Int {
           "covered" => order.minutes
           else => 0
         })
+
       max(left - on_orders, 0)
     })
 }

@@ -4,11 +4,12 @@ part proofs/standings
 
 import time { Date }
 import ./books { Book, Line }
-import ./earnings { Earnings, Figure, worth }
+import ./earnings { Earnings, Figure, Tally, worth }
 import ./matching { Entry }
 import ./sessions { Policy }
 
-pub data OfLine { line: Line, entries: List<Entry>, earnings: Earnings }
+// There's a tally for each entry.
+pub data OfLine { line: Line, entries: List<Entry>, tallies: List<Tally>, earnings: Earnings }
 
 pub data Standing { lines: List<OfLine>, total: Earnings, reports_with_problems: Int }
 
@@ -29,10 +30,10 @@ pub fn of(book: Book, today: Date) -> Standing {
   // the half cent that each line may be rounded by.
   claim (
     result.total.earned.units * 60
-      - all.sum(entry => rate_of(entry, book.lines) * minutes_in(:earned, entry, rules, today))
+      - all.sum(entry => rate_of(entry, book.lines) * minutes_in(:earned, entry, all, rules, today))
   ).abs() <= 30 * book.lines.size
-  claim result.total.minutes_owed == minutes(:owed, all, rules, today)
-  claim result.total.minutes_behind == minutes(:behind, all, rules, today)
+  claim result.total.minutes_owed == minutes(:owed, all, all, rules, today)
+  claim result.total.minutes_behind == minutes(:behind, all, all, rules, today)
 
   sheet = book.timesheet()
   lines = book.lines.map(line => of_line(line, sheet.entries, book.term.policy(), today))
@@ -56,16 +57,16 @@ fn of_line(line: Line, all: [Entry], policy: Policy, today: Date) -> OfLine {
   claim result.earnings.earned.units == line_pay(:earned, line, all, policy, today)
   claim result.earnings.likely.units == line_pay(:likely, line, all, policy, today)
   claim result.earnings.expected.units == line_pay(:expected, line, all, policy, today)
-  claim result.earnings.minutes_owed == minutes(:owed, in_line(line, all), policy, today)
-  claim result.earnings.minutes_behind == minutes(:behind, in_line(line, all), policy, today)
+  claim result.earnings.minutes_owed == minutes(:owed, in_line(line, all), all, policy, today)
+  claim result.earnings.minutes_behind == minutes(:behind, in_line(line, all), all, policy, today)
 
   entries = all.filter(entry => entry.session.line_id == line.id)
-  tallies = entries.map(entry => earnings.tally(entry, policy, today))
+  tallies = entries.map(entry => earnings.tally(entry, all, policy, today))
   prove every figure: Figure {
-    earnings.tallied(figure, tallies) == minutes(figure, entries, policy, today)
+    earnings.tallied(figure, tallies) == minutes(figure, entries, all, policy, today)
   }
 
-  OfLine { line, entries, earnings: earnings.of_line(line.hourly_rate, tallies) }
+  OfLine { line, entries, earnings: earnings.of_line(line.hourly_rate, tallies), tallies }
 }
 
 // ## What the claims mean
@@ -74,17 +75,24 @@ spec fn in_line(line: Line, all: [Entry]) -> [Entry] {
   all.filter(entry => entry.session.line_id == line.id)
 }
 
-spec fn minutes_in(figure: Figure, entry: Entry, policy: Policy, today: Date) -> Int {
+spec fn minutes_in(figure: Figure, entry: Entry, all: [Entry], policy: Policy, today: Date) -> Int {
   missing = entry.session.minutes - entry.worked
-  earnings.minutes_in(figure, entry.worked, missing, entry.session.fate(policy, today))
+  on_orders = earnings.left_to_orders(entry.session, all, policy, today)
+  earnings.minutes_in(figure, entry.worked, missing, on_orders, entry.session.fate(policy, today))
 }
 
-spec fn minutes(figure: Figure, entries: [Entry], policy: Policy, today: Date) -> Int {
-  entries.sum(entry => minutes_in(figure, entry, policy, today))
+spec fn minutes(
+  figure: Figure,
+  entries: [Entry],
+  all: [Entry],
+  policy: Policy,
+  today: Date,
+) -> Int {
+  entries.sum(entry => minutes_in(figure, entry, all, policy, today))
 }
 
 spec fn line_pay(figure: Figure, line: Line, all: [Entry], policy: Policy, today: Date) -> Int {
-  worth(line.hourly_rate, minutes(figure, in_line(line, all), policy, today))
+  worth(line.hourly_rate, minutes(figure, in_line(line, all), all, policy, today))
 }
 
 spec fn pay_for(figure: Figure, lines: [Line], all: [Entry], policy: Policy, today: Date) -> Int {

@@ -1,6 +1,5 @@
 // A contract's statement: what became of each session, and how its pay is spread over the term.
 import json { Json }
-import time { Date }
 import zone { LocalTime }
 import server/db { Tx }
 import server/http { MaybeStaff }
@@ -8,11 +7,11 @@ import server/verbs { Verbs }
 import ./access
 import ./books { Line, Origin }
 import ./calendar
-import ./earnings
+import ./earnings { Tally }
 import ./matching { Entry }
 import ./pay { Money }
 import ./payments { Installment }
-import ./sessions { Cancellation, Closure, Policy, Work }
+import ./sessions { Cancellation, Closure, Work }
 import ./standings
 import ./terms
 
@@ -70,8 +69,7 @@ fn show_statement(user: MaybeStaff<Text>, edit tx: Tx, id: Int) -> Statement {
   records = access.visible_to(user)
   book = books.find(edit tx, records, id)
   payments = books.load_payments(edit tx, records, book.contract)
-  today = calendar.today()
-  standing = standings.of(book, today)
+  standing = standings.of(book, calendar.today())
   total = payments.figures(standing.total)
   Statement {
     id,
@@ -86,11 +84,11 @@ fn show_statement(user: MaybeStaff<Text>, edit tx: Tx, id: Int) -> Statement {
     installments: payments.installments,
     planned: payments.plan(total.expected, terms.unpaid_months(edit tx, book.term)),
     settlement: payments.settlement,
-    lines: standing.lines.map(each => line_view(each, book.term.policy(), today)),
+    lines: standing.lines.map(each => line_view(each)),
   }
 }
 
-fn line_view(standing: standings.OfLine, policy: Policy, today: Date) -> LineView {
+fn line_view(standing: standings.OfLine) -> LineView {
   line = standing.line
   LineView {
     id: line.id,
@@ -100,12 +98,14 @@ fn line_view(standing: standings.OfLine, policy: Policy, today: Date) -> LineVie
     hourly_rate: line.hourly_rate,
     earned: standing.earnings.earned,
     expected: standing.earnings.expected,
-    sessions: standing.entries.map(entry => session_view(entry, policy, today)),
+    sessions: List.filled_by(
+      standing.entries.size,
+      i => session_view(standing.entries[i], standing.tallies[i]),
+    ),
   }
 }
 
-fn session_view(entry: Entry, policy: Policy, today: Date) -> SessionView {
-  tally = earnings.tally(entry, policy, today)
+fn session_view(entry: Entry, tally: Tally) -> SessionView {
   SessionView {
     id: entry.session.id,
     at: entry.session.at,

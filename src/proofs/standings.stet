@@ -7,14 +7,14 @@ spec fn has_one_line(entry: Entry, lines: [Line]) -> Bool {
 
 proof fn adds_up(figure: Figure, lines: [Line], all: [Entry], policy: Policy, today: Date) {
   require every entry in all { has_one_line(entry, lines) }
-  claim lines.sum(line => minutes(figure, in_line(line, all), policy, today))
-    == minutes(figure, all, policy, today)
+  claim lines.sum(line => minutes(figure, in_line(line, all), all, policy, today))
+    == minutes(figure, all, all, policy, today)
 
   by_lines(
     lines,
     all,
-    (_, entry) => minutes_in(figure, entry, policy, today),
-    entry => minutes_in(figure, entry, policy, today),
+    (_, entry) => minutes_in(figure, entry, all, policy, today),
+    entry => minutes_in(figure, entry, all, policy, today),
   )
 }
 
@@ -28,14 +28,14 @@ proof fn rounds_once_a_line(
   require every entry in all { has_one_line(entry, lines) }
   claim (
     pay_for(figure, lines, all, policy, today) * 60
-      - all.sum(entry => rate_of(entry, lines) * minutes_in(figure, entry, policy, today))
+      - all.sum(entry => rate_of(entry, lines) * minutes_in(figure, entry, all, policy, today))
   ).abs() <= 30 * lines.size
 
   by_lines(
     lines,
     all,
-    (line, entry) => line.hourly_rate.units * minutes_in(figure, entry, policy, today),
-    entry => rate_of(entry, lines) * minutes_in(figure, entry, policy, today),
+    (line, entry) => line.hourly_rate.units * minutes_in(figure, entry, all, policy, today),
+    entry => rate_of(entry, lines) * minutes_in(figure, entry, all, policy, today),
   )
 }
 
