@@ -340,6 +340,16 @@ fn enter(edit entries: List<Entry>, report: Report) -> Match {
     meant.makeup_for = entries[at].session.makeup_for
   }
 
+  // The report counts toward the order that it carries out, and the session that it's meant for.
+  prove if is_unambiguous(contracted) {
+    every i, session in contracted {
+      if session.work != :grading {
+        counts_toward(report, session, contracted)
+          == (order == i or (is_for(session, meant) and accepts(session, meant)))
+      }
+    }
+  }
+
   // Older orders may name each other, and then `fill` has already credited this one.
   var credits = List<Credit>()
   var counted = fill(edit entries, meant, edit credits)
