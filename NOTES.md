@@ -1,31 +1,5 @@
 # Notes
 
-## Open questions
-SPEC.md leaves these to the department. Each says what the service does until it's answered.
-
-- **Which missed sessions are payable?** Those that the department called off with less notice than
-  the term's `notice_days`, whether it canceled one session, closed the group or merged it. A
-  teacher's own absence is never paid, so there's no sick pay. Nor is grading that was called off.
-- **Is an ordered makeup paid on top even if the teacher caused the absence?** Yes. It fills the
-  session that it replaces, and the order is paid too. So the order has to name that session, and a
-  teacher can't turn other added work into a makeup and be paid for both.
-- **Do installments count hours that are past but unreported?** Yes, so that a late report doesn't
-  move anyone's pay. The head sees that teacher as likely to be overpaid, and the settlement takes
-  back what was never reported.
-- **How is an overpayment recovered?** Installments fall as far as zero, and the rest is a negative
-  settlement. Collecting it is left to the payroll office.
-- **Does a makeup need the department's approval?** No, the teacher's word is enough. That includes a
-  class that was canceled in good time, even a minute after its start.
-- **May two teachers be paid for one group at one time?** Yes, unless it's entered as a substitution,
-  since two examiners may share an exam. A cover that's entered as added work is paid to both.
-- **May an undo put a teacher in two places at once?** Yes. Taking back a cancellation, a closure or a
-  cover isn't checked for overlaps, since that's how a wrong date or rate is corrected. Nor are
-  classes in different terms. Installments count both classes, and only one can be reported.
-- **Should a report of grading name its batch?** It doesn't. So grading for a later batch fills an
-  earlier one first, and then the earlier one can't be covered until that report is withdrawn.
-- **Are names that look alike one group?** No. Case, invisible characters and the two ways to encode an
-  accent all count, so closing one leaves the other's sessions on.
-
 ## Rules that must always hold
 1. My installments and my final settlement add up exactly to the pay that I earned.
 2. A month that has been paid never changes, and is never paid twice.
@@ -42,6 +16,9 @@ SPEC.md leaves these to the department. Each says what the service does until it
     department's standing order is for that very start.
 
 ## Other rules
+- A missed session is payable if the department called it off with less notice than the term's
+  `notice_days`, whether it canceled one session, closed the group or merged it. A teacher's own
+  absence is never paid, so there's no sick pay. Nor is grading that was called off.
 - Notice is counted in calendar days. If a session was both canceled and in a group that closed, the
   earlier notice counts. Notice can't be dated in the future.
 - A merge pays like a closure of the group that's merged away. If its teacher takes over the other
@@ -50,6 +27,10 @@ SPEC.md leaves these to the department. Each says what the service does until it
   none can be added. Work on them that was done before that day still counts.
 - A class or an oral exam is matched by its group's exact name and its exact start. Grading may be
   done on any day, and fills the group's batches in the order that they're due.
+- A report of grading doesn't name its batch. So grading for a later batch fills an earlier one first,
+  and then the earlier one can't be covered until that report is withdrawn.
+- Names that look alike are different groups. Case, invisible characters and the two ways to encode an
+  accent all count, so closing one leaves the other's sessions on.
 - Work is reported once it's over, from the term's first day until its settlement. A report that
   matches nothing is kept, and counts if a session for it is entered later.
 - A teacher's reports can't overlap, even in different terms. But a report in a settled term holds
@@ -59,6 +40,10 @@ SPEC.md leaves these to the department. Each says what the service does until it
 - A short report earns its minutes, and the rest stays owed. Minutes over the session's aren't paid.
 - Teaching a session that was canceled doesn't count, but a makeup for it does, even ahead of time.
   Grading that the department canceled counts up to the day of the notice.
+- A makeup needs no approval, and the teacher's word is enough. That includes a class that was canceled
+  in good time, even a minute after its start.
+- An ordered makeup is paid on top even if the teacher caused the absence. The order has to name the
+  missed session, so a teacher can't turn other added work into a makeup and be paid for both.
 - If the department ordered a makeup, a report at that time is that makeup, even without `makeup_for`.
 - A session can't be covered once its own teacher has reported any of it, or the department has
   called it off. The colleague gets a contract if they have none. Undo a chain of covers from its end.
@@ -73,9 +58,18 @@ SPEC.md leaves these to the department. Each says what the service does until it
   makeup on another day that names the missed session fills only that session too.
 - A new order can't name another order. An older one that does fills that order in place of a missed
   session, or that order's session if it's off.
+- Two teachers may be paid for one group at one time, since two examiners may share an exam, unless it's
+  entered as a substitution. A cover that's entered as added work is paid to both.
 - A new line's group can't have any kind of space at either end.
 - A new class or oral exam can't overlap one that the teacher still has in that term. Pay for short
   notice isn't reduced if they do other work in that time.
+- Taking back a cancellation, a closure or a cover isn't checked for overlaps, since that's how a wrong
+  date or rate is corrected. Nor are classes in different terms. Installments count both classes, and
+  only one can be reported.
+- Installments count hours that are past but unreported, so a late report doesn't move anyone's pay. The
+  head sees that teacher as likely to be overpaid, and the settlement takes back what was never reported.
+- To recover an overpayment, installments fall as far as zero, and the rest is a negative settlement.
+  Collecting it is left to the payroll office.
 - Each line is rounded to the cent, with half a cent going up. Odd cents go in the earliest months.
 - Every calendar month that has a day of the term has an installment. Months are paid in order, on
   or after their first day. A contract that's added later is spread over the months left.

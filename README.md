@@ -2,7 +2,7 @@
 
 An HTTP service on Postgres that pays a language department's hourly teachers in even monthly installments. Teachers report what they taught. Administrators record cancellations, closed and merged groups, substitutions and added work. The service matches the two, decides which missed sessions are still payable, and spreads what remains over the months left. It records payments, and moves no money.
 
-[NOTES.md](NOTES.md) has the open questions and the finer rules.
+[NOTES.md](NOTES.md) has the rules that must always hold, and the finer ones.
 
 ## Running it
 Build it with `stet build`, and give it an empty database on Postgres 14 or later:
