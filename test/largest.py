@@ -65,6 +65,35 @@ def run(teacher_count):
     assert (last["earned"], last["amount"]) == (2 * 10**9, 2 * 10**9 - 10**12), last
 
 
+def run_makeups():
+    """One contract has 400 absences, an order for each, 200 covered classes and 2,000 makeups."""
+    term = ok("POST", "/terms", {"name": "Makeups", "starts_on": "2020-01-01", "ends_on": "2021-12-31"})["id"]
+    (teacher, token, contract), (colleague, _, _) = add_teacher("absent", term), add_teacher("cover", term)
+    line = {"group": "FR1", "work": "class", "hourly_rate": 60}
+    classes = [{"at": at(n), "minutes": 60} for n in range(600)]
+    added = ok("POST", f"/contracts/{contract}/lines", dict(line, sessions=classes))
+    cover = {"teacher_id": colleague, "hourly_rate": 60, "session_ids": added["session_ids"][400:]}
+    ok("POST", f"/lines/{added['id']}/substitutions", cover)
+    psql(f"""update session set canceled_by = 'teacher', notified_on = '2020-01-01'
+        where line_id = {added['id']} and covered_by is null""")
+    orders = [{"at": at(600 + n), "minutes": 60, "makeup_for": at(n)} for n in range(400)]
+    timed("POST", f"/contracts/{contract}/added-work", dict(line, sessions=orders))
+    assert timed("GET", f"/contracts/{contract}", token=token)["minutes_owed"] == 400 * 60
+
+    # Five reports name each order, and each is a minute long.
+    psql(f"""
+        insert into report (teacher_id, contract_id, group_name, work, at, minutes, makeup_for)
+        select {teacher}, {contract}, 'FR1', 'class', timestamp '{at(1000)}' + n * interval '1 hour', 1,
+          timestamp '{at(600)}' + n % 400 * interval '1 hour'
+        from generate_series(0, 1998) n""")
+    report = {"group": "FR1", "work": "class", "at": at(2999), "minutes": 1, "makeup_for": at(999)}
+    assert len(timed("POST", f"/contracts/{contract}/reports", report, token=token)["credits"]) == 2
+    shown = timed("GET", f"/contracts/{contract}", token=token)
+    assert (shown["earned"], shown["minutes_owed"]) == (2 * 2000, 400 * 55), shown["earned"]
+    assert timed("GET", f"/terms/{term}/overview")["hours_owed"] > 0
+
+
 if __name__ == "__main__":
     with running():
         run(teacher_count=3)
+        run_makeups()
