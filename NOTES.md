@@ -12,8 +12,8 @@
 8. Once my term is settled, nothing that my pay was worked out from changes.
 9. My settled statement's installments and settlement add up to the `earned` that it shows, whatever
    rule changes later.
-10. I'm never paid a makeup for time when a colleague was covering my class with that group, unless the
-    department's standing order is for that very start.
+10. I'm never paid a makeup for time when a colleague was covering that work of mine with that group,
+    unless the department's standing order is for that very start.
 
 ## Other rules
 - A missed session is payable if the department called it off with less notice than the term's
@@ -52,7 +52,7 @@
   Times that only touch don't overlap.
 - A colleague who covers an ordered makeup is paid for that alone, and it fills no other session,
   whoever reports it. They have to report it without `makeup_for`, or it matches nothing.
-- Only an absence is left to its orders. An unreported session that nobody canceled is owed beside them.
+- Orders reduce what's owed only for an `absent` session. One that's `due` or `overdue` is owed in full.
 - A report that names an order fills both it and the session that it was ordered for, on any day. If
   the department canceled the order, or a closure had ended it by then, it fills only that session. A
   makeup on another day that names the missed session fills only that session too.

@@ -109,7 +109,7 @@ These are checked at each commit, whichever route makes it.
 
 ### Only tested
 - That the queries load the right records and unpaid months, that the inserts save what they're given, and that replies show the figures that were worked out.
-- Which requests are accepted, and which sessions a report's `credits` and `problem` name.
+- Which requests are accepted, including when `notified_on` is needed, and which sessions a report's `credits` and `problem` name.
 - That a report frees just the minutes that a settled term didn't pay for, so they can be reported in another term, even if it was settled under earlier rules.
 - Who may see and do what. Every route is tried as each kind of caller. The one field that isn't is `makeup_for` on a contract's own line, which is always refused.
 - That nothing a teacher is sent depends on a colleague's rate or pay. A term is played twice with different pay for the colleague, and the teacher's replies are compared byte for byte. Their timing isn't, and gaps in ids do show how many records other people have.
