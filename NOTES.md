@@ -1,39 +1,58 @@
 # Notes
 
+## Open questions
+- Should a contract be refused its own settlement while it has later sessions that nobody has taken?
+  Today it's settled, and then they can't be covered, or given back to a colleague whom its teacher was
+  to cover for. Whoever teaches them needs added work, which is paid beside any short notice.
+
 ## Rules that must always hold
-1. My installments and my final settlement add up exactly to the pay that I earned.
+1. My installments and my final settlement add up exactly to the pay that I earned, however my
+   contract ends.
 2. A month that has been paid never changes, and is never paid twice.
 3. My remaining installments are even to the cent, and none of them takes money from me.
 4. A makeup fills the session that it replaces. It's paid as extra only through an order that the
    department hasn't canceled.
 5. No session is paid twice: not for two reports, and not to both me and the colleague who covered it.
-6. I'm paid for a class that the department called off at short notice.
+6. I'm paid for a class that the department called off at short notice, unless it's after the last day
+   of a contract that I ended myself.
 7. No other teacher sees my pay or reports in my name, and only administrators change contracts or pay.
 8. Once my term is settled, nothing that my pay was worked out from changes.
 9. My settled statement's installments and settlement add up to the `earned` that it shows, whatever
    rule changes later.
 10. I'm never paid a makeup for time when a colleague was covering that work of mine with that group,
     unless the department's standing order is for that very start.
+11. Once my contract is settled, I'm paid nothing more for that term, and nothing that's recorded later
+    changes my statement.
+12. Ending my contract changes no colleague's pay, and no month that has been paid.
 
 ## Other rules
 - A missed session is payable if the department called it off with less notice than the term's
-  `notice_days`, whether it canceled one session, closed the group or merged it. A teacher's own
-  absence is never paid, so there's no sick pay. Nor is grading that was called off.
-- Notice is counted in calendar days. If a session was both canceled and in a group that closed, the
-  earlier notice counts. Notice can't be dated in the future.
+  `notice_days`, whether it canceled one session, closed the group, merged it or ended the contract. A
+  teacher's own absence is never paid, so there's no sick pay. Nor is grading that was called off.
+- Notice is counted in calendar days. If a session was called off in more than one way, the
+  earliest notice counts. Notice can't be dated in the future.
 - A merge pays like a closure of the group that's merged away. If its teacher takes over the other
   group, record that as a substitution.
 - A closure ends every session of the group from that day on, including grading that's due then, and
   none can be added. Work on them that was done before that day still counts.
+- Sessions after an ended contract's `last_day` aren't owed. If the teacher ended it they're unpaid,
+  whatever the department did. If the department did, they're paid as if their group had closed the
+  next day, so an absence among them stays unpaid. The statement doesn't show that as a `closure`.
+- Work that starts by `last_day` counts, even toward a later session, or if it runs past midnight. An
+  ended contract has no report that starts later, and can't be given a later session.
+- A later session can still be canceled, which keeps it from being handed on if the department did it.
+- Handing on a line leaves out a session that its teacher worked any part of, and takes one that they
+  were to be absent for. Undoing the ending doesn't undo it.
+- If my substitute's contract ends, my session stays covered. It can be handed on from their line.
 - A class or an oral exam is matched by its group's exact name and its exact start. Grading may be
   done on any day, and fills the group's batches in the order that they're due.
 - A report of grading doesn't name its batch. So grading for a later batch fills an earlier one first,
   and then the earlier one can't be covered until that report is withdrawn.
 - Names that look alike are different groups. Case, invisible characters and the two ways to encode an
   accent all count, so closing one leaves the other's sessions on.
-- Work is reported once it's over, from the term's first day until its settlement. A report that
+- Work is reported once it's over, from the term's first day until the contract is settled. A report that
   matches nothing is kept, and counts if a session for it is entered later.
-- A teacher's reports can't overlap, even in different terms. But a report in a settled term holds
+- A teacher's reports can't overlap, even in different terms. But a settled contract's report holds
   only as many minutes from its start as it was paid for, so the rest can be reported in another term.
   That goes by the rules that it was settled under. If it's unknown whether those paid a report of a
   covered order, it holds its time.
@@ -73,7 +92,14 @@
 - Each line is rounded to the cent, with half a cent going up. Odd cents go in the earliest months.
 - Every calendar month that has a day of the term has an installment. Months are paid in order, on
   or after their first day. A contract that's added later is spread over the months left.
-- A term is settled for everyone at once, when its months are paid and `report_days` have passed
+- An ended contract is spread over the unpaid months up to that of `last_day`, and later payrolls leave
+  it out. If the ending is undone, it's spread over the months that the term has left.
+- An ended contract can be settled alone, once `report_days` have passed since `last_day`. That takes
+  the place of its unpaid months. It keeps its groups' closures as they were, and no cover of its
+  sessions, or by its teacher, can be made or undone.
+- Once an ended contract is settled, it has no hours owed or behind, though its sessions still show as
+  `overdue` or `absent`.
+- A term is settled for everyone else at once, when its months are paid and `report_days` have passed
   since its end. If changes keep coming in meanwhile, they wait for it, for up to 15 s.
 - A term's dates and rules can't be edited.
 - Quotas: a term has 24 months and 500 contracts, and a contract 1,000 sessions and 2,000 reports. A
