@@ -146,6 +146,14 @@ Reports is tables.OfMember {
   member_column = "teacher_id"
 }
 
+pub type Endings {}
+
+Endings is tables.OfParent {
+  Parent = Contracts
+  name = "ending"
+  parent_column = "contract_id"
+}
+
 pub type Installments {}
 
 Installments is tables.OfParent {
@@ -168,6 +176,7 @@ pub data Records {
   lines: sql.Rows<Lines>,
   sessions: sql.Rows<Sessions>,
   reports: sql.Rows<Reports>,
+  endings: sql.Rows<Endings>,
   installments: sql.Rows<Installments>,
   settlements: sql.Rows<Settlements>,
 }
@@ -179,6 +188,7 @@ pub fn own_records(teacher: SignedIn<Text>) -> Records {
     lines: Lines.under(contracts).readable(),
     sessions: Sessions.under(Lines.under(contracts).as_parents()).readable(),
     reports: Reports.readable(teacher.owner()),
+    endings: Endings.under(contracts).readable(),
     installments: Installments.under(contracts).readable(),
     settlements: Settlements.under(contracts).readable(),
   }
@@ -191,6 +201,7 @@ pub fn all_records(staff: Staff<Text>) -> Records {
     lines: Lines.whole(contracts).for_staff(staff).read_only(),
     sessions: Sessions.whole(Lines.whole(contracts)).for_staff(staff).read_only(),
     reports: Reports.whole().for_staff(staff).read_only(),
+    endings: Endings.whole(contracts).for_staff(staff).read_only(),
     installments: Installments.whole(contracts).for_staff(staff).read_only(),
     settlements: Settlements.whole(contracts).for_staff(staff).read_only(),
   }
@@ -214,6 +225,10 @@ pub fn Administrator.sessions(self) -> sql.Writable<Sessions, sql.Everyone> {
   // A covered session points to a colleague's. Only administrators write that.
   tables.any_owner_references<Sessions>()
   Sessions.whole(Lines.whole(Contracts.whole())).for_staff(@staff)
+}
+
+pub fn Administrator.endings(self) -> sql.Writable<Endings, sql.Everyone> {
+  Endings.whole(Contracts.whole()).for_staff(@staff)
 }
 
 pub fn Administrator.installments(self) -> sql.Writable<Installments, sql.Everyone> {

@@ -4,6 +4,7 @@ import server/access_test { Customer }
 import server/request_search
 import server/scenarios
 import server/test_db
+import ./leaving
 import ./scene { Person, Teacher, admin, line_json, report, with_server }
 
 with scenarios
@@ -51,6 +52,7 @@ fn set_up_teacher(name: Str) -> Customer {
 
   expect scene.settle(add_past_term(teacher, group, "2027-01-04T09:00")).status() == 201
   _ = add_past_term(teacher, group, "2027-01-05T09:00")
+  expect leaving.end(teacher, "department", "2027-03-01", last_day: "2027-05-12").status() == 201
 
   Customer {
     people: [teacher.client],
@@ -64,6 +66,7 @@ fn set_up_teacher(name: Str) -> Customer {
       "/terms/:id/settlement",
       "/contracts/:id/lines",
       "/contracts/:id/added-work",
+      "/contracts/:id/ending",
       "/lines/*",
       "/sessions/*",
       "/closures/*",
@@ -80,6 +83,7 @@ fn set_up_teacher(name: Str) -> Customer {
             left join session on session.line_id = line.id
           """,
       ),
+      ([teacher.client], "select * from ending"),
       ([teacher.client], "select * from installment"),
     ],
     refused: [(head, "POST PUT PATCH DELETE /*")],

@@ -10,7 +10,7 @@ import ./contracts { Contract }
 import ./matching { Report, Timesheet }
 import ./pay { Money, Rate }
 import ./payments { Installment, Payments }
-import ./sessions { Cancellation, Closure, Minutes, Party, Session, Work }
+import ./sessions { Cancellation, Closure, Ending, Minutes, Party, Session, Work }
 import ./terms { Term }
 
 // How a line came to be in its contract.
@@ -33,6 +33,7 @@ pub Line is Row { group as "group_name" }
 pub data Book {
   term: Term,
   contract: Contract,
+  ending: Ending? = none,
   lines: List<Line>,
   sessions: List<Session>,
   reports: List<Report>,
@@ -64,10 +65,13 @@ pub fn find_open(edit tx: Tx, records: Records, contract_id: Int) -> Book {
 }
 
 pub fn load(edit tx: Tx, records: Records, term: Term, contract: Contract) -> Book {
+  ending = tx.one<Ending>("select * from {records.endings} where contract_id = {contract.id}")
+
   // allow(slow-guard): it's one pass over rows that have just been read.
   Book {
     term,
     contract,
+    ending,
     lines: tx.all<Line>(
       "select * from {records.lines} where contract_id = {contract.id} order by id"
     ),

@@ -24,10 +24,10 @@ pub fn add_routes(edit router: http.Router<Text>) {
 }
 
 // Notice can't be dated ahead, or a session with plenty of it could be made payable. For the same
-// reason, it's only taken to be today's if the first day that the department calls off isn't past.
-fn day_of_notice(given: Day?, by: Party, first_day: Date) -> Date {
+// reason, the department's is only taken to be today's if the day that it's about isn't past.
+pub fn day_of_notice(given: Day?, by: Party, about: Date) -> Date {
   today = calendar.today()
-  if by == :department and first_day < today {
+  if by == :department and about < today {
     _ = error.check_field("notified_on", given, "is needed for a day that's past")
   }
 

@@ -438,5 +438,44 @@ pub Migrations is db.Schema {
       "report",
       "old.paid_minutes is null or new.paid_minutes is not distinct from old.paid_minutes",
     ).ignorable(),
+    db.step(
+      "create_ending",
+      """
+        create table ending (
+          contract_id bigint primary key references contract,
+          last_day date not null,
+          ended_by text not null,
+          notified_on date not null)
+        """,
+    ),
+
+    // The matching doesn't look at an ending, so this is what keeps later work from being paid.
+    db_rules.always(
+      "no_report_after_last_day",
+      "ending",
+      """
+        not exists (select 1 from report
+          where report.contract_id = ending.contract_id and report.at >= ending.last_day + 1)
+        """,
+      message: "an ended contract can't have a report that starts after its last day",
+    ),
+    db_rules.on_insert(
+      "ending_added_while_open",
+      "ending",
+      "not exists (select 1 from settlement where contract_id = new.contract_id)",
+    ),
+    db_rules.on_update(
+      "ending_changed_while_open",
+      "ending",
+      """
+        not exists (select 1 from settlement where contract_id = old.contract_id)
+        and not exists (select 1 from settlement where contract_id = new.contract_id)
+        """,
+    ),
+    db_rules.on_delete(
+      "ending_deleted_while_open",
+      "ending",
+      "not exists (select 1 from settlement where contract_id = old.contract_id)",
+    ),
   ]
 }

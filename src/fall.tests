@@ -7,12 +7,16 @@ import ./scene { Teacher, admin }
 
 pub const sep_7: Str = "2026-09-07T09:00"
 
+// Sets the clock to noon of that day, which may be an earlier one.
+pub fn go_to(day: Str) {
+  noon = (time.Date.parse(day) else panic("that's a date")).start_of_day() + 12h
+  move_clock(noon - Clock.now())
+}
+
 // Runs a scene in which Ann teaches FR1 on Mondays, from September 7.
 pub fn with_classes(weeks: Int, play: fn(Int, Teacher)) {
   scene.with_server(() => {
-    noon = (time.Date.of(2027, 1, 9) else panic("that's a date")).start_of_day() + 12h
-    move_clock(noon - Clock.now())
-
+    go_to("2027-01-09")
     dates = `{"name":"Fall","starts_on":"2026-09-01","ends_on":"2026-12-18"}`
     (term, ann) = (admin().post("/terms", dates).int_at("id"), scene.add_person("ann"))
     classes = scene.line_json("FR1", sep_7, weeks, minutes: 90, rate: 40)

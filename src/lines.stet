@@ -75,8 +75,15 @@ fn NewLine.draft(self, origin: Origin) -> Draft {
 
 pub fn add(admin: Administrator, edit tx: Tx, book: Book, draft: Draft) -> AddedLine {
   claim if succeeds { can_be_matched(book, draft) }
+  claim if succeeds and book.ending is some(ending) {
+    every slot in draft.slots { slot.at.date <= ending.last_day }
+  }
 
   check_draft(book, draft)
+  if book.ending is some(ending) and draft.slots.any(slot => slot.at.date > ending.last_day) {
+    fail error.conflict("the contract has ended by then", code: "contract_ended")
+  }
+
   if cancellations.closure_of(edit tx, book.term, draft.group) is some(closure)
       and draft.slots.any(slot => slot.at.date >= closure.from) {
     fail error.conflict("that group is closed by then", code: "group_closed")

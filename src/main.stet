@@ -14,6 +14,7 @@ import ./calendar
 import ./cancellations
 import ./contracts
 import ./database
+import ./endings
 import ./lines
 import ./overview
 import ./payroll
@@ -51,6 +52,7 @@ fn add_routes(edit router: http.Router<Text>) {
   statements.add_routes(edit router)
   cancellations.add_routes(edit router)
   substitutions.add_routes(edit router)
+  endings.add_routes(edit router)
 
   // These read a whole term, which can take two minutes if every quota is used up.
   router.with(http.Options { time_limit: 5m }, group => {

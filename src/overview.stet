@@ -1,5 +1,6 @@
 // What the department head sees: the hours still owed, and who is likely to end the term overpaid.
 import json { Json }
+import time { Date }
 import server/db { Tx }
 import server/http { Staff }
 import server/row
@@ -25,6 +26,7 @@ data TeacherView is Json {
   contract_id: Int,
   teacher_id: Int,
   name: Text,
+  last_day: Date?,
   hours_owed: Hours,
   hours_behind: Hours,
   reports_with_problems: Int,
@@ -44,7 +46,8 @@ fn show_overview(staff: Staff<Text>, edit tx: Tx, id: Int) -> Overview {
 
   var teachers = List<TeacherView>(), minutes_owed = 0
   for contract in contracts.in_term(edit tx, records, term) {
-    standing = standings.of(books.load(edit tx, records, term, contract), today)
+    book = books.load(edit tx, records, term, contract)
+    standing = standings.of(book, today)
     payments = books.load_payments(edit tx, records, contract)
     name =
       tx.one<Text>("select name from {access.accounts(staff)} where id = {contract.teacher_id}")
@@ -54,6 +57,7 @@ fn show_overview(staff: Staff<Text>, edit tx: Tx, id: Int) -> Overview {
       contract_id: contract.id,
       teacher_id: contract.teacher_id,
       name: row.required(name),
+      last_day: book.ending?.last_day,
       hours_owed: hours(total.minutes_owed),
       hours_behind: hours(total.minutes_behind),
       reports_with_problems: standing.reports_with_problems,

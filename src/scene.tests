@@ -79,6 +79,8 @@ pub fn line_json(
 
 pub data Teacher { id: Int, client: TestClient, contract: Int, line: Int, sessions: List<Int> }
 
+pub fn Teacher.person(self) -> Person { Person { id: @id, client: @client } }
+
 // Takes the reply to a request that added a line.
 pub fn with_line(person: Person, line: Reply) -> Teacher {
   Teacher {

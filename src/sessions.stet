@@ -27,6 +27,10 @@ pub data Cancellation is Json { by: Party, notified_on: Date }
 // A group has no sessions from this day on. Its students may have joined another.
 pub data Closure is Json { from: Date, notified_on: Date, merged_into: Text? = none }
 
+// A contract has no work after its last day.
+pub data Ending is Json { last_day: Date, by: Party, notified_on: Date }
+pub Ending is Row { by as "ended_by" }
+
 pub data Session {
   id: Int,
   line_id: Int,

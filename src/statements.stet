@@ -11,7 +11,7 @@ import ./earnings { Tally }
 import ./matching { Entry }
 import ./pay { Money }
 import ./payments { Installment }
-import ./sessions { Cancellation, Closure, Work }
+import ./sessions { Cancellation, Closure, Ending, Work }
 import ./standings
 import ./terms
 
@@ -23,6 +23,7 @@ data Statement is Json {
   id: Int,
   term_id: Int,
   teacher_id: Int,
+  ending: Ending?,
   earned: Money,
   likely: Money,
   expected: Money,
@@ -75,6 +76,7 @@ fn show_statement(user: MaybeStaff<Text>, edit tx: Tx, id: Int) -> Statement {
     id,
     term_id: book.term.id,
     teacher_id: book.contract.teacher_id,
+    ending: book.ending,
     earned: total.earned,
     likely: total.likely,
     expected: total.expected,

@@ -1,0 +1,103 @@
+import keys
+import sql
+import tasks
+import server/scenarios
+import ./fall { teach }
+import ./leaving { add_class_at, end, with_term }
+import ./scene { admin, cover, statement }
+
+with scenarios
+with Keys, keys.KeyChecks = scene.fake_keys()
+
+test "a contract is ended once, which its statement and the overview show until it's undone" {
+  with_term((term, ann, _) => {
+    (before, ended) = (statement(ann).body, end(ann, "teacher"))
+    expect ended.status() == 201
+    expect ended.body == `{"last_day":"2026-10-20","by":"teacher","notified_on":"2027-01-09"}`
+    expect statement(ann).json_at("ending") == ended.body
+    expect admin().get("/terms/{term}/overview").text_at("teachers.0.last_day") == "2026-10-20"
+    expect end(ann, "teacher").status() == 409
+
+    expect leaving.undo_ending(ann).status() == 204 and statement(ann).body == before
+    expect not admin().get("/terms/{term}/overview").contains("last_day")
+    expect leaving.undo_ending(ann).status() == 404
+  })
+}
+
+test "the last day is in the term, and no report starts after it" {
+  with_term((_, ann, _) => {
+    for day in ["2026-08-31", "2026-12-19"] {
+      expect end(ann, "teacher", last_day: day).status() == 400
+    }
+
+    expect end(ann, "teacher", last_day: "2026-10-18").status() == 409
+    expect not statement(ann).contains("ending")
+    expect end(ann, "teacher", last_day: each("2026-10-19", "2026-12-18")).status() == 201
+  })
+}
+
+test "notice isn't in the future, and the department has to date it if the last day is past" {
+  with_term((_, ann, _) => {
+    fall.go_to("2026-10-21")
+    undated = end(ann, "department")
+    expect undated.status() == 400 and undated.contains("notified_on")
+    for by in ["department", "teacher"] { expect end(ann, by, "2026-10-22").status() == 400 }
+    expect end(ann, "department", last_day: "2026-10-21").text_at("notified_on") == "2026-10-21"
+  })
+}
+
+test "an ended contract takes reports and sessions up to its last day, and none after" {
+  with_term((_, ann, bo) => {
+    his = scene.with_line(bo.person(), add_class_at(bo, "lines", "2026-10-21T09:00"))
+    expect end(ann, "teacher").status() == 201
+    for reply in [
+      teach(ann, "2026-10-21T00:00"),
+      add_class_at(ann, "lines", "2026-10-21T00:00"),
+      add_class_at(ann, "added-work", "2026-10-21T00:00"),
+      admin().post(
+        "/contracts/{ann.contract}/lines",
+        scene.line_json("FR2", "2026-10-14T09:00", weeks: 2),
+      ),
+      cover(his, his.sessions, ann.id),
+    ] {
+      expect reply.status() == 409
+    }
+
+    expect add_class_at(ann, "added-work", "2026-10-20T23:59").status() == 201
+    expect teach(ann, "2026-10-20T23:59").int_at("credits.0.minutes") == 90
+  })
+}
+
+test "of an ending and a later report that are sent at once, only one is saved" {
+  with_term(0, (_, ann, _) => {
+    delay = 1ms * each(0, 1, 2, 4)
+    replies = tasks.map_index(2, i => {
+      if i == 0 { return teach(ann, "2026-10-26T09:00").status() }
+      scenarios.wait(delay)
+      end(ann, "teacher").status()
+    })
+
+    expect replies.sorted() == [201, 409]
+  })
+}
+
+test "once its term is settled, a contract can't be ended, and its ending can't be changed" {
+  with_term((term, ann, bo) => {
+    expect end(ann, "teacher").status() == 201
+    for month in ["10", "11", "12"] { expect scene.pay_for(term, "2026-{month}").status() == 201 }
+    expect scene.settle(term).status() == 201
+
+    for reply in [end(bo, "teacher"), leaving.undo_ending(ann)] {
+      expect reply.text_at("code") == "term_settled"
+    }
+
+    refused: List<(Sql, Str)> = [
+      ("insert into ending values (2, '2026-10-20', 'teacher', '2026-10-20')", "ending_added"),
+      ("update ending set last_day = '2026-10-21'", "ending_changed"),
+      ("delete from ending", "ending_deleted"),
+    ]
+    for (change, rule) in refused {
+      expect scene.refusal_of(change).contains("{rule}_while_open")
+    }
+  })
+}
