@@ -75,7 +75,7 @@ pub fn load(edit tx: Tx, records: Records, term: Term, contract: Contract) -> Bo
     lines: tx.all<Line>(
       "select * from {records.lines} where contract_id = {contract.id} order by id"
     ),
-    sessions: load_sessions(edit tx, records, contract),
+    sessions: load_sessions(edit tx, records, contract, ending),
     reports: load_reports(edit tx, records, contract),
   }
 }
@@ -124,7 +124,12 @@ fn SessionRow.group_closure(self) -> Closure? {
   }
 }
 
-fn load_sessions(edit tx: Tx, records: Records, contract: Contract) -> List<Session> {
+fn load_sessions(
+  edit tx: Tx,
+  records: Records,
+  contract: Contract,
+  ending: Ending?,
+) -> List<Session> {
   rows = tx.all<SessionRow>("""
     select session.*, line.group_name, line.work, closure.from_day as closed_from,
       closure.notified_on as closure_notified_on, closure.merged_into
@@ -147,5 +152,6 @@ fn load_sessions(edit tx: Tx, records: Records, contract: Contract) -> List<Sess
     is_covered: row.covered_by is not none,
     cancellation: row.cancellation(),
     group_closure: row.group_closure(),
+    contract_ending: ending,
   })
 }

@@ -2,8 +2,8 @@ import keys
 import sql
 import tasks
 import server/scenarios
-import ./fall { teach }
-import ./leaving { add_class_at, end, with_term }
+import ./fall { earned, teach }
+import ./leaving { add_class_at, call_off, end, figures, with_term }
 import ./scene { admin, cover, statement }
 
 with scenarios
@@ -99,5 +99,81 @@ test "once its term is settled, a contract can't be ended, and its ending can't 
     for (change, rule) in refused {
       expect scene.refusal_of(change).contains("{rule}_while_open")
     }
+  })
+}
+
+// ## Later sessions
+// October 26 is Ann's session 7.
+
+test "a teacher who leaves neither owes their later classes nor is paid for them" {
+  with_term((_, ann, _) => {
+    if each(false, true) { call_off(ann.sessions[7], "2026-10-22") }
+    expect end(ann, "teacher").status() == 201
+    expect scene.statuses(ann, 15) == "worked ".repeat(7) + "called_off ".repeat(8).trim()
+    expect figures(ann, ["earned", "expected", "minutes_owed"]) == "420.00 420.00 0"
+  })
+}
+
+test "the department pays for a later class if its earliest notice was short" {
+  cases: List<(Str, Str?, Str)> = [
+    ("2026-10-20", none, "short_notice 480.00"),
+    ("2026-10-19", none, "called_off 420.00"),
+    ("2026-10-20", "2026-10-01", "called_off 420.00"),
+  ]
+  (notified_on, canceled_on, outcome) = each(cases)
+  is_canceled_first = each(true, false)
+  with_term((_, ann, _) => {
+    if is_canceled_first and canceled_on is some(day) { call_off(ann.sessions[7], day) }
+    expect end(ann, "department", notified_on).status() == 201
+    if not is_canceled_first and canceled_on is some(day) { call_off(ann.sessions[7], day) }
+    expect figures(ann, ["lines.0.sessions.7.status", "earned"]) == outcome
+  })
+}
+
+test "work that's done by the last day counts toward a later session, whenever it's reported" {
+  with_term((_, ann, _) => {
+    batch = scene.line_json("FR1", "2026-12-10T09:00", minutes: 120, work: "grading", rate: 30)
+    expect admin().post("/contracts/{ann.contract}/lines", batch).status() == 201
+    expect scene.report(ann, "2026-10-15T09:00", work: "grading").status() == 201
+    expect end(ann, "teacher").status() == 201
+    expect figures(ann, ["earned", "expected"]) == "450.00 450.00"
+
+    expect leaving.undo_ending(ann).status() == 204
+    expect figures(ann, ["expected"]) == "960.00"
+    expect scene.amounts(ann, "planned") == "245.00 245.00 245.00"
+
+    expect end(ann, "teacher").status() == 201
+    expect teach(ann, "2026-10-20T09:00", makeup_for: "2026-11-02T09:00").status() == 201
+    expect earned(ann) == "510.00"
+  })
+}
+
+test "an absence is owed again if its makeup was ordered for after the last day" {
+  fall.with_order(60, (_, ann) => {
+    expect end(ann, "teacher", last_day: "2026-09-23").status() == 201
+    expect figures(ann, ["expected", "minutes_owed", "minutes_behind"]) == "0.00 90 90"
+  })
+}
+
+test "a later session isn't in the way of one that runs past the last midnight" {
+  with_term((_, ann, _) => {
+    expect add_class_at(ann, "lines", "2026-10-21T00:00").status() == 201
+    expect add_class_at(ann, "lines", "2026-10-20T23:00").text_at("code") == "double_booked"
+    expect end(ann, "teacher").status() == 201
+    expect add_class_at(ann, "lines", "2026-10-20T23:00").status() == 201
+  })
+}
+
+test "an ending changes nothing for a colleague who shares the group, covers or is covered" {
+  with_term((_, ann, bo) => {
+    his = scene.with_line(bo.person(), add_class_at(bo, "lines", "2026-10-27T09:00"))
+    expect add_class_at(bo, "lines", "2026-10-28T09:00").status() == 201
+    expect cover(his, his.sessions, ann.id).status() == 201
+    expect cover(ann, ann.sessions[7..8], bo.id).status() == 201
+
+    before = statement(bo).body
+    expect end(ann, each("teacher", "department"), "2026-10-20").status() == 201
+    expect statement(bo).body == before
+    expect figures(ann, ["lines.0.sessions.7.status"]) == "covered"
   })
 }

@@ -32,6 +32,18 @@ pub fn undo_ending(teacher: Teacher) -> Reply {
   admin().delete("/contracts/{teacher.contract}/ending")
 }
 
+// The department cancels it.
+pub fn call_off(session: Int, notified_on: Str) {
+  body = json.object().put("by", "department").put("notified_on", notified_on)
+  expect admin().post("/sessions/{session}/cancellation", body.finish()).status() == 204
+}
+
+// Some fields of a teacher's statement.
+pub fn figures(teacher: Teacher, fields: [Str]) -> Text {
+  shown = scene.statement(teacher)
+  fields.map(field => shown.text_at(field)).join(" ")
+}
+
 // One class of FR1, by the route "lines" or "added-work".
 pub fn add_class_at(teacher: Teacher, route: Str, at: Str) -> Reply {
   admin().post(

@@ -188,7 +188,7 @@ pub fn check_makeup(work: Work, at: LocalTime, missed: LocalTime) {
 fn clash(a: Session, b: Session) -> Bool {
   if a.at == b.at and a.work == b.work and a.group == b.group { return true }
   if a.work == :grading or b.work == :grading or not a.is_on() or not b.is_on() { return false }
-  a.overlaps(b.at, b.minutes)
+  a.ending() is none and b.ending() is none and a.overlaps(b.at, b.minutes)
 }
 
 pub fn find_open(admin: Administrator, edit tx: Tx, id: Int) -> (Line, Book) {

@@ -41,7 +41,8 @@ pub data Session {
   makeup_for: LocalTime? = none,  // set if the department ordered this makeup as extra work
   is_covered: Bool = false,       // A colleague has it now, as a session of their own.
   cancellation: Cancellation? = none,
-  group_closure: Closure? = none,  // which may come after this session
+  group_closure: Closure? = none,   // which may come after this session
+  contract_ending: Ending? = none,  // and so may this
 }
 
 // What becomes of the minutes of a session that haven't been worked: whether they're paid anyway,
@@ -64,7 +65,14 @@ pub fn Session.closure(self) -> Closure? {
   if closure.from <= @at.date { closure } else { none }
 }
 
-// Whether its teacher is still meant to work it as scheduled.
+// The ending of its contract, if this is a later session.
+pub fn Session.ending(self) -> Ending? {
+  ending = try @contract_ending
+  if ending.last_day < @at.date { ending } else { none }
+}
+
+// Whether it's still its teacher's, and to take place as scheduled. An ending doesn't change that,
+// since work that's done before one still counts, and the group goes on.
 pub fn Session.is_on(self) -> Bool {
   claim result == (not @is_covered and @cancellation is none and not is_ended(self))
 
@@ -81,12 +89,26 @@ spec fn is_ended(session: Session) -> Bool {
   session.group_closure is some(closure) and closure.from <= session.at.date
 }
 
+// Whether it's after the last day of a contract that this party ended.
+spec fn is_dropped_by(party: Party, session: Session) -> Bool {
+  session.contract_ending is some(ending)
+    and ending.by == party
+    and days_ahead(ending.last_day, session) >= 1
+}
+
+spec fn is_later(session: Session) -> Bool {
+  is_dropped_by(:teacher, session) or is_dropped_by(:department, session)
+}
+
 // Whether the teacher heard at least `days` ahead that the session was off.
 spec fn was_warned(session: Session, days: Int) -> Bool {
   (session.cancellation is some(canceled) and days_ahead(canceled.notified_on, session) >= days)
     or (is_ended(session)
       and session.group_closure is some(closure)
       and days_ahead(closure.notified_on, session) >= days)
+    or (is_later(session)
+      and session.contract_ending is some(ending)
+      and days_ahead(ending.notified_on, session) >= days)
 }
 
 spec fn days_ahead(day: Date, session: Session) -> Int {
@@ -98,38 +120,49 @@ pub fn Session.fate(self, policy: Policy, today: Date) -> Fate {
   claim result.is_earned
     == (not @is_covered
       and @work != :grading
-      and (@cancellation is not none or is_ended(self))
+      and (@cancellation is not none or is_ended(self) or is_dropped_by(:department, self))
+      and not is_dropped_by(:teacher, self)
       and not (@cancellation is some(canceled) and canceled.by == :teacher)
       and not was_warned(self, policy.notice_days))
 
   // Nobody is paid for, or asked to make up, a session that a colleague took.
   claim if @is_covered { not result.is_expected and not result.is_owed }
 
+  // Nobody owes work after their last day, or has installments that count on any.
+  claim if is_later(self) {
+    not result.is_owed and result.is_expected == result.is_earned
+  }
+
+  claim (result == :covered) == @is_covered
+
   // A session that nobody called off stays in the installments, and is owed until it's worked.
-  claim if not @is_covered and @cancellation is none and not is_ended(self) {
+  claim if not @is_covered and @cancellation is none and not is_ended(self) and not is_later(self) {
     result.is_expected and result.is_owed
   }
 
   // It's overdue once the days for reporting it have passed, and absent if only the teacher is off.
-  claim (result is :due | :overdue) == @is_on()
-  claim if @is_on() {
+  claim (result is :due | :overdue) == (@is_on() and not is_later(self))
+  claim if @is_on() and not is_later(self) {
     (result == :overdue) == (-days_ahead(today, self) > policy.report_days)
   }
 
   claim (result == :absent)
     == (not @is_covered
       and not is_ended(self)
+      and not is_later(self)
       and @cancellation is some(canceled)
       and canceled.by == :teacher)
 
   if @is_covered { return :covered }
-  if @is_on() {
+  if @ending() is some(ending) {
+    if ending.by == :teacher or @is_in_time(ending.notified_on, policy) { return :called_off }
+  } else if @is_on() {
     return if time.days_between(@at.date, today) > policy.report_days { :overdue } else { :due }
   }
 
   if @cancellation is some(canceled) {
     if canceled.by == :teacher {
-      return if @closure() is none { :absent } else { :called_off }
+      return if @closure() is none and @ending() is none { :absent } else { :called_off }
     }
 
     if @is_in_time(canceled.notified_on, policy) { return :called_off }
@@ -149,4 +182,16 @@ fn Session.is_in_time(self, notified_on: Date, policy: Policy) -> Bool {
 pub proof fn pay_ignores_the_clock(session: Session, policy: Policy, a: Date, b: Date) {
   claim session.fate(policy, a).is_earned == session.fate(policy, b).is_earned
   claim session.fate(policy, a).is_expected == session.fate(policy, b).is_expected
+}
+
+// Ending a contract takes nothing from the days up to its last.
+pub proof fn ending_spares_earlier_days(
+  session: Session,
+  ending: Ending,
+  policy: Policy,
+  today: Date,
+) {
+  require session.contract_ending is none and session.at.date <= ending.last_day
+  claim Session { ..session, contract_ending: ending }.fate(policy, today)
+    == session.fate(policy, today)
 }

@@ -1,4 +1,4 @@
-import ./samples { canceled, class, closed, covered, grading, march }
+import ./samples { canceled, class, closed, covered, ended, grading, march }
 
 fn fate_on(day: Int, session: Session) -> Fate { session.fate(samples.policy, march(day)) }
 
@@ -33,4 +33,29 @@ test "an absence is unpaid, and is owed unless the group had closed" {
 test "grading that's called off and a class that's covered are never payable" {
   expect fate_on(20, canceled(grading(10, 600), :department, 10)) == :called_off
   expect fate_on(20, covered(closed(class(10), 10, 10))) == :covered
+}
+
+// A class or a batch on the 10th, which anyone may have canceled, early or late.
+fn each_session() -> Session {
+  session = each(class(10), grading(10, 600), covered(class(10)))
+  if each(false, true) { canceled(session, each(Party.all), each(7, 8)) } else { session }
+}
+
+test "nothing after the last day is paid or owed if the teacher left" {
+  session = closed(each_session(), from: each(10, 11), notified: 10)
+  expect fate_on(20, ended(session, :teacher, last_day: 9, notified: 9))
+    == if session.is_covered { :covered } else { :called_off }
+}
+
+test "the department's ending is like a closure on the next day" {
+  (session, last_day, notified) = (each_session(), each(9, 10), each(7, 8))
+  expect fate_on(20, ended(session, :department, last_day, notified))
+    == fate_on(20, closed(session, last_day + 1, notified))
+}
+
+test "of a closure and the department's ending, the earlier notice counts" {
+  expect fate_on(20, ended(closed(class(10), 10, 1), :department, 9, 9)) == :called_off
+  expect fate_on(20, ended(closed(class(10), 10, 9), :department, 9, 1)) == :called_off
+  expect fate_on(20, ended(closed(class(10), 10, 9), :department, 9, 9)) == :short_notice
+  expect fate_on(20, ended(closed(class(10), 11, 1), :department, 9, 9)) == :short_notice
 }
