@@ -477,5 +477,31 @@ pub Migrations is db.Schema {
       "ending",
       "not exists (select 1 from settlement where contract_id = old.contract_id)",
     ),
+
+    // A month pays just the contracts that aren't settled, and didn't end before it.
+    db_rules.on_insert(
+      "payroll_pays_everyone_left",
+      "payroll",
+      """
+        not exists (
+          select 1 from contract
+          where contract.term_id = new.term_id
+            and not exists (select 1 from installment
+              where installment.contract_id = contract.id and installment.month = new.month)
+            and not exists (select 1 from settlement where settlement.contract_id = contract.id)
+            and not exists (select 1 from ending
+              where ending.contract_id = contract.id and to_char(ending.last_day, 'YYYY-MM') < new.month))
+        """,
+    ),
+    db_rules.drop("payroll_pays_everyone"),
+    db_rules.on_insert(
+      "installment_is_due",
+      "installment",
+      """
+        not exists (select 1 from settlement where contract_id = new.contract_id)
+        and not exists (select 1 from ending
+          where contract_id = new.contract_id and to_char(last_day, 'YYYY-MM') < new.month)
+        """,
+    ),
   ]
 }

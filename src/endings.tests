@@ -3,8 +3,8 @@ import sql
 import tasks
 import server/scenarios
 import ./fall { earned, teach }
-import ./leaving { add_class_at, call_off, end, figures, with_term }
-import ./scene { admin, cover, statement }
+import ./leaving { add_class_at, call_off, end, figures, items, with_term }
+import ./scene { admin, amounts, cover, pay_for, refusal_of, statement }
 
 with scenarios
 with Keys, keys.KeyChecks = scene.fake_keys()
@@ -84,7 +84,7 @@ test "of an ending and a later report that are sent at once, only one is saved" 
 test "once its term is settled, a contract can't be ended, and its ending can't be changed" {
   with_term((term, ann, bo) => {
     expect end(ann, "teacher").status() == 201
-    for month in ["10", "11", "12"] { expect scene.pay_for(term, "2026-{month}").status() == 201 }
+    for month in ["10", "11", "12"] { expect pay_for(term, "2026-{month}").status() == 201 }
     expect scene.settle(term).status() == 201
 
     for reply in [end(bo, "teacher"), leaving.undo_ending(ann)] {
@@ -96,9 +96,7 @@ test "once its term is settled, a contract can't be ended, and its ending can't 
       ("update ending set last_day = '2026-10-21'", "ending_changed"),
       ("delete from ending", "ending_deleted"),
     ]
-    for (change, rule) in refused {
-      expect scene.refusal_of(change).contains("{rule}_while_open")
-    }
+    for (change, rule) in refused { expect refusal_of(change).contains("{rule}_while_open") }
   })
 }
 
@@ -140,7 +138,7 @@ test "work that's done by the last day counts toward a later session, whenever i
 
     expect leaving.undo_ending(ann).status() == 204
     expect figures(ann, ["expected"]) == "960.00"
-    expect scene.amounts(ann, "planned") == "245.00 245.00 245.00"
+    expect amounts(ann, "planned") == "245.00 245.00 245.00"
 
     expect end(ann, "teacher").status() == 201
     expect teach(ann, "2026-10-20T09:00", makeup_for: "2026-11-02T09:00").status() == 201
@@ -175,5 +173,80 @@ test "an ending changes nothing for a colleague who shares the group, covers or 
     expect end(ann, each("teacher", "department"), "2026-10-20").status() == 201
     expect statement(bo).body == before
     expect figures(ann, ["lines.0.sessions.7.status"]) == "covered"
+  })
+}
+
+// ## Installments
+
+test "the rest is paid by the month of the last day, and later payrolls leave the contract out" {
+  with_term((term, ann, bo) => {
+    expect end(ann, "teacher").status() == 201
+    expect statement(ann).json_at("planned") == `[{"month":"2026-10","amount":195.00}]`
+    expect items(pay_for(term, "2026-10")) == [(ann.contract, "195.00"), (bo.contract, "0.00")]
+    for month in ["2026-11", "2026-12"] {
+      expect items(pay_for(term, month)) == [(bo.contract, "0.00")]
+    }
+
+    settled = scene.settle(term)
+    expect items(settled) == [(ann.contract, "0.00"), (bo.contract, "0.00")]
+    expect settled.json_at("items.0.earned") == "420.00"
+  })
+}
+
+test "short notice is in the plan, and a month counts from its first day to its last" {
+  (last_day, planned) =
+    each(("2026-10-20", "255.00"), ("2026-10-31", "255.00"), ("2026-11-01", "127.50 127.50"))
+  with_term((_, ann, _) => {
+    expect end(ann, "department", "2026-10-20", last_day).status() == 201
+    expect amounts(ann, "planned") == planned
+  })
+}
+
+test "if the last day's month has been paid, the difference waits for the settlement" {
+  with_term((term, ann, _) => {
+    for month in ["2026-10", "2026-11"] { expect pay_for(term, month).json_at("total") == "225.00" }
+    expect end(ann, "teacher").status() == 201
+    expect amounts(ann, "planned") == "" and amounts(ann, "installments") == "225.00 225.00 225.00"
+    expect admin().get("/terms/{term}/overview").json_at("teachers.0.likely_overpayment")
+      == "255.00"
+
+    expect pay_for(term, "2026-12").json_at("total") == "0.00"
+    expect scene.settle(term).json_at("items.0.amount") == "-255.00"
+  })
+}
+
+test "the head doesn't expect an overpayment from months that won't pay the contract" {
+  with_term(0, (term, ann, _) => {
+    expect end(ann, "teacher", last_day: "2026-09-30").status() == 201
+    expect figures(ann, ["expected", "paid"]) == "240.00 225.00"
+    expect admin().get("/terms/{term}/overview").json_at("teachers.0.likely_overpayment")
+      == "225.00"
+  })
+}
+
+test "undoing an ending doesn't bring back a month that left the contract out" {
+  with_term((term, ann, _) => {
+    expect end(ann, "teacher").status() == 201
+    for month in ["2026-10", "2026-11"] { expect pay_for(term, month).status() == 201 }
+    november = admin().get("/terms/{term}/payrolls/2026-11").body
+
+    expect leaving.undo_ending(ann).status() == 204
+    expect statement(ann).json_at("planned") == `[{"month":"2026-12","amount":480.00}]`
+    expect admin().get("/terms/{term}/payrolls/2026-11").body == november
+  })
+}
+
+test "the database has an ended contract paid up to the month of its last day, and no later" {
+  with_term((term, ann, _) => {
+    expect end(ann, "teacher").status() == 201
+    expect refusal_of("""
+      with paid as (insert into payroll values (1, '2026-10', 0))
+      insert into installment values (2, 1, '2026-10', 0)
+      """)
+      .contains("payroll_pays_everyone")
+
+    for month in ["2026-10", "2026-11"] { expect pay_for(term, month).status() == 201 }
+    expect refusal_of("insert into installment values (1, 1, '2026-11', 0)")
+      .contains("installment_is_due")
   })
 }

@@ -44,6 +44,14 @@ pub fn figures(teacher: Teacher, fields: [Str]) -> Text {
   fields.map(field => shown.text_at(field)).join(" ")
 }
 
+// Each contract in a payroll or a term's settlement, with its amount.
+pub fn items(reply: Reply) -> List<(Int, Text)> {
+  List.filled_by(
+    reply.int_at("items.size"),
+    i => (reply.int_at("items.{i}.contract_id"), reply.json_at("items.{i}.amount")),
+  )
+}
+
 // One class of FR1, by the route "lines" or "added-work".
 pub fn add_class_at(teacher: Teacher, route: Str, at: Str) -> Reply {
   admin().post(

@@ -69,7 +69,7 @@ fn show_overview(staff: Staff<Text>, edit tx: Tx, id: Int) -> Overview {
         total.likely,
         total.expected,
         payments.paid(),
-        unpaid.size,
+        payments.months_left(book.ending, unpaid).size,
       ),
     })
   }

@@ -4,6 +4,7 @@ import sql { Row }
 import time { YearMonth }
 import ./earnings { Earnings }
 import ./pay { Money }
+import ./sessions { Ending }
 
 pub data Installment is Json, Row { month: YearMonth, amount: Money }
 
@@ -27,6 +28,28 @@ pub fn Payments.figures(self, worked_out: Earnings) -> Earnings {
   amount = @settlement else return worked_out
   earned = @paid() + amount
   Earnings { ..worked_out, earned, likely: earned, expected: max(worked_out.expected, earned) }
+}
+
+// Those of the term's unpaid months that have an installment for this contract.
+pub fn Payments.months_left(self, ending: Ending?, unpaid: [YearMonth]) -> List<YearMonth> {
+  claim result == unpaid.filter(month => is_paid_in(month, self, ending))
+
+  unpaid.filter(month => @is_due(month, ending))
+}
+
+pub fn Payments.is_due(self, month: YearMonth, ending: Ending?) -> Bool {
+  claim result == is_paid_in(month, self, ending)
+
+  if @settlement is not none { return false }
+  ended = ending else return true
+  month <= ended.last_day.year_month()
+}
+
+// The contract isn't settled, and didn't end in an earlier month.
+pub spec fn is_paid_in(month: YearMonth, payments: Payments, ending: Ending?) -> Bool {
+  payments.settlement is none
+    and not (ending is some(ended)
+      and ended.last_day.year * 12 + ended.last_day.month < month.year * 12 + month.month)
 }
 
 pub fn Payments.plan(self, expected: Money, unpaid: [YearMonth]) -> List<Installment> {

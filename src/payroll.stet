@@ -11,7 +11,7 @@ import ./books
 import ./calendar
 import ./contracts { Contract }
 import ./pay { Money }
-import ./payments { Payments }
+import ./payments { Payments, is_paid_in }
 import ./standings
 import ./terms { Term }
 
@@ -44,7 +44,7 @@ fn pay_month(admin: Administrator, edit tx: Tx, id: Int, new: NewPayroll) -> Cre
 
   var items = List<Payment>()
   for contract in contracts.in_term(edit tx, admin.records(), term) {
-    items.push(work_out(admin, edit tx, term, contract, unpaid, today))
+    if work_out(admin, edit tx, term, contract, unpaid, today) is some(item) { items.push(item) }
   }
 
   total = items.sum(item => item.amount)
@@ -56,6 +56,7 @@ fn pay_month(admin: Administrator, edit tx: Tx, id: Int, new: NewPayroll) -> Cre
   Created(Payroll { month: new.month, total, items })
 }
 
+// The contract's installment for the first of the unpaid months, if it has one.
 fn work_out(
   admin: Administrator,
   edit tx: Tx,
@@ -63,23 +64,34 @@ fn work_out(
   contract: Contract,
   unpaid: [YearMonth],
   today: Date,
-) -> Payment {
+) -> Payment? {
   // It's an even share of what this contract's own records say is left, rounded up to the cent.
+  // There's none once the contract is settled, or after the month of its last day.
   claim if succeeds {
-    result.contract_id == contract.id and any books.load(_, _, _, _) returned book {
+    any books.load(_, _, _, _) returned book {
       book.term == term
         and book.contract == contract
         and any books.load_payments(_, _, payee) returned payments {
           payee == contract
-            and result.amount.units
-              == share(standings.of(book, today).total.expected, payments, unpaid.size)
+            and (result is not none) == is_paid_in(unpaid[0], payments, book.ending)
+            and if result is some(item) {
+              item.contract_id == contract.id
+                and item.amount.units == share(
+                  standings.of(book, today).total.expected,
+                  payments,
+                  unpaid.count(month => is_paid_in(month, payments, book.ending)),
+                )
+            }
         }
     }
   }
 
   book = books.load(edit tx, admin.records(), term, contract)
+  payments = books.load_payments(edit tx, admin.records(), contract)
+  if not payments.is_due(unpaid[0], book.ending) { return none }
+
   expected = standings.of(book, today).total.expected
-  amount = books.load_payments(edit tx, admin.records(), contract).plan(expected, unpaid)[0].amount
+  amount = payments.plan(expected, payments.months_left(book.ending, unpaid))[0].amount
   Payment { contract_id: contract.id, teacher_id: contract.teacher_id, amount }
 }
 

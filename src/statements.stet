@@ -72,6 +72,7 @@ fn show_statement(user: MaybeStaff<Text>, edit tx: Tx, id: Int) -> Statement {
   payments = books.load_payments(edit tx, records, book.contract)
   standing = standings.of(book, calendar.today())
   total = payments.figures(standing.total)
+  months_left = payments.months_left(book.ending, terms.unpaid_months(edit tx, book.term))
   Statement {
     id,
     term_id: book.term.id,
@@ -84,7 +85,7 @@ fn show_statement(user: MaybeStaff<Text>, edit tx: Tx, id: Int) -> Statement {
     minutes_behind: total.minutes_behind,
     paid: payments.paid(),
     installments: payments.installments,
-    planned: payments.plan(total.expected, terms.unpaid_months(edit tx, book.term)),
+    planned: payments.plan(total.expected, months_left),
     settlement: payments.settlement,
     lines: standing.lines.map(each => line_view(each)),
   }
