@@ -32,6 +32,12 @@ pub fn undo_ending(teacher: Teacher) -> Reply {
   admin().delete("/contracts/{teacher.contract}/ending")
 }
 
+// A substitution at 44.00 that names no sessions.
+pub fn hand_on(teacher: Teacher, colleague_id: Int) -> Reply {
+  body = json.object().put("teacher_id", colleague_id).put("hourly_rate", 44)
+  admin().post("/lines/{teacher.line}/substitutions", body.finish())
+}
+
 // The department cancels it.
 pub fn call_off(session: Int, notified_on: Str) {
   body = json.object().put("by", "department").put("notified_on", notified_on)

@@ -12,13 +12,17 @@ import ./contracts
 import ./lines { AddedLine, Draft, Slot }
 import ./matching { Entry }
 import ./pay { Rate }
+import ./sessions { Session }
 
 pub fn add_routes(edit router: http.Router<Text>) {
   router.change("POST /lines/:id/substitutions", substitute)
 }
 
 // The rate has no default, since the first teacher's rate is no business of the colleague's.
-data NewSubstitution is Json { teacher_id: Int, hourly_rate: Rate, session_ids: List<Int> }
+data NewSubstitution { teacher_id: Int, hourly_rate: Rate, session_ids: List<Int>? = none }
+
+// Some clients write an empty list as null, and that mustn't hand on a whole line.
+NewSubstitution is Json { null_is_none = false }
 
 fn substitute(
   admin: Administrator,
@@ -28,10 +32,20 @@ fn substitute(
 ) -> Created<AddedLine> {
   (line, book) = lines.find_open(admin, edit tx, id)
   error.check(new.teacher_id != book.contract.teacher_id, "a teacher can't cover for themselves")
-  error.check(Set.of(new.session_ids).size == new.session_ids.size, "a session is listed twice")
 
   entries = book.timesheet().entries.filter(entry => entry.session.line_id == line.id)
-  slots = new.session_ids.map(session_id => slot_to_cover(entries, session_id))
+  session_ids = if book.ending is not none and new.session_ids is none {
+    left_to_hand_on(entries)
+  } else {
+    error.check_field(
+      "session_ids",
+      new.session_ids,
+      "is needed unless the contract has been ended",
+    )
+  }
+
+  error.check(Set.of(session_ids).size == session_ids.size, "a session is listed twice")
+  slots = session_ids.map(session_id => slot_to_cover(entries, session_id))
   draft = Draft {
     origin: :substitution,
     group: line.group,
@@ -44,7 +58,7 @@ fn substitute(
     else contracts.add(admin, edit tx, book.term, new.teacher_id)
   colleague = books.load(edit tx, admin.records(), book.term, contract)
   added = lines.add(admin, edit tx, colleague, draft)
-  for i, session_id in new.session_ids {
+  for i, session_id in session_ids {
     tx.must_change(
       "update {admin.sessions()} set covered_by = {added.session_ids[i]} where id = {session_id}"
     )
@@ -53,14 +67,29 @@ fn substitute(
   Created(added)
 }
 
+// The ids of the later sessions that still need a teacher.
+fn left_to_hand_on(entries: [Entry]) -> List<Int> {
+  left = entries.filter(entry => {
+    entry.session.ending() is not none and can_be_covered(entry.session) and entry.worked == 0
+  })
+
+  if left.is_empty() {
+    fail error.conflict("that line has no later session left to cover", code: "nothing_to_hand_on")
+  }
+
+  left.map(entry => entry.session.id)
+}
+
+// A teacher's absence or leaving is the usual reason for a cover.
+fn can_be_covered(session: Session) -> Bool {
+  not session.is_covered and session.closure() is none and session.cancellation?.by != :department
+}
+
 fn slot_to_cover(entries: [Entry], session_id: Int) -> Slot {
   entry = entries.first_where(each => each.session.id == session_id)
     else fail error.bad_request("session_ids has a session that isn't in this line")
   session = entry.session
-
-  // A teacher's absence is the usual reason for a cover.
-  is_called_off = session.closure() is not none or session.cancellation?.by == :department
-  if session.is_covered or is_called_off {
+  if not can_be_covered(session) {
     fail error.conflict("a session is off, or has been covered", code: "session_is_off")
   }
 

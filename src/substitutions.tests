@@ -3,6 +3,7 @@ import sql
 import tasks
 import server/scenarios
 import ./fall { earned, sep_7, teach }
+import ./leaving { end, figures, hand_on }
 import ./scene {
   add_class, add_person, admin, amounts, cancel, cover, covering, refusal_of, report, statement,
   statuses, with_class,
@@ -144,5 +145,66 @@ test "a makeup earns nothing a minute after the start of an order that a colleag
     _ = covering(ann, ann.sessions, add_person("bo"), rate: 40)
     makeup = teach(ann, "2026-09-24T09:01", makeup_for: sep_7)
     expect earned(ann) == "0.00" and makeup.text_at("problem") == "covered_by_colleague"
+  })
+}
+
+// ## Handing on an ended contract's line
+
+test "a colleague takes the later classes, and only they are paid for those" {
+  leaving.with_term((_, ann, bo) => {
+    leaving.call_off(ann.sessions[8], "2026-10-01")
+    too_soon = hand_on(ann, bo.id)
+    expect too_soon.status() == 400 and too_soon.contains("session_ids")
+
+    expect end(ann, "department", "2026-10-20").status() == 201
+    expect hand_on(ann, bo.id).int_at("session_ids.size") == 7
+    expect figures(bo, ["expected"]) == "462.00"
+      and amounts(bo, "planned") == "154.00 154.00 154.00"
+    expect figures(ann, ["lines.0.sessions.7.status", "earned"]) == "covered 420.00"
+    expect hand_on(ann, bo.id).status() == 409
+  })
+}
+
+test "handing on takes an absence, and nothing that's earlier, begun, covered or closed" {
+  leaving.with_term(6, (term, ann, bo) => {
+    expect cancel(ann.sessions[7], "teacher") == 204
+    expect teach(ann, "2026-10-20T09:00", makeup_for: "2026-11-02T09:00", minutes: 1).status()
+      == 201
+    expect cover(ann, ann.sessions[9..10], add_person("cy").id).status() == 201
+    expect scene.close(term, `{"group":"FR1","from":"2026-11-23","notified_on":"2026-11-22"}`)
+        .status()
+      == 201
+
+    expect end(ann, "teacher").status() == 201
+    expect hand_on(ann, bo.id).int_at("session_ids.size") == 2
+    expect figures(bo, ["lines.0.sessions.0.at", "lines.0.sessions.1.at"])
+      == "2026-10-26T09:00:00 2026-11-16T09:00:00"
+  })
+}
+
+test "handing on is checked like any substitution, and saves all or nothing" {
+  leaving.with_term((_, ann, bo) => {
+    expect leaving.add_class_at(bo, "lines", "2026-12-14T10:00").status() == 201
+    expect end(ann, "teacher").status() == 201
+    before = [statement(ann).body, statement(bo).body]
+
+    expect hand_on(ann, bo.id).text_at("code") == "double_booked"
+    expect hand_on(ann, ann.id).status() == 400
+    for listed in ["[]", "null"] {
+      body = "\{\"teacher_id\":{bo.id},\"hourly_rate\":44,\"session_ids\":{listed}}"
+      expect admin().post("/lines/{ann.line}/substitutions", body).status() == 400
+    }
+
+    expect [statement(ann).body, statement(bo).body] == before
+    expect end(bo, "teacher", last_day: "2026-12-13").status() == 201
+    expect hand_on(ann, bo.id).text_at("code") == "contract_ended"
+  })
+}
+
+test "when a line is handed on to two colleagues at once, only one gets it" {
+  leaving.with_term((_, ann, bo) => {
+    colleagues = [bo.id, add_person("cy").id]
+    expect end(ann, "teacher").status() == 201
+    expect tasks.map_index(2, i => hand_on(ann, colleagues[i]).status()).sorted() == [201, 409]
   })
 }
