@@ -250,3 +250,17 @@ test "the database has an ended contract paid up to the month of its last day, a
       .contains("installment_is_due")
   })
 }
+
+test "once its term is settled, an ended contract owes no hours, and any other still does" {
+  with_term(5, (term, ann, bo) => {
+    expect add_class_at(bo, "lines", "2026-10-27T09:00").status() == 201
+    expect end(ann, "teacher").status() == 201
+    expect figures(ann, ["minutes_owed", "minutes_behind"]) == "180 180"
+
+    for month in ["10", "11", "12"] { expect pay_for(term, "2026-{month}").status() == 201 }
+    expect scene.settle(term).status() == 201
+    expect figures(ann, ["minutes_owed", "minutes_behind"]) == "0 0"
+    expect figures(bo, ["minutes_owed", "minutes_behind"]) == "90 90"
+    expect admin().get("/terms/{term}/overview").json_at("hours_owed") == "1.50"
+  })
+}

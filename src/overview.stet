@@ -51,7 +51,7 @@ fn show_overview(staff: Staff<Text>, edit tx: Tx, id: Int) -> Overview {
     payments = books.load_payments(edit tx, records, contract)
     name =
       tx.one<Text>("select name from {access.accounts(staff)} where id = {contract.teacher_id}")
-    total = payments.figures(standing.total)
+    total = payments.figures(standing.total, book.ending)
     minutes_owed += total.minutes_owed
     teachers.push(TeacherView {
       contract_id: contract.id,

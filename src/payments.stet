@@ -14,20 +14,27 @@ pub fn Payments.paid(self) -> Money { @installments.sum(each => each.amount) }
 
 // The figures to show for a contract, given those that today's rules work out. A settlement is
 // final, and the database checks that it brings the installments to the pay that was settled.
-pub fn Payments.figures(self, worked_out: Earnings) -> Earnings {
+pub fn Payments.figures(self, worked_out: Earnings, ending: Ending?) -> Earnings {
   claim if @settlement is some(amount) {
     result.earned == @installments.sum(each => each.amount) + amount
       and result.likely == result.earned
       and result.expected == max(worked_out.expected, result.earned)
-      and result.minutes_owed == worked_out.minutes_owed
-      and result.minutes_behind == worked_out.minutes_behind
+      and result.minutes_owed == if ending is none { worked_out.minutes_owed } else { 0 }
+      and result.minutes_behind == if ending is none { worked_out.minutes_behind } else { 0 }
   } else {
     result == worked_out
   }
 
   amount = @settlement else return worked_out
   earned = @paid() + amount
-  Earnings { ..worked_out, earned, likely: earned, expected: max(worked_out.expected, earned) }
+  settled = Earnings {
+    ..worked_out,
+    earned,
+    likely: earned,
+    expected: max(worked_out.expected, earned),
+  }
+
+  if ending is none { settled } else { Earnings { ..settled, minutes_owed: 0, minutes_behind: 0 } }
 }
 
 // Those of the term's unpaid months that have an installment for this contract.

@@ -67,11 +67,17 @@ fn show_statement(user: MaybeStaff<Text>, edit tx: Tx, id: Int) -> Statement {
       and result.expected >= result.earned
   }
 
+  // Once it's settled it plans nothing, and if it was ended, it owes nothing.
+  claim if succeeds and result.settlement is not none {
+    result.planned.is_empty()
+      and (result.ending is none or (result.minutes_owed == 0 and result.minutes_behind == 0))
+  }
+
   records = access.visible_to(user)
   book = books.find(edit tx, records, id)
   payments = books.load_payments(edit tx, records, book.contract)
   standing = standings.of(book, calendar.today())
-  total = payments.figures(standing.total)
+  total = payments.figures(standing.total, book.ending)
   months_left = payments.months_left(book.ending, terms.unpaid_months(edit tx, book.term))
   Statement {
     id,
