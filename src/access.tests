@@ -11,18 +11,19 @@ with scenarios
 with Keys, keys.KeyChecks = scene.fake_keys()
 
 // A term that ended in January and has been paid, so that it can be settled.
-fn add_past_term(teacher: Teacher, group: Str, at: Str) -> Int {
+fn add_past_term(teacher: Teacher, group: Str, at: Str) -> (Int, Teacher) {
   dates = `{"name":"Winter","starts_on":"2027-01-04","ends_on":"2027-01-29","report_days":2}`
   (term, person) =
     (admin().post("/terms", dates).int_at("id"), Person { id: teacher.id, client: teacher.client })
   line = admin().post("/contracts/{scene.hire(term, person)}/lines", line_json(group, at, weeks: 2))
-  expect report(scene.with_line(person, line), at, group: group).status() == 201
+  hired = scene.with_line(person, line)
+  expect report(hired, at, group: group).status() == 201
   expect scene.pay_for(term, "2027-01").status() == 201
-  term
+  (term, hired)
 }
 
 // A teacher whose contract has one of everything, and who has a settled term behind them, and
-// another that's ready to be settled.
+// another that's ready to be settled, whole or for them alone.
 fn set_up_teacher(name: Str) -> Customer {
   (head, term, group) = (scene.add_person("the head", "head").client, scene.add_term(), "{name} 1")
   teacher = scene.add_class(term, name, group)
@@ -50,8 +51,9 @@ fn set_up_teacher(name: Str) -> Customer {
       == 201
   }
 
-  expect scene.settle(add_past_term(teacher, group, "2027-01-04T09:00")).status() == 201
-  _ = add_past_term(teacher, group, "2027-01-05T09:00")
+  expect scene.settle(add_past_term(teacher, group, "2027-01-04T09:00").0).status() == 201
+  (_, left) = add_past_term(teacher, group, "2027-01-05T09:00")
+  expect leaving.end(left, "teacher", last_day: "2027-01-06").status() == 201
   expect leaving.end(teacher, "department", "2027-03-01", last_day: "2027-05-12").status() == 201
 
   Customer {
@@ -67,6 +69,7 @@ fn set_up_teacher(name: Str) -> Customer {
       "/contracts/:id/lines",
       "/contracts/:id/added-work",
       "/contracts/:id/ending",
+      "/contracts/:id/settlement",
       "/lines/*",
       "/sessions/*",
       "/closures/*",

@@ -51,16 +51,28 @@ fn has_one_line_for_each(lines: [Line], contracted: [Session]) -> Bool {
 
 pub fn Book.timesheet(self) -> Timesheet { matching.timesheet(@sessions, @reports) }
 
+// The closures of a contract's groups, by name. A contract that's settled alone keeps its own copy,
+// since those groups can still be closed and reopened for everyone else.
+pub type Closures = Map<Text, Closure>
+
+pub fn Book.closures(self) -> Closures {
+  var closures = Map<Text, Closure>()
+  for session in @sessions {
+    if session.group_closure is some(closure) { closures[session.group] = closure }
+  }
+
+  closures
+}
+
 pub fn find(edit tx: Tx, records: Records, contract_id: Int) -> Book {
   contract = contracts.find(edit tx, records, contract_id)
   term = terms.find(edit tx, contract.term_id)
   load(edit tx, records, term, contract)
 }
 
-// Like `find`, for a change. It fails if the term has been settled.
+// Like `find`, for a change. It fails if the contract has been settled.
 pub fn find_open(edit tx: Tx, records: Records, contract_id: Int) -> Book {
-  contract = contracts.find(edit tx, records, contract_id)
-  term = terms.find_open(edit tx, contract.term_id)
+  (term, contract) = contracts.find_open(edit tx, records, contract_id)
   load(edit tx, records, term, contract)
 }
 
@@ -141,6 +153,7 @@ fn load_sessions(
     order by session.at, session.id
     """)
 
+  kept = if ending is none { none } else { kept_closures(edit tx, records, contract) }
   rows.map(row => Session {
     id: row.id,
     line_id: row.line_id,
@@ -151,7 +164,19 @@ fn load_sessions(
     makeup_for: row.makeup_for,
     is_covered: row.covered_by is not none,
     cancellation: row.cancellation(),
-    group_closure: row.group_closure(),
+    group_closure: if kept is some(closures) {
+      closures.get(row.group_name)
+    } else {
+      row.group_closure()
+    },
     contract_ending: ending,
   })
+}
+
+// It's none unless the contract was settled alone.
+fn kept_closures(edit tx: Tx, records: Records, contract: Contract) -> Closures? {
+  kept = try tx.one<json.AsText<Closures>>("""
+    select closures from {records.settlements} where contract_id = {contract.id} and is_alone
+    """)
+  kept.value
 }

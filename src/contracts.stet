@@ -26,6 +26,26 @@ pub fn find(edit tx: Tx, records: Records, id: Int) -> Contract {
   error.found(tx.find<Contract>(records.contracts, id))
 }
 
+// Every change to a contract's records begins here. It fails if the contract has been settled, with
+// its term or alone.
+pub fn find_open(edit tx: Tx, records: Records, id: Int) -> (Term, Contract) {
+  contract = find(edit tx, records, id)
+  term = terms.find_open(edit tx, contract.term_id)
+  if is_settled(edit tx, records, contract) {
+    fail error.conflict(
+      "that would change a contract that has been settled",
+      code: "contract_settled",
+    )
+  }
+
+  (term, contract)
+}
+
+pub fn is_settled(edit tx: Tx, records: Records, contract: Contract) -> Bool {
+  tx.one<Int>("select contract_id from {records.settlements} where contract_id = {contract.id}")
+    is not none
+}
+
 pub fn in_term(edit tx: Tx, records: Records, term: Term) -> List<Contract> {
   tx.all<Contract>("select * from {records.contracts} where term_id = {term.id} order by id")
 }

@@ -503,5 +503,33 @@ pub Migrations is db.Schema {
           where contract_id = new.contract_id and to_char(last_day, 'YYYY-MM') < new.month)
         """,
     ),
+
+    // A contract that's settled alone keeps its groups' closures in this row, which never changes.
+    db.step(
+      "add_settling_alone",
+      """
+        alter table settlement
+          add is_alone boolean not null default false,
+          add closures jsonb,
+          add constraint alone_keeps_closures check (is_alone = (closures is not null))
+        """,
+    ),
+    db_rules.on_insert(
+      "alone_only_if_ended",
+      "settlement",
+      "not new.is_alone or exists (select 1 from ending where contract_id = new.contract_id)",
+    ),
+
+    // Apart from those, a term is settled for all of its contracts or for none.
+    db_rules.always(
+      "settled_for_everyone_left",
+      "contract",
+      """
+        exists (select 1 from settlement where settlement.contract_id = contract.id and is_alone)
+        or exists (select 1 from term where term.id = contract.term_id and is_settled)
+          = exists (select 1 from settlement where settlement.contract_id = contract.id)
+        """,
+    ),
+    db_rules.drop("settled_for_everyone"),
   ]
 }

@@ -32,6 +32,10 @@ pub fn undo_ending(teacher: Teacher) -> Reply {
   admin().delete("/contracts/{teacher.contract}/ending")
 }
 
+pub fn settle_alone(teacher: Teacher) -> Reply {
+  admin().post("/contracts/{teacher.contract}/settlement", "")
+}
+
 // A substitution at 44.00 that names no sessions.
 pub fn hand_on(teacher: Teacher, colleague_id: Int) -> Reply {
   body = json.object().put("teacher_id", colleague_id).put("hourly_rate", 44)

@@ -11,6 +11,7 @@ import ./access { Administrator }
 import ./books { Book, Line, Origin }
 import ./calendar { Time }
 import ./cancellations
+import ./contracts
 import ./pay { Rate }
 import ./sessions { Minutes, Session, Work }
 
@@ -200,5 +201,15 @@ pub fn find_open(admin: Administrator, edit tx: Tx, id: Int) -> (Line, Book) {
 // This is for a line that was entered by mistake, so it takes the line's pay with it.
 fn delete_line(admin: Administrator, edit tx: Tx, id: Int) {
   (line, _) = find_open(admin, edit tx, id)
+
+  // Undoing a substitution changes the contract that gets its sessions back, too.
+  records = admin.records()
+  for contract_id in tx.all<Int>("""
+    select distinct line.contract_id from {records.sessions} join {records.lines} on line.id = session.line_id
+    where session.covered_by in (select id from {records.sessions} where line_id = {line.id})
+    """) {
+    _ = contracts.find_open(edit tx, records, contract_id)
+  }
+
   tx.must_change("delete from {admin.lines()} where id = {line.id}")
 }

@@ -36,7 +36,7 @@ claim before payroll.save(_, _, term, month, item) inside db.change {
   }
 }
 
-claim before settlement.save(_, _, item) inside db.change {
+claim before settlement.save(_, _, item, _) inside db.change {
   any settlement.work_out(_, _, _, _, _) returned due { due == item }
 }
 

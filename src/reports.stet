@@ -13,7 +13,6 @@ import ./lines { Group }
 import ./matching { Credit, Match, Problem }
 import ./sessions { Work }
 import ./access
-import ./terms
 import ./contracts
 
 pub fn add_routes(edit router: http.Router<Text>) {
@@ -52,7 +51,7 @@ fn add_report(teacher: SignedIn<Text>, edit tx: Tx, id: Int, new: NewReport) -> 
 }
 
 // A mistaken report has to be withdrawn before its time is reported again, but one in a settled
-// term can't be. So if it's in the way, it keeps only as many minutes as it was paid for. Those
+// contract can't be. So if it's in the way, it keeps only as many minutes as it was paid for. Those
 // were saved with it if the matching has changed since.
 fn free_unpaid_time(teacher: SignedIn<Text>, edit tx: Tx, new: NewReport) {
   records = access.own_records(teacher)
@@ -146,7 +145,7 @@ fn withdraw_report(user: MaybeStaff<Text>, edit tx: Tx, id: Int) {
   records = access.visible_to(user)
   contract_id =
     error.found(tx.one<Int>("select contract_id from {records.reports} where id = {id}"))
-  _ = terms.find_open(edit tx, contracts.find(edit tx, records, contract_id).term_id)
+  _ = contracts.find_open(edit tx, records, contract_id)
   if access.reports_for_administrator(user) is some(everyones) {
     tx.must_change("delete from {everyones} where id = {id}")
   } else {

@@ -1,5 +1,5 @@
-// Ending a term. Each teacher gets the difference between what they earned and what they were paid,
-// and nothing in the term can be changed after that.
+// Settling a term, or an ended contract alone. Each teacher gets the difference between what they
+// earned and what they were paid, and nothing that's settled can be changed after that.
 import error
 import json { Json }
 import sql { Row }
@@ -8,7 +8,7 @@ import server/db { Tx }
 import server/http { Created, Staff }
 import server/verbs { Verbs }
 import ./access { Administrator }
-import ./books
+import ./books { Closures }
 import ./calendar
 import ./contracts { Contract }
 import ./pay { Money }
@@ -18,6 +18,7 @@ import ./terms { Term }
 pub fn add_routes(edit router: http.Router<Text>) {
   router.change("POST /terms/:id/settlement", settle_term)
   router.query("GET /terms/:id/settlement", show_settlement)
+  router.change("POST /contracts/:id/settlement", settle_contract)
 }
 
 data Settled is Json, Row { contract_id: Int, teacher_id: Int, earned: Money, amount: Money }
@@ -35,12 +36,26 @@ fn settle_term(admin: Administrator, edit tx: Tx, id: Int) -> Created<Settlement
 
   var items = List<Settled>()
   for contract in contracts.in_term(edit tx, admin.records(), term) {
+    if contracts.is_settled(edit tx, admin.records(), contract) { continue }
     items.push(work_out(admin, edit tx, term, contract, today))
   }
 
-  for item in items { save(admin, edit tx, item) }
+  for item in items { save(admin, edit tx, item, none) }
   tx.must_change("update {admin.terms()} set is_settled = true where id = {id}")
   Created(Settlement { items })
+}
+
+fn settle_contract(admin: Administrator, edit tx: Tx, id: Int) -> Created<Settled> {
+  (book, today) = (books.find_open(edit tx, admin.records(), id), calendar.today())
+  ending = book.ending
+    else fail error.conflict("only an ended contract is settled alone", code: "not_ended")
+  if time.days_between(ending.last_day, today) <= book.term.report_days {
+    fail error.conflict("the teacher may still report this contract's work", code: "too_early")
+  }
+
+  item = work_out(admin, edit tx, book.term, book.contract, today)
+  save(admin, edit tx, item, book.closures())
+  Created(item)
 }
 
 fn work_out(
@@ -71,10 +86,12 @@ fn work_out(
 }
 
 // main.stet claims that this saves only what `work_out` returned, and that nothing else saves one.
-fn save(admin: Administrator, edit tx: Tx, item: Settled) {
+// A contract that's settled alone has `closures`.
+fn save(admin: Administrator, edit tx: Tx, item: Settled, closures: Closures?) {
+  (is_alone, kept) = (closures is not none, closures.map(all => json.AsText(all)))
   tx.execute("""
-    insert into {admin.settlements()} (contract_id, earned, amount)
-    values ({item.contract_id}, {item.earned}, {item.amount})
+    insert into {admin.settlements()} (contract_id, earned, amount, is_alone, closures)
+    values ({item.contract_id}, {item.earned}, {item.amount}, {is_alone}, {kept})
     """)
 }
 
@@ -84,7 +101,7 @@ fn show_settlement(staff: Staff<Text>, edit tx: Tx, id: Int) -> Settlement {
   items = tx.all<Settled>("""
     select settlement.*, contract.teacher_id
     from {records.settlements} join {records.contracts} on contract.id = settlement.contract_id
-    where contract.term_id = {id}
+    where contract.term_id = {id} and not settlement.is_alone
     order by contract.id
     """)
 

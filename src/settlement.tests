@@ -1,10 +1,12 @@
 import keys
 import tasks
 import server/scenarios
+import ./leaving { end, figures, items, settle_alone, with_term }
 import ./scene {
   add_person, admin, amounts, cancel, pay_for, refusal_of, report, settle, skip_to, statement,
   with_class,
 }
+import ./fall
 
 with scenarios
 with Keys, keys.KeyChecks = scene.fake_keys()
@@ -208,5 +210,196 @@ test "whatever an earlier rule settled a contract at, that's what the teacher an
 
     expect overview.json_at("teachers.0.likely_overpayment") == "{max(720 - earned, 0)}.00"
     expect shown.json_at("lines.0.earned") == "60.00"
+  })
+}
+
+// ## An ended contract, alone
+
+test "an ended contract is settled once, after the days for reporting, in place of its months" {
+  with_term((term, ann, bo) => {
+    expect settle_alone(ann).text_at("code") == "not_ended"
+    expect end(ann, "teacher").status() == 201
+    fall.go_to("2026-10-27")
+    too_soon = settle_alone(ann)
+    expect too_soon.status() == 409 and too_soon.text_at("code") == "too_early"
+
+    fall.go_to("2026-10-28")
+    settled = settle_alone(ann)
+    expect settled.status() == 201
+    expect settled.body == `{"contract_id":1,"teacher_id":2,"earned":420.00,"amount":195.00}`
+    expect settle_alone(ann).status() == 409 and amounts(ann, "planned") == ""
+
+    before = statement(ann).body
+    expect items(pay_for(term, "2026-10")) == [(bo.contract, "0.00")]
+    fall.go_to("2027-01-09")
+    expect statement(ann).body == before
+  })
+}
+
+test "neither a payroll nor the term's settlement lists a contract that was settled alone" {
+  with_term((term, ann, bo) => {
+    for month in ["2026-10", "2026-11"] { expect pay_for(term, month).status() == 201 }
+    expect end(ann, "teacher").status() == 201 and settle_alone(ann).status() == 201
+    expect figures(ann, ["earned", "settlement"]) == "420.00 -255.00"
+
+    before = statement(ann).body
+    expect items(pay_for(term, "2026-12")) == [(bo.contract, "0.00")]
+    expect items(settle(term)) == [(bo.contract, "0.00")]
+    expect items(admin().get("/terms/{term}/settlement")) == [(bo.contract, "0.00")]
+    expect statement(ann).body == before and amounts(ann, "installments") == "225.00 225.00 225.00"
+  })
+}
+
+test "settling alone takes back what was never taught, and leaves no hours owed" {
+  with_term(5, (term, ann, _) => {
+    expect cancel(ann.sessions[5], "teacher") == 204 and end(ann, "teacher").status() == 201
+    expect figures(ann, ["expected", "minutes_owed"]) == "360.00 180"
+    expect pay_for(term, "2026-10").json_at("items.0.amount") == "135.00"
+
+    settled = settle_alone(ann)
+    expect (settled.json_at("earned"), settled.json_at("amount")) == ("300.00", "-60.00")
+    expect figures(ann, ["minutes_owed", "minutes_behind"]) == "0 0"
+    shown = admin().get("/terms/{term}/overview")
+    for field in ["hours_owed", "teachers.0.hours_owed", "teachers.0.hours_behind"] {
+      expect shown.json_at(field) == "0.00"
+    }
+  })
+}
+
+test "nothing changes a contract that was settled alone, though its group can close and reopen" {
+  with_term((term, ann, colleague) => {
+    leaving.call_off(ann.sessions[8], "2026-10-01")
+    expect end(ann, "department", "2026-10-20").status() == 201
+    bo = scene.with_line(colleague.person(), leaving.hand_on(ann, colleague.id))
+    expect settle_alone(ann).json_at("amount") == "195.00"
+
+    before = statement(ann).body
+    for reply in [
+      leaving.undo_ending(ann),
+      end(ann, "teacher"),
+      ann.client.delete("/reports/1"),
+      admin().delete("/reports/1"),
+      fall.teach(ann, "2026-10-14T09:00"),
+      leaving.add_class_at(ann, "lines", "2026-10-14T09:00"),
+      leaving.add_class_at(ann, "added-work", "2026-10-14T09:00"),
+      admin().delete("/lines/{ann.line}"),
+      admin().delete("/lines/{bo.line}"),
+      admin().post("/sessions/{ann.sessions[0]}/cancellation", `{"by":"teacher"}`),
+      admin().delete("/sessions/{ann.sessions[8]}/cancellation"),
+      leaving.hand_on(ann, bo.id),
+      settle_alone(ann),
+    ] {
+      expect reply.status() == 409 and reply.text_at("code") == "contract_settled"
+    }
+
+    closure = scene.close(term, `{"group":"FR1","from":"2026-10-12","notified_on":"2026-10-01"}`)
+    expect closure.status() == 201
+    expect figures(bo, ["expected"]) == "0.00" and statement(ann).body == before
+    expect admin().delete("/closures/{closure.int_at("id")}").status() == 204
+    expect figures(bo, ["expected"]) == "462.00" and statement(ann).body == before
+  })
+}
+
+test "no cover is made or undone for a teacher who was settled alone, in either direction" {
+  with_term(5, (_, ann, colleague) => {
+    classes = scene.line_json("FR2", "2026-10-06T09:00", weeks: 2)
+    bo = scene.with_line(
+      colleague.person(),
+      admin().post("/contracts/{colleague.contract}/lines", classes),
+    )
+    for_bo = scene.covering(bo, bo.sessions[..1], ann.person())
+    for_ann = scene.covering(ann, ann.sessions[5..6], bo.person())
+    expect end(ann, "teacher").status() == 201 and settle_alone(ann).status() == 201
+
+    before = statement(ann).body
+    for reply in [
+      scene.cover(bo, bo.sessions[1..], ann.id),
+      scene.cover(ann, ann.sessions[6..7], bo.id),
+      admin().delete("/lines/{for_bo.line}"),
+      admin().delete("/lines/{for_ann.line}"),
+    ] {
+      expect reply.text_at("code") == "contract_settled"
+    }
+
+    // What becomes of Bo's side of it isn't her concern.
+    cy = scene.covering(for_ann, for_ann.sessions, add_person("cy"))
+    expect admin().delete("/lines/{cy.line}").status() == 204
+    expect statement(ann).body == before
+  })
+}
+
+test "a contract that's settled alone keeps its closures, and holds just the minutes it was paid for" {
+  with_term((term, ann, bo) => {
+    expect admin()
+        .post("/contracts/{bo.contract}/lines", scene.line_json("FR2", fall.sep_7))
+        .status()
+      == 201
+    merge = `{"group":"FR1","from":"2026-10-12","notified_on":"2026-10-10","merged_into":"FR2"}`
+    closure = scene.close(term, merge).int_at("id")
+    expect end(ann, "teacher").status() == 201
+    lines = statement(ann).json_at("lines")
+    expect settle_alone(ann).json_at("earned") == "360.00"
+      and statement(ann).json_at("lines") == lines
+
+    paths = ["/contracts/{ann.contract}", "/contracts/{ann.contract}/reports"]
+    before = paths.map(path => ann.client.get(path).body)
+    expect admin().delete("/closures/{closure}").status() == 204
+    expect scene.close(term, `{"group":"FR1","from":"2026-09-01","notified_on":"2026-08-01"}`)
+        .status()
+      == 201
+
+    dates = `{"name":"Evenings","starts_on":"2026-09-01","ends_on":"2026-12-18"}`
+    elsewhere = scene.Teacher {
+      ..copy ann,
+      contract: scene.hire(admin().post("/terms", dates).int_at("id"), ann.person()),
+    }
+
+    expect fall.teach(elsewhere, "2026-10-05T09:00").text_at("code") == "overlaps"
+    expect fall.teach(elsewhere, "2026-10-19T09:00").status() == 201
+    expect paths.map(path => ann.client.get(path).body) == before
+  })
+}
+
+test "whatever races a contract's own settlement, it's paid what it earned, once" {
+  (rival, delay) = (each(0..5), 1ms * each(0, 2, 8))
+  with_term(6, (term, ann, _) => {
+    expect end(ann, "teacher").status() == 201
+    replies = tasks.map_index(2, i => {
+      if i == 0 { return settle_alone(ann).status() }
+      scenarios.wait(delay)
+      match rival {
+        0 => pay_for(term, "2026-10").status()
+        1 => fall.teach(ann, "2026-10-19T09:00").status()
+        2 => scene.close(term, `{"group":"FR1","from":"2026-10-12","notified_on":"2026-10-01"}`)
+          .status()
+        3 => leaving.undo_ending(ann).status()
+        else => settle_alone(ann).status()
+      }
+    })
+
+    if rival == 3 and replies == [409, 204] { return }
+    outcome = figures(ann, ["lines.0.earned", "earned", "paid", "settlement"])
+    expect (rival, replies, outcome) is (0, [201, 201], "360.00 360.00 420.00 -60.00")
+      | (0 | 2, [201, 201], "360.00 360.00 225.00 135.00")
+      | (1, [201, 201], "420.00 420.00 225.00 195.00")
+      | (2, [201, 201], "300.00 300.00 225.00 75.00")
+      | (1 | 3 | 4, [201, 409], "360.00 360.00 225.00 135.00")
+      | (4, [409, 201], "360.00 360.00 225.00 135.00")
+  })
+}
+
+test "the database settles only an ended contract alone, and pays it nothing after that" {
+  with_term((term, ann, _) => {
+    expect end(ann, "teacher").status() == 201
+    expect refusal_of(`insert into settlement values (2, 0, 0, true, '{}')`)
+      .contains("alone_only_if_ended")
+    expect refusal_of("insert into settlement values (1, 225, 0, true)")
+      .contains("alone_keeps_closures")
+    expect refusal_of("insert into settlement values (1, 225, 0)").contains("settled_for_everyone")
+
+    expect settle_alone(ann).status() == 201 and pay_for(term, "2026-10").status() == 201
+    expect refusal_of("insert into installment values (1, 1, '2026-10', 0)")
+      .contains("installment_is_due")
+    expect refusal_of("update term set is_settled = true").contains("settled_for_everyone")
   })
 }

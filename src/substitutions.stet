@@ -56,7 +56,7 @@ fn substitute(
 
   contract = contracts.of_teacher(admin, edit tx, book.term, new.teacher_id)
     else contracts.add(admin, edit tx, book.term, new.teacher_id)
-  colleague = books.load(edit tx, admin.records(), book.term, contract)
+  colleague = books.find_open(edit tx, admin.records(), contract.id)
   added = lines.add(admin, edit tx, colleague, draft)
   for i, session_id in session_ids {
     tx.must_change(
