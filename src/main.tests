@@ -35,6 +35,14 @@ type Step =
   | pay_month
   | wait
 
+// The teacher of a session leaves on its day or the day before, and the notice is about that
+// session.
+type Leaving =
+  | end(Pick, works_that_day: Bool, Party, Notice)
+  | undo_ending(Pick)
+  | hand_on(Pick, Name)
+  | settle_alone(Pick)
+
 // The clock stops at noon of these days. Classes are on days 7, 14 and 35, so some of these are the
 // last day to report one, or the day after. The term can be settled on the last.
 const days: [Int] = [14, 15, 21, 36, 43, 63, 99]
@@ -70,7 +78,12 @@ data Run {
   head: Person,
   contracts: Map<Name, Int> = Map(),
   model: Model,
+  // the model and the statement, when they were settled alone
+  settled: Map<Name, (Model, Text)> = Map(),
 }
+
+// Nothing that's recorded later counts for a teacher who was settled alone.
+fn Run.model_for(self, name: Name) -> Model { @settled.get(name)?.0 else @model }
 
 fn Run.contract(self, name: Name) -> Int { @contracts.get(name) else panic("they have work") }
 
@@ -199,8 +212,10 @@ fn Run.take_step(edit self, step: Step) {
       @report(batch, @minute(:spare(morning)), length)
     }
     :withdraw(pick) => if not @model.reports.is_empty() {
-      report = @model.reports.remove(@model.reports.size - 1 - pick % @model.reports.size)
-      expect @people[Int(report.job.name)].client.delete("/reports/{report.id}").status() == 204
+      index = @model.reports.size - 1 - pick % @model.reports.size
+      report = @model.reports[index]
+      reply = @people[Int(report.job.name)].client.delete("/reports/{report.id}")
+      expect reply.status() == @model.withdraw(index)
     }
     :cancel(pick, by, notice) => {
       (index, notified_on) = (@pick(pick, _ => true), @day_of_notice(notice, @session(pick)))
@@ -241,6 +256,55 @@ fn Run.take_step(edit self, step: Step) {
   }
 }
 
+fn Run.take_leaving_step(edit self, step: Leaving) {
+  if @model.sessions.is_empty() { return }
+  match step {
+    :end(pick, works_that_day, by, notice) => {
+      session = @session(pick)
+      (name, notified_on) = (session.line.job.name, @day_of_notice(notice, session))
+      last_day = day_of(session.at) - if works_that_day { 0 } else { 1 }
+      body = json.object()
+        .put("last_day", date(last_day))
+        .put("by", by.name)
+        .put("notified_on", notified_on.map(day => date(day)))
+      reply = admin().post("/contracts/{@contract(name)}/ending", body.finish())
+      expect reply.status() == @model.end(name, last_day, by, notified_on)
+    }
+    :undo_ending(pick) => {
+      name = @session(pick).line.job.name
+      expect admin().delete("/contracts/{@contract(name)}/ending").status()
+        == @model.undo_ending(name)
+    }
+    :hand_on(pick, name) => @hand_on(@ended_line(pick), name)
+    :settle_alone(pick) => @settle_alone(@ended_line(pick).job.name)
+  }
+}
+
+fn Run.ended_line(self, pick: Pick) -> Line {
+  @model.sessions[@pick(pick, session => @model.endings.has(session.line.job.name))].line
+}
+
+// If it's too early, this waits and tries again.
+fn Run.settle_alone(edit self, name: Name) {
+  for _ in days {
+    reply = admin().post("/contracts/{@contract(name)}/settlement", "")
+    expect reply.status() == @model.settle_alone(name)
+    if reply.status() == 201 { @settled[name] = (copy @model, copy @statement(name).body) }
+    if not reply.contains("too_early") { return }
+    @take_step(:wait)
+  }
+}
+
+fn Run.hand_on(edit self, from: Line, name: Name) {
+  body =
+    json.object().put("teacher_id", @people[Int(name)].id).put("hourly_rate", Amount.units(4403))
+  reply = admin().post("/lines/{from.id}/substitutions", body.finish())
+  to = Line { id: id_in(reply), job: Job { ..from.job, name }, rate: 4403 }
+  ids = List.filled_by(@model.left_to_hand_on(from).size, i => id_in(reply, "session_ids.{i}"))
+  expect reply.status() == @model.hand_on(from, to, ids)
+  if reply.status() == 201 { @contracts[name] = reply.int_at("contract_id") }
+}
+
 fn amounts(shown: Reply, list: Str) -> List<Text> {
   List.filled_by(shown.int_at("{list}.size"), i => shown.json_at("{list}.{i}.amount"))
 }
@@ -250,9 +314,11 @@ fn Run.statement(self, name: Name) -> Reply {
 }
 
 fn Run.compare_statements(self) {
-  sheet = @model.sheet()
   for name, installments in @model.installments {
-    shown = @statement(name)
+    (shown, known) = (@statement(name), @model_for(name))
+    sheet = known.sheet()
+    if @settled.get(name) is some((_, statement)) { expect shown.body == statement }
+
     var listed = List<Text>()
     for line in 0..shown.int_at("lines.size") {
       for i in 0..shown.int_at("lines.{line}.sessions.size") {
@@ -264,41 +330,47 @@ fn Run.compare_statements(self) {
     }
 
     expect listed
-      == @model.sessions.filter(session => session.line.job.name == name).map(session => {
+      == known.sessions.filter(session => session.line.job.name == name).map(session => {
         worked = sheet.of(session)
-        "{session.id} {worked} {if worked == session.minutes { "worked" } else { @model.status(session) }}"
+        "{session.id} {worked} {if worked == session.minutes { "worked" } else { known.status(session) }}"
       })
 
-    expect shown.json_at("earned") == money(@model.earned(name))
-    expect shown.json_at("likely") == money(@model.likely(name))
-    expect shown.int_at("minutes_owed") == @model.minutes_owed(name)
-    expect shown.int_at("minutes_behind") == @model.minutes_behind(name)
-    expect shown.json_at("expected") == money(@model.expected(name))
+    expect shown.json_at("earned") == money(known.earned(name))
+    expect shown.json_at("likely") == money(known.likely(name))
+    expect shown.int_at("minutes_owed") == known.minutes_owed(name)
+    expect shown.int_at("minutes_behind") == known.minutes_behind(name)
+    expect shown.json_at("expected") == money(known.expected(name))
     expect amounts(shown, "installments") == installments.map(cents => money(cents))
-    expect amounts(shown, "planned") == @model.planned(name).map(cents => money(cents))
+    expect amounts(shown, "planned") == known.planned(name).map(cents => money(cents))
   }
 }
 
 fn hours(minutes: Int) -> Text { (F64(minutes) / 60.0).to_fixed(2) }
 
 fn Run.compare_overview(self) {
-  (shown, sheet) = (@head.client.get("/terms/{@term}/overview"), @model.sheet())
+  shown = @head.client.get("/terms/{@term}/overview")
   names = @model.installments.keys()
-    .sorted_by(name => (-@model.likely_overpayment(name), @contract(name)))
-  expect shown.json_at("hours_owed") == hours(names.sum(name => @model.minutes_owed(name)))
-  expect shown.int_at("likely_overpaid") == names.count(name => @model.likely_overpayment(name) > 0)
+    .sorted_by(name => (-@model_for(name).likely_overpayment(name), @contract(name)))
+  expect shown.json_at("hours_owed")
+    == hours(names.sum(name => @model_for(name).minutes_owed(name)))
+  expect shown.int_at("likely_overpaid")
+    == names.count(name => @model_for(name).likely_overpayment(name) > 0)
   expect shown.int_at("teachers.size") == names.size
   for i, name in names {
+    known = @model_for(name)
     for (field, value) in [
       ("name", json.quote(name.name)),
-      ("hours_owed", hours(@model.minutes_owed(name))),
-      ("hours_behind", hours(@model.minutes_behind(name))),
-      ("reports_with_problems", "{sheet.with_problems.count(report => report.job.name == name)}"),
-      ("earned", money(@model.earned(name))),
-      ("likely", money(@model.likely(name))),
-      ("expected", money(@model.expected(name))),
-      ("paid", money(@model.paid(name))),
-      ("likely_overpayment", money(@model.likely_overpayment(name))),
+      ("hours_owed", hours(known.minutes_owed(name))),
+      ("hours_behind", hours(known.minutes_behind(name))),
+      (
+        "reports_with_problems",
+        "{known.sheet().with_problems.count(report => report.job.name == name)}",
+      ),
+      ("earned", money(known.earned(name))),
+      ("likely", money(known.likely(name))),
+      ("expected", money(known.expected(name))),
+      ("paid", money(known.paid(name))),
+      ("likely_overpayment", money(known.likely_overpayment(name))),
     ] {
       expect (field, shown.json_at("teachers.{i}.{field}")) == (field, value)
     }
@@ -326,11 +398,14 @@ fn start_term(today: Int) -> Run {
 fn Run.finish(edit self) {
   for _ in days { @take_step(:wait) }
   for _ in months { @take_step(:pay_month) }
-  expect scene.settle(@term).status() == 201
+  settled = scene.settle(@term)
+  expect settled.status() == 201 and settled.int_at("items.size") == @contracts.size - @settled.size
+  @model.settled = Set.of(@contracts.keys())
   @compare_statements()
   @compare_overview()
   for name, _ in @model.installments {
-    expect @statement(name).json_at("settlement") == money(@model.earned(name) - @model.paid(name))
+    expect @statement(name).json_at("settlement")
+      == money(@model_for(name).earned(name) - @model.paid(name))
   }
 }
 
@@ -343,6 +418,28 @@ test "whatever happens in a term, each teacher ends up with what the model says"
     var run = start_term(days[start])
     for step in steps {
       run.take_step(step)
+      run.compare_statements()
+      run.compare_overview()
+    }
+
+    run.finish()
+  })
+}
+
+test "however contracts end, each teacher ends up with what the model says" (
+  start: Start,
+  rounds: [(Step, Step, Leaving); 12],
+) {
+  set_time_limit(5m)
+  scene.with_server(() => {
+    var run = start_term(days[start])
+    for (first, second, leaving) in rounds {
+      for step in [first, second] {
+        run.take_step(step)
+        run.compare_statements()
+      }
+
+      run.take_leaving_step(leaving)
       run.compare_statements()
       run.compare_overview()
     }

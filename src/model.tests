@@ -27,6 +27,7 @@ pub data Session {
 
 pub data Report { id: Int, job: Job, at: Int, minutes: Int, makeup_for: Int? = none }
 pub data Closure { id: Int, from: Int, notified_on: Int }
+pub data Ending { last_day: Int, by: Party, notified_on: Int }
 
 pub data Model {
   today: Int,
@@ -35,7 +36,11 @@ pub data Model {
   closures: Map<Group, Closure> = Map(),
   installments: Map<Name, List<Int>> = Map(),  // for each teacher who has a contract
   months_paid: Int = 0,
+  endings: Map<Name, Ending> = Map(),
+  settled: Set<Name> = Set(),
 }
+
+const first_days: [Int] = [0, 31, 61]  // of each month
 
 pub fn day_of(at: Int) -> Int { at / 1440 }
 
@@ -52,6 +57,12 @@ fn Model.is_ended(self, session: Session) -> Bool { @is_closed(session.line.job.
 fn Model.is_on(self, session: Session) -> Bool {
   session.covered_by is none and session.canceled_by is none and not @is_ended(session)
 }
+
+fn Model.is_later(self, name: Name, at: Int) -> Bool {
+  @endings.get(name) is some(ending) and day_of(at) > ending.last_day
+}
+
+pub fn Model.is_settled(self, session: Session) -> Bool { @settled.has(session.line.job.name) }
 
 // ## What was worked
 
@@ -125,6 +136,22 @@ pub fn Model.sheet(self) -> Sheet {
 // What becomes of the minutes that weren't worked.
 pub fn Model.status(self, session: Session) -> Str {
   if session.covered_by is not none { return "covered" }
+  name = session.line.job.name
+  if @is_later(name, session.at) and @endings.get(name) is some(ending) {
+    if ending.by == :teacher { return "called_off" }
+
+    // It's as if the group had closed the next day, with the earliest notice.
+    var closure = Closure { id: 0, from: ending.last_day + 1, notified_on: ending.notified_on }
+    if @is_ended(session) and @closures.get(session.line.job.group) is some(real) {
+      closure.notified_on = min(closure.notified_on, real.notified_on)
+    }
+
+    return Model {
+      today: @today,
+      closures: Map.of_pairs([(session.line.job.group, closure)]),
+    }.status(session)
+  }
+
   if @is_on(session) {
     return if @today - day_of(session.at) > 7 { "overdue" } else { "due" }
   }
@@ -166,7 +193,9 @@ pub fn Model.paid(self, name: Name) -> Int { @installments.get(name).map(all => 
 
 pub fn Model.planned(self, name: Name) -> List<Int> {
   var left = max(@expected(name) - @paid(name), 0), planned = List<Int>()
-  for months_left in reverse 1..=3 - @months_paid {
+  if @settled.has(name) { return [] }
+  months = first_days[@months_paid..].count(day => not @is_later(name, day * 1440))
+  for months_left in reverse 1..=months {
     amount = left.ceil_div(months_left)
     planned.push(amount)
     left -= amount
@@ -181,6 +210,7 @@ pub fn Model.likely_overpayment(self, name: Name) -> Int {
 }
 
 fn Model.minutes_left(self, name: Name, statuses: [Str]) -> Int {
+  if @settled.has(name) and @endings.has(name) { return 0 }
   sheet = @sheet()
   @sessions
     .filter(session => session.line.job.name == name and statuses.has(@status(session)))
@@ -208,9 +238,9 @@ pub fn Model.minutes_behind(self, name: Name) -> Int { @minutes_left(name, ["ove
 // ## Changes
 
 pub fn Model.pay_month(edit self) -> Int {
-  if @today < [0, 31, 61][@months_paid] { return 409 }
+  if @today < first_days[@months_paid] { return 409 }
   for name in @installments.keys() {
-    amount = @planned(name)[0]
+    amount = @planned(name).first() else continue
     @installments.get_or_insert(name, []).push(amount)
   }
 
@@ -220,6 +250,7 @@ pub fn Model.pay_month(edit self) -> Int {
 
 pub fn Model.add_session(edit self, new: Session) -> Int {
   job = new.line.job
+  if @is_settled(new) { return 409 }
   if new.makeup_for is some(missed) and (job.work == :grading or missed == new.at) { return 400 }
   if @sessions.any(
     other => other.line.job == job and other.at == new.makeup_for and other.makeup_for is not none
@@ -227,13 +258,14 @@ pub fn Model.add_session(edit self, new: Session) -> Int {
     return 400
   }
 
-  if @is_ended(new) { return 409 }
+  if @is_ended(new) or @is_later(job.name, new.at) { return 409 }
   for other in @sessions {
     if other.line.job == job and other.at == new.at { return 409 }
     if other.line.job.name == job.name
         and job.work != :grading
         and other.line.job.work != :grading
         and @is_on(other)
+        and not @is_later(job.name, other.at)
         and overlaps(other.at, other.minutes, new.at, new.minutes) {
       return 409
     }
@@ -249,6 +281,12 @@ pub fn Model.delete_line(edit self, id: Int) -> Int {
     return 409
   }
 
+  if @sessions.any(
+    session => @is_settled(session) and (session.line.id == id or session.covered_by == id)
+  ) {
+    return 409
+  }
+
   @sessions.retain(session => session.line.id != id)
   for edit session in @sessions {
     if session.covered_by == id { session.covered_by = none }
@@ -260,6 +298,7 @@ pub fn Model.delete_line(edit self, id: Int) -> Int {
 // The colleague's line and session have the ids that the server gave them, if it accepted.
 pub fn Model.cover(edit self, index: Int, line: Line, id: Int) -> Int {
   session = @sessions[index]
+  if @is_settled(session) { return 409 }
   if line.job.name == session.line.job.name { return 400 }
   if session.covered_by is not none or session.canceled_by == :department { return 409 }
   if @sheet().of(session) > 0 { return 409 }
@@ -268,8 +307,55 @@ pub fn Model.cover(edit self, index: Int, line: Line, id: Int) -> Int {
   status
 }
 
+// The positions of the sessions that handing on a line takes.
+pub fn Model.left_to_hand_on(self, line: Line) -> List<Int> {
+  List.filled_by(@sessions.size, i => i).filter(i => {
+    session = @sessions[i]
+    session.line == line
+      and @is_later(line.job.name, session.at)
+      and @sheet().of(session) == 0
+      and session.covered_by is none
+      and session.canceled_by != :department
+      and not @is_ended(session)
+  })
+}
+
+pub fn Model.hand_on(edit self, from: Line, to: Line, ids: [Int]) -> Int {
+  if @settled.has(from.job.name) { return 409 }
+  if from.job.name == to.job.name or not @endings.has(from.job.name) { return 400 }
+  (left, before) = (@left_to_hand_on(from), copy self)
+  for i, index in left {
+    if @cover(index, to, ids[i]) != 201 {
+      self = before
+      return 409
+    }
+  }
+
+  if left.is_empty() { 409 } else { 201 }
+}
+
+pub fn Model.end(edit self, name: Name, last_day: Int, by: Party, notified_on: Int?) -> Int {
+  if @endings.has(name) { return 409 }
+  if notified_on is none and by == :department and last_day < @today { return 400 }
+  if @reports.any(report => report.job.name == name and day_of(report.at) > last_day) { return 409 }
+  @endings[name] = Ending { last_day, by, notified_on: notified_on else @today }
+  201
+}
+
+pub fn Model.undo_ending(edit self, name: Name) -> Int {
+  if @settled.has(name) { return 409 }
+  if @endings.swap_remove(name) is none { 404 } else { 204 }
+}
+
+pub fn Model.settle_alone(edit self, name: Name) -> Int {
+  ending = @endings.get(name) else return 409
+  if @settled.has(name) or @today - ending.last_day <= 7 { return 409 }
+  @settled.add(name)
+  201
+}
+
 pub fn Model.cancel(edit self, index: Int, by: Party, notified_on: Int?) -> Int {
-  if not @is_on(@sessions[index]) { return 409 }
+  if @is_settled(@sessions[index]) or not @is_on(@sessions[index]) { return 409 }
   if notified_on is none and by == :department and day_of(@sessions[index].at) < @today {
     return 400
   }
@@ -280,6 +366,7 @@ pub fn Model.cancel(edit self, index: Int, by: Party, notified_on: Int?) -> Int 
 }
 
 pub fn Model.restore(edit self, index: Int) -> Int {
+  if @is_settled(@sessions[index]) { return 409 }
   if @sessions[index].canceled_by.take() is none { 404 } else { 204 }
 }
 
@@ -306,11 +393,13 @@ pub fn Model.close(
 
 // It's noon.
 pub fn Model.report(edit self, new: Report) -> Int {
+  if @settled.has(new.job.name) { return 409 }
   if new.at + new.minutes > @today * 1440 + 720 { return 400 }
   if new.makeup_for is some(missed) and (new.job.work == :grading or missed == new.at) {
     return 400
   }
 
+  if @is_later(new.job.name, new.at) { return 409 }
   for other in @reports {
     if other.job.name == new.job.name and overlaps(other.at, other.minutes, new.at, new.minutes) {
       return 409
@@ -319,4 +408,10 @@ pub fn Model.report(edit self, new: Report) -> Int {
 
   @reports.push(new)
   201
+}
+
+pub fn Model.withdraw(edit self, index: Int) -> Int {
+  if @settled.has(@reports[index].job.name) { return 409 }
+  _ = @reports.remove(index)
+  204
 }

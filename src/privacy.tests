@@ -2,6 +2,7 @@ import json
 import keys
 import server/scenarios { Reply, anonymous }
 import server/two_worlds
+import ./leaving
 import ./scene { add_person, admin, cover, hire, line_json, report, with_line }
 
 with scenarios
@@ -17,7 +18,7 @@ fn call_off(session: Int, notified_on: Str) -> Reply {
 // other.
 test "nothing that a teacher is sent depends on a colleague's rate or pay" {
   set_time_limit(5m)
-  is_settled = each(false, true)
+  (is_settled, she_leaves) = each((false, false), (true, false), (true, true))
   two_worlds.run(scene.with_server, worlds => {
     dates = `{"name":"Winter","starts_on":"2027-01-01","ends_on":"2027-02-20"}`
     (term, ann, bo) =
@@ -67,6 +68,14 @@ test "nothing that a teacher is sent depends on a colleague's rate or pay" {
     expect bo.client.delete("/reports/{taught.int_at("id")}").status() == 404
     mistaken = report(his, "2027-01-25T09:00").int_at("id")
     expect bo.client.delete("/reports/{mistaken}").status() == 204
+
+    // He takes over her last class.
+    if she_leaves {
+      expect leaving.end(hers, "teacher", last_day: "2027-01-20").status() == 201
+      expect leaving.hand_on(hers, bo.id).status() == 201
+      expect leaving.settle_alone(hers).status() == 201
+    }
+
     if is_settled {
       expect scene.pay_for(term, "2027-02").status() == 201 and scene.settle(term).status() == 201
     }
