@@ -91,7 +91,10 @@ fn work_out(
   if not payments.is_due(unpaid[0], book.ending) { return none }
 
   expected = standings.of(book, today).total.expected
-  amount = payments.plan(expected, payments.months_left(book.ending, unpaid))[0].amount
+  months = payments.months_left(book.ending, unpaid)
+  amount = payments.plan(expected, months)[0].amount
+  prove months.size == unpaid.count(month => is_paid_in(month, payments, book.ending))
+  prove amount.units == share(expected, payments, months.size)
   Payment { contract_id: contract.id, teacher_id: contract.teacher_id, amount }
 }
 
