@@ -93,7 +93,34 @@ def run_makeups():
     assert timed("GET", f"/terms/{term}/overview")["hours_owed"] > 0
 
 
+def run_ending():
+    """A teacher with 1,000 classes and 2,000 reports leaves. All but 20 classes are handed on."""
+    term = ok("POST", "/terms", {"name": "Ending", "starts_on": "2020-01-01", "ends_on": "2021-12-31"})["id"]
+    (teacher, token, contract), (colleague, _, _) = add_teacher("leaves", term), add_teacher("stays", term)
+    classes = [{"at": at(n), "minutes": 60} for n in [*range(20), *range(2400, 3380)]]
+    line = {"group": "FR1", "work": "class", "hourly_rate": 60, "sessions": classes}
+    line_id = timed("POST", f"/contracts/{contract}/lines", line)["id"]
+    psql(f"""
+        insert into report (teacher_id, contract_id, group_name, work, at, minutes)
+        select {teacher}, {contract}, 'FR1', 'class', timestamp '{at(0)}' + n * interval '1 hour', 60
+        from generate_series(0, 1999) n""")
+
+    ending, cover = {"last_day": "2020-03-31", "by": "teacher"}, {"teacher_id": colleague, "hourly_rate": 60}
+    timed("POST", f"/contracts/{contract}/ending", ending)
+    timed("DELETE", f"/lines/{timed('POST', f'/lines/{line_id}/substitutions', cover)['id']}")
+    timed("DELETE", f"/contracts/{contract}/ending")
+    ok("POST", f"/contracts/{contract}/ending", ending)
+    assert len(ok("POST", f"/lines/{line_id}/substitutions", cover)["session_ids"]) == 980
+    assert timed("POST", f"/terms/{term}/payrolls", {"month": "2020-01"})["total"] == 1200 // 3 + 58_800 // 24
+    assert timed("POST", f"/contracts/{contract}/settlement")["amount"] == 800
+
+    before = timed("GET", f"/contracts/{contract}", token=token)
+    ok("POST", f"/terms/{term}/closures", {"group": "FR1", "from": "2020-01-01", "notified_on": "2019-12-01"})
+    assert ok("GET", f"/contracts/{contract}", token=token) == before
+
+
 if __name__ == "__main__":
     with running():
         run(teacher_count=3)
         run_makeups()
+        run_ending()
