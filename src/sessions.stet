@@ -25,7 +25,8 @@ pub Party is Row
 pub data Cancellation is Json { by: Party, notified_on: Date }
 
 // A group has no sessions from this day on. Its students may have joined another.
-pub data Closure is Json { from: Date, notified_on: Date, merged_into: Text? = none }
+pub data Closure { from: Date, notified_on: Date, merged_into: Text? = none }
+pub Closure is Json { is_saved = true }  // A contract that's settled alone keeps its groups'.
 
 // A contract has no work after its last day.
 pub data Ending is Json { last_day: Date, by: Party, notified_on: Date }
