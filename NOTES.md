@@ -1,9 +1,9 @@
 # Notes
 
 ## Open questions
-- Should a contract be refused its own settlement while it has later sessions that nobody has taken?
-  Today it's settled, and then they can't be covered, or given back to a colleague whom its teacher was
-  to cover for. Whoever teaches them needs added work, which is paid beside any short notice.
+- If a makeup was ordered for a holiday and is taught anyway, does its report need `makeup_for`? Today
+  it fills the missed session either way, since a makeup on a holiday "still fills" it, and isn't extra.
+  The report of an order that the department canceled singly does need it.
 
 ## Rules that must always hold
 1. My installments and my final settlement add up exactly to the pay that I earned, however my
@@ -24,17 +24,27 @@
 11. Once my contract is settled, I'm paid nothing more for that term, and nothing that's recorded later
     changes my statement.
 12. Ending my contract changes no colleague's pay, and no month that has been paid.
+13. I never owe a class or an oral exam that falls on a holiday.
+14. A holiday changes nothing in another term.
 
 ## Other rules
 - A missed session is payable if the department called it off with less notice than the term's
-  `notice_days`, whether it canceled one session, closed the group, merged it or ended the contract. A
-  teacher's own absence is never paid, so there's no sick pay. Nor is grading that was called off.
+  `notice_days`, whether it canceled one session, marked a holiday, closed the group, merged it or ended
+  the contract. A teacher's own absence is never paid, so there's no sick pay. Nor is grading that was
+  called off.
 - Notice is counted in calendar days. If a session was called off in more than one way, the
   earliest notice counts. Notice can't be dated in the future.
 - A merge pays like a closure of the group that's merged away. If its teacher takes over the other
   group, record that as a substitution.
 - A closure ends every session of the group from that day on, including grading that's due then, and
   none can be added. Work on them that was done before that day still counts.
+- A holiday cancels, for the department, every class and oral exam of its term that starts on that day,
+  whenever it was entered. That includes an order, which then isn't extra on any day, and leaves its
+  absence owed again. One that starts the day before and runs past midnight stays on, as does grading.
+- An absence on a holiday is `called_off` and unpaid. A covered session stays `covered`, and shows the
+  `holiday` too. A makeup that's taught on a holiday still fills the session that it replaces.
+- A session on a holiday can't be covered, handed on or canceled, and isn't in the way of a new one. A
+  cancellation that it already had can be taken back, and outlasts the holiday otherwise.
 - Sessions after an ended contract's `last_day` aren't owed. If the teacher ended it they're unpaid,
   whatever the department did. If the department did, they're paid as if their group had closed the
   next day, so an absence among them stays unpaid. The statement doesn't show that as a `closure`.
@@ -82,9 +92,9 @@
 - A new line's group can't have any kind of space at either end.
 - A new class or oral exam can't overlap one that the teacher still has in that term. Pay for short
   notice isn't reduced if they do other work in that time.
-- Taking back a cancellation, a closure or a cover isn't checked for overlaps, since that's how a wrong
-  date or rate is corrected. Nor are classes in different terms. Installments count both classes, and
-  only one can be reported.
+- Taking back a cancellation, a holiday, a closure or a cover isn't checked for overlaps, since that's
+  how a wrong date or rate is corrected. Nor are classes in different terms. Installments count both
+  classes, and only one can be reported.
 - Installments count hours that are past but unreported, so a late report doesn't move anyone's pay. The
   head sees that teacher as likely to be overpaid, and the settlement takes back what was never reported.
 - To recover an overpayment, installments fall as far as zero, and the rest is a negative settlement.
@@ -95,8 +105,11 @@
 - An ended contract is spread over the unpaid months up to that of `last_day`, and later payrolls leave
   it out. If the ending is undone, it's spread over the months that the term has left.
 - An ended contract can be settled alone, once `report_days` have passed since `last_day`. That takes
-  the place of its unpaid months. It keeps its groups' closures as they were, and no cover of its
-  sessions, or by its teacher, can be made or undone.
+  the place of its unpaid months. It keeps its holidays and its groups' closures as they were, and no
+  cover of its sessions, or by its teacher, can be made or undone.
+- Settling alone gets `hand_on_first` while a later session that its teacher took as a substitute, even
+  of grading, could still be handed on. It doesn't wait for their other sessions, which can't be covered
+  afterward. The term's settlement waits for neither.
 - Once an ended contract is settled, it has no hours owed or behind, though its sessions still show as
   `overdue` or `absent`.
 - A term is settled for everyone else at once, when its months are paid and `report_days` have passed
