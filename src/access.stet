@@ -9,6 +9,7 @@ import server/http { MaybeStaff, SignedIn, Staff }
 import server/tables
 import server/verbs
 import ./cancellations { GroupClosure }
+import ./holidays { TermHoliday }
 import ./terms { PaidMonth, Term }
 
 // ## Callers
@@ -95,6 +96,19 @@ pub fn closures() -> sql.Rows<GroupClosure> { Closures.readable() }
 
 pub fn Administrator.closures(self) -> sql.Writable<Closures, sql.Everyone> {
   Closures.whole().for_staff(@staff)
+}
+
+pub type Holidays {}
+
+Holidays is tables.Unowned {
+  name = "holiday"
+  Public = TermHoliday
+}
+
+pub fn holidays() -> sql.Rows<TermHoliday> { Holidays.readable() }
+
+pub fn Administrator.holidays(self) -> sql.Writable<Holidays, sql.Everyone> {
+  Holidays.whole().for_staff(@staff)
 }
 
 // Which months are paid is public, and what they came to isn't.

@@ -43,6 +43,7 @@ fn set_up_teacher(name: Str) -> Customer {
     == 201
   merge = json.object().put("group", "FR1").put("from", "2027-04-01").put("merged_into", group)
   expect scene.close(term, merge.finish()).status() == 201
+  expect admin().post("/terms/{term}/holidays", `{"day":"2027-04-05"}`).status() == 201
   expect scene.pay_for(term, "2027-03").status() == 201
   expect report(teacher, "2027-03-01T04:00", group: group, work: "grading").status() == 201
   for hour in ["05", "06"] {
@@ -73,6 +74,7 @@ fn set_up_teacher(name: Str) -> Customer {
       "/lines/*",
       "/sessions/*",
       "/closures/*",
+      "/holidays/*",
     ],
     // This covers a later route too, even if nobody adds it to the list above.
     never_changes: [
@@ -86,6 +88,7 @@ fn set_up_teacher(name: Str) -> Customer {
             left join session on session.line_id = line.id
           """,
       ),
+      ([teacher.client], "select * from holiday"),
       ([teacher.client], "select * from ending"),
       ([teacher.client], "select * from installment"),
     ],
@@ -99,6 +102,7 @@ test "no route shows a teacher another's records, or lets the head change anythi
   access_test.run(with_server, set_up_teacher, read_rows: test_db.rows, [
     :shared("GET /terms"),
     :shared("GET /terms/:id/closures"),
+    :shared("GET /terms/:id/holidays"),
   ])
 }
 

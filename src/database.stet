@@ -531,5 +531,34 @@ pub Migrations is db.Schema {
         """,
     ),
     db_rules.drop("settled_for_everyone"),
+    db.step(
+      "create_holiday",
+      """
+        create table holiday (
+          id bigserial primary key,
+          term_id bigint not null references term,
+          day date not null,
+          notified_on date not null,
+          constraint one_holiday_a_day unique (term_id, day))
+        """,
+    ),
+    db_rules.on_insert(
+      "holiday_added_while_open",
+      "holiday",
+      "not exists (select 1 from term where id = new.term_id and is_settled)",
+    ),
+    db_rules.on_update(
+      "holiday_changed_while_open",
+      "holiday",
+      """
+        not exists (select 1 from term where id = old.term_id and is_settled)
+        and not exists (select 1 from term where id = new.term_id and is_settled)
+        """,
+    ),
+    db_rules.on_delete(
+      "holiday_deleted_while_open",
+      "holiday",
+      "not exists (select 1 from term where id = old.term_id and is_settled)",
+    ),
   ]
 }

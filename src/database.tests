@@ -37,7 +37,11 @@ const old_rows: Sql = """
   """
 
 test "a database from the first release is migrated with its rows" {
-  test_db.run(main.main, Migrations.steps[..first_release], inserts: [old_rows], () => {
+  // Each step takes a fifth of a second on the simulated network, and `autostart` only waits 10 s.
+  steps = Migrations.steps[..first_release]
+  test_db.run(main.main, steps, autostart: false, inserts: [old_rows], () => {
+    scenarios.start([])
+    expect scenarios.becomes_true(1m, () => admin().get("/healthz").end is :status(200))
     expect admin().get("/contracts/2").json_at("earned") == "50.00"
     expect test_db.rows("select id from account where token_hash is not null").is_empty()
 

@@ -15,6 +15,7 @@ import ./cancellations
 import ./contracts
 import ./database
 import ./endings
+import ./holidays
 import ./lines
 import ./overview
 import ./payroll
@@ -51,6 +52,7 @@ fn add_routes(edit router: http.Router<Text>) {
   reports.add_routes(edit router)
   statements.add_routes(edit router)
   cancellations.add_routes(edit router)
+  holidays.add_routes(edit router)
   substitutions.add_routes(edit router)
   endings.add_routes(edit router)
 
