@@ -10,7 +10,7 @@ import ./contracts { Contract }
 import ./matching { Report, Timesheet }
 import ./pay { Money, Rate }
 import ./payments { Installment, Payments }
-import ./sessions { Cancellation, Closure, Ending, Minutes, Party, Session, Work }
+import ./sessions { Cancellation, Closure, Ending, Holiday, Minutes, Party, Session, Work }
 import ./terms { Term }
 
 // How a line came to be in its contract.
@@ -122,6 +122,7 @@ data SessionRow is Row {
   closed_from: Date?,
   closure_notified_on: Date?,
   merged_into: Text?,
+  holiday_notified_on: Date?,
 }
 
 fn SessionRow.cancellation(self) -> Cancellation? {
@@ -136,6 +137,10 @@ fn SessionRow.group_closure(self) -> Closure? {
   }
 }
 
+fn SessionRow.term_holiday(self) -> Holiday? {
+  Holiday { day: @at.date, notified_on: try @holiday_notified_on }
+}
+
 fn load_sessions(
   edit tx: Tx,
   records: Records,
@@ -144,11 +149,14 @@ fn load_sessions(
 ) -> List<Session> {
   rows = tx.all<SessionRow>("""
     select session.*, line.group_name, line.work, closure.from_day as closed_from,
-      closure.notified_on as closure_notified_on, closure.merged_into
+      closure.notified_on as closure_notified_on, closure.merged_into,
+      holiday.notified_on as holiday_notified_on
     from {records.sessions}
       join {records.lines} on line.id = session.line_id
       left join {access.closures()}
         on closure.term_id = {contract.term_id} and closure.group_name = line.group_name
+      left join {access.holidays()}
+        on holiday.term_id = {contract.term_id} and holiday.day = session.at::date
     where line.contract_id = {contract.id}
     order by session.at, session.id
     """)
@@ -170,6 +178,7 @@ fn load_sessions(
       row.group_closure()
     },
     contract_ending: ending,
+    term_holiday: row.term_holiday(),
   })
 }
 

@@ -2,8 +2,9 @@ import keys
 import sql
 import tasks
 import server/scenarios { Reply }
-import ./fall
-import ./scene { Teacher, admin, pay_for, refusal_of }
+import ./fall { earned, teach }
+import ./leaving { figures }
+import ./scene { Teacher, admin, amounts, pay_for, refusal_of, statement }
 
 with scenarios
 with Keys, keys.KeyChecks = scene.fake_keys()
@@ -114,5 +115,166 @@ test "a settled term's holidays can't be changed, and another term's can" {
     ]
     for (change, rule) in refused { expect refusal_of(change).contains("{rule}_while_open") }
     expect unmark(elsewhere).status() == 204
+  })
+}
+
+// ## What it calls off
+
+const oct_12: Str = "2026-10-12T09:00"
+
+// The status of a teacher's class on October 12, and all that they've earned.
+fn outcome(teacher: Teacher) -> Text { figures(teacher, ["lines.0.sessions.5.status", "earned"]) }
+
+fn add_line(teacher: Teacher, route: Str, line: Str) -> Reply {
+  admin().post("/contracts/{teacher.contract}/{route}", line)
+}
+
+test "a holiday calls off every group's class, and comes out of the months left until it's deleted" {
+  with_mondays((term, ann, bo) => {
+    before = [statement(ann).body, statement(bo).body]
+    holiday = mark(term)
+    for teacher in [copy ann, copy bo] {
+      expect scene.statuses(teacher, 7) == "overdue ".repeat(5) + "called_off overdue"
+      expect statement(teacher).json_at("lines.0.sessions.5.holiday")
+        == `{"day":"2026-10-12","notified_on":"2026-09-01"}`
+    }
+
+    expect figures(ann, ["expected", "minutes_owed"]) == "840.00 1260"
+    expect amounts(ann, "planned") == "205.00 205.00 205.00"
+    expect figures(bo, ["expected"]) == "420.00"
+      and amounts(bo, "planned") == "102.50 102.50 102.50"
+
+    expect unmark(holiday).status() == 204
+    expect (figures(ann, ["expected"]), figures(bo, ["expected"])) == ("900.00", "450.00")
+    expect [statement(ann).body, statement(bo).body] == before
+  })
+}
+
+test "a holiday's classes are paid if its notice was short" {
+  (notified_on, hers, his) = each(
+    ("2026-10-06", "short_notice 60.00", "short_notice 30.00"),
+    ("2026-10-05", "called_off 0.00", "called_off 0.00"),
+  )
+  with_mondays((term, ann, bo) => {
+    expect mark(term, notified_on).status() == 201
+    expect outcome(ann) == hers and outcome(bo) == his
+  })
+}
+
+test "a cancellation's earlier notice counts, and outlasts the holiday" {
+  with_mondays((term, ann, bo) => {
+    leaving.call_off(ann.sessions[5], "2026-10-01")
+    holiday = mark(term, "2026-10-06")
+    expect outcome(ann) == "called_off 0.00" and outcome(bo) == "short_notice 30.00"
+    expect scene.cancel(bo.sessions[5], "teacher") == 409
+
+    expect unmark(holiday).status() == 204
+    expect outcome(ann) == "called_off 0.00" and outcome(bo) == "overdue 0.00"
+  })
+}
+
+test "an absence on a holiday is neither paid nor owed" {
+  with_mondays((term, ann, _) => {
+    expect scene.cancel(ann.sessions[5], "teacher") == 204
+    holiday = mark(term, "2026-10-06")
+    expect outcome(ann) == "called_off 0.00" and figures(ann, ["minutes_owed"]) == "1260"
+    expect unmark(holiday).status() == 204 and outcome(ann) == "absent 0.00"
+  })
+}
+
+test "a holiday calls off classes and oral exams that are entered afterward, but not grading" {
+  route = each("lines", "added-work")
+  with_mondays((term, ann, _) => {
+    expect mark(term).status() == 201
+    for line in [
+      scene.line_json("FR2", "2026-10-05T14:00", weeks: 3, rate: 40),
+      scene.line_json("FR1", "2026-10-12T16:00", minutes: 30, work: "oral_exam", rate: 40),
+      scene.line_json("FR1", "2026-10-12T18:00", minutes: 120, work: "grading", rate: 30),
+    ] {
+      expect add_line(ann, route, line).status() == 201
+    }
+
+    fields = ["lines.1.sessions.1.status", "lines.2.sessions.0.status", "lines.3.sessions.0.status"]
+    expect figures(ann, fields) == "called_off called_off overdue"
+    expect figures(ann, ["expected"]) == "980.00"
+    expect not statement(ann).json_at("lines.3").contains("holiday")
+  })
+}
+
+test "a holiday goes by a class's start, and its classes aren't in the way of new ones" {
+  with_mondays((term, ann, _) => {
+    expect mark(term).status() == 201
+    starts = ["11T23:59", "12T00:00", "12T09:30", "12T23:59", "13T00:00"]
+    for start in starts {
+      expect add_line(ann, "lines", scene.line_json("FR2", "2026-10-{start}", minutes: 1)).status()
+        == 201
+    }
+
+    shown = statement(ann)
+    expect List.filled_by(5, i => shown.text_at("lines.{i + 1}.sessions.0.status")).join(" ")
+      == "overdue called_off called_off called_off overdue"
+  })
+}
+
+test "teaching a holiday's class doesn't count, but a makeup for it does, and so does one that day" {
+  with_mondays((term, ann, _) => {
+    expect teach(ann, oct_12).status() == 201 and earned(ann) == "60.00"
+    expect mark(term).status() == 201 and earned(ann) == "0.00"
+    expect ann.client.get("/contracts/{ann.contract}/reports").text_at("items.0.problem")
+      == "called_off"
+
+    expect teach(ann, "2026-10-14T09:00", makeup_for: oct_12).status() == 201
+    expect earned(ann) == "60.00"
+    expect teach(ann, "2026-10-12T14:00", makeup_for: "2026-10-05T09:00").status() == 201
+    expect earned(ann) == "120.00"
+  })
+}
+
+test "a covered class stays covered on a holiday, and its substitute is paid for short notice" {
+  with_mondays((term, ann, bo) => {
+    expect scene.cover(ann, ann.sessions[5..6], bo.id, rate: 44).status() == 201
+    expect mark(term, "2026-10-09").status() == 201
+    expect outcome(ann) == "covered 0.00" and earned(bo) == "96.00"
+  })
+}
+
+test "a class on a holiday can't be covered, and isn't handed on" {
+  with_mondays((term, ann, bo) => {
+    expect mark(term, "2026-10-09").status() == 201
+    refused = scene.cover(ann, ann.sessions[5..6], bo.id, rate: 44)
+    expect refused.status() == 409 and refused.text_at("code") == "session_is_off"
+
+    expect leaving.end(ann, "teacher", last_day: "2026-10-06").status() == 201
+    expect leaving.hand_on(ann, bo.id).int_at("session_ids.size") == 9
+    expect outcome(ann) == "called_off 0.00"
+  })
+}
+
+test "an absence is owed again if its makeup was ordered for a holiday" {
+  fall.with_order(60, (term, ann) => {
+    expect mark(term, day: "2026-09-24").status() == 201
+    expect figures(ann, ["expected", "minutes_owed", "minutes_behind"]) == "0.00 90 90"
+  })
+}
+
+test "a holiday changes nothing in another term, even for the same teacher and group" {
+  with_mondays((term, ann, bo) => {
+    evenings = add_evening_term()
+    classes = scene.line_json("FR1", "2026-10-12T19:00", weeks: 2)
+    elsewhere = scene.with_line(
+      ann.person(),
+      admin().post("/contracts/{scene.hire(evenings, ann.person())}/lines", classes),
+    )
+    paths = [
+      "/contracts/{elsewhere.contract}",
+      "/terms/{evenings}/overview",
+      "/terms/{evenings}/holidays",
+    ]
+    before = paths.map(path => admin().get(path).body)
+
+    expect mark(term, each("2026-09-01", "2026-10-12")).status() == 201
+    expect scene.statuses(elsewhere, 1) == "overdue"
+    expect paths.map(path => admin().get(path).body) == before
+    expect scene.cover(elsewhere, elsewhere.sessions[..1], bo.id).status() == 201
   })
 }

@@ -4,7 +4,7 @@
 import json { Json }
 import sql { Row }
 import zone { LocalTime }
-import ./sessions { Minutes, Session, Work }
+import ./sessions { Minutes, Session, Work, is_on_holiday }
 
 pub data Report {
   id: Int,
@@ -42,7 +42,7 @@ pub fn timesheet(contracted: [Session], reports: [Report]) -> Timesheet {
     if entry.session.is_covered { entry.worked == 0 }
   }
 
-  // Whatever was reported, an order that the department canceled is never worked.
+  // Whatever was reported, an order that's canceled by the department or a holiday is never worked.
   claim every entry in result.entries {
     if entry.session.work != :grading and is_withdrawn(entry.session) { entry.worked == 0 }
   }
@@ -133,8 +133,10 @@ pub spec fn reported_for(session: Session, reports: [Report], contracted: [Sessi
 
 // The rule for a class or an oral exam. It calls none of the code that does the matching.
 spec fn counts_toward(report: Report, session: Session, contracted: [Session]) -> Bool {
-  is_as_scheduled =
-    report.makeup_for is none and report.at == session.at and session.cancellation is none
+  is_as_scheduled = report.makeup_for is none
+    and report.at == session.at
+    and session.cancellation is none
+    and not is_on_holiday(session)
   is_its_makeup = points_to(report, session, contracted) or contracted.any(order => {
     is_off_for(order, report)
       and points_to(report, order, contracted)
@@ -162,11 +164,11 @@ spec fn carries_out_on_another_day(report: Report, order: Session, contracted: [
     and not contracted.any(other => carries_out(report, other))
 }
 
-// It's an order that the department canceled.
+// It's an order that the department canceled, singly or by a holiday.
 spec fn is_withdrawn(session: Session) -> Bool {
   session.makeup_for is not none
-    and session.cancellation is some(canceled)
-    and canceled.by == :department
+    and (is_on_holiday(session)
+      or (session.cancellation is some(canceled) and canceled.by == :department))
 }
 
 // It's the teacher's own order for this work, but it was canceled or its group had closed.
@@ -211,6 +213,7 @@ spec fn shares_a_minute(report: Report, session: Session) -> Bool {
 spec fn carries_out(report: Report, order: Session) -> Bool {
   order.makeup_for is not none
     and order.cancellation is none
+    and not is_on_holiday(order)
     and order.at == report.at
     and is_open_to(order, report)
     and (report.makeup_for is none or report.makeup_for == order.makeup_for)
@@ -467,6 +470,10 @@ fn is_makeup_during_cover(entries: [Entry], report: Report) -> Bool {
 fn accepts(session: Session, report: Report) -> Bool {
   if session.is_covered { return false }
   if session.closure() is some(closure) and report.at.date >= closure.from { return false }
+  if session.holiday() is not none {
+    return report.makeup_for is not none and session.makeup_for is none
+  }
+
   canceled = session.cancellation else return true
   if session.work != :grading {
     return report.makeup_for is not none and (session.makeup_for is none or canceled.by == :teacher)

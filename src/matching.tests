@@ -1,5 +1,6 @@
 import ./samples {
-  at, canceled, class, closed, covered, graded, grading, made_up, ordered_makeup, taught,
+  at, canceled, class, closed, covered, graded, grading, made_up, on_holiday, ordered_makeup,
+  taught,
 }
 
 fn worked(contracted: [Session], reports: [Report]) -> List<Int> {
@@ -35,6 +36,7 @@ test "teaching a session that's off doesn't count" {
     canceled(class(8), :department, 1),
     canceled(class(8), :teacher, 1),
     closed(class(8), 8, 1),
+    on_holiday(class(8)),
   )
   expect worked([off], [taught(8)]) == [0] and last_problem([off], [taught(8)]) == :called_off
 
@@ -130,4 +132,14 @@ test "an older order for another order fills that, or its session if the departm
 
   circular = canceled(ordered_makeup(3, missed: 5), :department, 1)
   expect worked([circular, second], [report]) == [0, 30]
+}
+
+test "an order on a holiday is never extra, even if the teacher had canceled it" {
+  order = each(ordered_makeup(3, missed: 1), canceled(ordered_makeup(3, missed: 1), :teacher, 1))
+  report = each(made_up(3, missed: 1), made_up(4, missed: 3))
+  expect worked([class(1), on_holiday(order)], [report]) == [90, 0]
+}
+
+test "grading is done on a holiday, and for a batch that's due on one" {
+  expect worked([on_holiday(grading(10, 100))], [graded(10, 30), graded(11, 30)]) == [60]
 }

@@ -2,7 +2,7 @@
 import time { Date, TimeOfDay }
 import zone { LocalTime }
 import ./matching { Report }
-import ./sessions { Cancellation, Closure, Ending, Minutes, Party, Policy, Session }
+import ./sessions { Cancellation, Closure, Ending, Holiday, Minutes, Party, Policy, Session }
 
 pub const policy = Policy { notice_days: 3, report_days: 7 }
 
@@ -33,6 +33,11 @@ pub fn closed(session: Session, from: Int, notified: Int) -> Session {
 pub fn ended(session: Session, by: Party, last_day: Int, notified: Int) -> Session {
   ending = Ending { last_day: march(last_day), by, notified_on: march(notified) }
   Session { ..copy session, contract_ending: ending }
+}
+
+pub fn on_holiday(session: Session, notified: Int = 1) -> Session {
+  holiday = Holiday { day: session.at.date, notified_on: march(notified) }
+  Session { ..copy session, term_holiday: holiday }
 }
 
 pub fn covered(session: Session) -> Session { Session { ..copy session, is_covered: true } }

@@ -28,6 +28,9 @@ pub data Cancellation is Json { by: Party, notified_on: Date }
 pub data Closure { from: Date, notified_on: Date, merged_into: Text? = none }
 pub Closure is Json { is_saved = true }  // A contract that's settled alone keeps its groups'.
 
+// A term has no classes or oral exams on this day.
+pub data Holiday is Json { day: Date, notified_on: Date }
+
 // A contract has no work after its last day.
 pub data Ending is Json { last_day: Date, by: Party, notified_on: Date }
 pub Ending is Row { by as "ended_by" }
@@ -44,6 +47,7 @@ pub data Session {
   cancellation: Cancellation? = none,
   group_closure: Closure? = none,   // which may come after this session
   contract_ending: Ending? = none,  // and so may this
+  term_holiday: Holiday? = none,    // the one on its day, even if this is grading
 }
 
 // What becomes of the minutes of a session that haven't been worked: whether they're paid anyway,
@@ -72,12 +76,21 @@ pub fn Session.ending(self) -> Ending? {
   if ending.last_day < @at.date { ending } else { none }
 }
 
+// The holiday that calls this session off, if one does. Grading may be done on any day.
+pub fn Session.holiday(self) -> Holiday? {
+  if @work == :grading { none } else { @term_holiday }
+}
+
 // Whether it's still its teacher's, and to take place as scheduled. An ending doesn't change that,
 // since work that's done before one still counts, and the group goes on.
 pub fn Session.is_on(self) -> Bool {
-  claim result == (not @is_covered and @cancellation is none and not is_ended(self))
+  claim result
+    == (not @is_covered
+      and @cancellation is none
+      and not is_ended(self)
+      and not is_on_holiday(self))
 
-  not @is_covered and @cancellation is none and @closure() is none
+  not @is_covered and @cancellation is none and @closure() is none and @holiday() is none
 }
 
 // Times that only touch don't overlap.
@@ -88,6 +101,10 @@ pub fn Session.overlaps(self, start: LocalTime, minutes: Minutes) -> Bool {
 
 spec fn is_ended(session: Session) -> Bool {
   session.group_closure is some(closure) and closure.from <= session.at.date
+}
+
+pub spec fn is_on_holiday(session: Session) -> Bool {
+  session.work is :class | :oral_exam and session.term_holiday is not none
 }
 
 // Whether it's after the last day of a contract that this party ended.
@@ -107,6 +124,9 @@ spec fn was_warned(session: Session, days: Int) -> Bool {
     or (is_ended(session)
       and session.group_closure is some(closure)
       and days_ahead(closure.notified_on, session) >= days)
+    or (is_on_holiday(session)
+      and session.term_holiday is some(holiday)
+      and days_ahead(holiday.notified_on, session) >= days)
     or (is_later(session)
       and session.contract_ending is some(ending)
       and days_ahead(ending.notified_on, session) >= days)
@@ -121,7 +141,10 @@ pub fn Session.fate(self, policy: Policy, today: Date) -> Fate {
   claim result.is_earned
     == (not @is_covered
       and @work != :grading
-      and (@cancellation is not none or is_ended(self) or is_dropped_by(:department, self))
+      and (@cancellation is not none
+        or is_on_holiday(self)
+        or is_ended(self)
+        or is_dropped_by(:department, self))
       and not is_dropped_by(:teacher, self)
       and not (@cancellation is some(canceled) and canceled.by == :teacher)
       and not was_warned(self, policy.notice_days))
@@ -134,10 +157,19 @@ pub fn Session.fate(self, policy: Policy, today: Date) -> Fate {
     not result.is_owed and result.is_expected == result.is_earned
   }
 
+  // Nor does anyone owe a class or an oral exam on a holiday, whatever else became of it.
+  claim if is_on_holiday(self) {
+    not result.is_owed and result.is_expected == result.is_earned
+  }
+
   claim (result == :covered) == @is_covered
 
   // A session that nobody called off stays in the installments, and is owed until it's worked.
-  claim if not @is_covered and @cancellation is none and not is_ended(self) and not is_later(self) {
+  claim if not @is_covered
+      and @cancellation is none
+      and not is_on_holiday(self)
+      and not is_ended(self)
+      and not is_later(self) {
     result.is_expected and result.is_owed
   }
 
@@ -149,6 +181,7 @@ pub fn Session.fate(self, policy: Policy, today: Date) -> Fate {
 
   claim (result == :absent)
     == (not @is_covered
+      and not is_on_holiday(self)
       and not is_ended(self)
       and not is_later(self)
       and @cancellation is some(canceled)
@@ -163,12 +196,14 @@ pub fn Session.fate(self, policy: Policy, today: Date) -> Fate {
 
   if @cancellation is some(canceled) {
     if canceled.by == :teacher {
-      return if @closure() is none and @ending() is none { :absent } else { :called_off }
+      is_needed = @holiday() is none and @closure() is none and @ending() is none
+      return if is_needed { :absent } else { :called_off }
     }
 
     if @is_in_time(canceled.notified_on, policy) { return :called_off }
   }
 
+  if @holiday() is some(holiday) and @is_in_time(holiday.notified_on, policy) { return :called_off }
   if @closure() is some(closure) and @is_in_time(closure.notified_on, policy) { return :called_off }
 
   // Grading keeps no time free, so nothing is lost when it's called off.
@@ -195,4 +230,21 @@ pub proof fn ending_spares_earlier_days(
   require session.contract_ending is none and session.at.date <= ending.last_day
   claim Session { ..session, contract_ending: ending }.fate(policy, today)
     == session.fate(policy, today)
+}
+
+// A holiday is as good as the department's own cancellation, and leaves grading alone.
+pub proof fn holiday_is_a_cancellation(
+  session: Session,
+  holiday: Holiday,
+  policy: Policy,
+  today: Date,
+) {
+  require session.term_holiday is none
+
+  spec fate = Session { ..session, term_holiday: holiday }.fate(policy, today)
+  spec canceled = Cancellation { by: :department, notified_on: holiday.notified_on }
+  claim if session.work == :grading { fate == session.fate(policy, today) }
+  claim if session.work != :grading and session.cancellation is none {
+    fate == Session { ..session, cancellation: canceled }.fate(policy, today)
+  }
 }

@@ -1,4 +1,4 @@
-import ./samples { canceled, class, closed, covered, ended, grading, march }
+import ./samples { canceled, class, closed, covered, ended, grading, march, on_holiday }
 
 fn fate_on(day: Int, session: Session) -> Fate { session.fate(samples.policy, march(day)) }
 
@@ -58,4 +58,20 @@ test "of a closure and the department's ending, the earlier notice counts" {
   expect fate_on(20, ended(closed(class(10), 10, 9), :department, 9, 1)) == :called_off
   expect fate_on(20, ended(closed(class(10), 10, 9), :department, 9, 9)) == :short_notice
   expect fate_on(20, ended(closed(class(10), 11, 1), :department, 9, 9)) == :short_notice
+}
+
+test "of a holiday and any other way that the department calls a class off, the earlier notice counts" {
+  (holidays, others) = (each(7, 8, 15), each(7, 8))
+  off = each(
+    canceled(class(10), :department, others),
+    closed(class(10), 10, others),
+    ended(class(10), :department, 9, others),
+  )
+  expect fate_on(20, on_holiday(off, holidays))
+    == if holidays == 7 or others == 7 { :called_off } else { :short_notice }
+}
+
+test "short notice of a holiday doesn't pay a teacher who was absent, or had left" {
+  away = each(canceled(class(10), :teacher, 10), ended(class(10), :teacher, 9, 9))
+  expect fate_on(20, on_holiday(away, 10)) == :called_off
 }

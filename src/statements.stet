@@ -11,7 +11,7 @@ import ./earnings { Tally }
 import ./matching { Entry }
 import ./pay { Money }
 import ./payments { Installment }
-import ./sessions { Cancellation, Closure, Ending, Work }
+import ./sessions { Cancellation, Closure, Ending, Holiday, Work }
 import ./standings
 import ./terms
 
@@ -57,6 +57,7 @@ data SessionView is Json {
   makeup_for: LocalTime?,
   cancellation: Cancellation?,
   closure: Closure?,
+  holiday: Holiday?,
 }
 
 fn show_statement(user: MaybeStaff<Text>, edit tx: Tx, id: Int) -> Statement {
@@ -125,5 +126,6 @@ fn session_view(entry: Entry, tally: Tally) -> SessionView {
     makeup_for: entry.session.makeup_for,
     cancellation: entry.session.cancellation,
     closure: entry.session.closure(),
+    holiday: entry.session.holiday(),
   }
 }

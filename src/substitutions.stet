@@ -82,7 +82,10 @@ fn left_to_hand_on(entries: [Entry]) -> List<Int> {
 
 // A teacher's absence or leaving is the usual reason for a cover.
 fn can_be_covered(session: Session) -> Bool {
-  not session.is_covered and session.closure() is none and session.cancellation?.by != :department
+  not session.is_covered
+    and session.holiday() is none
+    and session.closure() is none
+    and session.cancellation?.by != :department
 }
 
 fn slot_to_cover(entries: [Entry], session_id: Int) -> Slot {
