@@ -257,6 +257,16 @@ test "an absence is owed again if its makeup was ordered for a holiday" {
   })
 }
 
+test "an ordered makeup that's taught on a holiday fills the absence, and isn't extra" {
+  named: Str? = each(none, fall.sep_7)
+  fall.with_order((term, ann) => {
+    expect teach(ann, fall.sep_24, makeup_for: named).status() == 201 and earned(ann) == "120.00"
+    holiday = mark(term, day: "2026-09-24")
+    expect figures(ann, ["earned", "minutes_owed"]) == "60.00 0"
+    expect unmark(holiday).status() == 204 and earned(ann) == "120.00"
+  })
+}
+
 test "a holiday changes nothing in another term, even for the same teacher and group" {
   with_mondays((term, ann, bo) => {
     evenings = add_evening_term()

@@ -54,7 +54,11 @@ pub fn timesheet(contracted: [Session], reports: [Report]) -> Timesheet {
   // session.
   claim if is_unambiguous(contracted) {
     unordered_minutes(result.entries)
-      <= reports.sum(report => if is_colleagues(report, contracted) { 0 } else { report.minutes })
+      <= reports.sum(report => if is_colleagues(as_meant(report, contracted), contracted) {
+        0
+      } else {
+        report.minutes
+      })
   }
 
   // A class, an oral exam or an order is worked for exactly the minutes that were reported for it,
@@ -92,6 +96,7 @@ pub fn timesheet(contracted: [Session], reports: [Report]) -> Timesheet {
     }
   }
 
+  lost_orders = contracted.filter(session => is_order_lost_to_holiday(session))
   var entries = contracted.map(session => Entry { session }), matches = List<Match>()
   for at, report in reports {
     invariant entries.map(entry => entry.session) == contracted
@@ -112,7 +117,7 @@ pub fn timesheet(contracted: [Session], reports: [Report]) -> Timesheet {
       }
     }
 
-    matches.push(enter(edit entries, report))
+    matches.push(Match { ..enter(edit entries, naming_its_order(report, lost_orders)), report })
   }
 
   Timesheet { entries, matches }
@@ -128,7 +133,22 @@ pub spec fn is_unambiguous(contracted: [Session]) -> Bool {
 }
 
 pub spec fn reported_for(session: Session, reports: [Report], contracted: [Session]) -> Int {
-  reports.sum(report => if counts_toward(report, session, contracted) { report.minutes } else { 0 })
+  reports.sum(report => {
+    if counts_toward(as_meant(report, contracted), session, contracted) {
+      report.minutes
+    } else {
+      0
+    }
+  })
+}
+
+// A report at the start of an order that only a holiday called off is read as naming that order.
+spec fn as_meant(report: Report, contracted: [Session]) -> Report {
+  is_ordered = report.makeup_for is none and contracted.any(order => {
+    is_on_holiday(order) and carries_out(report, Session { ..order, term_holiday: none })
+  })
+
+  if is_ordered { Report { ..report, makeup_for: report.at } } else { report }
 }
 
 // The rule for a class or an oral exam. It calls none of the code that does the matching.
@@ -442,6 +462,23 @@ fn is_order_for(session: Session, report: Report) -> Bool {
     and session.work == report.work
     and session.group == report.group
     and (report.makeup_for is none or report.makeup_for == session.makeup_for)
+}
+
+fn is_order_lost_to_holiday(session: Session) -> Bool {
+  session.makeup_for is not none
+    and session.holiday() is not none
+    and session.cancellation is none
+    and session.closure() is none
+    and not session.is_covered
+}
+
+// A makeup that was ordered for a holiday is still a makeup, even if its report doesn't say so.
+fn naming_its_order(report: Report, lost_orders: [Session]) -> Report {
+  if report.makeup_for is none and lost_orders.any(order => is_order_for(order, report)) {
+    Report { ..report, makeup_for: report.at }
+  } else {
+    report
+  }
 }
 
 // The order that a makeup names. One that a colleague has is theirs, and leads to no other session.

@@ -143,3 +143,24 @@ test "an order on a holiday is never extra, even if the teacher had canceled it"
 test "grading is done on a holiday, and for a batch that's due on one" {
   expect worked([on_holiday(grading(10, 100))], [graded(10, 30), graded(11, 30)]) == [60]
 }
+
+test "a makeup that was ordered for a holiday fills its session, whether or not the teacher names it" {
+  (order, report) = (on_holiday(ordered_makeup(3, missed: 1)), each(taught(3), made_up(3, 1)))
+  expect worked([class(1), order], [report]) == [90, 0]
+  [matched] = timesheet([class(1), order], [report]).matches else panic("it has one report")
+  expect matched.report == report and matched.problem is none
+}
+
+test "a holiday doesn't bring back an order that was already off, or a colleague's" {
+  order = ordered_makeup(3, missed: 1)
+  off = each(canceled(order, each(:teacher, :department), 1), closed(order, 3, 1), covered(order))
+  expect worked([class(1), on_holiday(off)], [taught(3)]) == [0, 0]
+}
+
+test "an order on a holiday doesn't let a makeup count while a colleague has the group" {
+  order = Session { ..ordered_makeup(8, missed: 1), at: at(8, 10) }
+  contracted = [class(1), on_holiday(covered(class(8))), on_holiday(order)]
+  report = Report { ..each(taught(8), made_up(8, missed: 1)), at: at(8, 10) }
+  expect worked(contracted, [report]) == [0, 0, 0]
+  expect last_problem(contracted, [report]) == :covered_by_colleague
+}
