@@ -51,17 +51,18 @@ fn has_one_line_for_each(lines: [Line], contracted: [Session]) -> Bool {
 
 pub fn Book.timesheet(self) -> Timesheet { matching.timesheet(@sessions, @reports) }
 
-// The closures of a contract's groups, by name. A contract that's settled alone keeps its own copy,
-// since those groups can still be closed and reopened for everyone else.
-pub type Closures = Map<Text, Closure>
+// The closures of a contract's groups, by name, and the holidays on its sessions' days. A contract
+// that's settled alone keeps its own copy, since they can still change for everyone else.
+pub data Kept { closures: Map<Text, Closure>, holidays: Map<Date, Holiday> }
 
-pub fn Book.closures(self) -> Closures {
-  var closures = Map<Text, Closure>()
+pub fn Book.to_keep(self) -> Kept {
+  var kept = Kept { closures: Map(), holidays: Map() }
   for session in @sessions {
-    if session.group_closure is some(closure) { closures[session.group] = closure }
+    if session.group_closure is some(closure) { kept.closures[session.group] = closure }
+    if session.term_holiday is some(holiday) { kept.holidays[holiday.day] = holiday }
   }
 
-  closures
+  kept
 }
 
 pub fn find(edit tx: Tx, records: Records, contract_id: Int) -> Book {
@@ -161,7 +162,7 @@ fn load_sessions(
     order by session.at, session.id
     """)
 
-  kept = if ending is none { none } else { kept_closures(edit tx, records, contract) }
+  kept = if ending is none { none } else { load_kept(edit tx, records, contract) }
   rows.map(row => Session {
     id: row.id,
     line_id: row.line_id,
@@ -172,20 +173,29 @@ fn load_sessions(
     makeup_for: row.makeup_for,
     is_covered: row.covered_by is not none,
     cancellation: row.cancellation(),
-    group_closure: if kept is some(closures) {
-      closures.get(row.group_name)
+    group_closure: if kept is some(then) {
+      then.closures.get(row.group_name)
     } else {
       row.group_closure()
     },
     contract_ending: ending,
-    term_holiday: row.term_holiday(),
+    term_holiday: if kept is some(then) {
+      then.holidays.get(row.at.date)
+    } else {
+      row.term_holiday()
+    },
   })
 }
 
+data KeptRow is Row {
+  closures: json.AsText<Map<Text, Closure>>,
+  holidays: json.AsText<Map<Date, Holiday>>?,  // none if it was settled before there were holidays
+}
+
 // It's none unless the contract was settled alone.
-fn kept_closures(edit tx: Tx, records: Records, contract: Contract) -> Closures? {
-  kept = try tx.one<json.AsText<Closures>>("""
-    select closures from {records.settlements} where contract_id = {contract.id} and is_alone
+fn load_kept(edit tx: Tx, records: Records, contract: Contract) -> Kept? {
+  row = try tx.one<KeptRow>("""
+    select closures, holidays from {records.settlements} where contract_id = {contract.id} and is_alone
     """)
-  kept.value
+  Kept { closures: row.closures.value, holidays: row.holidays?.value else Map() }
 }

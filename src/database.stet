@@ -560,5 +560,8 @@ pub Migrations is db.Schema {
       "holiday",
       "not exists (select 1 from term where id = old.term_id and is_settled)",
     ),
+
+    // A contract that's settled alone keeps its holidays beside its closures.
+    db.step("add_kept_holidays", "alter table settlement add holidays jsonb"),
   ]
 }

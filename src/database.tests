@@ -178,3 +178,25 @@ test "a settled report holds the minutes that it was paid for then, whichever co
     }
   })
 }
+
+// ## Contracts that were settled alone before there were holidays
+
+// The migrations up to the dropping of "settled_for_everyone".
+const before_holidays = 62
+
+test "a holiday doesn't reach a contract that an earlier release settled alone" {
+  left: Sql = "insert into ending values (1, '2026-10-20', 'teacher', '2026-10-20')"
+  alone: Sql = `insert into settlement values (1, 0, 0, true, '{}')`
+  test_db.run(
+    main.main,
+    Migrations.steps[..before_holidays],
+    inserts: [one_hour_twice, left, alone],
+    () => {
+      before = admin().get("/contracts/1").body
+      holiday = `{"day":"2026-09-14","notified_on":"2026-09-01"}`
+      expect admin().post("/terms/1/holidays", holiday).status() == 201
+      expect admin().get("/contracts/2").json_at("earned") == "0.00"
+      expect admin().get("/contracts/1").body == before and before.contains("ending")
+    },
+  )
+}

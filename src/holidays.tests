@@ -288,3 +288,42 @@ test "a holiday changes nothing in another term, even for the same teacher and g
     expect scene.cover(elsewhere, elsewhere.sessions[..1], bo.id).status() == 201
   })
 }
+
+// ## A contract that's settled alone
+
+test "a contract that's settled alone keeps its holidays, while they change for everyone else" {
+  with_mondays((term, ann, bo) => {
+    for day in ["05", "12"] { expect teach(ann, "2026-10-{day}T09:00").status() == 201 }
+    holiday = mark(term, "2026-10-06")
+    expect leaving.end(ann, "teacher").status() == 201
+    lines = statement(ann).json_at("lines")
+    expect leaving.settle_alone(ann).json_at("earned") == "120.00"
+    expect statement(ann).json_at("lines") == lines
+
+    paths = ["/contracts/{ann.contract}", "/contracts/{ann.contract}/reports"]
+    before = paths.map(path => ann.client.get(path).body)
+    expect unmark(holiday).status() == 204 and mark(term, day: "2026-10-05").status() == 201
+    expect scene.statuses(bo, 6) == "overdue ".repeat(4) + "called_off overdue"
+
+    // She was paid for teaching on the 5th, and not on the 12th.
+    elsewhere = Teacher { ..copy ann, contract: scene.hire(add_evening_term(), ann.person()) }
+    expect teach(elsewhere, "2026-10-05T09:00").text_at("code") == "overlaps"
+    expect teach(elsewhere, oct_12).status() == 201
+    expect paths.map(path => ann.client.get(path).body) == before
+  })
+}
+
+test "a holiday that races a contract's own settlement is in both its pay and its lines, or neither" {
+  (holiday_waits, delay) = (each(true, false), 1ms * each(0, 2, 8))
+  with_mondays((term, ann, _) => {
+    expect leaving.end(ann, "teacher").status() == 201
+    replies = tasks.map_index(2, i => {
+      if (i == 0) == holiday_waits { scenarios.wait(delay) }
+      if i == 0 { mark(term, "2026-10-06").status() } else { leaving.settle_alone(ann).status() }
+    })
+
+    expect replies == [201, 201]
+    expect (outcome(ann), figures(ann, ["lines.0.earned"])) is ("short_notice 60.00", "60.00")
+      | ("overdue 0.00", "0.00")
+  })
+}

@@ -29,7 +29,8 @@ pub data Closure { from: Date, notified_on: Date, merged_into: Text? = none }
 pub Closure is Json { is_saved = true }  // A contract that's settled alone keeps its groups'.
 
 // A term has no classes or oral exams on this day.
-pub data Holiday is Json { day: Date, notified_on: Date }
+pub data Holiday { day: Date, notified_on: Date }
+pub Holiday is Json { is_saved = true }  // A contract that's settled alone keeps these too.
 
 // A contract has no work after its last day.
 pub data Ending is Json { last_day: Date, by: Party, notified_on: Date }

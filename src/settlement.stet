@@ -8,7 +8,7 @@ import server/db { Tx }
 import server/http { Created, Staff }
 import server/verbs { Verbs }
 import ./access { Administrator }
-import ./books { Closures }
+import ./books { Kept }
 import ./calendar
 import ./contracts { Contract }
 import ./pay { Money }
@@ -54,7 +54,7 @@ fn settle_contract(admin: Administrator, edit tx: Tx, id: Int) -> Created<Settle
   }
 
   item = work_out(admin, edit tx, book.term, book.contract, today)
-  save(admin, edit tx, item, book.closures())
+  save(admin, edit tx, item, book.to_keep())
   Created(item)
 }
 
@@ -86,12 +86,13 @@ fn work_out(
 }
 
 // main.stet claims that this saves only what `work_out` returned, and that nothing else saves one.
-// A contract that's settled alone has `closures`.
-fn save(admin: Administrator, edit tx: Tx, item: Settled, closures: Closures?) {
-  (is_alone, kept) = (closures is not none, closures.map(all => json.AsText(all)))
+// A contract that's settled alone has `kept`.
+fn save(admin: Administrator, edit tx: Tx, item: Settled, kept: Kept?) {
+  closures = kept.map(all => json.AsText(all.closures))
+  holidays = kept.map(all => json.AsText(all.holidays))
   tx.execute("""
-    insert into {admin.settlements()} (contract_id, earned, amount, is_alone, closures)
-    values ({item.contract_id}, {item.earned}, {item.amount}, {is_alone}, {kept})
+    insert into {admin.settlements()} (contract_id, earned, amount, is_alone, closures, holidays)
+    values ({item.contract_id}, {item.earned}, {item.amount}, {kept is not none}, {closures}, {holidays})
     """)
 }
 
