@@ -172,7 +172,7 @@ fn Run.cover(edit self, index: Int, name: Name) {
     .put("hourly_rate", Amount.units(rate))
     .put("session_ids", [session.id])
   reply = admin().post("/lines/{session.line.id}/substitutions", body.finish())
-  line = Line { id: id_in(reply), job: Job { ..session.line.job, name }, rate }
+  line = Line { id: id_in(reply), job: Job { ..session.line.job, name }, rate, is_cover: true }
   expect reply.status() == @model.cover(index, line, id_in(reply, "session_ids.0"))
   if reply.status() == 201 { @contracts[name] = reply.int_at("contract_id") }
 }
@@ -299,7 +299,7 @@ fn Run.hand_on(edit self, from: Line, name: Name) {
   body =
     json.object().put("teacher_id", @people[Int(name)].id).put("hourly_rate", Amount.units(4403))
   reply = admin().post("/lines/{from.id}/substitutions", body.finish())
-  to = Line { id: id_in(reply), job: Job { ..from.job, name }, rate: 4403 }
+  to = Line { id: id_in(reply), job: Job { ..from.job, name }, rate: 4403, is_cover: true }
   ids = List.filled_by(@model.left_to_hand_on(from).size, i => id_in(reply, "session_ids.{i}"))
   expect reply.status() == @model.hand_on(from, to, ids)
   if reply.status() == 201 { @contracts[name] = reply.int_at("contract_id") }

@@ -12,7 +12,7 @@ pub type Party = department | teacher
 // Whose work it is, for which group, and of what kind.
 pub data Job { name: Name, group: Group, work: Work }
 
-pub data Line { id: Int, job: Job, rate: Int }
+pub data Line { id: Int, job: Job, rate: Int, is_cover: Bool = false }
 
 pub data Session {
   id: Int,
@@ -350,6 +350,9 @@ pub fn Model.undo_ending(edit self, name: Name) -> Int {
 pub fn Model.settle_alone(edit self, name: Name) -> Int {
   ending = @endings.get(name) else return 409
   if @settled.has(name) or @today - ending.last_day <= 7 { return 409 }
+  covers =
+    @sessions.map(session => session.line).filter(line => line.job.name == name and line.is_cover)
+  if covers.any(line => not @left_to_hand_on(line).is_empty()) { return 409 }
   @settled.add(name)
   201
 }

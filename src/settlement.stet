@@ -13,6 +13,7 @@ import ./calendar
 import ./contracts { Contract }
 import ./pay { Money }
 import ./standings
+import ./substitutions
 import ./terms { Term }
 
 pub fn add_routes(edit router: http.Router<Text>) {
@@ -51,6 +52,14 @@ fn settle_contract(admin: Administrator, edit tx: Tx, id: Int) -> Created<Settle
     else fail error.conflict("only an ended contract is settled alone", code: "not_ended")
   if time.days_between(ending.last_day, today) <= book.term.report_days {
     fail error.conflict("the teacher may still report this contract's work", code: "too_early")
+  }
+
+  // Once it's settled, such a session could be neither handed on nor given back to its own teacher.
+  if substitutions.has_cover_to_hand_on(book) {
+    fail error.conflict(
+      "hand on the later sessions that this teacher was to cover first",
+      code: "hand_on_first",
+    )
   }
 
   item = work_out(admin, edit tx, book.term, book.contract, today)

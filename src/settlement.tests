@@ -403,3 +403,76 @@ test "the database settles only an ended contract alone, and pays it nothing aft
     expect refusal_of("update term set is_settled = true").contains("settled_for_everyone")
   })
 }
+
+// ## A substitute who leaves
+
+// Bo has 15 classes of DE1, and covers Ann's ten from October 12 on. He leaves on October 20. The
+// scene gets him with the substitution's line.
+fn with_leaving_substitute(play: fn(Int, scene.Teacher, scene.Teacher)) {
+  with_term(0, (term, ann, colleague) => {
+    classes = scene.line_json("DE1", "2026-09-07T11:00", weeks: 15, rate: 30)
+    expect admin().post("/contracts/{colleague.contract}/lines", classes).status() == 201
+    bo = scene.covering(ann, ann.sessions[5..], colleague.person(), rate: 44)
+    expect end(bo, "teacher").status() == 201
+    play(term, ann, bo)
+  })
+}
+
+test "a substitute is settled alone once their later covers are handed on, whatever else is left" {
+  with_leaving_substitute((_, _, bo) => {
+    refused = settle_alone(bo)
+    expect refused.status() == 409 and refused.text_at("code") == "hand_on_first"
+    expect leaving.hand_on(bo, add_person("cy").id).int_at("session_ids.size") == 8
+    expect settle_alone(bo).status() == 201
+  })
+}
+
+test "one later cover holds up settling alone, until it can no longer be handed on" {
+  way = each(0..5)
+  with_leaving_substitute((term, _, bo) => {
+    expect scene.cover(bo, bo.sessions[2..9], add_person("cy").id).status() == 201
+    expect cancel(bo.sessions[9], "teacher") == 204
+    expect settle_alone(bo).text_at("code") == "hand_on_first"
+
+    match way {
+      0 => expect admin()
+          .post("/terms/{term}/holidays", `{"day":"2026-12-14","notified_on":"2026-12-14"}`)
+          .status()
+        == 201
+      1 => expect scene.close(
+        term,
+        `{"group":"FR1","from":"2026-12-14","notified_on":"2026-12-14"}`,
+      ).status() == 201
+      2 => expect fall.teach(bo, "2026-10-14T09:00", "2026-12-14T09:00", minutes: 1).status() == 201
+      3 => expect leaving.hand_on(bo, add_person("di").id).status() == 201
+      else => {
+        expect admin().delete("/sessions/{bo.sessions[9]}/cancellation").status() == 204
+        leaving.call_off(bo.sessions[9], "2026-12-14")
+      }
+    }
+
+    expect settle_alone(bo).status() == 201
+  })
+}
+
+test "a later cover doesn't hold up its own teacher's settlement, or the term's" {
+  with_leaving_substitute((term, ann, _) => {
+    expect end(ann, "teacher").status() == 201 and settle_alone(ann).status() == 201
+    for month in ["10", "11", "12"] { expect pay_for(term, "2026-{month}").status() == 201 }
+    expect settle(term).status() == 201
+  })
+}
+
+test "of settling a substitute alone and undoing their handing on, only one is saved" {
+  delay = 1ms * each(0, 2, 8)
+  with_leaving_substitute((_, _, bo) => {
+    line = leaving.hand_on(bo, add_person("cy").id).int_at("id")
+    replies = tasks.map_index(2, i => {
+      if i == 0 { return settle_alone(bo).status() }
+      scenarios.wait(delay)
+      admin().delete("/lines/{line}").status()
+    })
+
+    expect replies is [201, 409] | [409, 204]
+  })
+}

@@ -7,7 +7,7 @@ import server/db { Tx }
 import server/http { Created }
 import server/verbs { Verbs }
 import ./access { Administrator }
-import ./books
+import ./books { Book }
 import ./contracts
 import ./lines { AddedLine, Draft, Slot }
 import ./matching { Entry }
@@ -69,15 +69,23 @@ fn substitute(
 
 // The ids of the later sessions that still need a teacher.
 fn left_to_hand_on(entries: [Entry]) -> List<Int> {
-  left = entries.filter(entry => {
-    entry.session.ending() is not none and can_be_covered(entry.session) and entry.worked == 0
-  })
-
+  left = entries.filter(entry => can_be_handed_on(entry))
   if left.is_empty() {
     fail error.conflict("that line has no later session left to cover", code: "nothing_to_hand_on")
   }
 
   left.map(entry => entry.session.id)
+}
+
+fn can_be_handed_on(entry: Entry) -> Bool {
+  entry.session.ending() is not none and can_be_covered(entry.session) and entry.worked == 0
+}
+
+// Whether a later session that this contract's teacher took as a substitute still needs a teacher.
+pub fn has_cover_to_hand_on(book: Book) -> Bool {
+  covers = Set.of(book.lines.filter(line => line.origin == :substitution).map(line => line.id))
+  book.timesheet().entries
+    .any(entry => covers.has(entry.session.line_id) and can_be_handed_on(entry))
 }
 
 // A teacher's absence or leaving is the usual reason for a cover.
