@@ -32,6 +32,8 @@ type Step =
   | delete_line(Pick)
   | close_from(Pick, Notice, merged_into: Group?)
   | reopen(Group)
+  | add_holiday(Pick, Notice)
+  | delete_holiday(Pick)
   | pay_month
   | wait
 
@@ -189,6 +191,14 @@ fn Run.close(edit self, session: Session, notice: Notice, merged_into: Group?) {
   expect reply.status() == @model.close(id_in(reply), group, from, notified_on, merged_into)
 }
 
+fn Run.add_holiday(edit self, session: Session, notice: Notice) {
+  (day, notified_on) = (day_of(session.at), @day_of_notice(notice, session))
+  body =
+    json.object().put("day", date(day)).put("notified_on", notified_on.map(given => date(given)))
+  reply = admin().post("/terms/{@term}/holidays", body.finish())
+  expect reply.status() == @model.add_holiday(id_in(reply), day, notified_on)
+}
+
 fn Run.take_step(edit self, step: Step) {
   if @model.sessions.is_empty() and step is not :pay_month | :wait { return }
   match step {
@@ -245,6 +255,12 @@ fn Run.take_step(edit self, step: Step) {
     :close_from(pick, notice, merged_into) => @close(@session(pick), notice, merged_into)
     :reopen(group) => if @model.closures.swap_remove(group) is some(closure) {
       expect admin().delete("/closures/{closure.id}").status() == 204
+    }
+    :add_holiday(pick, notice) => @add_holiday(@session(pick), notice)
+    :delete_holiday(pick) => if not @model.holidays.is_empty() {
+      day = @model.holidays.keys()[pick % @model.holidays.size]
+      holiday = @model.holidays.swap_remove(day) else panic("it has that day")
+      expect admin().delete("/holidays/{holiday.id}").status() == 204
     }
     :pay_month => if months.get(@model.months_paid) is some(month) {
       expect scene.pay_for(@term, month).status() == @model.pay_month()
@@ -442,6 +458,30 @@ test "however contracts end, each teacher ends up with what the model says" (
       run.take_leaving_step(leaving)
       run.compare_statements()
       run.compare_overview()
+    }
+
+    run.finish()
+  })
+}
+
+// Steps that are drawn freely seldom order a makeup, teach it and make its day a holiday.
+test "whatever surrounds an ordered makeup on a holiday, each teacher ends up with what the model says" (
+  before: [Step; 4],
+  order: (Pick, When, Length, Bool, Notice),
+  after: [Step; 4],
+) {
+  set_time_limit(5m)
+  (missed, when, length, names_its_session, notice) = order
+  on_holiday: List<Step> = [
+    :order_makeup(missed, when),
+    :teach(0, length, names_its_session),
+    :add_holiday(0, notice),
+  ]
+  scene.with_server(() => {
+    var run = start_term(days[4])
+    for step in before[..] + on_holiday + after[..] {
+      run.take_step(step)
+      run.compare_statements()
     }
 
     run.finish()

@@ -27,6 +27,7 @@ pub data Session {
 
 pub data Report { id: Int, job: Job, at: Int, minutes: Int, makeup_for: Int? = none }
 pub data Closure { id: Int, from: Int, notified_on: Int }
+pub data Holiday { id: Int, notified_on: Int }
 pub data Ending { last_day: Int, by: Party, notified_on: Int }
 
 pub data Model {
@@ -34,6 +35,7 @@ pub data Model {
   sessions: List<Session> = [],
   reports: List<Report> = [],
   closures: Map<Group, Closure> = Map(),
+  holidays: Map<Int, Holiday> = Map(),  // by day
   installments: Map<Name, List<Int>> = Map(),  // for each teacher who has a contract
   months_paid: Int = 0,
   endings: Map<Name, Ending> = Map(),
@@ -54,8 +56,20 @@ fn Model.is_closed(self, group: Group, at: Int) -> Bool {
 
 fn Model.is_ended(self, session: Session) -> Bool { @is_closed(session.line.job.group, session.at) }
 
-fn Model.is_on(self, session: Session) -> Bool {
+fn Model.is_on_holiday(self, session: Session) -> Bool {
+  session.line.job.work != :grading and @holidays.has(day_of(session.at))
+}
+
+fn Model.is_canceled_by_department(self, session: Session) -> Bool {
+  session.canceled_by == :department or @is_on_holiday(session)
+}
+
+fn Model.is_on_but_for_holidays(self, session: Session) -> Bool {
   session.covered_by is none and session.canceled_by is none and not @is_ended(session)
+}
+
+fn Model.is_on(self, session: Session) -> Bool {
+  @is_on_but_for_holidays(session) and not @is_on_holiday(session)
 }
 
 fn Model.is_later(self, name: Name, at: Int) -> Bool {
@@ -78,8 +92,8 @@ fn Sheet.add(edit self, to: Session?, most: Int) -> Int {
   minutes
 }
 
-fn Model.is_makeup_during_cover(self, report: Report) -> Bool {
-  report.makeup_for is not none and @sessions.any(session => {
+fn Model.is_during_cover(self, report: Report) -> Bool {
+  @sessions.any(session => {
     session.covered_by is not none
       and session.line.job == report.job
       and overlaps(session.at, session.minutes, report.at, report.minutes)
@@ -88,13 +102,14 @@ fn Model.is_makeup_during_cover(self, report: Report) -> Bool {
 
 // The sessions that a report of a class or an oral exam is for, among those that are open to it.
 fn Model.filled_by(self, report: Report, open: [Session]) -> List<Session> {
-  held = open.filter(session => session.at == report.at and @is_on(session)).pop()
+  held = open.filter(session => session.at == report.at and @is_on_but_for_holidays(session)).pop()
+  is_standing = held is some(session) and @is_on(session)
   is_ordered = held?.makeup_for is some(missed) and (report.makeup_for else missed) == missed
-  if not is_ordered and report.makeup_for is none { return open.filter(session => held == session) }
-  if not is_ordered and @is_makeup_during_cover(report) { return [] }
+  if not is_ordered and report.makeup_for is none { return open.filter(session => is_standing and held == session) }
+  if not (is_ordered and is_standing) and @is_during_cover(report) { return [] }
 
   // It fills an order and that order's session. If an order is off, it fills only the session.
-  payable = open.filter(session => session.makeup_for is none or session.canceled_by != :department)
+  payable = open.filter(session => session.makeup_for is none or not @is_canceled_by_department(session))
   first = if is_ordered { report.at } else { report.makeup_for else panic("it's a makeup") }
   starts =
     [first] + payable.filter(session => session.at == first).filter_map(order => order.makeup_for)
@@ -149,6 +164,7 @@ pub fn Model.status(self, session: Session) -> Str {
     return Model {
       today: @today,
       closures: Map.of_pairs([(session.line.job.group, closure)]),
+      holidays: @holidays,
     }.status(session)
   }
 
@@ -157,12 +173,16 @@ pub fn Model.status(self, session: Session) -> Str {
   }
 
   if session.canceled_by == :teacher {
-    return if @is_ended(session) { "called_off" } else { "absent" }
+    return if @is_ended(session) or @is_on_holiday(session) { "called_off" } else { "absent" }
   }
 
   var first_notice = if session.canceled_by is none { 999 } else { session.notified_on }
   if @is_ended(session) and @closures.get(session.line.job.group) is some(closure) {
     first_notice = min(first_notice, closure.notified_on)
+  }
+
+  if @is_on_holiday(session) and @holidays.get(day_of(session.at)) is some(holiday) {
+    first_notice = min(first_notice, holiday.notified_on)
   }
 
   is_short = day_of(session.at) - first_notice < notice_days
@@ -300,7 +320,7 @@ pub fn Model.cover(edit self, index: Int, line: Line, id: Int) -> Int {
   session = @sessions[index]
   if @is_settled(session) { return 409 }
   if line.job.name == session.line.job.name { return 400 }
-  if session.covered_by is not none or session.canceled_by == :department { return 409 }
+  if session.covered_by is not none or @is_canceled_by_department(session) { return 409 }
   if @sheet().of(session) > 0 { return 409 }
   status = @add_session(Session { id, line, at: session.at, minutes: session.minutes })
   if status == 201 { @sessions[index].covered_by = line.id }
@@ -315,7 +335,7 @@ pub fn Model.left_to_hand_on(self, line: Line) -> List<Int> {
       and @is_later(line.job.name, session.at)
       and @sheet().of(session) == 0
       and session.covered_by is none
-      and session.canceled_by != :department
+      and not @is_canceled_by_department(session)
       and not @is_ended(session)
   })
 }
@@ -391,6 +411,13 @@ pub fn Model.close(
 
   if notified_on is none and from < @today { return 400 }
   @closures[group] = Closure { id, from, notified_on: notified_on else @today }
+  201
+}
+
+pub fn Model.add_holiday(edit self, id: Int, day: Int, notified_on: Int?) -> Int {
+  if @holidays.has(day) { return 409 }
+  if notified_on is none and day < @today { return 400 }
+  @holidays[day] = Holiday { id, notified_on: notified_on else @today }
   201
 }
 
