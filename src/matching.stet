@@ -53,12 +53,7 @@ pub fn timesheet(contracted: [Session], reports: [Report]) -> Timesheet {
   // Nor does a report of time when a colleague has the class earn anything by way of another
   // session.
   claim if is_unambiguous(contracted) {
-    unordered_minutes(result.entries)
-      <= reports.sum(report => if is_colleagues(as_meant(report, contracted), contracted) {
-        0
-      } else {
-        report.minutes
-      })
+    unordered_minutes(result.entries) <= reports.sum(report => own_minutes(report, contracted))
   }
 
   // A class, an oral exam or an order is worked for exactly the minutes that were reported for it,
@@ -117,6 +112,11 @@ pub fn timesheet(contracted: [Session], reports: [Report]) -> Timesheet {
       }
     }
 
+    invariant if is_unambiguous(contracted) {
+      unordered_minutes(entries) <= reports[..at].sum(each => own_minutes(each, contracted))
+    }
+
+    prove naming_its_order(report, lost_orders) == as_meant(report, contracted)
     matches.push(Match { ..enter(edit entries, naming_its_order(report, lost_orders)), report })
   }
 
@@ -220,6 +220,10 @@ spec fn is_colleagues(report: Report, contracted: [Session]) -> Bool {
         shares_a_minute(report, session) and not contracted.any(order => carries_out(report, order))
       }
   })
+}
+
+spec fn own_minutes(report: Report, contracted: [Session]) -> Int {
+  if is_colleagues(as_meant(report, contracted), contracted) { 0 } else { report.minutes }
 }
 
 spec fn shares_a_minute(report: Report, session: Session) -> Bool {

@@ -35,7 +35,7 @@ pub data Model {
   sessions: List<Session> = [],
   reports: List<Report> = [],
   closures: Map<Group, Closure> = Map(),
-  holidays: Map<Int, Holiday> = Map(),  // by day
+  holidays: Map<Int, Holiday> = Map(),         // by day
   installments: Map<Name, List<Int>> = Map(),  // for each teacher who has a contract
   months_paid: Int = 0,
   endings: Map<Name, Ending> = Map(),
@@ -105,11 +105,15 @@ fn Model.filled_by(self, report: Report, open: [Session]) -> List<Session> {
   held = open.filter(session => session.at == report.at and @is_on_but_for_holidays(session)).pop()
   is_standing = held is some(session) and @is_on(session)
   is_ordered = held?.makeup_for is some(missed) and (report.makeup_for else missed) == missed
-  if not is_ordered and report.makeup_for is none { return open.filter(session => is_standing and held == session) }
+  if not is_ordered and report.makeup_for is none {
+    return open.filter(session => is_standing and held == session)
+  }
+
   if not (is_ordered and is_standing) and @is_during_cover(report) { return [] }
 
   // It fills an order and that order's session. If an order is off, it fills only the session.
-  payable = open.filter(session => session.makeup_for is none or not @is_canceled_by_department(session))
+  payable =
+    open.filter(session => session.makeup_for is none or not @is_canceled_by_department(session))
   first = if is_ordered { report.at } else { report.makeup_for else panic("it's a makeup") }
   starts =
     [first] + payable.filter(session => session.at == first).filter_map(order => order.makeup_for)
