@@ -119,8 +119,45 @@ def run_ending():
     assert ok("GET", f"/contracts/{contract}", token=token) == before
 
 
+def run_holidays():
+    """All 731 days are holidays. A substitute has 500 covers, 500 orders and 2,000 reports, and leaves."""
+    term = ok("POST", "/terms", {"name": "Holidays", "starts_on": "2020-01-01", "ends_on": "2021-12-31"})["id"]
+    (_, _, first), (teacher, token, contract) = add_teacher("away", term), add_teacher("substitute", term)
+    line = {"group": "FR1", "work": "class", "hourly_rate": 60}
+    classes = [{"at": at(24 * (231 + n)), "minutes": 60} for n in range(500)]
+    added = ok("POST", f"/contracts/{first}/lines", dict(line, sessions=classes))
+    cover = {"teacher_id": teacher, "hourly_rate": 60, "session_ids": added["session_ids"]}
+    ok("POST", f"/lines/{added['id']}/substitutions", cover)
+    orders = [{"at": at(4 * n), "minutes": 60, "makeup_for": classes[n]["at"]} for n in range(500)]
+    ok("POST", f"/contracts/{contract}/added-work", dict(line, sessions=orders))
+
+    # Every fourth report is at an order's start, and none names a session.
+    psql(f"""
+        insert into report (teacher_id, contract_id, group_name, work, at, minutes)
+        select {teacher}, {contract}, 'FR1', 'class', timestamp '{at(0)}' + n * interval '1 hour', 60
+        from generate_series(0, 1999) n where n <> 1996""")
+    ok("POST", f"/contracts/{contract}/ending", {"last_day": "2020-03-31", "by": "teacher"})
+    began = time.monotonic()
+    assert call("POST", f"/contracts/{contract}/settlement")[1]["code"] == "hand_on_first"
+    print(f"{time.monotonic() - began:6.2f} s  refusing to settle")
+
+    for n in range(731):
+        holiday = {"day": at(24 * n)[:10], "notified_on": "2019-12-01"}
+        last = (timed if n == 730 else ok)("POST", f"/terms/{term}/holidays", holiday)["id"]
+    assert len(timed("GET", f"/terms/{term}/holidays", token=token)["items"]) == 100
+    report = {"group": "FR1", "work": "class", "at": at(1996), "minutes": 60}
+    assert len(timed("POST", f"/contracts/{contract}/reports", report, token=token)["credits"]) == 1
+    assert timed("GET", f"/terms/{term}/overview")["hours_owed"] == 0
+    assert timed("POST", f"/contracts/{contract}/settlement")["earned"] == 500 * 60
+
+    before = timed("GET", f"/contracts/{contract}", token=token)
+    timed("DELETE", f"/holidays/{last}")
+    assert ok("GET", f"/contracts/{contract}", token=token) == before
+
+
 if __name__ == "__main__":
     with running():
         run(teacher_count=3)
         run_makeups()
         run_ending()
+        run_holidays()
