@@ -1,6 +1,6 @@
 # Level pay for language teachers
 
-An HTTP service on Postgres that pays a language department's hourly teachers in even monthly installments. Teachers report what they taught. Administrators record cancellations, closed and merged groups, substitutions, added work and contracts that end early. The service matches the two, decides which missed sessions are still payable, and spreads what remains over the months left. It records payments, and moves no money.
+An HTTP service on Postgres that pays a language department's hourly teachers in even monthly installments. Teachers report what they taught. Administrators record cancellations, holidays, closed and merged groups, substitutions, added work and contracts that end early. The service matches the two, decides which missed sessions are still payable, and spreads what remains over the months left. It records payments, and moves no money.
 
 [NOTES.md](NOTES.md) has the rules that must always hold, and the finer ones.
 
@@ -36,7 +36,7 @@ A `teacher` sees only their own contracts. Staff, who are the `head` and each `a
 | `POST`, `DELETE /accounts/:id/token` | administrator | Replaces or revokes the account's bearer token. Account 1's is ADMIN_TOKEN, so change that and restart |
 | `GET /accounts` | staff | |
 | `POST /terms` | administrator | `name`, `starts_on`, `ends_on`, [`notice_days`, `report_days`], which are both 7 by default |
-| `GET /terms`, `/terms/:id/closures` | anyone signed in | |
+| `GET /terms`, `/terms/:id/closures`, `/terms/:id/holidays` | anyone signed in | |
 | `POST /terms/:id/contracts` | administrator | `teacher_id` |
 | `GET /contracts` | teacher, staff | [`?term_id=`] |
 | `GET /contracts/:id` | teacher, staff | The statement, described below |
@@ -46,18 +46,19 @@ A `teacher` sees only their own contracts. Staff, who are the `head` and each `a
 | `DELETE /lines/:id` | administrator | Undoes a line, added work or a substitution |
 | `POST`, `DELETE /sessions/:id/cancellation` | administrator | `by` (`department` or `teacher`), [`notified_on`], which is today by default. The department has to give it if the session's day is past |
 | `POST /terms/:id/closures`, `DELETE /closures/:id` | administrator | `group`, `from`, [`notified_on`, `merged_into`]. `notified_on` is today by default, and has to be given if `from` is past |
+| `POST /terms/:id/holidays`, `DELETE /holidays/:id` | administrator | `day`, [`notified_on`], which is today by default, and has to be given if `day` is past. A day that's already a holiday gets 409 `already_a_holiday` |
 | `POST`, `DELETE /contracts/:id/ending` | administrator | `last_day`, `by` (`department` or `teacher`), [`notified_on`], which is today by default. The department has to give it if `last_day` is past |
 | `POST /contracts/:id/reports` | teacher | `group`, `work`, `at`, `minutes`, [`makeup_for`], the start of the missed session or of its order |
 | `GET /contracts/:id/reports` | teacher, staff | The sessions that each was credited to, and any `problem` |
 | `DELETE /reports/:id` | teacher, administrator | |
 | `POST /terms/:id/payrolls` | administrator | `month`, such as `2026-09`. It pays every contract that isn't settled, and didn't end in an earlier month |
-| `POST /contracts/:id/settlement` | administrator | Settles an ended contract alone, once more than `report_days` have passed since its `last_day` |
+| `POST /contracts/:id/settlement` | administrator | Settles an ended contract alone, once more than `report_days` have passed since its `last_day`. It gets 409 `hand_on_first` while a later session that its teacher took as a substitute could still be handed on |
 | `POST /terms/:id/settlement` | administrator | Settles every other contract, and ends the term |
 | `GET /terms/:id/payrolls/:month`, `/terms/:id/settlement` | staff | What was paid. A contract that was settled alone has that in its statement instead |
 | `GET /terms/:id/overview` | staff | Each teacher's `hours_owed`, `likely_overpayment` and any `last_day`, largest overpayment first |
 | `GET /healthz` | anyone | |
 
-Accounts, terms, closures and contracts come 100 to a page. Pass a reply's `next` as `?after=`.
+Accounts, terms, closures, holidays and contracts come 100 to a page. Pass a reply's `next` as `?after=`.
 
 A statement has the `installments` that were paid, those that are `planned`, and at last the `settlement`. The plan pays out `expected`. If overdue sessions are never reported, the teacher ends with `likely`, and the settlement always brings the total to `earned`. A session's `status` is `worked`, or else says what becomes of the minutes that weren't:
 
@@ -72,9 +73,11 @@ A statement has the `installments` that were paid, those that are `planned`, and
 
 From an `absent` session's unworked minutes, the minutes still owed on its orders and those of its orders that a colleague has are taken off, down to zero. Only the rest is owed or behind.
 
+A class or an oral exam that starts on a holiday has the `day` and `notified_on` as its `holiday`, and is treated as if the department had canceled it with that notice. An absence becomes `called_off`, a covered session stays `covered`, and grading is left alone.
+
 An ended contract's statement has its `ending`. Its later sessions, those after `last_day`, are `called_off` if the teacher ended it. If the department did, it's as if their group had closed the next day, so some may be `short_notice`. Covered ones stay `covered`. The plan stops at the month of `last_day`, and if that has been paid, the difference waits for the settlement.
 
-Once a contract is settled, its `earned` and `likely` are the earned pay that was settled, in the statement and the overview, and `expected` is no less. Its lines, sessions, minutes owed and reports show today's matching, so if a rule has changed since, the lines may not add up to `earned`. An ended one has no minutes owed or behind. One that's settled alone goes on showing its groups' closures as they were then.
+Once a contract is settled, its `earned` and `likely` are the earned pay that was settled, in the statement and the overview, and `expected` is no less. Its lines, sessions, minutes owed and reports show today's matching, so if a rule has changed since, the lines may not add up to `earned`. An ended one has no minutes owed or behind. One that's settled alone goes on showing its holidays and its groups' closures as they were then.
 
 ## What's proved, checked and tested
 ### Proved
@@ -82,15 +85,17 @@ These hold for any call that returns.
 
 **Matching reports**
 - A class, an oral exam or an order counts as worked for exactly the minutes that were reported for it, up to its length. So a makeup fills the session that it replaces, and an ordered one fills the order too, whether it's reported at the order's start or names the order. It doesn't if a colleague has that session or that time, or if the group closed before both the session and the makeup.
-- An order that the department canceled never counts as worked. A report that names it fills the missed session instead.
+- An order that the department canceled, or that's on a holiday, never counts as worked. A report that names it fills the missed session instead, and so does one at its start if only a holiday called it off.
+- A class or an oral exam on a holiday is filled only by a makeup. A makeup that's taught on a holiday counts as on any other day.
 - Apart from orders, no more minutes count as worked than were reported. A report that names a missed session counts toward nothing but that session, and the department's order for that very makeup.
 - A group's grading counts at most once, and all of it counts as long as a batch that isn't canceled, closed or covered has room. Which batch it goes to is only tested, and so is that a batch takes no more once the department has called it off.
 - A covered session never counts as worked or payable for its own teacher. Nor does their makeup fill any session if it overlaps a covered one of that group and work, unless it carries out a standing order at that order's start.
 
-These hold for an ended contract too, so earlier work counts toward a later session as it did before. The first, and what the second and the last say of a makeup, are for a contract in which no two sessions have the same group, work and start, and none is its own makeup. The fourth is for one with no makeups of grading. The checks on new sessions and reports are proved to refuse anything else, but the database doesn't, so a new route has to use them.
+These hold for an ended contract too, so earlier work counts toward a later session as it did before. The first and the third, and what the second and the last say of a makeup, are for a contract in which no two sessions have the same group, work and start, and none is its own makeup. The fifth is for one with no makeups of grading. The checks on new sessions and reports are proved to refuse anything else, but the database doesn't, so a new route has to use them.
 
 **A contract's figures**
-- A missed class or oral exam is payable exactly when the department called it off at short notice, no colleague covered it, and the teacher hadn't canceled it or ended the contract before its day. Closing the group and ending the contract both call it off, and the earliest notice counts.
+- A missed class or oral exam is payable exactly when the department called it off at short notice, no colleague covered it, and the teacher hadn't canceled it or ended the contract before its day. A holiday, closing the group and ending the contract all call it off, and the earliest notice counts.
+- A class or an oral exam on a holiday is never owed. Unless it has a cancellation of its own, it has the status that the department's would give it with that notice. A holiday doesn't change the status of grading. Finding the holiday for a session's day and term is only tested.
 - A session after the last day is never owed, and installments count on its unworked minutes only if they're payable. An ending doesn't change the status of a session up to that day.
 - Until it's settled, `earned`, `likely` and `expected` count each session once, as the table above says, at its own line's rate. Each line is rounded to the nearest cent, and never pays more than its contracted time is worth. The minutes owed and behind count each session once too, less what an absence leaves to its orders.
 - A settled statement's installments and settlement add up to the `earned` that it shows, however its reports are matched. Its `likely` is the same, and its `expected` is no less. It plans no installments, and if the contract was ended, it has no minutes owed or behind. That the overview shows the same is only tested.
@@ -109,7 +114,8 @@ These are checked at each commit, whichever route makes it.
 - A month is paid once, to just those of its term's contracts that aren't settled by then, and didn't end in an earlier month. Its total, its installments and a settlement are never changed or deleted, and a contract never changes its teacher or its term.
 - A contract's installments and settlement add up to the earned pay that's saved with that settlement.
 - Only an ended contract is settled alone, and a term is settled for all of its other contracts or for none. No contract is settled twice.
-- Once a contract is settled, it gets no installment, and its ending, lines, sessions, reports and any closures that were saved with it can't be added to, changed or deleted. Once a term is, nor can its contracts, closures or months.
+- Once a contract is settled, it gets no installment, and its ending, lines, sessions, reports and any closures and holidays that were saved with it can't be added to, changed or deleted. Once a term is, nor can its contracts, closures, holidays or months.
+- A term has at most one holiday on a day.
 - No report starts after its contract's last day.
 - Each session in a substitution takes over exactly one other, which is marked as covered. The two have the same term, group, work, start and length, and different teachers. Work that's entered as a colleague's own line or added work isn't compared with anyone else's.
 - A teacher's reports never overlap in time, apart from minutes that one has freed. A report can still free minutes after its contract is settled, which changes no figure. Where an upgrade has saved the minutes that it was paid for, those are never freed or changed.
@@ -117,9 +123,10 @@ These are checked at each commit, whichever route makes it.
 ### Only tested
 - That the queries load the right records and unpaid months, that the inserts save what they're given, and that replies show the figures that were worked out.
 - Which requests are accepted, including when `notified_on` is needed, and which sessions a report's `credits` and `problem` name.
-- Which sessions are handed on, that an ending changes no colleague's pay, and that a contract that's settled alone keeps its statement when its groups close or reopen.
+- Which sessions are handed on, when settling alone waits for that, that an ending changes no colleague's pay, and that a contract that's settled alone keeps its statement when its groups close or reopen, or holidays change.
+- That a holiday changes nothing in another term, and that its sessions can't be covered.
 - That a report frees just the minutes that a settled contract didn't pay for, so they can be reported in another term, even if it was settled under earlier rules.
 - Who may see and do what. Every route is tried as each kind of caller. The one field that isn't is `makeup_for` on a contract's own line, which is always refused.
 - That nothing a teacher is sent depends on a colleague's rate or pay. A term is played twice with different pay for the colleague, and the teacher's replies are compared byte for byte. Their timing isn't, and gaps in ids do show how many records other people have.
 
-Generated terms, with three teachers, every kind of work, short reports, endings, undoing and a moving clock, are compared with a plain model after each step, on every statement and the head's overview. Other tests search for requests that break a rule of the database, inject faults into a payroll, race two copies of the server, race a contract's own settlement with other changes, and settle a term while a teacher keeps reporting. slow/full_term.py pays the largest term that the quotas allow, at 5 to 8 s a month. If none of its reports count, that can take two minutes, and a settlement that takes over 15 s needs a time when nobody is reporting.
+Generated terms, with three teachers, every kind of work, short reports, holidays, endings, undoing and a moving clock, are compared with a plain model after each step, on every statement and the head's overview. Other tests search for requests that break a rule of the database, inject faults into a payroll, race two copies of the server, race a contract's own settlement with other changes, and settle a term while a teacher keeps reporting. slow/full_term.py pays the largest term that the quotas allow, at 5 to 8 s a month. If none of its reports count, that can take two minutes, and a settlement that takes over 15 s needs a time when nobody is reporting.
