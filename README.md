@@ -86,7 +86,7 @@ These hold for any call that returns.
 **Matching reports**
 - A class, an oral exam or an order counts as worked for exactly the minutes that were reported for it, up to its length. So a makeup fills the session that it replaces, and an ordered one fills the order too, whether it's reported at the order's start or names the order. It doesn't if a colleague has that session or that time, or if the group closed before both the session and the makeup.
 - An order that the department canceled, or that's on a holiday, never counts as worked. A report that names it fills the missed session instead, and so does one at its start if only a holiday called it off.
-- A class or an oral exam on a holiday is filled only by a makeup. A makeup that's taught on a holiday counts as on any other day.
+- A class or an oral exam on a holiday is filled only by a makeup. One that's taught on a holiday still fills its session.
 - Apart from orders, no more minutes count as worked than were reported. A report that names a missed session counts toward nothing but that session, and the department's order for that very makeup.
 - A group's grading counts at most once, and all of it counts as long as a batch that isn't canceled, closed or covered has room. Which batch it goes to is only tested, and so is that a batch takes no more once the department has called it off.
 - A covered session never counts as worked or payable for its own teacher. Nor does their makeup fill any session if it overlaps a covered one of that group and work, unless it carries out a standing order at that order's start.
