@@ -84,30 +84,35 @@ Once a contract is settled, its `earned` and `likely` are the earned pay that wa
 These hold for any call that returns.
 
 **Matching reports**
-- A class, an oral exam or an order counts as worked for exactly the minutes that were reported for it, up to its length. So a makeup fills the session that it replaces, and an ordered one fills the order too, whether it's reported at the order's start or names the order. It doesn't if a colleague has that session or that time, or if the group closed before both the session and the makeup.
-- An order that the department canceled, or that's on a holiday, never counts as worked. A report that names it fills the missed session instead, and so does one at its start if only a holiday called it off.
-- A class or an oral exam on a holiday is filled only by a makeup. One that's taught on a holiday still fills its session.
+- A class or an oral exam counts as worked for exactly the minutes that were reported for it, up to its length. If it was canceled or is on a holiday, only a makeup counts.
+- A makeup fills the session that it replaces, even if it's taught on a holiday. It doesn't if the group closed before both the session and the makeup, or if a cover is in the way, as below.
+- An ordered makeup fills the order too, whether it's reported at the order's start or names the order. If the teacher canceled the order, the report has to name it.
+- An order that the department canceled, or that's on a holiday, never counts as worked, though short notice of that is still paid. A report that names it fills the missed session instead. So does a report at its start, if only a holiday called it off.
 - Apart from orders, no more minutes count as worked than were reported. A report that names a missed session counts toward nothing but that session, and the department's order for that very makeup.
+- A covered session never counts as worked or payable for its own teacher. If their makeup overlaps a covered session of that group and work, it fills nothing, unless it carries out a standing order at that order's start.
 - A group's grading counts at most once, and all of it counts as long as a batch that isn't canceled, closed or covered has room. Which batch it goes to is only tested, and so is that a batch takes no more once the department has called it off.
-- A covered session never counts as worked or payable for its own teacher. Nor does their makeup fill any session if it overlaps a covered one of that group and work, unless it carries out a standing order at that order's start.
 
-These hold for an ended contract too, so earlier work counts toward a later session as it did before. The first and the third, and what the second and the last say of a makeup, are for a contract in which no two sessions have the same group, work and start, and none is its own makeup. The fifth is for one with no makeups of grading. The checks on new sessions and reports are proved to refuse anything else, but the database doesn't, so a new route has to use them.
+These hold for an ended contract too, so earlier work counts toward a later session as it did before. Most of them assume that no two of a contract's sessions have the same group, work and start, that none is its own makeup, and that grading has no makeups. The checks on new sessions and reports are proved to refuse anything else, but the database doesn't, so a new route has to use them.
 
 **A contract's figures**
 - A missed class or oral exam is payable exactly when the department called it off at short notice, no colleague covered it, and the teacher hadn't canceled it or ended the contract before its day. A holiday, closing the group and ending the contract all call it off, and the earliest notice counts.
-- A class or an oral exam on a holiday is never owed. Unless it has a cancellation of its own, it has the status that the department's would give it with that notice. A holiday doesn't change the status of grading. Finding the holiday for a session's day and term is only tested.
+- A class or an oral exam on a holiday is never owed. Unless it has a cancellation of its own, it has the same status as if the department had canceled it with that notice. A holiday doesn't change the status of grading.
 - A session after the last day is never owed, and installments count on its unworked minutes only if they're payable. An ending doesn't change the status of a session up to that day.
-- Until it's settled, `earned`, `likely` and `expected` count each session once, as the table above says, at its own line's rate. Each line is rounded to the nearest cent, and never pays more than its contracted time is worth. The minutes owed and behind count each session once too, less what an absence leaves to its orders.
-- A settled statement's installments and settlement add up to the `earned` that it shows, however its reports are matched. Its `likely` is the same, and its `expected` is no less. It plans no installments, and if the contract was ended, it has no minutes owed or behind. That the overview shows the same is only tested.
+- Until a contract is settled, `earned`, `likely` and `expected` count each session once, as the table above says, at its own line's rate. Each line is rounded to the nearest cent, and never pays more than its contracted time is worth. The minutes owed and behind count each session once too, less what an absence leaves to its orders.
+- A settled statement's installments and settlement add up to the `earned` that it shows, however its reports are matched. Its `likely` is the same, and its `expected` is no less. It plans no installments, and if the contract was ended, it has no minutes owed or behind.
 - Planned installments pay exactly what remains, if anything does and a month is left. They differ by at most a cent, and are never negative. If the expected pay doesn't change, paying one doesn't move the others.
 - The likely overpayment is what the settlement would take back, if the plan were paid and the teacher earned only what's `likely`.
 
 **What's paid,** by any route, including one that's added later
-- An installment is for the first of the term's unpaid months, and is an even share of that contract's `expected`, less its earlier installments, over the unpaid months up to that of any `last_day`. None is for a later month, or for a settled contract.
+- An installment is for the first of the term's unpaid months. It's an even share of what's left of that contract's `expected`, over its unpaid months. There's none after the month of its `last_day`, or once it's settled.
 - A settlement is saved with that contract's `earned`, and brings its installments to exactly that.
 - Both are worked out in the transaction that saves them.
 
-**Where the proofs stop.** They can't see inside SQL. They begin with the rows that a query returned, and end with the values that are passed to the functions that insert an installment and a settlement. They rely on each session having exactly one line, which is checked each time that a contract is loaded. A server that refused every request would satisfy them too.
+**Where the proofs stop**
+- They begin once a contract has been loaded. Finding its term, its unpaid months and each session's holiday, closure, cancellation and cover is only tested. That each session has exactly one line is checked on every load.
+- They end with the figures, and the amounts that are to be saved. They can't see inside SQL. That the overview and an unsettled statement show those figures is only tested.
+- They see one contract at a time. A covered session is taken to be the colleague's even if it has been called off since. So it still keeps a makeup at that time from counting, and if it's an order, its absence still isn't owed. [REVIEWS.md](REVIEWS.md) has both cases.
+- A server that refused every request would satisfy them too.
 
 ### Checked by the database
 These are checked at each commit, whichever route makes it.
