@@ -1,11 +1,13 @@
 // Helpers for scenes in a term that's over. It ran from 2026-09-01 to 2026-12-18, under the default
 // rules, and today is 2027-01-09. Everything lasts 90 minutes at 40.00 an hour, so it's worth
 // 60.00.
+import json
 import time
 import server/scenarios { Reply, move_clock }
 import ./scene { Teacher, admin }
 
 pub const sep_7: Str = "2026-09-07T09:00"
+pub const oct_12: Str = "2026-10-12T09:00"
 
 // Sets the clock to noon of that day, which may be an earlier one.
 pub fn go_to(day: Str) {
@@ -32,6 +34,14 @@ pub fn teach(teacher: Teacher, at: Str, makeup_for: Str? = none, minutes: Int = 
 }
 
 pub fn earned(teacher: Teacher) -> Text { scene.statement(teacher).json_at("earned") }
+
+// Makes a day a holiday.
+pub fn mark(term: Int, notified_on: Str? = "2026-09-01", day: Str = "2026-10-12") -> Reply {
+  body = json.object().put("day", day).put("notified_on", notified_on)
+  admin().post("/terms/{term}/holidays", body.finish())
+}
+
+pub fn unmark(holiday: Reply) -> Reply { admin().delete("/holidays/{holiday.int_at("id")}") }
 
 pub const sep_24: Str = "2026-09-24T09:00"
 

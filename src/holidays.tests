@@ -2,7 +2,7 @@ import keys
 import sql
 import tasks
 import server/scenarios { Reply }
-import ./fall { earned, teach }
+import ./fall { earned, mark, oct_12, teach, unmark }
 import ./leaving { figures }
 import ./scene { Teacher, admin, amounts, pay_for, refusal_of, statement }
 
@@ -23,13 +23,6 @@ fn with_mondays(play: fn(Int, Teacher, Teacher)) {
     play(term, ann, bo)
   })
 }
-
-fn mark(term: Int, notified_on: Str? = "2026-09-01", day: Str = "2026-10-12") -> Reply {
-  body = json.object().put("day", day).put("notified_on", notified_on)
-  admin().post("/terms/{term}/holidays", body.finish())
-}
-
-fn unmark(holiday: Reply) -> Reply { admin().delete("/holidays/{holiday.int_at("id")}") }
 
 fn add_evening_term() -> Int {
   dates = `{"name":"Evenings","starts_on":"2026-09-01","ends_on":"2026-12-18"}`
@@ -119,8 +112,6 @@ test "a settled term's holidays can't be changed, and another term's can" {
 }
 
 // ## What it calls off
-
-const oct_12: Str = "2026-10-12T09:00"
 
 // The status of a teacher's class on October 12, and all that they've earned.
 fn outcome(teacher: Teacher) -> Text { figures(teacher, ["lines.0.sessions.5.status", "earned"]) }

@@ -155,6 +155,8 @@ pub fn covering(teacher: Teacher, sessions: [Int], colleague: Person, rate: Int 
   with_line(colleague, cover(teacher, sessions, colleague.id, rate))
 }
 
+pub fn take_back(session: Int) -> Reply { admin().delete("/sessions/{session}/cover") }
+
 pub fn pay_for(term: Int, month: Str) -> Reply {
   admin().post("/terms/{term}/payrolls", json.object().put("month", month).finish())
 }

@@ -2,11 +2,11 @@ import keys
 import sql
 import tasks
 import server/scenarios
-import ./fall { earned, sep_7, teach }
-import ./leaving { end, figures, hand_on }
+import ./fall { earned, mark, oct_12, sep_7, teach, unmark }
+import ./leaving { end, figures, hand_on, settle_alone }
 import ./scene {
   add_class, add_person, admin, amounts, cancel, cover, covering, refusal_of, report, statement,
-  statuses, with_class,
+  statuses, take_back, with_class,
 }
 
 with scenarios
@@ -206,5 +206,55 @@ test "when a line is handed on to two colleagues at once, only one gets it" {
     colleagues = [bo.id, add_person("cy").id]
     expect end(ann, "teacher").status() == 201
     expect tasks.map_index(2, i => hand_on(ann, colleagues[i]).status()).sorted() == [201, 409]
+  })
+}
+
+// ## Taking a session back
+// October 12 is Ann's session 5.
+
+const oct_26: Str = "2026-10-26T09:00"
+
+test "a teacher is paid for the classes that they take back from a substitute who left" {
+  fall.with_classes(15, (_, ann) => {
+    bo = covering(ann, ann.sessions[5..], add_person("bo"), rate: 44)
+    for at in [oct_12, "2026-10-19T09:00"] { expect teach(bo, at).status() == 201 }
+    expect end(bo, "teacher").status() == 201 and figures(ann, ["expected"]) == "300.00"
+
+    for session in ann.sessions[7..] { expect take_back(session).status() == 204 }
+    expect figures(ann, ["expected", "minutes_owed"]) == "780.00 1170"
+    expect teach(ann, oct_26).status() == 201 and earned(ann) == "60.00"
+
+    expect take_back(ann.sessions[7]).status() == 404 and take_back(999).status() == 404
+    taught = take_back(ann.sessions[6])
+    expect taught.status() == 409 and taught.text_at("code") == "already_reported"
+    expect statement(bo).int_at("lines.0.sessions.size") == 2
+    expect settle_alone(bo).json_at("earned") == "132.00"
+  })
+}
+
+// Bo was to cover October 26, and left on October 20. He was settled alone while that class was on
+// a holiday, which has since been deleted. All notice was given on October 20.
+fn with_settled_substitute(ended_by: Str, play: fn(Int, scene.Teacher, scene.Teacher)) {
+  fall.with_classes(15, (term, ann) => {
+    bo = covering(ann, ann.sessions[7..8], add_person("bo"), rate: 44)
+    expect end(bo, ended_by, "2026-10-20").status() == 201
+    holiday = mark(term, "2026-10-20", day: "2026-10-26")
+    expect settle_alone(bo).status() == 201 and unmark(holiday).status() == 204
+    play(term, ann, bo)
+  })
+}
+
+test "a class that a settled substitute wasn't paid for goes back, and their statement stays" {
+  with_settled_substitute("teacher", (term, ann, bo) => {
+    before = statement(bo).body
+    expect earned(bo) == "0.00" and take_back(ann.sessions[7]).status() == 204
+    expect teach(ann, oct_26).status() == 201 and earned(ann) == "60.00"
+    expect statement(bo).body == before
+
+    for month in ["09", "10", "11", "12"] {
+      expect scene.pay_for(term, "2026-{month}").status() == 201
+    }
+
+    expect scene.settle(term).status() == 201 and statement(bo).body == before
   })
 }
