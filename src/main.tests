@@ -27,6 +27,7 @@ type Step =
   | cancel(Pick, Party, Notice)
   | restore(Pick)
   | cover(Pick, Name)
+  | take_back(Pick)
   | add_work(Pick, When)
   | order_makeup(Pick, When)
   | delete_line(Pick)
@@ -242,6 +243,10 @@ fn Run.take_step(edit self, step: Step) {
       expect reply.status() == @model.restore(index)
     }
     :cover(pick, name) => @cover(@pick(pick, _ => true), name)
+    :take_back(pick) => {
+      index = @pick(pick, session => session.covered_by is not none)
+      expect scene.take_back(@model.sessions[index].id).status() == @model.take_back(index)
+    }
     :add_work(pick, when) =>
       @add_line("added-work", @session(pick).line.job, 2999, [(@minute(when), 35)])
     :order_makeup(pick, when) => {
@@ -337,6 +342,7 @@ fn Run.compare_statements(self) {
 
     var listed = List<Text>()
     for line in 0..shown.int_at("lines.size") {
+      expect shown.int_at("lines.{line}.sessions.size") > 0
       for i in 0..shown.int_at("lines.{line}.sessions.size") {
         fields = ["id", "worked_minutes", "status"]
         listed.push(
@@ -485,5 +491,84 @@ test "whatever surrounds an ordered makeup on a holiday, each teacher ends up wi
     }
 
     run.finish()
+  })
+}
+
+// ## One session that keeps changing hands
+// Steps that are drawn freely seldom stay with one session. These are all about the newest.
+
+type Event =
+  | teach
+  | make_up
+  | cancel(Party, Notice)
+  | restore
+  | close(Notice)
+  | reopen
+  | add_holiday(Notice)
+  | delete_holiday
+  | pass_on(Name)
+
+fn Event.step(self) -> Step {
+  match self {
+    :teach => :teach(0, :short, false)
+    :make_up => :make_up(0, :spare(0), :short)
+    :cancel(by, notice) => :cancel(0, by, notice)
+    :restore => :restore(0)
+    :close(notice) => :close_from(0, notice, none)
+    :reopen => :reopen(:fr1)
+    :add_holiday(notice) => :add_holiday(0, notice)
+    :delete_holiday => :delete_holiday(0)
+    :pass_on(name) => :cover(0, name)
+  }
+}
+
+// Its teacher may leave between the two events, and then be settled alone.
+data Exit { works_that_day: Bool, by: Party, notice: Notice, is_settled: Bool }
+data Turn { substitute: Name, first: Event, exit: Exit?, second: Event }
+
+// How many teachers' statements pay for a session that starts then. This doesn't ask the model.
+fn Run.paid_for(self, start: Int) -> Int {
+  @contracts.keys().count(name => {
+    lines = json.parse(@statement(name).body)
+    lines.at("lines").items().any(line => line.at("sessions").items().any(session => {
+      session.at("at").text() == "{clock(start)}:00" and session.at("earned_minutes").int() > 0
+    }))
+  })
+}
+
+// In each turn the newest session is covered, and at last taken back.
+fn Run.take_turns(edit self, turns: [Turn]) {
+  start = @session(0).at
+  for turn in turns {
+    for step in [Step.cover(0, turn.substitute), turn.first.step()] {
+      @take_step(step)
+      @compare_statements()
+    }
+
+    if turn.exit is some(exit) {
+      @take_leaving_step(:end(0, exit.works_that_day, exit.by, exit.notice))
+      if exit.is_settled { @take_leaving_step(:settle_alone(0)) }
+      @compare_statements()
+    }
+
+    for step in [turn.second.step(), :take_back(0)] {
+      @take_step(step)
+      @compare_statements()
+      expect @paid_for(start) <= 1
+    }
+  }
+
+  @finish()
+  expect @paid_for(start) <= 1
+}
+
+// Comparing statements also checks that a settled one never changes.
+test "however often a class is covered and taken back, it's paid to at most one teacher" (
+  turns: [Turn; 3],
+) {
+  set_time_limit(5m)
+  scene.with_server(() => {
+    var run = start_term(days[5])
+    run.take_turns(turns)
   })
 }

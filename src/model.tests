@@ -40,6 +40,7 @@ pub data Model {
   months_paid: Int = 0,
   endings: Map<Name, Ending> = Map(),
   settled: Set<Name> = Set(),
+  settled_as_paid: Set<Int> = Set(),  // the sessions that paid something when they were settled alone
 }
 
 const first_days: [Int] = [0, 31, 61]  // of each month
@@ -331,6 +332,26 @@ pub fn Model.cover(edit self, index: Int, line: Line, id: Int) -> Int {
   status
 }
 
+// The colleague's session that took this one's place.
+fn Model.cover_of(self, session: Session) -> Session? {
+  @sessions.first_where(other => other.line.id == session.covered_by and other.at == session.at)
+}
+
+pub fn Model.take_back(edit self, index: Int) -> Int {
+  if @is_settled(@sessions[index]) { return 409 }
+  cover = @cover_of(@sessions[index]) else return 404
+  if cover.covered_by is not none { return 409 }
+  if @is_settled(cover) {
+    if not @is_later(cover.line.job.name, cover.at) or @settled_as_paid.has(cover.id) { return 409 }
+  } else if @sheet().of(cover) > 0 {
+    return 409
+  }
+
+  @sessions[index].covered_by = none
+  if not @is_settled(cover) { @sessions.retain(session => session.id != cover.id) }
+  204
+}
+
 // The positions of the sessions that handing on a line takes.
 pub fn Model.left_to_hand_on(self, line: Line) -> List<Int> {
   List.filled_by(@sessions.size, i => i).filter(i => {
@@ -377,6 +398,12 @@ pub fn Model.settle_alone(edit self, name: Name) -> Int {
   covers =
     @sessions.map(session => session.line).filter(line => line.job.name == name and line.is_cover)
   if covers.any(line => not @left_to_hand_on(line).is_empty()) { return 409 }
+  for session in @sessions.filter(each => each.line.job.name == name) {
+    if @sheet().of(session) > 0 or @status(session) == "short_notice" {
+      @settled_as_paid.add(session.id)
+    }
+  }
+
   @settled.add(name)
   201
 }
