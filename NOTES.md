@@ -12,7 +12,8 @@
 3. My remaining installments are even to the cent, and none of them takes money from me.
 4. A makeup fills the session that it replaces. It's paid as extra only through an order that the
    department hasn't canceled.
-5. No session is paid twice: not for two reports, and not to both me and the colleague who covered it.
+5. No session is paid twice: not for two reports, and not to both me and a colleague, however often it's
+   covered and taken back.
 6. I'm paid for a class that the department called off at short notice, unless it's after the last day
    of a contract that I ended myself.
 7. No other teacher sees my pay or reports in my name, and only administrators change contracts or pay.
@@ -26,6 +27,7 @@
 12. Ending my contract changes no colleague's pay, and no month that has been paid.
 13. I never owe a class or an oral exam that falls on a holiday.
 14. A holiday changes nothing in another term.
+15. Taking back a cover never changes a settled statement.
 
 ## Other rules
 - A missed session is payable if the department called it off with less notice than the term's
@@ -53,7 +55,10 @@
 - A later session can still be canceled, which keeps it from being handed on if the department did it.
 - Handing on a line leaves out a session that its teacher worked any part of, and takes one that they
   were to be absent for. Undoing the ending doesn't undo it.
-- If my substitute's contract ends, my session stays covered. It can be handed on from their line.
+- If my substitute's contract ends, my session stays covered. It can be handed on from their line, or
+  taken back.
+- A session that's taken back has its own teacher's absence again, if it had one. A cancellation of the
+  substitute's session goes with that session, so the department has to enter its own again.
 - A class or an oral exam is matched by its group's exact name and its exact start. Grading may be
   done on any day, and fills the group's batches in the order that they're due.
 - A report of grading doesn't name its batch. So grading for a later batch fills an earlier one first,
@@ -106,7 +111,8 @@
   it out. If the ending is undone, it's spread over the months that the term has left.
 - An ended contract can be settled alone, once `report_days` have passed since `last_day`. That takes
   the place of its unpaid months. It keeps its holidays and its groups' closures as they were, and no
-  cover of its sessions, or by its teacher, can be made or undone.
+  cover of its sessions, or by its teacher, can be made or undone, apart from taking back a later
+  session that paid it nothing.
 - Settling alone gets `hand_on_first` while a later session that its teacher took as a substitute, even
   of grading, could still be handed on. It doesn't wait for their other sessions, which can't be covered
   afterward. The term's settlement waits for neither.

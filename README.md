@@ -44,6 +44,7 @@ A `teacher` sees only their own contracts. Staff, who are the `head` and each `a
 | `POST /contracts/:id/added-work` | administrator | The same. A session with `makeup_for`, the start of a missed one, orders that makeup as extra work. It can't name another order |
 | `POST /lines/:id/substitutions` | administrator | `teacher_id`, `hourly_rate`, `session_ids`. It adds a line to the colleague's contract. For an ended contract, leave out `session_ids` to hand on the line's later sessions |
 | `DELETE /lines/:id` | administrator | Undoes a line, added work or a substitution |
+| `DELETE /sessions/:id/cover` | administrator | Takes back one covered session for its own teacher, as described below |
 | `POST`, `DELETE /sessions/:id/cancellation` | administrator | `by` (`department` or `teacher`), [`notified_on`], which is today by default. The department has to give it if the session's day is past |
 | `POST /terms/:id/closures`, `DELETE /closures/:id` | administrator | `group`, `from`, [`notified_on`, `merged_into`]. `notified_on` is today by default, and has to be given if `from` is past |
 | `POST /terms/:id/holidays`, `DELETE /holidays/:id` | administrator | `day`, [`notified_on`], which is today by default, and has to be given if `day` is past. A day that's already a holiday gets 409 `already_a_holiday` |
@@ -76,6 +77,10 @@ From an `absent` session's unworked minutes, the minutes still owed on its order
 A class or an oral exam that starts on a holiday has the `day` and `notified_on` as its `holiday`, and is treated as if the department had canceled it with that notice. An absence becomes `called_off`, a covered session stays `covered`, and grading is left alone.
 
 An ended contract's statement has its `ending`. Its later sessions, those after `last_day`, are `called_off` if the teacher ended it. If the department did, it's as if their group had closed the next day, so some may be `short_notice`. Covered ones stay `covered`. The plan stops at the month of `last_day`, and if that has been paid, the difference waits for the settlement.
+
+A session that's taken back is its own teacher's again, as if the substitution had been deleted. The substitute loses it, and its line if that's then empty. An uncovered session gets 404. It's 409 if the substitute has worked any of it (`already_reported`), if someone covers it for them (`session_is_off`), or if its own teacher's contract is settled.
+
+If the substitute was settled alone, only a session after their `last_day` that they were paid nothing for can be taken back, and their statement goes on listing it. Any other gets 409 `contract_settled`. The way round is to give its own teacher added work that starts a minute later, which they report at that time.
 
 Once a contract is settled, its `earned` and `likely` are the earned pay that was settled, in the statement and the overview, and `expected` is no less. Its lines, sessions, minutes owed and reports show today's matching, so if a rule has changed since, the lines may not add up to `earned`. An ended one has no minutes owed or behind. One that's settled alone goes on showing its holidays and its groups' closures as they were then.
 
@@ -122,13 +127,14 @@ These are checked at each commit, whichever route makes it.
 - Once a contract is settled, it gets no installment, and its ending, lines, sessions, reports and any closures and holidays that were saved with it can't be added to, changed or deleted. Once a term is, nor can its contracts, closures, holidays or months.
 - A term has at most one holiday on a day.
 - No report starts after its contract's last day.
-- Each session in a substitution takes over exactly one other, which is marked as covered. The two have the same term, group, work, start and length, and different teachers. Work that's entered as a colleague's own line or added work isn't compared with anyone else's.
+- Each session in a substitution takes over exactly one other, which is marked as covered. The one exception is a session after the last day of a contract that was settled alone, which may have been taken back. A covered session and its cover have the same term, group, work, start and length, and different teachers. Work that's entered as a colleague's own line or added work isn't compared with anyone else's.
 - A teacher's reports never overlap in time, apart from minutes that one has freed. A report can still free minutes after its contract is settled, which changes no figure. Where an upgrade has saved the minutes that it was paid for, those are never freed or changed.
 
 ### Only tested
 - That the queries load the right records and unpaid months, that the inserts save what they're given, and that replies show the figures that were worked out.
 - Which requests are accepted, including when `notified_on` is needed, and which sessions a report's `credits` and `problem` name.
 - Which sessions are handed on, when settling alone waits for that, that an ending changes no colleague's pay, and that a contract that's settled alone keeps its statement when its groups close or reopen, or holidays change.
+- Which sessions can be taken back, including that a settled substitute was paid nothing for one, and that taking one back changes no settled statement.
 - That a holiday changes nothing in another term, and that its sessions can't be covered.
 - That a report frees just the minutes that a settled contract didn't pay for, so they can be reported in another term, even if it was settled under earlier rules.
 - Who may see and do what. Every route is tried as each kind of caller. The one field that isn't is `makeup_for` on a contract's own line, which is always refused.

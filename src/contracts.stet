@@ -31,14 +31,12 @@ pub fn find(edit tx: Tx, records: Records, id: Int) -> Contract {
 pub fn find_open(edit tx: Tx, records: Records, id: Int) -> (Term, Contract) {
   contract = find(edit tx, records, id)
   term = terms.find_open(edit tx, contract.term_id)
-  if is_settled(edit tx, records, contract) {
-    fail error.conflict(
-      "that would change a contract that has been settled",
-      code: "contract_settled",
-    )
-  }
-
+  if is_settled(edit tx, records, contract) { fail settled_error() }
   (term, contract)
+}
+
+pub fn settled_error() -> error.Error {
+  error.conflict("that would change a contract that has been settled", code: "contract_settled")
 }
 
 pub fn is_settled(edit tx: Tx, records: Records, contract: Contract) -> Bool {

@@ -563,5 +563,22 @@ pub Migrations is db.Schema {
 
     // A contract that's settled alone keeps its holidays beside its closures.
     db.step("add_kept_holidays", "alter table settlement add holidays jsonb"),
+
+    // A later session that's taken back from a substitute who was settled alone stays in their
+    // line. It's the only kind that takes over no other.
+    db_rules.always(
+      "substitute_takes_over_or_left",
+      "session",
+      """
+        not exists (select 1 from line where line.id = session.line_id and line.origin = 'substitution')
+          or exists (select 1 from session covered where covered.covered_by = session.id)
+          or exists (
+            select 1 from line
+              join settlement on settlement.contract_id = line.contract_id
+              join ending on ending.contract_id = line.contract_id
+            where line.id = session.line_id and settlement.is_alone and session.at >= ending.last_day + 1)
+        """,
+    ),
+    db_rules.drop("substitute_takes_over"),
   ]
 }

@@ -40,7 +40,8 @@ pub data Model {
   months_paid: Int = 0,
   endings: Map<Name, Ending> = Map(),
   settled: Set<Name> = Set(),
-  settled_as_paid: Set<Int> = Set(),  // the sessions that paid something when they were settled alone
+  // the sessions that paid something when they were settled alone
+  settled_as_paid: Set<Int> = Set(),
 }
 
 const first_days: [Int] = [0, 31, 61]  // of each month

@@ -54,7 +54,7 @@ fn settle_contract(admin: Administrator, edit tx: Tx, id: Int) -> Created<Settle
     fail error.conflict("the teacher may still report this contract's work", code: "too_early")
   }
 
-  // Once it's settled, such a session could be neither handed on nor given back to its own teacher.
+  // Once it's settled, such a session can't be handed on, and goes back only if it paid nothing.
   if substitutions.has_cover_to_hand_on(book) {
     fail error.conflict(
       "hand on the later sessions that this teacher was to cover first",

@@ -85,6 +85,7 @@ test "nothing in a settled term can be changed" {
       admin().post("/contracts/{ann.contract}/added-work", line),
       admin().delete("/lines/{ann.line}"),
       scene.cover(ann, [ann.sessions[2]], bo.id),
+      scene.take_back(ann.sessions[2]),
       admin().post("/sessions/{ann.sessions[2]}/cancellation", `{"by":"department"}`),
       admin().delete("/sessions/{ann.sessions[1]}/cancellation"),
       scene.close(term, `{"group":"FR1","from":"2027-04-01"}`),
@@ -317,6 +318,8 @@ test "no cover is made or undone for a teacher who was settled alone, in either 
       scene.cover(ann, ann.sessions[6..7], bo.id),
       admin().delete("/lines/{for_bo.line}"),
       admin().delete("/lines/{for_ann.line}"),
+      scene.take_back(bo.sessions[0]),
+      scene.take_back(ann.sessions[5]),
     ] {
       expect reply.text_at("code") == "contract_settled"
     }
@@ -324,6 +327,8 @@ test "no cover is made or undone for a teacher who was settled alone, in either 
     // What becomes of Bo's side of it isn't her concern.
     cy = scene.covering(for_ann, for_ann.sessions, add_person("cy"))
     expect admin().delete("/lines/{cy.line}").status() == 204
+    expect scene.cover(for_ann, for_ann.sessions, cy.id).status() == 201
+    expect scene.take_back(for_ann.sessions[0]).status() == 204
     expect statement(ann).body == before
   })
 }

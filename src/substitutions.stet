@@ -1,13 +1,15 @@
 // When a colleague covers sessions, they get a line with those sessions in their own contract, and
 // report them like any others. Each of the first teacher's sessions points to the one that took its
-// place, so deleting the colleague's line gives them back.
+// place, so deleting that, or the colleague's whole line, gives it back.
 import error
 import json { Json }
+import sql { Row }
 import server/db { Tx }
 import server/http { Created }
 import server/verbs { Verbs }
 import ./access { Administrator }
 import ./books { Book }
+import ./calendar
 import ./contracts
 import ./lines { AddedLine, Draft, Slot }
 import ./matching { Entry }
@@ -16,6 +18,7 @@ import ./sessions { Session }
 
 pub fn add_routes(edit router: http.Router<Text>) {
   router.change("POST /lines/:id/substitutions", substitute)
+  router.change("DELETE /sessions/:id/cover", undo_cover)
 }
 
 // The rate has no default, since the first teacher's rate is no business of the colleague's.
@@ -109,4 +112,51 @@ fn slot_to_cover(entries: [Entry], session_id: Int) -> Slot {
   }
 
   Slot { at: session.at, minutes: session.minutes }
+}
+
+// ## Taking a session back
+
+data Placed is Row { contract_id: Int, covered_by: Int? }
+
+fn locate(admin: Administrator, edit tx: Tx, session_id: Int) -> Placed {
+  error.found(tx.one<Placed>("""
+    select line.contract_id, session.covered_by
+    from {admin.sessions()} join {admin.lines()} on line.id = session.line_id
+    where session.id = {session_id}
+    """))
+}
+
+fn undo_cover(admin: Administrator, edit tx: Tx, id: Int) {
+  own = locate(admin, edit tx, id)
+  _ = contracts.find_open(edit tx, admin.records(), own.contract_id)
+  cover_id = error.found(own.covered_by)
+
+  colleague = books.find(edit tx, admin.records(), locate(admin, edit tx, cover_id).contract_id)
+  is_settled = contracts.is_settled(edit tx, admin.records(), colleague.contract)
+  cover = colleague.timesheet().entries.first_where(entry => entry.session.id == cover_id)
+    else panic("a book has all its sessions")
+  if is_settled and not is_later_and_unpaid(cover, colleague) { fail contracts.settled_error() }
+  if cover.session.is_covered {
+    fail error.conflict("someone covers it for the substitute", code: "session_is_off")
+  }
+
+  if cover.worked > 0 {
+    fail error.conflict("the substitute has reported that session", code: "already_reported")
+  }
+
+  tx.must_change("update {admin.sessions()} set covered_by = null where id = {id}")
+
+  // A settled statement goes on listing it.
+  if is_settled { return }
+  tx.must_change("delete from {admin.sessions()} where id = {cover_id}")
+  line_id = cover.session.line_id
+  if colleague.sessions.count(session => session.line_id == line_id) == 1 {
+    tx.must_change("delete from {admin.lines()} where id = {line_id}")
+  }
+}
+
+fn is_later_and_unpaid(entry: Entry, book: Book) -> Bool {
+  entry.session.ending() is not none
+    and entry.worked == 0
+    and not entry.session.fate(book.term.policy(), calendar.today()).is_earned
 }

@@ -258,3 +258,90 @@ test "a class that a settled substitute wasn't paid for goes back, and their sta
     expect scene.settle(term).status() == 201 and statement(bo).body == before
   })
 }
+
+test "a class that a settled substitute was paid for stays theirs, and added work is the way round" {
+  with_settled_substitute("department", (_, ann, bo) => {
+    refused = take_back(ann.sessions[7])
+    expect refused.status() == 409 and refused.text_at("code") == "contract_settled"
+    expect earned(bo) == "66.00"
+
+    expect leaving.add_class_at(ann, "added-work", "2026-10-26T09:01").status() == 201
+    expect teach(ann, "2026-10-26T09:01").status() == 201 and earned(ann) == "60.00"
+  })
+}
+
+// Bo leaves on the 19th. He never taught the 19th, made up a minute of the 26th ahead of time, and
+// handed on November 2.
+test "nor does a settled substitute give up a class that's earlier, begun or handed on" {
+  fall.with_classes(15, (_, ann) => {
+    bo = covering(ann, ann.sessions[6..9], add_person("bo"))
+    expect teach(bo, "2026-10-14T09:00", makeup_for: oct_26, minutes: 1).status() == 201
+    expect end(bo, "teacher", last_day: "2026-10-19").status() == 201
+    expect hand_on(bo, add_person("cy").id).status() == 201 and settle_alone(bo).status() == 201
+
+    expect [ann.sessions[6], ann.sessions[7], ann.sessions[8], bo.sessions[2]].map(
+      session => take_back(session).text_at("code")
+    ) == ["contract_settled", "contract_settled", "session_is_off", "contract_settled"]
+  })
+}
+
+test "a chain of covers is taken back from its end, by an administrator, and an absence outlasts it" {
+  fall.with_classes(15, (_, ann) => {
+    expect cancel(ann.sessions[5], "teacher") == 204
+    bo = covering(ann, ann.sessions[5..6], add_person("bo"), rate: 44)
+    cy = covering(bo, bo.sessions, add_person("cy"), rate: 44)
+    expect take_back(ann.sessions[5]).status() == 409
+    for client in [copy bo.client, add_person("hana", "head").client] {
+      expect client.delete("/sessions/{bo.sessions[0]}/cover").status() == 403
+    }
+
+    expect take_back(bo.sessions[0]).status() == 204 and figures(cy, ["lines.size"]) == "0"
+    expect take_back(ann.sessions[5]).status() == 204 and figures(bo, ["lines.size"]) == "0"
+    expect figures(ann, ["lines.0.sessions.5.status", "expected"]) == "absent 840.00"
+  })
+}
+
+test "whatever races the taking back of a class, it ends up with just one teacher" {
+  (rival, rival_waits, delay) = (each(0..4), each(true, false), 1ms * each(0, 4, 40))
+  fall.with_classes(15, (_, ann) => {
+    (bo, cy) = (covering(ann, ann.sessions[5..7], add_person("bo")), add_person("cy"))
+    expect end(bo, "teacher").status() == 201
+    replies = tasks.map_index(2, i => {
+      if (i == 1) == rival_waits { scenarios.wait(delay) }
+      if i == 0 { return take_back(ann.sessions[5]).status() }
+      match rival {
+        0 => take_back(ann.sessions[5]).status()
+        1 => teach(bo, oct_12).status()
+        2 => cover(bo, bo.sessions[..1], cy.id).status()
+        else => settle_alone(bo).status()
+      }
+    })
+
+    expect teach(ann, oct_12).status() == 201
+    expect (rival, replies, earned(ann), earned(bo)) is (
+      0,
+      [204, 404] | [404, 204],
+      "60.00",
+      "0.00",
+    )
+      | (1 | 3, [204, 201], "60.00", "0.00")
+      | (1, [409, 201], "0.00", "90.00")
+      | (2, [204, 400], "60.00", "0.00")
+      | (2 | 3, [409, 201], "0.00", "0.00")
+  })
+}
+
+// Bo's sessions cover Ann's 7, on his last day, and her 8, a week later.
+test "the database frees a substitute's session only if it's later, and they were settled alone" {
+  fall.with_classes(15, (term, ann) => {
+    bo = covering(ann, ann.sessions[6..8], add_person("bo"))
+    expect end(bo, "teacher", last_day: "2026-10-19").status() == 201
+    free_later: Sql = "update session set covered_by = null where id = 8"
+    expect refusal_of(free_later).contains("substitute_takes_over")
+
+    expect mark(term, day: "2026-10-26").status() == 201 and settle_alone(bo).status() == 201
+    expect refusal_of("update session set covered_by = null where id = 7")
+      .contains("substitute_takes_over")
+    expect refusal_of(free_later) == "nothing"
+  })
+}

@@ -99,7 +99,8 @@ def run_ending():
     (teacher, token, contract), (colleague, _, _) = add_teacher("leaves", term), add_teacher("stays", term)
     classes = [{"at": at(n), "minutes": 60} for n in [*range(20), *range(2400, 3380)]]
     line = {"group": "FR1", "work": "class", "hourly_rate": 60, "sessions": classes}
-    line_id = timed("POST", f"/contracts/{contract}/lines", line)["id"]
+    added = timed("POST", f"/contracts/{contract}/lines", line)
+    line_id = added["id"]
     psql(f"""
         insert into report (teacher_id, contract_id, group_name, work, at, minutes)
         select {teacher}, {contract}, 'FR1', 'class', timestamp '{at(0)}' + n * interval '1 hour', 60
@@ -111,6 +112,8 @@ def run_ending():
     timed("DELETE", f"/contracts/{contract}/ending")
     ok("POST", f"/contracts/{contract}/ending", ending)
     assert len(ok("POST", f"/lines/{line_id}/substitutions", cover)["session_ids"]) == 980
+    timed("DELETE", f"/sessions/{added['session_ids'][-1]}/cover")
+    assert len(ok("POST", f"/lines/{line_id}/substitutions", cover)["session_ids"]) == 1
     assert timed("POST", f"/terms/{term}/payrolls", {"month": "2020-01"})["total"] == 1200 // 3 + 58_800 // 24
     assert timed("POST", f"/contracts/{contract}/settlement")["amount"] == 800
 
@@ -152,6 +155,7 @@ def run_holidays():
 
     before = timed("GET", f"/contracts/{contract}", token=token)
     timed("DELETE", f"/holidays/{last}")
+    assert call("DELETE", f"/sessions/{added['session_ids'][-1]}/cover")[1]["code"] == "contract_settled"
     assert ok("GET", f"/contracts/{contract}", token=token) == before
 
 
