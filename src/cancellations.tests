@@ -1,6 +1,6 @@
 import keys
 import server/scenarios
-import ./fall
+import ./fall { earned, oct_12, teach }
 import ./scene {
   add_class, admin, amounts, cancel, close, report, skip_to, statement, statuses, with_class,
 }
@@ -142,5 +142,32 @@ test "however a session is called off, the department's notice is never taken to
     } else {
       expect statement(ann).contains(`"notified_on":` + json.quote("2027-03-{today.zero_pad(2)}"))
     }
+  })
+}
+
+// ## An absence for work that was reported
+// October 12 is Ann's session 5.
+
+fn enter(session: Int, by: Str, notified_on: Str? = none) -> scenarios.Reply {
+  body = json.object().put("by", by).put("notified_on", notified_on)
+  admin().post("/sessions/{session}/cancellation", body.finish())
+}
+
+test "an absence is refused for a class that was partly taught, until the report is withdrawn" {
+  fall.with_classes(15, (_, ann) => {
+    taught = teach(ann, oct_12, minutes: 30)
+    refused = enter(ann.sessions[5], "teacher")
+    expect earned(ann) == "20.00"
+    expect refused.status() == 409 and refused.text_at("code") == "already_reported"
+
+    expect ann.client.delete("/reports/{taught.int_at("id")}").status() == 204
+    expect cancel(ann.sessions[5], "teacher") == 204
+  })
+}
+
+test "an absence is accepted for a class that was made up ahead of time" {
+  fall.with_classes(15, (_, ann) => {
+    expect teach(ann, "2026-10-08T09:00", makeup_for: oct_12).status() == 201
+    expect cancel(ann.sessions[5], "teacher") == 204 and earned(ann) == "60.00"
   })
 }
