@@ -168,6 +168,31 @@ fn Run.report(edit self, session: Session, start: Int, length: Length, makeup_fo
     == @model.report(Report { id: id_in(reply), job, at: start, minutes, makeup_for })
 }
 
+// The minutes worked of each session, as a teacher's statement shows them.
+fn Run.worked(self, name: Name) -> List<Int> {
+  shown = json.parse(@statement(name).body)
+  var worked = List<Int>()
+  for line in shown.at("lines").items() {
+    for session in line.at("sessions").items() { worked.push(session.at("worked_minutes").int()) }
+  }
+
+  worked
+}
+
+fn Run.cancel(edit self, index: Int, by: Party, notice: Notice) {
+  session = @model.sessions[index]
+  (notified_on, before) = (@day_of_notice(notice, session), @worked(session.line.job.name))
+  body = json.object().put("by", by.name).put("notified_on", notified_on.map(day => date(day)))
+  reply = admin().post("/sessions/{session.id}/cancellation", body.finish())
+
+  // Whatever the model says, an absence never takes away minutes that were worked.
+  if by == :teacher {
+    for i, minutes in @worked(session.line.job.name) { expect minutes >= before[i] }
+  }
+
+  expect reply.status() == @model.cancel(index, by, notified_on)
+}
+
 fn Run.cover(edit self, index: Int, name: Name) {
   (session, rate) = (@model.sessions[index], 4701)
   body = json.object()
@@ -228,15 +253,7 @@ fn Run.take_step(edit self, step: Step) {
       reply = @people[Int(report.job.name)].client.delete("/reports/{report.id}")
       expect reply.status() == @model.withdraw(index)
     }
-    :cancel(pick, by, notice) => {
-      (index, notified_on) = (@pick(pick, _ => true), @day_of_notice(notice, @session(pick)))
-      body = json.object()
-        .put("by", by.name)
-        .put("notified_on", notified_on.map(day => date(day)))
-        .finish()
-      reply = admin().post("/sessions/{@session(pick).id}/cancellation", body)
-      expect reply.status() == @model.cancel(index, by, notified_on)
-    }
+    :cancel(pick, by, notice) => @cancel(@pick(pick, _ => true), by, notice)
     :restore(pick) => {
       index = @pick(pick, session => session.canceled_by is not none)
       reply = admin().delete("/sessions/{@model.sessions[index].id}/cancellation")
@@ -490,6 +507,26 @@ test "whatever surrounds an ordered makeup on a holiday, each teacher ends up wi
       run.compare_statements()
     }
 
+    run.finish()
+  })
+}
+
+test "whatever was reported, no absence takes away minutes that were worked" (
+  class: (Pick, Length),
+  order: (Pick, When, Length, Bool),
+  others: [Step; 6],
+) {
+  set_time_limit(5m)
+  (missed, when, length, names_its_session) = order
+  taught: List<Step> = [
+    :teach(class.0, class.1, false),
+    :order_makeup(missed, when),
+    :teach(0, length, names_its_session),
+  ]
+  scene.with_server(() => {
+    var run = start_term(days[4])
+    for step in taught + others[..] { run.take_step(step) }
+    for index in reverse 0..run.model.sessions.size { run.cancel(index, :teacher, :long_before) }
     run.finish()
   })
 }

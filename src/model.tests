@@ -415,8 +415,14 @@ pub fn Model.cancel(edit self, index: Int, by: Party, notified_on: Int?) -> Int 
     return 400
   }
 
+  before = copy self
   @sessions[index].canceled_by = by
   @sessions[index].notified_on = notified_on else @today
+  if by == :teacher and @sessions.any(each => @sheet().of(each) < before.sheet().of(each)) {
+    self = before
+    return 409
+  }
+
   204
 }
 
