@@ -28,6 +28,7 @@
 13. I never owe a class or an oral exam that falls on a holiday.
 14. A holiday changes nothing in another term.
 15. Taking back a cover never changes a settled statement.
+16. Entering my absence never takes away minutes that I've worked.
 
 ## Other rules
 - A missed session is payable if the department called it off with less notice than the term's

@@ -45,7 +45,7 @@ A `teacher` sees only their own contracts. Staff, who are the `head` and each `a
 | `POST /lines/:id/substitutions` | administrator | `teacher_id`, `hourly_rate`, `session_ids`. It adds a line to the colleague's contract. For an ended contract, leave out `session_ids` to hand on the line's later sessions |
 | `DELETE /lines/:id` | administrator | Undoes a line, added work or a substitution |
 | `DELETE /sessions/:id/cover` | administrator | Takes back one covered session for its own teacher, as described below |
-| `POST`, `DELETE /sessions/:id/cancellation` | administrator | `by` (`department` or `teacher`), [`notified_on`], which is today by default. The department has to give it if the session's day is past |
+| `POST`, `DELETE /sessions/:id/cancellation` | administrator | `by` (`department` or `teacher`), [`notified_on`], which is today by default. The department has to give it if the session's day is past. An absence that would lower any session's worked minutes gets 409 `already_reported` |
 | `POST /terms/:id/closures`, `DELETE /closures/:id` | administrator | `group`, `from`, [`notified_on`, `merged_into`]. `notified_on` is today by default, and has to be given if `from` is past |
 | `POST /terms/:id/holidays`, `DELETE /holidays/:id` | administrator | `day`, [`notified_on`], which is today by default, and has to be given if `day` is past. A day that's already a holiday gets 409 `already_a_holiday` |
 | `POST`, `DELETE /contracts/:id/ending` | administrator | `last_day`, `by` (`department` or `teacher`), [`notified_on`], which is today by default. The department has to give it if `last_day` is past |
@@ -73,6 +73,8 @@ A statement has the `installments` that were paid, those that are `planned`, and
 | `covered` | A colleague has it | | | | |
 
 From an `absent` session's unworked minutes, the minutes still owed on its orders and those of its orders that a colleague has are taken off, down to zero. Only the rest is owed or behind.
+
+Part of a class is recorded by a short report, with no absence. It earns its minutes, and the rest stays owed.
 
 A class or an oral exam that starts on a holiday has the `day` and `notified_on` as its `holiday`, and is treated as if the department had canceled it with that notice. An absence becomes `called_off`, a covered session stays `covered`, and grading is left alone.
 
@@ -134,6 +136,7 @@ These are checked at each commit, whichever route makes it.
 - That the queries load the right records and unpaid months, that the inserts save what they're given, and that replies show the figures that were worked out.
 - Which requests are accepted, including when `notified_on` is needed, and which sessions a report's `credits` and `problem` name.
 - Which sessions are handed on, when settling alone waits for that, that an ending changes no colleague's pay, and that a contract that's settled alone keeps its statement when its groups close or reopen, or holidays change.
+- That entering an absence takes away no worked minutes. The route checks that on every call, by matching the reports with and without it.
 - Which sessions can be taken back, including that a settled substitute was paid nothing for one, and that taking one back changes no settled statement.
 - That a holiday changes nothing in another term, and that its sessions can't be covered.
 - That a report frees just the minutes that a settled contract didn't pay for, so they can be reported in another term, even if it was settled under earlier rules.

@@ -10,9 +10,11 @@ import server/row
 import server/verbs { Verbs }
 import ./access { Administrator }
 import ./accounts { Added }
+import ./books { Book }
 import ./calendar { Day }
 import ./lines { Group }
-import ./sessions { Party, Session }
+import ./matching
+import ./sessions { Cancellation, Party, Session }
 import ./terms { Term }
 
 pub fn add_routes(edit router: http.Router<Text>) {
@@ -40,26 +42,47 @@ pub fn day_of_notice(given: Day?, by: Party, about: Date) -> Date {
 
 data NewCancellation is Json { by: Party, notified_on: Day? = none }
 
-fn find_session(admin: Administrator, edit tx: Tx, id: Int) -> Session {
+fn find_session(admin: Administrator, edit tx: Tx, id: Int) -> (Session, Book) {
   line_id = error.found(tx.one<Int>("select line_id from {admin.sessions()} where id = {id}"))
   (_, book) = lines.find_open(admin, edit tx, line_id)
-  book.sessions.first_where(session => session.id == id) else panic("a book has all its sessions")
+  session =
+    book.sessions.first_where(each => each.id == id) else panic("a book has all its sessions")
+  (copy session, book)
 }
 
 fn cancel_session(admin: Administrator, edit tx: Tx, id: Int, new: NewCancellation) {
-  session = find_session(admin, edit tx, id)
+  (session, book) = find_session(admin, edit tx, id)
   if not session.is_on() {
     fail error.conflict("that session is already off, or has been covered", code: "session_is_off")
   }
 
   notified_on = day_of_notice(new.notified_on, new.by, session.at.date)
+  if new.by == :teacher and takes_away_work(book, id, Cancellation { by: new.by, notified_on }) {
+    fail error.conflict("that would take away minutes that were worked", code: "already_reported")
+  }
+
   tx.must_change(
     "update {admin.sessions()} set canceled_by = {new.by}, notified_on = {notified_on} where id = {id}"
   )
 }
 
+// Every session is compared, since the report of an order fills the session that it's for too.
+fn takes_away_work(book: Book, id: Int, cancellation: Cancellation) -> Bool {
+  var changed = copy book.sessions
+  for edit session in changed {
+    if session.id == id { session.cancellation = cancellation }
+  }
+
+  after = matching.timesheet(changed, book.reports).entries
+  for i, before in book.timesheet().entries {
+    if after[i].worked < before.worked { return true }
+  }
+
+  false
+}
+
 fn restore_session(admin: Administrator, edit tx: Tx, id: Int) {
-  if find_session(admin, edit tx, id).cancellation is none { fail error.not_found() }
+  if find_session(admin, edit tx, id).0.cancellation is none { fail error.not_found() }
   tx.must_change(
     "update {admin.sessions()} set canceled_by = null, notified_on = null where id = {id}"
   )

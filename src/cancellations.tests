@@ -171,3 +171,20 @@ test "an absence is accepted for a class that was made up ahead of time" {
     expect cancel(ann.sessions[5], "teacher") == 204 and earned(ann) == "60.00"
   })
 }
+
+// The second report would still fill the order, but only 30 minutes of the class.
+test "an absence for an order is refused even if only the missed class would lose minutes" {
+  fall.with_order(30, (_, ann) => {
+    expect teach(ann, fall.sep_24).status() == 201
+    expect teach(ann, "2026-09-25T09:00", makeup_for: fall.sep_24, minutes: 30).status() == 201
+    expect enter(ann.sessions[0], "teacher").text_at("code") == "already_reported"
+  })
+}
+
+test "the department can still cancel a class that was reported" {
+  fall.with_classes(15, (_, ann) => {
+    expect teach(ann, oct_12).status() == 201
+    expect enter(ann.sessions[5], "department", "2026-10-01").status() == 204
+    expect earned(ann) == "0.00"
+  })
+}

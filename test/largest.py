@@ -77,7 +77,7 @@ def run_makeups():
     psql(f"""update session set canceled_by = 'teacher', notified_on = '2020-01-01'
         where line_id = {added['id']} and covered_by is null""")
     orders = [{"at": at(600 + n), "minutes": 60, "makeup_for": at(n)} for n in range(400)]
-    timed("POST", f"/contracts/{contract}/added-work", dict(line, sessions=orders))
+    order_ids = timed("POST", f"/contracts/{contract}/added-work", dict(line, sessions=orders))["session_ids"]
     assert timed("GET", f"/contracts/{contract}", token=token)["minutes_owed"] == 400 * 60
 
     # Five reports name each order, and each is a minute long.
@@ -91,6 +91,7 @@ def run_makeups():
     shown = timed("GET", f"/contracts/{contract}", token=token)
     assert (shown["earned"], shown["minutes_owed"]) == (2 * 2000, 400 * 55), shown["earned"]
     assert timed("GET", f"/terms/{term}/overview")["hours_owed"] > 0
+    timed("POST", f"/sessions/{order_ids[-1]}/cancellation", {"by": "teacher"})
 
 
 def run_ending():
