@@ -188,3 +188,53 @@ test "the department can still cancel a class that was reported" {
     expect earned(ann) == "0.00"
   })
 }
+
+// ## Earlier notice that's entered after a holiday or a closure
+
+// These two return the path that deletes it.
+fn add_holiday(term: Int, notified_on: Str) -> Text {
+  "/holidays/{fall.mark(term, notified_on).int_at("id")}"
+}
+
+fn add_closure(term: Int, notified_on: Str, from: Str = "2026-10-12") -> Text {
+  body = json.object().put("group", "FR1").put("from", from).put("notified_on", notified_on)
+  "/closures/{close(term, body.finish()).int_at("id")}"
+}
+
+// October 12 was called off on October 9. The scene gets the path that undoes that.
+fn with_short_notice(play: fn(scene.Teacher, Str)) {
+  is_holiday = each(true, false)
+  fall.with_classes(15, (term, ann) => {
+    path = if is_holiday {
+      add_holiday(term, "2026-10-09")
+    } else {
+      add_closure(term, "2026-10-09")
+    }
+
+    expect earned(ann) == "60.00"
+    play(ann, path)
+  })
+}
+
+test "an absence with earlier notice than a holiday or a closure is unpaid, and outlasts it" {
+  with_short_notice((ann, path) => {
+    too_late: List<Str?> = ["2026-10-09", none, "2027-01-10"]
+    for notified_on in too_late {
+      refused = enter(ann.sessions[5], "teacher", notified_on)
+      expect refused.status() == 409 and refused.text_at("code") == "session_is_off"
+    }
+
+    expect enter(ann.sessions[5], "teacher", "2026-10-08").status() == 204
+    expect statuses(ann, 6).ends_with("called_off") and earned(ann) == "0.00"
+    expect enter(ann.sessions[5], "teacher", "2026-10-01").text_at("code") == "session_is_off"
+    expect admin().delete(path).status() == 204 and statuses(ann, 6).ends_with("absent")
+  })
+}
+
+test "the department's earlier cancellation counts too, and pays by its own notice" {
+  (notified_on, pay) = each(("2026-10-01", "0.00"), ("2026-10-08", "60.00"))
+  with_short_notice((ann, _) => {
+    expect enter(ann.sessions[5], "department").text_at("code") == "session_is_off"
+    expect enter(ann.sessions[5], "department", notified_on).status() == 204 and earned(ann) == pay
+  })
+}
