@@ -238,3 +238,48 @@ test "the department's earlier cancellation counts too, and pays by its own noti
     expect enter(ann.sessions[5], "department", notified_on).status() == 204 and earned(ann) == pay
   })
 }
+
+// The session is on October 12, so a holiday calls it off unless it's grading, and a closure does
+// unless it begins on the 13th.
+test "a cancellation with the earliest notice gives the same statement, whenever it's entered" {
+  (by, work) = (each("teacher", "department"), each("class", "oral_exam", "grading"))
+  notified_on = each("2026-10-01", "2026-10-08")
+  holidays: List<Str?> = [none, "2026-10-08", "2026-10-09"]
+  closures: List<(Str, Str)?> = [
+    none,
+    ("2026-10-08", "2026-10-12"),
+    ("2026-10-09", "2026-10-12"),
+    ("2026-10-01", "2026-10-13"),
+  ]
+  fall.with_classes(1, (term, ann) => {
+    line = scene.line_json("FR1", oct_12, work: work)
+    session = admin().post("/contracts/{ann.contract}/lines", line).int_at("session_ids.0")
+    for holiday in holidays {
+      for closure in closures {
+        expect enter(session, by, notified_on).status() == 204
+        var paths = List<Text>(), is_earliest = true
+        if holiday is some(notice) {
+          paths.push(add_holiday(term, notice))
+          if work != "grading" and notice <= notified_on { is_earliest = false }
+        }
+
+        if closure is some((notice, from)) {
+          paths.push(add_closure(term, notice, from))
+          if from == "2026-10-12" and notice <= notified_on { is_earliest = false }
+        }
+
+        entered_first = statement(ann).body
+        expect admin().delete("/sessions/{session}/cancellation").status() == 204
+        entered_last = enter(session, by, notified_on)
+        if is_earliest {
+          expect entered_last.status() == 204 and statement(ann).body == entered_first
+          paths.push("/sessions/{session}/cancellation")
+        } else {
+          expect entered_last.text_at("code") == "session_is_off"
+        }
+
+        for path in paths { expect admin().delete(path).status() == 204 }
+      }
+    }
+  })
+}

@@ -410,7 +410,11 @@ pub fn Model.settle_alone(edit self, name: Name) -> Int {
 }
 
 pub fn Model.cancel(edit self, index: Int, by: Party, notified_on: Int?) -> Int {
-  if @is_settled(@sessions[index]) or not @is_on(@sessions[index]) { return 409 }
+  // It's as if it came before each holiday and closure with later notice.
+  var then = copy self
+  then.holidays.retain((_, holiday) => holiday.notified_on <= (notified_on else @today))
+  then.closures.retain((_, closure) => closure.notified_on <= (notified_on else @today))
+  if @is_settled(@sessions[index]) or not then.is_on(@sessions[index]) { return 409 }
   if notified_on is none and by == :department and day_of(@sessions[index].at) < @today {
     return 400
   }
