@@ -46,8 +46,11 @@
   absence owed again. One that starts the day before and runs past midnight stays on, as does grading.
 - An absence on a holiday is `called_off` and unpaid. A covered session stays `covered`, and shows the
   `holiday` too. A makeup that's taught on a holiday still fills the session that it replaces.
-- A session on a holiday can't be covered, handed on or canceled, and isn't in the way of a new one. A
-  cancellation that it already had can be taken back, and outlasts the holiday otherwise.
+- A session on a holiday can't be covered or handed on, and isn't in the way of a new one. Its own
+  cancellation can be taken back, and outlasts the holiday otherwise.
+- An absence is compared with the minutes that count as worked when it's entered. So a report that a
+  holiday or a closure has already set aside doesn't stop one, and doesn't count again until both are
+  taken back.
 - Sessions after an ended contract's `last_day` aren't owed. If the teacher ended it they're unpaid,
   whatever the department did. If the department did, they're paid as if their group had closed the
   next day, so an absence among them stays unpaid. The statement doesn't show that as a `closure`.

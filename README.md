@@ -74,6 +74,8 @@ A statement has the `installments` that were paid, those that are `planned`, and
 
 From an `absent` session's unworked minutes, the minutes still owed on its orders and those of its orders that a colleague has are taken off, down to zero. Only the rest is owed or behind.
 
+A session that a holiday or a closure called off can still be canceled, by either party, if `notified_on` is before that of each of them. That counts as if it had been entered first. With the same day's notice or later, or if the session is covered or already canceled, it gets 409 `session_is_off`.
+
 Part of a class is recorded by a short report, with no absence. It earns its minutes, and the rest stays owed.
 
 A class or an oral exam that starts on a holiday has the `day` and `notified_on` as its `holiday`, and is treated as if the department had canceled it with that notice. An absence becomes `called_off`, a covered session stays `covered`, and grading is left alone.

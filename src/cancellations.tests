@@ -283,3 +283,21 @@ test "a cancellation with the earliest notice gives the same statement, whenever
     }
   })
 }
+
+test "earlier notice doesn't cancel a class that's covered" {
+  fall.with_classes(15, (term, ann) => {
+    expect scene.cover(ann, ann.sessions[5..6], scene.add_person("bo").id).status() == 201
+    _ = add_holiday(term, "2026-10-09")
+    expect enter(ann.sessions[5], each("teacher", "department"), "2026-10-01").text_at("code")
+      == "session_is_off"
+  })
+}
+
+test "nor does an earlier absence take away a makeup that was ordered for a holiday, and taught" {
+  fall.with_order((term, ann) => {
+    expect fall.mark(term, "2026-09-10", day: "2026-09-24").status() == 201
+    expect teach(ann, fall.sep_24).status() == 201
+    expect enter(ann.sessions[0], "teacher", "2026-09-09").text_at("code") == "already_reported"
+    expect earned(ann) == "60.00"
+  })
+}
