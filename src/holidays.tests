@@ -280,6 +280,28 @@ test "a holiday changes nothing in another term, even for the same teacher and g
   })
 }
 
+// ## Overlaps
+
+fn add_class(teacher: Teacher, route: Str, group: Str, at: Str) -> Reply {
+  add_line(teacher, route, scene.line_json(group, at, minutes: 90, rate: 40))
+}
+
+test "a holiday at short notice doesn't pay a teacher for two classes at one time" {
+  with_mondays((term, ann, bo) => {
+    expect mark(term, "2026-10-09").status() == 201
+    for at in [oct_12, "2026-10-12T10:29"] {
+      refused = add_class(ann, "lines", "FR2", at)
+      expect earned(ann) == "60.00"
+      expect refused.status() == 409 and refused.text_at("code") == "double_booked"
+    }
+
+    expect add_class(ann, "lines", "FR2", "2026-10-12T10:30").status() == 201
+    expect earned(ann) == "120.00"
+    expect add_class(bo, "added-work", "DE1", oct_12).status() == 201
+    expect add_class(bo, "added-work", "DE2", oct_12).status() == 409
+  })
+}
+
 // ## A contract that's settled alone
 
 test "a contract that's settled alone keeps its holidays, while they change for everyone else" {
