@@ -302,6 +302,65 @@ test "a holiday at short notice doesn't pay a teacher for two classes at one tim
   })
 }
 
+// Whether the line is accepted. It isn't kept.
+fn has_room(teacher: Teacher, line: Str) -> Bool {
+  added = add_line(teacher, "added-work", line)
+  if added.status() != 201 {
+    expect added.text_at("code") == "double_booked"
+    return false
+  }
+
+  expect admin().delete("/lines/{added.int_at("id")}").status() == 204
+  true
+}
+
+type Before = on | absent | canceled | covered | closed
+
+// Ann also has a class that runs from 23:30 on the 11th into the holiday.
+test "whatever a teacher has on a holiday, a new session that day has room just if it had without it" {
+  (before, eve_is_holiday) = (each(Before.all), each(false, true))
+  with_mondays((term, ann, bo) => {
+    expect add_class(ann, "lines", "FR3", "2026-10-11T23:30").status() == 201
+    match before {
+      :on => {}
+      :absent => expect scene.cancel(ann.sessions[5], "teacher") == 204
+      :canceled => leaving.call_off(ann.sessions[5], "2026-10-01")
+      :covered => expect scene.cover(ann, ann.sessions[5..6], bo.id).status() == 201
+      :closed => expect scene.close(
+        term,
+        `{"group":"FR1","from":"2026-10-12","notified_on":"2026-10-01"}`,
+      ).status() == 201
+    }
+
+    new_lines = ["class", "oral_exam", "grading"].flat_map(work => {
+      ["00:59", "01:00", "08:00", "08:01", "09:00", "10:29", "10:30"].map(
+        start => scene.line_json("FR2", "2026-10-12T{start}", work: work)
+      )
+    })
+
+    without = new_lines.map(line => has_room(ann, line))
+    expect mark(term, "2026-10-09").status() == 201
+    if eve_is_holiday {
+      expect mark(term, "2026-10-09", day: "2026-10-11").status() == 201
+    }
+
+    expect new_lines.map(line => has_room(ann, line)) == without
+  })
+}
+
+test "a holiday's class isn't in the way of a new one that starts on an ordinary day" {
+  with_mondays((term, ann, _) => {
+    for at in ["2026-10-12T00:00", "2026-10-12T23:30"] {
+      expect add_class(ann, "lines", "FR2", at).status() == 201
+    }
+
+    expect mark(term).status() == 201
+    for at in ["2026-10-11T23:30", "2026-10-13T00:30"] {
+      expect add_class(ann, "lines", "FR3", at).status() == 201
+    }
+  })
+}
+
 // ## A contract that's settled alone
 
 test "a contract that's settled alone keeps its holidays, while they change for everyone else" {

@@ -290,7 +290,7 @@ pub fn Model.add_session(edit self, new: Session) -> Int {
     if other.line.job.name == job.name
         and job.work != :grading
         and other.line.job.work != :grading
-        and @is_on(other)
+        and (if @is_on_holiday(new) { @is_on_but_for_holidays(other) } else { @is_on(other) })
         and not @is_later(job.name, other.at)
         and overlaps(other.at, other.minutes, new.at, new.minutes) {
       return 409
