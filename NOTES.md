@@ -46,8 +46,8 @@
   absence owed again. One that starts the day before and runs past midnight stays on, as does grading.
 - An absence on a holiday is `called_off` and unpaid. A covered session stays `covered`, and shows the
   `holiday` too. A makeup that's taught on a holiday still fills the session that it replaces.
-- A session on a holiday can't be covered or handed on, and isn't in the way of a new one. Its own
-  cancellation can be taken back, and outlasts the holiday otherwise.
+- A session on a holiday can't be covered or handed on. Its own cancellation can be taken back, and
+  outlasts the holiday otherwise.
 - An absence is compared with the minutes that count as worked when it's entered. So a report that a
   holiday or a closure has already set aside doesn't stop one, and doesn't count again until both are
   taken back.
@@ -101,6 +101,9 @@
 - A new line's group can't have any kind of space at either end.
 - A new class or oral exam can't overlap one that the teacher still has in that term. Pay for short
   notice isn't reduced if they do other work in that time.
+- A new class or oral exam on a holiday is checked for overlaps as if there were no holiday. One that
+  starts on an ordinary day may still overlap a holiday's, across midnight. Overlaps that are already
+  saved stay.
 - Taking back a cancellation, a holiday, a closure or a cover isn't checked for overlaps, since that's
   how a wrong date or rate is corrected. Nor are classes in different terms. Installments count both
   classes, and only one can be reported.

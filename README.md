@@ -78,7 +78,7 @@ A session that a holiday or a closure called off can still be canceled, by eithe
 
 Part of a class is recorded by a short report, with no absence. It earns its minutes, and the rest stays owed.
 
-A class or an oral exam that starts on a holiday has the `day` and `notified_on` as its `holiday`, and is treated as if the department had canceled it with that notice. An absence becomes `called_off`, a covered session stays `covered`, and grading is left alone.
+A class or an oral exam that starts on a holiday has the `day` and `notified_on` as its `holiday`, and is treated as if the department had canceled it with that notice. An absence becomes `called_off`, a covered session stays `covered`, and grading is left alone. A new one on a holiday gets 409 `double_booked` if it would have without the holiday.
 
 An ended contract's statement has its `ending`. Its later sessions, those after `last_day`, are `called_off` if the teacher ended it. If the department did, it's as if their group had closed the next day, so some may be `short_notice`. Covered ones stay `covered`. The plan stops at the month of `last_day`, and if that has been paid, the difference waits for the settlement.
 

@@ -13,7 +13,7 @@ import ./access { Administrator }
 import ./accounts { Added }
 import ./calendar { Day }
 import ./cancellations
-import ./terms
+import ./terms { Term }
 
 pub fn add_routes(edit router: http.Router<Text>) {
   router.read("GET /terms/:id/holidays", list_holidays)
@@ -25,6 +25,10 @@ pub data TermHoliday is Json, Row { id: Int, term_id: Int, day: Date, notified_o
 
 fn list_holidays(_: SignedIn<Text>, id: Int, paging: owned.Wanted<100>) -> Page<TermHoliday> {
   db.page<TermHoliday>(access.holidays().where("term_id = {id}"), "id", paging.page())
+}
+
+pub fn days(edit tx: Tx, term: Term) -> Set<Date> {
+  Set.of(tx.all<Date>("select day from {access.holidays()} where term_id = {term.id}"))
 }
 
 data NewHoliday is Json { day: Day, notified_on: Day? = none }

@@ -192,10 +192,10 @@ test "a holiday calls off classes and oral exams that are entered afterward, but
   })
 }
 
-test "a holiday goes by a class's start, and its classes aren't in the way of new ones" {
+test "a holiday goes by a class's start" {
   with_mondays((term, ann, _) => {
     expect mark(term).status() == 201
-    starts = ["11T23:59", "12T00:00", "12T09:30", "12T23:59", "13T00:00"]
+    starts = ["11T23:59", "12T00:00", "12T10:30", "12T23:59", "13T00:00"]
     for start in starts {
       expect add_line(ann, "lines", scene.line_json("FR2", "2026-10-{start}", minutes: 1)).status()
         == 201

@@ -1,6 +1,7 @@
 // A contract's lines. Each is one kind of work for one group, at one rate, and lists its sessions.
 import error
 import json { Json }
+import time { Date }
 import unicode
 import zone { LocalTime }
 import server/db { Tx }
@@ -12,6 +13,7 @@ import ./books { Book, Line, Origin }
 import ./calendar { Time }
 import ./cancellations
 import ./contracts
+import ./holidays
 import ./pay { Rate }
 import ./sessions { Minutes, Session, Work }
 
@@ -80,7 +82,7 @@ pub fn add(admin: Administrator, edit tx: Tx, book: Book, draft: Draft) -> Added
     every slot in draft.slots { slot.at.date <= ending.last_day }
   }
 
-  check_draft(book, draft)
+  check_draft(book, draft, holidays.days(edit tx, book.term))
   if book.ending is some(ending) and draft.slots.any(slot => slot.at.date > ending.last_day) {
     fail error.conflict("the contract has ended by then", code: "contract_ended")
   }
@@ -123,7 +125,7 @@ spec fn is_distinct(book: Book, draft: Draft, i: Int) -> Bool {
     }
 }
 
-fn check_draft(book: Book, draft: Draft) {
+fn check_draft(book: Book, draft: Draft, days_off: Set<Date>) {
   claim if succeeds { can_be_matched(book, draft) }
 
   error.check(not draft.slots.is_empty(), "a line needs at least one session")
@@ -157,7 +159,8 @@ fn check_draft(book: Book, draft: Draft) {
       minutes: slot.minutes,
     }
 
-    if held.any(other => clash(session, other)) {
+    is_on_holiday = days_off.has(slot.at.date)
+    if held.any(other => clash(session, other, is_on_holiday)) {
       fail error.conflict("the teacher has another session at that time", code: "double_booked")
     }
 
@@ -185,11 +188,14 @@ pub fn check_makeup(work: Work, at: LocalTime, missed: LocalTime) {
   error.check(at != missed, "a makeup can't replace itself")
 }
 
-// Two sessions clash if a report couldn't tell them apart, or if the teacher can't be at both.
-fn clash(a: Session, b: Session) -> Bool {
-  if a.at == b.at and a.work == b.work and a.group == b.group { return true }
-  if a.work == :grading or b.work == :grading or not a.is_on() or not b.is_on() { return false }
-  a.ending() is none and b.ending() is none and a.overlaps(b.at, b.minutes)
+// Two sessions clash if a report couldn't tell them apart, or if the teacher can't be at both. A
+// new one on a holiday may be paid without being taught, so it's checked as if there were no
+// holiday.
+fn clash(new: Session, other: Session, is_on_holiday: Bool) -> Bool {
+  if new.at == other.at and new.work == other.work and new.group == other.group { return true }
+  if new.work == :grading or other.work == :grading { return false }
+  is_in_the_way = if is_on_holiday { other.is_on_but_for_holiday() } else { other.is_on() }
+  is_in_the_way and other.ending() is none and new.overlaps(other.at, other.minutes)
 }
 
 pub fn find_open(admin: Administrator, edit tx: Tx, id: Int) -> (Line, Book) {

@@ -91,7 +91,11 @@ pub fn Session.is_on(self) -> Bool {
       and not is_ended(self)
       and not is_on_holiday(self))
 
-  not @is_covered and @cancellation is none and @closure() is none and @holiday() is none
+  @is_on_but_for_holiday() and @holiday() is none
+}
+
+pub fn Session.is_on_but_for_holiday(self) -> Bool {
+  not @is_covered and @cancellation is none and @closure() is none
 }
 
 // Times that only touch don't overlap.
