@@ -345,3 +345,68 @@ test "the database frees a substitute's session only if it's later, and they wer
     expect refusal_of(free_later) == "nothing"
   })
 }
+
+// ## Hours owed for an absence whose order is covered
+
+// Ann missed her one class, and Bo covers its makeup, which was ordered for October 12 at 14:00.
+fn with_covered_order(play: fn(Int, scene.Teacher, scene.Teacher)) {
+  fall.with_classes(1, (term, ann) => {
+    expect cancel(ann.sessions[0], "teacher") == 204
+    order = scene.with_line(ann.person(), fall.order_makeup(ann, "2026-10-12T14:00", missed: sep_7))
+    bo = covering(order, order.sessions, add_person("bo"), rate: 44)
+    expect owed(ann) == "0 0"
+    play(term, ann, bo)
+  })
+}
+
+// The minutes owed and behind. Whatever those are, Ann's statuses and pay stay the same.
+fn owed(ann: scene.Teacher) -> Text {
+  expect figures(ann, [
+    "lines.0.sessions.0.status", "lines.1.sessions.0.status", "earned", "expected",
+  ]) == "absent covered 0.00 0.00"
+  figures(ann, ["minutes_owed", "minutes_behind"])
+}
+
+test "an absence is owed again while its covered makeup is on a holiday, even if that was reported" {
+  is_reported = each(false, true)
+  with_covered_order((term, ann, bo) => {
+    if is_reported { expect teach(bo, "2026-10-12T14:00").status() == 201 }
+    holiday = mark(term)
+    expect owed(ann) == "90 90"
+    shown = add_person("hana", "head").client.get("/terms/{term}/overview")
+    expect [0, 1].map(i => shown.json_at("teachers.{i}.hours_owed")) == ["1.50", "0.00"]
+    expect unmark(holiday).status() == 204 and owed(ann) == "0 0"
+  })
+}
+
+test "so it is if the department cancels the substitute's session, or closes the group" {
+  is_closed = each(false, true)
+  with_covered_order((term, ann, bo) => {
+    if is_closed {
+      closure = `{"group":"FR1","from":"2026-10-10","notified_on":"2026-09-01"}`
+      expect scene.close(term, closure).status() == 201
+    } else {
+      leaving.call_off(bo.sessions[0], "2026-09-01")
+    }
+
+    expect owed(ann) == "90 90"
+  })
+}
+
+test "a substitute who is absent for a covered makeup is the one who owes it" {
+  with_covered_order((_, ann, bo) => {
+    expect cancel(bo.sessions[0], "teacher") == 204
+    expect owed(ann) == "0 0" and figures(bo, ["minutes_owed"]) == "90"
+  })
+}
+
+test "a covered makeup goes by its last substitute, who may have left" {
+  with_covered_order((_, ann, bo) => {
+    expect end(bo, "teacher", "2026-09-01", last_day: "2026-10-05").status() == 201
+    expect owed(ann) == "90 90"
+    cy = hand_on(bo, add_person("cy").id)
+    expect owed(ann) == "0 0"
+    leaving.call_off(cy.int_at("session_ids.0"), "2026-09-01")
+    expect owed(ann) == "90 90"
+  })
+}
