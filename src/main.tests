@@ -609,3 +609,17 @@ test "however often a class is covered and taken back, it's paid to at most one 
     run.take_turns(turns)
   })
 }
+
+test "whatever becomes of a covered order, its absence is owed as the model says" (
+  turns: [Turn; 3],
+) {
+  set_time_limit(5m)
+  scene.with_server(() => {
+    var run = start_term(days[5])
+    for step in [Step.cancel(2, :teacher, :in_time), :order_makeup(2, :spare(4))] {
+      run.take_step(step)
+    }
+
+    run.take_turns(turns)
+  })
+}

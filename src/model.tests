@@ -30,6 +30,9 @@ pub data Closure { id: Int, from: Int, notified_on: Int }
 pub data Holiday { id: Int, notified_on: Int }
 pub data Ending { last_day: Int, by: Party, notified_on: Int }
 
+// What had become of a session when its contract was settled alone.
+pub data AsSettled { is_paid: Bool, is_dropped: Bool }
+
 pub data Model {
   today: Int,
   sessions: List<Session> = [],
@@ -40,8 +43,7 @@ pub data Model {
   months_paid: Int = 0,
   endings: Map<Name, Ending> = Map(),
   settled: Set<Name> = Set(),
-  // the sessions that paid something when they were settled alone
-  settled_as_paid: Set<Int> = Set(),
+  as_settled: Map<Int, AsSettled> = Map(),     // by session
 }
 
 const first_days: [Int] = [0, 31, 61]  // of each month
@@ -235,6 +237,18 @@ pub fn Model.likely_overpayment(self, name: Name) -> Int {
   max(@paid(name) + @planned(name).sum() - @likely(name), 0)
 }
 
+// The colleague's session that took this one's place.
+fn Model.cover_of(self, session: Session) -> Session? {
+  @sessions.first_where(other => other.line.id == session.covered_by and other.at == session.at)
+}
+
+// Whether the last teacher to have it is no longer to teach it.
+fn Model.is_dropped(self, session: Session) -> Bool {
+  if @cover_of(session) is some(cover) { return @is_dropped(cover) }
+  if @as_settled.get(session.id) is some(then) { return then.is_dropped }
+  @is_canceled_by_department(session) or @is_ended(session) or @is_later(session.line.job.name, session.at)
+}
+
 fn Model.minutes_left(self, name: Name, statuses: [Str]) -> Int {
   if @settled.has(name) and @endings.has(name) { return 0 }
   sheet = @sheet()
@@ -247,7 +261,7 @@ fn Model.minutes_left(self, name: Name, statuses: [Str]) -> Int {
         .filter(order => order.line.job == session.line.job and order.makeup_for == session.at)
         .sum(order => match @status(order) {
           "due" | "overdue" | "absent" => order.minutes - sheet.of(order)
-          "covered" => order.minutes
+          "covered" if not @is_dropped(order) => order.minutes
           else => 0
         })
 
@@ -333,17 +347,12 @@ pub fn Model.cover(edit self, index: Int, line: Line, id: Int) -> Int {
   status
 }
 
-// The colleague's session that took this one's place.
-fn Model.cover_of(self, session: Session) -> Session? {
-  @sessions.first_where(other => other.line.id == session.covered_by and other.at == session.at)
-}
-
 pub fn Model.take_back(edit self, index: Int) -> Int {
   if @is_settled(@sessions[index]) { return 409 }
   cover = @cover_of(@sessions[index]) else return 404
   if cover.covered_by is not none { return 409 }
   if @is_settled(cover) {
-    if not @is_later(cover.line.job.name, cover.at) or @settled_as_paid.has(cover.id) { return 409 }
+    if not @is_later(cover.line.job.name, cover.at) or @as_settled.get(cover.id)?.is_paid == true { return 409 }
   } else if @sheet().of(cover) > 0 {
     return 409
   }
@@ -400,9 +409,9 @@ pub fn Model.settle_alone(edit self, name: Name) -> Int {
     @sessions.map(session => session.line).filter(line => line.job.name == name and line.is_cover)
   if covers.any(line => not @left_to_hand_on(line).is_empty()) { return 409 }
   for session in @sessions.filter(each => each.line.job.name == name) {
-    if @sheet().of(session) > 0 or @status(session) == "short_notice" {
-      @settled_as_paid.add(session.id)
-    }
+    is_paid = @sheet().of(session) > 0 or @status(session) == "short_notice"
+    is_dropped = @is_dropped(session)
+    @as_settled[session.id] = AsSettled { is_paid, is_dropped }
   }
 
   @settled.add(name)
