@@ -91,6 +91,8 @@
 - A colleague who covers an ordered makeup is paid for that alone, and it fills no other session,
   whoever reports it. They have to report it without `makeup_for`, or it matches nothing.
 - Orders reduce what's owed only for an `absent` session. One that's `due` or `overdue` is owed in full.
+- If a covered order's last substitute was settled alone, it's on a holiday or closed just if their
+  statement says so. One that's entered or deleted afterward doesn't change what its own teacher owes.
 - A report that names an order fills both it and the session that it was ordered for, on any day. If
   the department canceled the order, or a closure had ended it by then, it fills only that session. A
   makeup on another day that names the missed session fills only that session too.

@@ -72,7 +72,7 @@ A statement has the `installments` that were paid, those that are `planned`, and
 | `called_off` | It's off, and isn't payable | | | | |
 | `covered` | A colleague has it | | | | |
 
-From an `absent` session's unworked minutes, the minutes still owed on its orders and those of its orders that a colleague has are taken off, down to zero. Only the rest is owed or behind.
+From an `absent` session's unworked minutes, the minutes still owed on its orders and those of its orders that a colleague has are taken off, down to zero. Only the rest is owed or behind. A covered order isn't taken off while its last substitute's session is on a holiday, closed, canceled by the department or after their `last_day`, whatever they've reported.
 
 A session that a holiday or a closure called off can still be canceled, by either party, if `notified_on` is before that of each of them. That counts as if it had been entered first. With the same day's notice or later, or if the session is covered or already canceled, it gets 409 `session_is_off`.
 
@@ -120,7 +120,7 @@ These hold for an ended contract too, so earlier work counts toward a later sess
 **Where the proofs stop**
 - They begin once a contract has been loaded. Finding its term, its unpaid months and each session's holiday, closure, cancellation and cover is only tested. That each session has exactly one line is checked on every load.
 - They end with the figures, and the amounts that are to be saved. They can't see inside SQL. That the overview and an unsettled statement show those figures is only tested.
-- They see one contract at a time. A covered session is taken to be the colleague's even if it has been called off since. So it still keeps a makeup at that time from counting, and if it's an order, its absence still isn't owed. [REVIEWS.md](REVIEWS.md) has both cases.
+- They see one contract at a time. A covered order that's marked as off is proved not to reduce what's owed, but finding that out from its last substitute's session is only tested. Otherwise a covered session is taken to be the colleague's even if it has been called off since, so it still keeps a makeup at that time from counting.
 - A server that refused every request would satisfy them too.
 
 ### Checked by the database

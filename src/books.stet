@@ -163,7 +163,7 @@ fn load_sessions(
     """)
 
   kept = if ending is none { none } else { load_kept(edit tx, records, contract) }
-  rows.map(row => Session {
+  var loaded = rows.map(row => Session {
     id: row.id,
     line_id: row.line_id,
     group: row.group_name,
@@ -185,6 +185,40 @@ fn load_sessions(
       row.term_holiday()
     },
   })
+
+  if loaded.any(session => session.is_covered and session.makeup_for is not none) {
+    covers = tx.all<LastCover>("select * from {records.last_covers(contract.id)}")
+    by_order = Map.of(covers, cover => (cover.order_id, cover))
+    for edit session in loaded {
+      if by_order.get(session.id) is some(cover) { session.is_cover_off = cover.is_off(session) }
+    }
+  }
+
+  loaded
+}
+
+// The last substitute's session for a covered order.
+pub data LastCover is Row {
+  order_id: Int,
+  canceled_by: Party?,
+  last_day: Date?,
+  is_settled_alone: Bool,
+  kept_closure: json.AsText<Closure>?,
+  kept_holiday: json.AsText<Holiday>?,
+}
+
+// It's the same work as the order, so it has the same closure and holiday, unless it keeps its own.
+fn LastCover.is_off(self, order: Session) -> Bool {
+  var theirs = copy order
+  if @is_settled_alone {
+    theirs.group_closure = @kept_closure?.value
+    theirs.term_holiday = @kept_holiday?.value
+  }
+
+  theirs.holiday() is not none
+    or theirs.closure() is not none
+    or @canceled_by == :department
+    or (@last_day is some(day) and day < order.at.date)
 }
 
 data KeptRow is Row {

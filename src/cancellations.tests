@@ -1,6 +1,6 @@
 import keys
 import server/scenarios
-import ./fall { earned, oct_12, teach }
+import ./fall { add_closure, add_holiday, earned, oct_12, teach }
 import ./scene {
   add_class, admin, amounts, cancel, close, report, skip_to, statement, statuses, with_class,
 }
@@ -190,16 +190,6 @@ test "the department can still cancel a class that was reported" {
 }
 
 // ## Earlier notice that's entered after a holiday or a closure
-
-// These two return the path that deletes it.
-fn add_holiday(term: Int, notified_on: Str) -> Text {
-  "/holidays/{fall.mark(term, notified_on).int_at("id")}"
-}
-
-fn add_closure(term: Int, notified_on: Str, from: Str = "2026-10-12") -> Text {
-  body = json.object().put("group", "FR1").put("from", from).put("notified_on", notified_on)
-  "/closures/{close(term, body.finish()).int_at("id")}"
-}
 
 // October 12 was called off on October 9. The scene gets the path that undoes that.
 fn with_short_notice(play: fn(scene.Teacher, Str)) {

@@ -44,16 +44,15 @@ pub spec fn tallied(figure: Figure, tallies: [Tally]) -> Int {
 }
 
 // The minutes that are still owed on a session's orders, and those of its orders that a colleague
-// has.
+// is still to teach.
 pub spec fn left_to_orders(missed: Session, all: [Entry], policy: Policy, today: Date) -> Int {
   all.sum(order => {
     is_its_order = (order.session.group, order.session.work) == (missed.group, missed.work)
       and order.session.makeup_for == missed.at
-    if is_its_order and order.session.fate(policy, today) is :due | :overdue | :absent | :covered {
-      order.session.minutes - order.worked
-    } else {
-      0
-    }
+    fate = order.session.fate(policy, today)
+    stands =
+      fate is :due | :overdue | :absent or (fate is :covered and not order.session.is_cover_off)
+    if is_its_order and stands { order.session.minutes - order.worked } else { 0 }
   })
 }
 
@@ -87,7 +86,13 @@ fn taken_over(order: Entry, missed: Session, policy: Policy, today: Date) -> Por
     return 0
   }
 
-  if session.is_covered or session.fate(policy, today).is_owed { order.room() } else { 0 }
+  stands = if session.is_covered {
+    not session.is_cover_off
+  } else {
+    session.fate(policy, today).is_owed
+  }
+
+  if stands { order.room() } else { 0 }
 }
 
 // A makeup moves minutes from missing to worked, so it adds nothing to a session that's payable.

@@ -43,6 +43,16 @@ pub fn mark(term: Int, notified_on: Str? = "2026-09-01", day: Str = "2026-10-12"
 
 pub fn unmark(holiday: Reply) -> Reply { admin().delete("/holidays/{holiday.int_at("id")}") }
 
+// These two call off October 12, and return the path that undoes it.
+pub fn add_holiday(term: Int, notified_on: Str) -> Text {
+  "/holidays/{mark(term, notified_on).int_at("id")}"
+}
+
+pub fn add_closure(term: Int, notified_on: Str, from: Str = "2026-10-12") -> Text {
+  body = json.object().put("group", "FR1").put("from", from).put("notified_on", notified_on)
+  "/closures/{scene.close(term, body.finish()).int_at("id")}"
+}
+
 pub const sep_24: Str = "2026-09-24T09:00"
 
 pub fn order_makeup(teacher: Teacher, at: Str, missed: Str, minutes: Int = 90) -> Reply {

@@ -43,7 +43,7 @@ pub data Model {
   months_paid: Int = 0,
   endings: Map<Name, Ending> = Map(),
   settled: Set<Name> = Set(),
-  as_settled: Map<Int, AsSettled> = Map(),     // by session
+  as_settled: Map<Int, AsSettled> = Map(),  // by session
 }
 
 const first_days: [Int] = [0, 31, 61]  // of each month
@@ -246,7 +246,9 @@ fn Model.cover_of(self, session: Session) -> Session? {
 fn Model.is_dropped(self, session: Session) -> Bool {
   if @cover_of(session) is some(cover) { return @is_dropped(cover) }
   if @as_settled.get(session.id) is some(then) { return then.is_dropped }
-  @is_canceled_by_department(session) or @is_ended(session) or @is_later(session.line.job.name, session.at)
+  @is_canceled_by_department(session)
+    or @is_ended(session)
+    or @is_later(session.line.job.name, session.at)
 }
 
 fn Model.minutes_left(self, name: Name, statuses: [Str]) -> Int {
@@ -352,7 +354,9 @@ pub fn Model.take_back(edit self, index: Int) -> Int {
   cover = @cover_of(@sessions[index]) else return 404
   if cover.covered_by is not none { return 409 }
   if @is_settled(cover) {
-    if not @is_later(cover.line.job.name, cover.at) or @as_settled.get(cover.id)?.is_paid == true { return 409 }
+    if not @is_later(cover.line.job.name, cover.at) or @as_settled.get(cover.id)?.is_paid == true {
+      return 409
+    }
   } else if @sheet().of(cover) > 0 {
     return 409
   }

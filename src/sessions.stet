@@ -45,6 +45,7 @@ pub data Session {
   minutes: Minutes,
   makeup_for: LocalTime? = none,  // set if the department ordered this makeup as extra work
   is_covered: Bool = false,       // A colleague has it now, as a session of their own.
+  is_cover_off: Bool = false,     // It's a covered order, which its last substitute isn't to teach.
   cancellation: Cancellation? = none,
   group_closure: Closure? = none,   // which may come after this session
   contract_ending: Ending? = none,  // and so may this

@@ -37,7 +37,7 @@ test "a makeup is paid at its class's rate, and on top at the order's only if th
 }
 
 type Length = Int where 1 <= it <= 120
-type OrderState = standing | absent | withdrawn | covered
+type OrderState = standing | absent | withdrawn | covered | covered_and_off
 
 // The orders are all to come. Whatever isn't left to them is what the teacher is behind with.
 test "the minutes owed for an absence are the teaching that it takes to clear it and its orders" (
@@ -53,6 +53,7 @@ test "the minutes owed for an absence are the teaching that it takes to clear it
       :absent => canceled(order, :teacher, 1)
       :withdrawn => canceled(order, :department, 1)
       :covered => covered(order)
+      :covered_and_off => Session { ..covered(order), is_cover_off: true }
     })
 
     if state is :standing | :absent { reports.push(made_up(22 + i, missed: 20 + i, minutes)) }

@@ -410,3 +410,24 @@ test "a covered makeup goes by its last substitute, who may have left" {
     expect owed(ann) == "90 90"
   })
 }
+
+// He leaves on the day of the makeup, which he has taught.
+test "a substitute who was settled alone keeps the holidays and closures that they had then" {
+  (is_holiday, was_off) = (each(true, false), each(true, false))
+  with_covered_order((term, ann, bo) => {
+    expect teach(bo, "2026-10-12T14:00").status() == 201
+    expect end(bo, "teacher", last_day: "2026-10-12").status() == 201
+    if not was_off { expect settle_alone(bo).json_at("earned") == "66.00" }
+    path = if is_holiday {
+      fall.add_holiday(term, "2026-09-01")
+    } else {
+      fall.add_closure(term, "2026-09-01")
+    }
+
+    if was_off {
+      expect settle_alone(bo).json_at("earned") == "0.00" and admin().delete(path).status() == 204
+    }
+
+    expect owed(ann) == if was_off { "90 90" } else { "0 0" }
+  })
+}

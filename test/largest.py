@@ -160,9 +160,40 @@ def run_holidays():
     assert ok("GET", f"/contracts/{contract}", token=token) == before
 
 
+def run_covered_orders(substitutes):
+    """A teacher has 500 absences and an order for each. The orders go from one substitute to the next."""
+    term = ok("POST", "/terms", {"name": "Covers", "starts_on": "2020-01-01", "ends_on": "2021-12-31"})["id"]
+    _, token, contract = add_teacher("absent", term)
+    line = {"group": "FR1", "work": "class", "hourly_rate": 60}
+    classes = [{"at": at(n), "minutes": 60} for n in range(500)]
+    added = ok("POST", f"/contracts/{contract}/lines", dict(line, sessions=classes))
+    psql(f"update session set canceled_by = 'teacher', notified_on = '2020-01-01' where line_id = {added['id']}")
+    orders = [{"at": at(24 * (231 + n)), "minutes": 60, "makeup_for": at(n)} for n in range(500)]
+    added = ok("POST", f"/contracts/{contract}/added-work", dict(line, sessions=orders))
+    for n in range(substitutes):
+        cover = {"teacher_id": add_teacher(f"substitute {n}", term)[0], "hourly_rate": 60, "session_ids": added["session_ids"]}
+        covered, added = added, ok("POST", f"/lines/{added['id']}/substitutions", cover)
+
+    def minutes_owed():
+        return timed("GET", f"/contracts/{contract}", token=token)["minutes_owed"]
+
+    # The last one leaves before the last 100, which are on holidays, and is settled alone.
+    assert minutes_owed() == 0
+    ok("POST", f"/contracts/{added['contract_id']}/ending", {"last_day": orders[399]["at"][:10], "by": "teacher"})
+    psql(f"""insert into holiday (term_id, day, notified_on)
+        select {term}, date '{orders[400]["at"][:10]}' + n, '2019-12-01' from generate_series(0, 99) n""")
+    ok("POST", f"/contracts/{added['contract_id']}/settlement")
+    psql(f"delete from holiday where term_id = {term}")
+    assert minutes_owed() == 100 * 60
+    timed("DELETE", f"/sessions/{covered['session_ids'][-1]}/cover")
+    assert minutes_owed() == 99 * 60
+    assert timed("GET", f"/terms/{term}/overview")["hours_owed"] == 99 + 1
+
+
 if __name__ == "__main__":
     with running():
         run(teacher_count=3)
         run_makeups()
         run_ending()
         run_holidays()
+        run_covered_orders(substitutes=5)
