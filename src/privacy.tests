@@ -69,6 +69,23 @@ test "nothing that a teacher is sent depends on a colleague's rate or pay" {
     mistaken = report(his, "2027-01-25T09:00").int_at("id")
     expect bo.client.delete("/reports/{mistaken}").status() == 204
 
+    // His hours owed look at her session, since she covers the makeup of his absence.
+    expect scene.cancel(his.sessions[2], "teacher") == 204
+    makeup = line_json("FR1", "2027-01-20T14:00", makeup_for: "2027-01-19T09:00")
+    order = with_line(bo, admin().post("/contracts/{his.contract}/added-work", makeup))
+    _ = worlds.secretly_either(
+      ann.client,
+      outsiders,
+      () => cover(order, order.sessions, ann.id, rate: 52),
+      () => cover(order, order.sessions, ann.id, rate: 1),
+    )
+    _ = worlds.secretly_either(
+      ann.client,
+      outsiders,
+      () => report(hers, "2027-01-20T14:00"),
+      () => report(hers, "2027-01-20T14:00", minutes: 20),
+    )
+
     // He takes over her last class.
     if she_leaves {
       expect leaving.end(hers, "teacher", last_day: "2027-01-20").status() == 201
