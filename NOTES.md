@@ -1,9 +1,9 @@
 # Notes
 
 ## Open questions
-- If a makeup was ordered for a holiday and is taught anyway, does its report need `makeup_for`? Today
-  it fills the missed session either way, since a makeup on a holiday "still fills" it, and isn't extra.
-  The report of an order that the department canceled singly does need it.
+- Should a report that a holiday or a closure has set aside stop an absence with earlier notice? Today it
+  doesn't, since none of its minutes count as worked just then. If the holiday is later deleted, the
+  report counts again only once the absence is taken back too.
 
 ## Rules that must always hold
 1. My installments and my final settlement add up exactly to the pay that I earned, however my
@@ -15,7 +15,7 @@
 5. No session is paid twice: not for two reports, and not to both me and a colleague, however often it's
    covered and taken back.
 6. I'm paid for a class that the department called off at short notice, unless it's after the last day
-   of a contract that I ended myself.
+   of a contract that I ended myself, or it's then handed on or taken back.
 7. No other teacher sees my pay or reports in my name, and only administrators change contracts or pay.
 8. Once my term is settled, nothing that my pay was worked out from changes.
 9. My settled statement's installments and settlement add up to the `earned` that it shows, whatever
@@ -48,9 +48,6 @@
   `holiday` too. A makeup that's taught on a holiday still fills the session that it replaces.
 - A session on a holiday can't be covered or handed on. Its own cancellation can be taken back, and
   outlasts the holiday otherwise.
-- An absence is compared with the minutes that count as worked when it's entered. So a report that a
-  holiday or a closure has already set aside doesn't stop one, and doesn't count again until both are
-  taken back.
 - Sessions after an ended contract's `last_day` aren't owed. If the teacher ended it they're unpaid,
   whatever the department did. If the department did, they're paid as if their group had closed the
   next day, so an absence among them stays unpaid. The statement doesn't show that as a `closure`.
@@ -83,6 +80,8 @@
 - An ordered makeup is paid on top even if the teacher caused the absence. The order has to name the
   missed session, so a teacher can't turn other added work into a makeup and be paid for both.
 - If the department ordered a makeup, a report at that time is that makeup, even without `makeup_for`.
+- A makeup that was ordered for a holiday and is taught anyway fills the missed session, with or without
+  `makeup_for`, and isn't extra. The report of an order that the department canceled singly needs it.
 - A session can't be covered once its own teacher has reported any of it, or the department has
   called it off. The colleague gets a contract if they have none. Undo a chain of covers from its end.
 - A report with `makeup_for` earns nothing, as `covered_by_colleague`, if it overlaps a covered session

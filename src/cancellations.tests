@@ -291,3 +291,13 @@ test "nor does an earlier absence take away a makeup that was ordered for a holi
     expect earned(ann) == "60.00"
   })
 }
+
+test "a report that's set aside doesn't stop an earlier absence, and counts once both are undone" {
+  with_short_notice((ann, path) => {
+    expect teach(ann, oct_12, minutes: 30).text_at("problem") == "called_off"
+    expect enter(ann.sessions[5], "teacher", "2026-10-08").status() == 204
+    expect admin().delete(path).status() == 204 and earned(ann) == "0.00"
+    expect admin().delete("/sessions/{ann.sessions[5]}/cancellation").status() == 204
+    expect earned(ann) == "20.00"
+  })
+}

@@ -285,6 +285,21 @@ test "nor does a settled substitute give up a class that's earlier, begun or han
   })
 }
 
+test "a substitute's pay for short notice goes with a class that's handed on or taken back" {
+  is_handed_on = each(true, false)
+  fall.with_classes(15, (_, ann) => {
+    bo = covering(ann, ann.sessions[7..8], add_person("bo"), rate: 44)
+    expect end(bo, "department", "2026-10-20").status() == 201 and earned(bo) == "66.00"
+    if is_handed_on {
+      expect hand_on(bo, add_person("cy").id).status() == 201
+    } else {
+      expect take_back(ann.sessions[7]).status() == 204
+    }
+
+    expect earned(bo) == "0.00"
+  })
+}
+
 test "a chain of covers is taken back from its end, by an administrator, and an absence outlasts it" {
   fall.with_classes(15, (_, ann) => {
     expect cancel(ann.sessions[5], "teacher") == 204
