@@ -1,10 +1,5 @@
 # Notes
 
-## Open questions
-- Should a report that a holiday or a closure has set aside stop an absence with earlier notice? Today it
-  doesn't, since none of its minutes count as worked just then. If the holiday is later deleted, the
-  report counts again only once the absence is taken back too.
-
 ## Rules that must always hold
 1. My installments and my final settlement add up exactly to the pay that I earned, however my
    contract ends.
@@ -37,6 +32,8 @@
   called off.
 - Notice is counted in calendar days. If a session was called off in more than one way, the
   earliest notice counts. Notice can't be dated in the future.
+- A report that a holiday or a closure has set aside doesn't stop an absence with earlier notice, since
+  none of its minutes count as worked just then. It counts again only once both are undone.
 - A merge pays like a closure of the group that's merged away. If its teacher takes over the other
   group, record that as a substitution.
 - A closure ends every session of the group from that day on, including grading that's due then, and
