@@ -2,6 +2,7 @@ import keys
 import server/scenarios
 import server/test_db
 import ./fall { earned, sep_24, sep_7, teach }
+import ./leaving
 import ./scene {
   add_person, add_term, admin, hire, line_json, report, statement, with_class, with_server,
 }
@@ -104,6 +105,18 @@ test "a makeup is ordered as added work, for one session that the contract has" 
     for order in [makeup_order("2027-03-02T09:00"), makeup_order("2027-03-01T09:00", weeks: 2)] {
       expect admin().post("/contracts/{ann.contract}/added-work", order).status() == 400
     }
+  })
+}
+
+test "a makeup can't be ordered for the start of a canceled class of its group, but a minute later" {
+  fall.with_classes(15, (_, ann) => {
+    expect scene.cancel(ann.sessions[0], "teacher") == 204
+    leaving.call_off(ann.sessions[1], "2026-09-01")
+    refused = fall.order_makeup(ann, "2026-09-14T09:00", missed: sep_7)
+    expect refused.status() == 409 and refused.text_at("code") == "double_booked"
+
+    expect fall.order_makeup(ann, "2026-09-14T09:01", missed: sep_7).status() == 201
+    expect teach(ann, "2026-09-14T09:01").status() == 201 and earned(ann) == "120.00"
   })
 }
 

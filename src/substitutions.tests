@@ -316,6 +316,82 @@ test "a chain of covers is taken back from its end, by an administrator, and an 
   })
 }
 
+test "the department's cancellation of a substitute's session goes when the class is taken back" {
+  fall.with_classes(15, (_, ann) => {
+    bo = covering(ann, ann.sessions[5..6], add_person("bo"), rate: 44)
+    leaving.call_off(bo.sessions[0], "2026-10-09")
+    expect earned(bo) == "66.00" and take_back(ann.sessions[5]).status() == 204
+    expect figures(bo, ["lines.size", "earned"]) == "0 0.00"
+    expect figures(ann, ["lines.0.sessions.5.status", "earned", "expected"])
+      == "overdue 0.00 900.00"
+
+    leaving.call_off(ann.sessions[5], "2026-10-09")
+    expect earned(ann) == "60.00"
+  })
+}
+
+test "a class that's taken back may overlap a newer one, and only one of them can be reported" {
+  fall.with_classes(15, (_, ann) => {
+    expect cover(ann, ann.sessions[5..6], add_person("bo").id, rate: 44).status() == 201
+    other = scene.line_json("FR2", oct_12, minutes: 90, rate: 40)
+    expect admin().post("/contracts/{ann.contract}/lines", other).status() == 201
+    expect take_back(ann.sessions[5]).status() == 204 and figures(ann, ["expected"]) == "960.00"
+
+    expect teach(ann, oct_12).status() == 201 and earned(ann) == "60.00"
+    refused = report(ann, oct_12, 90, group: "FR2")
+    expect refused.status() == 409 and refused.text_at("code") == "overlaps"
+  })
+}
+
+test "grading is taken back once the substitute's report is withdrawn, and then its teacher's counts" {
+  fall.with_classes(15, (_, ann) => {
+    line = scene.line_json("FR1", "2026-12-01T09:00", minutes: 600, work: "grading", rate: 40)
+    batch = scene.with_line(ann.person(), admin().post("/contracts/{ann.contract}/lines", line))
+    bo = covering(batch, batch.sessions, add_person("bo"), rate: 44)
+    expect report(ann, "2026-11-03T09:00", 120, work: "grading").text_at("problem")
+      == "covered_by_colleague"
+
+    his = report(bo, "2026-11-04T09:00", 10, work: "grading")
+    refused = take_back(batch.sessions[0])
+    expect earned(bo) == "7.33"
+    expect refused.status() == 409 and refused.text_at("code") == "already_reported"
+
+    expect bo.client.delete("/reports/{his.int_at("id")}").status() == 204
+    expect take_back(batch.sessions[0]).status() == 204 and earned(ann) == "80.00"
+    expect not ann.client.get("/contracts/{ann.contract}/reports").contains("problem")
+  })
+}
+
+test "a class that's taken back from a settled substitute can be covered again, and is paid once" {
+  with_settled_substitute("teacher", (term, ann, bo) => {
+    before = statement(bo).body
+    expect take_back(ann.sessions[7]).status() == 204
+    cy = covering(ann, ann.sessions[7..8], add_person("cy"), rate: 44)
+    expect teach(ann, oct_26).text_at("problem") == "covered_by_colleague"
+    expect teach(cy, oct_26).status() == 201
+
+    for month in ["09", "10", "11", "12"] {
+      expect scene.pay_for(term, "2026-{month}").status() == 201
+    }
+
+    expect scene.settle(term).status() == 201
+    expect earned(cy) == "66.00" and earned(ann) == "0.00" and statement(bo).body == before
+  })
+}
+
+test "a makeup in the time of a covered class on a holiday counts once that class is taken back" {
+  fall.with_classes(15, (term, ann) => {
+    expect cancel(ann.sessions[4], "teacher") == 204
+    expect cover(ann, ann.sessions[5..6], add_person("bo").id, rate: 44).status() == 201
+    expect mark(term).status() == 201
+    makeup = teach(ann, oct_12, makeup_for: "2026-10-05T09:00")
+    expect makeup.text_at("problem") == "covered_by_colleague" and earned(ann) == "0.00"
+
+    expect take_back(ann.sessions[5]).status() == 204 and earned(ann) == "60.00"
+    expect statuses(ann, 6).ends_with("worked called_off")
+  })
+}
+
 test "whatever races the taking back of a class, it ends up with just one teacher" {
   (rival, rival_waits, delay) = (each(0..4), each(true, false), 1ms * each(0, 4, 40))
   fall.with_classes(15, (_, ann) => {
