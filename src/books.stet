@@ -10,7 +10,9 @@ import ./contracts { Contract }
 import ./matching { Report, Timesheet }
 import ./pay { Money, Rate }
 import ./payments { Installment, Payments }
-import ./sessions { Cancellation, Closure, Ending, Holiday, Minutes, Party, Session, Work }
+import ./sessions {
+  Cancellation, Closure, Ending, Holiday, Minutes, Obstacles, Party, Session, Work,
+}
 import ./terms { Term }
 
 // How a line came to be in its contract.
@@ -215,10 +217,13 @@ fn LastCover.is_off(self, order: Session) -> Bool {
     theirs.term_holiday = @kept_holiday?.value
   }
 
-  theirs.holiday() is not none
-    or theirs.closure() is not none
-    or @canceled_by == :department
-    or (@last_day is some(day) and day < order.at.date)
+  // A substitute who's absent still owes it.
+  not Obstacles {
+    ..theirs.obstacles(),
+    is_covered: false,
+    canceled_by: @canceled_by,
+    is_after_last_day: @last_day is some(day) and order.is_after(day),
+  }.are_at_most([:absence])
 }
 
 data KeptRow is Row {

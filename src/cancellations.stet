@@ -52,7 +52,7 @@ fn find_session(admin: Administrator, edit tx: Tx, id: Int) -> (Session, Book) {
 
 fn cancel_session(admin: Administrator, edit tx: Tx, id: Int, new: NewCancellation) {
   (session, book) = find_session(admin, edit tx, id)
-  if not was_on(session, new.notified_on else calendar.today()) {
+  if not session.can_be_canceled(new.notified_on else calendar.today()) {
     fail error.conflict("that session is already off, or has been covered", code: "session_is_off")
   }
 
@@ -64,13 +64,6 @@ fn cancel_session(admin: Administrator, edit tx: Tx, id: Int, new: NewCancellati
   tx.must_change(
     "update {admin.sessions()} set canceled_by = {new.by}, notified_on = {notified_on} where id = {id}"
   )
-}
-
-// Paperwork can come in any order, so a holiday or a closure with later notice isn't in the way.
-fn was_on(session: Session, day: Date) -> Bool {
-  if session.holiday() is some(holiday) and holiday.notified_on <= day { return false }
-  if session.closure() is some(closure) and closure.notified_on <= day { return false }
-  not session.is_covered and session.cancellation is none
 }
 
 // Every session is compared, since the report of an order fills the session that it's for too.

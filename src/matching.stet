@@ -469,11 +469,7 @@ fn is_order_for(session: Session, report: Report) -> Bool {
 }
 
 fn is_order_lost_to_holiday(session: Session) -> Bool {
-  session.makeup_for is not none
-    and session.holiday() is not none
-    and session.cancellation is none
-    and session.closure() is none
-    and not session.is_covered
+  session.makeup_for is not none and session.is_on_but_for_holiday() and not session.is_on()
 }
 
 // A makeup that was ordered for a holiday is still a makeup, even if its report doesn't say so.

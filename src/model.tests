@@ -54,11 +54,13 @@ fn overlaps(a: Int, a_minutes: Int, b: Int, b_minutes: Int) -> Bool {
   a < b + b_minutes and b < a + a_minutes
 }
 
-fn Model.is_closed(self, group: Group, at: Int) -> Bool {
+fn Model.is_closed_by(self, group: Group, at: Int) -> Bool {
   @closures.get(group) is some(closure) and closure.from <= day_of(at)
 }
 
-fn Model.is_ended(self, session: Session) -> Bool { @is_closed(session.line.job.group, session.at) }
+fn Model.is_closed(self, session: Session) -> Bool {
+  @is_closed_by(session.line.job.group, session.at)
+}
 
 fn Model.is_on_holiday(self, session: Session) -> Bool {
   session.line.job.work != :grading and @holidays.has(day_of(session.at))
@@ -69,7 +71,7 @@ fn Model.is_canceled_by_department(self, session: Session) -> Bool {
 }
 
 fn Model.is_on_but_for_holidays(self, session: Session) -> Bool {
-  session.covered_by is none and session.canceled_by is none and not @is_ended(session)
+  session.covered_by is none and session.canceled_by is none and not @is_closed(session)
 }
 
 fn Model.is_on(self, session: Session) -> Bool {
@@ -131,11 +133,11 @@ fn Model.filled_by(self, report: Report, open: [Session]) -> List<Session> {
 pub fn Model.sheet(self) -> Sheet {
   var sheet = Sheet {}
   for report in @reports.sorted_by(report => report.at) {
-    is_too_late = @is_closed(report.job.group, report.at)
+    is_too_late = @is_closed_by(report.job.group, report.at)
     open = @sessions.sorted_by(session => session.at).filter(session => {
       session.line.job == report.job
         and session.covered_by is none
-        and not (is_too_late and @is_ended(session))
+        and not (is_too_late and @is_closed(session))
     })
 
     var counted = 0
@@ -165,7 +167,7 @@ pub fn Model.status(self, session: Session) -> Str {
 
     // It's as if the group had closed the next day, with the earliest notice.
     var closure = Closure { id: 0, from: ending.last_day + 1, notified_on: ending.notified_on }
-    if @is_ended(session) and @closures.get(session.line.job.group) is some(real) {
+    if @is_closed(session) and @closures.get(session.line.job.group) is some(real) {
       closure.notified_on = min(closure.notified_on, real.notified_on)
     }
 
@@ -181,11 +183,11 @@ pub fn Model.status(self, session: Session) -> Str {
   }
 
   if session.canceled_by == :teacher {
-    return if @is_ended(session) or @is_on_holiday(session) { "called_off" } else { "absent" }
+    return if @is_closed(session) or @is_on_holiday(session) { "called_off" } else { "absent" }
   }
 
   var first_notice = if session.canceled_by is none { 999 } else { session.notified_on }
-  if @is_ended(session) and @closures.get(session.line.job.group) is some(closure) {
+  if @is_closed(session) and @closures.get(session.line.job.group) is some(closure) {
     first_notice = min(first_notice, closure.notified_on)
   }
 
@@ -247,7 +249,7 @@ fn Model.is_dropped(self, session: Session) -> Bool {
   if @cover_of(session) is some(cover) { return @is_dropped(cover) }
   if @as_settled.get(session.id) is some(then) { return then.is_dropped }
   @is_canceled_by_department(session)
-    or @is_ended(session)
+    or @is_closed(session)
     or @is_later(session.line.job.name, session.at)
 }
 
@@ -300,7 +302,7 @@ pub fn Model.add_session(edit self, new: Session) -> Int {
     return 400
   }
 
-  if @is_ended(new) or @is_later(job.name, new.at) { return 409 }
+  if @is_closed(new) or @is_later(job.name, new.at) { return 409 }
   for other in @sessions {
     if other.line.job == job and other.at == new.at { return 409 }
     if other.line.job.name == job.name
@@ -375,7 +377,7 @@ pub fn Model.left_to_hand_on(self, line: Line) -> List<Int> {
       and @sheet().of(session) == 0
       and session.covered_by is none
       and not @is_canceled_by_department(session)
-      and not @is_ended(session)
+      and not @is_closed(session)
   })
 }
 
@@ -461,7 +463,7 @@ pub fn Model.close(
   if @closures.has(group) { return 409 }
   if merged_into is some(other) {
     if other == group or not groups.has(other) { return 400 }
-    if @is_closed(other, from * 1440) { return 409 }
+    if @is_closed_by(other, from * 1440) { return 409 }
   }
 
   if notified_on is none and from < @today { return 400 }

@@ -75,28 +75,14 @@ pub fn Session.closure(self) -> Closure? {
 // The ending of its contract, if this is a later session.
 pub fn Session.ending(self) -> Ending? {
   ending = try @contract_ending
-  if ending.last_day < @at.date { ending } else { none }
+  if @is_after(ending.last_day) { ending } else { none }
 }
+
+pub fn Session.is_after(self, last_day: Date) -> Bool { last_day < @at.date }
 
 // The holiday that calls this session off, if one does. Grading may be done on any day.
 pub fn Session.holiday(self) -> Holiday? {
   if @work == :grading { none } else { @term_holiday }
-}
-
-// Whether it's still its teacher's, and to take place as scheduled. An ending doesn't change that,
-// since work that's done before one still counts, and the group goes on.
-pub fn Session.is_on(self) -> Bool {
-  claim result
-    == (not @is_covered
-      and @cancellation is none
-      and not is_ended(self)
-      and not is_on_holiday(self))
-
-  @is_on_but_for_holiday() and @holiday() is none
-}
-
-pub fn Session.is_on_but_for_holiday(self) -> Bool {
-  not @is_covered and @cancellation is none and @closure() is none
 }
 
 // Times that only touch don't overlap.
@@ -105,7 +91,70 @@ pub fn Session.overlaps(self, start: LocalTime, minutes: Minutes) -> Bool {
   -minutes < gap < @minutes
 }
 
-spec fn is_ended(session: Session) -> Bool {
+// ## Whether a session is on
+
+// All that can keep a teacher from teaching a session as it was scheduled.
+pub data Obstacles {
+  is_covered: Bool,
+  canceled_by: Party?,  // If that's the teacher, it's an absence.
+  is_closed: Bool,
+  is_on_holiday: Bool,
+  is_after_last_day: Bool,
+}
+
+pub fn Session.obstacles(self) -> Obstacles {
+  Obstacles {
+    is_covered: @is_covered,
+    canceled_by: @cancellation?.by,
+    is_closed: @closure() is not none,
+    is_on_holiday: @holiday() is not none,
+    is_after_last_day: @ending() is not none,
+  }
+}
+
+// A cover, a closure and the department's cancellation put a session off for every purpose. Each
+// rule says which of the other three it overlooks.
+pub type Overlooked = absence | holiday | ending
+
+pub fn Obstacles.are_at_most(self, overlooked: [Overlooked]) -> Bool {
+  not @is_covered
+    and not @is_closed
+    and @canceled_by != :department
+    and (@canceled_by != :teacher or overlooked.has(:absence))
+    and (not @is_on_holiday or overlooked.has(:holiday))
+    and (not @is_after_last_day or overlooked.has(:ending))
+}
+
+// Whether it's still its teacher's, and to take place as scheduled. An ending doesn't change that,
+// since work that's done before one still counts, and the group goes on.
+pub fn Session.is_on(self) -> Bool {
+  claim result
+    == (not @is_covered
+      and @cancellation is none
+      and not is_closed(self)
+      and not is_on_holiday(self))
+
+  @obstacles().are_at_most([:ending])
+}
+
+pub fn Session.is_on_but_for_holiday(self) -> Bool { @obstacles().are_at_most([:holiday, :ending]) }
+
+// A teacher's absence or leaving is the usual reason for a cover.
+pub fn Session.can_be_covered(self) -> Bool { @obstacles().are_at_most([:absence, :ending]) }
+
+// It has to have been on when the notice was given. Paperwork can come in any order, so a holiday
+// or a closure with later notice isn't in the way.
+pub fn Session.can_be_canceled(self, notified_on: Date) -> Bool {
+  Obstacles {
+    ..@obstacles(),
+    is_closed: @closure() is some(closure) and closure.notified_on <= notified_on,
+    is_on_holiday: @holiday() is some(holiday) and holiday.notified_on <= notified_on,
+  }.are_at_most([:ending])
+}
+
+// ## What becomes of its pay
+
+spec fn is_closed(session: Session) -> Bool {
   session.group_closure is some(closure) and closure.from <= session.at.date
 }
 
@@ -127,7 +176,7 @@ spec fn is_later(session: Session) -> Bool {
 // Whether the teacher heard at least `days` ahead that the session was off.
 spec fn was_warned(session: Session, days: Int) -> Bool {
   (session.cancellation is some(canceled) and days_ahead(canceled.notified_on, session) >= days)
-    or (is_ended(session)
+    or (is_closed(session)
       and session.group_closure is some(closure)
       and days_ahead(closure.notified_on, session) >= days)
     or (is_on_holiday(session)
@@ -149,7 +198,7 @@ pub fn Session.fate(self, policy: Policy, today: Date) -> Fate {
       and @work != :grading
       and (@cancellation is not none
         or is_on_holiday(self)
-        or is_ended(self)
+        or is_closed(self)
         or is_dropped_by(:department, self))
       and not is_dropped_by(:teacher, self)
       and not (@cancellation is some(canceled) and canceled.by == :teacher)
@@ -174,7 +223,7 @@ pub fn Session.fate(self, policy: Policy, today: Date) -> Fate {
   claim if not @is_covered
       and @cancellation is none
       and not is_on_holiday(self)
-      and not is_ended(self)
+      and not is_closed(self)
       and not is_later(self) {
     result.is_expected and result.is_owed
   }
@@ -188,7 +237,7 @@ pub fn Session.fate(self, policy: Policy, today: Date) -> Fate {
   claim (result == :absent)
     == (not @is_covered
       and not is_on_holiday(self)
-      and not is_ended(self)
+      and not is_closed(self)
       and not is_later(self)
       and @cancellation is some(canceled)
       and canceled.by == :teacher)

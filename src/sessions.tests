@@ -75,3 +75,24 @@ test "short notice of a holiday doesn't pay a teacher who was absent, or had lef
   away = each(canceled(class(10), :teacher, 10), ended(class(10), :teacher, 9, 9))
   expect fate_on(20, on_holiday(away, 10)) == :called_off
 }
+
+test "each rule overlooks just the obstacles that it's meant to" {
+  // Whether it's on, would be but for a holiday, can be covered, and can be canceled on the 5th.
+  (session, answers) = each(
+    (class(10), [true, true, true, true]),
+    (covered(class(10)), [false, false, false, false]),
+    (canceled(class(10), :department, 6), [false, false, false, false]),
+    (canceled(class(10), :teacher, 6), [false, false, true, false]),
+    (closed(class(10), 10, notified: 5), [false, false, false, false]),
+    (closed(class(10), 10, notified: 6), [false, false, false, true]),
+    (on_holiday(class(10), notified: 5), [false, true, false, false]),
+    (on_holiday(class(10), notified: 6), [false, true, false, true]),
+    (ended(class(10), :department, last_day: 9, notified: 1), [true, true, true, true]),
+  )
+  expect answers == [
+    session.is_on(),
+    session.is_on_but_for_holiday(),
+    session.can_be_covered(),
+    session.can_be_canceled(march(5)),
+  ]
+}

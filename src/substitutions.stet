@@ -14,7 +14,6 @@ import ./contracts
 import ./lines { AddedLine, Draft, Slot }
 import ./matching { Entry }
 import ./pay { Rate }
-import ./sessions { Session }
 
 pub fn add_routes(edit router: http.Router<Text>) {
   router.change("POST /lines/:id/substitutions", substitute)
@@ -81,7 +80,7 @@ fn left_to_hand_on(entries: [Entry]) -> List<Int> {
 }
 
 fn can_be_handed_on(entry: Entry) -> Bool {
-  entry.session.ending() is not none and can_be_covered(entry.session) and entry.worked == 0
+  entry.session.ending() is not none and entry.session.can_be_covered() and entry.worked == 0
 }
 
 // Whether a later session that this contract's teacher took as a substitute still needs a teacher.
@@ -91,19 +90,11 @@ pub fn has_cover_to_hand_on(book: Book) -> Bool {
     .any(entry => covers.has(entry.session.line_id) and can_be_handed_on(entry))
 }
 
-// A teacher's absence or leaving is the usual reason for a cover.
-fn can_be_covered(session: Session) -> Bool {
-  not session.is_covered
-    and session.holiday() is none
-    and session.closure() is none
-    and session.cancellation?.by != :department
-}
-
 fn slot_to_cover(entries: [Entry], session_id: Int) -> Slot {
   entry = entries.first_where(each => each.session.id == session_id)
     else fail error.bad_request("session_ids has a session that isn't in this line")
   session = entry.session
-  if not can_be_covered(session) {
+  if not session.can_be_covered() {
     fail error.conflict("a session is off, or has been covered", code: "session_is_off")
   }
 
