@@ -93,7 +93,6 @@ pub fn timesheet(contracted: [Session], reports: [Report]) -> Timesheet {
     }
   }
 
-  lost_orders = contracted.filter(session => is_order_lost_to_holiday(session))
   var entries = contracted.map(session => Entry { session }), matches = List<Match>()
   for at, report in reports {
     invariant entries.map(entry => entry.session) == contracted
@@ -118,13 +117,13 @@ pub fn timesheet(contracted: [Session], reports: [Report]) -> Timesheet {
       unordered_minutes(entries) <= reports[..at].sum(each => own_minutes(each, contracted))
     }
 
-    prove naming_its_order(report, lost_orders) == as_meant(report, contracted)
-    matches.push(Match { ..enter(edit entries, naming_its_order(report, lost_orders)), report })
+    matches.push(enter(edit entries, report))
   }
 
   Timesheet { entries, matches }
 }
 
+// Credits one report to the sessions that it counts toward.
 fn enter(edit entries: List<Entry>, report: Report) -> Match {
   claim entries.size == (old entries).size
   claim every i, entry in entries { entry.session == (old entries)[i].session }
@@ -142,16 +141,17 @@ fn enter(edit entries: List<Entry>, report: Report) -> Match {
   claim unordered_minutes(entries) <= unordered_minutes(old entries) + result.counted
 
   spec contracted = (old entries).map(entry => entry.session)
+  spec intended = as_meant(report, contracted)
 
   // A makeup adds to the session that it replaces, to the department's order for it, and no other.
   claim every i, entry in entries {
-    if report.makeup_for is some(missed) and entry.worked != (old entries)[i].worked {
+    if intended.makeup_for is some(missed) and entry.worked != (old entries)[i].worked {
       entry.session.group == report.group
-        and (leads_to(missed, entry.session, contracted) or was_ordered(entry.session, report))
+        and (leads_to(missed, entry.session, contracted) or was_ordered(entry.session, intended))
     }
   }
 
-  claim if is_unambiguous(contracted) and is_colleagues(report, contracted) {
+  claim if is_unambiguous(contracted) and is_colleagues(intended, contracted) {
     entries == old entries and result.credits.is_empty() and result.counted == 0
   }
 
@@ -159,7 +159,7 @@ fn enter(edit entries: List<Entry>, report: Report) -> Match {
     every i, entry in entries {
       if entry.session.work != :grading {
         entry.worked
-          == if counts_toward(report, entry.session, contracted) {
+          == if counts_toward(intended, entry.session, contracted) {
             min((old entries)[i].worked + report.minutes, entry.session.minutes)
           } else {
             (old entries)[i].worked
@@ -179,40 +179,29 @@ fn enter(edit entries: List<Entry>, report: Report) -> Match {
     }
   }
 
-  var order =
-    entries.find_where(entry => is_order_for(entry.session, report) and entry.session.is_on())
-  if order is none {
-    if is_makeup_during_cover(entries, report) {
-      return Match { report, counted: 0, credits: [], problem: :covered_by_colleague }
-    }
-
-    if named_order(entries, report) is some(at) and accepts(entries[at].session, report) {
-      order = at
-    }
-  }
-
-  // The order says which session a makeup replaces, even if the teacher doesn't. So does one that's
-  // off, though it earns nothing itself.
-  var meant = copy report
-  if order is some(at) { meant.makeup_for = entries[at].session.makeup_for }
-  if named_order(entries, meant) is some(at) and not accepts(entries[at].session, meant) {
-    meant.makeup_for = entries[at].session.makeup_for
-  }
+  target = target_of(entries, report)
+    else return Match { report, counted: 0, credits: [], problem: :covered_by_colleague }
+  meant = Report { ..copy report, makeup_for: target.missed }
 
   // The report counts toward the order that it carries out, and the session that it's meant for.
   prove if is_unambiguous(contracted) {
     every i, session in contracted {
       if session.work != :grading {
-        counts_toward(report, session, contracted)
-          == (order == i or (is_for(session, meant) and accepts(session, meant)))
+        counts_toward(intended, session, contracted)
+          == (target.order == i or (is_for(session, meant) and accepts(session, meant)))
       }
     }
+  }
+
+  prove if is_unambiguous(contracted) and is_colleagues(intended, contracted) {
+    target.order is none
+      and every session in contracted { not (is_for(session, meant) and accepts(session, meant)) }
   }
 
   // Older orders may name each other, and then `fill` has already credited this one.
   var credits = List<Credit>()
   var counted = fill(edit entries, meant, edit credits)
-  if order is some(at) and not is_for(entries[at].session, meant) {
+  if target.order is some(at) and not is_for(entries[at].session, meant) {
     counted = max(counted, entries[at].work_up_to(report.minutes, edit credits))
   }
 
@@ -289,48 +278,11 @@ fn is_for(session: Session, report: Report) -> Bool {
     none => report.work == :grading or session.at == report.at
   }
 
-  is_at_its_time and session.work == report.work and session.group == report.group
+  is_at_its_time and is_same_work(session, report)
 }
 
-fn is_order_for(session: Session, report: Report) -> Bool {
-  session.makeup_for is not none
-    and session.at == report.at
-    and session.work == report.work
-    and session.group == report.group
-    and (report.makeup_for is none or report.makeup_for == session.makeup_for)
-}
-
-fn is_order_lost_to_holiday(session: Session) -> Bool {
-  session.makeup_for is not none and session.is_on_but_for_holiday() and not session.is_on()
-}
-
-// A makeup that was ordered for a holiday is still a makeup, even if its report doesn't say so.
-fn naming_its_order(report: Report, lost_orders: [Session]) -> Report {
-  if report.makeup_for is none and lost_orders.any(order => is_order_for(order, report)) {
-    Report { ..report, makeup_for: report.at }
-  } else {
-    report
-  }
-}
-
-// The order that a makeup names. One that a colleague has is theirs, and leads to no other session.
-fn named_order(entries: [Entry], report: Report) -> Int? {
-  if report.makeup_for is none { return none }
-  entries.find_where(entry => {
-    entry.session.makeup_for is not none
-      and not entry.session.is_covered
-      and is_for(entry.session, report)
-  })
-}
-
-// While a colleague has the group, its own teacher isn't teaching it too.
-fn is_makeup_during_cover(entries: [Entry], report: Report) -> Bool {
-  report.makeup_for is not none and entries.any(entry => {
-    entry.session.is_covered
-      and entry.session.work == report.work
-      and entry.session.group == report.group
-      and entry.session.overlaps(report.at, report.minutes)
-  })
+fn is_same_work(session: Session, report: Report) -> Bool {
+  session.work == report.work and session.group == report.group
 }
 
 // Teaching a session that was called off doesn't bring it back, but a makeup does, and grading that
@@ -360,4 +312,72 @@ fn problem_with(entries: [Entry], report: Report) -> Problem {
   }
 
   problem
+}
+
+// ## Makeups and their orders
+
+// The position of the order that a report earns as extra work, and the start of the session that it
+// makes up for. A report that isn't a makeup has neither.
+data Target { order: Int? = none, missed: LocalTime? = none }
+
+// It's none for a makeup at a time when a colleague has the group, since its own teacher isn't
+// teaching it too. Only the department's standing order for that very start outweighs that.
+fn target_of(entries: [Entry], report: Report) -> Target? {
+  scheduled = order_at_its_start(entries, report)
+  is_makeup = scheduled is not none or report.makeup_for is not none
+  is_as_ordered = scheduled is some(at) and entries[at].session.is_on()
+  if is_makeup and not is_as_ordered and overlaps_cover(entries, report) { return none }
+
+  found = scheduled else named_order(entries, report)
+  at = found else return Target { missed: report.makeup_for }
+
+  // An order says which session a makeup replaces, even if the teacher doesn't. So does one that's
+  // off, though it earns nothing itself.
+  order = entries[at].session
+  if not accepts(order, report) { return Target { missed: order.makeup_for } }
+  Target { order: at, missed: replaced_by(order, entries, report) }
+}
+
+// The order that the report carries out at the time that it was for. If only a holiday called that
+// off, it still shows that a report which names no session is a makeup.
+fn order_at_its_start(entries: [Entry], report: Report) -> Int? {
+  entries.find_where(entry => {
+    order = entry.session
+    order.makeup_for is not none
+      and order.at == report.at
+      and is_same_work(order, report)
+      and match report.makeup_for {
+        some(missed) => order.makeup_for == missed and order.is_on()
+        none => order.is_on_but_for_holiday()
+      }
+  })
+}
+
+// The order that a makeup names. One that a colleague has is theirs, and leads to no other session.
+fn named_order(entries: [Entry], report: Report) -> Int? {
+  if report.makeup_for is none { return none }
+  entries.find_where(entry => {
+    entry.session.makeup_for is not none
+      and not entry.session.is_covered
+      and is_for(entry.session, report)
+  })
+}
+
+// The start of the session that carrying out an order makes up for. New orders can't name another
+// order, but older ones may, and if that one is off, they go on to its session.
+fn replaced_by(order: Session, entries: [Entry], report: Report) -> LocalTime? {
+  makeup = Report { ..copy report, makeup_for: order.makeup_for }
+  if named_order(entries, makeup) is some(at) and not accepts(entries[at].session, makeup) {
+    return entries[at].session.makeup_for
+  }
+
+  order.makeup_for
+}
+
+fn overlaps_cover(entries: [Entry], report: Report) -> Bool {
+  entries.any(entry => {
+    entry.session.is_covered
+      and is_same_work(entry.session, report)
+      and entry.session.overlaps(report.at, report.minutes)
+  })
 }

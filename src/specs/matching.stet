@@ -21,7 +21,9 @@ pub spec fn reported_for(session: Session, reports: [Report], contracted: [Sessi
   })
 }
 
-// A report at the start of an order that only a holiday called off is read as naming that order.
+// A report at the start of an order that only a holiday called off is read as naming that order. So
+// its `makeup_for` is its own start, which no saved report has. That's a name for the order, and
+// like any that's off, the order passes the report on to the session that it was for.
 spec fn as_meant(report: Report, contracted: [Session]) -> Report {
   is_ordered = report.makeup_for is none and contracted.any(order => {
     is_on_holiday(order) and carries_out(report, Session { ..order, term_holiday: none })
