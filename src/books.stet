@@ -173,7 +173,7 @@ fn load_sessions(
     at: row.at,
     minutes: row.minutes,
     makeup_for: row.makeup_for,
-    is_covered: row.covered_by is not none,
+    cover: if row.covered_by is none { none } else { :on },
     cancellation: row.cancellation(),
     group_closure: if kept is some(then) {
       then.closures.get(row.group_name)
@@ -188,11 +188,11 @@ fn load_sessions(
     },
   })
 
-  if loaded.any(session => session.is_covered and session.makeup_for is not none) {
+  if loaded.any(session => session.is_covered() and session.makeup_for is not none) {
     covers = tx.all<LastCover>("select * from {records.last_covers(contract.id)}")
     by_order = Map.of(covers, cover => (cover.order_id, cover))
     for edit session in loaded {
-      if by_order.get(session.id) is some(cover) { session.is_cover_off = cover.is_off(session) }
+      if by_order.get(session.id) is some(cover) and cover.is_off(session) { session.cover = :off }
     }
   }
 

@@ -50,8 +50,7 @@ pub spec fn left_to_orders(missed: Session, all: [Entry], policy: Policy, today:
     is_its_order = (order.session.group, order.session.work) == (missed.group, missed.work)
       and order.session.makeup_for == missed.at
     fate = order.session.fate(policy, today)
-    stands =
-      fate is :due | :overdue | :absent or (fate is :covered and not order.session.is_cover_off)
+    stands = fate is :due | :overdue | :absent or (fate is :covered and order.session.cover != :off)
     if is_its_order and stands { order.session.minutes - order.worked } else { 0 }
   })
 }
@@ -86,8 +85,8 @@ fn taken_over(order: Entry, missed: Session, policy: Policy, today: Date) -> Por
     return 0
   }
 
-  stands = if session.is_covered {
-    not session.is_cover_off
+  stands = if session.cover is some(cover) {
+    cover == :on
   } else {
     session.fate(policy, today).is_owed
   }

@@ -41,7 +41,7 @@ pub fn timesheet(contracted: [Session], reports: [Report]) -> Timesheet {
 
   // A session that a colleague covered is never worked by its own teacher too.
   claim every entry in result.entries {
-    if entry.session.is_covered { entry.worked == 0 }
+    if entry.session.cover is not none { entry.worked == 0 }
   }
 
   // Whatever was reported, an order that's canceled by the department or a holiday is never worked.
@@ -128,7 +128,7 @@ fn enter(edit entries: List<Entry>, report: Report) -> Match {
   claim entries.size == (old entries).size
   claim every i, entry in entries { entry.session == (old entries)[i].session }
   claim every i, entry in entries {
-    if entry.session.is_covered
+    if entry.session.cover is not none
         or (entry.session.work != :grading and is_withdrawn(entry.session)) {
       entry.worked == (old entries)[i].worked
     }
@@ -289,7 +289,7 @@ fn is_same_work(session: Session, report: Report) -> Bool {
 // was done before it was called off still counts. Nothing brings back extra work that the
 // department canceled.
 fn accepts(session: Session, report: Report) -> Bool {
-  if session.is_covered { return false }
+  if session.is_covered() { return false }
   if session.closure() is some(closure) and report.at.date >= closure.from { return false }
   if session.holiday() is not none {
     return report.makeup_for is not none and session.makeup_for is none
@@ -308,7 +308,7 @@ fn problem_with(entries: [Entry], report: Report) -> Problem {
   for entry in entries {
     if not is_for(entry.session, report) { continue }
     if accepts(entry.session, report) { return :more_than_contracted }
-    problem = if entry.session.is_covered { :covered_by_colleague } else { :called_off }
+    problem = if entry.session.is_covered() { :covered_by_colleague } else { :called_off }
   }
 
   problem
@@ -358,7 +358,7 @@ fn named_order(entries: [Entry], report: Report) -> Int? {
   if report.makeup_for is none { return none }
   entries.find_where(entry => {
     entry.session.makeup_for is not none
-      and not entry.session.is_covered
+      and not entry.session.is_covered()
       and is_for(entry.session, report)
   })
 }
@@ -376,7 +376,7 @@ fn replaced_by(order: Session, entries: [Entry], report: Report) -> LocalTime? {
 
 fn overlaps_cover(entries: [Entry], report: Report) -> Bool {
   entries.any(entry => {
-    entry.session.is_covered
+    entry.session.is_covered()
       and is_same_work(entry.session, report)
       and entry.session.overlaps(report.at, report.minutes)
   })

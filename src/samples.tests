@@ -2,7 +2,7 @@
 import time { Date, TimeOfDay }
 import zone { LocalTime }
 import ./matching { Report }
-import ./sessions { Cancellation, Closure, Ending, Holiday, Minutes, Party, Policy, Session }
+import ./sessions { Cancellation, Closure, Cover, Ending, Holiday, Minutes, Party, Policy, Session }
 
 pub const policy = Policy { notice_days: 3, report_days: 7 }
 
@@ -40,7 +40,9 @@ pub fn on_holiday(session: Session, notified: Int = 1) -> Session {
   Session { ..copy session, term_holiday: holiday }
 }
 
-pub fn covered(session: Session) -> Session { Session { ..copy session, is_covered: true } }
+pub fn covered(session: Session, cover: Cover = :on) -> Session {
+  Session { ..copy session, cover }
+}
 
 // A report of a class at 09:00.
 pub fn taught(day: Int, minutes: Minutes = 90) -> Report {

@@ -36,6 +36,11 @@ pub Holiday is Json { is_saved = true }  // A contract that's settled alone keep
 pub data Ending is Json { last_day: Date, by: Party, notified_on: Date }
 pub Ending is Row { by as "ended_by" }
 
+// A colleague has the session now, as one of their own. It's off if their last substitute is no
+// longer to teach it. That only matters to the hours owed for an order, so it's only looked up for
+// those.
+pub type Cover = on | off
+
 pub data Session {
   id: Int,
   line_id: Int,
@@ -44,8 +49,7 @@ pub data Session {
   at: LocalTime,  // when it starts, or when grading is due
   minutes: Minutes,
   makeup_for: LocalTime? = none,  // set if the department ordered this makeup as extra work
-  is_covered: Bool = false,       // A colleague has it now, as a session of their own.
-  is_cover_off: Bool = false,     // It's a covered order, which its last substitute isn't to teach.
+  cover: Cover? = none,
   cancellation: Cancellation? = none,
   group_closure: Closure? = none,   // which may come after this session
   contract_ending: Ending? = none,  // and so may this
@@ -66,7 +70,9 @@ pub table Fate | is_earned: Bool | is_expected: Bool | is_likely: Bool | is_owed
 
 pub Fate is Json
 
-// The closure that ended this session, if one did.
+pub fn Session.is_covered(self) -> Bool { @cover is not none }
+
+// The closure that called this session off, if one did.
 pub fn Session.closure(self) -> Closure? {
   closure = try @group_closure
   if closure.from <= @at.date { closure } else { none }
@@ -104,7 +110,7 @@ pub data Obstacles {
 
 pub fn Session.obstacles(self) -> Obstacles {
   Obstacles {
-    is_covered: @is_covered,
+    is_covered: @is_covered(),
     canceled_by: @cancellation?.by,
     is_closed: @closure() is not none,
     is_on_holiday: @holiday() is not none,
@@ -129,7 +135,7 @@ pub fn Obstacles.are_at_most(self, overlooked: [Overlooked]) -> Bool {
 // since work that's done before one still counts, and the group goes on.
 pub fn Session.is_on(self) -> Bool {
   claim result
-    == (not @is_covered
+    == (@cover is none
       and @cancellation is none
       and not is_closed(self)
       and not is_on_holiday(self))
@@ -194,7 +200,7 @@ spec fn days_ahead(day: Date, session: Session) -> Int {
 pub fn Session.fate(self, policy: Policy, today: Date) -> Fate {
   // A missed session is payable exactly if the department took it away at short notice.
   claim result.is_earned
-    == (not @is_covered
+    == (@cover is none
       and @work != :grading
       and (@cancellation is not none
         or is_on_holiday(self)
@@ -205,7 +211,7 @@ pub fn Session.fate(self, policy: Policy, today: Date) -> Fate {
       and not was_warned(self, policy.notice_days))
 
   // Nobody is paid for, or asked to make up, a session that a colleague took.
-  claim if @is_covered { not result.is_expected and not result.is_owed }
+  claim if @cover is not none { not result.is_expected and not result.is_owed }
 
   // Nobody owes work after their last day, or has installments that count on any.
   claim if is_later(self) {
@@ -217,10 +223,10 @@ pub fn Session.fate(self, policy: Policy, today: Date) -> Fate {
     not result.is_owed and result.is_expected == result.is_earned
   }
 
-  claim (result == :covered) == @is_covered
+  claim (result == :covered) == (@cover is not none)
 
   // A session that nobody called off stays in the installments, and is owed until it's worked.
-  claim if not @is_covered
+  claim if @cover is none
       and @cancellation is none
       and not is_on_holiday(self)
       and not is_closed(self)
@@ -235,14 +241,14 @@ pub fn Session.fate(self, policy: Policy, today: Date) -> Fate {
   }
 
   claim (result == :absent)
-    == (not @is_covered
+    == (@cover is none
       and not is_on_holiday(self)
       and not is_closed(self)
       and not is_later(self)
       and @cancellation is some(canceled)
       and canceled.by == :teacher)
 
-  if @is_covered { return :covered }
+  if @is_covered() { return :covered }
   if @ending() is some(ending) {
     if ending.by == :teacher or @is_in_time(ending.notified_on, policy) { return :called_off }
   } else if @is_on() {

@@ -44,7 +44,7 @@ fn each_session() -> Session {
 test "nothing after the last day is paid or owed if the teacher left" {
   session = closed(each_session(), from: each(10, 11), notified: 10)
   expect fate_on(20, ended(session, :teacher, last_day: 9, notified: 9))
-    == if session.is_covered { :covered } else { :called_off }
+    == if session.is_covered() { :covered } else { :called_off }
 }
 
 test "the department's ending is like a closure on the next day" {

@@ -53,7 +53,7 @@ test "the minutes owed for an absence are the teaching that it takes to clear it
       :absent => canceled(order, :teacher, 1)
       :withdrawn => canceled(order, :department, 1)
       :covered => covered(order)
-      :covered_and_off => Session { ..covered(order), is_cover_off: true }
+      :covered_and_off => covered(order, :off)
     })
 
     if state is :standing | :absent { reports.push(made_up(22 + i, missed: 20 + i, minutes)) }

@@ -127,7 +127,7 @@ fn undo_cover(admin: Administrator, edit tx: Tx, id: Int) {
   cover = colleague.timesheet().entries.first_where(entry => entry.session.id == cover_id)
     else panic("a book has all its sessions")
   if is_settled and not is_later_and_unpaid(cover, colleague) { fail contracts.settled_error() }
-  if cover.session.is_covered {
+  if cover.session.is_covered() {
     fail error.conflict("someone covers it for the substitute", code: "session_is_off")
   }
 

@@ -75,7 +75,7 @@ spec fn is_withdrawn(session: Session) -> Bool {
 // It's the teacher's own order for this work, but it was canceled or its group had closed.
 spec fn is_off_for(order: Session, report: Report) -> Bool {
   (order.group, order.work) == (report.group, report.work)
-    and not order.is_covered
+    and order.cover is none
     and (is_withdrawn(order) or not is_open_to(order, report))
 }
 
@@ -83,7 +83,7 @@ spec fn is_off_for(order: Session, report: Report) -> Bool {
 spec fn is_open_to(session: Session, report: Report) -> Bool {
   session.group == report.group
     and session.work == report.work
-    and not session.is_covered
+    and session.cover is none
     and not (session.group_closure is some(closure)
       and closure.from <= session.at.date
       and closure.from <= report.at.date)
@@ -93,7 +93,7 @@ spec fn is_open_to(session: Session, report: Report) -> Bool {
 // one, unless the department ordered it for that very time.
 spec fn is_colleagues(report: Report, contracted: [Session]) -> Bool {
   report.work != :grading and contracted.any(session => {
-    session.is_covered
+    session.cover is not none
       and (session.group, session.work) == (report.group, report.work)
       and if report.makeup_for is none {
         session.at == report.at
