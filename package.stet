@@ -8,3 +8,6 @@ limits src/main.stet
   // One file says which rows a statement can reach. Plain SQL can reach any (stet doc POSTGRES).
   only src/access may use server/tables
   nobody may use db.unchecked
+
+  // One query reads a colleague's rows for a teacher, and it starts from that teacher's own.
+  only src/covered_orders may use src/access.substitutes_records

@@ -9,10 +9,10 @@ import server/auth
 import server/http { MaybeStaff, SignedIn, Staff }
 import server/tables
 import server/verbs
-import ./books { LastCover }
 import ./cancellations { GroupClosure }
 import ./holidays { TermHoliday }
-import ./sessions { Closure, Holiday, Party }
+import ./kept { Kept }
+import ./sessions { Party }
 import ./terms { PaidMonth, Term }
 
 // ## Callers
@@ -272,42 +272,25 @@ pub fn reports_for_administrator(user: MaybeStaff<Text>) -> sql.Writable<Reports
 // These are the only columns of a colleague's that are read for that, and none is a rate or an
 // amount.
 
-data AnySession is Row { id: Int, line_id: Int, covered_by: Int?, canceled_by: Party? }
-data AnyLine is Row { id: Int, contract_id: Int }
-data AnyEnding is Row { contract_id: Int, last_day: Date }
+pub data AnySession is Row { id: Int, line_id: Int, covered_by: Int?, canceled_by: Party? }
+pub data AnyLine is Row { id: Int, contract_id: Int }
+pub data AnyEnding is Row { contract_id: Int, last_day: Date }
+pub data AnyKept is Row { contract_id: Int, kept: Kept }
 
-data AnyKept is Row {
-  contract_id: Int,
-  closures: json.AsText<Map<Text, Closure>>?,
-  holidays: json.AsText<Map<Date, Holiday>>?,
+pub data SubstitutesRecords {
+  sessions: sql.Rows<AnySession>,
+  lines: sql.Rows<AnyLine>,
+  endings: sql.Rows<AnyEnding>,
+  settlements: sql.Rows<AnyKept>,
 }
 
-// Follows each covered order of a contract in these records to its last substitute. The `limit`
-// keeps each step a lookup by id, where a join could scan every session.
-pub fn Records.last_covers(self, contract_id: Int) -> sql.Rows<LastCover> {
+// These are anyone's rows, so package.stet lets only covered_orders.stet call this.
+pub fn substitutes_records() -> SubstitutesRecords {
   contracts = Contracts.whole()
-  any_session = Sessions.whole(Lines.whole(contracts)).any_owner_read<AnySession>("true")
-  any_line = Lines.whole(contracts).any_owner_read<AnyLine>("true")
-  any_ending = Endings.whole(contracts).any_owner_read<AnyEnding>("true")
-  any_kept = Settlements.whole(contracts).any_owner_read<AnyKept>("is_alone")
-  """
-    with recursive chain as (
-      select session.id as order_id, line.group_name, to_char(session.at, 'YYYY-MM-DD') as day,
-        session.line_id, session.covered_by, session.canceled_by
-      from {@sessions} join {@lines} on line.id = session.line_id
-      where line.contract_id = {contract_id}
-        and session.makeup_for is not null and session.covered_by is not null
-      union all
-      select order_id, group_name, day, cover.line_id, cover.covered_by, cover.canceled_by
-      from chain,
-        lateral (select * from {any_session} where session.id = chain.covered_by limit 1) cover)
-    select order_id, canceled_by, ending.last_day,
-      settlement.contract_id is not null as is_settled_alone,
-      settlement.closures -> group_name as kept_closure, settlement.holidays -> day as kept_holiday
-    from chain
-      join {any_line} on line.id = chain.line_id
-      left join {any_ending} on ending.contract_id = line.contract_id
-      left join {any_kept} on settlement.contract_id = line.contract_id
-    where chain.covered_by is null
-    """
+  SubstitutesRecords {
+    sessions: Sessions.whole(Lines.whole(contracts)).any_owner_read<AnySession>("true"),
+    lines: Lines.whole(contracts).any_owner_read<AnyLine>("true"),
+    endings: Endings.whole(contracts).any_owner_read<AnyEnding>("true"),
+    settlements: Settlements.whole(contracts).any_owner_read<AnyKept>("is_alone"),
+  }
 }

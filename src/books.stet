@@ -7,12 +7,12 @@ import zone { LocalTime }
 import server/db { Tx }
 import ./access { Records }
 import ./contracts { Contract }
+import ./covered_orders
+import ./kept
 import ./matching { Report, Timesheet }
 import ./pay { Money, Rate }
 import ./payments { Installment, Payments }
-import ./sessions {
-  Cancellation, Closure, Ending, Holiday, Minutes, Obstacles, Party, Session, Work,
-}
+import ./sessions { Cancellation, Closure, Ending, Holiday, Minutes, Party, Session, Work }
 import ./terms { Term }
 
 // How a line came to be in its contract.
@@ -52,20 +52,6 @@ fn has_one_line_for_each(lines: [Line], contracted: [Session]) -> Bool {
 }
 
 pub fn Book.timesheet(self) -> Timesheet { matching.timesheet(@sessions, @reports) }
-
-// The closures of a contract's groups, by name, and the holidays on its sessions' days. A contract
-// that's settled alone keeps its own copy, since they can still change for everyone else.
-pub data Kept { closures: Map<Text, Closure>, holidays: Map<Date, Holiday> }
-
-pub fn Book.to_keep(self) -> Kept {
-  var kept = Kept { closures: Map(), holidays: Map() }
-  for session in @sessions {
-    if session.group_closure is some(closure) { kept.closures[session.group] = closure }
-    if session.term_holiday is some(holiday) { kept.holidays[holiday.day] = holiday }
-  }
-
-  kept
-}
 
 pub fn find(edit tx: Tx, records: Records, contract_id: Int) -> Book {
   contract = contracts.find(edit tx, records, contract_id)
@@ -111,6 +97,26 @@ pub fn load_payments(edit tx: Tx, records: Records, contract: Contract) -> Payme
   }
 }
 
+// ## Sessions
+
+fn load_sessions(
+  edit tx: Tx,
+  records: Records,
+  contract: Contract,
+  ending: Ending?,
+) -> List<Session> {
+  var loaded = load_session_rows(edit tx, records, contract).map(row => row.session(ending))
+
+  // Only an ended contract can have been settled alone.
+  if ending is not none {
+    then = kept.load(edit tx, records, contract)
+    for edit session in loaded { then.apply_to(edit session) }
+  }
+
+  covered_orders.mark_those_off(edit tx, records, contract, edit loaded)
+  loaded
+}
+
 data SessionRow is Row {
   id: Int,
   line_id: Int,
@@ -144,13 +150,26 @@ fn SessionRow.term_holiday(self) -> Holiday? {
   Holiday { day: @at.date, notified_on: try @holiday_notified_on }
 }
 
-fn load_sessions(
-  edit tx: Tx,
-  records: Records,
-  contract: Contract,
-  ending: Ending?,
-) -> List<Session> {
-  rows = tx.all<SessionRow>("""
+fn SessionRow.session(self, ending: Ending?) -> Session {
+  Session {
+    id: @id,
+    line_id: @line_id,
+    group: @group_name,
+    work: @work,
+    at: @at,
+    minutes: @minutes,
+    makeup_for: @makeup_for,
+    cover: if @covered_by is none { none } else { :on },
+    cancellation: @cancellation(),
+    group_closure: @group_closure(),
+    contract_ending: ending,
+    term_holiday: @term_holiday(),
+  }
+}
+
+// Each row has today's closure and holiday.
+fn load_session_rows(edit tx: Tx, records: Records, contract: Contract) -> List<SessionRow> {
+  tx.all<SessionRow>("""
     select session.*, line.group_name, line.work, closure.from_day as closed_from,
       closure.notified_on as closure_notified_on, closure.merged_into,
       holiday.notified_on as holiday_notified_on
@@ -163,78 +182,4 @@ fn load_sessions(
     where line.contract_id = {contract.id}
     order by session.at, session.id
     """)
-
-  kept = if ending is none { none } else { load_kept(edit tx, records, contract) }
-  var loaded = rows.map(row => Session {
-    id: row.id,
-    line_id: row.line_id,
-    group: row.group_name,
-    work: row.work,
-    at: row.at,
-    minutes: row.minutes,
-    makeup_for: row.makeup_for,
-    cover: if row.covered_by is none { none } else { :on },
-    cancellation: row.cancellation(),
-    group_closure: if kept is some(then) {
-      then.closures.get(row.group_name)
-    } else {
-      row.group_closure()
-    },
-    contract_ending: ending,
-    term_holiday: if kept is some(then) {
-      then.holidays.get(row.at.date)
-    } else {
-      row.term_holiday()
-    },
-  })
-
-  if loaded.any(session => session.is_covered() and session.makeup_for is not none) {
-    covers = tx.all<LastCover>("select * from {records.last_covers(contract.id)}")
-    by_order = Map.of(covers, cover => (cover.order_id, cover))
-    for edit session in loaded {
-      if by_order.get(session.id) is some(cover) and cover.is_off(session) { session.cover = :off }
-    }
-  }
-
-  loaded
-}
-
-// The last substitute's session for a covered order.
-pub data LastCover is Row {
-  order_id: Int,
-  canceled_by: Party?,
-  last_day: Date?,
-  is_settled_alone: Bool,
-  kept_closure: json.AsText<Closure>?,
-  kept_holiday: json.AsText<Holiday>?,
-}
-
-// It's the same work as the order, so it has the same closure and holiday, unless it keeps its own.
-fn LastCover.is_off(self, order: Session) -> Bool {
-  var theirs = copy order
-  if @is_settled_alone {
-    theirs.group_closure = @kept_closure?.value
-    theirs.term_holiday = @kept_holiday?.value
-  }
-
-  // A substitute who's absent still owes it.
-  not Obstacles {
-    ..theirs.obstacles(),
-    is_covered: false,
-    canceled_by: @canceled_by,
-    is_after_last_day: @last_day is some(day) and order.is_after(day),
-  }.are_at_most([:absence])
-}
-
-data KeptRow is Row {
-  closures: json.AsText<Map<Text, Closure>>,
-  holidays: json.AsText<Map<Date, Holiday>>?,  // none if it was settled before there were holidays
-}
-
-// It's none unless the contract was settled alone.
-fn load_kept(edit tx: Tx, records: Records, contract: Contract) -> Kept? {
-  row = try tx.one<KeptRow>("""
-    select closures, holidays from {records.settlements} where contract_id = {contract.id} and is_alone
-    """)
-  Kept { closures: row.closures.value, holidays: row.holidays?.value else Map() }
 }

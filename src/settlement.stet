@@ -8,9 +8,10 @@ import server/db { Tx }
 import server/http { Created, Staff }
 import server/verbs { Verbs }
 import ./access { Administrator }
-import ./books { Kept }
+import ./books
 import ./calendar
 import ./contracts { Contract }
+import ./kept { Kept }
 import ./pay { Money }
 import ./standings
 import ./substitutions
@@ -41,7 +42,7 @@ fn settle_term(admin: Administrator, edit tx: Tx, id: Int) -> Created<Settlement
     items.push(work_out(admin, edit tx, term, contract, today))
   }
 
-  for item in items { save(admin, edit tx, item, none) }
+  for item in items { save(admin, edit tx, item, Kept {}) }
   tx.must_change("update {admin.terms()} set is_settled = true where id = {id}")
   Created(Settlement { items })
 }
@@ -63,7 +64,7 @@ fn settle_contract(admin: Administrator, edit tx: Tx, id: Int) -> Created<Settle
   }
 
   item = work_out(admin, edit tx, book.term, book.contract, today)
-  save(admin, edit tx, item, book.to_keep())
+  save(admin, edit tx, item, kept.of(book.sessions))
   Created(item)
 }
 
@@ -95,13 +96,11 @@ fn work_out(
 }
 
 // main.stet claims that this saves only what `work_out` returned, and that nothing else saves one.
-// A contract that's settled alone has `kept`.
-fn save(admin: Administrator, edit tx: Tx, item: Settled, kept: Kept?) {
-  closures = kept.map(all => json.AsText(all.closures))
-  holidays = kept.map(all => json.AsText(all.holidays))
+fn save(admin: Administrator, edit tx: Tx, item: Settled, to_keep: Kept) {
   tx.execute("""
     insert into {admin.settlements()} (contract_id, earned, amount, is_alone, closures, holidays)
-    values ({item.contract_id}, {item.earned}, {item.amount}, {kept is not none}, {closures}, {holidays})
+    values ({item.contract_id}, {item.earned}, {item.amount}, {to_keep.is_settled_alone()},
+      {to_keep.closures}, {to_keep.holidays})
     """)
 }
 
