@@ -9,7 +9,7 @@ import server/auth
 import server/http { MaybeStaff, SignedIn, Staff }
 import server/tables
 import server/verbs
-import ./cancellations { GroupClosure }
+import ./closures { GroupClosure }
 import ./holidays { TermHoliday }
 import ./kept { Kept }
 import ./sessions { Party }

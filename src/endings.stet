@@ -8,7 +8,7 @@ import server/verbs { Verbs }
 import ./access { Administrator }
 import ./books
 import ./calendar { Day }
-import ./cancellations
+import ./notices
 import ./sessions { Ending, Party }
 
 pub fn add_routes(edit router: http.Router<Text>) {
@@ -26,7 +26,7 @@ fn end_contract(admin: Administrator, edit tx: Tx, id: Int, new: NewEnding) -> C
     fail error.conflict("that contract has already been ended", code: "contract_ended")
   }
 
-  notified_on = cancellations.day_of_notice(new.notified_on, new.by, new.last_day)
+  notified_on = notices.day_of_notice(new.notified_on, new.by, new.last_day)
   tx.execute("""
     insert into {admin.endings()} (contract_id, last_day, ended_by, notified_on)
     values ({id}, {new.last_day}, {new.by}, {notified_on})

@@ -12,7 +12,7 @@ import server/verbs { Verbs }
 import ./access { Administrator }
 import ./accounts { Added }
 import ./calendar { Day }
-import ./cancellations
+import ./notices
 import ./terms { Term }
 
 pub fn add_routes(edit router: http.Router<Text>) {
@@ -42,7 +42,7 @@ fn add_holiday(admin: Administrator, edit tx: Tx, id: Int, new: NewHoliday) -> C
     fail error.conflict("that day is already a holiday", code: "already_a_holiday")
   }
 
-  notified_on = cancellations.day_of_notice(new.notified_on, :department, new.day)
+  notified_on = notices.day_of_notice(new.notified_on, :department, new.day)
   Created(row.required(tx.execute_one<Added>("""
     insert into {admin.holidays()} (term_id, day, notified_on) values ({id}, {new.day}, {notified_on})
     returning id

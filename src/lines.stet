@@ -11,7 +11,7 @@ import server/verbs { Verbs }
 import ./access { Administrator }
 import ./books { Book, Line, Origin }
 import ./calendar { Time }
-import ./cancellations
+import ./closures
 import ./contracts
 import ./holidays
 import ./pay { Rate }
@@ -87,7 +87,7 @@ pub fn add(admin: Administrator, edit tx: Tx, book: Book, draft: Draft) -> Added
     fail error.conflict("the contract has ended by then", code: "contract_ended")
   }
 
-  if cancellations.closure_of(edit tx, book.term, draft.group) is some(closure)
+  if closures.closure_of(edit tx, book.term, draft.group) is some(closure)
       and draft.slots.any(slot => slot.at.date >= closure.from) {
     fail error.conflict("that group is closed by then", code: "group_closed")
   }

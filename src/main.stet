@@ -12,6 +12,7 @@ import ./access { Role }
 import ./accounts
 import ./calendar
 import ./cancellations
+import ./closures
 import ./contracts
 import ./database
 import ./endings
@@ -52,6 +53,7 @@ fn add_routes(edit router: http.Router<Text>) {
   reports.add_routes(edit router)
   statements.add_routes(edit router)
   cancellations.add_routes(edit router)
+  closures.add_routes(edit router)
   holidays.add_routes(edit router)
   substitutions.add_routes(edit router)
   endings.add_routes(edit router)
