@@ -8,7 +8,7 @@ import server/verbs { Verbs }
 import ./access { Administrator }
 import ./books { Book }
 import ./calendar { Day }
-import ./lines
+import ./contracts
 import ./matching
 import ./notices
 import ./sessions { Cancellation, Party, Session }
@@ -21,8 +21,8 @@ pub fn add_routes(edit router: http.Router<Text>) {
 data NewCancellation is Json { by: Party, notified_on: Day? = none }
 
 fn find_session(admin: Administrator, edit tx: Tx, id: Int) -> (Session, Book) {
-  line_id = error.found(tx.one<Int>("select line_id from {admin.sessions()} where id = {id}"))
-  (_, book) = lines.find_open(admin, edit tx, line_id)
+  placed = contracts.locate_session(edit tx, admin.records(), id)
+  book = books.find_open(edit tx, admin.records(), placed.contract_id)
   session =
     book.sessions.first_where(each => each.id == id) else panic("a book has all its sessions")
   (copy session, book)

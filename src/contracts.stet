@@ -44,6 +44,17 @@ pub fn is_settled(edit tx: Tx, records: Records, contract: Contract) -> Bool {
     is not none
 }
 
+pub data Placed is Row { contract_id: Int, covered_by: Int? }
+
+// The contract that has a session, and the colleague's session that covers it, if one does.
+pub fn locate_session(edit tx: Tx, records: Records, session_id: Int) -> Placed {
+  error.found(tx.one<Placed>("""
+    select line.contract_id, session.covered_by
+    from {records.sessions} join {records.lines} on line.id = session.line_id
+    where session.id = {session_id}
+    """))
+}
+
 pub fn in_term(edit tx: Tx, records: Records, term: Term) -> List<Contract> {
   tx.all<Contract>("select * from {records.contracts} where term_id = {term.id} order by id")
 }

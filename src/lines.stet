@@ -146,7 +146,10 @@ fn check_draft(book: Book, draft: Draft, days_off: Set<Date>) {
     }
 
     error.check(book.term.has(slot.at.date), "a session is outside the term")
-    error.check(draft.work == :grading or slot.minutes <= 1440, "a session is longer than a day")
+    error.check(
+      draft.work == :grading or slot.minutes <= sessions.max_minutes_at_once,
+      "a session is longer than a day",
+    )
     if slot.makeup_for is some(missed) { check_order(book, draft, slot.at, missed) }
 
     // It has no ids until it's saved.

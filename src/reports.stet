@@ -23,7 +23,7 @@ pub fn add_routes(edit router: http.Router<Text>) {
 
 const max_reports_in_contract = 2000
 
-type ReportedMinutes = Int where 1 <= it <= 1440
+type ReportedMinutes = Int where 1 <= it <= sessions.max_minutes_at_once
 
 data NewReport is Json {
   group: Group,

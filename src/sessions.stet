@@ -12,6 +12,10 @@ pub Work is Row
 // A batch of grading is one session, and may take many days.
 pub const max_minutes = 60_000
 pub type Minutes = Int where 1 <= it <= max_minutes
+
+// A class, an oral exam or a report lasts up to a day.
+pub const max_minutes_at_once = 1440
+
 pub type Days = Int where 0 <= it <= 365
 
 // A term's rules. The department has to give `notice_days` of notice to call a session off for

@@ -3,7 +3,6 @@
 // place, so deleting that, or the colleague's whole line, gives it back.
 import error
 import json { Json }
-import sql { Row }
 import server/db { Tx }
 import server/http { Created }
 import server/verbs { Verbs }
@@ -14,6 +13,7 @@ import ./contracts
 import ./lines { AddedLine, Draft, Slot }
 import ./matching { Entry }
 import ./pay { Rate }
+import ./sessions { Session }
 
 pub fn add_routes(edit router: http.Router<Text>) {
   router.change("POST /lines/:id/substitutions", substitute)
@@ -107,26 +107,29 @@ fn slot_to_cover(entries: [Entry], session_id: Int) -> Slot {
 
 // ## Taking a session back
 
-data Placed is Row { contract_id: Int, covered_by: Int? }
-
-fn locate(admin: Administrator, edit tx: Tx, session_id: Int) -> Placed {
-  error.found(tx.one<Placed>("""
-    select line.contract_id, session.covered_by
-    from {admin.sessions()} join {admin.lines()} on line.id = session.line_id
-    where session.id = {session_id}
-    """))
-}
-
 fn undo_cover(admin: Administrator, edit tx: Tx, id: Int) {
-  own = locate(admin, edit tx, id)
-  _ = contracts.find_open(edit tx, admin.records(), own.contract_id)
+  records = admin.records()
+  own = contracts.locate_session(edit tx, records, id)
+  _ = contracts.find_open(edit tx, records, own.contract_id)
   cover_id = error.found(own.covered_by)
 
-  colleague = books.find(edit tx, admin.records(), locate(admin, edit tx, cover_id).contract_id)
-  is_settled = contracts.is_settled(edit tx, admin.records(), colleague.contract)
+  theirs = contracts.locate_session(edit tx, records, cover_id)
+  colleague = books.find(edit tx, records, theirs.contract_id)
   cover = colleague.timesheet().entries.first_where(entry => entry.session.id == cover_id)
     else panic("a book has all its sessions")
-  if is_settled and not is_later_and_unpaid(cover, colleague) { fail contracts.settled_error() }
+
+  if contracts.is_settled(edit tx, records, colleague.contract) {
+    // A settled statement never changes, so it goes on listing a session that paid it nothing.
+    if not is_later_and_unpaid(cover, colleague) { fail contracts.settled_error() }
+    give_back(admin, edit tx, id, cover)
+  } else {
+    give_back(admin, edit tx, id, cover)
+    delete_session(admin, edit tx, colleague, cover.session)
+  }
+}
+
+// Makes a session its own teacher's again. `cover` is the substitute's.
+fn give_back(admin: Administrator, edit tx: Tx, id: Int, cover: Entry) {
   if cover.session.is_covered() {
     fail error.conflict("someone covers it for the substitute", code: "session_is_off")
   }
@@ -136,13 +139,13 @@ fn undo_cover(admin: Administrator, edit tx: Tx, id: Int) {
   }
 
   tx.must_change("update {admin.sessions()} set covered_by = null where id = {id}")
+}
 
-  // A settled statement goes on listing it.
-  if is_settled { return }
-  tx.must_change("delete from {admin.sessions()} where id = {cover_id}")
-  line_id = cover.session.line_id
-  if colleague.sessions.count(session => session.line_id == line_id) == 1 {
-    tx.must_change("delete from {admin.lines()} where id = {line_id}")
+// Its line goes too, if that has no other.
+fn delete_session(admin: Administrator, edit tx: Tx, book: Book, session: Session) {
+  tx.must_change("delete from {admin.sessions()} where id = {session.id}")
+  if book.sessions.count(each => each.line_id == session.line_id) == 1 {
+    tx.must_change("delete from {admin.lines()} where id = {session.line_id}")
   }
 }
 
