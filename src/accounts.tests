@@ -47,6 +47,6 @@ test "the first administrator's token isn't said to be revoked, since only its s
     expect ivo.client.delete("/accounts/1/token").status() == 409
     expect ivo.client.post("/accounts/1/token", "").status() == 409
     expect scene.refusal_of("update account set token_hash = 'x' where id = 1")
-      .contains("admin_has_no_stored_token")
+      == "admin_has_no_stored_token"
   })
 }

@@ -125,8 +125,8 @@ test "time that a settled term paid for isn't paid again, once that makeup no lo
     again = report(second_contract(), "2026-09-14T09:00", 90, group: "FR2", work: "grading")
     expect again.status() == 409 and again.text_at("code") == "overlaps"
 
-    expect refusal_of("update report set freed_minutes = 1").contains("paid_minutes_stay_held")
-    expect refusal_of("update report set paid_minutes = 0").contains("paid_minutes_are_final")
+    expect refusal_of("update report set freed_minutes = 1") == "paid_minutes_stay_held"
+    expect refusal_of("update report set paid_minutes = 0") == "paid_minutes_are_final"
   })
 }
 

@@ -96,7 +96,7 @@ test "once its term is settled, a contract can't be ended, and its ending can't 
       ("update ending set last_day = '2026-10-21'", "ending_changed"),
       ("delete from ending", "ending_deleted"),
     ]
-    for (change, rule) in refused { expect refusal_of(change).contains("{rule}_while_open") }
+    for (change, rule) in refused { expect refusal_of(change) == "{rule}_while_open" }
   })
 }
 
@@ -243,11 +243,10 @@ test "the database has an ended contract paid up to the month of its last day, a
       with paid as (insert into payroll values (1, '2026-10', 0))
       insert into installment values (2, 1, '2026-10', 0)
       """)
-      .contains("payroll_pays_everyone")
+      == "payroll_pays_everyone_left"
 
     for month in ["2026-10", "2026-11"] { expect pay_for(term, month).status() == 201 }
-    expect refusal_of("insert into installment values (1, 1, '2026-11', 0)")
-      .contains("installment_is_due")
+    expect refusal_of("insert into installment values (1, 1, '2026-11', 0)") == "installment_is_due"
   })
 }
 

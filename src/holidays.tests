@@ -106,7 +106,7 @@ test "a settled term's holidays can't be changed, and another term's can" {
       ("update holiday set term_id = 1, day = '2026-10-19' where id = 2", "holiday_changed"),
       ("delete from holiday where id = 1", "holiday_deleted"),
     ]
-    for (change, rule) in refused { expect refusal_of(change).contains("{rule}_while_open") }
+    for (change, rule) in refused { expect refusal_of(change) == "{rule}_while_open" }
     expect unmark(elsewhere).status() == 204
   })
 }

@@ -77,11 +77,10 @@ test "the database refuses any change to a paid month" {
   with_class((term, _) => {
     _ = pay_for(term, "2027-03")
     _ = add_class(term, "bo", "FR2")
-    expect refusal_of("update installment set contract_id = 2").contains("installment_is_final")
-    expect refusal_of("delete from installment").contains("installment_stays")
-    expect refusal_of("update payroll set total = total").contains("payroll_is_final")
-    expect refusal_of("insert into installment values (2, 1, '2027-03', 10)")
-      .contains("payroll_adds_up")
+    expect refusal_of("update installment set contract_id = 2") == "installment_is_final"
+    expect refusal_of("delete from installment") == "installment_stays"
+    expect refusal_of("update payroll set total = total") == "payroll_is_final"
+    expect refusal_of("insert into installment values (2, 1, '2027-03', 10)") == "payroll_adds_up"
   })
 }
 
@@ -90,10 +89,9 @@ test "the database refuses a month that leaves a teacher out, or pays someone el
     _ = pay_for(term, "2027-03")
     _ = add_class(scene.add_term(), "bo", "FR2")
     expect refusal_of("insert into payroll values (1, '2027-04', 0)")
-      .contains("payroll_pays_everyone")
+      == "payroll_pays_everyone_left"
     expect refusal_of("insert into installment values (2, 1, '2027-03', 0)")
-      .contains("installment_in_its_term")
-    expect refusal_of("update contract set teacher_id = 3 where id = 1")
-      .contains("contract_is_final")
+      == "installment_in_its_term"
+    expect refusal_of("update contract set teacher_id = 3 where id = 1") == "contract_is_final"
   })
 }

@@ -163,10 +163,16 @@ pub fn pay_for(term: Int, month: Str) -> Reply {
 
 pub fn settle(term: Int) -> Reply { admin().post("/terms/{term}/settlement", "") }
 
-// Sends a statement past the server, as a route that's added later might, and says what refused it.
+// Sends a statement past the server, as a route that's added later might, and returns the name of
+// the rule or constraint that refused it.
 pub fn refusal_of(statement: Sql) -> Text {
   with db.Pool = db.new_pool(), db.Db = test_db.of_scene() {
-    _ = db.execute(db.unchecked(statement)) catch e { return e.operator_message() }
+    _ = db.execute(db.unchecked(statement)) catch e {
+      return e.operator_message()
+        .trim_prefix("it broke the rule ")
+        .trim_prefix("a value is invalid (violates ")
+        .trim_suffix(")")
+    }
   }
 
   "nothing"

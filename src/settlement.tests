@@ -105,24 +105,23 @@ test "the database refuses a settlement that doesn't add up, and any change to o
   with_class((term, _) => {
     skip_to("2027-06-08")
     pay_every_month(term)
-    expect refusal_of("insert into settlement values (1, 720.01, 0)").contains("settlement_adds_up")
+    expect refusal_of("insert into settlement values (1, 720.01, 0)") == "settlement_adds_up"
 
     _ = settle(term)
-    expect refusal_of("update settlement set earned = 720, amount = 0")
-      .contains("settlement_is_final")
-    expect refusal_of("delete from settlement").contains("settlement_stays")
-    expect refusal_of("update term set is_settled = false").contains("settled_term_is_final")
+    expect refusal_of("update settlement set earned = 720, amount = 0") == "settlement_is_final"
+    expect refusal_of("delete from settlement") == "settlement_stays"
+    expect refusal_of("update term set is_settled = false") == "settled_term_is_final"
   })
 }
 
 test "the database refuses to settle a term for only some of its teachers" {
   with_class((term, _) => {
     _ = scene.add_class(term, "bo", "FR2")
-    expect refusal_of("insert into settlement values (1, 0, 0)").contains("settled_for_everyone")
+    expect refusal_of("insert into settlement values (1, 0, 0)") == "settled_for_everyone_left"
     expect refusal_of("""
       with settled as (update term set is_settled = true) insert into settlement values (1, 0, 0)
       """)
-      .contains("settled_for_everyone")
+      == "settled_for_everyone_left"
   })
 }
 
@@ -174,7 +173,7 @@ test "the database refuses any change to a settled term's records, and allows it
       ),
       ("insert into payroll values (1, '2027-06', 0)", "payroll_added"),
     ]
-    for (change, rule) in refused { expect refusal_of(change).contains("{rule}_while_open") }
+    for (change, rule) in refused { expect refusal_of(change) == "{rule}_while_open" }
 
     allowed: List<Sql> = [
       "update line set hourly_rate = 61 where id = 2",
@@ -397,15 +396,13 @@ test "the database settles only an ended contract alone, and pays it nothing aft
   with_term((term, ann, _) => {
     expect end(ann, "teacher").status() == 201
     expect refusal_of(`insert into settlement values (2, 0, 0, true, '{}')`)
-      .contains("alone_only_if_ended")
-    expect refusal_of("insert into settlement values (1, 225, 0, true)")
-      .contains("alone_keeps_closures")
-    expect refusal_of("insert into settlement values (1, 225, 0)").contains("settled_for_everyone")
+      == "alone_only_if_ended"
+    expect refusal_of("insert into settlement values (1, 225, 0, true)") == "alone_keeps_closures"
+    expect refusal_of("insert into settlement values (1, 225, 0)") == "settled_for_everyone_left"
 
     expect settle_alone(ann).status() == 201 and pay_for(term, "2026-10").status() == 201
-    expect refusal_of("insert into installment values (1, 1, '2026-10', 0)")
-      .contains("installment_is_due")
-    expect refusal_of("update term set is_settled = true").contains("settled_for_everyone")
+    expect refusal_of("insert into installment values (1, 1, '2026-10', 0)") == "installment_is_due"
+    expect refusal_of("update term set is_settled = true") == "settled_for_everyone_left"
   })
 }
 

@@ -82,12 +82,11 @@ test "when a group closes at short notice, the colleague who was to cover is the
 test "the database refuses to leave a session with both teachers, or with neither" {
   with_class((_, ann) => {
     _ = covering(ann, ann.sessions[..1], add_person("bo"))
-    expect refusal_of("update session set covered_by = null").contains("substitute_takes_over")
+    expect refusal_of("update session set covered_by = null") == "substitute_takes_over_or_left"
     expect refusal_of(
       "insert into session (line_id, at, minutes) values (2, '2027-03-08 09:00', 60)"
-    ).contains("substitute_takes_over")
-    expect refusal_of("update session set covered_by = 1 where id = 13")
-      .contains("cover_comes_later")
+    ) == "substitute_takes_over_or_left"
+    expect refusal_of("update session set covered_by = 1 where id = 13") == "cover_comes_later"
 
     // Each of these makes Bo's session some other work than the one that Ann lost.
     changes: List<Sql> = [
@@ -99,7 +98,7 @@ test "the database refuses to leave a session with both teachers, or with neithe
       "update line set origin = 'added_work' where id = 2",
       "update line set contract_id = 1 where id = 2",
     ]
-    for change in changes { expect refusal_of(change).contains("cover_is_the_same_work") }
+    for change in changes { expect refusal_of(change) == "cover_is_the_same_work" }
   })
 }
 
@@ -428,11 +427,11 @@ test "the database frees a substitute's session only if it's later, and they wer
     bo = covering(ann, ann.sessions[6..8], add_person("bo"))
     expect end(bo, "teacher", last_day: "2026-10-19").status() == 201
     free_later: Sql = "update session set covered_by = null where id = 8"
-    expect refusal_of(free_later).contains("substitute_takes_over")
+    expect refusal_of(free_later) == "substitute_takes_over_or_left"
 
     expect mark(term, day: "2026-10-26").status() == 201 and settle_alone(bo).status() == 201
     expect refusal_of("update session set covered_by = null where id = 7")
-      .contains("substitute_takes_over")
+      == "substitute_takes_over_or_left"
     expect refusal_of(free_later) == "nothing"
   })
 }
