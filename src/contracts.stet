@@ -26,8 +26,10 @@ pub fn find(edit tx: Tx, records: Records, id: Int) -> Contract {
   error.found(tx.find<Contract>(records.contracts, id))
 }
 
-// Every change to a contract's records begins here. It fails if the contract has been settled, with
-// its term or alone.
+// Like `find`, for a change. It fails if the contract has been settled, with its term or alone.
+// Two changes are allowed even then, since they move none of its figures, and so don't call this:
+// `undo_cover` taking a session from a substitute, and `free_unpaid_time` freeing a report's
+// minutes.
 pub fn find_open(edit tx: Tx, records: Records, id: Int) -> (Term, Contract) {
   contract = find(edit tx, records, id)
   term = terms.find_open(edit tx, contract.term_id)

@@ -1,4 +1,13 @@
 // The tables. `stet test` checks every statement in the program against them.
+//
+// The steps are a history, so some add a rule that a later one drops. Every rule still stands but
+// these four, and README.md says in words what the database checks today.
+//
+//     Dropped                     Replaced by
+//     report_changed_while_open   report_edited_while_open
+//     payroll_pays_everyone       payroll_pays_everyone_left
+//     settled_for_everyone        settled_for_everyone_left
+//     substitute_takes_over       substitute_takes_over_or_left
 import server/db
 import server/db_rules
 import server/idempotency_sql
@@ -181,8 +190,8 @@ pub Migrations is db.Schema {
         """,
     ),
 
-    // A covered session and the colleague's are the same work, and there's never one without the
-    // other. So exactly one session of a chain of covers isn't covered, and only that can be paid.
+    // A covered session and the colleague's are the same work, and a chain of covers has an end. So
+    // exactly one session of it isn't covered, and only that can be paid.
     db.step(
       "cover_comes_later",
       "alter table session add constraint cover_comes_later check (covered_by > id)",
@@ -203,6 +212,8 @@ pub Migrations is db.Schema {
             and colleague.term_id = contract.term_id and colleague.id <> contract.id)
         """,
     ).ignorable(),
+
+    // This is dropped below, for substitute_takes_over_or_left.
     db_rules.always(
       "substitute_takes_over",
       "session",
@@ -212,7 +223,7 @@ pub Migrations is db.Schema {
         """,
     ).ignorable(),
 
-    // A term is settled for all of its contracts or for none.
+    // This is dropped below, for settled_for_everyone_left.
     db_rules.always(
       "settled_for_everyone",
       "contract",
@@ -273,6 +284,8 @@ pub Migrations is db.Schema {
       "report",
       "not exists (select 1 from settlement where contract_id = new.contract_id)",
     ).ignorable(),
+
+    // This one is dropped below, for report_edited_while_open.
     db_rules.on_update(
       "report_changed_while_open",
       "report",
@@ -317,7 +330,7 @@ pub Migrations is db.Schema {
       "not exists (select 1 from term where id = new.term_id and is_settled)",
     ).ignorable(),
 
-    // A month pays every contract of its own term, and what it paid stays with that teacher.
+    // This is dropped below, for payroll_pays_everyone_left.
     db_rules.on_insert(
       "payroll_pays_everyone",
       "payroll",
@@ -329,6 +342,8 @@ pub Migrations is db.Schema {
             where installment.contract_id = contract.id and installment.month = new.month))
         """,
     ).ignorable(),
+
+    // A month pays only its own term's contracts, and what it paid stays with that teacher.
     db_rules.on_insert(
       "installment_in_its_term",
       "installment",
@@ -336,8 +351,9 @@ pub Migrations is db.Schema {
     ).ignorable(),
     db_rules.on_update("contract_is_final", "contract", "false").ignorable(),
 
-    // A report in a settled term can't be withdrawn, so it has to be able to give up the minutes
-    // that it wasn't paid for. Pay isn't worked out from this column, and no other may change.
+    // A report in a settled contract can't be withdrawn, so it has to be able to give up the
+    // minutes that it wasn't paid for. Pay isn't worked out from this column, and no other may
+    // change.
     db.step(
       "add_freed_minutes",
       """
@@ -564,8 +580,8 @@ pub Migrations is db.Schema {
     // A contract that's settled alone keeps its holidays beside its closures.
     db.step("add_kept_holidays", "alter table settlement add holidays jsonb"),
 
-    // A later session that's taken back from a substitute who was settled alone stays in their
-    // line. It's the only kind that takes over no other.
+    // Each session in a substitution takes over another. The exception is a later session that's
+    // taken back from a substitute who was settled alone, since that stays in their line.
     db_rules.always(
       "substitute_takes_over_or_left",
       "session",

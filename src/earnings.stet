@@ -103,7 +103,6 @@ pub fn Tally.earned_minutes(self) -> Int {
 
 // A line is rounded once, so that many short sessions don't lose a part of a cent each.
 pub fn of_line(rate: Rate, tallies: [Tally]) -> Earnings {
-  claim result.earned == pay.price(rate, tallies.sum(each => each.earned_minutes()))
   claim result.earned.units == worth(rate, tallied(:earned, tallies))
   claim result.likely.units == worth(rate, tallied(:likely, tallies))
   claim result.expected.units == worth(rate, tallied(:expected, tallies))

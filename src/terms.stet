@@ -43,7 +43,7 @@ pub fn Term.months(self) -> List<YearMonth> {
 
 pub fn find(edit tx: Tx, id: Int) -> Term { error.found(tx.find<Term>(access.terms(), id)) }
 
-// Every change to a term's records begins here, so what was earned can't move once it's settled.
+// Like `find`, for a change. It fails once the term is settled, so what was earned can't move.
 pub fn find_open(edit tx: Tx, id: Int) -> Term {
   claim if succeeds { not result.is_settled }
 
