@@ -181,26 +181,12 @@ fn enter(edit entries: List<Entry>, report: Report) -> Match {
 
   target = target_of(entries, report)
     else return Match { report, counted: 0, credits: [], problem: :covered_by_colleague }
-  meant = Report { ..copy report, makeup_for: target.missed }
 
-  // The report counts toward the order that it carries out, and the session that it's meant for.
-  prove if is_unambiguous(contracted) {
-    every i, session in contracted {
-      if session.work != :grading {
-        counts_toward(intended, session, contracted)
-          == (target.order == i or (is_for(session, meant) and accepts(session, meant)))
-      }
-    }
-  }
-
-  prove if is_unambiguous(contracted) and is_colleagues(intended, contracted) {
-    target.order is none
-      and every session in contracted { not (is_for(session, meant) and accepts(session, meant)) }
-  }
-
-  // Older orders may name each other, and then `fill` has already credited this one.
+  meant = target.meant
   var credits = List<Credit>()
   var counted = fill(edit entries, meant, edit credits)
+
+  // Older orders may name each other, and then `fill` has already credited this one.
   if target.order is some(at) and not is_for(entries[at].session, meant) {
     counted = max(counted, entries[at].work_up_to(report.minutes, edit credits))
   }
@@ -316,26 +302,51 @@ fn problem_with(entries: [Entry], report: Report) -> Problem {
 
 // ## Makeups and their orders
 
-// The position of the order that a report earns as extra work, and the start of the session that it
-// makes up for. A report that isn't a makeup has neither.
-data Target { order: Int? = none, missed: LocalTime? = none }
+// What a report counts toward: the position of any order that it earns as extra work, and the
+// report as it was meant, with the start of any session that it makes up for as its `makeup_for`.
+data Target { order: Int? = none, meant: Report }
 
 // It's none for a makeup at a time when a colleague has the group, since its own teacher isn't
 // teaching it too. Only the department's standing order for that very start outweighs that.
 fn target_of(entries: [Entry], report: Report) -> Target? {
+  spec contracted = entries.map(entry => entry.session)
+  spec intended = as_meant(report, contracted)
+
+  // The report counts toward the order that it carries out, and the session that it's meant for.
+  claim if is_unambiguous(contracted) {
+    every i, session in contracted {
+      if session.work != :grading {
+        counts_toward(intended, session, contracted)
+          == (result is some(target)
+            and (target.order == i
+              or (is_for(session, target.meant) and accepts(session, target.meant))))
+      }
+    }
+  }
+
+  // A report of a colleague's time counts toward nothing.
+  claim if is_unambiguous(contracted)
+      and is_colleagues(intended, contracted)
+      and result is some(target) {
+    target.order is none and every session in contracted {
+      not (is_for(session, target.meant) and accepts(session, target.meant))
+    }
+  }
+
   scheduled = order_at_its_start(entries, report)
   is_makeup = scheduled is not none or report.makeup_for is not none
   is_as_ordered = scheduled is some(at) and entries[at].session.is_on()
   if is_makeup and not is_as_ordered and overlaps_cover(entries, report) { return none }
 
   found = scheduled else named_order(entries, report)
-  at = found else return Target { missed: report.makeup_for }
+  at = found else return Target { meant: report }
 
   // An order says which session a makeup replaces, even if the teacher doesn't. So does one that's
   // off, though it earns nothing itself.
   order = entries[at].session
-  if not accepts(order, report) { return Target { missed: order.makeup_for } }
-  Target { order: at, missed: replaced_by(order, entries, report) }
+  meant = Report { ..copy report, makeup_for: order.makeup_for }
+  if not accepts(order, report) { return Target { meant } }
+  Target { order: at, meant: past_an_order_that_is_off(entries, meant) }
 }
 
 // The order that the report carries out at the time that it was for. If only a holiday called that
@@ -363,15 +374,14 @@ fn named_order(entries: [Entry], report: Report) -> Int? {
   })
 }
 
-// The start of the session that carrying out an order makes up for. New orders can't name another
-// order, but older ones may, and if that one is off, they go on to its session.
-fn replaced_by(order: Session, entries: [Entry], report: Report) -> LocalTime? {
-  makeup = Report { ..copy report, makeup_for: order.makeup_for }
+// A new order can't be for another order, but an older one may. If that other is off, the makeup
+// goes on to its session.
+fn past_an_order_that_is_off(entries: [Entry], makeup: Report) -> Report {
   if named_order(entries, makeup) is some(at) and not accepts(entries[at].session, makeup) {
-    return entries[at].session.makeup_for
+    return Report { ..copy makeup, makeup_for: entries[at].session.makeup_for }
   }
 
-  order.makeup_for
+  makeup
 }
 
 fn overlaps_cover(entries: [Entry], report: Report) -> Bool {
