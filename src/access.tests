@@ -38,7 +38,7 @@ fn set_up_teacher(name: Str) -> Customer {
     expect admin().post(path, line).status() == 201
   }
 
-  expect scene.cancel(teacher.sessions[1], "department") == 204
+  expect scene.cancel(teacher.sessions[1], "department").status() == 204
   expect scene.cover(teacher, teacher.sessions[2..4], scene.add_person("a colleague").id).status()
     == 201
   merge = json.object().put("group", "FR1").put("from", "2027-04-01").put("merged_into", group)

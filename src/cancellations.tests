@@ -9,9 +9,9 @@ with Keys, keys.KeyChecks = scene.fake_keys()
 test "a canceled class leaves the installments, unless the department gave short notice" {
   with_class((_, ann) => {
     skip_to("2027-03-06")
-    expect cancel(ann.sessions[0], "teacher") == 204
-    expect cancel(ann.sessions[1], "department") == 204
-    expect cancel(ann.sessions[2], "department") == 204
+    expect cancel(ann.sessions[0], "teacher").status() == 204
+    expect cancel(ann.sessions[1], "department").status() == 204
+    expect cancel(ann.sessions[2], "department").status() == 204
     expect statuses(ann, 4) == "absent short_notice called_off due"
     expect amounts(ann, "planned") == "200.00 200.00 200.00"
     expect statement(ann).json_at("earned") == "60.00"
@@ -30,7 +30,7 @@ test "a cancellation is recorded once, with the day of its notice, and can be ta
     path = "/sessions/{ann.sessions[0]}/cancellation"
     expect admin().post(path, `{"by":"department","notified_on":"2027-03-02"}`).status() == 400
     expect admin().post(path, `{"by":"department","notified_on":"2027-02-26"}`).status() == 204
-    expect cancel(ann.sessions[0], "department") == 409
+    expect cancel(ann.sessions[0], "department").status() == 409
     expect statuses(ann, 1) == "called_off"
 
     expect admin().delete(path).status() == 204 and admin().delete(path).status() == 404
@@ -42,11 +42,11 @@ test "a cancellation is recorded once, with the day of its notice, and can be ta
 
 test "the department's cancellation of a past day needs its day of notice, and an absence doesn't" {
   fall.with_classes(15, (_, ann) => {
-    refused = admin().post("/sessions/{ann.sessions[0]}/cancellation", `{"by":"department"}`)
+    refused = cancel(ann.sessions[0], "department")
     expect refused.status() == 400 and refused.text_at("field") == "notified_on"
     expect statuses(ann, 1) == "overdue"
 
-    expect cancel(ann.sessions[0], "teacher") == 204
+    expect cancel(ann.sessions[0], "teacher").status() == 204
     expect statement(ann).text_at("lines.0.sessions.0.cancellation.notified_on") == "2027-01-09"
   })
 }
@@ -54,7 +54,7 @@ test "the department's cancellation of a past day needs its day of notice, and a
 test "notice for today is dated today, even once the class is over" {
   with_class((term, ann) => {
     skip_to("2027-03-08")
-    expect cancel(ann.sessions[1], "department") == 204
+    expect cancel(ann.sessions[1], "department").status() == 204
     expect close(term, `{"group":"FR1","from":"2027-03-07"}`).status() == 400
     expect close(term, `{"group":"FR1","from":"2027-03-08"}`).status() == 201
     expect admin().get("/terms/{term}/closures").text_at("items.0.notified_on") == "2027-03-08"
@@ -76,8 +76,8 @@ test "however a session is called off, the department's notice is never taken to
 
     before = statement(ann).body
     status = match way {
-      :absence => cancel(session, "teacher")
-      :cancellation => cancel(session, "department")
+      :absence => cancel(session, "teacher").status()
+      :cancellation => cancel(session, "department").status()
       :closure => close(term, `{"group":"FR2","from":"2027-03-10"}`).status()
       :merge => close(term, `{"group":"FR2","from":"2027-03-10","merged_into":"FR1"}`).status()
     }
@@ -93,27 +93,22 @@ test "however a session is called off, the department's notice is never taken to
 // ## An absence for work that was reported
 // October 12 is Ann's session 5.
 
-fn enter(session: Int, by: Str, notified_on: Str? = none) -> scenarios.Reply {
-  body = json.object().put("by", by).put("notified_on", notified_on)
-  admin().post("/sessions/{session}/cancellation", body.finish())
-}
-
 test "an absence is refused for a class that was partly taught, until the report is withdrawn" {
   fall.with_classes(15, (_, ann) => {
     taught = teach(ann, oct_12, minutes: 30)
-    refused = enter(ann.sessions[5], "teacher")
+    refused = cancel(ann.sessions[5], "teacher")
     expect earned(ann) == "20.00"
     expect refused.status() == 409 and refused.text_at("code") == "already_reported"
 
     expect ann.client.delete("/reports/{taught.int_at("id")}").status() == 204
-    expect cancel(ann.sessions[5], "teacher") == 204
+    expect cancel(ann.sessions[5], "teacher").status() == 204
   })
 }
 
 test "an absence is accepted for a class that was made up ahead of time" {
   fall.with_classes(15, (_, ann) => {
     expect teach(ann, "2026-10-08T09:00", makeup_for: oct_12).status() == 201
-    expect cancel(ann.sessions[5], "teacher") == 204 and earned(ann) == "60.00"
+    expect cancel(ann.sessions[5], "teacher").status() == 204 and earned(ann) == "60.00"
   })
 }
 
@@ -122,14 +117,14 @@ test "an absence for an order is refused even if only the missed class would los
   fall.with_order(30, (_, ann) => {
     expect teach(ann, fall.sep_24).status() == 201
     expect teach(ann, "2026-09-25T09:00", makeup_for: fall.sep_24, minutes: 30).status() == 201
-    expect enter(ann.sessions[0], "teacher").text_at("code") == "already_reported"
+    expect cancel(ann.sessions[0], "teacher").text_at("code") == "already_reported"
   })
 }
 
 test "the department can still cancel a class that was reported" {
   fall.with_classes(15, (_, ann) => {
     expect teach(ann, oct_12).status() == 201
-    expect enter(ann.sessions[5], "department", "2026-10-01").status() == 204
+    expect cancel(ann.sessions[5], "department", "2026-10-01").status() == 204
     expect earned(ann) == "0.00"
   })
 }
@@ -155,13 +150,13 @@ test "an absence with earlier notice than a holiday or a closure is unpaid, and 
   with_short_notice((ann, path) => {
     too_late: List<Str?> = ["2026-10-09", none, "2027-01-10"]
     for notified_on in too_late {
-      refused = enter(ann.sessions[5], "teacher", notified_on)
+      refused = cancel(ann.sessions[5], "teacher", notified_on)
       expect refused.status() == 409 and refused.text_at("code") == "session_is_off"
     }
 
-    expect enter(ann.sessions[5], "teacher", "2026-10-08").status() == 204
+    expect cancel(ann.sessions[5], "teacher", "2026-10-08").status() == 204
     expect statuses(ann, 6).ends_with("called_off") and earned(ann) == "0.00"
-    expect enter(ann.sessions[5], "teacher", "2026-10-01").text_at("code") == "session_is_off"
+    expect cancel(ann.sessions[5], "teacher", "2026-10-01").text_at("code") == "session_is_off"
     expect admin().delete(path).status() == 204 and statuses(ann, 6).ends_with("absent")
   })
 }
@@ -169,8 +164,8 @@ test "an absence with earlier notice than a holiday or a closure is unpaid, and 
 test "the department's earlier cancellation counts too, and pays by its own notice" {
   (notified_on, pay) = each(("2026-10-01", "0.00"), ("2026-10-08", "60.00"))
   with_short_notice((ann, _) => {
-    expect enter(ann.sessions[5], "department").text_at("code") == "session_is_off"
-    expect enter(ann.sessions[5], "department", notified_on).status() == 204 and earned(ann) == pay
+    expect cancel(ann.sessions[5], "department").text_at("code") == "session_is_off"
+    expect cancel(ann.sessions[5], "department", notified_on).status() == 204 and earned(ann) == pay
   })
 }
 
@@ -191,7 +186,7 @@ test "a cancellation with the earliest notice gives the same statement, whenever
     session = admin().post("/contracts/{ann.contract}/lines", line).int_at("session_ids.0")
     for holiday in holidays {
       for closure in closures {
-        expect enter(session, by, notified_on).status() == 204
+        expect cancel(session, by, notified_on).status() == 204
         var paths = List<Text>(), is_earliest = true
         if holiday is some(notice) {
           paths.push(add_holiday(term, notice))
@@ -205,7 +200,7 @@ test "a cancellation with the earliest notice gives the same statement, whenever
 
         entered_first = statement(ann).body
         expect admin().delete("/sessions/{session}/cancellation").status() == 204
-        entered_last = enter(session, by, notified_on)
+        entered_last = cancel(session, by, notified_on)
         if is_earliest {
           expect entered_last.status() == 204 and statement(ann).body == entered_first
           paths.push("/sessions/{session}/cancellation")
@@ -223,7 +218,7 @@ test "earlier notice doesn't cancel a class that's covered" {
   fall.with_classes(15, (term, ann) => {
     expect scene.cover(ann, ann.sessions[5..6], scene.add_person("bo").id).status() == 201
     _ = add_holiday(term, "2026-10-09")
-    expect enter(ann.sessions[5], each("teacher", "department"), "2026-10-01").text_at("code")
+    expect cancel(ann.sessions[5], each("teacher", "department"), "2026-10-01").text_at("code")
       == "session_is_off"
   })
 }
@@ -232,7 +227,7 @@ test "nor does an earlier absence take away a makeup that was ordered for a holi
   fall.with_order((term, ann) => {
     expect fall.mark(term, "2026-09-10", day: "2026-09-24").status() == 201
     expect teach(ann, fall.sep_24).status() == 201
-    expect enter(ann.sessions[0], "teacher", "2026-09-09").text_at("code") == "already_reported"
+    expect cancel(ann.sessions[0], "teacher", "2026-09-09").text_at("code") == "already_reported"
     expect earned(ann) == "60.00"
   })
 }
@@ -240,7 +235,7 @@ test "nor does an earlier absence take away a makeup that was ordered for a holi
 test "a report that's set aside doesn't stop an earlier absence, and counts once both are undone" {
   with_short_notice((ann, path) => {
     expect teach(ann, oct_12, minutes: 30).text_at("problem") == "called_off"
-    expect enter(ann.sessions[5], "teacher", "2026-10-08").status() == 204
+    expect cancel(ann.sessions[5], "teacher", "2026-10-08").status() == 204
     expect admin().delete(path).status() == 204 and earned(ann) == "0.00"
     expect admin().delete("/sessions/{ann.sessions[5]}/cancellation").status() == 204
     expect earned(ann) == "20.00"

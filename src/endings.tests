@@ -3,7 +3,7 @@ import sql
 import tasks
 import server/scenarios
 import ./fall { earned, teach }
-import ./leaving { add_class_at, call_off, end, figures, items, with_term }
+import ./leaving { add_class_at, end, figures, items, with_term }
 import ./scene { admin, amounts, cover, pay_for, refusal_of, statement }
 
 with scenarios
@@ -105,7 +105,10 @@ test "once its term is settled, a contract can't be ended, and its ending can't 
 
 test "a teacher who leaves neither owes their later classes nor is paid for them" {
   with_term((_, ann, _) => {
-    if each(false, true) { call_off(ann.sessions[7], "2026-10-22") }
+    if each(false, true) {
+      expect scene.cancel(ann.sessions[7], "department", "2026-10-22").status() == 204
+    }
+
     expect end(ann, "teacher").status() == 201
     expect scene.statuses(ann, 15) == "worked ".repeat(7) + "called_off ".repeat(8).trim()
     expect figures(ann, ["earned", "expected", "minutes_owed"]) == "420.00 420.00 0"
@@ -121,9 +124,15 @@ test "the department pays for a later class if its earliest notice was short" {
   (notified_on, canceled_on, outcome) = each(cases)
   is_canceled_first = each(true, false)
   with_term((_, ann, _) => {
-    if is_canceled_first and canceled_on is some(day) { call_off(ann.sessions[7], day) }
+    if is_canceled_first and canceled_on is some(day) {
+      expect scene.cancel(ann.sessions[7], "department", day).status() == 204
+    }
+
     expect end(ann, "department", notified_on).status() == 201
-    if not is_canceled_first and canceled_on is some(day) { call_off(ann.sessions[7], day) }
+    if not is_canceled_first and canceled_on is some(day) {
+      expect scene.cancel(ann.sessions[7], "department", day).status() == 204
+    }
+
     expect figures(ann, ["lines.0.sessions.7.status", "earned"]) == outcome
   })
 }

@@ -64,7 +64,7 @@ pub fn order_makeup(teacher: Teacher, at: Str, missed: Str, minutes: Int = 90) -
 // her with the order's line.
 pub fn with_order(minutes: Int = 90, play: fn(Int, Teacher)) {
   with_classes(1, (term, ann) => {
-    expect scene.cancel(ann.sessions[0], "teacher") == 204
+    expect scene.cancel(ann.sessions[0], "teacher").status() == 204
     order = order_makeup(ann, sep_24, missed: sep_7, minutes: minutes)
     play(term, scene.with_line(scene.Person { id: ann.id, client: ann.client }, order))
   })

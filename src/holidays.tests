@@ -154,10 +154,10 @@ test "a holiday's classes are paid if its notice was short" {
 
 test "a cancellation's earlier notice counts, and outlasts the holiday" {
   with_mondays((term, ann, bo) => {
-    leaving.call_off(ann.sessions[5], "2026-10-01")
+    expect scene.cancel(ann.sessions[5], "department", "2026-10-01").status() == 204
     holiday = mark(term, "2026-10-06")
     expect outcome(ann) == "called_off 0.00" and outcome(bo) == "short_notice 30.00"
-    expect scene.cancel(bo.sessions[5], "teacher") == 409
+    expect scene.cancel(bo.sessions[5], "teacher").status() == 409
 
     expect unmark(holiday).status() == 204
     expect outcome(ann) == "called_off 0.00" and outcome(bo) == "overdue 0.00"
@@ -166,7 +166,7 @@ test "a cancellation's earlier notice counts, and outlasts the holiday" {
 
 test "an absence on a holiday is neither paid nor owed" {
   with_mondays((term, ann, _) => {
-    expect scene.cancel(ann.sessions[5], "teacher") == 204
+    expect scene.cancel(ann.sessions[5], "teacher").status() == 204
     holiday = mark(term, "2026-10-06")
     expect outcome(ann) == "called_off 0.00" and figures(ann, ["minutes_owed"]) == "1260"
     expect unmark(holiday).status() == 204 and outcome(ann) == "absent 0.00"
@@ -323,8 +323,8 @@ test "whatever a teacher has on a holiday, a new session that day has room just 
     expect add_class(ann, "lines", "FR3", "2026-10-11T23:30").status() == 201
     match before {
       :on => {}
-      :absent => expect scene.cancel(ann.sessions[5], "teacher") == 204
-      :canceled => leaving.call_off(ann.sessions[5], "2026-10-01")
+      :absent => expect scene.cancel(ann.sessions[5], "teacher").status() == 204
+      :canceled => expect scene.cancel(ann.sessions[5], "department", "2026-10-01").status() == 204
       :covered => expect scene.cover(ann, ann.sessions[5..6], bo.id).status() == 201
       :closed => expect scene.close(
         term,

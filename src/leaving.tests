@@ -42,12 +42,6 @@ pub fn hand_on(teacher: Teacher, colleague_id: Int) -> Reply {
   admin().post("/lines/{teacher.line}/substitutions", body.finish())
 }
 
-// The department cancels it.
-pub fn call_off(session: Int, notified_on: Str) {
-  body = json.object().put("by", "department").put("notified_on", notified_on)
-  expect admin().post("/sessions/{session}/cancellation", body.finish()).status() == 204
-}
-
 // Some fields of a teacher's statement.
 pub fn figures(teacher: Teacher, fields: [Str]) -> Text {
   shown = scene.statement(teacher)

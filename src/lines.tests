@@ -2,7 +2,6 @@ import keys
 import server/scenarios
 import server/test_db
 import ./fall { earned, sep_24, sep_7, teach }
-import ./leaving
 import ./scene {
   add_person, add_term, admin, hire, line_json, report, statement, with_class, with_server,
 }
@@ -110,8 +109,8 @@ test "a makeup is ordered as added work, for one session that the contract has" 
 
 test "a makeup can't be ordered for the start of a canceled class of its group, but a minute later" {
   fall.with_classes(15, (_, ann) => {
-    expect scene.cancel(ann.sessions[0], "teacher") == 204
-    leaving.call_off(ann.sessions[1], "2026-09-01")
+    expect scene.cancel(ann.sessions[0], "teacher").status() == 204
+    expect scene.cancel(ann.sessions[1], "department", "2026-09-01").status() == 204
     refused = fall.order_makeup(ann, "2026-09-14T09:00", missed: sep_7)
     expect refused.status() == 409 and refused.text_at("code") == "double_booked"
 
@@ -157,8 +156,7 @@ test "a report on another day that names the missed class fills just that" {
 
 test "a report that names an order that the department canceled fills just the missed class" {
   fall.with_order((_, ann) => {
-    notice = `{"by":"department","notified_on":"2026-09-10"}`
-    expect admin().post("/sessions/{ann.sessions[0]}/cancellation", notice).status() == 204
+    expect scene.cancel(ann.sessions[0], "department", "2026-09-10").status() == 204
     _ = teach(ann, "2026-09-25T09:00", makeup_for: sep_24)
     expect outcome(ann) == "worked called_off 60.00 0"
 
@@ -170,8 +168,7 @@ test "a report that names an order that the department canceled fills just the m
 
 test "an order that was canceled at short notice is still paid, beside the class that's made up" {
   fall.with_order((_, ann) => {
-    notice = `{"by":"department","notified_on":"2026-09-23"}`
-    expect admin().post("/sessions/{ann.sessions[0]}/cancellation", notice).status() == 204
+    expect scene.cancel(ann.sessions[0], "department", "2026-09-23").status() == 204
     _ = teach(ann, "2026-09-25T09:00", makeup_for: sep_24)
     expect outcome(ann) == "worked short_notice 120.00 0"
   })

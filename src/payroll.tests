@@ -52,7 +52,7 @@ test "months are paid in order, once they've begun" {
 test "a month that's run twice at once, beside a cancellation, is paid once" {
   with_class((term, ann) => {
     replies = tasks.map_index(3, i => if i == 1 {
-      cancel(ann.sessions[6], "department")
+      cancel(ann.sessions[6], "department").status()
     } else {
       pay_for(term, "2027-03").status()
     })

@@ -1,17 +1,11 @@
-import json
 import keys
-import server/scenarios { Reply, anonymous }
+import server/scenarios { anonymous }
 import server/two_worlds
 import ./leaving
 import ./scene { add_person, admin, cover, hire, line_json, report, with_line }
 
 with scenarios
 with Keys, keys.KeyChecks = scene.fake_keys()
-
-fn call_off(session: Int, notified_on: Str) -> Reply {
-  body = json.object().put("by", "department").put("notified_on", notified_on)
-  admin().post("/sessions/{session}/cancellation", body.finish())
-}
 
 // This plays a term twice, and compares all that Bo is sent, on every route. In one Ann earns far
 // more than him, and in the other less, and is overpaid. They share a group, and cover for each
@@ -58,8 +52,8 @@ test "nothing that a teacher is sent depends on a colleague's rate or pay" {
     _ = worlds.secretly_either(
       ann.client,
       outsiders,
-      () => call_off(hers.sessions[2], "2027-01-17"),
-      () => call_off(hers.sessions[2], "2027-01-01"),
+      () => scene.cancel(hers.sessions[2], "department", "2027-01-17"),
+      () => scene.cancel(hers.sessions[2], "department", "2027-01-01"),
     )
 
     // Bo reports the class of hers that he covered, and two that he didn't.
@@ -70,7 +64,7 @@ test "nothing that a teacher is sent depends on a colleague's rate or pay" {
     expect bo.client.delete("/reports/{mistaken}").status() == 204
 
     // His hours owed look at her session, since she covers the makeup of his absence.
-    expect scene.cancel(his.sessions[2], "teacher") == 204
+    expect scene.cancel(his.sessions[2], "teacher").status() == 204
     makeup = line_json("FR1", "2027-01-20T14:00", makeup_for: "2027-01-19T09:00")
     order = with_line(bo, admin().post("/contracts/{his.contract}/added-work", makeup))
     _ = worlds.secretly_either(

@@ -135,9 +135,10 @@ pub fn statuses(teacher: Teacher, count: Int) -> Text {
   List.filled_by(count, i => shown.text_at("lines.0.sessions.{i}.status")).join(" ")
 }
 
-// Returns the reply's status.
-pub fn cancel(session: Int, by: Str) -> Int {
-  admin().post("/sessions/{session}/cancellation", json.object().put("by", by).finish()).status()
+pub fn cancel(session: Int, by: Str, notified_on: Str? = none) -> Reply {
+  var body = json.object().put("by", by)
+  if notified_on is some(day) { body = body.put("notified_on", day) }
+  admin().post("/sessions/{session}/cancellation", body.finish())
 }
 
 pub fn close(term: Int, closure: Str) -> Reply { admin().post("/terms/{term}/closures", closure) }

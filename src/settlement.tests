@@ -86,7 +86,7 @@ test "nothing in a settled term can be changed" {
       admin().delete("/lines/{ann.line}"),
       scene.cover(ann, [ann.sessions[2]], bo.id),
       scene.take_back(ann.sessions[2]),
-      admin().post("/sessions/{ann.sessions[2]}/cancellation", `{"by":"department"}`),
+      cancel(ann.sessions[2], "department"),
       admin().delete("/sessions/{ann.sessions[1]}/cancellation"),
       scene.close(term, `{"group":"FR1","from":"2027-04-01"}`),
       admin().delete("/closures/{closure}"),
@@ -252,7 +252,8 @@ test "neither a payroll nor the term's settlement lists a contract that was sett
 
 test "settling alone takes back what was never taught, and leaves no hours owed" {
   with_term(5, (term, ann, _) => {
-    expect cancel(ann.sessions[5], "teacher") == 204 and end(ann, "teacher").status() == 201
+    expect cancel(ann.sessions[5], "teacher").status() == 204
+      and end(ann, "teacher").status() == 201
     expect figures(ann, ["expected", "minutes_owed"]) == "360.00 180"
     expect pay_for(term, "2026-10").json_at("items.0.amount") == "135.00"
 
@@ -268,7 +269,7 @@ test "settling alone takes back what was never taught, and leaves no hours owed"
 
 test "nothing changes a contract that was settled alone, though its group can close and reopen" {
   with_term((term, ann, colleague) => {
-    leaving.call_off(ann.sessions[8], "2026-10-01")
+    expect cancel(ann.sessions[8], "department", "2026-10-01").status() == 204
     expect end(ann, "department", "2026-10-20").status() == 201
     bo = scene.with_line(colleague.person(), leaving.hand_on(ann, colleague.id))
     expect settle_alone(ann).json_at("amount") == "195.00"
@@ -284,7 +285,7 @@ test "nothing changes a contract that was settled alone, though its group can cl
       leaving.add_class_at(ann, "added-work", "2026-10-14T09:00"),
       admin().delete("/lines/{ann.line}"),
       admin().delete("/lines/{bo.line}"),
-      admin().post("/sessions/{ann.sessions[0]}/cancellation", `{"by":"teacher"}`),
+      cancel(ann.sessions[0], "teacher"),
       admin().delete("/sessions/{ann.sessions[8]}/cancellation"),
       leaving.hand_on(ann, bo.id),
       settle_alone(ann),
@@ -433,7 +434,7 @@ test "one later cover holds up settling alone, until it can no longer be handed 
   way = each(0..5)
   with_leaving_substitute((term, _, bo) => {
     expect scene.cover(bo, bo.sessions[2..9], add_person("cy").id).status() == 201
-    expect cancel(bo.sessions[9], "teacher") == 204
+    expect cancel(bo.sessions[9], "teacher").status() == 204
     expect settle_alone(bo).text_at("code") == "hand_on_first"
 
     match way {
@@ -449,7 +450,7 @@ test "one later cover holds up settling alone, until it can no longer be handed 
       3 => expect leaving.hand_on(bo, add_person("di").id).status() == 201
       else => {
         expect admin().delete("/sessions/{bo.sessions[9]}/cancellation").status() == 204
-        leaving.call_off(bo.sessions[9], "2026-12-14")
+        expect cancel(bo.sessions[9], "department", "2026-12-14").status() == 204
       }
     }
 

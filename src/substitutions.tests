@@ -123,7 +123,7 @@ test "an ordered makeup that a colleague covered isn't paid to its own teacher t
 test "a makeup earns nothing if it overlaps a class that a colleague covered, but may touch one" {
   start = each("07:30", "07:31", "09:00", "10:29", "10:30")
   fall.with_classes(2, (_, ann) => {
-    expect cancel(ann.sessions[0], "teacher") == 204
+    expect cancel(ann.sessions[0], "teacher").status() == 204
     bo = covering(ann, ann.sessions[1..], add_person("bo"), rate: 40)
     _ = teach(bo, "2026-09-14T09:00")
 
@@ -151,7 +151,7 @@ test "a makeup earns nothing a minute after the start of an order that a colleag
 
 test "a colleague takes the later classes, and only they are paid for those" {
   leaving.with_term((_, ann, bo) => {
-    leaving.call_off(ann.sessions[8], "2026-10-01")
+    expect cancel(ann.sessions[8], "department", "2026-10-01").status() == 204
     too_soon = hand_on(ann, bo.id)
     expect too_soon.status() == 400 and too_soon.contains("session_ids")
 
@@ -166,7 +166,7 @@ test "a colleague takes the later classes, and only they are paid for those" {
 
 test "handing on takes an absence, and nothing that's earlier, begun, covered or closed" {
   leaving.with_term(6, (term, ann, bo) => {
-    expect cancel(ann.sessions[7], "teacher") == 204
+    expect cancel(ann.sessions[7], "teacher").status() == 204
     expect teach(ann, "2026-10-20T09:00", makeup_for: "2026-11-02T09:00", minutes: 1).status()
       == 201
     expect cover(ann, ann.sessions[9..10], add_person("cy").id).status() == 201
@@ -301,7 +301,7 @@ test "a substitute's pay for short notice goes with a class that's handed on or 
 
 test "a chain of covers is taken back from its end, by an administrator, and an absence outlasts it" {
   fall.with_classes(15, (_, ann) => {
-    expect cancel(ann.sessions[5], "teacher") == 204
+    expect cancel(ann.sessions[5], "teacher").status() == 204
     bo = covering(ann, ann.sessions[5..6], add_person("bo"), rate: 44)
     cy = covering(bo, bo.sessions, add_person("cy"), rate: 44)
     expect take_back(ann.sessions[5]).status() == 409
@@ -318,13 +318,13 @@ test "a chain of covers is taken back from its end, by an administrator, and an 
 test "the department's cancellation of a substitute's session goes when the class is taken back" {
   fall.with_classes(15, (_, ann) => {
     bo = covering(ann, ann.sessions[5..6], add_person("bo"), rate: 44)
-    leaving.call_off(bo.sessions[0], "2026-10-09")
+    expect cancel(bo.sessions[0], "department", "2026-10-09").status() == 204
     expect earned(bo) == "66.00" and take_back(ann.sessions[5]).status() == 204
     expect figures(bo, ["lines.size", "earned"]) == "0 0.00"
     expect figures(ann, ["lines.0.sessions.5.status", "earned", "expected"])
       == "overdue 0.00 900.00"
 
-    leaving.call_off(ann.sessions[5], "2026-10-09")
+    expect cancel(ann.sessions[5], "department", "2026-10-09").status() == 204
     expect earned(ann) == "60.00"
   })
 }
@@ -380,7 +380,7 @@ test "a class that's taken back from a settled substitute can be covered again, 
 
 test "a makeup in the time of a covered class on a holiday counts once that class is taken back" {
   fall.with_classes(15, (term, ann) => {
-    expect cancel(ann.sessions[4], "teacher") == 204
+    expect cancel(ann.sessions[4], "teacher").status() == 204
     expect cover(ann, ann.sessions[5..6], add_person("bo").id, rate: 44).status() == 201
     expect mark(term).status() == 201
     makeup = teach(ann, oct_12, makeup_for: "2026-10-05T09:00")
@@ -441,7 +441,7 @@ test "the database frees a substitute's session only if it's later, and they wer
 // Ann missed her one class, and Bo covers its makeup, which was ordered for October 12 at 14:00.
 fn with_covered_order(play: fn(Int, scene.Teacher, scene.Teacher)) {
   fall.with_classes(1, (term, ann) => {
-    expect cancel(ann.sessions[0], "teacher") == 204
+    expect cancel(ann.sessions[0], "teacher").status() == 204
     order = scene.with_line(ann.person(), fall.order_makeup(ann, "2026-10-12T14:00", missed: sep_7))
     bo = covering(order, order.sessions, add_person("bo"), rate: 44)
     expect owed(ann) == "0 0"
@@ -476,7 +476,7 @@ test "so it is if the department cancels the substitute's session, or closes the
       closure = `{"group":"FR1","from":"2026-10-10","notified_on":"2026-09-01"}`
       expect scene.close(term, closure).status() == 201
     } else {
-      leaving.call_off(bo.sessions[0], "2026-09-01")
+      expect cancel(bo.sessions[0], "department", "2026-09-01").status() == 204
     }
 
     expect owed(ann) == "90 90"
@@ -485,7 +485,7 @@ test "so it is if the department cancels the substitute's session, or closes the
 
 test "a substitute who is absent for a covered makeup is the one who owes it" {
   with_covered_order((_, ann, bo) => {
-    expect cancel(bo.sessions[0], "teacher") == 204
+    expect cancel(bo.sessions[0], "teacher").status() == 204
     expect owed(ann) == "0 0" and figures(bo, ["minutes_owed"]) == "90"
   })
 }
@@ -496,7 +496,7 @@ test "a covered makeup goes by its last substitute, who may have left" {
     expect owed(ann) == "90 90"
     cy = hand_on(bo, add_person("cy").id)
     expect owed(ann) == "0 0"
-    leaving.call_off(cy.int_at("session_ids.0"), "2026-09-01")
+    expect cancel(cy.int_at("session_ids.0"), "department", "2026-09-01").status() == 204
     expect owed(ann) == "90 90"
   })
 }
