@@ -5,7 +5,7 @@ import server/request_search
 import server/scenarios
 import server/test_db
 import ./leaving
-import ./scene { Person, Teacher, admin, line_json, report, with_server }
+import ./scene { Teacher, add_line, admin, line_json, report, teaching, with_server }
 
 with scenarios
 with Keys, keys.KeyChecks = scene.fake_keys()
@@ -13,10 +13,8 @@ with Keys, keys.KeyChecks = scene.fake_keys()
 // A term that ended in January and has been paid, so that it can be settled.
 fn add_past_term(teacher: Teacher, group: Str, at: Str) -> (Int, Teacher) {
   dates = `{"name":"Winter","starts_on":"2027-01-04","ends_on":"2027-01-29","report_days":2}`
-  (term, person) =
-    (admin().post("/terms", dates).int_at("id"), Person { id: teacher.id, client: teacher.client })
-  line = admin().post("/contracts/{scene.hire(term, person)}/lines", line_json(group, at, weeks: 2))
-  hired = scene.with_line(person, line)
+  term = admin().post("/terms", dates).int_at("id")
+  hired = teaching(scene.hire(term, teacher.person()), line_json(group, at, weeks: 2))
   expect report(hired, at, group: group).status() == 201
   expect scene.pay_for(term, "2027-01").status() == 201
   (term, hired)
@@ -26,16 +24,14 @@ fn add_past_term(teacher: Teacher, group: Str, at: Str) -> (Int, Teacher) {
 // another that's ready to be settled, whole or for them alone.
 fn set_up_teacher(name: Str) -> Customer {
   (head, term, group) = (scene.add_person("the head", "head").client, scene.add_term(), "{name} 1")
-  teacher = scene.add_class(term, name, group)
-  (lines, added_work) =
-    ("/contracts/{teacher.contract}/lines", "/contracts/{teacher.contract}/added-work")
-  for (path, line) in [
-    (added_work, line_json("{name} 2", "2027-03-02T09:00", work: "oral_exam")),
-    (added_work, line_json(group, "2027-03-03T09:00", makeup_for: "2027-03-08T09:00")),
-    (lines, line_json("FR1", "2027-04-01T09:00")),
-    (lines, line_json(group, "2027-04-02T09:00", work: "grading")),
+  teacher = scene.add_teacher(term, name, group)
+  for (route, line) in [
+    ("added-work", line_json("{name} 2", "2027-03-02T09:00", work: "oral_exam")),
+    ("added-work", line_json(group, "2027-03-03T09:00", makeup_for: "2027-03-08T09:00")),
+    ("lines", line_json("FR1", "2027-04-01T09:00")),
+    ("lines", line_json(group, "2027-04-02T09:00", work: "grading")),
   ] {
-    expect admin().post(path, line).status() == 201
+    expect add_line(teacher, line, route).status() == 201
   }
 
   expect scene.cancel(teacher.sessions[1], "department").status() == 204

@@ -1,7 +1,9 @@
 import keys
 import server/scenarios
 import ./fall { add_closure, add_holiday, earned, oct_12, teach }
-import ./scene { admin, amounts, cancel, close, report, skip_to, statement, statuses, with_class }
+import ./scene {
+  add_line, admin, amounts, cancel, close, report, skip_to, statement, statuses, with_class,
+}
 
 with scenarios
 with Keys, keys.KeyChecks = scene.fake_keys()
@@ -67,10 +69,7 @@ type WayOff = absence | cancellation | closure | merge
 test "however a session is called off, the department's notice is never taken to be after its day" {
   (way, work, today) = (each(WayOff.all), each("class", "oral_exam", "grading"), each(9, 10, 11))
   with_class((term, ann) => {
-    line = admin().post(
-      "/contracts/{ann.contract}/lines",
-      scene.line_json("FR2", "2027-03-10T09:00", work: work),
-    )
+    line = add_line(ann, scene.line_json("FR2", "2027-03-10T09:00", work: work))
     session = line.int_at("session_ids.0")
     scenarios.move_clock(24h * (today - 1))
 
@@ -183,7 +182,7 @@ test "a cancellation with the earliest notice gives the same statement, whenever
   ]
   fall.with_classes(1, (term, ann) => {
     line = scene.line_json("FR1", oct_12, work: work)
-    session = admin().post("/contracts/{ann.contract}/lines", line).int_at("session_ids.0")
+    session = add_line(ann, line).int_at("session_ids.0")
     for holiday in holidays {
       for closure in closures {
         expect cancel(session, by, notified_on).status() == 204

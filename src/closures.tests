@@ -1,14 +1,16 @@
 import keys
 import server/scenarios
 import ./fall
-import ./scene { add_class, admin, amounts, close, skip_to, statement, statuses, with_class }
+import ./scene {
+  add_line, add_teacher, admin, amounts, close, skip_to, statement, statuses, with_class,
+}
 
 with scenarios
 with Keys, keys.KeyChecks = scene.fake_keys()
 
 test "a closed group's sessions end, in its own term only, until it's reopened" {
   with_class((term, ann) => {
-    other_term = add_class(scene.add_term(), "bo", "FR1")
+    other_term = add_teacher(scene.add_term(), "bo", "FR1")
     skip_to("2027-03-13")
     id = close(term, `{"group":"FR1","from":"2027-03-15"}`).int_at("id")
     expect statuses(ann, 4) == "overdue due short_notice called_off"
@@ -16,7 +18,7 @@ test "a closed group's sessions end, in its own term only, until it's reopened" 
     expect amounts(other_term, "planned") == "240.00 240.00 240.00"
 
     later = scene.line_json("FR1", "2027-03-15T15:00")
-    expect admin().post("/contracts/{ann.contract}/lines", later).text_at("code") == "group_closed"
+    expect add_line(ann, later).text_at("code") == "group_closed"
 
     expect admin().delete("/closures/{id}").status() == 204
     expect amounts(ann, "planned") == "240.00 240.00 240.00"
@@ -25,7 +27,7 @@ test "a closed group's sessions end, in its own term only, until it's reopened" 
 
 test "a merge ends one group's sessions, and leaves those of the group that it joins" {
   with_class((term, ann) => {
-    bo = add_class(term, "bo", "FR2")
+    bo = add_teacher(term, "bo", "FR2")
     for wrong in [
       `{"group":"FR9","from":"2027-03-15"}`,
       `{"group":"FR1","from":"2027-06-01"}`,

@@ -4,7 +4,7 @@ import server/db { Schema }
 import server/scenarios
 import server/test_db
 import ./main
-import ./scene { Teacher, admin, refusal_of, report }
+import ./scene { Teacher, admin, refusal_of, report, teaching }
 
 with scenarios
 with Keys, keys.KeyChecks = scene.fake_keys()
@@ -115,9 +115,9 @@ test "a settled contract still shows what it earned, once that makeup no longer 
 fn second_contract() -> Teacher {
   dates = `{"name":"Evenings","starts_on":"2026-09-01","ends_on":"2026-12-18"}`
   ann = scene.Person { id: 2, client: scene.sign_in("ann", 2) }
-  contract = scene.hire(admin().post("/terms", dates).int_at("id"), ann)
+  hired = scene.hire(admin().post("/terms", dates).int_at("id"), ann)
   batch = scene.line_json("FR2", "2026-12-01T09:00", minutes: 6000, work: "grading")
-  scene.with_line(ann, admin().post("/contracts/{contract}/lines", batch))
+  teaching(hired, batch)
 }
 
 test "time that a settled term paid for isn't paid again, once that makeup no longer counts" {

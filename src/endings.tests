@@ -3,8 +3,8 @@ import sql
 import tasks
 import server/scenarios
 import ./fall { earned, teach }
-import ./leaving { add_class_at, end, figures, items, with_term }
-import ./scene { admin, amounts, cover, pay_for, refusal_of, statement }
+import ./leaving { end, figures, items, with_term }
+import ./scene { add_line, admin, amounts, cover, pay_for, refusal_of, statement }
 
 with scenarios
 with Keys, keys.KeyChecks = scene.fake_keys()
@@ -48,22 +48,19 @@ test "notice isn't in the future, and the department has to date it if the last 
 
 test "an ended contract takes reports and sessions up to its last day, and none after" {
   with_term((_, ann, bo) => {
-    his = scene.with_line(bo.person(), add_class_at(bo, "lines", "2026-10-21T09:00"))
+    his = scene.with_line(bo.person(), fall.add_class(bo, "2026-10-21T09:00"))
     expect end(ann, "teacher").status() == 201
     for reply in [
       teach(ann, "2026-10-21T00:00"),
-      add_class_at(ann, "lines", "2026-10-21T00:00"),
-      add_class_at(ann, "added-work", "2026-10-21T00:00"),
-      admin().post(
-        "/contracts/{ann.contract}/lines",
-        scene.line_json("FR2", "2026-10-14T09:00", weeks: 2),
-      ),
+      fall.add_class(ann, "2026-10-21T00:00"),
+      fall.add_class(ann, "2026-10-21T00:00", route: "added-work"),
+      add_line(ann, scene.line_json("FR2", "2026-10-14T09:00", weeks: 2)),
       cover(his, his.sessions, ann.id),
     ] {
       expect reply.status() == 409
     }
 
-    expect add_class_at(ann, "added-work", "2026-10-20T23:59").status() == 201
+    expect fall.add_class(ann, "2026-10-20T23:59", route: "added-work").status() == 201
     expect teach(ann, "2026-10-20T23:59").int_at("credits.0.minutes") == 90
   })
 }
@@ -140,7 +137,7 @@ test "the department pays for a later class if its earliest notice was short" {
 test "work that's done by the last day counts toward a later session, whenever it's reported" {
   with_term((_, ann, _) => {
     batch = scene.line_json("FR1", "2026-12-10T09:00", minutes: 120, work: "grading", rate: 30)
-    expect admin().post("/contracts/{ann.contract}/lines", batch).status() == 201
+    expect add_line(ann, batch).status() == 201
     expect scene.report(ann, "2026-10-15T09:00", work: "grading").status() == 201
     expect end(ann, "teacher").status() == 201
     expect figures(ann, ["earned", "expected"]) == "450.00 450.00"
@@ -164,17 +161,17 @@ test "an absence is owed again if its makeup was ordered for after the last day"
 
 test "a later session isn't in the way of one that runs past the last midnight" {
   with_term((_, ann, _) => {
-    expect add_class_at(ann, "lines", "2026-10-21T00:00").status() == 201
-    expect add_class_at(ann, "lines", "2026-10-20T23:00").text_at("code") == "double_booked"
+    expect fall.add_class(ann, "2026-10-21T00:00").status() == 201
+    expect fall.add_class(ann, "2026-10-20T23:00").text_at("code") == "double_booked"
     expect end(ann, "teacher").status() == 201
-    expect add_class_at(ann, "lines", "2026-10-20T23:00").status() == 201
+    expect fall.add_class(ann, "2026-10-20T23:00").status() == 201
   })
 }
 
 test "an ending changes nothing for a colleague who shares the group, covers or is covered" {
   with_term((_, ann, bo) => {
-    his = scene.with_line(bo.person(), add_class_at(bo, "lines", "2026-10-27T09:00"))
-    expect add_class_at(bo, "lines", "2026-10-28T09:00").status() == 201
+    his = scene.with_line(bo.person(), fall.add_class(bo, "2026-10-27T09:00"))
+    expect fall.add_class(bo, "2026-10-28T09:00").status() == 201
     expect cover(his, his.sessions, ann.id).status() == 201
     expect cover(ann, ann.sessions[7..8], bo.id).status() == 201
 
@@ -261,7 +258,7 @@ test "the database has an ended contract paid up to the month of its last day, a
 
 test "once its term is settled, an ended contract owes no hours, and any other still does" {
   with_term(5, (term, ann, bo) => {
-    expect add_class_at(bo, "lines", "2026-10-27T09:00").status() == 201
+    expect fall.add_class(bo, "2026-10-27T09:00").status() == 201
     expect end(ann, "teacher").status() == 201
     expect figures(ann, ["minutes_owed", "minutes_behind"]) == "180 180"
 

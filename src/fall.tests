@@ -4,7 +4,7 @@
 import json
 import time
 import server/scenarios { Reply, move_clock }
-import ./scene { Teacher, admin }
+import ./scene { Teacher, add_line, admin, teaching }
 
 pub const sep_7: Str = "2026-09-07T09:00"
 pub const oct_12: Str = "2026-10-12T09:00"
@@ -22,11 +22,12 @@ pub fn with_classes(weeks: Int, play: fn(Int, Teacher)) {
     dates = `{"name":"Fall","starts_on":"2026-09-01","ends_on":"2026-12-18"}`
     (term, ann) = (admin().post("/terms", dates).int_at("id"), scene.add_person("ann"))
     classes = scene.line_json("FR1", sep_7, weeks, minutes: 90, rate: 40)
-    play(
-      term,
-      scene.with_line(ann, admin().post("/contracts/{scene.hire(term, ann)}/lines", classes)),
-    )
+    play(term, teaching(scene.hire(term, ann), classes))
   })
+}
+
+pub fn add_class(teacher: Teacher, at: Str, group: Str = "FR1", route: Str = "lines") -> Reply {
+  add_line(teacher, scene.line_json(group, at, minutes: 90, rate: 40), route)
 }
 
 pub fn teach(teacher: Teacher, at: Str, makeup_for: Str? = none, minutes: Int = 90) -> Reply {
@@ -57,7 +58,7 @@ pub const sep_24: Str = "2026-09-24T09:00"
 
 pub fn order_makeup(teacher: Teacher, at: Str, missed: Str, minutes: Int = 90) -> Reply {
   line = scene.line_json("FR1", at, minutes: minutes, rate: 40, makeup_for: missed)
-  admin().post("/contracts/{teacher.contract}/added-work", line)
+  add_line(teacher, line, "added-work")
 }
 
 // Ann missed her one class, and the department ordered its makeup for September 24. The scene gets
@@ -66,6 +67,6 @@ pub fn with_order(minutes: Int = 90, play: fn(Int, Teacher)) {
   with_classes(1, (term, ann) => {
     expect scene.cancel(ann.sessions[0], "teacher").status() == 204
     order = order_makeup(ann, sep_24, missed: sep_7, minutes: minutes)
-    play(term, scene.with_line(scene.Person { id: ann.id, client: ann.client }, order))
+    play(term, scene.with_line(ann.person(), order))
   })
 }

@@ -1,10 +1,10 @@
 import keys
 import sql
 import tasks
-import server/scenarios { Reply }
+import server/scenarios
 import ./fall { earned, mark, oct_12, teach, unmark }
 import ./leaving { figures }
-import ./scene { Teacher, admin, amounts, pay_for, refusal_of, statement }
+import ./scene { Teacher, add_line, admin, amounts, pay_for, refusal_of, statement, teaching }
 
 with scenarios
 with Keys, keys.KeyChecks = scene.fake_keys()
@@ -13,12 +13,8 @@ with Keys, keys.KeyChecks = scene.fake_keys()
 // has been paid. October 12 is session 5 of each.
 fn with_mondays(play: fn(Int, Teacher, Teacher)) {
   fall.with_classes(15, (term, ann) => {
-    person = scene.add_person("bo")
     classes = scene.line_json("DE1", "2026-09-07T11:00", weeks: 15, rate: 30)
-    bo = scene.with_line(
-      person,
-      admin().post("/contracts/{scene.hire(term, person)}/lines", classes),
-    )
+    bo = teaching(scene.hire(term, scene.add_person("bo")), classes)
     expect pay_for(term, "2026-09").json_at("total") == "337.50"
     play(term, ann, bo)
   })
@@ -116,10 +112,6 @@ test "a settled term's holidays can't be changed, and another term's can" {
 // The status of a teacher's class on October 12, and all that they've earned.
 fn outcome(teacher: Teacher) -> Text { figures(teacher, ["lines.0.sessions.5.status", "earned"]) }
 
-fn add_line(teacher: Teacher, route: Str, line: Str) -> Reply {
-  admin().post("/contracts/{teacher.contract}/{route}", line)
-}
-
 test "a holiday calls off every group's class, and comes out of the months left until it's deleted" {
   with_mondays((term, ann, bo) => {
     before = [statement(ann).body, statement(bo).body]
@@ -182,7 +174,7 @@ test "a holiday calls off classes and oral exams that are entered afterward, but
       scene.line_json("FR1", "2026-10-12T16:00", minutes: 30, work: "oral_exam", rate: 40),
       scene.line_json("FR1", "2026-10-12T18:00", minutes: 120, work: "grading", rate: 30),
     ] {
-      expect add_line(ann, route, line).status() == 201
+      expect add_line(ann, line, route).status() == 201
     }
 
     fields = ["lines.1.sessions.1.status", "lines.2.sessions.0.status", "lines.3.sessions.0.status"]
@@ -197,8 +189,7 @@ test "a holiday goes by a class's start" {
     expect mark(term).status() == 201
     starts = ["11T23:59", "12T00:00", "12T10:30", "12T23:59", "13T00:00"]
     for start in starts {
-      expect add_line(ann, "lines", scene.line_json("FR2", "2026-10-{start}", minutes: 1)).status()
-        == 201
+      expect add_line(ann, scene.line_json("FR2", "2026-10-{start}", minutes: 1)).status() == 201
     }
 
     shown = statement(ann)
@@ -262,10 +253,7 @@ test "a holiday changes nothing in another term, even for the same teacher and g
   with_mondays((term, ann, bo) => {
     evenings = add_evening_term()
     classes = scene.line_json("FR1", "2026-10-12T19:00", weeks: 2)
-    elsewhere = scene.with_line(
-      ann.person(),
-      admin().post("/contracts/{scene.hire(evenings, ann.person())}/lines", classes),
-    )
+    elsewhere = teaching(scene.hire(evenings, ann.person()), classes)
     paths = [
       "/contracts/{elsewhere.contract}",
       "/terms/{evenings}/overview",
@@ -282,29 +270,25 @@ test "a holiday changes nothing in another term, even for the same teacher and g
 
 // ## Overlaps
 
-fn add_class(teacher: Teacher, route: Str, group: Str, at: Str) -> Reply {
-  add_line(teacher, route, scene.line_json(group, at, minutes: 90, rate: 40))
-}
-
 test "a holiday at short notice doesn't pay a teacher for two classes at one time" {
   with_mondays((term, ann, bo) => {
     expect mark(term, "2026-10-09").status() == 201
     for at in [oct_12, "2026-10-12T10:29"] {
-      refused = add_class(ann, "lines", "FR2", at)
+      refused = fall.add_class(ann, at, "FR2")
       expect earned(ann) == "60.00"
       expect refused.status() == 409 and refused.text_at("code") == "double_booked"
     }
 
-    expect add_class(ann, "lines", "FR2", "2026-10-12T10:30").status() == 201
+    expect fall.add_class(ann, "2026-10-12T10:30", "FR2").status() == 201
     expect earned(ann) == "120.00"
-    expect add_class(bo, "added-work", "DE1", oct_12).status() == 201
-    expect add_class(bo, "added-work", "DE2", oct_12).status() == 409
+    expect fall.add_class(bo, oct_12, "DE1", route: "added-work").status() == 201
+    expect fall.add_class(bo, oct_12, "DE2", route: "added-work").status() == 409
   })
 }
 
 // Whether the line is accepted. It isn't kept.
 fn has_room(teacher: Teacher, line: Str) -> Bool {
-  added = add_line(teacher, "added-work", line)
+  added = add_line(teacher, line, "added-work")
   if added.status() != 201 {
     expect added.text_at("code") == "double_booked"
     return false
@@ -320,7 +304,7 @@ type Before = on | absent | canceled | covered | closed
 test "whatever a teacher has on a holiday, a new session that day has room just if it had without it" {
   (before, eve_is_holiday) = (each(Before.all), each(false, true))
   with_mondays((term, ann, bo) => {
-    expect add_class(ann, "lines", "FR3", "2026-10-11T23:30").status() == 201
+    expect fall.add_class(ann, "2026-10-11T23:30", "FR3").status() == 201
     match before {
       :on => {}
       :absent => expect scene.cancel(ann.sessions[5], "teacher").status() == 204
@@ -351,12 +335,12 @@ test "whatever a teacher has on a holiday, a new session that day has room just 
 test "a holiday's class isn't in the way of a new one that starts on an ordinary day" {
   with_mondays((term, ann, _) => {
     for at in ["2026-10-12T00:00", "2026-10-12T23:30"] {
-      expect add_class(ann, "lines", "FR2", at).status() == 201
+      expect fall.add_class(ann, at, "FR2").status() == 201
     }
 
     expect mark(term).status() == 201
     for at in ["2026-10-11T23:30", "2026-10-13T00:30"] {
-      expect add_class(ann, "lines", "FR3", at).status() == 201
+      expect fall.add_class(ann, at, "FR3").status() == 201
     }
   })
 }
@@ -378,7 +362,7 @@ test "a contract that's settled alone keeps its holidays, while they change for 
     expect scene.statuses(bo, 6) == "overdue ".repeat(4) + "called_off overdue"
 
     // She was paid for teaching on the 5th, and not on the 12th.
-    elsewhere = Teacher { ..copy ann, contract: scene.hire(add_evening_term(), ann.person()) }
+    elsewhere = scene.hire(add_evening_term(), ann.person())
     expect teach(elsewhere, "2026-10-05T09:00").text_at("code") == "overlaps"
     expect teach(elsewhere, oct_12).status() == 201
     expect paths.map(path => ann.client.get(path).body) == before

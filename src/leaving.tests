@@ -10,11 +10,10 @@ const mondays: [Str] = ["09-07", "09-14", "09-21", "09-28", "10-05", "10-12", "1
 // contract with no lines.
 pub fn with_term(reported: Int = 7, play: fn(Int, Teacher, Teacher)) {
   fall.with_classes(15, (term, ann) => {
-    bo = scene.add_person("bo")
-    contract = scene.hire(term, bo)
+    bo = scene.hire(term, scene.add_person("bo"))
     expect scene.pay_for(term, "2026-09").json_at("total") == "225.00"
     for day in mondays[..reported] { expect fall.teach(ann, "2026-{day}T09:00").status() == 201 }
-    play(term, ann, Teacher { id: bo.id, client: bo.client, contract, line: 0, sessions: [] })
+    play(term, ann, bo)
   })
 }
 
@@ -53,13 +52,5 @@ pub fn items(reply: Reply) -> List<(Int, Text)> {
   List.filled_by(
     reply.int_at("items.size"),
     i => (reply.int_at("items.{i}.contract_id"), reply.json_at("items.{i}.amount")),
-  )
-}
-
-// One class of FR1, by the route "lines" or "added-work".
-pub fn add_class_at(teacher: Teacher, route: Str, at: Str) -> Reply {
-  admin().post(
-    "/contracts/{teacher.contract}/{route}",
-    scene.line_json("FR1", at, minutes: 90, rate: 40),
   )
 }

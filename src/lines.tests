@@ -3,21 +3,17 @@ import server/scenarios
 import server/test_db
 import ./fall { earned, sep_24, sep_7, teach }
 import ./scene {
-  add_person, add_term, admin, hire, line_json, report, statement, with_class, with_server,
+  add_line, add_person, add_term, admin, hire, line_json, report, statement, with_class,
+  with_server,
 }
 
 with scenarios
 with Keys, keys.KeyChecks = scene.fake_keys()
 
-fn status_of(contract: Int, line: Str) -> Int {
-  admin().post("/contracts/{contract}/lines", line).status()
-}
-
 test "a weekly class becomes a session for each week, and goes with its line" {
   with_server(() => {
-    contract = hire(add_term(), add_person("ann"))
-    added =
-      admin().post("/contracts/{contract}/lines", line_json("FR1", "2027-03-25T18:30", weeks: 2))
+    ann = hire(add_term(), add_person("ann"))
+    added = add_line(ann, line_json("FR1", "2027-03-25T18:30", weeks: 2))
     expect added.int_at("session_ids.size") == 2
     expect test_db.rows("select at from session order by id").map(row => row[0] else "")
       == ["2027-03-25 18:30:00", "2027-04-01 18:30:00"]
@@ -29,7 +25,7 @@ test "a weekly class becomes a session for each week, and goes with its line" {
 
 test "a line needs sensible sessions, inside its term" {
   with_server(() => {
-    contract = hire(add_term(), add_person("ann"))
+    ann = hire(add_term(), add_person("ann"))
     for line in [
       line_json("FR1", "2027-02-28T09:00"),
       line_json("FR1", "2027-05-25T09:00", weeks: 2),
@@ -39,35 +35,35 @@ test "a line needs sensible sessions, inside its term" {
       line_json("FR1 ", "2027-03-01T09:00"),
       `{"group":"FR1","work":"class","hourly_rate":40,"sessions":[]}`,
     ] {
-      expect status_of(contract, line) == 400
+      expect add_line(ann, line).status() == 400
     }
   })
 }
 
 test "a line's group has no space of any kind at either end" {
   with_server(() => {
-    contract = hire(add_term(), add_person("ann"))
+    ann = hire(add_term(), add_person("ann"))
     for space in ["\u{a0}", "\u{202f}", "\u{3000}"] {
       for group in ["FR1{space}", "{space}FR1", "{space}"] {
-        expect status_of(contract, line_json(group, "2027-03-01T09:00")) == 400
+        expect add_line(ann, line_json(group, "2027-03-01T09:00")).status() == 400
       }
     }
 
-    expect status_of(contract, line_json("日本語\u{3000}1", "2027-03-01T09:00")) == 201
+    expect add_line(ann, line_json("日本語\u{3000}1", "2027-03-01T09:00")).status() == 201
   })
 }
 
 test "a teacher can't be in two places at once, but grading keeps no time free" {
   with_server(() => {
-    contract = hire(add_term(), add_person("ann"))
-    expect status_of(contract, line_json("FR1", "2027-03-02T09:00")) == 201
-    expect status_of(contract, line_json("FR2", "2027-03-02T09:59")) == 409
-    expect status_of(contract, line_json("FR2", "2027-03-02T08:01", work: "oral_exam")) == 409
-    expect status_of(contract, line_json("FR2", "2027-03-02T10:00")) == 201
-    expect status_of(contract, line_json("FR3", "2027-03-02T08:00")) == 201
+    ann = hire(add_term(), add_person("ann"))
+    expect add_line(ann, line_json("FR1", "2027-03-02T09:00")).status() == 201
+    expect add_line(ann, line_json("FR2", "2027-03-02T09:59")).status() == 409
+    expect add_line(ann, line_json("FR2", "2027-03-02T08:01", work: "oral_exam")).status() == 409
+    expect add_line(ann, line_json("FR2", "2027-03-02T10:00")).status() == 201
+    expect add_line(ann, line_json("FR3", "2027-03-02T08:00")).status() == 201
 
     grading = line_json("FR1", "2027-03-02T09:00", minutes: 3000, work: "grading")
-    expect status_of(contract, grading) == 201 and status_of(contract, grading) == 409
+    expect add_line(ann, grading).status() == 201 and add_line(ann, grading).status() == 409
   })
 }
 
@@ -78,7 +74,7 @@ fn makeup_order(missed: Str, weeks: Int = 1) -> Text {
 test "a makeup that the department ordered fills its session, and is paid as extra too" {
   with_class((_, ann) => {
     _ = scene.cancel(ann.sessions[0], "department")
-    order = admin().post("/contracts/{ann.contract}/added-work", makeup_order("2027-03-01T09:00"))
+    order = add_line(ann, makeup_order("2027-03-01T09:00"), "added-work")
     expect order.status() == 201 and scene.amounts(ann, "planned") == "270.00 270.00 270.00"
 
     scene.skip_to("2027-03-03")
@@ -91,7 +87,7 @@ test "a makeup that the department ordered fills its session, and is paid as ext
 
 test "other added work isn't paid when the teacher uses its time for a makeup" {
   with_class((_, ann) => {
-    _ = admin().post("/contracts/{ann.contract}/added-work", line_json("FR1", "2027-03-03T09:00"))
+    _ = add_line(ann, line_json("FR1", "2027-03-03T09:00"), "added-work")
     scene.skip_to("2027-03-03")
     _ = report(ann, "2027-03-03T09:00", makeup_for: "2027-03-01T09:00")
     expect statement(ann).json_at("earned") == "60.00"
@@ -100,9 +96,9 @@ test "other added work isn't paid when the teacher uses its time for a makeup" {
 
 test "a makeup is ordered as added work, for one session that the contract has" {
   with_class((_, ann) => {
-    expect status_of(ann.contract, makeup_order("2027-03-01T09:00")) == 400
+    expect add_line(ann, makeup_order("2027-03-01T09:00")).status() == 400
     for order in [makeup_order("2027-03-02T09:00"), makeup_order("2027-03-01T09:00", weeks: 2)] {
-      expect admin().post("/contracts/{ann.contract}/added-work", order).status() == 400
+      expect add_line(ann, order, "added-work").status() == 400
     }
   })
 }

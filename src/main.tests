@@ -423,7 +423,7 @@ fn start_term(today: Int) -> Run {
   head = scene.add_person("hana", "head")
   var run = Run { term: scene.add_term(), people, head, model: Model { today } }
   for name in [Name.ann, :bo] {
-    run.contracts[name] = scene.hire(run.term, run.people[Int(name)])
+    run.contracts[name] = scene.hire(run.term, run.people[Int(name)]).contract
   }
 
   ann = Job { name: :ann, group: :fr1, work: :class }

@@ -1,14 +1,14 @@
 import keys
 import server/scenarios
 import ./fall { earned, sep_24, sep_7, teach }
-import ./scene { add_class, add_person, report, statement, with_class }
+import ./scene { add_person, add_teacher, report, statement, with_class }
 
 with scenarios
 with Keys, keys.KeyChecks = scene.fake_keys()
 
 test "the head sees the hours owed, and who is behind or has had too much already" {
   with_class((term, ann) => {
-    (bo, cy) = (add_class(term, "bo", "FR2"), add_class(term, "cy", "FR3"))
+    (bo, cy) = (add_teacher(term, "bo", "FR2"), add_teacher(term, "cy", "FR3"))
     (head, path) = (add_person("hana", "head").client, "/terms/{term}/overview")
     expect ann.client.get(path).status() == 403
     expect head.get(path).json_at("hours_owed") == "36.00"

@@ -2,7 +2,7 @@ import keys
 import tasks
 import server/scenarios
 import ./scene {
-  add_class, admin, amounts, cancel, pay_for, refusal_of, skip_to, statement, with_class,
+  add_teacher, admin, amounts, cancel, pay_for, refusal_of, skip_to, statement, with_class,
 }
 
 with scenarios
@@ -17,7 +17,7 @@ test "a change after a month is paid reworks only the months that are left" {
     expect amounts(ann, "installments") == "240.00" and amounts(ann, "planned") == "210.00 210.00"
 
     // Someone who's hired later has only the months that are left.
-    expect amounts(add_class(term, "bo", "FR2"), "planned") == "360.00 360.00"
+    expect amounts(add_teacher(term, "bo", "FR2"), "planned") == "360.00 360.00"
     expect admin().get("/terms/{term}/payrolls/2027-03").body == march.body
     expect admin().get("/terms/{term}/payrolls/2027-04").status() == 404
 
@@ -66,7 +66,7 @@ test "a month that's run twice at once, beside a cancellation, is paid once" {
 test "whatever fails while a month is run, a retry leaves everyone paid once" {
   set_time_limit(120s)
   with_class((term, ann) => {
-    bo = add_class(term, "bo", "FR2")
+    bo = add_teacher(term, "bo", "FR2")
     _ = simulate(() => pay_for(term, "2027-03"))
     expect scenarios.becomes_true(5m, () => pay_for(term, "2027-03").end is :status(409))
     expect amounts(ann, "installments") == "240.00" and amounts(bo, "installments") == "240.00"
@@ -76,7 +76,7 @@ test "whatever fails while a month is run, a retry leaves everyone paid once" {
 test "the database refuses any change to a paid month" {
   with_class((term, _) => {
     _ = pay_for(term, "2027-03")
-    _ = add_class(term, "bo", "FR2")
+    _ = add_teacher(term, "bo", "FR2")
     expect refusal_of("update installment set contract_id = 2") == "installment_is_final"
     expect refusal_of("delete from installment") == "installment_stays"
     expect refusal_of("update payroll set total = total") == "payroll_is_final"
@@ -87,7 +87,7 @@ test "the database refuses any change to a paid month" {
 test "the database refuses a month that leaves a teacher out, or pays someone else" {
   with_class((term, _) => {
     _ = pay_for(term, "2027-03")
-    _ = add_class(scene.add_term(), "bo", "FR2")
+    _ = add_teacher(scene.add_term(), "bo", "FR2")
     expect refusal_of("insert into payroll values (1, '2027-04', 0)")
       == "payroll_pays_everyone_left"
     expect refusal_of("insert into installment values (2, 1, '2027-03', 0)")

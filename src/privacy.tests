@@ -2,7 +2,7 @@ import keys
 import server/scenarios { anonymous }
 import server/two_worlds
 import ./leaving
-import ./scene { add_person, admin, cover, hire, line_json, report, with_line }
+import ./scene { add_line, add_person, admin, cover, hire, line_json, report, teaching, with_line }
 
 with scenarios
 with Keys, keys.KeyChecks = scene.fake_keys()
@@ -18,22 +18,18 @@ test "nothing that a teacher is sent depends on a colleague's rate or pay" {
     (term, ann, bo) =
       (admin().post("/terms", dates).int_at("id"), add_person("ann"), add_person("bo"))
     outsiders = [copy bo.client, anonymous()]
-    (her_lines, his_lines) =
-      ("/contracts/{hire(term, ann)}/lines", "/contracts/{hire(term, bo)}/lines")
+    (her_contract, his_contract) = (hire(term, ann), hire(term, bo))
 
     hers = with_line(
       ann,
       worlds.secretly_either(
         ann.client,
         outsiders,
-        () => admin().post(her_lines, line_json("FR1", "2027-01-04T09:00", weeks: 4, rate: 7000)),
-        () => admin().post(her_lines, line_json("FR1", "2027-01-04T09:00", weeks: 4, rate: 31)),
+        () => add_line(her_contract, line_json("FR1", "2027-01-04T09:00", weeks: 4, rate: 7000)),
+        () => add_line(her_contract, line_json("FR1", "2027-01-04T09:00", weeks: 4, rate: 31)),
       ),
     )
-    his = with_line(
-      bo,
-      admin().post(his_lines, line_json("FR1", "2027-01-05T09:00", weeks: 4, rate: 45)),
-    )
+    his = teaching(his_contract, line_json("FR1", "2027-01-05T09:00", weeks: 4, rate: 45))
     expect scene.pay_for(term, "2027-01").status() == 201
 
     expect cover(hers, hers.sessions[1..2], bo.id, rate: 50).status() == 201
@@ -66,7 +62,7 @@ test "nothing that a teacher is sent depends on a colleague's rate or pay" {
     // His hours owed look at her session, since she covers the makeup of his absence.
     expect scene.cancel(his.sessions[2], "teacher").status() == 204
     makeup = line_json("FR1", "2027-01-20T14:00", makeup_for: "2027-01-19T09:00")
-    order = with_line(bo, admin().post("/contracts/{his.contract}/added-work", makeup))
+    order = teaching(his, makeup, "added-work")
     _ = worlds.secretly_either(
       ann.client,
       outsiders,

@@ -3,7 +3,7 @@ import keys
 import tasks
 import server/scenarios { Reply }
 import ./scene {
-  Person, Teacher, add_person, admin, line_json, report, skip_to, statement, with_class,
+  Person, Teacher, add_line, add_person, admin, line_json, report, skip_to, statement, with_class,
   with_server,
 }
 
@@ -20,7 +20,7 @@ test "a report is matched to its session, or kept with the reason that it wasn't
 
     // It counts as soon as the department has entered the line.
     line = line_json("FR1", "2027-03-02T09:00", minutes: 45)
-    expect admin().post("/contracts/{ann.contract}/lines", line).status() == 201
+    expect add_line(ann, line).status() == 201
     listed = ann.client.get("/contracts/{ann.contract}/reports")
     expect listed.int_at("items.0.credits.0.minutes") == 45
     expect listed.text_at("items.0.problem") == "more_than_contracted"
@@ -30,7 +30,7 @@ test "a report is matched to its session, or kept with the reason that it wasn't
 test "work is reported once it's over, on the department's clock" {
   // It's 10:00 in Berlin.
   scene.with_settings(["TIME_ZONE=Europe/Berlin"], () => {
-    ann = scene.add_class(scene.add_term(), "ann", "FR1")
+    ann = scene.add_teacher(scene.add_term(), "ann", "FR1")
     expect report(ann, "2027-03-01T09:00", minutes: 61).status() == 400
     expect report(ann, "2027-03-01T09:00", minutes: 60).status() == 201
   })
@@ -52,8 +52,8 @@ test "the same time can't be reported twice, even at once or in another term" {
     expect report(ann, "2027-03-01T06:59", group: "FR2").text_at("code") == "overlaps"
     expect report(ann, "2027-03-01T07:00", group: "FR2").status() == 201
 
-    other = scene.hire(scene.add_term(), Person { id: ann.id, client: ann.client })
-    expect report(Teacher { ..copy ann, contract: other }, "2027-03-01T06:00").status() == 409
+    other = scene.hire(scene.add_term(), ann.person())
+    expect report(other, "2027-03-01T06:00").status() == 409
   })
 }
 
@@ -79,12 +79,7 @@ fn add_month(person: Person, month: Str) -> (Int, Teacher) {
   dates =
     json.object().put("name", month).put("starts_on", "{month}-01").put("ends_on", "{month}-28")
   term = admin().post("/terms", dates.finish()).int_at("id")
-  contract = scene.hire(term, person)
-  (term, Teacher { id: person.id, client: person.client, contract, line: 0, sessions: [] })
-}
-
-fn add_line(teacher: Teacher, line: Str) {
-  expect admin().post("/contracts/{teacher.contract}/lines", line).status() == 201
+  (term, scene.hire(term, person))
 }
 
 fn end_month(term: Int, month: Str) {
@@ -95,7 +90,7 @@ test "a class that was reported to last term's contract can be reported again on
   with_server(() => {
     ann = add_person("ann")
     ((january, earlier), (_, later)) = (add_month(ann, "2027-01"), add_month(ann, "2027-02"))
-    add_line(later, line_json("FR1", "2027-02-01T09:00"))
+    expect add_line(later, line_json("FR1", "2027-02-01T09:00")).status() == 201
     expect report(earlier, "2027-02-01T09:00").text_at("problem") == "no_such_session"
     end_month(january, "2027-01")
 
@@ -121,10 +116,12 @@ test "whatever was reported in a settled term, each minute can be paid for, and 
   with_server(() => {
     ann = add_person("ann")
     ((term, settled), (_, open)) = (add_month(ann, "2027-01"), add_month(ann, "2027-01"))
-    add_line(settled, line_json("FR1", morning(0)))
-    add_line(settled, line_json("FR1", morning(4), minutes: 30))
-    add_line(settled, line_json("FR1", morning(0), minutes: 90, work: "grading"))
-    add_line(open, line_json("FR2", morning(0), minutes: 600, work: "grading"))
+    expect add_line(settled, line_json("FR1", morning(0))).status() == 201
+    expect add_line(settled, line_json("FR1", morning(4), minutes: 30)).status() == 201
+    expect add_line(settled, line_json("FR1", morning(0), minutes: 90, work: "grading")).status()
+      == 201
+    expect add_line(open, line_json("FR2", morning(0), minutes: 600, work: "grading")).status()
+      == 201
     for (start, length, kind) in reported {
       (at, minutes) = (morning(start), length * 30)
       _ = match kind {

@@ -55,9 +55,22 @@ pub fn add_term() -> Int {
   admin().post("/terms", body).int_at("id")
 }
 
-pub fn hire(term: Int, teacher: Person) -> Int {
-  body = json.object().put("teacher_id", teacher.id).finish()
-  admin().post("/terms/{term}/contracts", body).int_at("id")
+// `line` and `sessions` are those that the scene is about, if there are any.
+pub data Teacher {
+  id: Int,
+  client: TestClient,
+  contract: Int,
+  line: Int = 0,
+  sessions: List<Int> = [],
+}
+
+pub fn Teacher.person(self) -> Person { Person { id: @id, client: @client } }
+
+// Gives them a contract with no lines.
+pub fn hire(term: Int, person: Person) -> Teacher {
+  body = json.object().put("teacher_id", person.id).finish()
+  contract = admin().post("/terms/{term}/contracts", body).int_at("id")
+  Teacher { id: person.id, client: person.client, contract }
 }
 
 // At this rate, a minute is worth 1.00.
@@ -77,9 +90,10 @@ pub fn line_json(
     """
 }
 
-pub data Teacher { id: Int, client: TestClient, contract: Int, line: Int, sessions: List<Int> }
-
-pub fn Teacher.person(self) -> Person { Person { id: @id, client: @client } }
+// The other route is "added-work".
+pub fn add_line(teacher: Teacher, line: Str, route: Str = "lines") -> Reply {
+  admin().post("/contracts/{teacher.contract}/{route}", line)
+}
 
 // Takes the reply to a request that added a line.
 pub fn with_line(person: Person, line: Reply) -> Teacher {
@@ -92,18 +106,21 @@ pub fn with_line(person: Person, line: Reply) -> Teacher {
   }
 }
 
-// A teacher with twelve Monday classes at 09:00, from March 1 to May 17, at 60.00 each.
-pub fn add_class(term: Int, name: Str, group: Str) -> Teacher {
-  person = add_person(name)
-  classes = line_json(group, "2027-03-01T09:00", weeks: 12)
-  with_line(person, admin().post("/contracts/{hire(term, person)}/lines", classes))
+// Adds a line, and returns the teacher with it.
+pub fn teaching(teacher: Teacher, line: Str, route: Str = "lines") -> Teacher {
+  with_line(teacher.person(), add_line(teacher, line, route))
+}
+
+// A new teacher with twelve Monday classes at 09:00, from March 1 to May 17, at 60.00 each.
+pub fn add_teacher(term: Int, name: Str, group: Str) -> Teacher {
+  teaching(hire(term, add_person(name)), line_json(group, "2027-03-01T09:00", weeks: 12))
 }
 
 // Runs a scene with a term, in which Ann teaches the group FR1.
 pub fn with_class(scene: fn(Int, Teacher)) {
   with_server(() => {
     term = add_term()
-    scene(term, add_class(term, "ann", "FR1"))
+    scene(term, add_teacher(term, "ann", "FR1"))
   })
 }
 

@@ -3,8 +3,8 @@ import tasks
 import server/scenarios
 import ./leaving { end, figures, items, settle_alone, with_term }
 import ./scene {
-  add_person, admin, amounts, cancel, pay_for, refusal_of, report, settle, skip_to, statement,
-  with_class,
+  add_line, add_person, admin, amounts, cancel, pay_for, refusal_of, report, settle, skip_to,
+  statement, teaching, with_class,
 }
 import ./fall
 
@@ -81,8 +81,8 @@ test "nothing in a settled term can be changed" {
       ann.client.delete("/reports/{reported}"),
       admin().delete("/reports/{reported}"),
       admin().post("/terms/{term}/contracts", json.object().put("teacher_id", bo.id).finish()),
-      admin().post("/contracts/{ann.contract}/lines", line),
-      admin().post("/contracts/{ann.contract}/added-work", line),
+      add_line(ann, line),
+      add_line(ann, line, "added-work"),
       admin().delete("/lines/{ann.line}"),
       scene.cover(ann, [ann.sessions[2]], bo.id),
       scene.take_back(ann.sessions[2]),
@@ -116,7 +116,7 @@ test "the database refuses a settlement that doesn't add up, and any change to o
 
 test "the database refuses to settle a term for only some of its teachers" {
   with_class((term, _) => {
-    _ = scene.add_class(term, "bo", "FR2")
+    _ = scene.add_teacher(term, "bo", "FR2")
     expect refusal_of("insert into settlement values (1, 0, 0)") == "settled_for_everyone_left"
     expect refusal_of("""
       with settled as (update term set is_settled = true) insert into settlement values (1, 0, 0)
@@ -130,10 +130,9 @@ test "the database refuses to settle a term for only some of its teachers" {
 test "the database refuses any change to a settled term's records, and allows it in another term" {
   with_class((term, ann) => {
     skip_to("2027-06-08")
-    (open, person) = (scene.add_term(), scene.Person { id: ann.id, client: ann.client })
+    open = scene.add_term()
     classes = scene.line_json("FR2", "2027-03-02T09:00", weeks: 12)
-    later =
-      scene.with_line(person, admin().post("/contracts/{scene.hire(open, person)}/lines", classes))
+    later = teaching(scene.hire(open, ann.person()), classes)
     _ = report(ann, "2027-03-01T09:00")
     _ = report(later, "2027-03-02T09:00", group: "FR2")
     _ = scene.close(term, `{"group":"FR1","from":"2027-05-17","notified_on":"2027-06-08"}`)
@@ -281,8 +280,8 @@ test "nothing changes a contract that was settled alone, though its group can cl
       ann.client.delete("/reports/1"),
       admin().delete("/reports/1"),
       fall.teach(ann, "2026-10-14T09:00"),
-      leaving.add_class_at(ann, "lines", "2026-10-14T09:00"),
-      leaving.add_class_at(ann, "added-work", "2026-10-14T09:00"),
+      fall.add_class(ann, "2026-10-14T09:00"),
+      fall.add_class(ann, "2026-10-14T09:00", route: "added-work"),
       admin().delete("/lines/{ann.line}"),
       admin().delete("/lines/{bo.line}"),
       cancel(ann.sessions[0], "teacher"),
@@ -304,10 +303,7 @@ test "nothing changes a contract that was settled alone, though its group can cl
 test "no cover is made or undone for a teacher who was settled alone, in either direction" {
   with_term(5, (_, ann, colleague) => {
     classes = scene.line_json("FR2", "2026-10-06T09:00", weeks: 2)
-    bo = scene.with_line(
-      colleague.person(),
-      admin().post("/contracts/{colleague.contract}/lines", classes),
-    )
+    bo = teaching(colleague, classes)
     for_bo = scene.covering(bo, bo.sessions[..1], ann.person())
     for_ann = scene.covering(ann, ann.sessions[5..6], bo.person())
     expect end(ann, "teacher").status() == 201 and settle_alone(ann).status() == 201
@@ -335,10 +331,7 @@ test "no cover is made or undone for a teacher who was settled alone, in either 
 
 test "a contract that's settled alone keeps its closures, and holds just the minutes it was paid for" {
   with_term((term, ann, bo) => {
-    expect admin()
-        .post("/contracts/{bo.contract}/lines", scene.line_json("FR2", fall.sep_7))
-        .status()
-      == 201
+    expect add_line(bo, scene.line_json("FR2", fall.sep_7)).status() == 201
     merge = `{"group":"FR1","from":"2026-10-12","notified_on":"2026-10-10","merged_into":"FR2"}`
     closure = scene.close(term, merge).int_at("id")
     expect end(ann, "teacher").status() == 201
@@ -354,11 +347,7 @@ test "a contract that's settled alone keeps its closures, and holds just the min
       == 201
 
     dates = `{"name":"Evenings","starts_on":"2026-09-01","ends_on":"2026-12-18"}`
-    elsewhere = scene.Teacher {
-      ..copy ann,
-      contract: scene.hire(admin().post("/terms", dates).int_at("id"), ann.person()),
-    }
-
+    elsewhere = scene.hire(admin().post("/terms", dates).int_at("id"), ann.person())
     expect fall.teach(elsewhere, "2026-10-05T09:00").text_at("code") == "overlaps"
     expect fall.teach(elsewhere, "2026-10-19T09:00").status() == 201
     expect paths.map(path => ann.client.get(path).body) == before
@@ -414,7 +403,7 @@ test "the database settles only an ended contract alone, and pays it nothing aft
 fn with_leaving_substitute(play: fn(Int, scene.Teacher, scene.Teacher)) {
   with_term(0, (term, ann, colleague) => {
     classes = scene.line_json("DE1", "2026-09-07T11:00", weeks: 15, rate: 30)
-    expect admin().post("/contracts/{colleague.contract}/lines", classes).status() == 201
+    expect add_line(colleague, classes).status() == 201
     bo = scene.covering(ann, ann.sessions[5..], colleague.person(), rate: 44)
     expect end(bo, "teacher").status() == 201
     play(term, ann, bo)

@@ -1,6 +1,6 @@
 import keys
 import server/scenarios
-import ./scene { add_person, admin, amounts, report, skip_to, statement, statuses, with_class }
+import ./scene { add_line, add_person, amounts, report, skip_to, statement, statuses, with_class }
 
 with scenarios
 with Keys, keys.KeyChecks = scene.fake_keys()
@@ -13,7 +13,7 @@ test "classes, oral exams and grading are paid evenly through the term" {
       scene.line_json("FR1", "2027-05-24T09:00", minutes: 120, work: "oral_exam", rate: 50),
       scene.line_json("FR1", "2027-05-31T17:00", minutes: 600, work: "grading", rate: 30),
     ] {
-      expect admin().post("/contracts/{ann.contract}/lines", line).status() == 201
+      expect add_line(ann, line).status() == 201
     }
 
     expect amounts(ann, "planned") == "373.34 373.33 373.33"

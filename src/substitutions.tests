@@ -5,8 +5,8 @@ import server/scenarios
 import ./fall { earned, mark, oct_12, sep_7, teach, unmark }
 import ./leaving { end, figures, hand_on, settle_alone }
 import ./scene {
-  add_class, add_person, admin, amounts, cancel, cover, covering, refusal_of, report, statement,
-  statuses, take_back, with_class,
+  add_person, add_teacher, admin, amounts, cancel, cover, covering, refusal_of, report, statement,
+  statuses, take_back, teaching, with_class,
 }
 
 with scenarios
@@ -30,7 +30,7 @@ test "a covered class is paid to the colleague, at their rate, and not to its ow
 
 test "a session can't be covered if it's off, reported, or at a time when the colleague teaches" {
   with_class((term, ann) => {
-    (bo, busy) = (add_person("bo"), add_class(term, "cy", "FR2"))
+    (bo, busy) = (add_person("bo"), add_teacher(term, "cy", "FR2"))
     scene.skip_to("2027-03-02")
     _ = report(ann, "2027-03-01T09:00")
     _ = cancel(ann.sessions[1], "department")
@@ -106,10 +106,7 @@ test "an ordered makeup that a colleague covered isn't paid to its own teacher t
   with_class((_, ann) => {
     (missed, at) = ("2027-03-01T09:00", "2027-03-03T09:00")
     line = scene.line_json("FR1", at, makeup_for: missed)
-    order = scene.with_line(
-      scene.Person { id: ann.id, client: ann.client },
-      admin().post("/contracts/{ann.contract}/added-work", line),
-    )
+    order = teaching(ann, line, "added-work")
     bo = covering(order, order.sessions, add_person("bo"))
 
     scene.skip_to("2027-03-03")
@@ -183,7 +180,7 @@ test "handing on takes an absence, and nothing that's earlier, begun, covered or
 
 test "handing on is checked like any substitution, and saves all or nothing" {
   leaving.with_term((_, ann, bo) => {
-    expect leaving.add_class_at(bo, "lines", "2026-12-14T10:00").status() == 201
+    expect fall.add_class(bo, "2026-12-14T10:00").status() == 201
     expect end(ann, "teacher").status() == 201
     before = [statement(ann).body, statement(bo).body]
 
@@ -264,7 +261,7 @@ test "a class that a settled substitute was paid for stays theirs, and added wor
     expect refused.status() == 409 and refused.text_at("code") == "contract_settled"
     expect earned(bo) == "66.00"
 
-    expect leaving.add_class_at(ann, "added-work", "2026-10-26T09:01").status() == 201
+    expect fall.add_class(ann, "2026-10-26T09:01", route: "added-work").status() == 201
     expect teach(ann, "2026-10-26T09:01").status() == 201 and earned(ann) == "60.00"
   })
 }
@@ -332,8 +329,7 @@ test "the department's cancellation of a substitute's session goes when the clas
 test "a class that's taken back may overlap a newer one, and only one of them can be reported" {
   fall.with_classes(15, (_, ann) => {
     expect cover(ann, ann.sessions[5..6], add_person("bo").id, rate: 44).status() == 201
-    other = scene.line_json("FR2", oct_12, minutes: 90, rate: 40)
-    expect admin().post("/contracts/{ann.contract}/lines", other).status() == 201
+    expect fall.add_class(ann, oct_12, "FR2").status() == 201
     expect take_back(ann.sessions[5]).status() == 204 and figures(ann, ["expected"]) == "960.00"
 
     expect teach(ann, oct_12).status() == 201 and earned(ann) == "60.00"
@@ -345,7 +341,7 @@ test "a class that's taken back may overlap a newer one, and only one of them ca
 test "grading is taken back once the substitute's report is withdrawn, and then its teacher's counts" {
   fall.with_classes(15, (_, ann) => {
     line = scene.line_json("FR1", "2026-12-01T09:00", minutes: 600, work: "grading", rate: 40)
-    batch = scene.with_line(ann.person(), admin().post("/contracts/{ann.contract}/lines", line))
+    batch = teaching(ann, line)
     bo = covering(batch, batch.sessions, add_person("bo"), rate: 44)
     expect report(ann, "2026-11-03T09:00", 120, work: "grading").text_at("problem")
       == "covered_by_colleague"
