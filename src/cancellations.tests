@@ -1,6 +1,6 @@
 import keys
 import server/scenarios
-import ./fall { add_closure, add_holiday, earned, oct_12, teach }
+import ./fall { add_closure, earned, mark_holiday, oct_12, teach }
 import ./scene {
   add_line, admin, amounts, cancel, close, report, skip_to, statement, statuses, with_class,
 }
@@ -132,14 +132,9 @@ test "the department can still cancel a class that was reported" {
 
 // October 12 was called off on October 9. The scene gets the path that undoes that.
 fn with_short_notice(play: fn(scene.Teacher, Str)) {
-  is_holiday = each(true, false)
+  way = each(fall.DayOff.all)
   fall.with_classes(15, (term, ann) => {
-    path = if is_holiday {
-      add_holiday(term, "2026-10-09")
-    } else {
-      add_closure(term, "2026-10-09")
-    }
-
+    path = fall.call_off_oct_12(term, way, "2026-10-09")
     expect earned(ann) == "60.00"
     play(ann, path)
   })
@@ -188,12 +183,12 @@ test "a cancellation with the earliest notice gives the same statement, whenever
         expect cancel(session, by, notified_on).status() == 204
         var paths = List<Text>(), is_earliest = true
         if holiday is some(notice) {
-          paths.push(add_holiday(term, notice))
+          paths.push(fall.call_off_oct_12(term, :holiday, notice))
           if work != "grading" and notice <= notified_on { is_earliest = false }
         }
 
         if closure is some((notice, from)) {
-          paths.push(add_closure(term, notice, from))
+          paths.push("/closures/{add_closure(term, notice, from).int_at("id")}")
           if from == "2026-10-12" and notice <= notified_on { is_earliest = false }
         }
 
@@ -216,7 +211,7 @@ test "a cancellation with the earliest notice gives the same statement, whenever
 test "earlier notice doesn't cancel a class that's covered" {
   fall.with_classes(15, (term, ann) => {
     expect scene.cover(ann, ann.sessions[5..6], scene.add_person("bo").id).status() == 201
-    _ = add_holiday(term, "2026-10-09")
+    expect mark_holiday(term, "2026-10-09").status() == 201
     expect cancel(ann.sessions[5], each("teacher", "department"), "2026-10-01").text_at("code")
       == "session_is_off"
   })
@@ -224,7 +219,7 @@ test "earlier notice doesn't cancel a class that's covered" {
 
 test "nor does an earlier absence take away a makeup that was ordered for a holiday, and taught" {
   fall.with_order((term, ann) => {
-    expect fall.mark(term, "2026-09-10", day: "2026-09-24").status() == 201
+    expect mark_holiday(term, "2026-09-10", day: "2026-09-24").status() == 201
     expect teach(ann, fall.sep_24).status() == 201
     expect cancel(ann.sessions[0], "teacher", "2026-09-09").text_at("code") == "already_reported"
     expect earned(ann) == "60.00"

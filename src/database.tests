@@ -3,6 +3,7 @@ import sql
 import server/db { Schema }
 import server/scenarios
 import server/test_db
+import ./fall
 import ./main
 import ./scene { Teacher, admin, refusal_of, report, teaching }
 
@@ -113,9 +114,8 @@ test "a settled contract still shows what it earned, once that makeup no longer 
 
 // Ann's contract in a second term on the same days, which has room for any grading.
 fn second_contract() -> Teacher {
-  dates = `{"name":"Evenings","starts_on":"2026-09-01","ends_on":"2026-12-18"}`
   ann = scene.Person { id: 2, client: scene.sign_in("ann", 2) }
-  hired = scene.hire(admin().post("/terms", dates).int_at("id"), ann)
+  hired = scene.hire(fall.add_term("Evenings"), ann)
   batch = scene.line_json("FR2", "2026-12-01T09:00", minutes: 6000, work: "grading")
   teaching(hired, batch)
 }

@@ -3,8 +3,8 @@ import sql
 import tasks
 import server/scenarios
 import ./fall { earned, teach }
-import ./leaving { end, figures, items, with_term }
-import ./scene { add_line, admin, amounts, cover, pay_for, refusal_of, statement }
+import ./leaving { end, with_term }
+import ./scene { add_line, admin, amounts, cover, figures, items, pay_for, refusal_of, statement }
 
 with scenarios
 with Keys, keys.KeyChecks = scene.fake_keys()
@@ -81,7 +81,7 @@ test "of an ending and a later report that are sent at once, only one is saved" 
 test "once its term is settled, a contract can't be ended, and its ending can't be changed" {
   with_term((term, ann, bo) => {
     expect end(ann, "teacher").status() == 201
-    for month in ["10", "11", "12"] { expect pay_for(term, "2026-{month}").status() == 201 }
+    fall.pay_months(term, from: 10)
     expect scene.settle(term).status() == 201
 
     for reply in [end(bo, "teacher"), leaving.undo_ending(ann)] {
@@ -233,7 +233,7 @@ test "the head doesn't expect an overpayment from months that won't pay the cont
 test "undoing an ending doesn't bring back a month that left the contract out" {
   with_term((term, ann, _) => {
     expect end(ann, "teacher").status() == 201
-    for month in ["2026-10", "2026-11"] { expect pay_for(term, month).status() == 201 }
+    fall.pay_months(term, from: 10, through: 11)
     november = admin().get("/terms/{term}/payrolls/2026-11").body
 
     expect leaving.undo_ending(ann).status() == 204
@@ -251,7 +251,7 @@ test "the database has an ended contract paid up to the month of its last day, a
       """)
       == "payroll_pays_everyone_left"
 
-    for month in ["2026-10", "2026-11"] { expect pay_for(term, month).status() == 201 }
+    fall.pay_months(term, from: 10, through: 11)
     expect refusal_of("insert into installment values (1, 1, '2026-11', 0)") == "installment_is_due"
   })
 }
@@ -262,7 +262,7 @@ test "once its term is settled, an ended contract owes no hours, and any other s
     expect end(ann, "teacher").status() == 201
     expect figures(ann, ["minutes_owed", "minutes_behind"]) == "180 180"
 
-    for month in ["10", "11", "12"] { expect pay_for(term, "2026-{month}").status() == 201 }
+    fall.pay_months(term, from: 10)
     expect scene.settle(term).status() == 201
     expect figures(ann, ["minutes_owed", "minutes_behind"]) == "0 0"
     expect figures(bo, ["minutes_owed", "minutes_behind"]) == "90 90"

@@ -15,12 +15,17 @@ pub fn go_to(day: Str) {
   move_clock(noon - Clock.now())
 }
 
+// A scene may have a second term on the same days.
+pub fn add_term(name: Str) -> Int {
+  body = json.object().put("name", name).put("starts_on", "2026-09-01").put("ends_on", "2026-12-18")
+  admin().post("/terms", body.finish()).int_at("id")
+}
+
 // Runs a scene in which Ann teaches FR1 on Mondays, from September 7.
 pub fn with_classes(weeks: Int, play: fn(Int, Teacher)) {
   scene.with_server(() => {
     go_to("2027-01-09")
-    dates = `{"name":"Fall","starts_on":"2026-09-01","ends_on":"2026-12-18"}`
-    (term, ann) = (admin().post("/terms", dates).int_at("id"), scene.add_person("ann"))
+    (term, ann) = (add_term("Fall"), scene.add_person("ann"))
     classes = scene.line_json("FR1", sep_7, weeks, minutes: 90, rate: 40)
     play(term, teaching(scene.hire(term, ann), classes))
   })
@@ -36,22 +41,36 @@ pub fn teach(teacher: Teacher, at: Str, makeup_for: Str? = none, minutes: Int = 
 
 pub fn earned(teacher: Teacher) -> Text { scene.statement(teacher).json_at("earned") }
 
-// Makes a day a holiday.
-pub fn mark(term: Int, notified_on: Str? = "2026-09-01", day: Str = "2026-10-12") -> Reply {
+pub fn mark_holiday(term: Int, notified_on: Str? = "2026-09-01", day: Str = "2026-10-12") -> Reply {
   body = json.object().put("day", day).put("notified_on", notified_on)
   admin().post("/terms/{term}/holidays", body.finish())
 }
 
-pub fn unmark(holiday: Reply) -> Reply { admin().delete("/holidays/{holiday.int_at("id")}") }
-
-// These two call off October 12, and return the path that undoes it.
-pub fn add_holiday(term: Int, notified_on: Str) -> Text {
-  "/holidays/{mark(term, notified_on).int_at("id")}"
+pub fn unmark_holiday(holiday: Reply) -> Reply {
+  admin().delete("/holidays/{holiday.int_at("id")}")
 }
 
-pub fn add_closure(term: Int, notified_on: Str, from: Str = "2026-10-12") -> Text {
+// Closes FR1.
+pub fn add_closure(term: Int, notified_on: Str, from: Str = "2026-10-12") -> Reply {
   body = json.object().put("group", "FR1").put("from", from).put("notified_on", notified_on)
-  "/closures/{scene.close(term, body.finish()).int_at("id")}"
+  scene.close(term, body.finish())
+}
+
+pub type DayOff = holiday | closure
+
+// Calls off October 12 in either way, and returns the path that undoes it.
+pub fn call_off_oct_12(term: Int, way: DayOff, notified_on: Str) -> Text {
+  match way {
+    :holiday => "/holidays/{mark_holiday(term, notified_on).int_at("id")}"
+    :closure => "/closures/{add_closure(term, notified_on).int_at("id")}"
+  }
+}
+
+// September is month 9.
+pub fn pay_months(term: Int, from: Int, through: Int = 12) {
+  for month in from..=through {
+    expect scene.pay_for(term, "2026-{month.zero_pad(2)}").status() == 201
+  }
 }
 
 pub const sep_24: Str = "2026-09-24T09:00"

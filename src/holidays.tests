@@ -2,9 +2,11 @@ import keys
 import sql
 import tasks
 import server/scenarios
-import ./fall { earned, mark, oct_12, teach, unmark }
-import ./leaving { figures }
-import ./scene { Teacher, add_line, admin, amounts, pay_for, refusal_of, statement, teaching }
+import ./fall { earned, mark_holiday, oct_12, teach, unmark_holiday }
+import ./leaving
+import ./scene {
+  Teacher, add_line, admin, amounts, figures, pay_for, refusal_of, statement, teaching,
+}
 
 with scenarios
 with Keys, keys.KeyChecks = scene.fake_keys()
@@ -20,50 +22,45 @@ fn with_mondays(play: fn(Int, Teacher, Teacher)) {
   })
 }
 
-fn add_evening_term() -> Int {
-  dates = `{"name":"Evenings","starts_on":"2026-09-01","ends_on":"2026-12-18"}`
-  admin().post("/terms", dates).int_at("id")
-}
-
 // ## Entering one
 
 test "a day is a holiday once in each term, and is listed until it's deleted" {
   with_mondays((term, ann, _) => {
-    holiday = mark(term)
-    expect holiday.status() == 201 and mark(term, "2026-10-01").status() == 409
-    expect mark(add_evening_term()).status() == 201
+    holiday = mark_holiday(term)
+    expect holiday.status() == 201 and mark_holiday(term, "2026-10-01").status() == 409
+    expect mark_holiday(fall.add_term("Evenings")).status() == 201
     expect ann.client.get("/terms/{term}/holidays").json_at("items")
       == `[{"id":1,"term_id":1,"day":"2026-10-12","notified_on":"2026-09-01"}]`
 
-    expect unmark(holiday).status() == 204 and unmark(holiday).status() == 404
+    expect unmark_holiday(holiday).status() == 204 and unmark_holiday(holiday).status() == 404
     expect ann.client.get("/terms/{term}/holidays").int_at("items.size") == 0
-    expect mark(term).status() == 201 and mark(99).status() == 404
+    expect mark_holiday(term).status() == 201 and mark_holiday(99).status() == 404
   })
 }
 
 test "of two holidays for one day that are sent at once, only one is saved" {
   with_mondays((term, _, _) => {
-    expect tasks.map_index(2, _ => mark(term).status()).sorted() == [201, 409]
+    expect tasks.map_index(2, _ => mark_holiday(term).status()).sorted() == [201, 409]
   })
 }
 
 test "a holiday is in the term, and its notice is never ahead, and is needed once the day is past" {
   with_mondays((term, _, _) => {
-    undated = mark(term, none)
+    undated = mark_holiday(term, none)
     expect undated.status() == 400 and undated.contains("notified_on")
-    expect mark(term, "2027-01-10").status() == 400
-    for day in ["2026-08-31", "2026-12-19"] { expect mark(term, day: day).status() == 400 }
+    expect mark_holiday(term, "2027-01-10").status() == 400
+    for day in ["2026-08-31", "2026-12-19"] { expect mark_holiday(term, day: day).status() == 400 }
 
     fall.go_to("2026-10-12")
-    expect mark(term, none).status() == 201
+    expect mark_holiday(term, none).status() == 201
     expect admin().get("/terms/{term}/holidays").text_at("items.0.notified_on") == "2026-10-12"
-    for day in ["2026-09-01", "2026-12-18"] { expect mark(term, day: day).status() == 201 }
+    for day in ["2026-09-01", "2026-12-18"] { expect mark_holiday(term, day: day).status() == 201 }
   })
 }
 
 test "a teacher and the head can list holidays, but can't enter or delete one" {
   with_mondays((term, ann, _) => {
-    id = mark(term).int_at("id")
+    id = mark_holiday(term).int_at("id")
     for client in [copy ann.client, scene.add_person("hana", "head").client] {
       another = `{"day":"2026-10-13","notified_on":"2026-09-01"}`
       expect client.post("/terms/{term}/holidays", another).status() == 403
@@ -89,10 +86,10 @@ test "holidays come 100 to a page" {
 
 test "a settled term's holidays can't be changed, and another term's can" {
   with_mondays((term, _, _) => {
-    (holiday, elsewhere) = (mark(term), mark(add_evening_term()))
-    for month in ["10", "11", "12"] { expect pay_for(term, "2026-{month}").status() == 201 }
+    (holiday, elsewhere) = (mark_holiday(term), mark_holiday(fall.add_term("Evenings")))
+    fall.pay_months(term, from: 10)
     expect scene.settle(term).status() == 201
-    for reply in [mark(term, day: "2026-10-19"), unmark(holiday)] {
+    for reply in [mark_holiday(term, day: "2026-10-19"), unmark_holiday(holiday)] {
       expect reply.text_at("code") == "term_settled"
     }
 
@@ -103,7 +100,7 @@ test "a settled term's holidays can't be changed, and another term's can" {
       ("delete from holiday where id = 1", "holiday_deleted"),
     ]
     for (change, rule) in refused { expect refusal_of(change) == "{rule}_while_open" }
-    expect unmark(elsewhere).status() == 204
+    expect unmark_holiday(elsewhere).status() == 204
   })
 }
 
@@ -115,7 +112,7 @@ fn outcome(teacher: Teacher) -> Text { figures(teacher, ["lines.0.sessions.5.sta
 test "a holiday calls off every group's class, and comes out of the months left until it's deleted" {
   with_mondays((term, ann, bo) => {
     before = [statement(ann).body, statement(bo).body]
-    holiday = mark(term)
+    holiday = mark_holiday(term)
     for teacher in [copy ann, copy bo] {
       expect scene.statuses(teacher, 7) == "overdue ".repeat(5) + "called_off overdue"
       expect statement(teacher).json_at("lines.0.sessions.5.holiday")
@@ -127,7 +124,7 @@ test "a holiday calls off every group's class, and comes out of the months left 
     expect figures(bo, ["expected"]) == "420.00"
       and amounts(bo, "planned") == "102.50 102.50 102.50"
 
-    expect unmark(holiday).status() == 204
+    expect unmark_holiday(holiday).status() == 204
     expect (figures(ann, ["expected"]), figures(bo, ["expected"])) == ("900.00", "450.00")
     expect [statement(ann).body, statement(bo).body] == before
   })
@@ -139,7 +136,7 @@ test "a holiday's classes are paid if its notice was short" {
     ("2026-10-05", "called_off 0.00", "called_off 0.00"),
   )
   with_mondays((term, ann, bo) => {
-    expect mark(term, notified_on).status() == 201
+    expect mark_holiday(term, notified_on).status() == 201
     expect outcome(ann) == hers and outcome(bo) == his
   })
 }
@@ -147,11 +144,11 @@ test "a holiday's classes are paid if its notice was short" {
 test "a cancellation's earlier notice counts, and outlasts the holiday" {
   with_mondays((term, ann, bo) => {
     expect scene.cancel(ann.sessions[5], "department", "2026-10-01").status() == 204
-    holiday = mark(term, "2026-10-06")
+    holiday = mark_holiday(term, "2026-10-06")
     expect outcome(ann) == "called_off 0.00" and outcome(bo) == "short_notice 30.00"
     expect scene.cancel(bo.sessions[5], "teacher").status() == 409
 
-    expect unmark(holiday).status() == 204
+    expect unmark_holiday(holiday).status() == 204
     expect outcome(ann) == "called_off 0.00" and outcome(bo) == "overdue 0.00"
   })
 }
@@ -159,16 +156,16 @@ test "a cancellation's earlier notice counts, and outlasts the holiday" {
 test "an absence on a holiday is neither paid nor owed" {
   with_mondays((term, ann, _) => {
     expect scene.cancel(ann.sessions[5], "teacher").status() == 204
-    holiday = mark(term, "2026-10-06")
+    holiday = mark_holiday(term, "2026-10-06")
     expect outcome(ann) == "called_off 0.00" and figures(ann, ["minutes_owed"]) == "1260"
-    expect unmark(holiday).status() == 204 and outcome(ann) == "absent 0.00"
+    expect unmark_holiday(holiday).status() == 204 and outcome(ann) == "absent 0.00"
   })
 }
 
 test "a holiday calls off classes and oral exams that are entered afterward, but not grading" {
   route = each("lines", "added-work")
   with_mondays((term, ann, _) => {
-    expect mark(term).status() == 201
+    expect mark_holiday(term).status() == 201
     for line in [
       scene.line_json("FR2", "2026-10-05T14:00", weeks: 3, rate: 40),
       scene.line_json("FR1", "2026-10-12T16:00", minutes: 30, work: "oral_exam", rate: 40),
@@ -186,7 +183,7 @@ test "a holiday calls off classes and oral exams that are entered afterward, but
 
 test "a holiday goes by a class's start" {
   with_mondays((term, ann, _) => {
-    expect mark(term).status() == 201
+    expect mark_holiday(term).status() == 201
     starts = ["11T23:59", "12T00:00", "12T10:30", "12T23:59", "13T00:00"]
     for start in starts {
       expect add_line(ann, scene.line_json("FR2", "2026-10-{start}", minutes: 1)).status() == 201
@@ -201,7 +198,7 @@ test "a holiday goes by a class's start" {
 test "teaching a holiday's class doesn't count, but a makeup for it does, and so does one that day" {
   with_mondays((term, ann, _) => {
     expect teach(ann, oct_12).status() == 201 and earned(ann) == "60.00"
-    expect mark(term).status() == 201 and earned(ann) == "0.00"
+    expect mark_holiday(term).status() == 201 and earned(ann) == "0.00"
     expect ann.client.get("/contracts/{ann.contract}/reports").text_at("items.0.problem")
       == "called_off"
 
@@ -215,14 +212,14 @@ test "teaching a holiday's class doesn't count, but a makeup for it does, and so
 test "a covered class stays covered on a holiday, and its substitute is paid for short notice" {
   with_mondays((term, ann, bo) => {
     expect scene.cover(ann, ann.sessions[5..6], bo.id, rate: 44).status() == 201
-    expect mark(term, "2026-10-09").status() == 201
+    expect mark_holiday(term, "2026-10-09").status() == 201
     expect outcome(ann) == "covered 0.00" and earned(bo) == "96.00"
   })
 }
 
 test "a class on a holiday can't be covered, and isn't handed on" {
   with_mondays((term, ann, bo) => {
-    expect mark(term, "2026-10-09").status() == 201
+    expect mark_holiday(term, "2026-10-09").status() == 201
     refused = scene.cover(ann, ann.sessions[5..6], bo.id, rate: 44)
     expect refused.status() == 409 and refused.text_at("code") == "session_is_off"
 
@@ -234,7 +231,7 @@ test "a class on a holiday can't be covered, and isn't handed on" {
 
 test "an absence is owed again if its makeup was ordered for a holiday" {
   fall.with_order(60, (term, ann) => {
-    expect mark(term, day: "2026-09-24").status() == 201
+    expect mark_holiday(term, day: "2026-09-24").status() == 201
     expect figures(ann, ["expected", "minutes_owed", "minutes_behind"]) == "0.00 90 90"
   })
 }
@@ -243,15 +240,15 @@ test "an ordered makeup that's taught on a holiday fills the absence, and isn't 
   named: Str? = each(none, fall.sep_7)
   fall.with_order((term, ann) => {
     expect teach(ann, fall.sep_24, makeup_for: named).status() == 201 and earned(ann) == "120.00"
-    holiday = mark(term, day: "2026-09-24")
+    holiday = mark_holiday(term, day: "2026-09-24")
     expect figures(ann, ["earned", "minutes_owed"]) == "60.00 0"
-    expect unmark(holiday).status() == 204 and earned(ann) == "120.00"
+    expect unmark_holiday(holiday).status() == 204 and earned(ann) == "120.00"
   })
 }
 
 test "a holiday changes nothing in another term, even for the same teacher and group" {
   with_mondays((term, ann, bo) => {
-    evenings = add_evening_term()
+    evenings = fall.add_term("Evenings")
     classes = scene.line_json("FR1", "2026-10-12T19:00", weeks: 2)
     elsewhere = teaching(scene.hire(evenings, ann.person()), classes)
     paths = [
@@ -261,7 +258,7 @@ test "a holiday changes nothing in another term, even for the same teacher and g
     ]
     before = paths.map(path => admin().get(path).body)
 
-    expect mark(term, each("2026-09-01", "2026-10-12")).status() == 201
+    expect mark_holiday(term, each("2026-09-01", "2026-10-12")).status() == 201
     expect scene.statuses(elsewhere, 1) == "overdue"
     expect paths.map(path => admin().get(path).body) == before
     expect scene.cover(elsewhere, elsewhere.sessions[..1], bo.id).status() == 201
@@ -272,7 +269,7 @@ test "a holiday changes nothing in another term, even for the same teacher and g
 
 test "a holiday at short notice doesn't pay a teacher for two classes at one time" {
   with_mondays((term, ann, bo) => {
-    expect mark(term, "2026-10-09").status() == 201
+    expect mark_holiday(term, "2026-10-09").status() == 201
     for at in [oct_12, "2026-10-12T10:29"] {
       refused = fall.add_class(ann, at, "FR2")
       expect earned(ann) == "60.00"
@@ -323,9 +320,9 @@ test "whatever a teacher has on a holiday, a new session that day has room just 
     })
 
     without = new_lines.map(line => has_room(ann, line))
-    expect mark(term, "2026-10-09").status() == 201
+    expect mark_holiday(term, "2026-10-09").status() == 201
     if eve_is_holiday {
-      expect mark(term, "2026-10-09", day: "2026-10-11").status() == 201
+      expect mark_holiday(term, "2026-10-09", day: "2026-10-11").status() == 201
     }
 
     expect new_lines.map(line => has_room(ann, line)) == without
@@ -338,7 +335,7 @@ test "a holiday's class isn't in the way of a new one that starts on an ordinary
       expect fall.add_class(ann, at, "FR2").status() == 201
     }
 
-    expect mark(term).status() == 201
+    expect mark_holiday(term).status() == 201
     for at in ["2026-10-11T23:30", "2026-10-13T00:30"] {
       expect fall.add_class(ann, at, "FR3").status() == 201
     }
@@ -350,7 +347,7 @@ test "a holiday's class isn't in the way of a new one that starts on an ordinary
 test "a contract that's settled alone keeps its holidays, while they change for everyone else" {
   with_mondays((term, ann, bo) => {
     for day in ["05", "12"] { expect teach(ann, "2026-10-{day}T09:00").status() == 201 }
-    holiday = mark(term, "2026-10-06")
+    holiday = mark_holiday(term, "2026-10-06")
     expect leaving.end(ann, "teacher").status() == 201
     lines = statement(ann).json_at("lines")
     expect leaving.settle_alone(ann).json_at("earned") == "120.00"
@@ -358,11 +355,12 @@ test "a contract that's settled alone keeps its holidays, while they change for 
 
     paths = ["/contracts/{ann.contract}", "/contracts/{ann.contract}/reports"]
     before = paths.map(path => ann.client.get(path).body)
-    expect unmark(holiday).status() == 204 and mark(term, day: "2026-10-05").status() == 201
+    expect unmark_holiday(holiday).status() == 204
+      and mark_holiday(term, day: "2026-10-05").status() == 201
     expect scene.statuses(bo, 6) == "overdue ".repeat(4) + "called_off overdue"
 
     // She was paid for teaching on the 5th, and not on the 12th.
-    elsewhere = scene.hire(add_evening_term(), ann.person())
+    elsewhere = scene.hire(fall.add_term("Evenings"), ann.person())
     expect teach(elsewhere, "2026-10-05T09:00").text_at("code") == "overlaps"
     expect teach(elsewhere, oct_12).status() == 201
     expect paths.map(path => ann.client.get(path).body) == before
@@ -375,7 +373,11 @@ test "a holiday that races a contract's own settlement is in both its pay and it
     expect leaving.end(ann, "teacher").status() == 201
     replies = tasks.map_index(2, i => {
       if (i == 0) == holiday_waits { scenarios.wait(delay) }
-      if i == 0 { mark(term, "2026-10-06").status() } else { leaving.settle_alone(ann).status() }
+      if i == 0 {
+        mark_holiday(term, "2026-10-06").status()
+      } else {
+        leaving.settle_alone(ann).status()
+      }
     })
 
     expect replies == [201, 201]

@@ -40,17 +40,3 @@ pub fn hand_on(teacher: Teacher, colleague_id: Int) -> Reply {
   body = json.object().put("teacher_id", colleague_id).put("hourly_rate", 44)
   admin().post("/lines/{teacher.line}/substitutions", body.finish())
 }
-
-// Some fields of a teacher's statement.
-pub fn figures(teacher: Teacher, fields: [Str]) -> Text {
-  shown = scene.statement(teacher)
-  fields.map(field => shown.text_at(field)).join(" ")
-}
-
-// Each contract in a payroll or a term's settlement, with its amount.
-pub fn items(reply: Reply) -> List<(Int, Text)> {
-  List.filled_by(
-    reply.int_at("items.size"),
-    i => (reply.int_at("items.{i}.contract_id"), reply.json_at("items.{i}.amount")),
-  )
-}

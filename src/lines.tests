@@ -3,7 +3,7 @@ import server/scenarios
 import server/test_db
 import ./fall { earned, sep_24, sep_7, teach }
 import ./scene {
-  add_line, add_person, add_term, admin, hire, line_json, report, statement, with_class,
+  add_line, add_person, add_term, admin, figures, hire, line_json, report, statement, with_class,
   with_server,
 }
 
@@ -130,10 +130,9 @@ test "added work that's sent again with its idempotency key is added once" {
 
 // The statuses of the missed class and its order, the pay earned, and the minutes owed.
 fn outcome(teacher: scene.Teacher) -> Text {
-  shown = statement(teacher)
-  ["lines.0.sessions.0.status", "lines.1.sessions.0.status", "earned", "minutes_owed"]
-    .map(field => shown.json_at(field).replace(`"`, ""))
-    .join(" ")
+  figures(teacher, [
+    "lines.0.sessions.0.status", "lines.1.sessions.0.status", "earned", "minutes_owed",
+  ])
 }
 
 test "a report that names an order fills the order and the missed class" {

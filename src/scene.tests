@@ -140,6 +140,12 @@ pub fn report(
 
 pub fn statement(teacher: Teacher) -> Reply { teacher.client.get("/contracts/{teacher.contract}") }
 
+// Some fields of a teacher's statement.
+pub fn figures(teacher: Teacher, fields: [Str]) -> Text {
+  shown = statement(teacher)
+  fields.map(field => shown.text_at(field)).join(" ")
+}
+
 // The amounts in one of a statement's lists.
 pub fn amounts(teacher: Teacher, list: Str) -> Text {
   shown = statement(teacher)
@@ -180,6 +186,14 @@ pub fn pay_for(term: Int, month: Str) -> Reply {
 }
 
 pub fn settle(term: Int) -> Reply { admin().post("/terms/{term}/settlement", "") }
+
+// Each contract in a payroll or a term's settlement, with its amount.
+pub fn items(reply: Reply) -> List<(Int, Text)> {
+  List.filled_by(
+    reply.int_at("items.size"),
+    i => (reply.int_at("items.{i}.contract_id"), reply.json_at("items.{i}.amount")),
+  )
+}
 
 // Sends a statement past the server, as a route that's added later might, and returns the name of
 // the rule or constraint that refused it.

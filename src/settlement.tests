@@ -1,10 +1,10 @@
 import keys
 import tasks
 import server/scenarios
-import ./leaving { end, figures, items, settle_alone, with_term }
+import ./leaving { end, settle_alone, with_term }
 import ./scene {
-  add_line, add_person, admin, amounts, cancel, pay_for, refusal_of, report, settle, skip_to,
-  statement, teaching, with_class,
+  add_line, add_person, admin, amounts, cancel, figures, items, pay_for, refusal_of, report, settle,
+  skip_to, statement, teaching, with_class,
 }
 import ./fall
 
@@ -237,7 +237,7 @@ test "an ended contract is settled once, after the days for reporting, in place 
 
 test "neither a payroll nor the term's settlement lists a contract that was settled alone" {
   with_term((term, ann, bo) => {
-    for month in ["2026-10", "2026-11"] { expect pay_for(term, month).status() == 201 }
+    fall.pay_months(term, from: 10, through: 11)
     expect end(ann, "teacher").status() == 201 and settle_alone(ann).status() == 201
     expect figures(ann, ["earned", "settlement"]) == "420.00 -255.00"
 
@@ -346,8 +346,7 @@ test "a contract that's settled alone keeps its closures, and holds just the min
         .status()
       == 201
 
-    dates = `{"name":"Evenings","starts_on":"2026-09-01","ends_on":"2026-12-18"}`
-    elsewhere = scene.hire(admin().post("/terms", dates).int_at("id"), ann.person())
+    elsewhere = scene.hire(fall.add_term("Evenings"), ann.person())
     expect fall.teach(elsewhere, "2026-10-05T09:00").text_at("code") == "overlaps"
     expect fall.teach(elsewhere, "2026-10-19T09:00").status() == 201
     expect paths.map(path => ann.client.get(path).body) == before
@@ -450,7 +449,7 @@ test "one later cover holds up settling alone, until it can no longer be handed 
 test "a later cover doesn't hold up its own teacher's settlement, or the term's" {
   with_leaving_substitute((term, ann, _) => {
     expect end(ann, "teacher").status() == 201 and settle_alone(ann).status() == 201
-    for month in ["10", "11", "12"] { expect pay_for(term, "2026-{month}").status() == 201 }
+    fall.pay_months(term, from: 10)
     expect settle(term).status() == 201
   })
 }

@@ -2,11 +2,11 @@ import keys
 import sql
 import tasks
 import server/scenarios
-import ./fall { earned, mark, oct_12, sep_7, teach, unmark }
-import ./leaving { end, figures, hand_on, settle_alone }
+import ./fall { earned, mark_holiday, oct_12, sep_7, teach, unmark_holiday }
+import ./leaving { end, hand_on, settle_alone }
 import ./scene {
-  add_person, add_teacher, admin, amounts, cancel, cover, covering, refusal_of, report, statement,
-  statuses, take_back, teaching, with_class,
+  add_person, add_teacher, admin, amounts, cancel, cover, covering, figures, refusal_of, report,
+  statement, statuses, take_back, teaching, with_class,
 }
 
 with scenarios
@@ -234,8 +234,8 @@ fn with_settled_substitute(ended_by: Str, play: fn(Int, scene.Teacher, scene.Tea
   fall.with_classes(15, (term, ann) => {
     bo = covering(ann, ann.sessions[7..8], add_person("bo"), rate: 44)
     expect end(bo, ended_by, "2026-10-20").status() == 201
-    holiday = mark(term, "2026-10-20", day: "2026-10-26")
-    expect settle_alone(bo).status() == 201 and unmark(holiday).status() == 204
+    holiday = mark_holiday(term, "2026-10-20", day: "2026-10-26")
+    expect settle_alone(bo).status() == 201 and unmark_holiday(holiday).status() == 204
     play(term, ann, bo)
   })
 }
@@ -247,10 +247,7 @@ test "a class that a settled substitute wasn't paid for goes back, and their sta
     expect teach(ann, oct_26).status() == 201 and earned(ann) == "60.00"
     expect statement(bo).body == before
 
-    for month in ["09", "10", "11", "12"] {
-      expect scene.pay_for(term, "2026-{month}").status() == 201
-    }
-
+    fall.pay_months(term, from: 9)
     expect scene.settle(term).status() == 201 and statement(bo).body == before
   })
 }
@@ -365,10 +362,7 @@ test "a class that's taken back from a settled substitute can be covered again, 
     expect teach(ann, oct_26).text_at("problem") == "covered_by_colleague"
     expect teach(cy, oct_26).status() == 201
 
-    for month in ["09", "10", "11", "12"] {
-      expect scene.pay_for(term, "2026-{month}").status() == 201
-    }
-
+    fall.pay_months(term, from: 9)
     expect scene.settle(term).status() == 201
     expect earned(cy) == "66.00" and earned(ann) == "0.00" and statement(bo).body == before
   })
@@ -378,7 +372,7 @@ test "a makeup in the time of a covered class on a holiday counts once that clas
   fall.with_classes(15, (term, ann) => {
     expect cancel(ann.sessions[4], "teacher").status() == 204
     expect cover(ann, ann.sessions[5..6], add_person("bo").id, rate: 44).status() == 201
-    expect mark(term).status() == 201
+    expect mark_holiday(term).status() == 201
     makeup = teach(ann, oct_12, makeup_for: "2026-10-05T09:00")
     expect makeup.text_at("problem") == "covered_by_colleague" and earned(ann) == "0.00"
 
@@ -425,7 +419,8 @@ test "the database frees a substitute's session only if it's later, and they wer
     free_later: Sql = "update session set covered_by = null where id = 8"
     expect refusal_of(free_later) == "substitute_takes_over_or_left"
 
-    expect mark(term, day: "2026-10-26").status() == 201 and settle_alone(bo).status() == 201
+    expect mark_holiday(term, day: "2026-10-26").status() == 201
+      and settle_alone(bo).status() == 201
     expect refusal_of("update session set covered_by = null where id = 7")
       == "substitute_takes_over_or_left"
     expect refusal_of(free_later) == "nothing"
@@ -457,11 +452,11 @@ test "an absence is owed again while its covered makeup is on a holiday, even if
   is_reported = each(false, true)
   with_covered_order((term, ann, bo) => {
     if is_reported { expect teach(bo, "2026-10-12T14:00").status() == 201 }
-    holiday = mark(term)
+    holiday = mark_holiday(term)
     expect owed(ann) == "90 90"
     shown = add_person("hana", "head").client.get("/terms/{term}/overview")
     expect [0, 1].map(i => shown.json_at("teachers.{i}.hours_owed")) == ["1.50", "0.00"]
-    expect unmark(holiday).status() == 204 and owed(ann) == "0 0"
+    expect unmark_holiday(holiday).status() == 204 and owed(ann) == "0 0"
   })
 }
 
@@ -499,17 +494,12 @@ test "a covered makeup goes by its last substitute, who may have left" {
 
 // He leaves on the day of the makeup, which he has taught.
 test "a substitute who was settled alone keeps the holidays and closures that they had then" {
-  (is_holiday, was_off) = (each(true, false), each(true, false))
+  (way, was_off) = (each(fall.DayOff.all), each(true, false))
   with_covered_order((term, ann, bo) => {
     expect teach(bo, "2026-10-12T14:00").status() == 201
     expect end(bo, "teacher", last_day: "2026-10-12").status() == 201
     if not was_off { expect settle_alone(bo).json_at("earned") == "66.00" }
-    path = if is_holiday {
-      fall.add_holiday(term, "2026-09-01")
-    } else {
-      fall.add_closure(term, "2026-09-01")
-    }
-
+    path = fall.call_off_oct_12(term, way, "2026-09-01")
     if was_off {
       expect settle_alone(bo).json_at("earned") == "0.00" and admin().delete(path).status() == 204
     }
