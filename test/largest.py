@@ -24,6 +24,11 @@ def timed(method, path, body=None, **options):
     return reply
 
 
+def add_longest_term(name):
+    """Adds a term of 24 months from START, and returns its id."""
+    return ok("POST", "/terms", {"name": name, "starts_on": "2020-01-01", "ends_on": "2021-12-31"})["id"]
+
+
 def add_reports(term):
     """Gives each contract 1,999 reports of an hour's grading, which would take long by HTTP."""
     statement = f"""
@@ -35,7 +40,7 @@ def add_reports(term):
 
 
 def run(teacher_count):
-    term = ok("POST", "/terms", {"name": "Long", "starts_on": "2020-01-01", "ends_on": "2021-12-31"})["id"]
+    term = add_longest_term("Long")
     batches = [{"at": at(12 * n), "minutes": 60_000} for n in range(1000)]
     line = {"group": "FR1", "work": "grading", "hourly_rate": 1_000_000, "sessions": batches}
     for n in range(teacher_count):
@@ -67,7 +72,7 @@ def run(teacher_count):
 
 def run_makeups():
     """One contract has 400 absences, an order for each, 200 covered classes and 2,000 makeups."""
-    term = ok("POST", "/terms", {"name": "Makeups", "starts_on": "2020-01-01", "ends_on": "2021-12-31"})["id"]
+    term = add_longest_term("Makeups")
     (teacher, token, contract), (colleague, _, _) = add_teacher("absent", term), add_teacher("cover", term)
     line = {"group": "FR1", "work": "class", "hourly_rate": 60}
     classes = [{"at": at(n), "minutes": 60} for n in range(600)]
@@ -96,7 +101,7 @@ def run_makeups():
 
 def run_ending():
     """A teacher with 1,000 classes and 2,000 reports leaves. All but 20 classes are handed on."""
-    term = ok("POST", "/terms", {"name": "Ending", "starts_on": "2020-01-01", "ends_on": "2021-12-31"})["id"]
+    term = add_longest_term("Ending")
     (teacher, token, contract), (colleague, _, _) = add_teacher("leaves", term), add_teacher("stays", term)
     classes = [{"at": at(n), "minutes": 60} for n in [*range(20), *range(2400, 3380)]]
     line = {"group": "FR1", "work": "class", "hourly_rate": 60, "sessions": classes}
@@ -125,7 +130,7 @@ def run_ending():
 
 def run_holidays():
     """All 731 days are holidays. A substitute has 500 covers, 500 orders and 2,000 reports, and leaves."""
-    term = ok("POST", "/terms", {"name": "Holidays", "starts_on": "2020-01-01", "ends_on": "2021-12-31"})["id"]
+    term = add_longest_term("Holidays")
     (_, _, first), (teacher, token, contract) = add_teacher("away", term), add_teacher("substitute", term)
     line = {"group": "FR1", "work": "class", "hourly_rate": 60}
     classes = [{"at": at(24 * (231 + n)), "minutes": 60} for n in range(500)]
@@ -162,7 +167,7 @@ def run_holidays():
 
 def run_covered_orders(substitutes):
     """A teacher has 500 absences and an order for each. The orders go from one substitute to the next."""
-    term = ok("POST", "/terms", {"name": "Covers", "starts_on": "2020-01-01", "ends_on": "2021-12-31"})["id"]
+    term = add_longest_term("Covers")
     _, token, contract = add_teacher("absent", term)
     line = {"group": "FR1", "work": "class", "hourly_rate": 60}
     classes = [{"at": at(n), "minutes": 60} for n in range(500)]
