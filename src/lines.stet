@@ -197,8 +197,8 @@ pub fn check_makeup(work: Work, at: LocalTime, missed: LocalTime) {
 fn clash(new: Session, other: Session, is_on_holiday: Bool) -> Bool {
   if new.at == other.at and new.work == other.work and new.group == other.group { return true }
   if new.work == :grading or other.work == :grading { return false }
-  is_in_the_way = if is_on_holiday { other.is_on_but_for_holiday() } else { other.is_on() }
-  is_in_the_way and other.ending() is none and new.overlaps(other.at, other.minutes)
+  if not new.overlaps(other.at, other.minutes) { return false }
+  other.obstacles().are_at_most(if is_on_holiday { [:holiday] } else { [] })
 }
 
 pub fn find_open(admin: Administrator, edit tx: Tx, id: Int) -> (Line, Book) {
