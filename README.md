@@ -1,31 +1,74 @@
 # Level pay for language teachers
 
-An HTTP service on Postgres that pays a language department's hourly teachers in even monthly installments. Teachers report what they taught. Administrators record cancellations, holidays, closed and merged groups, substitutions, added work and contracts that end early. The service matches the two, decides which missed sessions are still payable, and spreads what remains over the months left. It records payments, and moves no money.
+This is an HTTP service, on Postgres, that pays a language department's hourly teachers in even monthly installments. Teachers report what they taught, and administrators record what changed. The service matches the two, decides which missed classes are still paid, and spreads the remaining pay over the months that are left. The department head sees the hours that are still owed, and who is likely to end the term overpaid. It records payments, and moves no money.
 
-[NOTES.md](NOTES.md) has the rules that must always hold, and the finer ones.
+[NOTES.md](NOTES.md) has the rules that must always hold, and the finer ones that aren't given here.
+
+## How it works
+A teacher has one **contract** in each term. Each **line** of it is one kind of work for one **group** of students, at one hourly rate. A line lists its **sessions**, and a session is a class, an oral exam or a batch of grading.
+
+The teacher sends a **report** of each piece of work once it's over. Their **statement** shows what became of each session, and what they've been paid. Each month an administrator runs the **payroll**, which pays every teacher an **installment**. When the term is over, the **settlement** pays or takes back the difference between those installments and what each teacher earned.
+
+A term seldom goes as planned, so these can be recorded too:
+- A **cancellation** calls off one session. It's an **absence** if the teacher is the one who cancels.
+- A **holiday** calls off the classes and oral exams of one day. A **closure** calls off a group's sessions from some day on, as when it's merged into another group.
+- A **makeup** is taught in place of a missed session, and earns that session's pay. If the department wants to pay for it as extra work too, it enters an **order**, which is an added session that names the missed one.
+- A **cover** gives a session to a colleague, its **substitute**, who gets it as a session of their own. It can be **taken back** for its own teacher.
+- An **ending** gives a contract a last day before the term is over. The sessions after that day are its **later sessions**, and covering all that are left of a line's is called **handing it on**. An ended contract can be **settled alone**, without waiting for the term's settlement.
 
 ## Running it
-Build it with `stet build`, and give it an empty database on Postgres 14 or later:
-
-    export ADMIN_TOKEN=$(openssl rand -hex 16)
-    DATABASE_URL='postgres://app@localhost/app' TIME_ZONE=Europe/Berlin tmp/main
-
-It listens on 127.0.0.1:8080, unless HOST or PORT says otherwise. Times are on the department's clock, which is UTC without TIME_ZONE. Here's a short term, from another shell with the same ADMIN_TOKEN:
+Build the server with `stet build`. To try it out, start it on a throwaway database. That needs Postgres to be installed, and curl 7.82 or later.
 
 ```sh
-as() { token=$1 path=$2; shift 2; curl -s -w '\n' -H "Authorization: Bearer $token" "127.0.0.1:8080$path" "$@"; }
-as $ADMIN_TOKEN /accounts --json '{"name": "Ann", "role": "teacher"}'
-ANN=$(as $ADMIN_TOKEN /accounts/2/token -X POST | cut -d'"' -f4)
-as $ADMIN_TOKEN /terms --json '{"name": "Fall", "starts_on": "2026-09-01", "ends_on": "2026-11-30"}'
-as $ADMIN_TOKEN /terms/1/contracts --json '{"teacher_id": 2}'
-as $ADMIN_TOKEN /contracts/1/lines --json '{"group": "FR1", "work": "class", "hourly_rate": 40,
-  "sessions": [{"at": "2026-09-07T09:00", "minutes": 90, "weeks": 12}]}'
-as $ANN /contracts/1/reports --json '{"group": "FR1", "work": "class", "at": "2026-09-07T09:00", "minutes": 90}'
-as $ADMIN_TOKEN /terms/1/payrolls --json '{"month": "2026-09"}'    # 240.00 of 720.00
-as $ADMIN_TOKEN /terms/1/closures --json '{"group": "FR1", "from": "2026-10-26", "notified_on": "2026-10-22"}'
-as $ANN /contracts/1    # October 26 is paid for short notice, and 120.00 is planned for each month left
-as $ADMIN_TOKEN /terms/1/overview
+export ADMIN_TOKEN=$(openssl rand -hex 16)
+DATA=$(mktemp -d) kit/bin/with-database tmp/main 2> server.log &
+curl -s --retry 60 --retry-connrefused --retry-delay 1 127.0.0.1:8080/healthz
 ```
+
+Then run a short term in the same shell. Ann is to teach 12 classes that are worth 60.00 each, but her group closes, and she misses one.
+
+```sh
+as() { token=$1 route=$2; shift 2; curl -s -w '\n' -H "Authorization: Bearer $token" "127.0.0.1:8080$route" "$@"; }
+
+# Hire Ann, and pay September. That's 240.00, a third of 720.00.
+as "$ADMIN_TOKEN" /accounts --json '{"name": "Ann", "role": "teacher"}'
+ANN=$(as "$ADMIN_TOKEN" /accounts/2/token -X POST | cut -d'"' -f4)
+as "$ADMIN_TOKEN" /terms --json '{"name": "Fall", "starts_on": "2026-09-01", "ends_on": "2026-11-30"}'
+as "$ADMIN_TOKEN" /terms/1/contracts --json '{"teacher_id": 2}'
+as "$ADMIN_TOKEN" /contracts/1/lines --json '{"group": "FR1", "work": "class", "hourly_rate": 40,
+  "sessions": [{"at": "2026-09-07T09:00", "minutes": 90, "weeks": 12}]}'
+as "$ADMIN_TOKEN" /terms/1/payrolls --json '{"month": "2026-09"}'
+
+# She reports six classes, but never October 19.
+for day in 09-07 09-14 09-21 09-28 10-05 10-12; do
+  as "$ANN" /contracts/1/reports --json '{"group": "FR1", "work": "class", "at": "2026-'$day'T09:00", "minutes": 90}'
+done
+
+# Her group closes. October 26 is paid for short notice, so 120.00 is planned for each month left.
+as "$ADMIN_TOKEN" /terms/1/closures --json '{"group": "FR1", "from": "2026-10-26", "notified_on": "2026-10-22"}'
+as "$ANN" /contracts/1
+
+# The overview shows that she owes 1.50 hours, and is likely to be overpaid by 60.00.
+as "$ADMIN_TOKEN" /terms/1/overview
+
+# She's paid 480.00 in all and has earned 420.00, so the settlement takes back 60.00.
+as "$ADMIN_TOKEN" /terms/1/payrolls --json '{"month": "2026-10"}'
+as "$ADMIN_TOKEN" /terms/1/payrolls --json '{"month": "2026-11"}'
+as "$ADMIN_TOKEN" /terms/1/settlement -X POST
+```
+
+Stop the server with `kill $!`.
+
+For real use, run `tmp/main` itself with these settings. It creates and upgrades its own tables as it starts, and several copies can share one database.
+
+| Setting | What it is |
+|-|-|
+| `DATABASE_URL` | A database on Postgres 14 or later, which is empty at first, such as `postgres://app@localhost/app` |
+| `ADMIN_TOKEN` | The first administrator's bearer token, of at least 16 bytes |
+| `TIME_ZONE` | The department's clock, such as `Europe/Berlin`, which all times are on. It's UTC by default |
+| `HOST`, `PORT` | Where it listens, which is 127.0.0.1:8080 by default |
+
+**Never run an older release on today's database,** and stop every old copy when you upgrade. An older release may start without complaint, and ignore the records that it doesn't know about. One from before there were holidays would settle a term without the pay for them, and a settlement is final.
 
 ## Routes
 A `teacher` sees only their own contracts. Staff, who are the `head` and each `administrator`, see everyone's. Fields in brackets are optional. A write that's repeated with the same `Idempotency-Key` header is done once, apart from replacing a token.
@@ -39,7 +82,7 @@ A `teacher` sees only their own contracts. Staff, who are the `head` and each `a
 | `GET /terms`, `/terms/:id/closures`, `/terms/:id/holidays` | anyone signed in | |
 | `POST /terms/:id/contracts` | administrator | `teacher_id` |
 | `GET /contracts` | teacher, staff | [`?term_id=`] |
-| `GET /contracts/:id` | teacher, staff | The statement, described below |
+| `GET /contracts/:id` | teacher, staff | The statement |
 | `POST /contracts/:id/lines` | administrator | `group`, `work` (`class`, `oral_exam` or `grading`), `hourly_rate`, and `sessions`, each with `at`, `minutes`, [`weeks`]. For grading, `at` is when it's due |
 | `POST /contracts/:id/added-work` | administrator | The same. A session with `makeup_for`, the start of a missed one, orders that makeup as extra work. It can't name another order |
 | `POST /lines/:id/substitutions` | administrator | `teacher_id`, `hourly_rate`, `session_ids`. It adds a line to the colleague's contract. For an ended contract, leave out `session_ids` to hand on the line's later sessions |
@@ -61,6 +104,8 @@ A `teacher` sees only their own contracts. Staff, who are the `head` and each `a
 
 Accounts, terms, closures, holidays and contracts come 100 to a page. Pass a reply's `next` as `?after=`.
 
+## The rules
+### Statements
 A statement has the `installments` that were paid, those that are `planned`, and at last the `settlement`. The plan pays out `expected`. If overdue sessions are never reported, the teacher ends with `likely`, and the settlement always brings the total to `earned`. A session's `status` is `worked`, or else says what becomes of the minutes that weren't:
 
 | Status | Meaning | `earned` | `likely` | `expected` | Owed |
@@ -72,25 +117,48 @@ A statement has the `installments` that were paid, those that are `planned`, and
 | `called_off` | It's off, and isn't payable | | | | |
 | `covered` | A colleague has it | | | | |
 
-From an `absent` session's unworked minutes, the minutes still owed on its orders and those of its orders that a colleague has are taken off, down to zero. Only the rest is owed or behind. A covered order isn't taken off while its last substitute's session is on a holiday, closed, canceled by the department or after their `last_day`, whatever they've reported.
+Part of a class is recorded by a short report, with no absence. It earns its minutes, and the rest stays owed.
+
+### Sessions that are called off
+A class or an oral exam is still paid if the department called it off with less than `notice_days` of notice, whether by a cancellation, a holiday, a closure or an ending. If it was called off in several ways, the earliest notice counts. Grading that's called off is never paid for short notice, and an absence is never paid, so there's no sick pay.
+
+A class or an oral exam that starts on a holiday is treated as if the department had canceled it with that notice, and shows the `day` and `notified_on` as its `holiday`. An absence on that day becomes `called_off`, a covered session stays `covered`, and grading is left alone. A new session on a holiday gets 409 `double_booked` if it would have without the holiday.
 
 A session that a holiday or a closure called off can still be canceled, by either party, if `notified_on` is before that of each of them. That counts as if it had been entered first. With the same day's notice or later, or if the session is covered or already canceled, it gets 409 `session_is_off`.
 
-Part of a class is recorded by a short report, with no absence. It earns its minutes, and the rest stays owed.
+### Makeups and orders
+A teacher reports a makeup with `makeup_for`, and it fills the session that it replaces. If it carries out an order, it fills the order too, and both are paid.
 
-A class or an oral exam that starts on a holiday has the `day` and `notified_on` as its `holiday`, and is treated as if the department had canceled it with that notice. An absence becomes `called_off`, a covered session stays `covered`, and grading is left alone. A new one on a holiday gets 409 `double_booked` if it would have without the holiday.
+An absence and its orders are owed only once. So the minutes that are still owed on its orders, and those of its orders that a substitute has, are taken off the absence's unworked minutes, down to zero. A covered order isn't taken off while its last substitute's session is on a holiday, closed, canceled by the department or after their `last_day`, whatever they've reported.
 
-An ended contract's statement has its `ending`. Its later sessions, those after `last_day`, are `called_off` if the teacher ended it. If the department did, it's as if their group had closed the next day, so some may be `short_notice`. Covered ones stay `covered`. The plan stops at the month of `last_day`, and if that has been paid, the difference waits for the settlement.
+### Covers
+A covered session is paid to its substitute, at the rate that was entered for the cover, and not to its own teacher. The substitute's session can be covered in turn.
 
-A session that's taken back is its own teacher's again, as if the substitution had been deleted. The substitute loses it, and its line if that's then empty. An uncovered session gets 404. It's 409 if the substitute has worked any of it (`already_reported`), if someone covers it for them (`session_is_off`), or if its own teacher's contract is settled.
+A session that's taken back is its own teacher's again, as if the substitution had been deleted. The substitute loses it, and its line if that's then empty. Taking back gets 404 if the session isn't covered. It gets 409 if the substitute has worked any of it (`already_reported`), if someone covers it for them (`session_is_off`), or if its own teacher's contract is settled.
 
-If the substitute was settled alone, only a session after their `last_day` that they were paid nothing for can be taken back, and their statement goes on listing it. Any other gets 409 `contract_settled`. The way round is to give its own teacher added work that starts a minute later, which they report at that time.
+### Contracts that end early
+An ended contract's statement has its `ending`. If the teacher ended it, its later sessions are `called_off`. If the department did, it's as if their group had closed the next day, so some may be `short_notice`. Covered ones stay `covered`. The plan stops at the month of `last_day`, and if that has been paid, the difference waits for the settlement.
 
-Once a contract is settled, its `earned` and `likely` are the earned pay that was settled, in the statement and the overview, and `expected` is no less. Its lines, sessions, minutes owed and reports show today's matching, so if a rule has changed since, the lines may not add up to `earned`. An ended one has no minutes owed or behind. One that's settled alone goes on showing its holidays and its groups' closures as they were then.
+### Settled contracts
+Once a contract is settled, its `earned` and `likely` are the earned pay that was settled, in the statement and the overview, and `expected` is no less. Its lines, sessions, minutes owed and reports show today's matching, so if a rule has changed since, the lines may not add up to `earned`. An ended one has no minutes owed or behind, though its sessions keep their statuses. One that's settled alone goes on showing its holidays and its groups' closures as they were then.
+
+If a substitute was settled alone, a session can be taken back from them only if it's a later one that they were paid nothing for, and their statement goes on listing it. Any other gets 409 `contract_settled`. The way round is to give its own teacher added work that starts a minute later, which they report at that time.
+
+## Known limits
+These follow from the rules, and an administrator has to watch for them.
+
+- **A makeup needs no approval.** A class that was called off in good time, even by a holiday, is paid if its teacher reports a makeup for it that starts a minute later.
+- **A teacher who leaves can claim their later classes as makeups,** on or before their last day. They're paid for them, the overview shows no problem, and those classes can't be handed on.
+- **Handing on skips a session that its teacher worked any part of,** and doesn't say so. Nobody owes the rest of it, so the head doesn't see that it has no teacher.
+- **Grading that a substitute has begun can't be handed on or taken back** while their report stands. If they leave and are settled, nobody owes the rest, and its own teacher earns nothing for it.
+- **Grading that was done before its batch was canceled can go unpaid.** A report doesn't name its batch, so it fills an earlier one first, and the work on that earlier batch then finds it full.
+- **Settling alone before handing on can pay two teachers for a class.** The one who left keeps their pay for short notice, and a colleague can then only be given the class as added work, which is paid too.
+- **A holiday that's entered late misses a contract that was settled alone.** Its class that day isn't paid for short notice, and nothing warns of that.
+- **A teacher can't have the same work for one group twice at one time,** even if one of the two is canceled, or both are grading. That gets 409 `double_booked`. Added work can be moved by a minute, but a cover can't.
 
 ## What's proved, checked and tested
 ### Proved
-These hold for any call that returns.
+`stet prove` shows that these hold for every input, in any call that returns.
 
 **Matching reports**
 - A class or an oral exam counts as worked for exactly the minutes that were reported for it, up to its length. If it was canceled or is on a holiday, only a makeup counts.
@@ -135,6 +203,7 @@ These are checked at each commit, whichever route makes it.
 - A teacher's reports never overlap in time, apart from minutes that one has freed. A report can still free minutes after its contract is settled, which changes no figure. Where an upgrade has saved the minutes that it was paid for, those are never freed or changed.
 
 ### Only tested
+`stet test --scripts` tries these on many cases, but nothing proves them.
 - That the queries load the right records and unpaid months, that the inserts save what they're given, and that replies show the figures that were worked out.
 - Which requests are accepted, including when `notified_on` is needed, and which sessions a report's `credits` and `problem` name.
 - Which sessions are handed on, when settling alone waits for that, that an ending changes no colleague's pay, and that a contract that's settled alone keeps its statement when its groups close or reopen, or holidays change.
@@ -145,4 +214,4 @@ These are checked at each commit, whichever route makes it.
 - Who may see and do what. Every route is tried as each kind of caller. The one field that isn't is `makeup_for` on a contract's own line, which is always refused.
 - That nothing a teacher is sent depends on a colleague's rate or pay. A term is played twice with different pay for the colleague, and the teacher's replies are compared byte for byte. Their timing isn't, and gaps in ids do show how many records other people have.
 
-Generated terms, with three teachers, every kind of work, short reports, holidays, endings, covers that are taken back, undoing and a moving clock, are compared with a plain model after each step, on every statement and the head's overview. Other tests search for requests that break a rule of the database, inject faults into a payroll, race two copies of the server, race a contract's own settlement and the taking back of a cover with other changes, and settle a term while a teacher keeps reporting. slow/full_term.py pays the largest term that the quotas allow, at 5 to 8 s a month. If none of its reports count, that can take two minutes, and a settlement that takes over 15 s needs a time when nobody is reporting.
+Generated terms, with three teachers, every kind of work, short reports, holidays, endings, covers that are taken back, undoing and a moving clock, are compared with a plain model after each step, on every statement and the head's overview. Other tests search for requests that break a rule of the database, inject faults into a payroll, race two copies of the server, race a contract's own settlement and the taking back of a cover with other changes, settle a term while a teacher keeps reporting, and run the example above. slow/full_term.py pays the largest term that the quotas allow, at 5 to 8 s a month. If none of its reports count, that can take two minutes, and a settlement that takes over 15 s needs a time when nobody is reporting.
