@@ -1,6 +1,6 @@
-// A slow, plain model of a term, written from NOTES.md. It shares no code with the server. Days
-// count from March 1, times are minutes from its start, and money is in cents. Each change returns
-// the status that the server should answer with.
+// A slow, plain model of a term, written from README.md and NOTES.md. It shares no code with the
+// server. Days count from March 1, times are minutes from its start, and money is in cents. Each
+// change returns the status that the server should answer with.
 
 pub const notice_days = 3
 
