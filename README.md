@@ -214,4 +214,4 @@ These are checked at each commit, whichever route makes it.
 - Who may see and do what. Every route is tried as each kind of caller. The one field that isn't is `makeup_for` on a contract's own line, which is always refused.
 - That nothing a teacher is sent depends on a colleague's rate or pay. A term is played twice with different pay for the colleague, and the teacher's replies are compared byte for byte. Their timing isn't, and gaps in ids do show how many records other people have.
 
-Generated terms, with three teachers, every kind of work, short reports, holidays, endings, covers that are taken back, undoing and a moving clock, are compared with a plain model after each step, on every statement and the head's overview. Other tests search for requests that break a rule of the database, inject faults into a payroll, race two copies of the server, race a contract's own settlement and the taking back of a cover with other changes, settle a term while a teacher keeps reporting, and run the example above. slow/full_term.py pays the largest term that the quotas allow, at 5 to 8 s a month. If none of its reports count, that can take two minutes, and a settlement that takes over 15 s needs a time when nobody is reporting.
+Generated terms, with three teachers, every kind of work, short reports, holidays, endings, covers that are taken back, undoing and a moving clock, are compared with a plain model after each step, on every statement and the head's overview. Other tests search for requests that break a rule of the database, inject faults into a payroll, race two copies of the server, race a contract's own settlement and the taking back of a cover with other changes, settle a term while a teacher keeps reporting, and run the example above. slow/full_term.py pays the largest term that the quotas allow, at 5 to 12 s a month, depending on the machine. If none of its reports count, that can take two minutes, and a settlement that takes over 15 s needs a time when nobody is reporting.
